@@ -1,0 +1,137 @@
+// A Huffman tree that stays optimal as its leaves are counted.
+//
+// The nodes lie in one array, heaviest first, with the root at 1 and each pair of siblings at an
+// even position and the odd one after it. A tree that can be laid out like that is a Huffman tree
+// (Gallager's sibling property). Adding 1 to a node keeps the order if it's the first node of its
+// weight, so an update swaps each node on its way to the root with that first one.
+
+// Leaves are numbered from 0 in the order that they're added, and keep their numbers as they move.
+pub type Leaf = u32
+
+// A position in the node array.
+type Node = u32
+
+const no_node: Node = 0
+const root: Node = 1
+
+// What hangs at a position: a branch's first child, which is even, or twice a leaf's number plus 1.
+type Link = u32
+
+fn leaf_link(leaf: Leaf) -> Link { 2 * leaf + 1 }
+fn is_leaf(link: Link) -> Bool { link % 2 == 1 }
+fn linked_leaf(link: Link) -> Leaf { link / 2 }
+
+// Nodes of one weight share no leaves, so fewer than this many can tie at a weight above
+// max_total / max_scan. A short scan finds the first of those, and a table covers lower weights.
+const max_scan = 32
+
+// The path from the root to a leaf, in the low bits, with the first step highest. A leaf at depth d
+// needs a total of at least Fibonacci(d + 2), so with 32-bit weights no code is over 45 bits long.
+pub data Code { bits: u64, length: Int }
+
+pub type Tree {
+  pub readonly leaf_count: u32,
+  weights: List<u32>,      // By node.
+  links: List<Link>,       // By node.
+  parents: List<Node>,     // By pair of siblings, which is node / 2.
+  leaf_nodes: List<Node>,  // By leaf.
+  heavier: List<u32>,      // By weight: how many nodes weigh more than that.
+}
+
+// Returns a tree of leaves 0 and 1, each with a count of 1. It never needs more memory than it has
+// now. Updates stay fast while the counts add up to at most max_total.
+pub fn Tree.new(max_leaves: Size, max_total: u32) -> Tree {
+  require 2 <= max_leaves < 1 << 31
+
+  var tree = Tree {
+    leaf_count: 1,
+    weights: List.filled(2 * max_leaves, u32(0)),
+    links: List.filled(2 * max_leaves, no_node),
+    parents: List.filled(max_leaves, no_node),
+    leaf_nodes: List.filled(max_leaves, no_node),
+    heavier: List.filled(max_total / max_scan + 1, u32(0)),
+  }
+
+  tree.attach(root, leaf_link(0))
+  tree.increment(0)
+  _ = tree.add_leaf()
+  tree
+}
+
+pub fn Tree.is_full(self) -> Bool { @leaf_count == @leaf_nodes.size }
+
+pub fn Tree.count(self, leaf: Leaf) -> u32 { @weights[@leaf_nodes[leaf]] }
+
+pub fn Tree.code(self, leaf: Leaf) -> Code {
+  var node = @leaf_nodes[leaf], bits = u64(0), length = 0
+  while node != root {
+    bits |= u64(node % 2) << length
+    length += 1
+    node = @parents[node / 2]
+  }
+
+  Code { bits, length }
+}
+
+// Returns the leaf whose code is at the top of window, and that code's length.
+pub fn Tree.follow(self, window: u64) -> (Leaf, Int) {
+  var link = @links[root], rest = window, length = 0
+  while not is_leaf(link) {
+    link = @links[Int(link) + Int(rest >> 63)]
+    rest = rest <<% 1
+    length += 1
+  }
+
+  (linked_leaf(link), length)
+}
+
+// Adds 1 to a leaf's count, in at most one step for each bit of its code and one for the root.
+pub fn Tree.increment(edit self, leaf: Leaf) {
+  var node = @leaf_nodes[leaf]
+  while node != no_node {
+    weight = @weights[node]
+    var first = node
+    if weight < @heavier.size {
+      first = root + @heavier[weight]
+      @heavier[weight] += 1
+    } else {
+      while @weights[first - 1] == weight { first -= 1 }
+    }
+
+    if first != node { @swap_subtrees(node, first) }
+    @weights[first] = weight + 1
+    node = @parents[first / 2]
+  }
+}
+
+// Adds a leaf with a count of 1, by splitting the lightest leaf's node in two.
+pub fn Tree.add_leaf(edit self) -> Leaf {
+  require not @is_full()
+
+  leaf = @leaf_count
+  parent = @last_node()
+  weight = @weights[parent]
+  @attach(parent + 1, @links[parent])
+  @attach(parent + 2, leaf_link(leaf))
+  @attach(parent, parent + 1)
+  @weights[parent + 1] = weight
+  for lower in 0..min(Int(weight), @heavier.size) { @heavier[lower] += 1 }
+
+  @leaf_count += 1
+  @increment(leaf)
+  leaf
+}
+
+fn Tree.last_node(self) -> Node { 2 * @leaf_count - 1 }
+
+inline fn Tree.swap_subtrees(edit self, a: Node, b: Node) {
+  link = @links[a]
+  @attach(a, @links[b])
+  @attach(b, link)
+}
+
+// Hangs a leaf or a pair of children at a node, and points it back there.
+inline fn Tree.attach(edit self, node: Node, link: Link) {
+  @links[node] = link
+  if is_leaf(link) { @leaf_nodes[linked_leaf(link)] = node } else { @parents[link / 2] = node }
+}

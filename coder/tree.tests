@@ -1,0 +1,74 @@
+import random
+import ./huffman { is_optimal_prefix_code }
+
+fn Tree.counts(self) -> List<Int> { List.filled_by(@leaf_count, leaf => Int(@count(u32(leaf)))) }
+
+fn expect_sound(tree: Tree) {
+  var rows = List<(Int, Text)>()
+  for leaf in 0..tree.leaf_count {
+    code = tree.code(leaf)
+    rows.push((tree.count(leaf), code.bits.to_radix(2, code.length)))
+    expect tree.follow(code.bits << (64 - code.length)) == (leaf, code.length)
+  }
+
+  expect is_optimal_prefix_code(rows)
+
+  weights = tree.weights[root..=tree.last_node()]
+  expect weights.reversed().is_sorted()
+  for weight, heavier in tree.heavier {
+    expect heavier == weights.partition_point(other => other > weight)
+  }
+}
+
+test "a common leaf gets a short code" {
+  var tree = Tree.new(4, 100)
+  expect tree.add_leaf() == 2 and tree.add_leaf() == 3 and tree.is_full()
+  expect tree.code(3).length == 2
+  for _ in 0..3 { tree.increment(3) }
+  expect tree.counts() == [1, 1, 1, 4] and tree.code(3).length == 1
+}
+
+type Step = add | increment(u8)
+
+// The three totals have ties found by scanning, by both ways, and by the table.
+test "the tree is optimal for a plain list of counts after every step" (steps: List<Step>) {
+  var tree = Tree.new(12, each(0, 100, 3000)), counts: List<Int> = [1, 1]
+  for step in steps {
+    match step {
+      :add => if counts.size < 12 {
+        expect tree.add_leaf() == counts.size
+        counts.push(1)
+      }
+      :increment(pick) => {
+        leaf = u32(pick) % tree.leaf_count
+        tree.increment(leaf)
+        counts[leaf] += 1
+      }
+    }
+
+    expect tree.counts() == counts
+    expect_sound(tree)
+  }
+}
+
+// An update takes a step for each node above the leaf's new place, so this limits its work.
+test "an update never climbs a longer path than the code that was sent" (seed: u32) {
+  var tree = Tree.new(100, 1200), rng = random.new(seed)
+  for _ in 0..1000 {
+    if rng.chance(0.1) and not tree.is_full() { _ = tree.add_leaf() }
+    leaf = u32(rng.below(rng.below(tree.leaf_count) + 1))
+    sent = tree.code(leaf)
+    tree.increment(leaf)
+    expect tree.code(leaf).length <= sent.length
+  }
+
+  expect_sound(tree)
+}
+
+test "a leaf can join a tree whose lightest leaf is heavy" {
+  var tree = Tree.new(3, each(200, 10_000))
+  for turn in 0..100 { tree.increment(u32(turn % 2)) }
+  _ = tree.add_leaf()
+  expect tree.counts() == [51, 51, 1]
+  expect_sound(tree)
+}
