@@ -87,6 +87,8 @@ pub fn Tree.follow(self, window: u64) -> (Leaf, Int) {
 
 // Adds 1 to a leaf's count, in at most one step for each bit of its code and one for the root.
 pub fn Tree.increment(edit self, leaf: Leaf) {
+  claim never allocates
+
   var node = @leaf_nodes[leaf]
   while node != no_node {
     weight = @weights[node]
@@ -107,6 +109,7 @@ pub fn Tree.increment(edit self, leaf: Leaf) {
 // Adds a leaf with a count of 1, by splitting the lightest leaf's node in two.
 pub fn Tree.add_leaf(edit self) -> Leaf {
   require not @is_full()
+  claim never allocates
 
   leaf = @leaf_count
   parent = @last_node()
@@ -120,6 +123,57 @@ pub fn Tree.add_leaf(edit self) -> Leaf {
   @leaf_count += 1
   @increment(leaf)
   leaf
+}
+
+// Halves every count, rounding up so that none reaches 0, and rebuilds the tree in linear time.
+pub fn Tree.halve(edit self) {
+  claim never allocates
+
+  @gather_halved_leaves()
+  @merge_gathered_leaves()
+  @recount_heavier()
+}
+
+// Packs the leaves at the front of the array. Halving keeps their order, so they need no sort.
+fn Tree.gather_halved_leaves(edit self) {
+  var to = root
+  for node in root..=@last_node() {
+    link = @links[node]
+    @weights[to] = @weights[node].ceil_div(2)
+    @links[to] = link
+    to += u32(is_leaf(link))  // A branch is overwritten by the next node.
+  }
+}
+
+// Huffman's algorithm with two queues, which fills the array from its light end. It works in place,
+// since the node being filled is never in front of a leaf that's still waiting.
+fn Tree.merge_gathered_leaves(edit self) {
+  var next_leaf = @leaf_count, next_pair = @last_node() - 1
+  for node in reverse root..@last_node() + 1 {
+    if next_pair > node {
+      pair_weight = @weights[next_pair] + @weights[next_pair + 1]
+
+      // A leaf wins a tie, which keeps the longest code as short as it can be.
+      if next_leaf == no_node or pair_weight < @weights[next_leaf] {
+        @weights[node] = pair_weight
+        @attach(node, next_pair)
+        next_pair -= 2
+        continue
+      }
+    }
+
+    @weights[node] = @weights[next_leaf]
+    @attach(node, @links[next_leaf])
+    next_leaf -= 1
+  }
+}
+
+fn Tree.recount_heavier(edit self) {
+  var node = @last_node()
+  for weight in 0..@heavier.size {
+    while node != no_node and @weights[node] <= weight { node -= 1 }
+    @heavier[weight] = node
+  }
 }
 
 fn Tree.last_node(self) -> Node { 2 * @leaf_count - 1 }

@@ -28,7 +28,7 @@ test "a common leaf gets a short code" {
   expect tree.counts() == [1, 1, 1, 4] and tree.code(3).length == 1
 }
 
-type Step = add | increment(u8)
+type Step = add | increment(u8) | halve
 
 // The three totals have ties found by scanning, by both ways, and by the table.
 test "the tree is optimal for a plain list of counts after every step" (steps: List<Step>) {
@@ -43,6 +43,10 @@ test "the tree is optimal for a plain list of counts after every step" (steps: L
         leaf = u32(pick) % tree.leaf_count
         tree.increment(leaf)
         counts[leaf] += 1
+      }
+      :halve => {
+        tree.halve()
+        counts = counts.map(count => (count + 1) / 2)
       }
     }
 
@@ -71,4 +75,18 @@ test "a leaf can join a tree whose lightest leaf is heavy" {
   _ = tree.add_leaf()
   expect tree.counts() == [51, 51, 1]
   expect_sound(tree)
+}
+
+test "a large tree stays optimal as it's halved down to counts of 1" (seed: u32) {
+  var tree = Tree.new(50, 600), rng = random.new(seed)
+  while not tree.is_full() { _ = tree.add_leaf() }
+  for _ in 0..500 { tree.increment(u32(rng.below(rng.below(50) + 1))) }
+  for _ in 0..9 {
+    halves = tree.counts().map(count => (count + 1) / 2)
+    tree.halve()
+    expect tree.counts() == halves
+    expect_sound(tree)
+  }
+
+  expect tree.counts().all(count => count == 1)
 }
