@@ -85,6 +85,17 @@ pub fn Tree.follow(self, window: u64) -> (Leaf, Int) {
   (linked_leaf(link), length)
 }
 
+// Returns the lightest leaf whose number is at least first_leaf, if there's one.
+pub fn Tree.lightest_leaf(self, first_leaf: Leaf) -> Leaf? {
+  claim if result is some(leaf) { leaf >= first_leaf }
+
+  for link in reverse @links[root..=@last_node()] {
+    if is_leaf(link) and linked_leaf(link) >= first_leaf { return linked_leaf(link) }
+  }
+
+  none
+}
+
 // Adds 1 to a leaf's count, in at most one step for each bit of its code and one for the root.
 pub fn Tree.increment(edit self, leaf: Leaf) {
   claim never allocates

@@ -1,0 +1,118 @@
+// What each end of a stream knows: which symbols are in the tree, and how common they are. Both
+// ends make the same calls on a Model, which is what keeps their trees identical.
+
+import ./tree { Leaf, Tree }
+
+pub type SymbolBits = Int where 1 <= it <= 32
+
+// The upper limits keep positions and weights within 32 bits.
+pub type Capacity = Int where 1 <= it <= 1 << 30
+pub type HalvingPeriod = Int where 1 <= it <= 1 << 29
+
+// A stream doesn't carry its settings, so both ends have to be given the same ones.
+pub data Settings {
+  symbol_bits: SymbolBits = 32,             // A new symbol is spelled out in this many bits.
+  capacity: Capacity = 1 << 16,             // The most symbols that the tree holds at once.
+  halving_period: HalvingPeriod = 1 << 19,  // The symbols and marks from one halving to the next.
+}
+
+// What a leaf stands for. The escape announces a new symbol, and the mark a flush or the end.
+pub type Token = symbol(u32) | escape | mark
+
+// A leaf of the tree, with its code written in 0s and 1s.
+pub data Entry { token: Token, count: Int, code: Text }
+
+pub const escape_leaf: Leaf = 0
+pub const mark_leaf: Leaf = 1
+const first_symbol_leaf: Leaf = 2
+
+pub type Model {
+  pub readonly settings: Settings,
+  pub readonly tree: Tree,
+  leaves: Map<u32, Leaf>,  // By symbol.
+  symbols: List<u32>,      // By leaf.
+  until_halving: Int,
+}
+
+pub fn Model.new(settings: Settings) -> Model {
+  max_leaves = settings.capacity + first_symbol_leaf
+
+  // A period adds at most 2 for each symbol, if all of them are escaped, and a halving rounds up by
+  // at most a half for each leaf. This is the total at which a halving takes off as much as that.
+  max_total = u32(4 * settings.halving_period + max_leaves)
+
+  var leaves = Map<u32, Leaf>()
+  leaves.reserve(settings.capacity)
+  Model {
+    settings,
+    tree: Tree.new(max_leaves, max_total),
+    leaves,
+    symbols: List.filled(max_leaves, u32(0)),
+    until_halving: settings.halving_period,
+  }
+}
+
+pub fn Model.leaf_of(self, symbol: u32) -> Leaf? { @leaves.get(symbol) }
+
+pub fn Model.symbol_at(self, leaf: Leaf) -> u32 {
+  require first_symbol_leaf <= leaf < @tree.leaf_count
+
+  @symbols[leaf]
+}
+
+// Counts a mark, or a symbol that's in the tree.
+pub fn Model.record(edit self, leaf: Leaf) {
+  // Nothing is dropped, even by a halving.
+  claim identical(@leaves, old @leaves) and @symbols == old @symbols
+  claim never allocates
+
+  @tree.increment(leaf)
+  @age()
+}
+
+// Counts an escape, and adds the symbol that it announced.
+pub fn Model.admit(edit self, symbol: u32) {
+  proved require @leaf_of(symbol) is none
+  claim @leaf_of(symbol) is some(leaf) and leaf < @symbols.size and @symbols[leaf] == symbol
+
+  @tree.increment(escape_leaf)
+  leaf = if @tree.is_full() { @take_over_rarest() } else { @tree.add_leaf() }
+  @symbols[leaf] = symbol
+  @leaves[symbol] = leaf
+  @age()
+}
+
+// Drops the rarest symbol, and returns its leaf with 1 added to the count, as the Space-Saving
+// algorithm does. A newcomer that started again from 1 would always be the next to go.
+fn Model.take_over_rarest(edit self) -> Leaf {
+  leaf = @tree.lightest_leaf(first_symbol_leaf) else panic("a full tree holds a symbol")
+  @leaves.swap_remove(@symbols[leaf])
+  @tree.increment(leaf)
+  leaf
+}
+
+fn Model.age(edit self) {
+  @until_halving -= 1
+  if @until_halving == 0 {
+    @tree.halve()
+    @until_halving = @settings.halving_period
+  }
+}
+
+// Lists every leaf, in the order of their codes.
+pub fn Model.codebook(self) -> List<Entry> {
+  var entries = List.filled_by(@tree.leaf_count, leaf => @entry(u32(leaf)))
+  entries.sort_by(entry => entry.code[..])
+  entries
+}
+
+fn Model.entry(self, leaf: Leaf) -> Entry {
+  token: Token = match leaf {
+    model.escape_leaf => :escape
+    model.mark_leaf => :mark
+    else => :symbol(@symbol_at(leaf))
+  }
+
+  code = @tree.code(leaf)
+  Entry { token, count: @tree.count(leaf), code: code.bits.to_radix(2, code.length) }
+}
