@@ -1,0 +1,68 @@
+// The sending end of a stream.
+
+import cursor/bits
+import ./model { Entry, Model, Settings, escape_leaf, mark_leaf }
+import ./tree { Leaf }
+
+pub data SymbolTooWide { symbol: u32, symbol_bits: Int }
+
+SymbolTooWide is Shown {
+  fn text(self) -> Text {
+    "symbol {@symbol} doesn't fit in symbol_bits, which is {@symbol_bits}"
+  }
+}
+
+// It's unique so that a symbol can't be put after the stream has been finished.
+pub unique type Encoder {
+  model: Model,
+  output: List<u8> = [],
+  word: u64 = 0,  // The bits that haven't reached the output yet.
+  word_size: Int = 0,
+}
+
+pub fn Encoder.new(settings: Settings = Settings {}) -> Encoder {
+  Encoder { model: Model.new(settings) }
+}
+
+// Adds a symbol to the stream. One that's refused changes nothing, so the stream can go on.
+pub fn Encoder.put(edit self, symbol: u32) fails SymbolTooWide {
+  claim fails == (symbol >= 1 << @model.settings.symbol_bits)
+  claim if fails { identical(self, old self) } else { @model.leaf_of(symbol) is not none }
+
+  symbol_bits = @model.settings.symbol_bits
+  if Int(symbol) >= 1 << symbol_bits { fail SymbolTooWide { symbol, symbol_bits } }
+
+  if @model.leaf_of(symbol) is some(leaf) {
+    @write_code(leaf)
+    @model.record(leaf)
+  } else {
+    @write_code(escape_leaf)
+    @write(symbol, symbol_bits)
+    @model.admit(symbol)
+  }
+}
+
+// Ends the stream, and returns its bytes.
+pub fn Encoder.finish(take self) -> List<u8> {
+  @write_mark(is_end: true)
+  take @output
+}
+
+// Lists the tree's leaves with their counts and codes, in the order of the codes.
+pub fn Encoder.codebook(self) -> List<Entry> { @model.codebook() }
+
+fn Encoder.write_mark(edit self, is_end: Bool) {
+  @write_code(mark_leaf)
+  @write(u64(is_end), 1)
+  bits.pad(edit @output, edit @word, edit @word_size)
+}
+
+inline fn Encoder.write_code(edit self, leaf: Leaf) {
+  code = @model.tree.code(leaf)
+  if code.length > 32 { @write(code.bits >> 32, code.length - 32) }
+  @write(code.bits & 0xffff_ffff, min(code.length, 32))
+}
+
+inline fn Encoder.write(edit self, value: u64, size: Int) {
+  bits.append(edit @output, edit @word, edit @word_size, value, size)
+}
