@@ -1,3 +1,5 @@
+import ./traffic { Traffic }
+
 // These were worked out by hand. The escape starts as 0, and the mark as 1.
 test "the format's bytes" {
   expect encode([]) == [0b1_1_000000]
@@ -17,4 +19,54 @@ test "a symbol that's too wide is refused, and the stream goes on without it" {
 
 test "a run of one symbol costs a bit each" {
   expect 1000 < encode(List.filled(8000, u32(7))).size <= 1006
+}
+
+test "the narrowest and widest symbols come back" {
+  settings = Settings { symbol_bits: each(1..=32), capacity: each(1, 4), halving_period: 3 }
+  top = u32((1 << settings.symbol_bits) - 1)
+  symbols = [top, 0, 0, top, top / 2, top]
+  expect decode(encode(symbols, settings), settings) == symbols
+}
+
+test "any stream comes back" (traffic: Traffic) {
+  symbols = traffic.symbols()
+  expect decode(encode(symbols, traffic.settings()), traffic.settings()) == symbols
+}
+
+test "a symbol that was dropped can be sent again" {
+  settings = Settings { capacity: 2 }
+  var sender = Encoder.new(settings)
+  for symbol in [u32(7), 7, 7, 8, 9] { sender.put(symbol) }
+  expect not sender.codebook().any(entry => entry.token == :symbol(8))
+  sender.put(8)
+  expect decode(sender.finish(), settings) == [7, 7, 7, 8, 9, 8]
+}
+
+test "a stream that's cut anywhere is reported as cut" (traffic: Traffic) {
+  bytes = encode(traffic.symbols().first_items(40), traffic.settings())
+  for size in 0..bytes.size {
+    expect decode(bytes[..size], traffic.settings()) fails WrongSize.truncated
+  }
+}
+
+test "what follows a stream is left for the caller" {
+  bytes = concat([encode([5]), "next"])
+  expect decode(bytes) fails WrongSize.trailing_bytes(4)
+
+  var receiver = Decoder.new()
+  receiver.push(bytes)
+  expect receiver.next() == :symbol(5)
+  expect receiver.next() == :end and receiver.next() == :end
+  expect receiver.unread() == "next".bytes
+}
+
+test "damage is reported with its position, again at each call" {
+  expect decode([0b1_1_000001]) fails Damage.bad_padding(0)
+
+  // This escapes 9 twice. The first byte has been dropped by the time of the failure.
+  var receiver = Decoder.new(Settings { symbol_bits: 7 })
+  receiver.push([0b0_0001001])
+  expect receiver.next() == :symbol(9) and receiver.next() == :needs_input
+  receiver.push([0b0_0001001])
+  for _ in 0..2 { expect receiver.next() fails :known_symbol_escaped(8) }
 }
