@@ -54,10 +54,24 @@ pub fn Decoder.push(edit self, bytes: [u8]) {
 
 // Decodes the next symbol. After the end or a failure, every later call has the same outcome.
 pub fn Decoder.next(edit self) -> Decoded fails Damage {
-  // Part of a code, or a bad one, leaves no trace.
-  claim if fails or result is :needs_input { identical(self, old self) }
+  while not @has_ended {
+    if @read_token() is some(decoded) { return decoded }
+  }
 
-  if @has_ended { return :end }
+  :end
+}
+
+// The bytes that were pushed and haven't been fully read. After :end, they're whatever followed the
+// stream.
+pub fn Decoder.unread(self) -> [u8] { @input[@position / 8..] }
+
+// Lists the tree's leaves with their counts and codes, in the order of the codes.
+pub fn Decoder.codebook(self) -> List<Entry> { @model.codebook() }
+
+// Returns none for a flush, which the caller doesn't see.
+fn Decoder.read_token(edit self) -> Decoded? {
+  // Part of a token, or a bad one, leaves no trace.
+  claim if fails or result is some(:needs_input) { identical(self, old self) }
 
   // Zeros stand in for missing bits. They can only lead to a code that ends beyond the input.
   (leaf, length) = @model.tree.follow(bits.peek_at(@input, @position))
@@ -71,13 +85,6 @@ pub fn Decoder.next(edit self) -> Decoded fails Damage {
   :symbol(@model.symbol_at(leaf))
 }
 
-// The bytes that were pushed and haven't been fully read. After :end, they're whatever followed the
-// stream.
-pub fn Decoder.unread(self) -> [u8] { @input[@position / 8..] }
-
-// Lists the tree's leaves with their counts and codes, in the order of the codes.
-pub fn Decoder.codebook(self) -> List<Entry> { @model.codebook() }
-
 fn Decoder.read_new_symbol(edit self, start: Int) -> Decoded {
   end = start + @model.settings.symbol_bits
   symbol = @bits_between(start, end) else return :needs_input
@@ -88,15 +95,17 @@ fn Decoder.read_new_symbol(edit self, start: Int) -> Decoded {
   :symbol(symbol)
 }
 
-fn Decoder.read_mark(edit self, start: Int) -> Decoded {
+fn Decoder.read_mark(edit self, start: Int) -> Decoded? {
   end = (start + 1).round_up(8)
   rest_of_byte = @bits_between(start, end) else return :needs_input
   end_flag = u32(1) << (end - start - 1)
-  if rest_of_byte != end_flag { fail Damage.bad_padding(@stream_position()) }
+  if rest_of_byte % end_flag != 0 { fail Damage.bad_padding(@stream_position()) }
 
   @position = end
-  @has_ended = true
-  :end
+  @has_ended = rest_of_byte == end_flag
+  if @has_ended { return :end }
+  @model.record(mark_leaf)
+  none
 }
 
 // Returns none if they haven't all arrived.

@@ -18,6 +18,7 @@ pub unique type Encoder {
   output: List<u8> = [],
   word: u64 = 0,  // The bits that haven't reached the output yet.
   word_size: Int = 0,
+  is_flushed: Bool = true,
 }
 
 pub fn Encoder.new(settings: Settings = Settings {}) -> Encoder {
@@ -32,6 +33,7 @@ pub fn Encoder.put(edit self, symbol: u32) fails SymbolTooWide {
   symbol_bits = @model.settings.symbol_bits
   if Int(symbol) >= 1 << symbol_bits { fail SymbolTooWide { symbol, symbol_bits } }
 
+  @is_flushed = false
   if @model.leaf_of(symbol) is some(leaf) {
     @write_code(leaf)
     @model.record(leaf)
@@ -42,7 +44,23 @@ pub fn Encoder.put(edit self, symbol: u32) fails SymbolTooWide {
   }
 }
 
-// Ends the stream, and returns its bytes.
+// Returns the bytes that are ready, at no cost to the stream. Up to 31 bits stay behind, so the
+// receiver may not get the last few symbols yet.
+pub fn Encoder.take_bytes(edit self) -> List<u8> { replace(edit @output, []) }
+
+// Returns all the bytes that the receiver still needs for the symbols so far, and leaves the stream
+// open. That costs a mark and 1 to 8 bits, unless nothing has been put since the last flush.
+pub fn Encoder.flush(edit self) -> List<u8> {
+  if not @is_flushed {
+    @write_mark(is_end: false)
+    @model.record(mark_leaf)
+    @is_flushed = true
+  }
+
+  @take_bytes()
+}
+
+// Ends the stream, and returns the bytes that haven't been taken.
 pub fn Encoder.finish(take self) -> List<u8> {
   @write_mark(is_end: true)
   take @output
