@@ -31,11 +31,10 @@ pub data Code { bits: u64, length: Int }
 
 pub type Tree {
   pub readonly leaf_count: u32,
-  weights: List<u32>,      // By node.
-  links: List<Link>,       // By node.
-  parents: List<Node>,     // By pair of siblings, which is node / 2.
-  leaf_nodes: List<Node>,  // By leaf.
-  heavier: List<u32>,      // By weight: how many nodes weigh more than that.
+  weights: List<u32>,   // By node.
+  links: List<Link>,    // By node.
+  holders: List<Node>,  // By link: the node that it hangs at.
+  heavier: List<u32>,   // By weight: how many nodes weigh more than that.
 }
 
 // Returns a tree of leaves 0 and 1, each with a count of 1. It never needs more memory than it has
@@ -47,8 +46,7 @@ pub fn Tree.new(max_leaves: Size, max_total: u32) -> Tree {
     leaf_count: 1,
     weights: List.filled(2 * max_leaves, u32(0)),
     links: List.filled(2 * max_leaves, no_node),
-    parents: List.filled(max_leaves, no_node),
-    leaf_nodes: List.filled(max_leaves, no_node),
+    holders: List.filled(2 * max_leaves, no_node),
     heavier: List.filled(max_total / max_scan + 1, u32(0)),
   }
 
@@ -58,16 +56,16 @@ pub fn Tree.new(max_leaves: Size, max_total: u32) -> Tree {
   tree
 }
 
-pub fn Tree.is_full(self) -> Bool { @leaf_count == @leaf_nodes.size }
+pub fn Tree.is_full(self) -> Bool { 2 * @leaf_count == @links.size }
 
-pub fn Tree.count(self, leaf: Leaf) -> u32 { @weights[@leaf_nodes[leaf]] }
+pub fn Tree.count(self, leaf: Leaf) -> u32 { @weights[@node_of(leaf)] }
 
 pub fn Tree.code(self, leaf: Leaf) -> Code {
-  var node = @leaf_nodes[leaf], bits = u64(0), length = 0
+  var node = @node_of(leaf), bits = u64(0), length = 0
   while node != root {
     bits |= u64(node % 2) << length
     length += 1
-    node = @parents[node / 2]
+    node = @parent_of(node)
   }
 
   Code { bits, length }
@@ -100,21 +98,28 @@ pub fn Tree.lightest_leaf(self, first_leaf: Leaf) -> Leaf? {
 pub fn Tree.increment(edit self, leaf: Leaf) {
   claim never allocates
 
-  var node = @leaf_nodes[leaf]
+  var node = @node_of(leaf)
   while node != no_node {
     weight = @weights[node]
-    var first = node
-    if weight < @heavier.size {
-      first = root + @heavier[weight]
-      @heavier[weight] += 1
-    } else {
-      while @weights[first - 1] == weight { first -= 1 }
+    if @weights[node - 1] == weight {
+      first = @first_tied_with(node)
+      @swap_subtrees(node, first)
+      node = first
     }
 
-    if first != node { @swap_subtrees(node, first) }
-    @weights[first] = weight + 1
-    node = @parents[first / 2]
+    @weights[node] = weight + 1
+    if weight < @heavier.size { @heavier[weight] = node }
+    node = @parent_of(node)
   }
+}
+
+inline fn Tree.first_tied_with(self, node: Node) -> Node {
+  weight = @weights[node]
+  if weight < @heavier.size { return root + @heavier[weight] }
+
+  var first = node
+  while @weights[first - 1] == weight { first -= 1 }
+  first
 }
 
 // Adds a leaf with a count of 1, by splitting the lightest leaf's node in two.
@@ -187,6 +192,8 @@ fn Tree.recount_heavier(edit self) {
   }
 }
 
+fn Tree.node_of(self, leaf: Leaf) -> Node { @holders[leaf_link(leaf)] }
+fn Tree.parent_of(self, node: Node) -> Node { @holders[node & ~1] }
 fn Tree.last_node(self) -> Node { 2 * @leaf_count - 1 }
 
 inline fn Tree.swap_subtrees(edit self, a: Node, b: Node) {
@@ -198,5 +205,5 @@ inline fn Tree.swap_subtrees(edit self, a: Node, b: Node) {
 // Hangs a leaf or a pair of children at a node, and points it back there.
 inline fn Tree.attach(edit self, node: Node, link: Link) {
   @links[node] = link
-  if is_leaf(link) { @leaf_nodes[linked_leaf(link)] = node } else { @parents[link / 2] = node }
+  @holders[link] = node
 }
