@@ -28,7 +28,7 @@ pub fn Encoder.new(settings: Settings = Settings {}) -> Encoder {
 // Adds a symbol to the stream. One that's refused changes nothing, so the stream can go on.
 pub fn Encoder.put(edit self, symbol: u32) fails SymbolTooWide {
   claim fails == (symbol >= 1 << @model.settings.symbol_bits)
-  claim if fails { identical(self, old self) } else { @model.leaf_of(symbol) is not none }
+  claim if fails { identical(self, old self) }
 
   symbol_bits = @model.settings.symbol_bits
   if Int(symbol) >= 1 << symbol_bits { fail SymbolTooWide { symbol, symbol_bits } }

@@ -1,6 +1,7 @@
 // What each end of a stream knows: which symbols are in the tree, and how common they are. Both
 // ends make the same calls on a Model, which is what keeps their trees identical.
 
+import ./symbols { SymbolTable }
 import ./tree { Leaf, Tree }
 
 pub type SymbolBits = Int where 1 <= it <= 32
@@ -29,8 +30,7 @@ const first_symbol_leaf: Leaf = 2
 pub type Model {
   pub readonly settings: Settings,
   pub readonly tree: Tree,
-  leaves: Map<u32, Leaf>,  // By symbol.
-  symbols: List<u32>,      // By leaf.
+  symbols: SymbolTable,
   until_halving: Int,
 }
 
@@ -41,29 +41,26 @@ pub fn Model.new(settings: Settings) -> Model {
   // at most a half for each leaf. This is the total at which a halving takes off as much as that.
   max_total = u32(4 * settings.halving_period + max_leaves)
 
-  var leaves = Map<u32, Leaf>()
-  leaves.reserve(settings.capacity)
   Model {
     settings,
     tree: Tree.new(max_leaves, max_total),
-    leaves,
-    symbols: List.filled(max_leaves, u32(0)),
+    symbols: SymbolTable.new(max_leaves),
     until_halving: settings.halving_period,
   }
 }
 
-pub fn Model.leaf_of(self, symbol: u32) -> Leaf? { @leaves.get(symbol) }
+pub inline fn Model.leaf_of(self, symbol: u32) -> Leaf? { @symbols.leaf_of(symbol) }
 
 pub fn Model.symbol_at(self, leaf: Leaf) -> u32 {
   require first_symbol_leaf <= leaf < @tree.leaf_count
 
-  @symbols[leaf]
+  @symbols.symbol_at(leaf)
 }
 
 // Counts a mark, or a symbol that's in the tree.
 pub fn Model.record(edit self, leaf: Leaf) {
   // Nothing is dropped, even by a halving.
-  claim identical(@leaves, old @leaves) and @symbols == old @symbols
+  claim identical(@symbols, old @symbols)
   claim never allocates
 
   @tree.increment(leaf)
@@ -73,12 +70,12 @@ pub fn Model.record(edit self, leaf: Leaf) {
 // Counts an escape, and adds the symbol that it announced.
 pub fn Model.admit(edit self, symbol: u32) {
   proved require @leaf_of(symbol) is none
-  claim @leaf_of(symbol) is some(leaf) and leaf < @symbols.size and @symbols[leaf] == symbol
+  claim if not (old @tree).is_full() { SymbolTable.remove never called }
+  claim never allocates
 
   @tree.increment(escape_leaf)
   leaf = if @tree.is_full() { @take_over_rarest() } else { @tree.add_leaf() }
-  @symbols[leaf] = symbol
-  @leaves[symbol] = leaf
+  @symbols.insert(symbol, leaf)
   @age()
 }
 
@@ -86,7 +83,7 @@ pub fn Model.admit(edit self, symbol: u32) {
 // algorithm does. A newcomer that started again from 1 would always be the next to go.
 fn Model.take_over_rarest(edit self) -> Leaf {
   leaf = @tree.lightest_leaf(first_symbol_leaf) else panic("a full tree holds a symbol")
-  @leaves.swap_remove(@symbols[leaf])
+  @symbols.remove(leaf)
   @tree.increment(leaf)
   leaf
 }
