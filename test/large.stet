@@ -1,0 +1,79 @@
+// Streams that are too long for an ordinary test.
+
+import onepass { Decoder, Encoder, Entry, Settings }
+import random
+
+// Passes the symbols from one end to the other, and returns the tree that both finish with.
+fn send(symbols: [u32], settings: Settings) -> List<Entry> {
+  var sender = Encoder.new(settings), receiver = Decoder.new(settings)
+  for symbol in symbols { sender.put(symbol) }
+  codebook = sender.codebook()
+
+  receiver.push(sender.finish())
+  for symbol in symbols {
+    if receiver.next() != :symbol(symbol) { panic("a symbol didn't come back") }
+  }
+
+  if receiver.next() != :end { panic("the stream didn't end") }
+  if receiver.codebook() != codebook { panic("the two trees differ") }
+  if codebook.sum(entry => entry.count * entry.code.size) != least_cost(codebook) {
+    panic("the code isn't optimal")
+  }
+
+  codebook
+}
+
+fn least_cost(codebook: [Entry]) -> Int {
+  var heap = Heap.of(codebook.map(entry => entry.count), is_less), cost = 0
+  while heap.pop(is_less) is some(a) and heap.pop(is_less) is some(b) {
+    cost += a + b
+    heap.push(a + b, is_less)
+  }
+
+  cost
+}
+
+fn is_less(a: Int, b: Int) -> Bool { a < b }
+
+fn check_large_alphabet() {
+  var rng = random.new(1)
+  symbols = List.filled_by(2_000_000, _ => u32(rng.below(1 << rng.below(25))))
+  if send(symbols, Settings {}).size != 65_536 + 2 { panic("the tree should be just full") }
+}
+
+// Counts that grow like Fibonacci's numbers make the deepest tree. Symbols 27 and up stay at its
+// bottom, and 26 gets half of the total, so that their codes don't just begin with zeros.
+fn check_long_codes() {
+  var symbols = List.filled_by(64, symbol => u32(symbol)), count = 110, next_count = 170
+  for symbol in 0..u32(26) {
+    symbols.grow_by(count, symbol)
+    (count, next_count) = (next_count, count + next_count + 1)
+  }
+
+  symbols.grow_by(symbols.size + 100, 26)
+  symbols.push(63)
+
+  codebook = send(symbols, Settings { halving_period: 1 << 29 })
+  last = codebook.first_where(entry => entry.token == :symbol(63)) else panic("63 was dropped")
+  if last.code.size <= 32 or last.code[0] != '1' { panic("{last.code} is too easy a code") }
+}
+
+fn time_in_turn(alphabet: Int) -> Duration {
+  symbols = List.filled_by(4_000_000, turn => u32(turn % alphabet))
+  start = Clock.monotonic()
+  _ = send(symbols, Settings {})
+  Clock.monotonic() - start
+}
+
+// The larger alphabet's codes are 4 times as long, and its ties are 4,096 times as wide.
+fn check_ties_are_cheap() {
+  small = time_in_turn(1 << 4)
+  large = time_in_turn(1 << 16)
+  if large > small * 50 { panic("wide ties took {large}, against {small}") }
+}
+
+fn main() {
+  check_large_alphabet()
+  check_long_codes()
+  check_ties_are_cheap()
+}
