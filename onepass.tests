@@ -70,3 +70,15 @@ test "damage is reported with its position, again at each call" {
   receiver.push([0b0_0001001])
   for _ in 0..2 { expect receiver.next() fails :known_symbol_escaped(8) }
 }
+
+test "each failure says what's wrong" {
+  too_wide = SymbolTooWide { symbol: 16, symbol_bits: 4 }
+  expect "{too_wide}" == "symbol 16 doesn't fit in symbol_bits, which is 4"
+  expect "{WrongSize.truncated}" == "the bytes stop before the end of the stream"
+  expect "{WrongSize.trailing_bytes(1)}" == "the stream is followed by 1 byte"
+
+  causes = "so the stream is damaged or was written with other settings"
+  expect "{Damage.bad_padding(3)}" == "the mark at bit 3 isn't padded with zeros, {causes}"
+  expect "{Damage.known_symbol_escaped(8)}"
+    == "the escape at bit 8 has a symbol that isn't new, {causes}"
+}

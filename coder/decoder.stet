@@ -7,7 +7,7 @@ import ./model { Entry, Model, Settings, escape_leaf, mark_leaf }
 // stream was cut short.
 pub type Decoded = symbol(u32) | needs_input | end
 
-// Bits that no encoder with these settings writes. Each case has their position in the stream.
+// Bits that no encoder with these settings writes. Each case says at which bit they start.
 pub type Damage =
   | known_symbol_escaped(Int)  // Accepting it would give one symbol two leaves.
   | bad_padding(Int)           // Accepting it would let most noise pass for the end of a stream.

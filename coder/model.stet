@@ -59,7 +59,7 @@ pub fn Model.symbol_at(self, leaf: Leaf) -> u32 {
 
 // Counts a mark, or a symbol that's in the tree.
 pub fn Model.record(edit self, leaf: Leaf) {
-  // Nothing is dropped, even by a halving.
+  // Every symbol keeps its leaf, even through a halving.
   claim identical(@symbols, old @symbols)
   claim never allocates
 
