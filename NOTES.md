@@ -11,6 +11,12 @@ SPEC.md leaves these open. Each answer is part of the stream's format, so changi
 2. After every symbol, both ends hold identical trees.
 3. After every symbol, the tree is an optimal prefix code for its current counts.
 4. A symbol that was dropped for being rare can always be sent again, and decodes correctly.
-5. The tree never outgrows its node array. A symbol only leaves when that's full, and no symbol that stays is rarer.
+5. The tree never outgrows its node array. A symbol only leaves when that's full, and no symbol that stays has a lower count.
 6. An ordinary update takes time proportional to the code's length, however many symbols have the same count.
 7. No bytes can crash the decoder, and a stream that was cut short is never taken for a whole one.
+
+## Other rules
+- Halving rounds up, so it never drops a symbol.
+- A flush sends nothing if no symbol has been put since the last one.
+- `decode` takes exactly one whole stream. It fails on one that stops at a flush, and on bytes after the end.
+- Once a Decoder has reported the end or damage, it reports the same at every later call.

@@ -1,2 +1,78 @@
 # onepass
-An adaptive Huffman coder for large alphabets, as a Stet package. SPEC.md describes it, and NOTES.md lists its rules.
+An adaptive Huffman coder for streams of 32-bit symbols, such as word numbers or event codes. Both ends start with the same tiny tree and repair it after every symbol, so nothing is counted in advance and no code table is sent. New symbols enter through an escape, counts are halved now and then so that old habits fade, and the rarest symbol leaves when the tree is full.
+
+Add it to a program with `stet add DIR local/onepass`, where DIR is this folder.
+
+```stet
+import local/onepass { Decoder, Encoder, Settings }
+
+fn main() {
+  // Both ends need the same settings.
+  settings = Settings { symbol_bits: 10 }
+
+  // A whole stream at once.
+  bytes = onepass.encode([200, 200, 404, 200], settings)
+  Console.print("{onepass.decode(bytes, settings)}")  // [200, 200, 404, 200]
+
+  // Or as the symbols come.
+  var sender = Encoder.new(settings), receiver = Decoder.new(settings)
+  sender.put(200)
+  sender.put(503)
+  receiver.push(sender.flush())
+  while receiver.next() is :symbol(status) { Console.print("{status}") }
+
+  receiver.push(sender.finish())
+  if receiver.next() is not :end { Console.print("The stream was cut short.") }
+}
+```
+
+| Call | What it does |
+|-|-|
+| `Encoder.put(symbol)` | Adds a symbol. It fails if that doesn't fit in `symbol_bits`. |
+| `Encoder.take_bytes()` | Returns the bytes that are ready. The last few symbols may stay behind. |
+| `Encoder.flush()` | Returns the bytes for every symbol so far, at the cost of a few bytes, or less if it's done often. |
+| `Encoder.finish()` | Ends the stream, and returns the rest of it. |
+| `Decoder.push(bytes)` | Adds bytes, which may be split anywhere. |
+| `Decoder.next()` | Returns `:symbol(n)`, `:needs_input` or `:end`, or fails with `Damage`. |
+| `Decoder.unread()` | After `:end`, returns the bytes that followed the stream. |
+| `codebook()` | On either end, lists the tree's leaves with their counts and codes. |
+
+| Setting | Default | Range | Meaning |
+|-|-|-|-|
+| `symbol_bits` | 32 | 1 to 32 | The bits in which a new symbol is spelled out. |
+| `capacity` | 65,536 | 1 to 2^30 | The most symbols in the tree at once. The alphabet can be larger. |
+| `halving_period` | 524,288 | 1 to 2^29 | The symbols and flushes between halvings. A shorter one forgets sooner. A halving visits every node, so keep this at several times the capacity. |
+
+Each end reserves its tables at the start: up to 44 bytes for each symbol of capacity, and half a byte for each of the period. That's 3 MB by default.
+
+A stream has no header and no checksum. Damaged bytes or other settings can decode to wrong symbols with no failure, so add a checksum if your channel has none. FORMAT.md describes the bits.
+
+`stet run demo/main.stet` shows a tree learning, dropping a symbol and taking it back.
+
+## Speed
+`stet build bench/main.stet -o tmp/bench && tmp/bench` sends streams of 10 million symbols. These figures are for each symbol, on one core of an AMD EPYC. The entropy is the least that any fixed code could take, before its table.
+
+| Stream | Entropy | Bits | Encode | Decode |
+|-|-:|-:|-:|-:|
+| 256 event codes | 6.48 | 6.50 | 40 ns | 35 ns |
+| 50,000 words | 11.24 | 11.32 | 105 ns | 95 ns |
+| A million words, with room for 65,536 | 13.68 | 14.26 | 110 ns | 115 ns |
+| The same, with room for all | 13.68 | 13.99 | 310 ns | 320 ns |
+| 65,536 symbols in turn | 16.00 | 16.14 | 50 ns | 50 ns |
+| No symbol twice | 23.25 | 25.00 | 55 ns | 55 ns |
+
+## What's proved
+These hold for every call that doesn't panic.
+- The encoder refuses a symbol exactly when it doesn't fit in `symbol_bits`, and a refusal changes nothing.
+- Pushing bytes puts them after the unread ones, and loses none. The decoder never moves past the bytes that it has been given.
+- When the decoder needs more input or reports damage, the token that it stopped at has changed nothing.
+
+The compiler also checks that updating the tree never allocates.
+
+## What's only tested
+The tree and the symbol table aren't proved, so neither are the main rules. Their indexes and sums are checked at run time.
+- Symbols come back as they were sent, however the bytes are split or flushed, and even after they were dropped.
+- After every symbol, both ends hold the same tree, and it costs the same as a Huffman code that's built afresh for its counts.
+- A symbol only leaves a full tree, and no symbol that stays has a lower count.
+- An update climbs no further than the code is long, and stays fast when thousands of counts tie.
+- A stream that's cut short is reported. On good streams, flipped bits and noise, the decoder doesn't panic, and agrees with a plain one that follows FORMAT.md.
