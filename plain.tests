@@ -1,6 +1,7 @@
 // A slow decoder that follows FORMAT.md word for word, and shares no code with the package.
 
 import ./onepass { Decoder, Encoder, Settings }
+import ./test/plain/sender { PlainSender }
 import ./traffic { Traffic }
 
 type Content = branch(Int) | symbol(u32) | escape | mark
@@ -138,4 +139,15 @@ test "the two decoders agree on a stream with a flipped bit" (traffic: Traffic, 
 
 test "the two decoders agree on noise" (traffic: Traffic, noise: List<u8>) {
   expect real_decode(noise, traffic.settings()) == plain_decode(noise, traffic.settings())
+}
+
+test "the encoder writes what the plain one does" (traffic: Traffic, gap: u8) {
+  var plain = PlainSender.new(traffic.settings())
+  for index, symbol in traffic.symbols() {
+    if index > 0 and index % (Int(gap) + 1) == 0 { plain.flush() }
+    plain.put(symbol)
+  }
+
+  plain.finish()
+  expect encode_with_flushes(traffic, gap) == plain.bytes
 }
