@@ -40,7 +40,7 @@ WrongSize is Shown {
 pub fn encode(symbols: [u32], settings: Settings = Settings {}) -> List<u8> fails SymbolTooWide {
   claim fails == symbols.any(symbol => symbol >= 1 << settings.symbol_bits)
 
-  var sender = Encoder.new(settings)
+  var sender = Encoder.new(fitted(settings, new_symbols: symbols.size, tokens: symbols.size))
   for symbol in symbols { sender.put(symbol) }
   sender.finish()
 }
@@ -48,7 +48,10 @@ pub fn encode(symbols: [u32], settings: Settings = Settings {}) -> List<u8> fail
 // Returns the symbols of exactly one whole stream, of which there are at most 8 for each byte. To
 // read symbols as they arrive, use a Decoder.
 pub fn decode(bytes: [u8], settings: Settings = Settings {}) -> List<u32> fails Damage | WrongSize {
-  var receiver = Decoder.new(settings), symbols = List<u32>()
+  // A code is at least a bit long.
+  bits = 8 * bytes.size
+  var receiver = Decoder.new(fitted(settings, bits / (1 + settings.symbol_bits), tokens: bits))
+  var symbols = List<u32>()
   receiver.push(bytes)
   loop {
     match receiver.next() {
@@ -60,4 +63,16 @@ pub fn decode(bytes: [u8], settings: Settings = Settings {}) -> List<u32> fails 
 
   if not receiver.unread().is_empty() { fail WrongSize.trailing_bytes(receiver.unread().size) }
   symbols
+}
+
+// Leaves out the room that a stream with at most this many new symbols and tokens can't use, so
+// that a short message doesn't pay for a large tree. The stream's bits stay the same.
+fn fitted(settings: Settings, new_symbols: Int, tokens: Int) -> Settings {
+  require new_symbols >= 0, tokens >= 0
+
+  Settings {
+    ..settings,
+    capacity: min(settings.capacity - 1, new_symbols) + 1,
+    halving_period: min(settings.halving_period - 1, tokens) + 1,
+  }
 }

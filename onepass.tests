@@ -1,3 +1,4 @@
+import sim
 import ./traffic { Traffic }
 
 // These were worked out by hand. The escape starts as 0, and the mark as 1.
@@ -81,4 +82,22 @@ test "each failure says what's wrong" {
   expect "{Damage.bad_padding(3)}" == "the mark at bit 3 isn't padded with zeros, {causes}"
   expect "{Damage.known_symbol_escaped(8)}"
     == "the escape at bit 8 has a symbol that isn't new, {causes}"
+}
+
+test "a whole message has the bytes that an Encoder gives it" (traffic: Traffic, size: u8) {
+  symbols = traffic.symbols().first_items(size % 40)
+  var sender = Encoder.new(traffic.settings())
+  for symbol in symbols { sender.put(symbol) }
+  bytes = sender.finish()
+  expect encode(symbols, traffic.settings()) == bytes
+  expect decode(bytes, traffic.settings()) == symbols
+}
+
+test "a short message needs little memory, whatever the settings allow" {
+  settings = Settings { capacity: 1 << 30, halving_period: 1 << 29 }
+  allocated = sim.bytes_allocated(() => {
+    expect decode(encode([1, 2, 1], settings), settings) == [1, 2, 1]
+  })
+
+  expect allocated < 20_000
 }
