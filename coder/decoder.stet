@@ -74,14 +74,14 @@ fn Decoder.read_token(edit self) -> Decoded? {
   claim if fails or result is some(:needs_input) { identical(self, old self) }
 
   // Zeros stand in for missing bits. They can only lead to a code that ends beyond the input.
-  (leaf, length) = @model.tree.follow(bits.peek_at(@input, @position))
+  (leaf, node, length) = @model.tree.follow(bits.peek_at(@input, @position))
   code_end = @position + length
   if leaf == escape_leaf { return @read_new_symbol(code_end) }
   if leaf == mark_leaf { return @read_mark(code_end) }
   if code_end > 8 * @input.size { return :needs_input }
 
   @position = code_end
-  @model.record(leaf)
+  @model.record(node)
   :symbol(@model.symbol_at(leaf))
 }
 
@@ -104,7 +104,7 @@ fn Decoder.read_mark(edit self, start: Int) -> Decoded? {
   @position = end
   @has_ended = rest_of_byte == end_flag
   if @has_ended { return :end }
-  @model.record(mark_leaf)
+  @model.record(@model.tree.node_of(mark_leaf))
   none
 }
 

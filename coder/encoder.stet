@@ -2,7 +2,7 @@
 
 import cursor/bits
 import ./model { Entry, Model, Settings, escape_leaf, mark_leaf }
-import ./tree { Leaf }
+import ./tree { Node }
 
 pub data SymbolTooWide { symbol: u32, symbol_bits: Int }
 
@@ -35,10 +35,11 @@ pub fn Encoder.put(edit self, symbol: u32) fails SymbolTooWide {
 
   @is_flushed = false
   if @model.leaf_of(symbol) is some(leaf) {
-    @write_code(leaf)
-    @model.record(leaf)
+    node = @model.tree.node_of(leaf)
+    @write_code(node)
+    @model.record(node)
   } else {
-    @write_code(escape_leaf)
+    @write_code(@model.tree.node_of(escape_leaf))
     @write(symbol, symbol_bits)
     @model.admit(symbol)
   }
@@ -53,7 +54,7 @@ pub fn Encoder.take_bytes(edit self) -> List<u8> { replace(edit @output, []) }
 pub fn Encoder.flush(edit self) -> List<u8> {
   if not @is_flushed {
     @write_mark(is_end: false)
-    @model.record(mark_leaf)
+    @model.record(@model.tree.node_of(mark_leaf))
     @is_flushed = true
   }
 
@@ -70,13 +71,13 @@ pub fn Encoder.finish(take self) -> List<u8> {
 pub fn Encoder.codebook(self) -> List<Entry> { @model.codebook() }
 
 fn Encoder.write_mark(edit self, is_end: Bool) {
-  @write_code(mark_leaf)
+  @write_code(@model.tree.node_of(mark_leaf))
   @write(u64(is_end), 1)
   bits.pad(edit @output, edit @word, edit @word_size)
 }
 
-inline fn Encoder.write_code(edit self, leaf: Leaf) {
-  code = @model.tree.code(leaf)
+inline fn Encoder.write_code(edit self, node: Node) {
+  code = @model.tree.code(node)
   if code.length > 32 { @write(code.bits >> 32, code.length - 32) }
   @write(code.bits & 0xffff_ffff, min(code.length, 32))
 }

@@ -2,7 +2,7 @@
 // ends make the same calls on a Model, which is what keeps their trees identical.
 
 import ./symbols { SymbolTable }
-import ./tree { Leaf, Tree }
+import ./tree { Leaf, Node, Tree }
 
 pub type SymbolBits = Int where 1 <= it <= 32
 
@@ -57,13 +57,13 @@ pub fn Model.symbol_at(self, leaf: Leaf) -> u32 {
   @symbols.symbol_at(leaf)
 }
 
-// Counts a mark, or a symbol that's in the tree.
-pub fn Model.record(edit self, leaf: Leaf) {
+// Counts the mark or the symbol at a node.
+pub inline fn Model.record(edit self, node: Node) {
   // Every symbol keeps its leaf, even through a halving.
   claim identical(@symbols, old @symbols)
   claim never allocates
 
-  @tree.increment(leaf)
+  @tree.increment(node)
   @age()
 }
 
@@ -73,7 +73,7 @@ pub fn Model.admit(edit self, symbol: u32) {
   claim if not (old @tree).is_full() { SymbolTable.remove never called }
   claim never allocates
 
-  @tree.increment(escape_leaf)
+  @tree.increment(@tree.node_of(escape_leaf))
   leaf = if @tree.is_full() { @take_over_rarest() } else { @tree.add_leaf() }
   @symbols.insert(symbol, leaf)
   @age()
@@ -84,11 +84,11 @@ pub fn Model.admit(edit self, symbol: u32) {
 fn Model.take_over_rarest(edit self) -> Leaf {
   leaf = @tree.lightest_leaf(first_symbol_leaf) else panic("a full tree holds a symbol")
   @symbols.remove(leaf)
-  @tree.increment(leaf)
+  @tree.increment(@tree.node_of(leaf))
   leaf
 }
 
-fn Model.age(edit self) {
+inline fn Model.age(edit self) {
   @until_halving -= 1
   if @until_halving == 0 {
     @tree.halve()
@@ -110,6 +110,7 @@ fn Model.entry(self, leaf: Leaf) -> Entry {
     else => :symbol(@symbol_at(leaf))
   }
 
-  code = @tree.code(leaf)
-  Entry { token, count: @tree.count(leaf), code: code.bits.to_radix(2, code.length) }
+  node = @tree.node_of(leaf)
+  code = @tree.code(node)
+  Entry { token, count: @tree.weight(node), code: code.bits.to_radix(2, code.length) }
 }

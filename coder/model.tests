@@ -2,7 +2,7 @@ import ./huffman { is_optimal_prefix_code }
 
 fn Model.see(edit self, symbols: [u32]) {
   for symbol in symbols {
-    if @leaf_of(symbol) is some(leaf) { @record(leaf) } else { @admit(symbol) }
+    if @leaf_of(symbol) is some(leaf) { @record(@tree.node_of(leaf)) } else { @admit(symbol) }
   }
 }
 

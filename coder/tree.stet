@@ -4,26 +4,27 @@
 // even position and the odd one after it. A tree that can be laid out like that is a Huffman tree
 // (Gallager's sibling property). Adding 1 to a node keeps the order if it's the first node of its
 // weight, so an update swaps each node on its way to the root with that first one.
+//
+// Light nodes tie all the time, so a table gives the first node of each low weight, and an update
+// swaps without asking whether it has to. The heavy nodes are in the crown.
+
+import hint
+import ./crown { Crown }
 
 // Leaves are numbered from 0 in the order that they're added, and keep their numbers as they move.
 pub type Leaf = u32
 
 // A position in the node array.
-type Node = u32
+pub type Node = u32
 
-const no_node: Node = 0
 const root: Node = 1
 
-// What hangs at a position: a branch's first child, which is even, or twice a leaf's number plus 1.
+// What hangs at a position: half the position of a pair of children, or a leaf's number plus
+// first_leaf_link.
 type Link = u32
 
-fn leaf_link(leaf: Leaf) -> Link { 2 * leaf + 1 }
-fn is_leaf(link: Link) -> Bool { link % 2 == 1 }
-fn linked_leaf(link: Link) -> Leaf { link / 2 }
-
-// Nodes of one weight share no leaves, so fewer than this many can tie at a weight above
-// max_total / max_scan. A short scan finds the first of those, and a table covers lower weights.
-const max_scan = 32
+// In the crown, the weight here means nothing.
+type Cell { link: Link, weight: u32 }
 
 // The path from the root to a leaf, in the low bits, with the first step highest. A leaf at depth d
 // needs a total of at least Fibonacci(d + 2), so with 32-bit weights no code is over 45 bits long.
@@ -31,95 +32,192 @@ pub data Code { bits: u64, length: Int }
 
 pub type Tree {
   pub readonly leaf_count: u32,
-  weights: List<u32>,   // By node.
-  links: List<Link>,    // By node.
+  first_leaf_link: Link,
+  cells: List<Cell>,    // By node.
   holders: List<Node>,  // By link: the node that it hangs at.
-  heavier: List<u32>,   // By weight: how many nodes weigh more than that.
+  firsts: List<Node>,   // By weight: the first position below the crown that weighs at most that.
+  safe_weight: u32,     // A node that's lighter than this can't reach the crown in one step.
+  crown: Crown,
 }
 
 // Returns a tree of leaves 0 and 1, each with a count of 1. It never needs more memory than it has
-// now. Updates stay fast while the counts add up to at most max_total.
-pub fn Tree.new(max_leaves: Size, max_total: u32) -> Tree {
-  require 2 <= max_leaves < 1 << 31
+// now. The counts may add up to at most max_total. A node joins the crown at heavy_weight, or at a
+// higher weight if too many could reach that one.
+pub fn Tree.new(max_leaves: Size, max_total: u32, heavy_weight: u32 = 4096) -> Tree {
+  require 2 <= max_leaves < 1 << 31, heavy_weight >= 2
 
+  // The nodes that weigh at least w form a tree whose tips share no leaves, so there are fewer than
+  // 2 * total / w of them.
+  heavy = max(min(heavy_weight, max_total), max_total.ceil_div(crown.max_size / 2 - 2))
   var tree = Tree {
-    leaf_count: 1,
-    weights: List.filled(2 * max_leaves, u32(0)),
-    links: List.filled(2 * max_leaves, no_node),
-    holders: List.filled(2 * max_leaves, no_node),
-    heavier: List.filled(max_total / max_scan + 1, u32(0)),
+    leaf_count: 2,
+    first_leaf_link: u32(max_leaves),
+    cells: List.filled(2 * max_leaves, Cell { link: 0, weight: 0 }),
+    holders: List.filled(2 * max_leaves, root),
+    firsts: List.filled(heavy, root),
+    safe_weight: 0,
+    crown: Crown.new(2 * (max_total / heavy + 2)),
   }
 
-  tree.attach(root, leaf_link(0))
-  tree.increment(0)
-  _ = tree.add_leaf()
+  tree.place(root, Cell { link: 1, weight: 0 })
+  for leaf in 0..u32(2) {
+    tree.place(2 + leaf, Cell { link: tree.leaf_link(leaf), weight: 1 })
+  }
+
+  tree.find_firsts()
   tree
 }
 
-pub fn Tree.is_full(self) -> Bool { 2 * @leaf_count == @links.size }
+pub fn Tree.is_full(self) -> Bool { 2 * @leaf_count == @cells.size }
 
-pub fn Tree.count(self, leaf: Leaf) -> u32 { @weights[@node_of(leaf)] }
+pub inline fn Tree.node_of(self, leaf: Leaf) -> Node { @holders[@leaf_link(leaf)] }
 
-pub fn Tree.code(self, leaf: Leaf) -> Code {
-  var node = @node_of(leaf), bits = u64(0), length = 0
-  while node != root {
+pub inline fn Tree.weight(self, node: Node) -> u32 {
+  if node < @crown.size { @crown.weight(node) } else { @cells[node].weight }
+}
+
+pub inline fn Tree.code(self, start: Node) -> Code {
+  var node = start, bits = u64(0), length = 0
+  while node >= @crown.size or not @crown.knows(node) {
     bits |= u64(node % 2) << length
     length += 1
     node = @parent_of(node)
   }
 
-  Code { bits, length }
+  (top_bits, top_length) = @crown.code(node)
+  Code { bits: u64(top_bits) << length | bits, length: length + top_length }
 }
 
-// Returns the leaf whose code is at the top of window, and that code's length.
-pub fn Tree.follow(self, window: u64) -> (Leaf, Int) {
-  var link = @links[root], rest = window, length = 0
-  while not is_leaf(link) {
-    link = @links[Int(link) + Int(rest >> 63)]
+// Returns the leaf whose code is at the top of window, its node and that code's length.
+pub inline fn Tree.follow(self, window: u64) -> (Leaf, Node, Int) {
+  (top, top_length) = @crown.follow(window)
+  var node = top, rest = window <<% top_length, length = Int(top_length)
+  while @cells[node].link < @first_leaf_link {
+    node = 2 * @cells[node].link + u32(rest >> 63)
     rest = rest <<% 1
     length += 1
   }
 
-  (linked_leaf(link), length)
+  (@cells[node].link - @first_leaf_link, node, length)
 }
 
 // Returns the lightest leaf whose number is at least first_leaf, if there's one.
 pub fn Tree.lightest_leaf(self, first_leaf: Leaf) -> Leaf? {
   claim if result is some(leaf) { leaf >= first_leaf }
 
-  for link in reverse @links[root..=@last_node()] {
-    if is_leaf(link) and linked_leaf(link) >= first_leaf { return linked_leaf(link) }
+  for cell in reverse @cells[root..=@last_node()] {
+    if cell.link >= @leaf_link(first_leaf) { return cell.link - @first_leaf_link }
   }
 
   none
 }
 
-// Adds 1 to a leaf's count, in at most one step for each bit of its code and one for the root.
-pub fn Tree.increment(edit self, leaf: Leaf) {
+// Adds 1 to the count of the leaf at a node, in at most one step for each bit of its code.
+pub inline fn Tree.increment(edit self, start: Node) {
   claim never allocates
 
-  var node = @node_of(leaf)
-  while node != no_node {
-    weight = @weights[node]
-    if @weights[node - 1] == weight {
-      first = @first_tied_with(node)
-      @swap_subtrees(node, first)
-      node = first
+  var node = start, cell = @cells[start]
+  while node >= @crown.size {
+    if cell.weight >= @safe_weight {
+      hint.cold_path()
+      return @climb(@approach_crown(node))
     }
 
-    @weights[node] = weight + 1
-    if weight < @heavier.size { @heavier[weight] = node }
-    node = @parent_of(node)
+    (node, cell) = @count_light(node, cell)
+  }
+
+  if node != root and @crown.knows(node) { node = @crown.count(node) }
+  if node != root { @climb(node) }
+}
+
+// Counts a node that stays below the crown. Returns its new parent, with that one's weight so far.
+inline fn Tree.count_light(edit self, node: Node, cell: Cell) -> (Node, Cell) {
+  first = @firsts[cell.weight]
+  @firsts[cell.weight] = first + 1
+  @place(node, @cells[first])
+  @place(first, Cell { ..cell, weight: cell.weight + 1 })
+
+  // Adding up the pair is quicker than waiting for the parent's position and reading its cell.
+  (@parent_of(first), Cell { link: first / 2, weight: cell.weight + @cells[first ^ 1].weight })
+}
+
+// Goes on with an update whose next step may cross into the crown. Returns the first node of the
+// crown that's still to be counted.
+fn Tree.approach_crown(edit self, start: Node) -> Node {
+  var node = start
+  while node >= @crown.size {
+    cell = @cells[node]
+    crown_weight = @crown.weight(@crown.size - 1)
+    if cell.weight == crown_weight { return @swap(node, @crown.first_within(cell.weight)) }
+    if cell.weight == @heavy_weight() - 1 {
+      first = @swap(node, @crown.size)
+      @grow_crown(cell.weight, @cells[first + 1].weight)
+      return first
+    }
+
+    @safe_weight = min(crown_weight, @heavy_weight() - 1)
+    node = @count_light(node, cell).0
+  }
+
+  node
+}
+
+// Counts a node of the crown and its ancestors, whatever ties or unknown routes are in the way.
+fn Tree.climb(edit self, start: Node) {
+  var node = start
+  while node != root {
+    weight = @crown.weight(node)
+    if @crown.weight(node - 1) == weight {
+      is_wide_tie = @crown.weight(node - 2) == weight
+      node = @swap(node, if is_wide_tie { @crown.first_within(weight) } else { node - 1 })
+    }
+
+    @learn_route(node)
+    node = @crown.count(node)
   }
 }
 
-inline fn Tree.first_tied_with(self, node: Node) -> Node {
-  weight = @weights[node]
-  if weight < @heavier.size { return root + @heavier[weight] }
+fn Tree.grow_crown(edit self, first_weight: u32, second_weight: u32) {
+  @crown.grow(first_weight, second_weight)
+  @firsts[second_weight..].fill(@crown.size)
+  @safe_weight = 0
+}
 
-  var first = node
-  while @weights[first - 1] == weight { first -= 1 }
+// Trades the subtrees of two nodes of one weight, and returns the second node.
+fn Tree.swap(edit self, node: Node, first: Node) -> Node {
+  @forget_routes_below(node)
+  @forget_routes_below(first)
+  link = @cells[node].link
+  @attach(node, @cells[first].link)
+  @attach(first, link)
   first
+}
+
+fn Tree.learn_route(edit self, node: Node) {
+  if @crown.knows(node) { return }
+  @learn_route(@parent_of(node))
+  @crown.learn(node, @parent_of(node))
+}
+
+fn Tree.forget_routes_below(edit self, node: Node) {
+  if @forget_children(node) { @crown.stop_at(node) }
+}
+
+// Forgets the routes of a node's descendants, and returns whether any were known.
+fn Tree.forget_children(edit self, node: Node) -> Bool {
+  link = @cells[node].link
+  if link >= @crown.size / 2 { return false }
+
+  var was_known = false
+  for child in 2 * link..2 * link + 2 {
+    if @crown.knows(child) {
+      was_known = true
+      @crown.forget(child)
+      _ = @forget_children(child)
+    }
+  }
+
+  was_known
 }
 
 // Adds a leaf with a count of 1, by splitting the lightest leaf's node in two.
@@ -129,15 +227,19 @@ pub fn Tree.add_leaf(edit self) -> Leaf {
 
   leaf = @leaf_count
   parent = @last_node()
-  weight = @weights[parent]
-  @attach(parent + 1, @links[parent])
-  @attach(parent + 2, leaf_link(leaf))
-  @attach(parent, parent + 1)
-  @weights[parent + 1] = weight
-  for lower in 0..min(Int(weight), @heavier.size) { @heavier[lower] += 1 }
+  weight = @weight(parent)
+  @attach(parent + 1, @cells[parent].link)
+  @attach(parent + 2, @leaf_link(leaf))
+  @attach(parent, @leaf_count)
+  if weight >= @heavy_weight() {
+    @grow_crown(weight, 0)
+  } else {
+    @set_weight(parent + 1, weight)
+    for edit first in @firsts[..weight] { first += 1 }
+  }
 
   @leaf_count += 1
-  @increment(leaf)
+  @increment(parent + 2)
   leaf
 }
 
@@ -145,65 +247,81 @@ pub fn Tree.add_leaf(edit self) -> Leaf {
 pub fn Tree.halve(edit self) {
   claim never allocates
 
+  // Until the new weights are known, the crown takes every position that could be heavy.
+  @resize_crown(u32(min(@crown.room(), @last_node() + 1)))
   @gather_halved_leaves()
   @merge_gathered_leaves()
-  @recount_heavier()
+  @resize_crown(@crown.first_within(@heavy_weight() - 1).round_up(2))
+  @find_firsts()
+}
+
+fn Tree.resize_crown(edit self, size: u32) {
+  for node in @crown.size..size { @crown.set_weight(node, @cells[node].weight) }
+  for node in size..@crown.size { @cells[node].weight = @crown.weight(node) }
+  @crown.reset(size)
+  @safe_weight = 0
 }
 
 // Packs the leaves at the front of the array. Halving keeps their order, so they need no sort.
 fn Tree.gather_halved_leaves(edit self) {
-  var to = root
-  for node in root..=@last_node() {
-    link = @links[node]
-    @weights[to] = @weights[node].ceil_div(2)
-    @links[to] = link
-    to += u32(is_leaf(link))  // A branch is overwritten by the next node.
+  var to = root + 1
+  for node in root + 1..=@last_node() {
+    link = @cells[node].link
+    @set_weight(to, @weight(node).ceil_div(2))
+    @cells[to].link = link
+    to += u32(link >= @first_leaf_link)  // A branch is overwritten by the next node.
   }
 }
 
 // Huffman's algorithm with two queues, which fills the array from its light end. It works in place,
 // since the node being filled is never in front of a leaf that's still waiting.
 fn Tree.merge_gathered_leaves(edit self) {
-  var next_leaf = @leaf_count, next_pair = @last_node() - 1
-  for node in reverse root..@last_node() + 1 {
+  var next_leaf = root + @leaf_count, next_pair = @last_node() - 1
+  for node in reverse root + 1..@last_node() + 1 {
     if next_pair > node {
-      pair_weight = @weights[next_pair] + @weights[next_pair + 1]
+      pair_weight = @weight(next_pair) + @weight(next_pair + 1)
 
-      // A leaf wins a tie, which keeps the longest code as short as it can be.
-      if next_leaf == no_node or pair_weight < @weights[next_leaf] {
-        @weights[node] = pair_weight
-        @attach(node, next_pair)
+      // A leaf wins a tie, which keeps the longest code as short as it can be. The root outweighs
+      // every pair, so the queue of leaves ends there.
+      if pair_weight < @weight(next_leaf) {
+        @set_weight(node, pair_weight)
+        @attach(node, next_pair / 2)
         next_pair -= 2
         continue
       }
     }
 
-    @weights[node] = @weights[next_leaf]
-    @attach(node, @links[next_leaf])
+    @set_weight(node, @weight(next_leaf))
+    @attach(node, @cells[next_leaf].link)
     next_leaf -= 1
   }
 }
 
-fn Tree.recount_heavier(edit self) {
-  var node = @last_node()
-  for weight in 0..@heavier.size {
-    while node != no_node and @weights[node] <= weight { node -= 1 }
-    @heavier[weight] = node
+fn Tree.find_firsts(edit self) {
+  var first = @last_node() + 1
+  for weight in 0..@firsts.size {
+    while first > @crown.size and @cells[first - 1].weight <= weight { first -= 1 }
+    @firsts[weight] = first
   }
 }
 
-fn Tree.node_of(self, leaf: Leaf) -> Node { @holders[leaf_link(leaf)] }
-fn Tree.parent_of(self, node: Node) -> Node { @holders[node & ~1] }
+// Every node that weighs this much is in the crown.
+fn Tree.heavy_weight(self) -> u32 { u32(@firsts.size) }
+
+fn Tree.leaf_link(self, leaf: Leaf) -> Link { @first_leaf_link + leaf }
+fn Tree.parent_of(self, node: Node) -> Node { @holders[node / 2] }
 fn Tree.last_node(self) -> Node { 2 * @leaf_count - 1 }
 
-inline fn Tree.swap_subtrees(edit self, a: Node, b: Node) {
-  link = @links[a]
-  @attach(a, @links[b])
-  @attach(b, link)
+inline fn Tree.set_weight(edit self, node: Node, weight: u32) {
+  if node < @crown.size { @crown.set_weight(node, weight) } else { @cells[node].weight = weight }
 }
 
 // Hangs a leaf or a pair of children at a node, and points it back there.
 inline fn Tree.attach(edit self, node: Node, link: Link) {
-  @links[node] = link
-  @holders[link] = node
+  @place(node, Cell { ..@cells[node], link })
+}
+
+inline fn Tree.place(edit self, node: Node, cell: Cell) {
+  @cells[node] = cell
+  @holders[cell.link] = node
 }

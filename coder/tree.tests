@@ -1,38 +1,43 @@
 import random
 import ./huffman { is_optimal_prefix_code }
 
-fn Tree.counts(self) -> List<Int> { List.filled_by(@leaf_count, leaf => Int(@count(u32(leaf)))) }
+fn Tree.code_of(self, leaf: Leaf) -> Code { @code(@node_of(leaf)) }
+fn Tree.count_of(self, leaf: Leaf) -> Int { @weight(@node_of(leaf)) }
+fn Tree.counts(self) -> List<Int> { List.filled_by(@leaf_count, leaf => @count_of(u32(leaf))) }
+fn Tree.see(edit self, leaf: Leaf) { @increment(@node_of(leaf)) }
 
 fn expect_sound(tree: Tree) {
   var rows = List<(Int, Text)>()
   for leaf in 0..tree.leaf_count {
-    code = tree.code(leaf)
-    rows.push((tree.count(leaf), code.bits.to_radix(2, code.length)))
-    expect tree.follow(code.bits << (64 - code.length)) == (leaf, code.length)
+    code = tree.code_of(leaf)
+    rows.push((tree.count_of(leaf), code.bits.to_radix(2, code.length)))
+    expect tree.follow(code.bits << (64 - code.length)) == (leaf, tree.node_of(leaf), code.length)
   }
 
   expect is_optimal_prefix_code(rows)
 
-  weights = tree.weights[root..=tree.last_node()]
+  weights = List.filled_by(tree.last_node(), index => tree.weight(root + u32(index)))
   expect weights.reversed().is_sorted()
-  for weight, heavier in tree.heavier {
-    expect heavier == weights.partition_point(other => other > weight)
+  light = weights[tree.crown.size - 1..]
+  expect light.all(weight => weight < tree.heavy_weight())
+  for weight, first in tree.firsts {
+    expect first == tree.crown.size + light.partition_point(other => other > weight)
   }
 }
 
 test "a common leaf gets a short code" {
   var tree = Tree.new(4, 100)
   expect tree.add_leaf() == 2 and tree.add_leaf() == 3 and tree.is_full()
-  expect tree.code(3).length == 2
-  for _ in 0..3 { tree.increment(3) }
-  expect tree.counts() == [1, 1, 1, 4] and tree.code(3).length == 1
+  expect tree.code_of(3).length == 2
+  for _ in 0..3 { tree.see(3) }
+  expect tree.counts() == [1, 1, 1, 4] and tree.code_of(3).length == 1
 }
 
 type Step = add | increment(u8) | halve
 
-// The three totals have ties found by scanning, by both ways, and by the table.
+// The three heavy weights put nearly all of the nodes in the crown, some of them, and none.
 test "the tree is optimal for a plain list of counts after every step" (steps: List<Step>) {
-  var tree = Tree.new(12, each(0, 100, 3000)), counts: List<Int> = [1, 1]
+  var tree = Tree.new(12, u32(steps.size + 100), each(2, 5, 3000)), counts: List<Int> = [1, 1]
   for step in steps {
     match step {
       :add => if counts.size < 12 {
@@ -41,7 +46,7 @@ test "the tree is optimal for a plain list of counts after every step" (steps: L
       }
       :increment(pick) => {
         leaf = u32(pick) % tree.leaf_count
-        tree.increment(leaf)
+        tree.see(leaf)
         counts[leaf] += 1
       }
       :halve => {
@@ -57,30 +62,30 @@ test "the tree is optimal for a plain list of counts after every step" (steps: L
 
 // An update takes a step for each node above the leaf's new place, so this limits its work.
 test "an update never climbs a longer path than the code that was sent" (seed: u32) {
-  var tree = Tree.new(100, 1200), rng = random.new(seed)
+  var tree = Tree.new(100, 1200, each(10, 1200)), rng = random.new(seed)
   for _ in 0..1000 {
     if rng.chance(0.1) and not tree.is_full() { _ = tree.add_leaf() }
     leaf = u32(rng.below(rng.below(tree.leaf_count) + 1))
-    sent = tree.code(leaf)
-    tree.increment(leaf)
-    expect tree.code(leaf).length <= sent.length
+    sent = tree.code_of(leaf)
+    tree.see(leaf)
+    expect tree.code_of(leaf).length <= sent.length
   }
 
   expect_sound(tree)
 }
 
 test "a leaf can join a tree whose lightest leaf is heavy" {
-  var tree = Tree.new(3, each(200, 10_000))
-  for turn in 0..100 { tree.increment(u32(turn % 2)) }
+  var tree = Tree.new(3, 200, each(10, 200))
+  for turn in 0..100 { tree.see(u32(turn % 2)) }
   _ = tree.add_leaf()
   expect tree.counts() == [51, 51, 1]
   expect_sound(tree)
 }
 
 test "a large tree stays optimal as it's halved down to counts of 1" (seed: u32) {
-  var tree = Tree.new(50, 600), rng = random.new(seed)
+  var tree = Tree.new(50, 600, each(4, 600)), rng = random.new(seed)
   while not tree.is_full() { _ = tree.add_leaf() }
-  for _ in 0..500 { tree.increment(u32(rng.below(rng.below(50) + 1))) }
+  for _ in 0..500 { tree.see(u32(rng.below(rng.below(50) + 1))) }
   for _ in 0..9 {
     halves = tree.counts().map(count => (count + 1) / 2)
     tree.halve()
