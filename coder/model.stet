@@ -1,7 +1,7 @@
 // What each end of a stream knows: which symbols are in the tree, and how common they are. Both
 // ends make the same calls on a Model, which is what keeps their trees identical.
 
-import ./symbols { SymbolTable }
+import ./symbols { SymbolTable, first_symbol_leaf }
 import ./tree { Leaf, Node, Tree }
 
 pub type SymbolBits = Int where 1 <= it <= 32
@@ -25,7 +25,6 @@ pub data Entry { token: Token, count: Int, code: Text }
 
 pub const escape_leaf: Leaf = 0
 pub const mark_leaf: Leaf = 1
-const first_symbol_leaf: Leaf = 2
 
 pub type Model {
   pub readonly settings: Settings,
@@ -41,18 +40,19 @@ pub fn Model.new(settings: Settings) -> Model {
   // at most a half for each leaf. This is the total at which a halving takes off as much as that.
   max_total = u32(4 * settings.halving_period + max_leaves)
 
+  symbols = SymbolTable.new(settings.capacity)
   Model {
     settings,
-    tree: Tree.new(max_leaves, max_total),
-    symbols: SymbolTable.new(max_leaves),
+    tree: Tree.new(max_leaves, symbols.leaf_limit, max_total),
+    symbols,
     until_halving: settings.halving_period,
   }
 }
 
 pub inline fn Model.leaf_of(self, symbol: u32) -> Leaf? { @symbols.leaf_of(symbol) }
 
-pub fn Model.symbol_at(self, leaf: Leaf) -> u32 {
-  require first_symbol_leaf <= leaf < @tree.leaf_count
+pub inline fn Model.symbol_at(self, leaf: Leaf) -> u32 {
+  require leaf >= first_symbol_leaf
 
   @symbols.symbol_at(leaf)
 }
@@ -74,18 +74,17 @@ pub fn Model.admit(edit self, symbol: u32) {
   claim never allocates
 
   @tree.increment(@tree.node_of(escape_leaf))
-  leaf = if @tree.is_full() { @take_over_rarest() } else { @tree.add_leaf() }
-  @symbols.insert(symbol, leaf)
+  if @tree.is_full() { @replace_rarest(symbol) } else { @tree.add_leaf(@symbols.insert(symbol)) }
   @age()
 }
 
-// Drops the rarest symbol, and returns its leaf with 1 added to the count, as the Space-Saving
-// algorithm does. A newcomer that started again from 1 would always be the next to go.
-fn Model.take_over_rarest(edit self) -> Leaf {
-  leaf = @tree.lightest_leaf(first_symbol_leaf) else panic("a full tree holds a symbol")
+// Drops the rarest symbol, and gives its place to a new one with 1 added to the count, as the
+// Space-Saving algorithm does. A newcomer that started again from 1 would always be the next to go.
+fn Model.replace_rarest(edit self, symbol: u32) {
+  (leaf, node) = @tree.lightest_leaf(first_symbol_leaf) else panic("a full tree holds a symbol")
   @symbols.remove(leaf)
-  @tree.increment(@tree.node_of(leaf))
-  leaf
+  @tree.renumber(node, @symbols.insert(symbol))
+  @tree.increment(node)
 }
 
 inline fn Model.age(edit self) {
@@ -98,19 +97,18 @@ inline fn Model.age(edit self) {
 
 // Lists every leaf, in the order of their codes.
 pub fn Model.codebook(self) -> List<Entry> {
-  var entries = List.filled_by(@tree.leaf_count, leaf => @entry(u32(leaf)))
+  var entries = @tree.leaves().map(((leaf, node)) => @entry(leaf, node))
   entries.sort_by(entry => entry.code[..])
   entries
 }
 
-fn Model.entry(self, leaf: Leaf) -> Entry {
+fn Model.entry(self, leaf: Leaf, node: Node) -> Entry {
   token: Token = match leaf {
     model.escape_leaf => :escape
     model.mark_leaf => :mark
     else => :symbol(@symbol_at(leaf))
   }
 
-  node = @tree.node_of(leaf)
   code = @tree.code(node)
   Entry { token, count: @tree.weight(node), code: code.bits.to_radix(2, code.length) }
 }

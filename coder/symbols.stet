@@ -1,83 +1,97 @@
-// Finds a symbol's leaf and a leaf's symbol, in a fixed amount of memory.
+// Gives each symbol a leaf, and finds either from the other, in a fixed amount of memory.
 //
-// It's a hash table whose buckets are digital search trees. The top bits of a symbol's hash choose
-// the bucket, and each further bit chooses a child. No two symbols have the same 32-bit hash, so
-// even symbols that were picked to collide can't make a search longer than 32 steps.
+// It's a hash table, and a leaf's number is its symbol's place in it. A bucket has 16 ways, whose
+// one-byte tags are searched all at once. The leaves are numbered way by way, and a symbol takes
+// the first free way, so the symbols that came first, which tend to be the common ones, share cache
+// lines.
 
+import masks
+import ./overflow { Overflow }
 import ./tree { Leaf }
 
-// Leaf 0 can't be given a symbol.
-const vacant: Leaf = 0
+// The leaves before this one are never given to a symbol.
+pub const first_symbol_leaf: Leaf = 2
 
-// This has to be odd, or two symbols could have the same hash.
+const ways = 16
+const symbols_per_bucket = 10
+const vacant: u8 = 0
 const multiplier: u32 = 0x9e37_79b1
 
 pub type SymbolTable {
-  symbols: List<u32>,  // By leaf.
-  slots: List<Leaf>,   // Two children for each leaf, and then the buckets.
-  bucket_bits: Int,
+  tags: List<[u8; ways]>,  // By bucket.
+  symbols: List<u32>,      // By leaf. The overflow's leaves come after these.
+  overflow: Overflow,
+  pub readonly leaf_limit: Size,  // Every leaf's number is below this.
 }
 
-pub fn SymbolTable.new(max_leaves: Size) -> SymbolTable {
-  require 1 <= max_leaves < 1 << 31
+pub fn SymbolTable.new(capacity: Size) -> SymbolTable {
+  require 1 <= capacity <= 1 << 30
 
-  bucket_bits = u32(max_leaves).bit_width()
+  buckets = capacity.ceil_div(symbols_per_bucket)
+  size = first_symbol_leaf + ways * buckets
   SymbolTable {
-    symbols: List.filled(max_leaves, u32(0)),
-    slots: List.filled(2 * max_leaves + (1 << bucket_bits), vacant),
-    bucket_bits,
+    tags: List.filled(buckets, [vacant; ways]),
+    symbols: List.filled(size, u32(0)),
+    overflow: Overflow.new(capacity),
+    leaf_limit: size + capacity + 1,
   }
 }
 
 pub inline fn SymbolTable.leaf_of(self, symbol: u32) -> Leaf? {
-  leaf = @slots[@slot_for(symbol)]
-  if leaf == vacant { none } else { leaf }
+  (bucket, tag) = @hash(symbol)
+  var matches = @ways_with(bucket, tag)
+  while matches != 0 {
+    leaf = @leaf_at(bucket, matches.trailing_zeros())
+    if @symbols[leaf] == symbol { return leaf }
+    matches &= matches - 1
+  }
+
+  @first_overflow_leaf() + (try @overflow.seat_of(symbol))
 }
 
-pub fn SymbolTable.symbol_at(self, leaf: Leaf) -> u32 { @symbols[leaf] }
+pub inline fn SymbolTable.symbol_at(self, leaf: Leaf) -> u32 {
+  if leaf < @symbols.size {
+    @symbols[leaf]
+  } else {
+    @overflow.symbol_at(leaf - @first_overflow_leaf())
+  }
+}
 
-// Gives a symbol to a leaf that has none.
-pub fn SymbolTable.insert(edit self, symbol: u32, leaf: Leaf) {
-  require leaf != vacant
+// Gives a leaf to a symbol that has none.
+pub inline fn SymbolTable.insert(edit self, symbol: u32) -> Leaf {
+  (bucket, tag) = @hash(symbol)
+  free = @ways_with(bucket, vacant)
+  if free == 0 { return @first_overflow_leaf() + @overflow.insert(symbol) }
 
-  slot = @slot_for(symbol)
-  if @slots[slot] != vacant { panic("a symbol only has one leaf") }
-  @slots[slot] = leaf
+  way = free.trailing_zeros()
+  leaf = @leaf_at(bucket, way)
+  @tags[bucket][way] = tag
   @symbols[leaf] = symbol
+  leaf
 }
 
 // Takes a leaf's symbol away.
-pub fn SymbolTable.remove(edit self, leaf: Leaf) {
-  slot = @slot_for(@symbols[leaf])
-  if @slots[slot] != leaf { panic("only a leaf that has a symbol is removed") }
+pub inline fn SymbolTable.remove(edit self, leaf: Leaf) {
+  if leaf >= @symbols.size { return @overflow.remove(leaf - @first_overflow_leaf()) }
 
-  // Every descendant's hash leads through this slot, so any of them can move up into it.
-  heir = replace(edit @slots[@childless_slot_under(slot)], vacant)
-  if heir == leaf { return }
-  @slots[slot] = heir
-  for side in 0..2 { @slots.swap(child_slot(heir, side), child_slot(leaf, side)) }
+  place = leaf - first_symbol_leaf
+  buckets = u32(@tags.size)
+  @tags[place % buckets][place / buckets] = vacant
 }
 
-// Returns the slot that has the symbol's leaf, or else the vacant one where that belongs.
-inline fn SymbolTable.slot_for(self, symbol: u32) -> Int {
-  hash = symbol *% multiplier
-  var slot = 2 * @symbols.size + Int(hash >> (32 - @bucket_bits)), rest = hash <<% @bucket_bits
-  while @slots[slot] != vacant and @symbols[@slots[slot]] != symbol {
-    slot = child_slot(@slots[slot], rest >> 31)
-    rest = rest <<% 1
-  }
-
-  slot
+// Returns the symbol's bucket and tag.
+inline fn SymbolTable.hash(self, symbol: u32) -> (Int, u8) {
+  scaled = u64(symbol *% multiplier) * u64(@tags.size)
+  (Int(scaled >> 32), max(u8.wrap(scaled >> 24), vacant + 1))
 }
 
-fn SymbolTable.childless_slot_under(self, top: Int) -> Int {
-  var slot = top
-  loop {
-    leaf = @slots[slot]
-    child = child_slot(leaf, Int(@slots[child_slot(leaf, 0)] == vacant))
-    if @slots[child] == vacant { return slot }
-    slot = child
-  }
+inline fn SymbolTable.ways_with(self, bucket: Int, tag: u8) -> u16 {
+  tags = @tags[bucket]
+  masks.bitmask_x16(way => tags[way] == tag)
 }
 
-fn child_slot(leaf: Leaf, side: Int) -> Int { 2 * Int(leaf) + side }
+inline fn SymbolTable.leaf_at(self, bucket: Int, way: Int) -> Leaf {
+  u32(first_symbol_leaf + way * @tags.size + bucket)
+}
+
+fn SymbolTable.first_overflow_leaf(self) -> Leaf { u32(@symbols.size) }

@@ -11,7 +11,7 @@
 import hint
 import ./crown { Crown }
 
-// Leaves are numbered from 0 in the order that they're added, and keep their numbers as they move.
+// The caller numbers the leaves, and they keep their numbers as they move.
 pub type Leaf = u32
 
 // A position in the node array.
@@ -41,9 +41,14 @@ pub type Tree {
 }
 
 // Returns a tree of leaves 0 and 1, each with a count of 1. It never needs more memory than it has
-// now. The counts may add up to at most max_total. A node joins the crown at heavy_weight, or at a
-// higher weight if too many could reach that one.
-pub fn Tree.new(max_leaves: Size, max_total: u32, heavy_weight: u32 = 4096) -> Tree {
+// now. Leaves' numbers have to be below leaf_limit, and the counts may add up to at most max_total.
+// A node joins the crown at heavy_weight, or at a higher weight if too many could reach that one.
+pub fn Tree.new(
+  max_leaves: Size,
+  leaf_limit: Size,
+  max_total: u32,
+  heavy_weight: u32 = 4096,
+) -> Tree {
   require 2 <= max_leaves < 1 << 31, heavy_weight >= 2
 
   // The nodes that weigh at least w form a tree whose tips share no leaves, so there are fewer than
@@ -53,7 +58,7 @@ pub fn Tree.new(max_leaves: Size, max_total: u32, heavy_weight: u32 = 4096) -> T
     leaf_count: 2,
     first_leaf_link: u32(max_leaves),
     cells: List.filled(2 * max_leaves, Cell { link: 0, weight: 0 }),
-    holders: List.filled(2 * max_leaves, root),
+    holders: List.filled(max_leaves + leaf_limit, u32(0)),
     firsts: List.filled(heavy, root),
     safe_weight: 0,
     crown: Crown.new(2 * (max_total / heavy + 2)),
@@ -101,15 +106,30 @@ pub inline fn Tree.follow(self, window: u64) -> (Leaf, Node, Int) {
   (@cells[node].link - @first_leaf_link, node, length)
 }
 
-// Returns the lightest leaf whose number is at least first_leaf, if there's one.
-pub fn Tree.lightest_leaf(self, first_leaf: Leaf) -> Leaf? {
-  claim if result is some(leaf) { leaf >= first_leaf }
+// Returns the lightest leaf whose number is at least first_leaf, and its node, if there's one.
+pub inline fn Tree.lightest_leaf(self, first_leaf: Leaf) -> (Leaf, Node)? {
+  claim if result is some((leaf, _)) { leaf >= first_leaf }
 
-  for cell in reverse @cells[root..=@last_node()] {
-    if cell.link >= @leaf_link(first_leaf) { return cell.link - @first_leaf_link }
+  for node in reverse root..@last_node() + 1 {
+    link = @cells[node].link
+    if link >= @leaf_link(first_leaf) { return (link - @first_leaf_link, node) }
   }
 
   none
+}
+
+// Gives another number to the leaf at a node.
+pub inline fn Tree.renumber(edit self, node: Node, leaf: Leaf) { @attach(node, @leaf_link(leaf)) }
+
+// Lists every leaf and its node.
+pub fn Tree.leaves(self) -> List<(Leaf, Node)> {
+  var leaves = List<(Leaf, Node)>()
+  for node in root..=@last_node() {
+    link = @cells[node].link
+    if link >= @first_leaf_link { leaves.push((link - @first_leaf_link, node)) }
+  }
+
+  leaves
 }
 
 // Adds 1 to the count of the leaf at a node, in at most one step for each bit of its code.
@@ -221,11 +241,10 @@ fn Tree.forget_children(edit self, node: Node) -> Bool {
 }
 
 // Adds a leaf with a count of 1, by splitting the lightest leaf's node in two.
-pub fn Tree.add_leaf(edit self) -> Leaf {
+pub fn Tree.add_leaf(edit self, leaf: Leaf) {
   require not @is_full()
   claim never allocates
 
-  leaf = @leaf_count
   parent = @last_node()
   weight = @weight(parent)
   @attach(parent + 1, @cells[parent].link)
@@ -240,7 +259,6 @@ pub fn Tree.add_leaf(edit self) -> Leaf {
 
   @leaf_count += 1
   @increment(parent + 2)
-  leaf
 }
 
 // Halves every count, rounding up so that none reaches 0, and rebuilds the tree in linear time.

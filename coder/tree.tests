@@ -4,6 +4,7 @@ import ./huffman { is_optimal_prefix_code }
 fn Tree.code_of(self, leaf: Leaf) -> Code { @code(@node_of(leaf)) }
 fn Tree.count_of(self, leaf: Leaf) -> Int { @weight(@node_of(leaf)) }
 fn Tree.counts(self) -> List<Int> { List.filled_by(@leaf_count, leaf => @count_of(u32(leaf))) }
+fn Tree.add_next(edit self) { @add_leaf(@leaf_count) }
 fn Tree.see(edit self, leaf: Leaf) { @increment(@node_of(leaf)) }
 
 fn expect_sound(tree: Tree) {
@@ -26,8 +27,9 @@ fn expect_sound(tree: Tree) {
 }
 
 test "a common leaf gets a short code" {
-  var tree = Tree.new(4, 100)
-  expect tree.add_leaf() == 2 and tree.add_leaf() == 3 and tree.is_full()
+  var tree = Tree.new(4, 4, 100)
+  for _ in 0..2 { tree.add_next() }
+  expect tree.is_full()
   expect tree.code_of(3).length == 2
   for _ in 0..3 { tree.see(3) }
   expect tree.counts() == [1, 1, 1, 4] and tree.code_of(3).length == 1
@@ -37,11 +39,11 @@ type Step = add | increment(u8) | halve
 
 // The three heavy weights put nearly all of the nodes in the crown, some of them, and none.
 test "the tree is optimal for a plain list of counts after every step" (steps: List<Step>) {
-  var tree = Tree.new(12, u32(steps.size + 100), each(2, 5, 3000)), counts: List<Int> = [1, 1]
+  var tree = Tree.new(12, 12, u32(steps.size + 100), each(2, 5, 3000)), counts: List<Int> = [1, 1]
   for step in steps {
     match step {
       :add => if counts.size < 12 {
-        expect tree.add_leaf() == counts.size
+        tree.add_next()
         counts.push(1)
       }
       :increment(pick) => {
@@ -62,9 +64,9 @@ test "the tree is optimal for a plain list of counts after every step" (steps: L
 
 // An update takes a step for each node above the leaf's new place, so this limits its work.
 test "an update never climbs a longer path than the code that was sent" (seed: u32) {
-  var tree = Tree.new(100, 1200, each(10, 1200)), rng = random.new(seed)
+  var tree = Tree.new(100, 100, 1200, each(10, 1200)), rng = random.new(seed)
   for _ in 0..1000 {
-    if rng.chance(0.1) and not tree.is_full() { _ = tree.add_leaf() }
+    if rng.chance(0.1) and not tree.is_full() { tree.add_next() }
     leaf = u32(rng.below(rng.below(tree.leaf_count) + 1))
     sent = tree.code_of(leaf)
     tree.see(leaf)
@@ -75,16 +77,16 @@ test "an update never climbs a longer path than the code that was sent" (seed: u
 }
 
 test "a leaf can join a tree whose lightest leaf is heavy" {
-  var tree = Tree.new(3, 200, each(10, 200))
+  var tree = Tree.new(3, 3, 200, each(10, 200))
   for turn in 0..100 { tree.see(u32(turn % 2)) }
-  _ = tree.add_leaf()
+  tree.add_next()
   expect tree.counts() == [51, 51, 1]
   expect_sound(tree)
 }
 
 test "a large tree stays optimal as it's halved down to counts of 1" (seed: u32) {
-  var tree = Tree.new(50, 600, each(4, 600)), rng = random.new(seed)
-  while not tree.is_full() { _ = tree.add_leaf() }
+  var tree = Tree.new(50, 50, 600, each(4, 600)), rng = random.new(seed)
+  while not tree.is_full() { tree.add_next() }
   for _ in 0..500 { tree.see(u32(rng.below(rng.below(50) + 1))) }
   for _ in 0..9 {
     halves = tree.counts().map(count => (count + 1) / 2)

@@ -1,0 +1,94 @@
+// Holds the few symbols whose bucket in the symbol table was full.
+//
+// It's a hash table whose buckets are digital search trees. The top bits of a symbol's hash choose
+// the bucket, and each further bit chooses a child. No two symbols have the same 32-bit hash, so
+// even symbols that were picked to collide can't make a search longer than 32 steps.
+
+// Seats are numbered from 1, and freed ones are used again, so little of the memory is ever
+// touched.
+pub type Seat = u32
+
+const vacant: Seat = 0
+
+// This has to be odd, or two symbols could have the same hash.
+const multiplier: u32 = 0x85eb_ca6b
+
+pub type Overflow {
+  symbols: List<u32>,  // By seat. A freed seat has the next freed one here instead.
+  slots: List<Seat>,   // Two children for each seat, and then the buckets.
+  bucket_bits: Int,
+  seats_used: u32 = 0,
+  freed: Seat = vacant,
+}
+
+pub fn Overflow.new(capacity: Size) -> Overflow {
+  require capacity <= 1 << 30
+
+  bucket_bits = u32(capacity / 16 + 1).bit_width()
+  Overflow {
+    symbols: List.filled(capacity + 1, u32(0)),
+    slots: List.filled(2 * (capacity + 1) + (1 << bucket_bits), vacant),
+    bucket_bits,
+  }
+}
+
+pub inline fn Overflow.seat_of(self, symbol: u32) -> Seat? {
+  seat = @slots[@slot_for(symbol)]
+  if seat == vacant { none } else { seat }
+}
+
+pub fn Overflow.symbol_at(self, seat: Seat) -> u32 { @symbols[seat] }
+
+// Adds a symbol that has no seat.
+pub fn Overflow.insert(edit self, symbol: u32) -> Seat {
+  slot = @slot_for(symbol)
+  if @slots[slot] != vacant { panic("a symbol only has one seat") }
+
+  var seat = @freed
+  if seat == vacant {
+    @seats_used += 1
+    seat = @seats_used
+  } else {
+    @freed = @symbols[seat]
+  }
+
+  @slots[slot] = seat
+  @symbols[seat] = symbol
+  seat
+}
+
+pub fn Overflow.remove(edit self, seat: Seat) {
+  slot = @slot_for(@symbols[seat])
+  if @slots[slot] != seat { panic("only a seat that has a symbol is freed") }
+  @symbols[seat] = replace(edit @freed, seat)
+
+  // Every descendant's hash leads through this slot, so any of them can move up into it.
+  heir = replace(edit @slots[@childless_slot_under(slot)], vacant)
+  if heir == seat { return }
+  @slots[slot] = heir
+  for side in 0..2 { @slots.swap(child_slot(heir, side), child_slot(seat, side)) }
+}
+
+// Returns the slot that has the symbol's seat, or else the vacant one where that belongs.
+inline fn Overflow.slot_for(self, symbol: u32) -> Int {
+  hash = symbol *% multiplier
+  var slot = 2 * @symbols.size + Int(hash >> (32 - @bucket_bits)), rest = hash <<% @bucket_bits
+  while @slots[slot] != vacant and @symbols[@slots[slot]] != symbol {
+    slot = child_slot(@slots[slot], rest >> 31)
+    rest = rest <<% 1
+  }
+
+  slot
+}
+
+fn Overflow.childless_slot_under(self, top: Int) -> Int {
+  var slot = top
+  loop {
+    seat = @slots[slot]
+    child = child_slot(seat, Int(@slots[child_slot(seat, 0)] == vacant))
+    if @slots[child] == vacant { return slot }
+    slot = child
+  }
+}
+
+fn child_slot(seat: Seat, side: Int) -> Int { 2 * Int(seat) + side }
