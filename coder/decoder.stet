@@ -1,7 +1,8 @@
 // The receiving end of a stream.
 
 import cursor/bits
-import ./model { Entry, Model, Settings, escape_leaf, mark_leaf }
+import ./cells { Cell }
+import ./model { AnyModel, Entry, Model, Settings, escape_leaf, mark_leaf }
 
 // With :needs_input, nothing is lost: push more bytes and ask again. If there are no more, the
 // stream was cut short.
@@ -23,8 +24,36 @@ Damage is Shown {
   }
 }
 
-pub type Decoder {
-  model: Model,
+pub type Decoder { model: AnyModel, reader: Reader = Reader {} }
+
+pub fn Decoder.new(settings: Settings = Settings {}) -> Decoder {
+  Decoder { model: AnyModel.new(settings) }
+}
+
+// Adds the next bytes of the stream, which may be split anywhere.
+pub fn Decoder.push(edit self, bytes: [u8]) {
+  claim @unread() == (old self).unread() + bytes
+    and @reader.position % 8 == old @reader.position % 8
+
+  @reader.push(bytes)
+}
+
+// Decodes the next symbol. After the end or a failure, every later call has the same outcome.
+pub fn Decoder.next(edit self) -> Decoded fails Damage {
+  match edit @model {
+    :narrow(narrow) => @reader.next(edit narrow)
+    :wide(wide) => @reader.next(edit wide)
+  }
+}
+
+// The bytes that were pushed and haven't been fully read. After :end, they're whatever followed the
+// stream.
+pub fn Decoder.unread(self) -> [u8] { @reader.unread() }
+
+// Lists the tree's leaves with their counts and codes, in the order of the codes.
+pub fn Decoder.codebook(self) -> List<Entry> { @model.codebook() }
+
+type Reader {
   input: List<u8> = [],
   position: Int = 0,       // In bits, from the start of input.
   bytes_dropped: Int = 0,  // How much of the stream came before input.
@@ -33,12 +62,9 @@ pub type Decoder {
   // Nothing is decoded from bits that haven't arrived.
   claim 0 <= @position <= 8 * @input.size
 
-pub fn Decoder.new(settings: Settings = Settings {}) -> Decoder {
-  Decoder { model: Model.new(settings) }
-}
+fn Reader.unread(self) -> [u8] { @input[@position / 8..] }
 
-// Adds the next bytes of the stream, which may be split anywhere.
-pub fn Decoder.push(edit self, bytes: [u8]) {
+fn Reader.push(edit self, bytes: [u8]) {
   claim @unread() == (old self).unread() + bytes and @position % 8 == old @position % 8
 
   // Waiting until half has been read keeps the moving of bytes linear in the stream's size.
@@ -52,50 +78,44 @@ pub fn Decoder.push(edit self, bytes: [u8]) {
   @input.extend(bytes)
 }
 
-// Decodes the next symbol. After the end or a failure, every later call has the same outcome.
-pub fn Decoder.next(edit self) -> Decoded fails Damage {
+fn Reader.next<C: Cell>(edit self, edit model: Model<C>) -> Decoded {
   while not @has_ended {
-    if @read_token() is some(decoded) { return decoded }
+    if @read_token(edit model) is some(decoded) { return decoded }
   }
 
   :end
 }
 
-// The bytes that were pushed and haven't been fully read. After :end, they're whatever followed the
-// stream.
-pub fn Decoder.unread(self) -> [u8] { @input[@position / 8..] }
-
-// Lists the tree's leaves with their counts and codes, in the order of the codes.
-pub fn Decoder.codebook(self) -> List<Entry> { @model.codebook() }
-
 // Returns none for a flush, which the caller doesn't see.
-fn Decoder.read_token(edit self) -> Decoded? {
+fn Reader.read_token<C: Cell>(edit self, edit model: Model<C>) -> Decoded? {
   // Part of a token, or a bad one, leaves no trace.
-  claim if fails or result is some(:needs_input) { identical(self, old self) }
+  claim if fails or result is some(:needs_input) {
+    identical(self, old self) and identical(model, old model)
+  }
 
   // Zeros stand in for missing bits. They can only lead to a code that ends beyond the input.
-  (leaf, node, length) = @model.tree.follow(bits.peek_at(@input, @position))
+  (leaf, node, length) = model.tree.follow(bits.peek_at(@input, @position))
   code_end = @position + length
-  if leaf == escape_leaf { return @read_new_symbol(code_end) }
-  if leaf == mark_leaf { return @read_mark(code_end) }
+  if leaf == escape_leaf { return @read_new_symbol(edit model, code_end) }
+  if leaf == mark_leaf { return @read_mark(edit model, code_end) }
   if code_end > 8 * @input.size { return :needs_input }
 
   @position = code_end
-  @model.record(node)
-  :symbol(@model.symbol_at(leaf))
+  model.record(node)
+  :symbol(model.symbol_at(leaf))
 }
 
-fn Decoder.read_new_symbol(edit self, start: Int) -> Decoded {
-  end = start + @model.settings.symbol_bits
+fn Reader.read_new_symbol<C: Cell>(edit self, edit model: Model<C>, start: Int) -> Decoded {
+  end = start + model.settings.symbol_bits
   symbol = @bits_between(start, end) else return :needs_input
-  if @model.leaf_of(symbol) is not none { fail Damage.known_symbol_escaped(@stream_position()) }
+  if model.leaf_of(symbol) is not none { fail Damage.known_symbol_escaped(@stream_position()) }
 
   @position = end
-  @model.admit(symbol)
+  model.admit(symbol)
   :symbol(symbol)
 }
 
-fn Decoder.read_mark(edit self, start: Int) -> Decoded? {
+fn Reader.read_mark<C: Cell>(edit self, edit model: Model<C>, start: Int) -> Decoded? {
   end = (start + 1).round_up(8)
   rest_of_byte = @bits_between(start, end) else return :needs_input
   end_flag = u32(1) << (end - start - 1)
@@ -104,16 +124,16 @@ fn Decoder.read_mark(edit self, start: Int) -> Decoded? {
   @position = end
   @has_ended = rest_of_byte == end_flag
   if @has_ended { return :end }
-  @model.record(@model.tree.node_of(mark_leaf))
+  model.record(model.tree.node_of(mark_leaf))
   none
 }
 
 // Returns none if they haven't all arrived.
-fn Decoder.bits_between(self, start: Int, end: Int) -> u32? {
+fn Reader.bits_between(self, start: Int, end: Int) -> u32? {
   require 1 <= end - start <= 32
 
   if end > 8 * @input.size { return none }
   u32(bits.peek_at(@input, start) >> (64 - (end - start)))
 }
 
-fn Decoder.stream_position(self) -> Int { 8 * @bytes_dropped + @position }
+fn Reader.stream_position(self) -> Int { 8 * @bytes_dropped + @position }

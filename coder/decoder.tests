@@ -6,6 +6,6 @@ test "a decoder that keeps up doesn't hold on to a long stream" {
     sender.put(symbol)
     receiver.push(sender.take_bytes())
     while receiver.next() is :symbol(_) {}
-    expect receiver.input.size <= 24
+    expect receiver.reader.input.size <= 24
   }
 }

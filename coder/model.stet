@@ -1,8 +1,9 @@
 // What each end of a stream knows: which symbols are in the tree, and how common they are. Both
 // ends make the same calls on a Model, which is what keeps their trees identical.
 
+import ./cells { Cell, Narrow, Wide }
 import ./symbols { SymbolTable, first_symbol_leaf }
-import ./tree { Leaf, Node, Tree }
+import ./tree { Leaf, Limits, Node, Tree }
 
 pub type SymbolBits = Int where 1 <= it <= 32
 
@@ -26,27 +27,45 @@ pub data Entry { token: Token, count: Int, code: Text }
 pub const escape_leaf: Leaf = 0
 pub const mark_leaf: Leaf = 1
 
-pub type Model {
+pub type Model<C: Cell> {
   pub readonly settings: Settings,
-  pub readonly tree: Tree,
+  pub readonly tree: Tree<C>,
   symbols: SymbolTable,
   until_halving: Int,
 }
 
-pub fn Model.new(settings: Settings) -> Model {
-  max_leaves = settings.capacity + first_symbol_leaf
+// A model with the smallest cells that its settings allow.
+pub type AnyModel = narrow(Model<Narrow>) | wide(Model<Wide>)
+
+pub fn AnyModel.new(settings: Settings) -> AnyModel {
+  if settings.tree_limits().fit_narrow_cells() { return :narrow(Model<Narrow>.new(settings)) }
+  :wide(Model<Wide>.new(settings))
+}
+
+pub fn AnyModel.codebook(self) -> List<Entry> {
+  match self {
+    :narrow(narrow) => narrow.codebook()
+    :wide(wide) => wide.codebook()
+  }
+}
+
+pub fn Model.new(settings: Settings) -> Model<C> {
+  Model {
+    settings,
+    tree: Tree<C>.new(settings.tree_limits()),
+    symbols: SymbolTable.new(settings.capacity),
+    until_halving: settings.halving_period,
+  }
+}
+
+fn Settings.tree_limits(self) -> Limits {
+  leaves = @capacity + first_symbol_leaf
 
   // A period adds at most 2 for each symbol, if all of them are escaped, and a halving rounds up by
   // at most a half for each leaf. This is the total at which a halving takes off as much as that.
-  max_total = u32(4 * settings.halving_period + max_leaves)
+  total = u32(4 * @halving_period + leaves)
 
-  symbols = SymbolTable.new(settings.capacity)
-  Model {
-    settings,
-    tree: Tree.new(max_leaves, symbols.leaf_limit, max_total),
-    symbols,
-    until_halving: settings.halving_period,
-  }
+  Limits { leaves, leaf_numbers: symbols.leaf_limit(@capacity), total }
 }
 
 pub inline fn Model.leaf_of(self, symbol: u32) -> Leaf? { @symbols.leaf_of(symbol) }

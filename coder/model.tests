@@ -11,7 +11,7 @@ fn Model.counts(self) -> Map<Token, Int> {
 }
 
 test "the rarest symbol makes room, and the newcomer takes over its count" {
-  var model = Model.new(Settings { capacity: 2 })
+  var model = Model<Narrow>.new(Settings { capacity: 2 })
   model.see([7, 7, 7, 7, 8, 8, 9])
   counts = model.counts()
   expect counts[:symbol(7)] == 4 and counts[:symbol(9)] == 3 and not counts.has(:symbol(8))
@@ -19,14 +19,15 @@ test "the rarest symbol makes room, and the newcomer takes over its count" {
 }
 
 test "an old habit is forgotten" {
-  var model = Model.new(Settings { capacity: 4, halving_period: 10 })
+  var model = Model<Narrow>.new(Settings { capacity: 4, halving_period: 10 })
   model.see(List.filled(1000, u32(7)))
   model.see(List.filled(50, u32(8)))
   expect model.counts()[:symbol(7)] == 1 and model.counts()[:symbol(8)] == 10
 }
 
 test "a stream of nothing but escapes stays within the total that the tree was made for" {
-  var model = Model.new(Settings { capacity: each(1, 5, 100), halving_period: each(1, 7, 20) })
+  var model =
+    Model<Narrow>.new(Settings { capacity: each(1, 5, 100), halving_period: each(1, 7, 20) })
   for symbol in 0..u32(300) {
     model.admit(symbol)
     expect model.counts().values().sum()
@@ -39,7 +40,7 @@ type Small = u32 where it < 8
 test "the counts follow the rules, and the code is optimal for them" (symbols: List<Small>) {
   capacity = each(1, 3, 8)
   halving_period = each(1, 5, 1000)
-  var model = Model.new(Settings { capacity, halving_period })
+  var model = Model<Narrow>.new(Settings { capacity, halving_period })
   var counts = Map<Token, Int>.of_pairs([(:escape, 1), (:mark, 1)])
   for index, symbol in symbols {
     model.see([symbol])
@@ -64,4 +65,18 @@ test "the counts follow the rules, and the code is optimal for them" (symbols: L
     expect actual == counts
     expect is_optimal_prefix_code(model.codebook().map(entry => (entry.count, entry.code)))
   }
+}
+
+test "the default settings get narrow cells, and a large tree or a long period gets wide ones" {
+  expect AnyModel.new(Settings {}) is :narrow(_)
+  expect AnyModel.new(Settings { capacity: 1 << 18 }) is :wide(_)
+  expect AnyModel.new(Settings { capacity: 1, halving_period: 1 << 21 }) is :wide(_)
+}
+
+test "the cells' width makes no difference" (symbols: List<Small>) {
+  settings = Settings { capacity: 5, halving_period: 20 }
+  var narrow = Model<Narrow>.new(settings), wide = Model<Wide>.new(settings)
+  narrow.see(symbols)
+  wide.see(symbols)
+  expect narrow.codebook() == wide.codebook()
 }

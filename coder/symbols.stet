@@ -21,21 +21,24 @@ pub type SymbolTable {
   tags: List<[u8; ways]>,  // By bucket.
   symbols: List<u32>,      // By leaf. The overflow's leaves come after these.
   overflow: Overflow,
-  pub readonly leaf_limit: Size,  // Every leaf's number is below this.
 }
 
 pub fn SymbolTable.new(capacity: Size) -> SymbolTable {
   require 1 <= capacity <= 1 << 30
 
-  buckets = capacity.ceil_div(symbols_per_bucket)
-  size = first_symbol_leaf + ways * buckets
   SymbolTable {
-    tags: List.filled(buckets, [vacant; ways]),
-    symbols: List.filled(size, u32(0)),
+    tags: List.filled(bucket_count(capacity), [vacant; ways]),
+    symbols: List.filled(first_symbol_leaf + ways * bucket_count(capacity), u32(0)),
     overflow: Overflow.new(capacity),
-    leaf_limit: size + capacity + 1,
   }
 }
+
+// In a table of this capacity, every leaf's number is below this.
+pub fn leaf_limit(capacity: Size) -> Size {
+  first_symbol_leaf + ways * bucket_count(capacity) + capacity + 1
+}
+
+fn bucket_count(capacity: Size) -> Size { capacity.ceil_div(symbols_per_bucket) }
 
 pub inline fn SymbolTable.leaf_of(self, symbol: u32) -> Leaf? {
   (bucket, tag) = @hash(symbol)

@@ -15,7 +15,7 @@ test "it agrees with a plain map, even if every symbol is in one bucket" (seed: 
       symbols.remove(leaf)
     } else if plain.size < 30 {
       leaf = symbols.insert(symbol)
-      expect first_symbol_leaf <= leaf < symbols.leaf_limit
+      expect first_symbol_leaf <= leaf < leaf_limit(30)
       plain[symbol] = leaf
     }
 

@@ -9,6 +9,7 @@
 // swaps without asking whether it has to. The heavy nodes are in the crown.
 
 import hint
+import ./cells { Cell }
 import ./crown { Crown }
 
 // The caller numbers the leaves, and they keep their numbers as they move.
@@ -23,17 +24,32 @@ const root: Node = 1
 // first_leaf_link.
 type Link = u32
 
-// In the crown, the weight here means nothing.
-type Cell { link: Link, weight: u32 }
-
 // The path from the root to a leaf, in the low bits, with the first step highest. A leaf at depth d
 // needs a total of at least Fibonacci(d + 2), so with 32-bit weights no code is over 45 bits long.
 pub data Code { bits: u64, length: Int }
 
-pub type Tree {
+pub data Limits {
+  leaves: Size,
+  leaf_numbers: Size,  // Every leaf's number is below this.
+  total: u32,          // What the counts may add up to.
+  crown_weight: u32 = 4096,
+}
+
+// The weight at which a node joins the crown. That's crown_weight, unless too many nodes could
+// reach it. Those that weigh at least w form a tree whose tips share no leaves, so there are at
+// most 2 * total / w of them.
+fn Limits.heavy_weight(self) -> u32 {
+  max(min(@crown_weight, @total), @total.ceil_div(crown.max_size / 2 - 2))
+}
+
+fn Limits.link_limit(self) -> Int { @leaves + @leaf_numbers }
+
+pub fn Limits.fit_narrow_cells(self) -> Bool { cells.fits_narrow(@link_limit(), @heavy_weight()) }
+
+pub type Tree<C: Cell> {
   pub readonly leaf_count: u32,
   first_leaf_link: Link,
-  cells: List<Cell>,    // By node.
+  cells: List<C>,       // By node. In the crown, a cell's weight means nothing.
   holders: List<Node>,  // By link: the node that it hangs at.
   firsts: List<Node>,   // By weight: the first position below the crown that weighs at most that.
   safe_weight: u32,     // A node that's lighter than this can't reach the crown in one step.
@@ -41,34 +57,23 @@ pub type Tree {
 }
 
 // Returns a tree of leaves 0 and 1, each with a count of 1. It never needs more memory than it has
-// now. Leaves' numbers have to be below leaf_limit, and the counts may add up to at most max_total.
-// A node joins the crown at heavy_weight, or at a higher weight if too many could reach that one.
-pub fn Tree.new(
-  max_leaves: Size,
-  leaf_limit: Size,
-  max_total: u32,
-  heavy_weight: u32 = 4096,
-) -> Tree {
-  require 2 <= max_leaves < 1 << 31, heavy_weight >= 2
+// now.
+pub fn Tree.new(limits: Limits) -> Tree<C> {
+  require 2 <= limits.leaves < 1 << 31
 
-  // The nodes that weigh at least w form a tree whose tips share no leaves, so there are fewer than
-  // 2 * total / w of them.
-  heavy = max(min(heavy_weight, max_total), max_total.ceil_div(crown.max_size / 2 - 2))
+  heavy_weight = limits.heavy_weight()
   var tree = Tree {
     leaf_count: 2,
-    first_leaf_link: u32(max_leaves),
-    cells: List.filled(2 * max_leaves, Cell { link: 0, weight: 0 }),
-    holders: List.filled(max_leaves + leaf_limit, u32(0)),
-    firsts: List.filled(heavy, root),
+    first_leaf_link: u32(limits.leaves),
+    cells: List.filled(2 * limits.leaves, C.of(0, 0)),
+    holders: List.filled(limits.link_limit(), u32(0)),
+    firsts: List.filled(heavy_weight, root),
     safe_weight: 0,
-    crown: Crown.new(2 * (max_total / heavy + 2)),
+    crown: Crown.new(2 * (limits.total / heavy_weight + 2)),
   }
 
-  tree.place(root, Cell { link: 1, weight: 0 })
-  for leaf in 0..u32(2) {
-    tree.place(2 + leaf, Cell { link: tree.leaf_link(leaf), weight: 1 })
-  }
-
+  tree.attach(root, 1)
+  for leaf in 0..u32(2) { tree.set(2 + leaf, tree.leaf_link(leaf), 1) }
   tree.find_firsts()
   tree
 }
@@ -78,7 +83,7 @@ pub fn Tree.is_full(self) -> Bool { 2 * @leaf_count == @cells.size }
 pub inline fn Tree.node_of(self, leaf: Leaf) -> Node { @holders[@leaf_link(leaf)] }
 
 pub inline fn Tree.weight(self, node: Node) -> u32 {
-  if node < @crown.size { @crown.weight(node) } else { @cells[node].weight }
+  if node < @crown.size { @crown.weight(node) } else { @cells[node].weight() }
 }
 
 pub inline fn Tree.code(self, start: Node) -> Code {
@@ -97,13 +102,13 @@ pub inline fn Tree.code(self, start: Node) -> Code {
 pub inline fn Tree.follow(self, window: u64) -> (Leaf, Node, Int) {
   (top, top_length) = @crown.follow(window)
   var node = top, rest = window <<% top_length, length = Int(top_length)
-  while @cells[node].link < @first_leaf_link {
-    node = 2 * @cells[node].link + u32(rest >> 63)
+  while @cells[node].link() < @first_leaf_link {
+    node = 2 * @cells[node].link() + u32(rest >> 63)
     rest = rest <<% 1
     length += 1
   }
 
-  (@cells[node].link - @first_leaf_link, node, length)
+  (@cells[node].link() - @first_leaf_link, node, length)
 }
 
 // Returns the lightest leaf whose number is at least first_leaf, and its node, if there's one.
@@ -111,7 +116,7 @@ pub inline fn Tree.lightest_leaf(self, first_leaf: Leaf) -> (Leaf, Node)? {
   claim if result is some((leaf, _)) { leaf >= first_leaf }
 
   for node in reverse root..@last_node() + 1 {
-    link = @cells[node].link
+    link = @cells[node].link()
     if link >= @leaf_link(first_leaf) { return (link - @first_leaf_link, node) }
   }
 
@@ -125,7 +130,7 @@ pub inline fn Tree.renumber(edit self, node: Node, leaf: Leaf) { @attach(node, @
 pub fn Tree.leaves(self) -> List<(Leaf, Node)> {
   var leaves = List<(Leaf, Node)>()
   for node in root..=@last_node() {
-    link = @cells[node].link
+    link = @cells[node].link()
     if link >= @first_leaf_link { leaves.push((link - @first_leaf_link, node)) }
   }
 
@@ -136,29 +141,29 @@ pub fn Tree.leaves(self) -> List<(Leaf, Node)> {
 pub inline fn Tree.increment(edit self, start: Node) {
   claim never allocates
 
-  var node = start, cell = @cells[start]
+  var node = start, link = @cells[start].link(), weight = @cells[start].weight()
   while node >= @crown.size {
-    if cell.weight >= @safe_weight {
+    if weight >= @safe_weight {
       hint.cold_path()
       return @climb(@approach_crown(node))
     }
 
-    (node, cell) = @count_light(node, cell)
+    (node, link, weight) = @count_light(node, link, weight)
   }
 
   if node != root and @crown.knows(node) { node = @crown.count(node) }
   if node != root { @climb(node) }
 }
 
-// Counts a node that stays below the crown. Returns its new parent, with that one's weight so far.
-inline fn Tree.count_light(edit self, node: Node, cell: Cell) -> (Node, Cell) {
-  first = @firsts[cell.weight]
-  @firsts[cell.weight] = first + 1
+// Counts a node that stays below the crown. Returns its new parent, and that one's link and weight.
+inline fn Tree.count_light(edit self, node: Node, link: Link, weight: u32) -> (Node, Link, u32) {
+  first = @firsts[weight]
+  @firsts[weight] = first + 1
   @place(node, @cells[first])
-  @place(first, Cell { ..cell, weight: cell.weight + 1 })
+  @place(first, C.of(link, weight + 1))
 
   // Adding up the pair is quicker than waiting for the parent's position and reading its cell.
-  (@parent_of(first), Cell { link: first / 2, weight: cell.weight + @cells[first ^ 1].weight })
+  (@parent_of(first), first / 2, weight + @cells[first ^ 1].weight())
 }
 
 // Goes on with an update whose next step may cross into the crown. Returns the first node of the
@@ -168,15 +173,15 @@ fn Tree.approach_crown(edit self, start: Node) -> Node {
   while node >= @crown.size {
     cell = @cells[node]
     crown_weight = @crown.weight(@crown.size - 1)
-    if cell.weight == crown_weight { return @swap(node, @crown.first_within(cell.weight)) }
-    if cell.weight == @heavy_weight() - 1 {
+    if cell.weight() == crown_weight { return @swap(node, @crown.first_within(cell.weight())) }
+    if cell.weight() == @heavy_weight() - 1 {
       first = @swap(node, @crown.size)
-      @grow_crown(cell.weight, @cells[first + 1].weight)
+      @grow_crown(cell.weight(), @cells[first + 1].weight())
       return first
     }
 
     @safe_weight = min(crown_weight, @heavy_weight() - 1)
-    node = @count_light(node, cell).0
+    node = @count_light(node, cell.link(), cell.weight()).0
   }
 
   node
@@ -207,8 +212,8 @@ fn Tree.grow_crown(edit self, first_weight: u32, second_weight: u32) {
 fn Tree.swap(edit self, node: Node, first: Node) -> Node {
   @forget_routes_below(node)
   @forget_routes_below(first)
-  link = @cells[node].link
-  @attach(node, @cells[first].link)
+  link = @cells[node].link()
+  @attach(node, @cells[first].link())
   @attach(first, link)
   first
 }
@@ -225,7 +230,7 @@ fn Tree.forget_routes_below(edit self, node: Node) {
 
 // Forgets the routes of a node's descendants, and returns whether any were known.
 fn Tree.forget_children(edit self, node: Node) -> Bool {
-  link = @cells[node].link
+  link = @cells[node].link()
   if link >= @crown.size / 2 { return false }
 
   var was_known = false
@@ -247,16 +252,15 @@ pub fn Tree.add_leaf(edit self, leaf: Leaf) {
 
   parent = @last_node()
   weight = @weight(parent)
-  @attach(parent + 1, @cells[parent].link)
-  @attach(parent + 2, @leaf_link(leaf))
-  @attach(parent, @leaf_count)
   if weight >= @heavy_weight() {
     @grow_crown(weight, 0)
   } else {
-    @set_weight(parent + 1, weight)
     for edit first in @firsts[..weight] { first += 1 }
   }
 
+  @set(parent + 1, @cells[parent].link(), weight)
+  @set(parent + 2, @leaf_link(leaf), 0)
+  @attach(parent, @leaf_count)
   @leaf_count += 1
   @increment(parent + 2)
 }
@@ -274,8 +278,11 @@ pub fn Tree.halve(edit self) {
 }
 
 fn Tree.resize_crown(edit self, size: u32) {
-  for node in @crown.size..size { @crown.set_weight(node, @cells[node].weight) }
-  for node in size..@crown.size { @cells[node].weight = @crown.weight(node) }
+  for node in @crown.size..size { @crown.set_weight(node, @cells[node].weight()) }
+  for node in size..@crown.size {
+    @cells[node] = C.of(@cells[node].link(), @crown.weight(node))
+  }
+
   @crown.reset(size)
   @safe_weight = 0
 }
@@ -284,9 +291,8 @@ fn Tree.resize_crown(edit self, size: u32) {
 fn Tree.gather_halved_leaves(edit self) {
   var to = root + 1
   for node in root + 1..=@last_node() {
-    link = @cells[node].link
-    @set_weight(to, @weight(node).ceil_div(2))
-    @cells[to].link = link
+    link = @cells[node].link()
+    @write_cell(to, link, @weight(node).ceil_div(2))
     to += u32(link >= @first_leaf_link)  // A branch is overwritten by the next node.
   }
 }
@@ -302,15 +308,13 @@ fn Tree.merge_gathered_leaves(edit self) {
       // A leaf wins a tie, which keeps the longest code as short as it can be. The root outweighs
       // every pair, so the queue of leaves ends there.
       if pair_weight < @weight(next_leaf) {
-        @set_weight(node, pair_weight)
-        @attach(node, next_pair / 2)
+        @set(node, next_pair / 2, pair_weight)
         next_pair -= 2
         continue
       }
     }
 
-    @set_weight(node, @weight(next_leaf))
-    @attach(node, @cells[next_leaf].link)
+    @set(node, @cells[next_leaf].link(), @weight(next_leaf))
     next_leaf -= 1
   }
 }
@@ -318,7 +322,7 @@ fn Tree.merge_gathered_leaves(edit self) {
 fn Tree.find_firsts(edit self) {
   var first = @last_node() + 1
   for weight in 0..@firsts.size {
-    while first > @crown.size and @cells[first - 1].weight <= weight { first -= 1 }
+    while first > @crown.size and @cells[first - 1].weight() <= weight { first -= 1 }
     @firsts[weight] = first
   }
 }
@@ -330,16 +334,22 @@ fn Tree.leaf_link(self, leaf: Leaf) -> Link { @first_leaf_link + leaf }
 fn Tree.parent_of(self, node: Node) -> Node { @holders[node / 2] }
 fn Tree.last_node(self) -> Node { 2 * @leaf_count - 1 }
 
-inline fn Tree.set_weight(edit self, node: Node, weight: u32) {
-  if node < @crown.size { @crown.set_weight(node, weight) } else { @cells[node].weight = weight }
+inline fn Tree.set(edit self, node: Node, link: Link, weight: u32) {
+  @write_cell(node, link, weight)
+  @holders[link] = node
+}
+
+inline fn Tree.write_cell(edit self, node: Node, link: Link, weight: u32) {
+  if node < @crown.size { @crown.set_weight(node, weight) }
+  @cells[node] = C.of(link, if node < @crown.size { 0 } else { weight })
 }
 
 // Hangs a leaf or a pair of children at a node, and points it back there.
 inline fn Tree.attach(edit self, node: Node, link: Link) {
-  @place(node, Cell { ..@cells[node], link })
+  @place(node, C.of(link, @cells[node].weight()))
 }
 
-inline fn Tree.place(edit self, node: Node, cell: Cell) {
+inline fn Tree.place(edit self, node: Node, cell: C) {
   @cells[node] = cell
-  @holders[cell.link] = node
+  @holders[cell.link()] = node
 }

@@ -1,5 +1,10 @@
 import random
+import ./cells { Narrow }
 import ./huffman { is_optimal_prefix_code }
+
+fn new_tree(leaves: Size, total: u32, crown_weight: u32 = 4096) -> Tree<Narrow> {
+  Tree<Narrow>.new(Limits { leaves, leaf_numbers: leaves, total, crown_weight })
+}
 
 fn Tree.code_of(self, leaf: Leaf) -> Code { @code(@node_of(leaf)) }
 fn Tree.count_of(self, leaf: Leaf) -> Int { @weight(@node_of(leaf)) }
@@ -7,7 +12,7 @@ fn Tree.counts(self) -> List<Int> { List.filled_by(@leaf_count, leaf => @count_o
 fn Tree.add_next(edit self) { @add_leaf(@leaf_count) }
 fn Tree.see(edit self, leaf: Leaf) { @increment(@node_of(leaf)) }
 
-fn expect_sound(tree: Tree) {
+fn expect_sound(tree: Tree<Narrow>) {
   var rows = List<(Int, Text)>()
   for leaf in 0..tree.leaf_count {
     code = tree.code_of(leaf)
@@ -27,7 +32,7 @@ fn expect_sound(tree: Tree) {
 }
 
 test "a common leaf gets a short code" {
-  var tree = Tree.new(4, 4, 100)
+  var tree = new_tree(4, 100)
   for _ in 0..2 { tree.add_next() }
   expect tree.is_full()
   expect tree.code_of(3).length == 2
@@ -39,7 +44,7 @@ type Step = add | increment(u8) | halve
 
 // The three heavy weights put nearly all of the nodes in the crown, some of them, and none.
 test "the tree is optimal for a plain list of counts after every step" (steps: List<Step>) {
-  var tree = Tree.new(12, 12, u32(steps.size + 100), each(2, 5, 3000)), counts: List<Int> = [1, 1]
+  var tree = new_tree(12, u32(steps.size + 100), each(2, 5, 3000)), counts: List<Int> = [1, 1]
   for step in steps {
     match step {
       :add => if counts.size < 12 {
@@ -64,7 +69,7 @@ test "the tree is optimal for a plain list of counts after every step" (steps: L
 
 // An update takes a step for each node above the leaf's new place, so this limits its work.
 test "an update never climbs a longer path than the code that was sent" (seed: u32) {
-  var tree = Tree.new(100, 100, 1200, each(10, 1200)), rng = random.new(seed)
+  var tree = new_tree(100, 1200, each(10, 1200)), rng = random.new(seed)
   for _ in 0..1000 {
     if rng.chance(0.1) and not tree.is_full() { tree.add_next() }
     leaf = u32(rng.below(rng.below(tree.leaf_count) + 1))
@@ -77,7 +82,7 @@ test "an update never climbs a longer path than the code that was sent" (seed: u
 }
 
 test "a leaf can join a tree whose lightest leaf is heavy" {
-  var tree = Tree.new(3, 3, 200, each(10, 200))
+  var tree = new_tree(3, 200, each(10, 200))
   for turn in 0..100 { tree.see(u32(turn % 2)) }
   tree.add_next()
   expect tree.counts() == [51, 51, 1]
@@ -85,7 +90,7 @@ test "a leaf can join a tree whose lightest leaf is heavy" {
 }
 
 test "a large tree stays optimal as it's halved down to counts of 1" (seed: u32) {
-  var tree = Tree.new(50, 50, 600, each(4, 600)), rng = random.new(seed)
+  var tree = new_tree(50, 600, each(4, 600)), rng = random.new(seed)
   while not tree.is_full() { tree.add_next() }
   for _ in 0..500 { tree.see(u32(rng.below(rng.below(50) + 1))) }
   for _ in 0..9 {
