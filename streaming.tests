@@ -73,3 +73,16 @@ test "common symbols that are flushed one by one cost a byte each" {
     if turn >= 20 { expect bytes.size == 1 }
   }
 }
+
+test "taking the bytes leaves less than 32 bits behind" (symbols: List<u32>) {
+  var sender = Encoder.new(Settings { capacity: 8 }), bit_count = 0, taken = 0
+  for symbol in symbols.first_items(100) {
+    codes = Map.of(sender.codebook(), entry => (entry.token, entry.code.size))
+    bit_count += codes.get(:symbol(symbol)) else (codes[:escape] + 32)
+    sender.put(symbol)
+    if symbol % 3 == 0 {
+      taken += sender.take_bytes().size
+      expect taken == bit_count / 32 * 4
+    }
+  }
+}

@@ -1,9 +1,12 @@
 // The sending end of a stream.
 
-import cursor/bits
 import ./cells { Cell }
 import ./model { AnyModel, Entry, Model, Settings, SymbolBits, escape_leaf, mark_leaf }
-import ./tree { Code }
+import ./writer { Writer }
+
+// Symbols wait until there are this many, or their bytes are asked for. What a batch needs from
+// memory can then be fetched all at once.
+const batch_size = 64
 
 pub data SymbolTooWide { symbol: u32, symbol_bits: Int }
 
@@ -17,7 +20,9 @@ SymbolTooWide is Shown {
 pub unique type Encoder {
   symbol_bits: SymbolBits,
   model: AnyModel,
-  writer: Writer = Writer {},
+  writer: Writer = Writer.new(),
+  waiting: [u32; batch_size] = [0; batch_size],
+  waiting_size: Size = 0,
   is_flushed: Bool = true,
 }
 
@@ -26,22 +31,24 @@ pub fn Encoder.new(settings: Settings = Settings {}) -> Encoder {
 }
 
 // Adds a symbol to the stream. One that's refused changes nothing, so the stream can go on.
-pub fn Encoder.put(edit self, symbol: u32) fails SymbolTooWide {
+pub inline fn Encoder.put(edit self, symbol: u32) fails SymbolTooWide {
   claim fails == (symbol >= 1 << @symbol_bits)
   claim if fails { identical(self, old self) }
 
   if Int(symbol) >= 1 << @symbol_bits { fail SymbolTooWide { symbol, symbol_bits: @symbol_bits } }
 
   @is_flushed = false
-  match edit @model {
-    :narrow(narrow) => @writer.write_symbol(edit narrow, symbol)
-    :wide(wide) => @writer.write_symbol(edit wide, symbol)
-  }
+  @waiting[@waiting_size] = symbol
+  @waiting_size += 1
+  if @waiting_size == batch_size { @write_waiting() }
 }
 
 // Returns the bytes that are ready, at no cost to the stream. Up to 31 bits stay behind, so the
 // receiver may not get the last few symbols yet.
-pub fn Encoder.take_bytes(edit self) -> List<u8> { replace(edit @writer.output, []) }
+pub fn Encoder.take_bytes(edit self) -> List<u8> {
+  @write_waiting()
+  @writer.take_output()
+}
 
 // Returns all the bytes that the receiver still needs for the symbols so far, and leaves the stream
 // open. That costs a mark and 1 to 8 bits, unless nothing has been put since the last flush.
@@ -51,56 +58,59 @@ pub fn Encoder.flush(edit self) -> List<u8> {
     @is_flushed = true
   }
 
-  @take_bytes()
+  @writer.take_output()
 }
 
 // Ends the stream, and returns the bytes that haven't been taken.
 pub fn Encoder.finish(take self) -> List<u8> {
   @write_mark(is_end: true)
-  take @writer.output
+  @writer.take_output()
 }
 
 // Lists the tree's leaves with their counts and codes, in the order of the codes.
-pub fn Encoder.codebook(self) -> List<Entry> { @model.codebook() }
+pub fn Encoder.codebook(self) -> List<Entry> { @model.codebook_after(@waiting[..@waiting_size]) }
+
+fn Encoder.write_waiting(edit self) {
+  symbols = @waiting[..@waiting_size]
+  match edit @model {
+    :narrow(narrow) => write_symbols(edit @writer, edit narrow, symbols)
+    :wide(wide) => write_symbols(edit @writer, edit wide, symbols)
+  }
+
+  @waiting_size = 0
+}
 
 fn Encoder.write_mark(edit self, is_end: Bool) {
+  @write_waiting()
   match edit @model {
-    :narrow(narrow) => @writer.write_mark(edit narrow, is_end)
-    :wide(wide) => @writer.write_mark(edit wide, is_end)
+    :narrow(narrow) => write_mark(edit @writer, edit narrow, is_end)
+    :wide(wide) => write_mark(edit @writer, edit wide, is_end)
   }
 }
 
-type Writer {
-  output: List<u8> = [],
-  word: u64 = 0,  // The bits that haven't reached the output yet.
-  word_size: Int = 0,
-}
+simd fn write_symbols<C: Cell>(edit writer: Writer, edit model: Model<C>, symbols: [u32]) {
+  require symbols.size <= batch_size
 
-inline fn Writer.write_symbol<C: Cell>(edit self, edit model: Model<C>, symbol: u32) {
-  if model.leaf_of(symbol) is some(leaf) {
-    node = model.tree.node_of(leaf)
-    @write_code(model.tree.code(node))
-    model.record(node)
-  } else {
-    @write_code(model.tree.code(model.tree.node_of(escape_leaf)))
-    @write(symbol, model.settings.symbol_bits)
-    model.admit(symbol)
+  var guesses = [escape_leaf; batch_size]
+  model.look_ahead(symbols, edit guesses[..symbols.size])
+  for index, symbol in symbols {
+    if model.node_of(symbol, guesses[index]) is some(node) {
+      writer.write_code(model.tree.code(node))
+      model.record(node)
+    } else {
+      writer.write_code(model.tree.code(model.tree.node_of(escape_leaf)))
+      writer.write(symbol, model.settings.symbol_bits)
+      model.admit(symbol)
+    }
   }
+
+  writer.commit()
 }
 
-fn Writer.write_mark<C: Cell>(edit self, edit model: Model<C>, is_end: Bool) {
+fn write_mark<C: Cell>(edit writer: Writer, edit model: Model<C>, is_end: Bool) {
   node = model.tree.node_of(mark_leaf)
-  @write_code(model.tree.code(node))
-  @write(u64(is_end), 1)
-  bits.pad(edit @output, edit @word, edit @word_size)
+  writer.write_code(model.tree.code(node))
+  writer.write(u64(is_end), 1)
+  writer.pad()
   if not is_end { model.record(node) }
-}
-
-inline fn Writer.write_code(edit self, code: Code) {
-  if code.length > 32 { @write(code.bits >> 32, code.length - 32) }
-  @write(code.bits & 0xffff_ffff, min(code.length, 32))
-}
-
-inline fn Writer.write(edit self, value: u64, size: Int) {
-  bits.append(edit @output, edit @word, edit @word_size, value, size)
 }

@@ -27,6 +27,9 @@ pub data Entry { token: Token, count: Int, code: Text }
 pub const escape_leaf: Leaf = 0
 pub const mark_leaf: Leaf = 1
 
+// A tree with no more leaves than this stays in the cache.
+const cached_leaves = 2048
+
 pub type Model<C: Cell> {
   pub readonly settings: Settings,
   pub readonly tree: Tree<C>,
@@ -46,6 +49,14 @@ pub fn AnyModel.codebook(self) -> List<Entry> {
   match self {
     :narrow(narrow) => narrow.codebook()
     :wide(wide) => wide.codebook()
+  }
+}
+
+// The codebook that it would have after these symbols.
+pub fn AnyModel.codebook_after(self, symbols: [u32]) -> List<Entry> {
+  match self {
+    :narrow(narrow) => narrow.codebook_after(symbols)
+    :wide(wide) => wide.codebook_after(symbols)
   }
 }
 
@@ -69,6 +80,29 @@ fn Settings.tree_limits(self) -> Limits {
 }
 
 pub inline fn Model.leaf_of(self, symbol: u32) -> Leaf? { @symbols.leaf_of(symbol) }
+
+// Guesses at each symbol's leaf, and starts to fetch what sending it will read.
+pub inline fn Model.look_ahead(self, symbols: [u32], edit guesses: [Leaf]) {
+  require guesses.size == symbols.size
+
+  is_large = @tree.leaf_count > cached_leaves
+  if is_large {
+    for symbol in symbols { @symbols.prefetch(symbol) }
+  }
+
+  for index, symbol in symbols { guesses[index] = @symbols.guess(symbol) }
+  if is_large { @tree.prefetch(guesses) }
+}
+
+// A guess may be wrong, or out of date. That only costs time.
+pub inline fn Model.node_of(self, symbol: u32, guess: Leaf) -> Node? {
+  node = @tree.node_of(guess)
+  if guess >= first_symbol_leaf and @symbol_at(guess) == symbol and @tree.has_leaf_at(node, guess) {
+    return node
+  }
+
+  @tree.node_of(try @leaf_of(symbol))
+}
 
 pub inline fn Model.symbol_at(self, leaf: Leaf) -> u32 {
   require leaf >= first_symbol_leaf
@@ -119,6 +153,31 @@ pub fn Model.codebook(self) -> List<Entry> {
   var entries = @tree.leaves().map(((leaf, node)) => @entry(leaf, node))
   entries.sort_by(entry => entry.code[..])
   entries
+}
+
+// This counts the symbols in a copy, which is only as large as the leaves in use.
+fn Model.codebook_after(self, symbols: [u32]) -> List<Entry> {
+  if symbols.is_empty() { return @codebook() }
+
+  capacity = min(@settings.capacity, @tree.leaf_count + symbols.size)
+  settings = Settings { ..@settings, capacity }
+  total = u32(min(settings.tree_limits().total, @tree.total() + 2 * symbols.size))
+  var table = SymbolTable.new(capacity)
+  tree = @tree.copy_for(
+    Limits { ..settings.tree_limits(), total },
+    leaf => if leaf < first_symbol_leaf { leaf } else { table.insert(@symbol_at(leaf)) },
+  )
+
+  var model = Model { settings, tree, symbols: table, until_halving: @until_halving }
+  for symbol in symbols {
+    if model.leaf_of(symbol) is some(leaf) {
+      model.record(model.tree.node_of(leaf))
+    } else {
+      model.admit(symbol)
+    }
+  }
+
+  model.codebook()
 }
 
 fn Model.entry(self, leaf: Leaf, node: Node) -> Entry {

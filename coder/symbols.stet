@@ -52,6 +52,19 @@ pub inline fn SymbolTable.leaf_of(self, symbol: u32) -> Leaf? {
   @first_overflow_leaf() + (try @overflow.seat_of(symbol))
 }
 
+// Starts to fetch what `guess` reads.
+pub inline fn SymbolTable.prefetch(self, symbol: u32) { @tags.prefetch(@hash(symbol).0) }
+
+// Returns the first leaf with the symbol's tag, which is nearly always the symbol's if it has one,
+// or else leaf 0. It takes no branches, and starts to fetch that leaf's symbol.
+pub inline fn SymbolTable.guess(self, symbol: u32) -> Leaf {
+  (bucket, tag) = @hash(symbol)
+  matches = @ways_with(bucket, tag)
+  leaf = @leaf_at(bucket, matches.trailing_zeros()) * u32(matches != 0)
+  @symbols.prefetch(leaf)
+  leaf
+}
+
 pub inline fn SymbolTable.symbol_at(self, leaf: Leaf) -> u32 {
   if leaf < @symbols.size {
     @symbols[leaf]

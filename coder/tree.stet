@@ -80,7 +80,44 @@ pub fn Tree.new(limits: Limits) -> Tree<C> {
 
 pub fn Tree.is_full(self) -> Bool { 2 * @leaf_count == @cells.size }
 
+pub fn Tree.total(self) -> Int { @weight(root + 1) + @weight(root + 2) }
+
 pub inline fn Tree.node_of(self, leaf: Leaf) -> Node { @holders[@leaf_link(leaf)] }
+
+pub inline fn Tree.has_leaf_at(self, node: Node, leaf: Leaf) -> Bool {
+  @cells[node].link() == @leaf_link(leaf)
+}
+
+// Starts to fetch what sending and counting these leaves will read. Each pass gives the fetches of
+// the one before it time to arrive.
+pub inline fn Tree.prefetch(self, leaves: [Leaf]) {
+  for leaf in leaves { @holders.prefetch(@leaf_link(leaf)) }
+  for leaf in leaves {
+    @cells.prefetch(@node_of(leaf))
+    @holders.prefetch(@node_of(leaf) / 2)
+  }
+
+  for leaf in leaves { @holders.prefetch(@parent_of(@node_of(leaf)) / 2) }
+}
+
+// Returns a copy that's made for other limits, with each leaf renumbered.
+pub fn Tree.copy_for(self, limits: Limits, renumber: fn(Leaf) -> Leaf) -> Tree<C> {
+  var tree = Tree<C>.new(limits)
+  tree.leaf_count = @leaf_count
+  tree.resize_crown(u32(min(tree.crown.room(), @last_node() + 1)))
+  for node in root + 1..=@last_node() {
+    link = @cells[node].link()
+    is_leaf = link >= @first_leaf_link
+    tree.set(
+      node,
+      if is_leaf { tree.leaf_link(renumber(link - @first_leaf_link)) } else { link },
+      @weight(node),
+    )
+  }
+
+  tree.settle()
+  tree
+}
 
 pub inline fn Tree.weight(self, node: Node) -> u32 {
   if node < @crown.size { @crown.weight(node) } else { @cells[node].weight() }
@@ -273,6 +310,11 @@ pub fn Tree.halve(edit self) {
   @resize_crown(u32(min(@crown.room(), @last_node() + 1)))
   @gather_halved_leaves()
   @merge_gathered_leaves()
+  @settle()
+}
+
+// Gives the crown just the heavy nodes, once every node has its place and weight.
+fn Tree.settle(edit self) {
   @resize_crown(@crown.first_within(@heavy_weight() - 1).round_up(2))
   @find_firsts()
 }
