@@ -2,35 +2,42 @@
 // the link and the weight share 32 bits wherever the settings allow it, as the defaults do.
 
 pub trait Cell: Plain {
-  of(link: u32, weight: u32) -> Self
+  // It holds links and weights that are below these.
+  const link_limit: Int
+  const weight_limit: Int
+
+  of(link: Int, weight: Int) -> Self
+    require 0 <= link < Self.link_limit, 0 <= weight < Self.weight_limit
+
   link(self) -> u32
   weight(self) -> u32
 }
 
 const narrow_weight_bits = 13
-const narrow_weight_limit: u32 = 1 << narrow_weight_bits
-const narrow_link_limit: u32 = 1 << (32 - narrow_weight_bits)
 
 pub type Narrow { bits: u32 }
 pub type Wide { link_part: u32, weight_part: u32 }
 
-// Whether a Narrow can hold every link and weight that's below these limits.
-pub fn fits_narrow(link_limit: Int, weight_limit: Int) -> Bool {
-  link_limit <= narrow_link_limit and weight_limit <= narrow_weight_limit
-}
-
 pub Narrow is Cell {
-  inline fn of(link: u32, weight: u32) -> Narrow {
-    if weight >= narrow_weight_limit { panic("a heavy node's weight is kept in the crown") }
-    Narrow { bits: link << narrow_weight_bits | weight }
+  link_limit = 1 << (32 - narrow_weight_bits)
+  weight_limit = 1 << narrow_weight_bits
+
+  inline fn of(link: Int, weight: Int) -> Narrow {
+    Narrow { bits: u32((link << narrow_weight_bits) + weight) }
   }
 
   inline fn link(self) -> u32 { @bits >> narrow_weight_bits }
-  inline fn weight(self) -> u32 { @bits % narrow_weight_limit }
+  inline fn weight(self) -> u32 { @bits % (1 << narrow_weight_bits) }
 }
 
 pub Wide is Cell {
-  inline fn of(link: u32, weight: u32) -> Wide { Wide { link_part: link, weight_part: weight } }
+  link_limit = 1 << 32
+  weight_limit = 1 << 31
+
+  inline fn of(link: Int, weight: Int) -> Wide {
+    Wide { link_part: u32(link), weight_part: u32(weight) }
+  }
+
   inline fn link(self) -> u32 { @link_part }
   inline fn weight(self) -> u32 { @weight_part }
 }

@@ -28,14 +28,16 @@ type Route {
 }
 
 // The deepest node with a known route that a prefix leads to.
-type Shortcut { node: u16, length: u8 }
+type Shortcut { node: u16, length: PrefixLength }
+
+type PrefixLength = u16 where it <= prefix_bits
 
 pub type Crown {
   pub readonly size: u32,  // It has the positions before this one, which is even.
   weights: [u32; max_size + 2 * lanes],
   routes: List<Route>,  // By node. If a node's route is known, so is its parent's.
   shortcuts: [Shortcut; 1 << prefix_bits],
-}
+} where size <= routes.size <= max_size
 
 // Returns a crown of just the root, which can grow to have `room` positions.
 pub fn Crown.new(room: Size) -> Crown {
@@ -103,7 +105,7 @@ pub inline fn Crown.code(self, node: u32) -> (u32, u8) {
 }
 
 // Returns a node on the way to the leaf whose code is at the top of window, and that node's depth.
-pub inline fn Crown.follow(self, window: u64) -> (u32, u8) {
+pub inline fn Crown.follow(self, window: u64) -> (u32, PrefixLength) {
   shortcut = @shortcuts[window >> (64 - prefix_bits)]
   (shortcut.node, shortcut.length)
 }
@@ -135,7 +137,7 @@ pub fn Crown.learn(edit self, node: u32, parent: u32) {
 
   for lane in 1..lanes { route.steps[lane] = before.steps[lane - 1] }
   @routes[node] = route
-  @point(route, Shortcut { node: u16(node), length: route.length })
+  @stop_at(node)
 }
 
 // Forgets the route of a node whose parent's route is being kept or has just been forgotten.
@@ -144,11 +146,8 @@ pub fn Crown.forget(edit self, node: u32) { @routes[node].is_known = false }
 // Sends the prefixes that lead below a known node back to that node.
 pub fn Crown.stop_at(edit self, node: u32) {
   route = @routes[node]
-  @point(route, Shortcut { node: u16(node), length: route.length })
-}
-
-fn Crown.point(edit self, route: Route, shortcut: Shortcut) {
   if route.length > prefix_bits { return }
   spare_bits = prefix_bits - Int(route.length)
-  @shortcuts.chunk(route.bits, 1 << spare_bits).fill(shortcut)
+  @shortcuts.chunk(route.bits, 1 << spare_bits)
+    .fill(Shortcut { node: u16(node), length: route.length })
 }

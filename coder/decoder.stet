@@ -1,5 +1,6 @@
 // The receiving end of a stream.
 
+import hint
 import cursor/bits
 import ./cells { Cell }
 import ./model { AnyModel, Entry, Model, Settings, escape_leaf, mark_leaf }
@@ -27,7 +28,7 @@ Damage is Shown {
 pub type Decoder { model: AnyModel, reader: Reader = Reader {} }
 
 pub fn Decoder.new(settings: Settings = Settings {}) -> Decoder {
-  Decoder { model: AnyModel.new(settings) }
+  Decoder { model: AnyModel.new(settings, :receiver) }
 }
 
 // Adds the next bytes of the stream, which may be split anywhere.
@@ -39,11 +40,17 @@ pub fn Decoder.push(edit self, bytes: [u8]) {
 }
 
 // Decodes the next symbol. After the end or a failure, every later call has the same outcome.
-pub fn Decoder.next(edit self) -> Decoded fails Damage {
-  match edit @model {
-    :narrow(narrow) => @reader.next(edit narrow)
-    :wide(wide) => @reader.next(edit wide)
+pub inline fn Decoder.next(edit self) -> Decoded fails Damage {
+  while not @reader.has_ended {
+    token = match edit @model {
+      :narrow(narrow) => @reader.read_token(edit narrow)
+      :wide(wide) => @reader.read_token(edit wide)
+    }
+
+    if token is some(decoded) { return decoded }
   }
+
+  :end
 }
 
 // The bytes that were pushed and haven't been fully read. After :end, they're whatever followed the
@@ -53,9 +60,11 @@ pub fn Decoder.unread(self) -> [u8] { @reader.unread() }
 // Lists the tree's leaves with their counts and codes, in the order of the codes.
 pub fn Decoder.codebook(self) -> List<Entry> { @model.codebook() }
 
+type Position = Int where 0 <= it <= 1 << 59
+
 type Reader {
   input: List<u8> = [],
-  position: Int = 0,       // In bits, from the start of input.
+  position: Position = 0,  // In bits, from the start of input.
   bytes_dropped: Int = 0,  // How much of the stream came before input.
   has_ended: Bool = false,
 }
@@ -78,16 +87,8 @@ fn Reader.push(edit self, bytes: [u8]) {
   @input.extend(bytes)
 }
 
-fn Reader.next<C: Cell>(edit self, edit model: Model<C>) -> Decoded {
-  while not @has_ended {
-    if @read_token(edit model) is some(decoded) { return decoded }
-  }
-
-  :end
-}
-
 // Returns none for a flush, which the caller doesn't see.
-fn Reader.read_token<C: Cell>(edit self, edit model: Model<C>) -> Decoded? {
+simd fn Reader.read_token<C: Cell>(edit self, edit model: Model<C>) -> Decoded? {
   // Part of a token, or a bad one, leaves no trace.
   claim if fails or result is some(:needs_input) {
     identical(self, old self) and identical(model, old model)
@@ -101,11 +102,13 @@ fn Reader.read_token<C: Cell>(edit self, edit model: Model<C>) -> Decoded? {
   if code_end > 8 * @input.size { return :needs_input }
 
   @position = code_end
+  symbol = model.symbol_at(leaf)
   model.record(node)
-  :symbol(model.symbol_at(leaf))
+  :symbol(symbol)
 }
 
 fn Reader.read_new_symbol<C: Cell>(edit self, edit model: Model<C>, start: Int) -> Decoded {
+  hint.no_inline()
   end = start + model.settings.symbol_bits
   symbol = @bits_between(start, end) else return :needs_input
   if model.leaf_of(symbol) is not none { fail Damage.known_symbol_escaped(@stream_position()) }
@@ -116,6 +119,7 @@ fn Reader.read_new_symbol<C: Cell>(edit self, edit model: Model<C>, start: Int) 
 }
 
 fn Reader.read_mark<C: Cell>(edit self, edit model: Model<C>, start: Int) -> Decoded? {
+  hint.no_inline()
   end = (start + 1).round_up(8)
   rest_of_byte = @bits_between(start, end) else return :needs_input
   end_flag = u32(1) << (end - start - 1)

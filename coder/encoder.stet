@@ -27,7 +27,7 @@ pub unique type Encoder {
 }
 
 pub fn Encoder.new(settings: Settings = Settings {}) -> Encoder {
-  Encoder { symbol_bits: settings.symbol_bits, model: AnyModel.new(settings) }
+  Encoder { symbol_bits: settings.symbol_bits, model: AnyModel.new(settings, :sender) }
 }
 
 // Adds a symbol to the stream. One that's refused changes nothing, so the stream can go on.

@@ -1,6 +1,7 @@
 // What each end of a stream knows: which symbols are in the tree, and how common they are. Both
 // ends make the same calls on a Model, which is what keeps their trees identical.
 
+import hint
 import ./cells { Cell, Narrow, Wide }
 import ./symbols { SymbolTable, first_symbol_leaf }
 import ./tree { Leaf, Limits, Node, Tree }
@@ -34,15 +35,18 @@ pub type Model<C: Cell> {
   pub readonly settings: Settings,
   pub readonly tree: Tree<C>,
   symbols: SymbolTable,
-  until_halving: Int,
+  until_halving: HalvingPeriod,
 }
+
+// A receiver reaches a symbol's node by its code, so it needn't keep track of where each one is.
+pub type Role = sender | receiver
 
 // A model with the smallest cells that its settings allow.
 pub type AnyModel = narrow(Model<Narrow>) | wide(Model<Wide>)
 
-pub fn AnyModel.new(settings: Settings) -> AnyModel {
-  if settings.tree_limits().fit_narrow_cells() { return :narrow(Model<Narrow>.new(settings)) }
-  :wide(Model<Wide>.new(settings))
+pub fn AnyModel.new(settings: Settings, role: Role) -> AnyModel {
+  if settings.tree_limits().fit_narrow_cells() { return :narrow(Model<Narrow>.new(settings, role)) }
+  :wide(Model<Wide>.new(settings, role))
 }
 
 pub fn AnyModel.codebook(self) -> List<Entry> {
@@ -60,10 +64,12 @@ pub fn AnyModel.codebook_after(self, symbols: [u32]) -> List<Entry> {
   }
 }
 
-pub fn Model.new(settings: Settings) -> Model<C> {
+pub fn Model.new(settings: Settings, role: Role = :sender) -> Model<C> {
+  var limits = settings.tree_limits()
+  if role is :receiver { limits.tracked_leaves = first_symbol_leaf }
   Model {
     settings,
-    tree: Tree<C>.new(settings.tree_limits()),
+    tree: Tree<C>.new(limits),
     symbols: SymbolTable.new(settings.capacity),
     until_halving: settings.halving_period,
   }
@@ -76,7 +82,8 @@ fn Settings.tree_limits(self) -> Limits {
   // at most a half for each leaf. This is the total at which a halving takes off as much as that.
   total = u32(4 * @halving_period + leaves)
 
-  Limits { leaves, leaf_numbers: symbols.leaf_limit(@capacity), total }
+  leaf_numbers = symbols.leaf_limit(@capacity)
+  Limits { leaves, leaf_numbers, tracked_leaves: leaf_numbers, total }
 }
 
 pub inline fn Model.leaf_of(self, symbol: u32) -> Leaf? { @symbols.leaf_of(symbol) }
@@ -141,8 +148,10 @@ fn Model.replace_rarest(edit self, symbol: u32) {
 }
 
 inline fn Model.age(edit self) {
-  @until_halving -= 1
-  if @until_halving == 0 {
+  if @until_halving > 1 {
+    @until_halving -= 1
+  } else {
+    hint.cold_path()
     @tree.halve()
     @until_halving = @settings.halving_period
   }

@@ -9,7 +9,7 @@
 // swaps without asking whether it has to. The heavy nodes are in the crown.
 
 import hint
-import ./cells { Cell }
+import ./cells { Cell, Narrow }
 import ./crown { Crown }
 
 // The caller numbers the leaves, and they keep their numbers as they move.
@@ -30,8 +30,9 @@ pub data Code { bits: u64, length: Int }
 
 pub data Limits {
   leaves: Size,
-  leaf_numbers: Size,  // Every leaf's number is below this.
-  total: u32,          // What the counts may add up to.
+  leaf_numbers: Size,    // Every leaf's number is below this.
+  tracked_leaves: Size,  // `node_of` is only asked about the leaves whose numbers are below this.
+  total: u32,            // What the counts may add up to.
   crown_weight: u32 = 4096,
 }
 
@@ -42,9 +43,11 @@ fn Limits.heavy_weight(self) -> u32 {
   max(min(@crown_weight, @total), @total.ceil_div(crown.max_size / 2 - 2))
 }
 
-fn Limits.link_limit(self) -> Int { @leaves + @leaf_numbers }
+fn Limits.link_limit(self) -> Int { @leaves + @leaf_numbers + 1 }
 
-pub fn Limits.fit_narrow_cells(self) -> Bool { cells.fits_narrow(@link_limit(), @heavy_weight()) }
+pub fn Limits.fit_narrow_cells(self) -> Bool {
+  @link_limit() <= Narrow.link_limit and @heavy_weight() <= Narrow.weight_limit
+}
 
 pub type Tree<C: Cell> {
   pub readonly leaf_count: u32,
@@ -55,6 +58,10 @@ pub type Tree<C: Cell> {
   safe_weight: u32,     // A node that's lighter than this can't reach the crown in one step.
   crown: Crown,
 }
+  where cells.size == 2 * Int(first_leaf_link)
+    and cells.size < 1 << 32
+    and first_leaf_link < holders.size <= C.link_limit
+    and safe_weight < firsts.size <= C.weight_limit
 
 // Returns a tree of leaves 0 and 1, each with a count of 1. It never needs more memory than it has
 // now.
@@ -66,7 +73,7 @@ pub fn Tree.new(limits: Limits) -> Tree<C> {
     leaf_count: 2,
     first_leaf_link: u32(limits.leaves),
     cells: List.filled(2 * limits.leaves, C.of(0, 0)),
-    holders: List.filled(limits.link_limit(), u32(0)),
+    holders: List.filled(limits.leaves + limits.tracked_leaves + 1, u32(0)),
     firsts: List.filled(heavy_weight, root),
     safe_weight: 0,
     crown: Crown.new(2 * (limits.total / heavy_weight + 2)),
@@ -124,28 +131,42 @@ pub inline fn Tree.weight(self, node: Node) -> u32 {
 }
 
 pub inline fn Tree.code(self, start: Node) -> Code {
-  var node = start, bits = u64(0), length = 0
-  while node >= @crown.size or not @crown.knows(node) {
-    bits |= u64(node % 2) << length
-    length += 1
+  // The bits enter at the top. The 1 below them tells how many there are.
+  var node = start, bits = u64(1) << 63
+  while node >= @crown.size {
+    @cells.prefetch(node)  // The update that follows will mostly take the same path.
+    bits = (u64(node) <<% 63) | (bits >> 1)
+    node = @parent_of(node)
+  }
+
+  while not @crown.knows(node) {
+    hint.cold_path()
+    bits = (u64(node) <<% 63) | (bits >> 1)
     node = @parent_of(node)
   }
 
   (top_bits, top_length) = @crown.code(node)
-  Code { bits: u64(top_bits) << length | bits, length: length + top_length }
+  spare = bits.trailing_zeros()
+  if spare > 63 { panic("no code is that long") }
+  Code {
+    bits: (u64(top_bits) <<% (63 - spare)) | ((bits >> 1) >> spare),
+    length: 63 - spare + top_length,
+  }
 }
 
 // Returns the leaf whose code is at the top of window, its node and that code's length.
 pub inline fn Tree.follow(self, window: u64) -> (Leaf, Node, Int) {
+  // No code reaches the lowest bit, so a 1 there tells how far the window has moved.
   (top, top_length) = @crown.follow(window)
-  var node = top, rest = window <<% top_length, length = Int(top_length)
-  while @cells[node].link() < @first_leaf_link {
-    node = 2 * @cells[node].link() + u32(rest >> 63)
+  var node = top, link = @cells[top].link(), rest = (window | 1) <<% top_length
+  while link < @first_leaf_link {
+    node = 2 * link + u32(rest >> 63)
+    link = @cells[node].link()
+    @firsts.prefetch(@cells[node].weight())
     rest = rest <<% 1
-    length += 1
   }
 
-  (@cells[node].link() - @first_leaf_link, node, length)
+  (link - @first_leaf_link, node, rest.trailing_zeros())
 }
 
 // Returns the lightest leaf whose number is at least first_leaf, and its node, if there's one.
@@ -178,29 +199,41 @@ pub fn Tree.leaves(self) -> List<(Leaf, Node)> {
 pub inline fn Tree.increment(edit self, start: Node) {
   claim never allocates
 
-  var node = start, link = @cells[start].link(), weight = @cells[start].weight()
-  while node >= @crown.size {
-    if weight >= @safe_weight {
-      hint.cold_path()
-      return @climb(@approach_crown(node))
-    }
-
-    (node, link, weight) = @count_light(node, link, weight)
+  var node = @count_light_nodes(start)
+  if node >= @crown.size {
+    hint.cold_path()
+    node = @approach_crown(node)
+  } else if node != root and @crown.knows(node) {
+    node = @crown.count(node)
   }
 
-  if node != root and @crown.knows(node) { node = @crown.count(node) }
   if node != root { @climb(node) }
 }
 
-// Counts a node that stays below the crown. Returns its new parent, and that one's link and weight.
-inline fn Tree.count_light(edit self, node: Node, link: Link, weight: u32) -> (Node, Link, u32) {
-  first = @firsts[weight]
-  @firsts[weight] = first + 1
-  @place(node, @cells[first])
-  @place(first, C.of(link, weight + 1))
+// Counts a node and its ancestors for as long as they're sure to stay below the crown. Returns the
+// first one that it hasn't counted.
+inline fn Tree.count_light_nodes(edit self, start: Node) -> Node {
+  var node = start, link: Int = @cells[start].link(), weight: Int = @cells[start].weight()
+  var holder = @holder_of(link)
+  while node >= @crown.size and weight < @safe_weight {
+    invariant 0 <= link < C.link_limit and 0 <= holder < @holders.size and weight >= 0
 
-  // Adding up the pair is quicker than waiting for the parent's position and reading its cell.
-  (@parent_of(first), first / 2, weight + @cells[first ^ 1].weight())
+    first = @firsts[weight]
+    displaced = @cells[first]
+    @firsts[weight] = first + 1
+    @cells[node] = displaced
+    @holders[@holder_of(displaced.link())] = node
+    @cells[first] = C.of(link, weight + 1)
+    @holders[holder] = first
+
+    // Adding up the pair is quicker than waiting for the parent's position and reading its cell.
+    weight += @cells[first ^ 1].weight()
+    link = first / 2
+    holder = link
+    node = @holders[link]
+  }
+
+  node
 }
 
 // Goes on with an update whose next step may cross into the crown. Returns the first node of the
@@ -218,7 +251,7 @@ fn Tree.approach_crown(edit self, start: Node) -> Node {
     }
 
     @safe_weight = min(crown_weight, @heavy_weight() - 1)
-    node = @count_light(node, cell.link(), cell.weight()).0
+    node = @count_light_nodes(node)
   }
 
   node
@@ -372,13 +405,17 @@ fn Tree.find_firsts(edit self) {
 // Every node that weighs this much is in the crown.
 fn Tree.heavy_weight(self) -> u32 { u32(@firsts.size) }
 
+// The leaves that aren't tracked all write to the last holder, which nothing reads. That's quicker
+// than a branch to skip them.
+inline fn Tree.holder_of(self, link: Int) -> Int { min(link, @holders.size - 1) }
+
 fn Tree.leaf_link(self, leaf: Leaf) -> Link { @first_leaf_link + leaf }
 fn Tree.parent_of(self, node: Node) -> Node { @holders[node / 2] }
 fn Tree.last_node(self) -> Node { 2 * @leaf_count - 1 }
 
 inline fn Tree.set(edit self, node: Node, link: Link, weight: u32) {
   @write_cell(node, link, weight)
-  @holders[link] = node
+  @holders[@holder_of(link)] = node
 }
 
 inline fn Tree.write_cell(edit self, node: Node, link: Link, weight: u32) {
@@ -393,5 +430,5 @@ inline fn Tree.attach(edit self, node: Node, link: Link) {
 
 inline fn Tree.place(edit self, node: Node, cell: C) {
   @cells[node] = cell
-  @holders[cell.link()] = node
+  @holders[@holder_of(cell.link())] = node
 }

@@ -3,7 +3,13 @@ import ./cells { Narrow }
 import ./huffman { is_optimal_prefix_code }
 
 fn new_tree(leaves: Size, total: u32, crown_weight: u32 = 4096) -> Tree<Narrow> {
-  Tree<Narrow>.new(Limits { leaves, leaf_numbers: leaves, total, crown_weight })
+  Tree<Narrow>.new(Limits {
+    leaves,
+    leaf_numbers: leaves,
+    tracked_leaves: leaves,
+    total,
+    crown_weight,
+  })
 }
 
 fn Tree.code_of(self, leaf: Leaf) -> Code { @code(@node_of(leaf)) }
