@@ -99,5 +99,5 @@ test "a short message needs little memory, whatever the settings allow" {
     expect decode(encode([1, 2, 1], settings), settings) == [1, 2, 1]
   })
 
-  expect allocated < 20_000
+  expect allocated < 40_000
 }

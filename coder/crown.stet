@@ -1,18 +1,16 @@
 // The top of the tree: its heavy nodes, which nearly every code passes through and which seldom
-// tie. Since its shape seldom changes, it remembers the route from the root to each node, so that
-// these levels can be counted, written and read without following a link.
+// tie. Since its shape seldom changes, it remembers the route from the root to each pair of
+// siblings, so that these levels can be counted, written and read without following a link.
 
-import arrays
+// The most positions that a crown can have.
+pub const max_size = 4096
 
-// The most nodes that a crown can have.
-pub const max_size = 1024
+// How many of a node's ancestors are counted at once. Shorter routes are padded, so that the
+// processor doesn't have to guess at their length.
+const lanes = 9
 
-// How many steps of a route are counted at once. Shorter routes are padded, so that the processor
-// doesn't have to guess at their length.
-const lanes = 8
-
-// How many bits of a code are read with one lookup.
-const prefix_bits = 9
+// The most bits of a code that are read with one lookup.
+const max_prefix_bits = 11
 
 const root = 1
 
@@ -20,57 +18,55 @@ const root = 1
 type Step = u16 where 1 <= it < max_size + 2 * lanes
 
 type Route {
-  steps: [Step; lanes],  // The node and its nearest ancestors, without the root.
+  steps: [Step; lanes],  // The nearest ancestors, without the root.
   above: Step,           // The next ancestor after those.
-  length: u8,
-  is_known: Bool,
-  bits: u32,
+  code: u32,             // The first sibling's code, above 8 bits of its length. It's 0 if unknown.
 }
 
-// The deepest node with a known route that a prefix leads to.
-type Shortcut { node: u16, length: PrefixLength }
+fn Route.bits(self) -> u32 { @code >> 8 }
+fn Route.length(self) -> u32 { @code % 256 }
 
-type PrefixLength = u16 where it <= prefix_bits
+// The deepest node with a known route that a prefix leads to, above 4 bits of its depth.
+type Shortcut = u16
 
 pub type Crown {
   pub readonly size: u32,  // It has the positions before this one, which is even.
-  weights: [u32; max_size + 2 * lanes],
-  routes: List<Route>,  // By node. If a node's route is known, so is its parent's.
-  shortcuts: [Shortcut; 1 << prefix_bits],
-} where size <= routes.size <= max_size
+  weights: Box<[u32; max_size + 2 * lanes]>,  // The fixed size spares each step a guard.
+  routes: List<Route>,  // By pair. If a pair's route is known, so is its parent's.
+  shortcuts: List<Shortcut>,
+  prefix_bits: PrefixBits,  // A small crown uses few, so that it's cheap to change its shape.
+} where size % 2 == 0 and 2 <= size <= 2 * routes.size <= max_size
 
-// Returns a crown of just the root, which can grow to have `room` positions.
-pub fn Crown.new(room: Size) -> Crown {
-  require 2 <= room <= max_size
+type PrefixBits = Int where 1 <= it <= max_prefix_bits
 
-  padding: [Step; lanes] = arrays.filled_by(lane => padding_step(lane))
+fn prefix_bits_for(size: u32) -> PrefixBits { min(size.bit_width() + 1, max_prefix_bits) }
+
+// Returns a crown of just the root, which can grow to have this many pairs. The root counts as one.
+pub fn Crown.new(max_pairs: Size) -> Crown {
+  require 2 <= max_pairs <= max_size / 2
+
   var crown = Crown {
     size: 2,
-    weights: [0; max_size + 2 * lanes],
-    routes: List.filled(room, Route {
-      steps: padding,
-      above: root,
-      length: 0,
-      is_known: false,
-      bits: 0,
-    }),
-    shortcuts: [Shortcut { node: root, length: 0 }; 1 << prefix_bits],
+    weights: Box.of([0; max_size + 2 * lanes]),
+    routes: List.filled(max_pairs, Route { steps: [root; lanes], above: root, code: 0 }),
+    shortcuts: List.filled(1 << prefix_bits_for(u32(2 * max_pairs)), u16(0)),
+    prefix_bits: 1,
   }
 
   crown.reset(2)
   crown
 }
 
-fn padding_step(lane: Int) -> Step { u16(max_size + 2 * lane + 1) }
-
-pub fn Crown.room(self) -> Size { @routes.size }
+pub fn Crown.room(self) -> Size { 2 * @routes.size }
 
 // Forgets every route, and changes the size. The caller has to set the weights of any new nodes.
 pub fn Crown.reset(edit self, size: u32) {
-  for edit route in @routes[..@size] { route.is_known = false }
-  @routes[root].is_known = true
-  @shortcuts.fill(Shortcut { node: root, length: 0 })
+  require size % 2 == 0, 2 <= size <= @room()
+
+  for edit route in @routes[..@size / 2] { route.code = 0 }
   @size = size
+  @prefix_bits = prefix_bits_for(size)
+  @point(root, bits: 0, length: 0)
 
   // Nothing ever ties with the root, or with what's in front of a spare weight.
   @weights[root] = u32.max_value()
@@ -79,6 +75,8 @@ pub fn Crown.reset(edit self, size: u32) {
     @weights[padding_step(lane)] = 0
   }
 }
+
+fn padding_step(lane: Int) -> Step { u16(max_size + 2 * lane + 1) }
 
 pub fn Crown.weight(self, node: u32) -> u32 { @weights[node] }
 pub fn Crown.set_weight(edit self, node: u32, weight: u32) { @weights[node] = weight }
@@ -90,6 +88,7 @@ pub fn Crown.grow(edit self, first_weight: u32, second_weight: u32) {
   @weights[@size] = first_weight
   @weights[@size + 1] = second_weight
   @size += 2
+  if prefix_bits_for(@size) != @prefix_bits { @reset(@size) }
 }
 
 // Returns the first position whose weight is at most this, or else the size.
@@ -97,57 +96,66 @@ pub fn Crown.first_within(self, weight: u32) -> u32 {
   u32(root + @weights[root..@size].partition_point(other => other > weight))
 }
 
-pub inline fn Crown.knows(self, node: u32) -> Bool { @routes[node].is_known }
+// Whether it knows the route to a node that isn't the root.
+pub inline fn Crown.knows(self, node: u32) -> Bool { @routes[node / 2].code != 0 }
 
 // A known node's code, and that code's length.
-pub inline fn Crown.code(self, node: u32) -> (u32, u8) {
-  (@routes[node].bits, @routes[node].length)
+pub inline fn Crown.code(self, node: u32) -> (u32, u32) {
+  (@routes[node / 2].bits() | (node % 2), @routes[node / 2].length())
 }
 
 // Returns a node on the way to the leaf whose code is at the top of window, and that node's depth.
-pub inline fn Crown.follow(self, window: u64) -> (u32, PrefixLength) {
-  shortcut = @shortcuts[window >> (64 - prefix_bits)]
-  (shortcut.node, shortcut.length)
+pub inline fn Crown.follow(self, window: u64) -> (u32, u32) {
+  shortcut = @shortcuts[window >> (64 - @prefix_bits)]
+  (shortcut / 16, shortcut % 16)
 }
 
 // Adds 1 to a known node and its ancestors, and returns the root. It returns sooner with a node
 // that it hasn't counted, if that one ties with the node in front or the route is a long one.
 pub inline fn Crown.count(edit self, node: u32) -> u32 {
-  for step in @routes[node].steps {
-    weight = @weights[step]
-    if weight >= @weights[step - 1] { return step }
-    @weights[step] = weight + 1
+  if not count_if_first(edit @weights[..], node) { return node }
+  for step in @routes[node / 2].steps {
+    if not count_if_first(edit @weights[..], step) { return step }
   }
 
-  @routes[node].above
+  @routes[node / 2].above
 }
 
-// Works out a node's route from its parent's.
+inline fn count_if_first(edit weights: [u32], node: Int) -> Bool {
+  weight = weights[node]
+  if weight >= weights[node - 1] { return false }
+  weights[node] = weight + 1
+  true
+}
+
+// Works out the route to a node and its sibling. Their parent has to be known, or the root.
 pub fn Crown.learn(edit self, node: u32, parent: u32) {
-  require @knows(parent)
-
-  before = @routes[parent]
-  var route = Route {
-    steps: [u16(node); lanes],
-    above: if before.length >= lanes { before.steps[lanes - 1] } else { root },
-    length: before.length + 1,
-    is_known: true,
-    bits: 2 * before.bits + node % 2,
+  var route = Route { steps: [u16(parent); lanes], above: root, code: 1 }
+  if parent == root {
+    for lane in 0..lanes { route.steps[lane] = padding_step(lane) }
+  } else {
+    before = @routes[parent / 2]
+    (bits, length) = @code(parent)
+    for lane in 1..lanes { route.steps[lane] = before.steps[lane - 1] }
+    if length > lanes { route.above = before.steps[lanes - 1] }
+    route.code = ((2 * bits) << 8) | (length + 1)
   }
 
-  for lane in 1..lanes { route.steps[lane] = before.steps[lane - 1] }
-  @routes[node] = route
+  @routes[node / 2] = route
   @stop_at(node)
+  @stop_at(node ^ 1)
 }
 
-// Forgets the route of a node whose parent's route is being kept or has just been forgotten.
-pub fn Crown.forget(edit self, node: u32) { @routes[node].is_known = false }
+// Forgets the route to a node and its sibling. The caller has to forget their descendants too, and
+// stop the shortcuts at an ancestor that's still known.
+pub fn Crown.forget(edit self, node: u32) { @routes[node / 2].code = 0 }
 
-// Sends the prefixes that lead below a known node back to that node.
+// Sends the prefixes that lead below a known node to that node.
 pub fn Crown.stop_at(edit self, node: u32) {
-  route = @routes[node]
-  if route.length > prefix_bits { return }
-  spare_bits = prefix_bits - Int(route.length)
-  @shortcuts.chunk(route.bits, 1 << spare_bits)
-    .fill(Shortcut { node: u16(node), length: route.length })
+  (bits, length) = @code(node)
+  if length <= @prefix_bits { @point(node, bits, length) }
+}
+
+fn Crown.point(edit self, node: u32, bits: u32, length: u32) {
+  @shortcuts.chunk(bits, 1 << (@prefix_bits - length)).fill(u16(16 * node + length))
 }

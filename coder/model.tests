@@ -70,7 +70,7 @@ test "the counts follow the rules, and the code is optimal for them" (symbols: L
 test "the default settings get narrow cells, and a large tree or a long period gets wide ones" {
   expect AnyModel.new(Settings {}, :sender) is :narrow(_)
   expect AnyModel.new(Settings { capacity: 1 << 18 }, :sender) is :wide(_)
-  expect AnyModel.new(Settings { capacity: 1, halving_period: 1 << 21 }, :sender) is :wide(_)
+  expect AnyModel.new(Settings { capacity: 1, halving_period: 1 << 23 }, :sender) is :wide(_)
 }
 
 test "the cells' width makes no difference" (symbols: List<Small>) {

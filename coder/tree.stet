@@ -33,7 +33,7 @@ pub data Limits {
   leaf_numbers: Size,    // Every leaf's number is below this.
   tracked_leaves: Size,  // `node_of` is only asked about the leaves whose numbers are below this.
   total: u32,            // What the counts may add up to.
-  crown_weight: u32 = 4096,
+  crown_weight: u32 = 1024,
 }
 
 // The weight at which a node joins the crown. That's crown_weight, unless too many nodes could
@@ -76,7 +76,7 @@ pub fn Tree.new(limits: Limits) -> Tree<C> {
     holders: List.filled(limits.leaves + limits.tracked_leaves + 1, u32(0)),
     firsts: List.filled(heavy_weight, root),
     safe_weight: 0,
-    crown: Crown.new(2 * (limits.total / heavy_weight + 2)),
+    crown: Crown.new(limits.total / heavy_weight + 2),
   }
 
   tree.attach(root, 1)
@@ -139,13 +139,13 @@ pub inline fn Tree.code(self, start: Node) -> Code {
     node = @parent_of(node)
   }
 
-  while not @crown.knows(node) {
+  while node != root and not @crown.knows(node) {
     hint.cold_path()
     bits = (u64(node) <<% 63) | (bits >> 1)
     node = @parent_of(node)
   }
 
-  (top_bits, top_length) = @crown.code(node)
+  (top_bits, top_length) = if node == root { (u32(0), u32(0)) } else { @crown.code(node) }
   spare = bits.trailing_zeros()
   if spare > 63 { panic("no code is that long") }
   Code {
@@ -289,30 +289,25 @@ fn Tree.swap(edit self, node: Node, first: Node) -> Node {
 }
 
 fn Tree.learn_route(edit self, node: Node) {
-  if @crown.knows(node) { return }
+  // allow(may-not-terminate): each call is for a node that's nearer the root.
+  if node == root or @crown.knows(node) { return }
   @learn_route(@parent_of(node))
   @crown.learn(node, @parent_of(node))
 }
 
 fn Tree.forget_routes_below(edit self, node: Node) {
-  if @forget_children(node) { @crown.stop_at(node) }
+  if @forget_descendants(node) { @crown.stop_at(node) }
 }
 
-// Forgets the routes of a node's descendants, and returns whether any were known.
-fn Tree.forget_children(edit self, node: Node) -> Bool {
+// Returns whether any of their routes were known.
+fn Tree.forget_descendants(edit self, node: Node) -> Bool {
+  // allow(may-not-terminate): each call is for a node that's further down the crown.
   link = @cells[node].link()
-  if link >= @crown.size / 2 { return false }
+  if link >= @crown.size / 2 or not @crown.knows(2 * link) { return false }
 
-  var was_known = false
-  for child in 2 * link..2 * link + 2 {
-    if @crown.knows(child) {
-      was_known = true
-      @crown.forget(child)
-      _ = @forget_children(child)
-    }
-  }
-
-  was_known
+  @crown.forget(2 * link)
+  for child in 2 * link..2 * link + 2 { _ = @forget_descendants(child) }
+  true
 }
 
 // Adds a leaf with a count of 1, by splitting the lightest leaf's node in two.

@@ -108,3 +108,29 @@ test "a large tree stays optimal as it's halved down to counts of 1" (seed: u32)
 
   expect tree.counts().all(count => count == 1)
 }
+
+// Counts that grow this fast make a chain, which is deeper than a route's lanes and a shortcut's
+// bits.
+test "a deep crown stays sound as its branches trade places" (seed: u32) {
+  var tree = new_tree(18, 8000, 2), rng = random.new(seed)
+  while not tree.is_full() { tree.add_next() }
+  var counts = tree.counts(), times = 1.0
+  for leaf in 0..u32(16) {
+    for _ in 0..(times.to_int() else panic("it's small")) {
+      tree.see(leaf)
+      counts[leaf] += 1
+    }
+
+    times *= 1.7
+  }
+
+  expect tree.code_of(17).length > 11
+  for _ in 0..40 {
+    leaf = u32(rng.below(18))
+    tree.see(leaf)
+    counts[leaf] += 1
+  }
+
+  expect tree.counts() == counts
+  expect_sound(tree)
+}
