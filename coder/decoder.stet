@@ -88,7 +88,7 @@ fn Reader.push(edit self, bytes: [u8]) {
 }
 
 // Returns none for a flush, which the caller doesn't see.
-simd fn Reader.read_token<C: Cell>(edit self, edit model: Model<C>) -> Decoded? {
+fn Reader.read_token<C: Cell>(edit self, edit model: Model<C>) -> Decoded? {
   // Part of a token, or a bad one, leaves no trace.
   claim if fails or result is some(:needs_input) {
     identical(self, old self) and identical(model, old model)

@@ -21,7 +21,7 @@ pub type SymbolTable {
   tags: List<[u8; ways]>,  // By bucket.
   symbols: List<u32>,      // By leaf. The overflow's leaves come after these.
   overflow: Overflow,
-}
+} where 1 <= tags.size < 1 << 27 and symbols.size == first_symbol_leaf + ways * tags.size
 
 pub fn SymbolTable.new(capacity: Size) -> SymbolTable {
   require 1 <= capacity <= 1 << 30

@@ -74,14 +74,14 @@ pub fn Tree.new(limits: Limits) -> Tree<C> {
     first_leaf_link: u32(limits.leaves),
     cells: List.filled(2 * limits.leaves, C.of(0, 0)),
     holders: List.filled(limits.leaves + limits.tracked_leaves + 1, u32(0)),
-    firsts: List.filled(heavy_weight, root),
+    firsts: List.filled(heavy_weight, root + 1),
     safe_weight: 0,
     crown: Crown.new(limits.total / heavy_weight + 2),
   }
 
   tree.attach(root, 1)
   for leaf in 0..u32(2) { tree.set(2 + leaf, tree.leaf_link(leaf), 1) }
-  tree.find_firsts()
+  tree.firsts[0] = tree.last_node() + 1
   tree
 }
 

@@ -6,7 +6,7 @@ import ./tree { Code }
 // How many writes fit between two calls of `commit`.
 pub const max_writes = 256
 
-type WordSize = Int where 0 <= it < 32
+type WordSize = u64 where it < 32
 
 pub type Writer {
   output: List<u8> = [],
@@ -21,11 +21,11 @@ pub fn Writer.new() -> Writer { Writer {} }
 pub inline fn Writer.write(edit self, value: u64, size: Int) {
   require 0 <= size <= 32
 
-  filled = @word_size + size
+  filled = @word_size + u64(size)
   @word = @word <<% size | value
   @word_size = filled % 32
   @staged.store_be32(@staged_size, u32.wrap(@word >> @word_size))
-  @staged_size += 4 * (filled / 32)
+  @staged_size += 4 * Int(filled / 32)
 }
 
 // This counts as two writes.
@@ -44,7 +44,7 @@ pub fn Writer.commit(edit self) {
 // Fills the last byte with zeros, and moves everything to the output.
 pub fn Writer.pad(edit self) {
   @staged.store_be32(@staged_size, u32.wrap(@word <<% (32 - @word_size)))
-  @staged_size += @word_size.ceil_div(8)
+  @staged_size += Int(@word_size.ceil_div(8))
   @word_size = 0
   @commit()
 }
