@@ -95,8 +95,7 @@ simd fn write_symbols<C: Cell>(edit writer: Writer, edit model: Model<C>, symbol
   model.look_ahead(symbols, edit guesses[..symbols.size])
   for index, symbol in symbols {
     if model.node_of(symbol, guesses[index]) is some(node) {
-      writer.write_code(model.tree.code(node))
-      model.record(node)
+      writer.write_code(model.send(node))
     } else {
       writer.write_code(model.tree.code(model.tree.node_of(escape_leaf)))
       writer.write(symbol, model.settings.symbol_bits)

@@ -4,7 +4,7 @@
 import hint
 import ./cells { Cell, Narrow, Wide }
 import ./symbols { SymbolTable, first_symbol_leaf }
-import ./tree { Leaf, Limits, Node, Tree }
+import ./tree { Code, Leaf, Limits, Node, Tree }
 
 pub type SymbolBits = Int where 1 <= it <= 32
 
@@ -125,6 +125,16 @@ pub inline fn Model.record(edit self, node: Node) {
 
   @tree.increment(node)
   @age()
+}
+
+// Does the same, and returns the code that it had.
+pub inline fn Model.send(edit self, node: Node) -> Code {
+  claim identical(@symbols, old @symbols)
+  claim never allocates
+
+  code = @tree.send(node)
+  @age()
+  code
 }
 
 // Counts an escape, and adds the symbol that it announced.

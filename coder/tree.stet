@@ -26,7 +26,9 @@ type Link = u32
 
 // The path from the root to a leaf, in the low bits, with the first step highest. A leaf at depth d
 // needs a total of at least Fibonacci(d + 2), so with 32-bit weights no code is over 45 bits long.
-pub data Code { bits: u64, length: Int }
+pub data Code { bits: u64, length: CodeLength }
+
+type CodeLength = Int where 0 <= it <= 64
 
 pub data Limits {
   leaves: Size,
@@ -130,27 +132,36 @@ pub inline fn Tree.weight(self, node: Node) -> u32 {
   if node < @crown.size { @crown.weight(node) } else { @cells[node].weight() }
 }
 
-pub inline fn Tree.code(self, start: Node) -> Code {
-  // The bits enter at the top. The 1 below them tells how many there are.
-  var node = start, bits = u64(1) << 63
-  while node >= @crown.size {
-    @cells.prefetch(node)  // The update that follows will mostly take the same path.
-    bits = (u64(node) <<% 63) | (bits >> 1)
-    node = @parent_of(node)
-  }
+pub inline fn Tree.code(self, node: Node) -> Code {
+  var trail = Trail { node }
+  while trail.node >= @crown.size { trail = @extend(trail) }
+  @finish_code(trail)
+}
 
-  while node != root and not @crown.knows(node) {
+// Part of a code, from a leaf up to a node. The bits enter at the top, and a 1 marks their end.
+type Trail { node: Node, bits: u64 = 1 << 63 }
+
+inline fn Tree.extend(self, trail: Trail) -> Trail {
+  Trail { node: @parent_of(trail.node), bits: (u64(trail.node) <<% 63) | (trail.bits >> 1) }
+}
+
+inline fn Tree.finish_code(self, start: Trail) -> Code {
+  var trail = start
+  while trail.node >= @crown.size or (trail.node != root and not @crown.knows(trail.node)) {
     hint.cold_path()
-    bits = (u64(node) <<% 63) | (bits >> 1)
-    node = @parent_of(node)
+    trail = @extend(trail)
   }
 
-  (top_bits, top_length) = if node == root { (u32(0), u32(0)) } else { @crown.code(node) }
-  spare = bits.trailing_zeros()
-  if spare > 63 { panic("no code is that long") }
+  (top_bits, top_length) = if trail.node == root {
+    (u32(0), u32(0))
+  } else {
+    @crown.code(trail.node)
+  }
+
+  length = 63 - trail.bits.trailing_zeros()
   Code {
-    bits: (u64(top_bits) <<% (63 - spare)) | ((bits >> 1) >> spare),
-    length: 63 - spare + top_length,
+    bits: (u64(top_bits) <<% length) | ((trail.bits >> 1) >> (63 - length)),
+    length: length + top_length,
   }
 }
 
@@ -196,10 +207,73 @@ pub fn Tree.leaves(self) -> List<(Leaf, Node)> {
 }
 
 // Adds 1 to the count of the leaf at a node, in at most one step for each bit of its code.
-pub inline fn Tree.increment(edit self, start: Node) {
+pub inline fn Tree.increment(edit self, node: Node) {
   claim never allocates
 
-  var node = @count_light_nodes(start)
+  @finish_update(@count_light_nodes(node))
+}
+
+// Does the same, and returns the code that the leaf had. Both climbs mostly wait for memory, so
+// they go side by side.
+pub inline fn Tree.send(edit self, node: Node) -> Code {
+  claim never allocates
+
+  var at = @climber_at(node), trail = Trail { node }
+  while trail.node >= @crown.size and at.node >= @crown.size and at.weight < @safe_weight {
+    invariant at.link < C.link_limit
+
+    // If the update gets ahead, it mustn't move a node that the trail has yet to reach.
+    trail = @extend(trail)
+    if @firsts[at.weight] < trail.node { break }
+    at = @count_light(at)
+  }
+
+  code = @finish_code(trail)
+  @finish_update(at.node)
+  code
+}
+
+// The next node that an update will count, with what's been read of it.
+type Climber { node: Node, link: Size, weight: Size }
+
+inline fn Tree.climber_at(self, node: Node) -> Climber {
+  cell = @cells[node]
+  Climber { node, link: cell.link(), weight: cell.weight() }
+}
+
+// Counts a node and its ancestors for as long as they're sure to stay below the crown. Returns the
+// first one that it hasn't counted.
+inline fn Tree.count_light_nodes(edit self, node: Node) -> Node {
+  var at = @climber_at(node)
+  while at.node >= @crown.size and at.weight < @safe_weight {
+    invariant at.link < C.link_limit
+
+    at = @count_light(at)
+  }
+
+  at.node
+}
+
+// Swaps a light node with the first of its weight, counts it, and returns its new parent.
+inline fn Tree.count_light(edit self, at: Climber) -> Climber {
+  first = @firsts[at.weight]
+  displaced = @cells[first]
+
+  // Adding up the pair is quicker than waiting for the parent's position and reading its cell.
+  weight = at.weight + @cells[first ^ 1].weight()
+  counted = C.of(at.link, at.weight + 1)
+
+  @firsts[at.weight] = first + 1
+  @cells[at.node] = displaced
+  @holders[@holder_of(displaced.link())] = at.node
+  @cells[first] = counted
+  @holders[@holder_of(at.link)] = first
+  Climber { node: @parent_of(first), link: first / 2, weight }
+}
+
+// Counts a node that's in the crown or just below it, and its ancestors.
+inline fn Tree.finish_update(edit self, start: Node) {
+  var node = start
   if node >= @crown.size {
     hint.cold_path()
     node = @approach_crown(node)
@@ -208,32 +282,6 @@ pub inline fn Tree.increment(edit self, start: Node) {
   }
 
   if node != root { @climb(node) }
-}
-
-// Counts a node and its ancestors for as long as they're sure to stay below the crown. Returns the
-// first one that it hasn't counted.
-inline fn Tree.count_light_nodes(edit self, start: Node) -> Node {
-  var node = start, link: Int = @cells[start].link(), weight: Int = @cells[start].weight()
-  var holder = @holder_of(link)
-  while node >= @crown.size and weight < @safe_weight {
-    invariant 0 <= link < C.link_limit and 0 <= holder < @holders.size and weight >= 0
-
-    first = @firsts[weight]
-    displaced = @cells[first]
-    @firsts[weight] = first + 1
-    @cells[node] = displaced
-    @holders[@holder_of(displaced.link())] = node
-    @cells[first] = C.of(link, weight + 1)
-    @holders[holder] = first
-
-    // Adding up the pair is quicker than waiting for the parent's position and reading its cell.
-    weight += @cells[first ^ 1].weight()
-    link = first / 2
-    holder = link
-    node = @holders[link]
-  }
-
-  node
 }
 
 // Goes on with an update whose next step may cross into the crown. Returns the first node of the
@@ -405,7 +453,7 @@ fn Tree.heavy_weight(self) -> u32 { u32(@firsts.size) }
 inline fn Tree.holder_of(self, link: Int) -> Int { min(link, @holders.size - 1) }
 
 fn Tree.leaf_link(self, leaf: Leaf) -> Link { @first_leaf_link + leaf }
-fn Tree.parent_of(self, node: Node) -> Node { @holders[node / 2] }
+inline fn Tree.parent_of(self, node: Node) -> Node { @holders[node / 2] }
 fn Tree.last_node(self) -> Node { 2 * @leaf_count - 1 }
 
 inline fn Tree.set(edit self, node: Node, link: Link, weight: u32) {

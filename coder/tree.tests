@@ -134,3 +134,17 @@ test "a deep crown stays sound as its branches trade places" (seed: u32) {
   expect tree.counts() == counts
   expect_sound(tree)
 }
+
+test "sending a leaf gives the code that it had, and counts it" (seed: u32) {
+  var tree = new_tree(60, 500, each(6, 500)), rng = random.new(seed)
+  for _ in 0..200 {
+    if rng.chance(0.3) and not tree.is_full() { tree.add_next() }
+    node = tree.node_of(u32(rng.below(tree.leaf_count)))
+    var plain = copy tree
+    plain.increment(node)
+    code = tree.code(node)
+    expect tree.send(node) == code and tree.cells == plain.cells and tree.holders == plain.holders
+  }
+
+  expect_sound(tree)
+}
