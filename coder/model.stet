@@ -141,7 +141,6 @@ pub inline fn Model.send(edit self, node: Node) -> Code {
 pub fn Model.admit(edit self, symbol: u32) {
   proved require @leaf_of(symbol) is none
   claim if not (old @tree).is_full() { SymbolTable.remove never called }
-  claim never allocates
 
   @tree.increment(@tree.node_of(escape_leaf))
   if @tree.is_full() { @replace_rarest(symbol) } else { @tree.add_leaf(@symbols.insert(symbol)) }

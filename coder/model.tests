@@ -1,3 +1,4 @@
+import sim
 import ./huffman { is_optimal_prefix_code }
 
 fn Model.see(edit self, symbols: [u32]) {
@@ -79,4 +80,10 @@ test "the cells' width makes no difference" (symbols: List<Small>) {
   narrow.see(symbols)
   wide.see(symbols)
   expect narrow.codebook() == wide.codebook()
+}
+
+test "admitting symbols never allocates, even if they all overflow one bucket" {
+  var model = Model<Narrow>.new(Settings { capacity: 100, halving_period: 70 })
+  colliding = List.filled_by(300, hash => u32(hash) *% 0x0e8b_2f51)
+  expect sim.bytes_allocated(() => model.see(colliding)) == 0
 }

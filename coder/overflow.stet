@@ -4,8 +4,8 @@
 // the bucket, and each further bit chooses a child. No two symbols have the same 32-bit hash, so
 // even symbols that were picked to collide can't make a search longer than 32 steps.
 
-// Seats are numbered from 1, and freed ones are used again, so little of the memory is ever
-// touched.
+// Seats are numbered from 1. Room for all of them is reserved, but freed ones are used again, so
+// little of that memory is ever touched.
 pub type Seat = u32
 
 const vacant: Seat = 0
@@ -13,11 +13,12 @@ const vacant: Seat = 0
 // This has to be odd, or two symbols could have the same hash.
 const multiplier: u32 = 0x85eb_ca6b
 
+type BucketBits = Int where 1 <= it < 32
+
 pub type Overflow {
   symbols: List<u32>,  // By seat. A freed seat has the next freed one here instead.
-  slots: List<Seat>,   // Two children for each seat, and then the buckets.
-  bucket_bits: Int,
-  seats_used: u32 = 0,
+  slots: List<Seat>,   // The buckets, and then two children for each seat.
+  bucket_bits: BucketBits,
   freed: Seat = vacant,
 }
 
@@ -25,11 +26,18 @@ pub fn Overflow.new(capacity: Size) -> Overflow {
   require capacity <= 1 << 30
 
   bucket_bits = u32(capacity / 16 + 1).bit_width()
-  Overflow {
-    symbols: List.filled(capacity + 1, u32(0)),
-    slots: List.filled(2 * (capacity + 1) + (1 << bucket_bits), vacant),
-    bucket_bits,
-  }
+  var overflow = Overflow { symbols: [], slots: [], bucket_bits }
+  overflow.symbols.reserve_exact(capacity + 1)
+  overflow.slots.reserve_exact((1 << bucket_bits) + 2 * (capacity + 1))
+  overflow.slots.grow_by(1 << bucket_bits, vacant)
+  _ = overflow.add_seat()  // This stands for vacant.
+  overflow
+}
+
+fn Overflow.add_seat(edit self) -> Seat {
+  @symbols.push(0)
+  @slots.grow_by(2, vacant)
+  u32(@symbols.size - 1)
 }
 
 pub inline fn Overflow.seat_of(self, symbol: u32) -> Seat? {
@@ -45,12 +53,7 @@ pub fn Overflow.insert(edit self, symbol: u32) -> Seat {
   if @slots[slot] != vacant { panic("a symbol only has one seat") }
 
   var seat = @freed
-  if seat == vacant {
-    @seats_used += 1
-    seat = @seats_used
-  } else {
-    @freed = @symbols[seat]
-  }
+  if seat == vacant { seat = @add_seat() } else { @freed = @symbols[seat] }
 
   @slots[slot] = seat
   @symbols[seat] = symbol
@@ -66,15 +69,17 @@ pub fn Overflow.remove(edit self, seat: Seat) {
   heir = replace(edit @slots[@childless_slot_under(slot)], vacant)
   if heir == seat { return }
   @slots[slot] = heir
-  for side in 0..2 { @slots.swap(child_slot(heir, side), child_slot(seat, side)) }
+  for side in 0..2 {
+    @slots.swap(@child_slot(heir, side), @child_slot(seat, side))
+  }
 }
 
 // Returns the slot that has the symbol's seat, or else the vacant one where that belongs.
 inline fn Overflow.slot_for(self, symbol: u32) -> Int {
   hash = symbol *% multiplier
-  var slot = 2 * @symbols.size + Int(hash >> (32 - @bucket_bits)), rest = hash <<% @bucket_bits
+  var slot = Int(hash >> (32 - @bucket_bits)), rest = hash <<% @bucket_bits
   while @slots[slot] != vacant and @symbols[@slots[slot]] != symbol {
-    slot = child_slot(@slots[slot], rest >> 31)
+    slot = @child_slot(@slots[slot], rest >> 31)
     rest = rest <<% 1
   }
 
@@ -85,10 +90,12 @@ fn Overflow.childless_slot_under(self, top: Int) -> Int {
   var slot = top
   loop {
     seat = @slots[slot]
-    child = child_slot(seat, Int(@slots[child_slot(seat, 0)] == vacant))
+    child = @child_slot(seat, Int(@slots[@child_slot(seat, 0)] == vacant))
     if @slots[child] == vacant { return slot }
     slot = child
   }
 }
 
-fn child_slot(seat: Seat, side: Int) -> Int { 2 * Int(seat) + side }
+fn Overflow.child_slot(self, seat: Seat, side: Int) -> Int {
+  (1 << @bucket_bits) + 2 * Int(seat) + side
+}
