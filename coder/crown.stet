@@ -114,7 +114,9 @@ pub inline fn Crown.follow(self, window: u64) -> (u32, u32) {
 // that it hasn't counted, if that one ties with the node in front or the route is a long one.
 pub inline fn Crown.count(edit self, node: u32) -> u32 {
   if not count_if_first(edit @weights[..], node) { return node }
-  for step in @routes[node / 2].steps {
+  for lane, step in @routes[node / 2].steps {
+    // In a tiny crown nearly every route ends by here, so this branch is easy to guess.
+    if lane == 3 and @size <= 32 and step > max_size { return root }
     if not count_if_first(edit @weights[..], step) { return step }
   }
 

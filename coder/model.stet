@@ -82,8 +82,12 @@ fn Settings.tree_limits(self) -> Limits {
   // at most a half for each leaf. This is the total at which a halving takes off as much as that.
   total = u32(4 * @halving_period + leaves)
 
+  // The crown is quicker until about one symbol in ten meets a tie there, and ties at a weight are
+  // as common as the total over that weight's square.
+  crown_weight = (total / 2).isqrt() + 2
+
   leaf_numbers = symbols.leaf_limit(@capacity)
-  Limits { leaves, leaf_numbers, tracked_leaves: leaf_numbers, total }
+  Limits { leaves, leaf_numbers, tracked_leaves: leaf_numbers, total, crown_weight }
 }
 
 pub inline fn Model.leaf_of(self, symbol: u32) -> Leaf? { @symbols.leaf_of(symbol) }

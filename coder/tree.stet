@@ -35,7 +35,7 @@ pub data Limits {
   leaf_numbers: Size,    // Every leaf's number is below this.
   tracked_leaves: Size,  // `node_of` is only asked about the leaves whose numbers are below this.
   total: u32,            // What the counts may add up to.
-  crown_weight: u32 = 1024,
+  crown_weight: u32,
 }
 
 // The weight at which a node joins the crown. That's crown_weight, unless too many nodes could
