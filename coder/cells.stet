@@ -10,6 +10,8 @@ pub trait Cell: Plain {
     require 0 <= link < Self.link_limit, 0 <= weight < Self.weight_limit
 
   link(self) -> u32
+    claim result < Self.link_limit
+
   weight(self) -> u32
 }
 

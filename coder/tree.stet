@@ -337,8 +337,9 @@ fn Tree.swap(edit self, node: Node, first: Node) -> Node {
 }
 
 fn Tree.learn_route(edit self, node: Node) {
-  // allow(may-not-terminate): each call is for a node that's nearer the root.
   if node == root or @crown.knows(node) { return }
+
+  // allow(may-not-terminate): each call is for a node that's nearer the root.
   @learn_route(@parent_of(node))
   @crown.learn(node, @parent_of(node))
 }
@@ -349,11 +350,12 @@ fn Tree.forget_routes_below(edit self, node: Node) {
 
 // Returns whether any of their routes were known.
 fn Tree.forget_descendants(edit self, node: Node) -> Bool {
-  // allow(may-not-terminate): each call is for a node that's further down the crown.
   link = @cells[node].link()
   if link >= @crown.size / 2 or not @crown.knows(2 * link) { return false }
 
   @crown.forget(2 * link)
+
+  // allow(may-not-terminate): each call is for a node that's further down the crown.
   for child in 2 * link..2 * link + 2 { _ = @forget_descendants(child) }
   true
 }
