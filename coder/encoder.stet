@@ -5,7 +5,7 @@ import ./model { AnyModel, Entry, Model, Settings, SymbolBits, escape_leaf, mark
 import ./writer { Writer }
 
 // Symbols wait until there are this many, or their bytes are asked for. What a batch needs from
-// memory can then be fetched all at once.
+// memory can then be fetched all at once. A symbol takes up to three of the Writer's max_writes.
 const batch_size = 64
 
 pub data SymbolTooWide { symbol: u32, symbol_bits: Int }

@@ -1,5 +1,5 @@
 // What each end of a stream knows: which symbols are in the tree, and how common they are. Both
-// ends make the same calls on a Model, which is what keeps their trees identical.
+// ends count the same tokens in a Model, which is what keeps their trees identical.
 
 import hint
 import ./cells { Cell, Narrow, Wide }
@@ -82,8 +82,8 @@ fn Settings.tree_limits(self) -> Limits {
   // at most a half for each leaf. This is the total at which a halving takes off as much as that.
   total = u32(4 * @halving_period + leaves)
 
-  // The crown is quicker until about one symbol in ten meets a tie there, and ties at a weight are
-  // as common as the total over that weight's square.
+  // The crown is quicker while its ties are rare, and the chance of a tie at some weight grows with
+  // the total over that weight's square. The factor was found by timing.
   crown_weight = (total / 2).isqrt() + 2
 
   leaf_numbers = symbols.leaf_limit(@capacity)
