@@ -6,8 +6,7 @@ part of tree
 pub fn Tree.halve(edit self) {
   claim never allocates
 
-  // Until the new weights are known, the crown takes every position that could be heavy.
-  @resize_crown(u32(min(@crown.room(), @last_node() + 1)))
+  // Lighter leaves can't make any position heavier, so every heavy node lands inside the crown.
   @gather_halved_leaves()
   @merge_gathered_leaves()
   @settle()
@@ -17,6 +16,8 @@ pub fn Tree.halve(edit self) {
 pub fn Tree.copy_for(self, limits: Limits, renumber: fn(Leaf) -> Leaf) -> Tree<C> {
   var tree = Tree<C>.new(limits)
   tree.leaf_count = @leaf_count
+
+  // Until the weights are known, the crown takes every position that could be heavy.
   tree.resize_crown(u32(min(tree.crown.room(), @last_node() + 1)))
   for node in root + 1..=@last_node() {
     var link = @cells[node].link()
