@@ -43,23 +43,36 @@ fn main() {
 | `capacity` | 65,536 | 1 to 2^30 | The most symbols in the tree at once. The alphabet can be larger. |
 | `halving_period` | 524,288 | 1 to 2^29 | The symbols and flushes between halvings. A shorter one forgets sooner. A halving visits every node, so keep this at several times the capacity. |
 
-Each end reserves its tables at the start: up to 44 bytes for each symbol of capacity, and half a byte for each of the period. That's 3 MB by default.
+Each end reserves its tables at the start: up to 51 bytes for each symbol of capacity, a byte for every 128 of the period, and about 80 KB more. By default that's 3 MB for an Encoder and 2.2 MB for a Decoder, of which a full tree touches about two thirds. `encode` and `decode` only reserve what their message could need, so use them for short messages.
 
 A stream has no header and no checksum. Damaged bytes or other settings can decode to wrong symbols with no failure, so add a checksum if your channel has none. FORMAT.md describes the bits.
 
 `stet run demo/main.stet` shows a tree learning, dropping a symbol and taking it back.
 
 ## Speed
-`stet build bench/main.stet -o tmp/bench && tmp/bench` sends streams of 10 million symbols. These figures are for each symbol, on one core of an AMD EPYC. The entropy is the least that any fixed code could take, before its table.
+These figures are for one core of a shared Intel Xeon, where times varied by up to half between runs. A large tree mostly waits for memory.
+
+`stet build bench/load.stet -o tmp/load && tmp/load` times a busy sender and its receiver together, at the default settings. It peaks at 4 to 5 MB.
+
+| Traffic | Both ends, for each symbol |
+|-|-:|
+| 50,000 words | 250 ns |
+| A million words whose favorites drift | 390 ns |
+| 256 event codes, flushed about every 100 | 80 ns |
+| Whole messages of about 200 words | 210 ns |
+
+`stet build bench/main.stet -o tmp/bench && tmp/bench` sends streams of 10 million symbols, and gives these figures for each symbol. The entropy is the least that any fixed code could take, before its table.
 
 | Stream | Entropy | Bits | Encode | Decode |
 |-|-:|-:|-:|-:|
-| 256 event codes | 6.48 | 6.50 | 40 ns | 35 ns |
-| 50,000 words | 11.24 | 11.32 | 105 ns | 95 ns |
-| A million words, with room for 65,536 | 13.68 | 14.26 | 110 ns | 115 ns |
-| The same, with room for all | 13.68 | 13.99 | 310 ns | 320 ns |
-| 65,536 symbols in turn | 16.00 | 16.14 | 50 ns | 50 ns |
-| No symbol twice | 23.25 | 25.00 | 55 ns | 55 ns |
+| 256 event codes | 6.48 | 6.50 | 30 ns | 30 ns |
+| 50,000 words | 11.24 | 11.32 | 80 ns | 95 ns |
+| A million words, with room for 65,536 | 13.68 | 14.26 | 110 ns | 105 ns |
+| The same, with room for all | 13.68 | 13.99 | 155 ns | 295 ns |
+| 65,536 symbols in turn | 16.00 | 16.14 | 70 ns | 90 ns |
+| No symbol twice | 23.25 | 25.00 | 130 ns | 105 ns |
+
+An Encoder works on up to 64 symbols at a time, so most calls of `put` only queue theirs. That doesn't change what any call returns. Both ends also keep tables for the tree's heaviest nodes, at most 4,096 of them, and an update that reshapes those has to mend the tables.
 
 ## What's proved
 These hold for every call that doesn't panic.
@@ -67,11 +80,12 @@ These hold for every call that doesn't panic.
 - Pushing bytes puts them after the unread ones, and loses none. The decoder never moves past the bytes that it has been given.
 - When the decoder needs more input or reports damage, the token that it stopped at has changed nothing.
 
-The compiler also checks that updating the tree never allocates.
+The compiler also checks that updating the tree never allocates. That the symbol table doesn't is only tested.
 
 ## What's only tested
 The tree and the symbol table aren't proved, so neither are the main rules. Their indexes and sums are checked at run time.
 - Symbols come back as they were sent, however the bytes are split or flushed, and even after they were dropped.
+- The bytes and the trees are those of a plain encoder that follows FORMAT.md, on streams of up to 600,000 symbols.
 - After every symbol, both ends hold the same tree, and it costs the same as a Huffman code that's built afresh for its counts.
 - A symbol only leaves a full tree, and no symbol that stays has a lower count.
 - An update climbs no further than the code is long, and stays fast when thousands of counts tie.

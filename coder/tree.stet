@@ -174,7 +174,11 @@ pub inline fn Tree.lightest_leaf(self, first_leaf: Leaf) -> (Leaf, Node)? {
 }
 
 // Gives another number to the leaf at a node.
-pub inline fn Tree.renumber(edit self, node: Node, leaf: Leaf) { @attach(node, @leaf_link(leaf)) }
+pub inline fn Tree.renumber(edit self, node: Node, leaf: Leaf) {
+  claim never allocates
+
+  @attach(node, @leaf_link(leaf))
+}
 
 // Lists every leaf and its node.
 pub fn Tree.leaves(self) -> List<(Leaf, Node)> {
