@@ -20,8 +20,6 @@ pub inline fn Tree.send(edit self, node: Node) -> Code {
 
   var at = @climber_at(node), trail = Trail { node }
   while trail.node >= @crown.size and at.node >= @crown.size and at.weight < @safe_weight {
-    invariant at.link < C.link_limit
-
     // If the update gets ahead, it mustn't move a node that the trail has yet to reach.
     trail = @extend(trail)
     if @firsts[at.weight] < trail.node { break }
@@ -45,11 +43,7 @@ inline fn Tree.climber_at(self, node: Node) -> Climber {
 // first one that it hasn't counted.
 inline fn Tree.count_light_nodes(edit self, node: Node) -> Node {
   var at = @climber_at(node)
-  while at.node >= @crown.size and at.weight < @safe_weight {
-    invariant at.link < C.link_limit
-
-    at = @count_light(at)
-  }
+  while at.node >= @crown.size and at.weight < @safe_weight { at = @count_light(at) }
 
   at.node
 }
