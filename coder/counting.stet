@@ -69,7 +69,6 @@ inline fn Tree.count_light(edit self, at: Climber) -> Climber {
 inline fn Tree.finish_update(edit self, start: Node) {
   var node = start
   if node >= @crown.size {
-    hint.cold_path()
     node = @approach_crown(node)
   } else if node != root and @crown.knows(node) {
     node = @crown.count(node)

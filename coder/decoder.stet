@@ -1,6 +1,5 @@
 // The receiving end of a stream.
 
-import hint
 import cursor/bits
 import ./cells { Cell }
 import ./model { AnyModel, Entry, Model, Settings, escape_leaf, mark_leaf }
@@ -108,7 +107,6 @@ fn Reader.read_token<C: Cell>(edit self, edit model: Model<C>) -> Decoded? {
 }
 
 fn Reader.read_new_symbol<C: Cell>(edit self, edit model: Model<C>, start: Int) -> Decoded {
-  hint.no_inline()
   end = start + model.settings.symbol_bits
   symbol = @bits_between(start, end) else return :needs_input
   if model.leaf_of(symbol) is not none { fail Damage.known_symbol_escaped(@stream_position()) }
@@ -119,7 +117,6 @@ fn Reader.read_new_symbol<C: Cell>(edit self, edit model: Model<C>, start: Int) 
 }
 
 fn Reader.read_mark<C: Cell>(edit self, edit model: Model<C>, start: Int) -> Decoded? {
-  hint.no_inline()
   end = (start + 1).round_up(8)
   rest_of_byte = @bits_between(start, end) else return :needs_input
   end_flag = u32(1) << (end - start - 1)

@@ -1,7 +1,6 @@
 // What each end of a stream knows: which symbols are in the tree, and how common they are. Both
 // ends count the same tokens in a Model, which is what keeps their trees identical.
 
-import hint
 import ./cells { Cell, Narrow, Wide }
 import ./symbols { SymbolTable, first_symbol_leaf }
 import ./tree { Code, Leaf, Limits, Node, Tree }
@@ -164,7 +163,6 @@ inline fn Model.age(edit self) {
   if @until_halving > 1 {
     @until_halving -= 1
   } else {
-    hint.cold_path()
     @tree.halve()
     @until_halving = @settings.halving_period
   }

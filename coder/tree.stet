@@ -7,7 +7,6 @@
 
 part counting, rebuilding
 
-import hint
 import ./cells { Cell, Narrow }
 import ./crown { Crown }
 
@@ -129,7 +128,6 @@ inline fn Tree.extend(self, trail: Trail) -> Trail {
 inline fn Tree.finish_code(self, start: Trail) -> Code {
   var trail = start
   while trail.node >= @crown.size or (trail.node != root and not @crown.knows(trail.node)) {
-    hint.cold_path()
     trail = @extend(trail)
   }
 
