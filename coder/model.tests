@@ -74,6 +74,14 @@ test "the default settings get narrow cells, and a large tree or a long period g
   expect AnyModel.new(Settings { capacity: 1, halving_period: 1 << 23 }, :sender) is :wide(_)
 }
 
+// test/large.stet sends a stream at these settings.
+test "the largest settings that get narrow cells" {
+  largest = Settings { capacity: 145_630, halving_period: 4_153_800 }
+  expect largest.tree_limits().fit_narrow_cells()
+  expect not Settings { capacity: 145_631, halving_period: 1 }.tree_limits().fit_narrow_cells()
+  expect not Settings { ..largest, halving_period: 4_153_801 }.tree_limits().fit_narrow_cells()
+}
+
 test "the cells' width makes no difference" (symbols: List<Small>) {
   settings = Settings { capacity: 5, halving_period: 20 }
   var narrow = Model<Narrow>.new(settings), wide = Model<Wide>.new(settings)

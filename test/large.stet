@@ -58,6 +58,18 @@ fn check_long_codes() {
   if last.code.size <= 32 or last.code[0] != '1' { panic("{last.code} is too easy a code") }
 }
 
+// These are the largest settings that get narrow cells, as model.tests checks. Symbols that share a
+// bucket take the highest leaf numbers, and the rest all reach the heaviest weight that a cell
+// holds, and pass it, before they're halved.
+fn check_fullest_narrow_cells() {
+  settings = Settings { capacity: 145_630, halving_period: 4_153_800 }
+  colliding = List.filled_by(150_000, hash => u32(hash) *% 0x0e8b_2f51)
+  in_turn = List.filled_by(4_100_000, turn => u32(turn % 480))
+  codebook = send(colliding + in_turn + colliding, settings)
+  if codebook.size != settings.capacity + 2 { panic("the tree should be just full") }
+  if codebook.count(entry => entry.count > 8192 / 2) < 480 { panic("the counts stayed light") }
+}
+
 fn time_in_turn(alphabet: Int) -> Duration {
   symbols = List.filled_by(4_000_000, turn => u32(turn % alphabet))
   start = Clock.monotonic()
@@ -75,5 +87,6 @@ fn check_ties_are_cheap() {
 fn main() {
   check_large_alphabet()
   check_long_codes()
+  check_fullest_narrow_cells()
   check_ties_are_cheap()
 }
