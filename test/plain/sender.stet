@@ -57,6 +57,19 @@ pub fn PlainSender.codebook(self) -> List<Entry> {
   entries.sorted_by(entry => entry.code[..])
 }
 
+pub fn PlainSender.has(self, token: Token) -> Bool { @places.has(:leaf(token)) }
+
+// Follows the bits from the root to a leaf. Returns none if they run out first.
+pub fn PlainSender.follow(self, edit bits: Deque<Int>) -> Token? {
+  var at = 0
+  loop {
+    match @nodes[at].content {
+      :branch(first_child) => at = first_child + (try bits.pop_front())
+      :leaf(token) => return token
+    }
+  }
+}
+
 fn PlainSender.code(self, token: Token) -> Text {
   var at = @places[:leaf(token)], code = ""
   while at > 0 {

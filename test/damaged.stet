@@ -1,0 +1,107 @@
+// Damages streams whose trees are too large for an ordinary test, and compares the decoder with a
+// plain one. Each tree is grown once, and copies of both decoders then read what's damaged.
+
+import onepass { Decoder, Settings }
+import random { Rng }
+import ./plain/sender { PlainSender }
+
+type Ending = end | cut | damaged
+
+fn take_number(edit bits: Deque<Int>, size: Int) -> Int? {
+  var number = 0
+  for _ in 0..size { number = 2 * number + (try bits.pop_front()) }
+  number
+}
+
+// A plain sender serves as the tree, by sending each token that's read.
+fn plain_decode(take tree: PlainSender, bytes: [u8], symbol_bits: Int) -> (List<u32>, Ending) {
+  var bits = Deque<Int>(), symbols = List<u32>()
+  for byte in bytes {
+    for shift in reverse 0..8 { bits.push_back((byte >> shift) % 2) }
+  }
+
+  loop {
+    match tree.follow(edit bits) else return (symbols, :cut) {
+      :symbol(symbol) => symbols.push(symbol)
+      :escape => {
+        symbol = u32(take_number(edit bits, symbol_bits) else return (symbols, :cut))
+        if tree.has(:symbol(symbol)) { return (symbols, :damaged) }
+        symbols.push(symbol)
+      }
+      :mark => {
+        flag = take_number(edit bits, 1) else return (symbols, :cut)
+        if take_number(edit bits, bits.size % 8) != 0 { return (symbols, :damaged) }
+        if flag == 1 { return (symbols, :end) }
+        tree.flush()
+        continue
+      }
+    }
+
+    tree.put(symbols[symbols.size - 1])
+  }
+}
+
+fn real_decode(edit receiver: Decoder, bytes: [u8]) -> (List<u32>, Ending) {
+  var symbols = List<u32>()
+  receiver.push(bytes)
+  loop {
+    decoded = receiver.next() catch _ { return (symbols, :damaged) }
+    match decoded {
+      :symbol(symbol) => symbols.push(symbol)
+      :needs_input => return (symbols, :cut)
+      :end => return (symbols, :end)
+    }
+  }
+}
+
+fn send_words(edit sender: PlainSender, edit rng: Rng, alphabet: Int, size: Int) {
+  for _ in 0..size { sender.put(u32(rng.below(rng.below(alphabet) + 1))) }
+  sender.flush()
+}
+
+// Zeros lead to the heaviest leaf and ones to the lightest, which noise would seldom reach.
+fn damage(edit bytes: [u8], edit rng: Rng, round: Int) {
+  at = rng.below(bytes.size)
+  match round % 4 {
+    0 => bytes[at] ^= u8(1) << rng.below(8)
+    1 => for edit byte in bytes { byte = u8(rng.below(256)) }
+    2 => for edit byte in bytes[at..] { byte &= u8(rng.below(256)) }
+    else => for edit byte in bytes[at..] { byte |= u8(rng.below(256)) }
+  }
+}
+
+// The good start of the stream stops just short of a halving, so that damaged bytes cause it.
+fn compare(settings: Settings, alphabet: Int, good_size: Int) {
+  var sender = PlainSender.new(settings), receiver = Decoder.new(settings)
+  var rng = random.new(good_size), symbols_read = 0
+  send_words(edit sender, edit rng, alphabet, good_size)
+  if real_decode(edit receiver, sender.bytes).0.size != good_size { panic("a symbol was lost") }
+
+  for round in 0..16 {
+    var later = copy sender, real = copy receiver
+    send_words(edit later, edit rng, alphabet, 3000)
+    later.finish()
+    var bytes = copy later.bytes[sender.bytes.size..]
+    damage(edit bytes, edit rng, round)
+
+    outcome = real_decode(edit real, bytes)
+    if outcome != plain_decode(sender, bytes, settings.symbol_bits) {
+      panic("the decoders differ in round {round} with {settings}")
+    }
+
+    symbols_read += outcome.0.size
+  }
+
+  if symbols_read < 16 * 1000 {
+    panic("damage stopped the decoders too soon with {settings}")
+  }
+}
+
+fn main() {
+  // Narrow cells, with a crown of hundreds of nodes and a full tree.
+  compare(Settings { capacity: 3000, halving_period: 200_000 }, 4000, good_size: 199_500)
+
+  // Wide cells, for the capacity's sake and then for the period's.
+  compare(Settings { capacity: 1 << 18, halving_period: 100_000 }, 3000, good_size: 99_500)
+  compare(Settings { symbol_bits: 12, capacity: 500, halving_period: 1 << 23 }, 600, 100_000)
+}
