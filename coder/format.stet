@@ -1,0 +1,128 @@
+// FORMAT.md, written out for the claims to refer to. None of this is compiled.
+
+import ./model { Token }
+
+// Pair p is the siblings at positions 2p and 2p + 1.
+pub spec type Content = branch(Int) | leaf(Token)
+
+// The list of nodes. The root is at 1, and neither its weight nor position 0 means anything.
+pub spec data PlainTree { contents: List<Content>, weights: List<Int> }
+
+pub spec fn first_tree() -> PlainTree {
+  PlainTree {
+    contents: [:branch(0), :branch(1), :leaf(:escape), :leaf(:mark)],
+    weights: [0, 0, 1, 1],
+  }
+}
+
+pub spec fn PlainTree.size(self) -> Int { @contents.size }
+
+// The position that has this content, or 0 if there's none.
+pub spec fn place_of(contents: [Content], content: Content) -> Int {
+  opaque
+
+  claim result == 0 or (0 < result < contents.size and contents[result] == content)
+  claim every at in 1..contents.size {
+    if contents[at] == content { result >= at }
+  }
+
+  last = contents.last() else return 0
+  if last == content { contents.size - 1 } else { place_of(contents[..contents.size - 1], content) }
+}
+
+pub spec fn branch_over(contents: [Content], pair: Int) -> Int {
+  opaque
+
+  claim result == place_of(contents, :branch(pair))
+
+  place_of(contents, :branch(pair))
+}
+
+pub spec fn parent_of(contents: [Content], at: Int) -> Int { branch_over(contents, at / 2) }
+
+// The contents make one binary tree, in which children come after their parent, and no token has
+// two leaves.
+pub spec fn is_tree(contents: [Content]) -> Bool {
+  contents.size >= 4
+    and contents.size % 2 == 0
+    and contents[1] == :branch(1)
+    and (every at in 1..contents.size { place_of(contents, contents[at]) == at })
+    and (every at in 1..contents.size {
+      if contents[at] is :branch(pair) { at < 2 * pair < contents.size }
+    })
+    and (every pair in 1..contents.size / 2 { branch_over(contents, pair) >= 1 })
+}
+
+pub spec fn is_heaviest_first(weights: [Int]) -> Bool {
+  every later in 2..weights.size {
+    every at in 2..later { weights[at] >= weights[later] }
+  }
+}
+
+// Gallager's sibling property, in the middle of an update: the node at `next` is still to be
+// counted, and so weighs 1 too little.
+pub spec fn PlainTree.is_sound_but_for(self, next: Int) -> Bool {
+  is_tree(@contents)
+    and @weights.size == @size()
+    and 1 <= next < @size()
+    and is_heaviest_first(@weights)
+    and (every at in 2..@size() {
+      @weights[at] >= if at == next == @size() - 1 { 0 } else { 1 }
+    })
+    and every at in 2..@size() {
+      if @contents[at] is :branch(pair) {
+        @weights[at] + Int(at == next) == @weights[2 * pair] + @weights[2 * pair + 1]
+      }
+    }
+}
+
+pub spec fn PlainTree.is_sound(self) -> Bool { @is_sound_but_for(1) }
+
+pub spec fn PlainTree.total(self) -> Int {
+  if @weights.size < 4 { 0 } else { @weights[2] + @weights[3] }
+}
+
+// The first node of the run of equal weights that this one is in.
+pub spec fn first_of_weight(weights: [Int], at: Int) -> Int {
+  require 2 <= at < weights.size
+  claim 2 <= result <= at and weights[result] == weights[at]
+  claim result == 2 or weights[result - 1] != weights[at]
+
+  if at > 2 and weights[at - 1] == weights[at] { first_of_weight(weights, at - 1) } else { at }
+}
+
+pub spec fn PlainTree.swapped(self, a: Int, b: Int) -> PlainTree {
+  require 0 <= a < @size(), 0 <= b < @size()
+
+  PlainTree {
+    ..self,
+    contents: @contents.with_item_at(a, @contents[b]).with_item_at(b, @contents[a]),
+  }
+}
+
+pub spec fn PlainTree.raised(self, at: Int) -> PlainTree {
+  require 0 <= at < @weights.size
+
+  PlainTree { ..self, weights: @weights.with_item_at(at, @weights[at] + 1) }
+}
+
+// Swaps a node with the first of its weight and adds 1 to it, and so on up to the root.
+pub spec fn PlainTree.counted(self, at: Int) -> PlainTree {
+  opaque
+
+  decreases max(at, 0)
+
+  if not (2 <= at < @size() == @weights.size) { return self }
+  first = first_of_weight(@weights, at)
+  next = @swapped(at, first).raised(first)
+  parent = parent_of(next.contents, first)
+  if parent < first { next.counted(parent) } else { next }
+}
+
+// A token's count, which is 0 if it has no leaf.
+pub spec fn PlainTree.count_of(self, token: Token) -> Int {
+  at = place_of(@contents, :leaf(token))
+  if 0 < at < @weights.size { @weights[at] } else { 0 }
+}
+
+pub spec fn PlainTree.has(self, token: Token) -> Bool { place_of(@contents, :leaf(token)) > 0 }
