@@ -126,3 +126,88 @@ pub spec fn PlainTree.count_of(self, token: Token) -> Int {
 }
 
 pub spec fn PlainTree.has(self, token: Token) -> Bool { place_of(@contents, :leaf(token)) > 0 }
+
+// Makes the last node a branch over the leaf that was there, and a new one with a count of 0.
+pub spec fn PlainTree.split(self, token: Token) -> PlainTree {
+  last = @size() - 1
+  if last < 0 or @weights.size != @size() { return self }
+  PlainTree {
+    contents: @contents.with_item_at(last, :branch(@size() / 2)) + [@contents[last], :leaf(token)],
+    weights: @weights + [@weights[last], 0],
+  }
+}
+
+// The last position that holds a symbol, or 0 if there's none.
+pub spec fn last_symbol(contents: [Content]) -> Int {
+  opaque
+
+  claim result == 0 or (0 < result < contents.size and contents[result] is :leaf(:symbol(_)))
+  claim every at in result + 1..contents.size { contents[at] is not :leaf(:symbol(_)) }
+
+  last = contents.last() else return 0
+  if last is :leaf(:symbol(_)) {
+    contents.size - 1
+  } else {
+    last_symbol(contents[..contents.size - 1])
+  }
+}
+
+pub spec fn PlainTree.with_node(self, at: Int, content: Content, weight: Int) -> PlainTree {
+  if not (0 <= at < @size() == @weights.size) { return self }
+  PlainTree {
+    contents: @contents.with_item_at(at, content),
+    weights: @weights.with_item_at(at, weight),
+  }
+}
+
+pub spec fn PlainTree.weight(self, at: Int) -> Int {
+  if 0 <= at < @weights.size { @weights[at] } else { 0 }
+}
+
+pub spec fn PlainTree.leaf_count(self) -> Int { @size() / 2 }
+
+pub spec fn PlainTree.after_counting(self, token: Token) -> PlainTree {
+  @counted(place_of(@contents, :leaf(token)))
+}
+
+// What follows the escape of a new symbol.
+pub spec fn PlainTree.after_admitting(self, token: Token, capacity: Int) -> PlainTree {
+  if @leaf_count() < capacity + 2 { return @split(token).counted(@size() + 1) }
+  rarest = last_symbol(@contents)
+  @with_node(rarest, :leaf(token), @weight(rarest)).counted(rarest)
+}
+
+// The leaves that are in front of a position, in their order, and with their counts halved.
+pub spec fn PlainTree.halved_leaves(self, end: Int) -> PlainTree {
+  claim result.weights.size == result.size() <= max(end - 2, 0)
+
+  if end <= 2 or end > @size() { return PlainTree { contents: [], weights: [] } }
+  before = @halved_leaves(end - 1)
+  if @contents[end - 1] is :branch(_) { return before }
+  PlainTree {
+    contents: before.contents + [@contents[end - 1]],
+    weights: before.weights + [(@weight(end - 1) + 1) / 2],
+  }
+}
+
+// Fills the positions from `at` down to 2. The first `waiting` leaves are still in their queue, and
+// the other positions go to the branches over pairs 2 to `at - waiting`.
+pub spec fn PlainTree.merged(self, leaves: PlainTree, waiting: Int, at: Int) -> PlainTree {
+  opaque
+
+  decreases max(at, 0)
+
+  if at < 2 or not (0 <= waiting <= leaves.size()) { return self }
+  pair = at - waiting
+  pair_weight = @weight(2 * pair) + @weight(2 * pair + 1)
+  if waiting == 0 or (2 * pair > at and pair_weight < leaves.weight(waiting - 1)) {
+    return @with_node(at, :branch(pair), pair_weight).merged(leaves, waiting, at - 1)
+  }
+
+  @with_node(at, leaves.contents[waiting - 1], leaves.weight(waiting - 1))
+    .merged(leaves, waiting - 1, at - 1)
+}
+
+pub spec fn PlainTree.halved(self) -> PlainTree {
+  @merged(@halved_leaves(@size()), @leaf_count(), @size() - 1)
+}
