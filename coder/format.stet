@@ -211,3 +211,11 @@ pub spec fn PlainTree.merged(self, leaves: PlainTree, waiting: Int, at: Int) -> 
 pub spec fn PlainTree.halved(self) -> PlainTree {
   @merged(@halved_leaves(@size()), @leaf_count(), @size() - 1)
 }
+
+// The path from the root to a position, with true for a 1.
+pub spec fn code_of(contents: [Content], at: Int) -> [Bool] {
+  decreases max(at, 0)
+
+  parent = parent_of(contents, at)
+  if at < 2 or parent >= at { [] } else { code_of(contents, parent) + [at % 2 == 1] }
+}

@@ -85,7 +85,7 @@ fn compare(settings: Settings, alphabet: Int, good_size: Int) {
     damage(edit bytes, edit rng, round)
 
     outcome = real_decode(edit real, bytes)
-    if outcome != plain_decode(sender, bytes, settings.symbol_bits) {
+    if outcome != plain_decode(copy sender, bytes, settings.symbol_bits) {
       panic("the decoders differ in round {round} with {settings}")
     }
 
