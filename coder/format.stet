@@ -1,6 +1,6 @@
 // FORMAT.md, written out for the claims to refer to. None of this is compiled.
 
-import ./model { Token }
+import ./model { Settings, Token }
 
 // Pair p is the siblings at positions 2p and 2p + 1.
 pub spec type Content = branch(Int) | leaf(Token)
@@ -218,4 +218,40 @@ pub spec fn code_of(contents: [Content], at: Int) -> [Bool] {
 
   parent = parent_of(contents, at)
   if at < 2 or parent >= at { [] } else { code_of(contents, parent) + [at % 2 == 1] }
+}
+
+// All that an end of a stream knows.
+pub spec data State { tree: PlainTree, until_halving: Int }
+
+pub spec fn first_state(settings: Settings) -> State {
+  State { tree: first_tree(), until_halving: settings.halving_period }
+}
+
+// The tree after a symbol or a flush's mark, before any halving.
+pub spec fn PlainTree.after(self, token: Token, capacity: Int) -> PlainTree {
+  if @has(token) {
+    @after_counting(token)
+  } else {
+    @after_counting(:escape).after_admitting(token, capacity)
+  }
+}
+
+pub spec fn State.aged(self, halving_period: Int) -> State {
+  if @until_halving > 1 { return State { ..self, until_halving: @until_halving - 1 } }
+  State { tree: @tree.halved(), until_halving: halving_period }
+}
+
+pub spec fn State.after(self, token: Token, settings: Settings) -> State {
+  State { ..self, tree: @tree.after(token, settings.capacity) }.aged(settings.halving_period)
+}
+
+pub spec fn PlainTree.can_send(self, capacity: Int) -> Bool {
+  @is_sound() and @has(:escape) and @has(:mark) and @leaf_count() <= capacity + 2
+}
+
+// A token adds at most 2 to the total, and a halving takes off as much as a period can add.
+pub spec fn State.is_sound(self, settings: Settings) -> Bool {
+  @tree.can_send(settings.capacity)
+    and 1 <= @until_halving <= settings.halving_period
+    and @tree.total() + 2 * @until_halving <= 4 * settings.halving_period + @tree.leaf_count()
 }
