@@ -71,7 +71,7 @@ inline fn Tree.finish_update(edit self, start: Node) {
   if node >= @crown.size {
     node = @approach_crown(node)
   } else if node != root and @crown.knows(node) {
-    node = @crown.count(node)
+    node = @crown.count(node, edit @plain)
   }
 
   if node != root { @climb(node) }
@@ -109,7 +109,7 @@ fn Tree.climb(edit self, start: Node) {
     }
 
     @learn_route(node)
-    node = @crown.count(node)
+    node = @crown.count(node, edit @plain)
   }
 }
 

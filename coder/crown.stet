@@ -2,6 +2,12 @@
 // tie. Since its shape seldom changes, it remembers the route from the root to each pair of
 // siblings, so that these levels can be counted, written and read without following a link.
 
+part crown_proofs
+
+import ./format { Content, PlainTree, branch_over, code_of, is_tree, parent_of, value_of }
+import ./lemmas/codes { code_extends_parents }
+import ./lemmas/counting { parent_is_above, raise_step }
+
 // The most positions that a crown can have.
 pub const max_size = 4096
 
@@ -11,6 +17,9 @@ const lanes = 9
 
 // The most bits of a code that are read with one lookup.
 const max_prefix_bits = 11
+
+// The longest code that a route has room for.
+pub const max_depth = 24
 
 const root = 1
 
@@ -44,6 +53,8 @@ fn prefix_bits_for(size: u32) -> PrefixBits { min(size.bit_width() + 1, max_pref
 // Returns a crown of just the root, which can grow to have this many pairs. The root counts as one.
 pub fn Crown.new(max_pairs: Size) -> Crown {
   require 2 <= max_pairs <= max_size / 2
+  claim never panics
+  claim result.size == 2 and result.room() == 2 * max_pairs and result.is_blank()
 
   var crown = Crown {
     size: 2,
@@ -62,6 +73,10 @@ pub fn Crown.room(self) -> Size { 2 * @routes.size }
 // Forgets every route, and changes the size. The caller has to set the weights of any new nodes.
 pub fn Crown.reset(edit self, size: u32) {
   require size % 2 == 0, 2 <= size <= @room()
+  proved require @is_in_order()
+  claim never panics
+  claim @size == size and @is_blank()
+  claim every node in 2..max_size { @weight_of(node) == (old self).weight_of(node) }
 
   for edit route in @routes[..@size / 2] { route.code = 0 }
   @size = size
@@ -84,6 +99,13 @@ pub fn Crown.set_weight(edit self, node: u32, weight: u32) { @weights[node] = we
 // Takes in the next pair of nodes.
 pub fn Crown.grow(edit self, first_weight: u32, second_weight: u32) {
   require @size + 2 <= @room()
+  proved require @is_in_order()
+  claim never panics
+  claim @size == old @size + 2
+  claim @is_blank() or identical(self, Crown { ..old self, size: @size, weights: @weights })
+  claim every total: Size { not (old self).has_stops(total) or @has_stops(total) }
+  claim @weight_of(@size - 2) == first_weight and @weight_of(@size - 1) == second_weight
+  claim every node in 2..@size - 2 { @weight_of(node) == (old self).weight_of(node) }
 
   @weights[@size] = first_weight
   @weights[@size + 1] = second_weight
@@ -101,6 +123,10 @@ pub inline fn Crown.knows(self, node: u32) -> Bool { @routes[node / 2].code != 0
 
 // A known node's code, and that code's length.
 pub inline fn Crown.code(self, node: u32) -> (u32, u32) {
+  proved require @is_in_order(), @is_known(node / 2)
+  claim never panics
+  claim result.0 == @bits_of(node) and result.1 == @depth_of(node)
+
   (@routes[node / 2].bits() | (node % 2), @routes[node / 2].length())
 }
 
@@ -112,12 +138,37 @@ pub inline fn Crown.follow(self, window: u64) -> (u32, u32) {
 
 // Adds 1 to a known node and its ancestors, and returns the root. It returns sooner with a node
 // that it hasn't counted, if that one ties with the node in front or the route is a long one.
-pub inline fn Crown.count(edit self, node: u32) -> u32 {
+pub inline fn Crown.count(edit self, node: u32, edit plain: ProofOnly<PlainTree>) -> u32 {
+  proved require plain.is_sound_but_for(node), plain.total() < u32.max_value() - 1
+  proved require @follows(plain.contents),
+    @has_weights(plain),
+    @has_stops(plain.total()),
+    @is_known(node / 2)
+  claim never panics
+  claim @has_counted(plain, old plain, node, result) and @has_stops(plain.total())
+  claim result <= node
+    and (result < node or (node > 2 and plain.weights[node - 1] == plain.weights[node]))
+
+  proof unfold @follows(plain.contents)
+  proof routes_climb(self, plain.contents, node)
+  spec route = @routes[node / 2]
   if not count_if_first(edit @weights[..], node) { return node }
+  proof raise_step(plain, node)
+  plain = proof_only(plain.raised(node))
   for lane, step in @routes[node / 2].steps {
+    invariant @has_counted(plain, old plain, node, route.next(lane)) and route.next(lane) < node
+    invariant @has_stops(plain.total())
+    invariant every at in max_size..max_size + 2 * lanes {
+      at % 2 == 0
+        or at <= max_size + 2 * (lane - (old self).depth_of(node)) + 1
+        or @weights[at] <= (old plain).total()
+    }
+
     // In a tiny crown nearly every route ends by here, so this branch is easy to guess.
     if lane == 3 and @size <= 32 and step > max_size { return root }
     if not count_if_first(edit @weights[..], step) { return step }
+    proof if step < max_size { raise_step(plain, step) }
+    plain = proof_only(if step < max_size { plain.raised(step) } else { plain })
   }
 
   @routes[node / 2].above
@@ -132,6 +183,12 @@ inline fn count_if_first(edit weights: [u32], node: Int) -> Bool {
 
 // Works out the route to a node and its sibling. Their parent has to be known, or the root.
 pub fn Crown.learn(edit self, node: u32, parent: u32) {
+  proved require @is_in_order(), @has_shortcuts(), 2 <= node < @size, not @is_known(node / 2)
+  proved require parent == root or @is_known(parent / 2), @depth_of(parent) < max_depth
+  claim never panics
+  claim @is_in_order() and @has_shortcuts() and @is_under(node / 2, parent)
+  claim every pair in 0..@routes.size { pair == node / 2 or @routes[pair] == (old @routes)[pair] }
+
   var route = Route { steps: [u16(parent); lanes], above: root, code: 1 }
   if parent == root {
     for lane in 0..lanes { route.steps[lane] = padding_step(lane) }
@@ -154,10 +211,33 @@ pub fn Crown.forget(edit self, node: u32) { @routes[node / 2].code = 0 }
 
 // Sends the prefixes that lead below a known node to that node.
 pub fn Crown.stop_at(edit self, node: u32) {
+  proved require @is_in_order(), @is_known(node / 2)
+  claim never panics
+  claim every prefix in 0..@shortcuts.size {
+    @shortcuts[prefix]
+      == if @leads_to(prefix, node) {
+        16 * node + @depth_of(node)
+      } else {
+        (old @shortcuts)[prefix]
+      }
+  }
+
   (bits, length) = @code(node)
   if length <= @prefix_bits { @point(node, bits, length) }
 }
 
 fn Crown.point(edit self, node: u32, bits: u32, length: u32) {
+  proved require node < max_size, length <= @prefix_bits, bits < 1 << length
+  proved require 1 << @prefix_bits <= @shortcuts.size
+  claim never panics
+  claim every prefix in 0..@shortcuts.size {
+    @shortcuts[prefix]
+      == if prefix >> (@prefix_bits - length) == bits {
+        16 * node + length
+      } else {
+        (old @shortcuts)[prefix]
+      }
+  }
+
   @shortcuts.chunk(bits, 1 << (@prefix_bits - length)).fill(u16(16 * node + length))
 }

@@ -255,3 +255,11 @@ pub spec fn State.is_sound(self, settings: Settings) -> Bool {
     and 1 <= @until_halving <= settings.halving_period
     and @tree.total() + 2 * @until_halving <= 4 * settings.halving_period + @tree.leaf_count()
 }
+
+// The number that some bits spell, with the first of them highest.
+pub spec fn value_of(bits: [Bool]) -> Int {
+  claim 0 <= result < 1 << bits.size
+
+  last = bits.last() else return 0
+  2 * value_of(bits[..bits.size - 1]) + Int(last)
+}

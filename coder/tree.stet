@@ -9,6 +9,7 @@ part counting, rebuilding
 
 import ./cells { Cell, Narrow }
 import ./crown { Crown }
+import ./format { PlainTree, first_tree }
 
 // The caller numbers the leaves, and they keep their numbers as they move.
 pub type Leaf = u32
@@ -57,6 +58,7 @@ pub type Tree<C: Cell> {
   firsts: List<Node>,   // By weight: the first position below the crown that weighs at most that.
   safe_weight: u32,     // A node that's lighter than this can't reach the crown in one step.
   crown: Crown,
+  pub readonly plain: ProofOnly<PlainTree> = proof_only(first_tree()),  // What it stands for.
 }
   // These spare an update most of its guards.
   where cells.size == 2 * Int(first_leaf_link)
