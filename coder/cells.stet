@@ -8,17 +8,21 @@ pub trait Cell: Plain {
 
   of(link: Int, weight: Int) -> Self
     require 0 <= link < Self.link_limit, 0 <= weight < Self.weight_limit
+    claim result.link() == link and result.weight() == weight
 
   link(self) -> u32
     claim result < Self.link_limit
 
   weight(self) -> u32
+    claim result < Self.weight_limit
 }
 
 const narrow_weight_bits = 13
 
 pub type Narrow { bits: u32 }
+
 pub type Wide { link_part: u32, weight_part: u32 }
+  claim @weight_part < 1 << 31
 
 pub Narrow is Cell {
   link_limit = 1 << (32 - narrow_weight_bits)

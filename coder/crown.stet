@@ -101,11 +101,7 @@ pub fn Crown.grow(edit self, first_weight: u32, second_weight: u32) {
   require @size + 2 <= @room()
   proved require @is_in_order()
   claim never panics
-  claim @size == old @size + 2
-  claim @is_blank() or identical(self, Crown { ..old self, size: @size, weights: @weights })
-  claim every total: Size { not (old self).has_stops(total) or @has_stops(total) }
-  claim @weight_of(@size - 2) == first_weight and @weight_of(@size - 1) == second_weight
-  claim every node in 2..@size - 2 { @weight_of(node) == (old self).weight_of(node) }
+  claim @has_grown(old self, first_weight, second_weight)
 
   @weights[@size] = first_weight
   @weights[@size + 1] = second_weight
@@ -115,6 +111,12 @@ pub fn Crown.grow(edit self, first_weight: u32, second_weight: u32) {
 
 // Returns the first position whose weight is at most this, or else the size.
 pub fn Crown.first_within(self, weight: u32) -> u32 {
+  proved require @has_stops(u32.max_value()), weight < u32.max_value()
+  claim never panics
+  claim 2 <= result <= @size
+  claim result == 2 or @weight_of(result - 1) > weight
+  claim result == @size or @weight_of(result) <= weight
+
   u32(root + @weights[root..@size].partition_point(other => other > weight))
 }
 
@@ -132,7 +134,15 @@ pub inline fn Crown.code(self, node: u32) -> (u32, u32) {
 
 // Returns a node on the way to the leaf whose code is at the top of window, and that node's depth.
 pub inline fn Crown.follow(self, window: u64) -> (u32, u32) {
+  proved require @is_in_order(), @has_shortcuts()
+  claim never panics
+  claim result.0 == root or (result.0 >= 2 and @is_known(result.0 / 2))
+  claim result.1 == @depth_of(result.0) <= max_prefix_bits
+    and (window >> 1) >> (63 - result.1) == @bits_of(result.0)
+
   shortcut = @shortcuts[window >> (64 - @prefix_bits)]
+  prove @has_shortcut(window >> (64 - @prefix_bits))
+  proof prefix_of_a_prefix(window, @prefix_bits, shortcut % 16)
   (shortcut / 16, shortcut % 16)
 }
 
@@ -187,7 +197,7 @@ pub fn Crown.learn(edit self, node: u32, parent: u32) {
   proved require parent == root or @is_known(parent / 2), @depth_of(parent) < max_depth
   claim never panics
   claim @is_in_order() and @has_shortcuts() and @is_under(node / 2, parent)
-  claim every pair in 0..@routes.size { pair == node / 2 or @routes[pair] == (old @routes)[pair] }
+  claim @has_learned(old self, node / 2)
 
   var route = Route { steps: [u16(parent); lanes], above: root, code: 1 }
   if parent == root {
@@ -213,14 +223,7 @@ pub fn Crown.forget(edit self, node: u32) { @routes[node / 2].code = 0 }
 pub fn Crown.stop_at(edit self, node: u32) {
   proved require @is_in_order(), @is_known(node / 2)
   claim never panics
-  claim every prefix in 0..@shortcuts.size {
-    @shortcuts[prefix]
-      == if @leads_to(prefix, node) {
-        16 * node + @depth_of(node)
-      } else {
-        (old @shortcuts)[prefix]
-      }
-  }
+  claim @has_stopped_at(old self, node)
 
   (bits, length) = @code(node)
   if length <= @prefix_bits { @point(node, bits, length) }

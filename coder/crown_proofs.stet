@@ -94,6 +94,8 @@ pub spec fn Crown.has_routes(self, contents: [Content]) -> Bool {
 pub spec fn Crown.follows(self, contents: [Content]) -> Bool {
   opaque
 
+  claim if result { @is_in_order() and @has_shortcuts() }
+
   @size <= contents.size and @is_in_order() and @has_shortcuts() and @has_routes(contents)
 }
 
@@ -103,6 +105,18 @@ pub spec fn Crown.is_blank(self) -> Bool {
     and @has_shortcuts()
     and @has_stops(0)
     and every pair in 0..@routes.size { @routes[pair].code == 0 }
+}
+
+pub spec fn Crown.has_grown(self, before: Crown, first_weight: Int, second_weight: Int) -> Bool {
+  @size == before.size + 2
+    and @room() == before.room()
+    and (@is_blank()
+      or (@has_tables_of(before)
+        and @weights[root] == before.weights[root]
+        and every at in max_size..max_size + 2 * lanes { @weights[at] == before.weights[at] }))
+    and @weights[@size - 2] == first_weight
+    and @weights[@size - 1] == second_weight
+    and every node in 2..before.size { @weights[node] == before.weights[node] }
 }
 
 // An update has gone from `start` to `next`, and has only added to the crown's weights.
@@ -195,4 +209,163 @@ pub proof fn known_codes_are_right(crown: Crown, contents: [Content], node: Int)
     known_codes_are_right(crown, contents, parent)
     prove code_of(contents, node)[..crown.depth_of(parent)] == code_of(contents, parent)
   }
+}
+
+// Routes stay right for as long as the known pairs keep their parents.
+pub proof fn routes_stay(crown: Crown, before: [Content], after: [Content]) {
+  require crown.follows(before), before.size <= after.size
+  require every pair in 1..crown.size / 2 {
+    not crown.is_known(pair) or branch_over(after, pair) == branch_over(before, pair)
+  }
+
+  claim crown.follows(after)
+
+  unfold crown.follows(before)
+  unfold crown.follows(after)
+}
+
+pub proof fn weights_move_no_route(before: Crown, after: Crown, contents: [Content]) {
+  require before.follows(contents), before.size <= after.size <= contents.size
+  require after.is_blank() or after.has_tables_of(before)
+  claim after.follows(contents)
+
+  unfold before.follows(contents)
+  unfold after.follows(contents)
+}
+
+pub spec fn Crown.has_tables_of(self, other: Crown) -> Bool {
+  @routes == other.routes and @shortcuts == other.shortcuts and @prefix_bits == other.prefix_bits
+}
+
+// It has only forgotten routes below `top`, and has forgotten all below those that it has.
+pub spec fn Crown.has_forgotten(self, before: Crown, contents: [Content], top: Int) -> Bool {
+  @routes.size == before.routes.size and every pair in 0..@routes.size {
+    parent = branch_over(contents, pair)
+    if @is_known(pair) {
+      @routes[pair] == before.routes[pair]
+        and (@is_known(parent / 2) or not before.is_known(parent / 2))
+    } else {
+      not before.is_known(pair)
+        or (top < 2 * pair
+          and (parent == top or (before.is_known(parent / 2) and not @is_known(parent / 2))))
+    }
+  }
+}
+
+// A forgotten node's code starts with top's.
+proof fn forgotten_codes(before: Crown, after: Crown, contents: [Content], top: Int, node: Int) {
+  require before.is_in_order(),
+    before.has_routes(contents),
+    after.has_forgotten(before, contents, top)
+  require is_tree(contents), before.size <= contents.size, top >= 2
+  require node >= 2, before.is_known(node / 2), not after.is_known(node / 2)
+  decreases node
+
+  spec below = before.depth_of(node) - before.depth_of(top)
+  claim after.is_known(top / 2)
+    and below >= 1
+    and before.bits_of(node) >> below == before.bits_of(top)
+
+  parent_is_above(contents, node)
+  parent = parent_of(contents, node)
+  prove before.is_under(node / 2, parent)
+  prove before.bits_of(node) / 2 == before.bits_of(parent)
+    and before.depth_of(node) == before.depth_of(parent) + 1
+  if parent != top {
+    forgotten_codes(before, after, contents, top, parent)
+    shifts_add_up(before.bits_of(node), 1, below - 1)
+  }
+}
+
+proof fn shifts_add_up(bits: Int, a: Int, b: Int) {
+  require 0 <= bits < 1 << 32, 0 <= a, 0 <= b, a + b < 32
+  claim (bits >> a) >> b == bits >> (a + b) by bits
+}
+
+// Once the shortcuts stop at top, none leads to a forgotten node.
+pub proof fn forgetting_is_sound(
+  before: Crown,
+  after: Crown,
+  contents: [Content],
+  top: Int,
+  pair: Int,
+) {
+  require before.follows(contents), is_tree(contents), top >= 2
+  require after.has_forgotten(before, contents, top), after.size == before.size
+  require before.is_known(pair), not after.is_known(pair)
+  require after.shortcuts.size == before.shortcuts.size, after.prefix_bits == before.prefix_bits
+  claim after.is_in_order() and after.is_known(top / 2)
+  claim if after.has_stopped_at(before, top) { after.follows(contents) }
+
+  unfold before.follows(contents)
+  unfold after.follows(contents)
+  forgotten_codes(before, after, contents, top, 2 * pair)
+  prove after.is_in_order()
+  prove every other in 1..after.routes.size {
+    not after.is_known(other) or after.is_under(other, branch_over(contents, other))
+  } by {
+    prove before.is_under(other, branch_over(contents, other))
+  }
+
+  if after.has_stopped_at(before, top) {
+    prove after.depth_of(top) == before.depth_of(top) and after.bits_of(top) == before.bits_of(top)
+    prove every prefix in 0..after.shortcuts.size {
+      prefix >= 1 << after.prefix_bits or after.has_shortcut(prefix)
+    } by {
+      prove before.has_shortcut(prefix)
+      node = before.shortcuts[prefix] / 16
+      if node != root and not after.is_known(node / 2) {
+        forgotten_codes(before, after, contents, top, node)
+        shifts_add_up(
+          prefix,
+          before.prefix_bits - before.depth_of(node),
+          before.depth_of(node) - before.depth_of(top),
+        )
+        prove after.leads_to(prefix, top)
+      }
+    }
+  }
+}
+
+pub spec fn Crown.has_stopped_at(self, before: Crown, node: Int) -> Bool {
+  @shortcuts.size == before.shortcuts.size and every prefix in 0..@shortcuts.size {
+    @shortcuts[prefix]
+      == if @leads_to(prefix, node) {
+        16 * node + @depth_of(node)
+      } else {
+        before.shortcuts[prefix]
+      }
+  }
+}
+
+pub spec fn Crown.has_learned(self, before: Crown, pair: Int) -> Bool {
+  @routes.size == before.routes.size
+    and every other in 0..@routes.size { other == pair or @routes[other] == before.routes[other] }
+}
+
+pub proof fn learning_is_sound(before: Crown, after: Crown, contents: [Content], pair: Int) {
+  require before.follows(contents), not before.is_known(pair), after.size == before.size
+  require after.has_learned(before, pair), after.is_in_order(), after.has_shortcuts()
+  require after.is_under(pair, branch_over(contents, pair))
+  claim after.follows(contents)
+
+  unfold before.follows(contents)
+  unfold after.follows(contents)
+  prove every other in 1..after.routes.size {
+    not after.is_known(other) or after.is_under(other, branch_over(contents, other))
+  } by {
+    prove other == pair or before.is_under(other, branch_over(contents, other))
+  }
+}
+
+proof fn prefix_of_a_prefix(window: u64, long: Int, short: Int) {
+  require 0 <= short <= long, 1 <= long < 64
+  claim (window >> (64 - long)) >> (long - short) == (window >> 1) >> (63 - short) by bits
+}
+
+pub proof fn blank_crowns_follow(crown: Crown, contents: [Content]) {
+  require crown.is_blank(), crown.size <= contents.size
+  claim crown.follows(contents)
+
+  unfold crown.follows(contents)
 }

@@ -146,7 +146,12 @@ pub fn Model.admit(edit self, symbol: u32) {
   claim if not (old @tree).is_full() { SymbolTable.remove never called }
 
   @tree.increment(@tree.node_of(escape_leaf))
-  if @tree.is_full() { @replace_rarest(symbol) } else { @tree.add_leaf(@symbols.insert(symbol)) }
+  if @tree.is_full() {
+    @replace_rarest(symbol)
+  } else {
+    @tree.add_leaf(@symbols.insert(symbol), proof_only(:symbol(symbol)))
+  }
+
   @age()
 }
 
@@ -155,7 +160,7 @@ pub fn Model.admit(edit self, symbol: u32) {
 fn Model.replace_rarest(edit self, symbol: u32) {
   (leaf, node) = @tree.lightest_leaf(first_symbol_leaf) else panic("a full tree holds a symbol")
   @symbols.remove(leaf)
-  @tree.renumber(node, @symbols.insert(symbol))
+  @tree.renumber(node, @symbols.insert(symbol), proof_only(:symbol(symbol)))
   @tree.increment(node)
 }
 
@@ -183,11 +188,12 @@ fn Model.codebook_after(self, symbols: [u32]) -> List<Entry> {
   settings = Settings { ..@settings, capacity }
   total = u32(min(settings.tree_limits().total, @tree.total() + 2 * symbols.size))
   var table = SymbolTable.new(capacity)
-  tree = @tree.copy_for(
-    Limits { ..settings.tree_limits(), total },
-    leaf => if leaf < first_symbol_leaf { leaf } else { table.insert(@symbol_at(leaf)) },
-  )
+  var numbers = List.filled(2 * @tree.leaf_count, escape_leaf)
+  for (leaf, node) in @tree.leaves() {
+    numbers[node] = if leaf < first_symbol_leaf { leaf } else { table.insert(@symbol_at(leaf)) }
+  }
 
+  tree = @tree.copy_for(Limits { ..settings.tree_limits(), total }, numbers, proof_only([]))
   var model = Model { settings, tree, symbols: table, until_halving: @until_halving }
   for symbol in symbols {
     if model.leaf_of(symbol) is some(leaf) {

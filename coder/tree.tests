@@ -15,7 +15,7 @@ fn new_tree(leaves: Size, total: u32, crown_weight: u32 = 4096) -> Tree<Narrow> 
 fn Tree.code_of(self, leaf: Leaf) -> Code { @code(@node_of(leaf)) }
 fn Tree.count_of(self, leaf: Leaf) -> Int { @weight(@node_of(leaf)) }
 fn Tree.counts(self) -> List<Int> { List.filled_by(@leaf_count, leaf => @count_of(u32(leaf))) }
-fn Tree.add_next(edit self) { @add_leaf(@leaf_count) }
+fn Tree.add_next(edit self) { @add_leaf(@leaf_count, proof_only(:mark)) }
 fn Tree.see(edit self, leaf: Leaf) { @increment(@node_of(leaf)) }
 
 fn expect_sound(tree: Tree<Narrow>) {

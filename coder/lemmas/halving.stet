@@ -290,6 +290,11 @@ pub proof fn merge_bounds(tree: PlainTree, before: PlainTree, waiting: Int, at: 
     tree.weight(2 * pair) + tree.weight(2 * pair + 1) <= before.total()
   }
 
+  claim tree.contents[1] == :branch(1)
+  claim every n in at + 1..tree.size() {
+    place_of(tree.contents, tree.contents[n]) == n and tree.contents[n] != :branch(1)
+  }
+
   claim if at == 1 {
     tree.merged(before.halved_leaves(before.size()), waiting, at) == tree
   }
