@@ -125,7 +125,7 @@ fn Reader.read_mark<C: Cell>(edit self, edit model: Model<C>, start: Int) -> Dec
   @position = end
   @has_ended = rest_of_byte == end_flag
   if @has_ended { return :end }
-  model.record(model.tree.node_of(mark_leaf))
+  model.record(model.node_of_fixed(mark_leaf))
   none
 }
 

@@ -97,7 +97,7 @@ simd fn write_symbols<C: Cell>(edit writer: Writer, edit model: Model<C>, symbol
     if model.node_of(symbol, guesses[index]) is some(node) {
       writer.write_code(model.send(node))
     } else {
-      writer.write_code(model.tree.code(model.tree.node_of(escape_leaf)))
+      writer.write_code(model.tree.code(model.node_of_fixed(escape_leaf)))
       writer.write(symbol, model.settings.symbol_bits)
       model.admit(symbol)
     }
@@ -107,7 +107,7 @@ simd fn write_symbols<C: Cell>(edit writer: Writer, edit model: Model<C>, symbol
 }
 
 fn write_mark<C: Cell>(edit writer: Writer, edit model: Model<C>, is_end: Bool) {
-  node = model.tree.node_of(mark_leaf)
+  node = model.node_of_fixed(mark_leaf)
   writer.write_code(model.tree.code(node))
   writer.write(u64(is_end), 1)
   writer.pad()

@@ -263,3 +263,8 @@ pub spec fn value_of(bits: [Bool]) -> Int {
   last = bits.last() else return 0
   2 * value_of(bits[..bits.size - 1]) + Int(last)
 }
+
+pub spec fn State.after_all(self, symbols: [u32], settings: Settings) -> State {
+  last = symbols.last() else return self
+  @after_all(symbols[..symbols.size - 1], settings).after(:symbol(last), settings)
+}

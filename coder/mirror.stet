@@ -49,7 +49,10 @@ spec fn Tree.has_room(self) -> Bool {
     and @max_total < @firsts.size * (@crown.room() / 2 - 1)
     and @max_total <= @firsts.size * 2048
     and 2 <= @firsts.size < 1 << 32
-    and @first_leaf_link + 3 <= @holders.size <= @first_leaf_link + @names.size + 1 <= C.link_limit
+    and @first_leaf_link + 3
+      <= @holders.size
+      <= @first_leaf_link + @names.size + 1
+      <= min(C.link_limit, 1 << 32)
     and @crown.size <= 2 * @leaf_count <= @cells.size
     and (every link in 0..@holders.size { @holders[link] < @cells.size })
     and @link_at(0) == 0
@@ -97,7 +100,19 @@ pub spec fn Tree.is_counting(self, next: Int) -> Bool {
     and @plain.total() + Int(next != root) <= @max_total
 }
 
-pub spec fn Tree.is_sound(self) -> Bool { @is_counting(root) }
+pub spec fn Tree.is_sound(self) -> Bool {
+  opaque
+
+  claim if result {
+    @plain.is_sound() and @plain.size() == 2 * @leaf_count and @leaf_count <= @max_leaves()
+  }
+
+  claim if result {
+    @plain.total() <= @max_total < u32.max_value() and @names.size + @max_leaves() < 1 << 32
+  }
+
+  @is_counting(root)
+}
 
 // It's the same update as before, and has got to `next`.
 spec fn Tree.goes_on(self, before: PlainTree, start: Int, next: Int) -> Bool {
@@ -111,6 +126,25 @@ spec fn Tree.has_read(self, at: Climber) -> Bool {
 // What following the links needs, whatever the weights and routes are.
 spec fn Tree.has_links(self) -> Bool {
   @has_room() and @has_nodes(@plain) and is_tree(@plain.contents)
+}
+
+pub proof fn nodes_have_names<C: Cell>(tree: Tree<C>, node: Int) {
+  require tree.is_sound(), root <= node < tree.plain.size()
+
+  spec leaf = tree.number_at(node)
+  claim match tree.plain.contents[node] {
+    :branch(_) => leaf < 0
+    :leaf(token) => node >= 2 and leaf >= 0 and tree.name_of(leaf) == token
+  }
+
+  prove tree.meaning_of(tree.link_at(node)) == tree.plain.contents[node]
+}
+
+// A leaf has no children, so it can start an update without weighing too little.
+pub proof fn leaves_can_be_counted<C: Cell>(tree: Tree<C>, node: Int) {
+  require tree.is_sound(), 2 <= node < tree.plain.size(), tree.plain.contents[node] is :leaf(_)
+  require tree.plain.total() < tree.max_total
+  claim tree.is_counting(node)
 }
 
 proof fn parent_is_held<C: Cell>(tree: Tree<C>, node: Int) {

@@ -118,19 +118,38 @@ pub fn Tree.new(limits: Limits) -> Tree<C> {
   tree
 }
 
-pub fn Tree.is_full(self) -> Bool { 2 * @leaf_count == @cells.size }
+pub fn Tree.is_full(self) -> Bool { @leaf_count == @first_leaf_link }
 
-pub fn Tree.total(self) -> Int { @weight(root + 1) + @weight(root + 2) }
+pub fn Tree.total(self) -> Int {
+  proved require @is_sound()
+  claim result == @plain.total()
 
-pub inline fn Tree.node_of(self, leaf: Leaf) -> Node { @holders[@leaf_link(leaf)] }
+  @weight(root + 1) + @weight(root + 2)
+}
+
+pub inline fn Tree.node_of(self, leaf: Leaf) -> Node {
+  proved require @is_sound(), @tracks(leaf)
+  claim never panics
+  claim result < 2 * @max_leaves()
+    and every node in root..@plain.size() { @number_at(node) != leaf or result == node }
+
+  @holders[@leaf_link(leaf)]
+}
 
 pub inline fn Tree.has_leaf_at(self, node: Node, leaf: Leaf) -> Bool {
+  proved require @is_sound(), node < 2 * @max_leaves(), leaf < @names.size
+  claim never panics
+  claim if result { 2 <= node < @plain.size() and @number_at(node) == leaf }
+
   @cells[node].link() == @leaf_link(leaf)
 }
 
 // Starts to fetch what sending and counting these leaves will read. Each pass gives the fetches of
 // the one before it time to arrive.
 pub inline fn Tree.prefetch(self, leaves: [Leaf]) {
+  proved require @is_sound(), every leaf in leaves { @tracks(leaf) }
+  claim never panics
+
   for leaf in leaves { @holders.prefetch(@leaf_link(leaf)) }
   for leaf in leaves {
     @cells.prefetch(@node_of(leaf))
@@ -141,6 +160,8 @@ pub inline fn Tree.prefetch(self, leaves: [Leaf]) {
 }
 
 pub inline fn Tree.weight(self, node: Node) -> u32 {
+  claim if @is_sound() and 2 <= node < @plain.size() { result == @plain.weight(node) }
+
   if node < @crown.size { @crown.weight(node) } else { @cells[node].weight() }
 }
 
@@ -298,12 +319,19 @@ pub inline fn Tree.renumber(edit self, node: Node, leaf: Leaf, token: ProofOnly<
 }
 
 pub fn Tree.leaf_at(self, node: Node) -> Leaf? {
+  proved require @is_sound(), root <= node < @plain.size()
+  claim never panics
+  claim if result is some(leaf) { leaf == @number_at(node) } else { @number_at(node) < 0 }
+
   link = @cells[node].link()
   if link >= @first_leaf_link { link - @first_leaf_link } else { none }
 }
 
 // Lists every leaf and its node.
 pub fn Tree.leaves(self) -> List<(Leaf, Node)> {
+  proved require @is_sound()
+  claim every (leaf, node) in result { root <= node < @plain.size() and leaf == @number_at(node) }
+
   var leaves = List<(Leaf, Node)>()
   for node in root..=@last_node() {
     if @leaf_at(node) is some(leaf) { leaves.push((leaf, node)) }

@@ -4,7 +4,7 @@ import ../format { PlainTree, State, first_state, last_symbol, place_of }
 import ../model { Settings, Token }
 import ./counting { counting_is_sound }
 import ./growing { first_tree_is_sound, renamed, renaming_is_sound, splitting_is_sound }
-import ./halving { all_the_leaves, halving_is_sound, ranked }
+import ./halving { all_the_leaves, halving_is_sound, rank, ranked, ranks_rise }
 
 pub proof fn first_state_is_sound(settings: Settings) {
   claim first_state(settings).is_sound(settings)
@@ -93,7 +93,9 @@ pub proof fn tokens_keep_it_sound(state: State, token: Token, settings: Settings
 
   spec next = state.after(token, settings)
   claim next.is_sound(settings) and next.tree.has(token)
-  claim next.tree.leaf_count() <= state.tree.leaf_count() + Int(not state.tree.has(token))
+  claim state.tree.leaf_count()
+    <= next.tree.leaf_count()
+    <= state.tree.leaf_count() + Int(not state.tree.has(token))
   claim next.tree.total() <= state.tree.total() + 2
   claim every other: Token {
     not next.tree.has(other) or other == token or state.tree.has(other)
@@ -121,4 +123,43 @@ pub proof fn tokens_keep_it_sound(state: State, token: Token, settings: Settings
   halving_is_sound(counted)
   prove counted.halved().weight(2) <= counted.weight(2)
     and counted.halved().weight(3) <= counted.weight(3)
+}
+
+// The capacity only matters to a tree that has reached it.
+pub proof fn spare_capacity_is_unseen(tree: PlainTree, token: Token, a: Int, b: Int) {
+  require tree.can_send(a), a == b or tree.leaf_count() < min(a, b) + 2
+  claim tree.after(token, a) == tree.after(token, b)
+
+  counting_a_token(tree, :escape)
+}
+
+// How many symbols are in front of a position.
+pub spec fn symbols_before(tree: PlainTree, end: Int) -> Int {
+  if end <= 2 or end > tree.size() { return 0 }
+  symbols_before(tree, end - 1) + Int(tree.contents[end - 1] is :leaf(:symbol(_)))
+}
+
+proof fn leaves_by_kind(tree: PlainTree, end: Int) {
+  require tree.is_sound(), tree.has(:escape), tree.has(:mark), 2 <= end <= tree.size()
+  decreases end
+  claim rank(tree, end)
+    == symbols_before(tree, end)
+      + Int(place_of(tree.contents, :leaf(:escape)) < end)
+      + Int(place_of(tree.contents, :leaf(:mark)) < end)
+
+  if end > 2 { leaves_by_kind(tree, end - 1) }
+}
+
+pub proof fn two_leaves_are_not_symbols(tree: PlainTree, end: Int) {
+  require tree.is_sound(), tree.has(:escape), tree.has(:mark), 2 <= end <= tree.size()
+  decreases tree.size() - end
+  claim symbols_before(tree, end) + 2 <= tree.leaf_count()
+  claim end < tree.size() or symbols_before(tree, end) + 2 == tree.leaf_count()
+
+  if end < tree.size() {
+    two_leaves_are_not_symbols(tree, end + 1)
+  } else {
+    leaves_by_kind(tree, end)
+    all_the_leaves(tree)
+  }
 }
