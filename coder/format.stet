@@ -1,5 +1,6 @@
 // FORMAT.md, written out for the claims to refer to. None of this is compiled.
 
+import cursor/bits
 import ./model { Settings, Token }
 
 // Pair p is the siblings at positions 2p and 2p + 1.
@@ -257,14 +258,110 @@ pub spec fn State.is_sound(self, settings: Settings) -> Bool {
 }
 
 // The number that some bits spell, with the first of them highest.
-pub spec fn value_of(bits: [Bool]) -> Int {
-  claim 0 <= result < 1 << bits.size
+pub spec fn value_of(code: [Bool]) -> Int {
+  claim 0 <= result < 1 << code.size
 
-  last = bits.last() else return 0
-  2 * value_of(bits[..bits.size - 1]) + Int(last)
+  last = code.last() else return 0
+  2 * value_of(code[..code.size - 1]) + Int(last)
 }
 
 pub spec fn State.after_all(self, symbols: [u32], settings: Settings) -> State {
   last = symbols.last() else return self
   @after_all(symbols[..symbols.size - 1], settings).after(:symbol(last), settings)
+}
+
+// What a stream is made of.
+pub spec type Event = symbol(u32) | flush | end
+
+pub spec fn Event.token(self) -> Token {
+  if self is :symbol(symbol) { :symbol(symbol) } else { :mark }
+}
+
+pub spec fn Event.fits(self, settings: Settings) -> Bool {
+  if self is :symbol(symbol) { symbol < 1 << settings.symbol_bits } else { true }
+}
+
+// A number's lowest bits, with the highest of them first.
+pub spec fn spelled(number: u64, size: Int) -> [Bool] {
+  opaque
+
+  claim result.size == max(size, 0)
+    and every i in 0..result.size { result[i] == has_bit(number, size - 1 - i) }
+
+  range_list(0, size).map(i => has_bit(number, size - 1 - i))
+}
+
+// The bits of some bytes, starting from the highest of each.
+pub spec fn unpacked(bytes: [u8]) -> [Bool] {
+  opaque
+
+  claim result.size == 8 * bytes.size
+    and every i in 0..result.size { result[i] == (bits.bit_at(bytes, i) == 1) }
+
+  range_list(0, 8 * bytes.size).map(i => bits.bit_at(bytes, i) == 1)
+}
+
+// The leaf whose code an event starts with.
+pub spec fn PlainTree.leaf_for(self, event: Event) -> Token {
+  if @has(event.token()) { event.token() } else { :escape }
+}
+
+// What follows that code, if it ends this many bits into the stream.
+pub spec fn PlainTree.tail_for(self, event: Event, settings: Settings, offset: Int) -> [Bool] {
+  if event is :symbol(symbol) {
+    return if @has(:symbol(symbol)) { [] } else { spelled(symbol, settings.symbol_bits) }
+  }
+
+  [event is :end] + spelled(0, 7 - offset % 8)
+}
+
+pub spec fn PlainTree.code_for(self, token: Token) -> [Bool] {
+  code_of(@contents, place_of(@contents, :leaf(token)))
+}
+
+// An event's bits, if it starts this many bits into the stream.
+pub spec fn PlainTree.bits_for(self, event: Event, settings: Settings, offset: Int) -> [Bool] {
+  code = @code_for(@leaf_for(event))
+  code + @tail_for(event, settings, offset + code.size)
+}
+
+pub spec fn state_after(events: [Event], settings: Settings) -> State {
+  opaque
+
+  last = events.last() else return first_state(settings)
+  before = state_after(events[..events.size - 1], settings)
+  if last is :end { before } else { before.after(last.token(), settings) }
+}
+
+pub spec fn stream_of(events: [Event], settings: Settings) -> [Bool] {
+  opaque
+
+  last = events.last() else return []
+  earlier = events[..events.size - 1]
+  before = stream_of(earlier, settings)
+  before + state_after(earlier, settings).tree.bits_for(last, settings, before.size % 8)
+}
+
+// Every symbol fits, and nothing follows the end.
+pub spec fn are_sendable(events: [Event], settings: Settings) -> Bool {
+  every at in 0..events.size {
+    events[at].fits(settings) and (events[at] is not :end or at == events.size - 1)
+  }
+}
+
+pub spec fn has_end(events: [Event]) -> Bool { events.size > 0 and events[events.size - 1] is :end }
+
+pub spec fn symbols_of(events: [Event]) -> [u32] {
+  last = events.last() else return []
+  before = symbols_of(events[..events.size - 1])
+  if last is :symbol(symbol) { before + [symbol] } else { before }
+}
+
+pub spec fn events_of(symbols: [u32]) -> [Event] {
+  opaque
+
+  claim result.size == symbols.size
+    and every at in 0..symbols.size { result[at] == :symbol(symbols[at]) }
+
+  symbols.map(symbol => Event.symbol(symbol))
 }
