@@ -7,6 +7,7 @@ pub module
 
 import ./coder/decoder
 import ./coder/encoder
+import ./coder/format
 import ./coder/model
 
 pub type Settings = model.Settings
@@ -16,6 +17,9 @@ pub type HalvingPeriod = model.HalvingPeriod
 
 pub type Entry = model.Entry
 pub type Token = model.Token
+
+// This is only for claims, which describe a stream as a list of these.
+pub type Event = format.Event
 
 pub type Encoder = encoder.Encoder
 pub type SymbolTooWide = encoder.SymbolTooWide
