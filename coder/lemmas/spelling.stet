@@ -137,6 +137,12 @@ pub spec fn agree(a: [Bool], b: [Bool]) -> Bool {
   every i in 0..min(a.size, b.size) { a[i] == b[i] }
 }
 
+pub proof fn top_bits_fit(window: u64, size: Int) {
+  require 1 <= size <= 32
+  claim window >> (64 - size) == (window >> 1) >> (63 - size)
+    and window >> (64 - size) < 1 << size by bits
+}
+
 proof fn top_bit(window: u64, size: Int, i: Int) {
   require 0 <= i < size <= 57
   claim has_bit((window >> 1) >> (63 - size), size - 1 - i) == has_bit(window, 63 - i) by bits

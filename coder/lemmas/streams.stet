@@ -6,8 +6,9 @@ import ../format {
 }
 import ../model { Settings }
 import ./codes { code_extends_parents, no_code_starts_with_a_leafs }
+import ./growing { first_tree_is_sound }
 import ./spelling { agree, spellings_differ }
-import ./tokens { first_state_is_sound, spare_capacity_is_unseen, tokens_keep_it_sound }
+import ./tokens { first_state_is_sound, tokens_keep_it_sound }
 
 pub proof fn no_events(settings: Settings) {
   claim stream_of([], settings) == [] and state_after([], settings) == format.first_state(settings)
@@ -53,6 +54,30 @@ pub proof fn a_symbol_gets_a_leaf(events: [Event], symbol: u32, settings: Settin
   every_state_is_sound(events, settings)
   one_more(events, :symbol(symbol), settings)
   tokens_keep_it_sound(state_after(events, settings), :symbol(symbol), settings)
+}
+
+pub spec fn symbols_fit(tree: PlainTree, settings: Settings) -> Bool {
+  every symbol: u32 {
+    not tree.has(:symbol(symbol)) or symbol < 1 << settings.symbol_bits
+  }
+}
+
+pub proof fn only_sent_symbols_have_leaves(events: [Event], settings: Settings) {
+  require are_sendable(events, settings)
+  decreases events.size
+  claim symbols_fit(state_after(events, settings).tree, settings)
+
+  if events.last() is some(last) {
+    earlier = events[..events.size - 1]
+    prove events == earlier + [last]
+    only_sent_symbols_have_leaves(earlier, settings)
+    every_state_is_sound(earlier, settings)
+    one_more(earlier, last, settings)
+    tokens_keep_it_sound(state_after(earlier, settings), last.token(), settings)
+  } else {
+    no_events(settings)
+    first_tree_is_sound()
+  }
 }
 
 pub proof fn more_symbols(events: [Event], symbols: [u32], settings: Settings) {
