@@ -5,9 +5,13 @@
 
 pub module
 
-import ./coder/decoder
+import ./coder/decoder { decoders_follow_the_format, decoders_read_good_streams, too_long }
 import ./coder/encoder
-import ./coder/format
+import ./coder/format { Stream, are_sendable, events_of, has_end, stream_of, symbols_of, unpacked }
+import ./coder/lemmas/limits {
+  are_alike, short_streams_are_alike, spare_room_is_unseen, streams_are_long,
+}
+import ./coder/lemmas/streams { one_more }
 import ./coder/model
 
 pub type Settings = model.Settings
@@ -43,22 +47,95 @@ WrongSize is Shown {
 // Returns a whole stream. To send symbols as they come, use an Encoder.
 pub fn encode(symbols: [u32], settings: Settings = Settings {}) -> List<u8> fails SymbolTooWide {
   claim fails == symbols.any(symbol => symbol >= 1 << settings.symbol_bits)
+  claim if succeeds {
+    unpacked(result) == stream_of(events_of(symbols) + [:end], settings)
+  }
+
+  claim never panics except ["deep recursion"]
 
   var sender = Encoder.new(fitted(settings, new_symbols: symbols.size, tokens: symbols.size))
-  for symbol in symbols { sender.put(symbol) }
+  spec small = sender.settings()
+  for done, symbol in symbols {
+    invariant sender.events() == events_of(symbols[..done])
+      and sender.sent() == []
+      and sender.settings() == small
+    invariant every at in 0..done { symbols[at] < 1 << settings.symbol_bits }
+
+    sender.put(symbol)
+  }
+
+  proof {
+    prove symbols[..symbols.size] == symbols
+    streams_are_long(events_of(symbols), small)
+    spare_room_is_unseen(events_of(symbols), small, settings)
+    one_more(events_of(symbols), :end, small)
+    one_more(events_of(symbols), :end, settings)
+  }
+
   sender.finish()
 }
 
 // Returns the symbols of exactly one whole stream, of which there are at most 8 for each byte. To
 // read symbols as they arrive, use a Decoder.
 pub fn decode(bytes: [u8], settings: Settings = Settings {}) -> List<u32> fails Damage | WrongSize {
+  // A whole stream comes back, and one that's cut short is reported as that.
+  claim every sent: Stream {
+    if starts(bytes, sent, settings) {
+      if is_whole(bytes, sent, settings) {
+        succeeds and result == symbols_of(sent.events)
+      } else {
+        fails WrongSize.truncated
+      }
+    }
+  }
+
+  // Nothing else is accepted.
+  claim if succeeds {
+    any sent: Stream { is_whole(bytes, sent, settings) }
+  }
+
+  claim if succeeds { result.size <= 8 * bytes.size }
+  claim never panics except ["deep recursion", too_long]
+
   // A code is at least a bit long.
   bits = 8 * bytes.size
   var receiver = Decoder.new(fitted(settings, bits / (1 + settings.symbol_bits), tokens: bits))
   var symbols = List<u32>()
+  spec small = receiver.settings()
   receiver.push(bytes)
   loop {
-    match receiver.next() {
+    invariant symbols == symbols_of(receiver.events)
+      and receiver.settings() == small
+      and receiver.received == bytes
+    invariant symbols.size <= receiver.events.size <= bits
+
+    spec left = bits - receiver.events.size
+
+    decreases left
+
+    decoded = receiver.next() catch damage {
+      prove every sent: Stream { not starts(bytes, sent, settings) } by {
+        decoders_read_good_streams(receiver, sent.events, settings)
+      }
+
+      fail damage
+    }
+
+    proof decoders_follow_the_format(receiver)
+    proof streams_are_long(receiver.events, small)
+    prove every sent: Stream {
+      if starts(bytes, sent, settings) {
+        if decoded is :end {
+          receiver.events == sent.events and receiver.unread() == []
+        } else {
+          decoded is :symbol(_) or unpacked(bytes) != stream_of(sent.events, settings)
+        }
+      }
+    } by {
+      decoders_read_good_streams(receiver, sent.events, settings)
+    }
+
+    match decoded {
       :symbol(symbol) => symbols.push(symbol)
       :needs_input => fail WrongSize.truncated
       :end => break
@@ -66,13 +143,28 @@ pub fn decode(bytes: [u8], settings: Settings = Settings {}) -> List<u32> fails 
   }
 
   if not receiver.unread().is_empty() { fail WrongSize.trailing_bytes(receiver.unread().size) }
+  proof short_streams_are_alike(receiver.events, small, settings, bits)
+  spec read_stream = Stream { events: receiver.events }
+  prove is_whole(bytes, read_stream, settings)
   symbols
+}
+
+// These events make a whole stream, and the bytes are some or all of it.
+spec fn starts(bytes: [u8], sent: Stream, settings: Settings) -> Bool {
+  are_sendable(sent.events, settings)
+    and has_end(sent.events)
+    and unpacked(bytes).is_prefix_of(stream_of(sent.events, settings))
+}
+
+spec fn is_whole(bytes: [u8], sent: Stream, settings: Settings) -> Bool {
+  starts(bytes, sent, settings) and unpacked(bytes) == stream_of(sent.events, settings)
 }
 
 // Leaves out the room that a stream with at most this many new symbols and tokens can't use, so
 // that a short message doesn't pay for a large tree. The stream's bits stay the same.
 fn fitted(settings: Settings, new_symbols: Int, tokens: Int) -> Settings {
   require new_symbols >= 0, tokens >= 0
+  claim are_alike(result, settings, new_symbols, tokens)
 
   Settings {
     ..settings,

@@ -6,6 +6,7 @@ import ./format {
   Event, PlainTree, are_sendable, code_of, has_end, spelled, state_after, stream_of, symbols_of,
   unpacked,
 }
+import ./lemmas/limits { are_alike_within, only_the_width_is_read, short_streams_are_alike }
 import ./lemmas/reading {
   an_event_is_taken, good_streams_are_read, is_damaged, is_short, known_symbols_are_not_escaped,
   leads_to, marks_are_padded, marks_end_in_a_flag, too_few_bits,
@@ -69,13 +70,14 @@ pub spec fn Decoder.has_damage(self) -> Bool {
 }
 
 // Any bytes that were sent will do, however they were split or cut.
-pub proof fn decoders_read_good_streams(receiver: Decoder, sent: [Event]) {
-  spec stream = stream_of(sent, receiver.settings())
+pub proof fn decoders_read_good_streams(receiver: Decoder, sent: [Event], settings: Settings) {
+  spec stream = stream_of(sent, settings)
 
-  require are_sendable(sent, receiver.settings()), unpacked(receiver.received).is_prefix_of(stream)
+  require are_sendable(sent, settings), unpacked(receiver.received).is_prefix_of(stream)
+  require are_alike_within(receiver.settings(), settings, 8 * receiver.received.size)
 
   claim receiver.events.is_prefix_of(sent) and not receiver.has_damage()
-  claim receiver.tree() == state_after(sent[..receiver.events.size], receiver.settings()).tree
+  claim receiver.tree() == state_after(sent[..receiver.events.size], settings).tree
   claim if has_end(receiver.events) {
     receiver.events == sent and unpacked(receiver.received) == stream and receiver.unread() == []
   }
@@ -84,7 +86,21 @@ pub proof fn decoders_read_good_streams(receiver: Decoder, sent: [Event]) {
     receiver.events == sent
   }
 
-  good_streams_are_read(receiver.events, receiver.reader.rest(), sent, receiver.settings())
+  rest = receiver.reader.rest()
+  short_streams_are_alike(
+    receiver.events,
+    receiver.settings(),
+    settings,
+    8 * receiver.received.size,
+  )
+  only_the_width_is_read(
+    receiver.tree(),
+    receiver.settings(),
+    settings,
+    receiver.reader.position % 8,
+    rest,
+  )
+  good_streams_are_read(receiver.events, rest, sent, settings)
 }
 
 // And with any bytes at all, what it has read is a stream that starts them.
@@ -93,6 +109,7 @@ pub proof fn decoders_follow_the_format(receiver: Decoder) {
   claim are_sendable(receiver.events, receiver.settings())
     and stream.is_prefix_of(unpacked(receiver.received))
   claim receiver.tree() == state_after(receiver.events, receiver.settings()).tree
+  claim if receiver.is_waiting() { not has_end(receiver.events) }
   claim receiver.unread() != [] or stream == unpacked(receiver.received)
 }
 
@@ -183,7 +200,7 @@ pub fn Decoder.codebook(self) -> List<Entry> {
 type Position = Int where 0 <= it <= 1 << 59
 
 // Damage couldn't say where it was, in bits, if a stream were much longer.
-fn too_long() -> never { panic("a stream has at most 2^59 bytes") }
+pub fn too_long() -> never { panic("a stream has at most 2^59 bytes") }
 
 type Reader {
   input: List<u8> = [],

@@ -273,6 +273,9 @@ pub spec fn State.after_all(self, symbols: [u32], settings: Settings) -> State {
 // What a stream is made of.
 pub spec type Event = symbol(u32) | flush | end
 
+// A list of any length, for a claim about every stream.
+pub spec data Stream { events: List<Event> }
+
 pub spec fn Event.token(self) -> Token {
   if self is :symbol(symbol) { :symbol(symbol) } else { :mark }
 }

@@ -1,0 +1,140 @@
+// The rules of NOTES.md that are about several calls, or about both ends, stated on the real calls.
+
+import ./coder/decoder { decoders_follow_the_format, decoders_read_good_streams, too_long }
+import ./coder/encoder { encoders_follow_the_format }
+import ./coder/format {
+  Stream, are_sendable, events_of, has_end, state_after, stream_of, symbols_of, unpacked,
+}
+import ./coder/lemmas/optimal { is_optimal_beside, sound_trees_are_optimal }
+import ./coder/lemmas/spelling { unpacking_joins }
+import ./coder/lemmas/streams { every_state_is_sound, more_symbols, one_more }
+import ./coder/lemmas/tokens { may_leave, tokens_keep_it_sound }
+import ./onepass { Decoder, Encoder, Event, Settings, WrongSize, decode, encode }
+
+// Rules 1 and 4, for a whole message. And rule 7: no part of it passes for a whole one.
+pub proof fn messages_come_back(symbols: [u32], settings: Settings, cut: Size) {
+  claim if encode(symbols, settings) returns bytes { decode(bytes, settings) == symbols }
+  claim if encode(symbols, settings) returns bytes and cut < bytes.size {
+    decode(bytes[..cut], settings) fails WrongSize.truncated
+  }
+
+  if encode(symbols, settings) returns bytes {
+    sent = events_of(symbols) + [Event.end]
+    more_symbols([], symbols, settings)
+    one_more(events_of(symbols), :end, settings)
+    prove are_sendable(sent, settings) and has_end(sent) and symbols_of(sent) == symbols
+    prove Stream { events: sent }.events == sent
+      and unpacked(bytes) == stream_of(Stream { events: sent }.events, settings)
+    if cut < bytes.size {
+      prove bytes == bytes[..cut] + bytes[cut..]
+      unpacking_joins(bytes[..cut], bytes[cut..])
+    }
+  }
+}
+
+// What either end, or the wire between them, can do next.
+pub type Step = put(u32) | take_bytes | flush | deliver(Size) | next
+
+// Rules 1 and 4, for a stream: whatever the order of the calls, and however the bytes are split,
+// what comes out is exactly what went in.
+pub fn streams_come_back(steps: [Step], settings: Settings) -> Bool {
+  claim succeeds and result
+  claim never panics except ["deep recursion", too_long]
+
+  var sender = Encoder.new(settings), receiver = Decoder.new(settings)
+  var wire = List<u8>(), put = List<u32>(), got = List<u32>()
+  for step in steps {
+    invariant sender.settings() == settings and receiver.settings() == settings
+    invariant sender.sent() == receiver.received + wire
+    invariant put == symbols_of(sender.events()) and got == symbols_of(receiver.events)
+
+    match step {
+      :put(symbol) => {
+        proof one_more(sender.events(), :symbol(symbol), settings)
+        sender.put(symbol) catch _ { continue }
+        put.push(symbol)
+      }
+      :take_bytes => wire.append(sender.take_bytes())
+      :flush => {
+        proof one_more(sender.events(), :flush, settings)
+        wire.append(sender.flush())
+      }
+      :deliver(most) => {
+        size = min(most, wire.size)
+        receiver.push(wire[..size])
+        wire.remove_range(0, size)
+      }
+      :next => {
+        decoded = receiver.next() catch _ {
+          proof both_ends_hold_one_tree(sender, receiver)
+          return false
+        }
+
+        if decoded is :symbol(symbol) { got.push(symbol) }
+      }
+    }
+  }
+
+  spec sent = sender.events() + [Event.end]
+  proof encoders_follow_the_format(sender)
+  proof one_more(sender.events(), :end, settings)
+  receiver.push(wire + sender.finish())
+  loop {
+    invariant receiver.settings() == settings and got == symbols_of(receiver.events)
+    invariant unpacked(receiver.received) == stream_of(sent, settings)
+
+    decoded = receiver.next() catch _ {
+      proof decoders_read_good_streams(receiver, sent, settings)
+      return false
+    }
+
+    proof decoders_follow_the_format(receiver)
+    proof decoders_read_good_streams(receiver, sent, settings)
+    match decoded {
+      :symbol(symbol) => got.push(symbol)
+      :needs_input => return false
+      :end => return got == put
+    }
+  }
+}
+
+// Rule 2. Each end's type claims that its tree is `state_after` its events. So once a receiver has
+// read some of the sender's events, it holds the tree that the sender had after those.
+pub proof fn both_ends_hold_one_tree(sender: Encoder, receiver: Decoder) {
+  require receiver.settings() == sender.settings(), receiver.received.is_prefix_of(sender.sent())
+  claim receiver.events.is_prefix_of(sender.events()) and not receiver.has_damage()
+
+  // After a flush, it doesn't wait for anything that has been put.
+  claim if receiver.is_waiting()
+      and unpacked(receiver.received) == stream_of(sender.events(), sender.settings()) {
+    receiver.events == sender.events()
+  }
+
+  later = sender.sent()[receiver.received.size..]
+  prove sender.sent() == receiver.received + later
+  unpacking_joins(receiver.received, later)
+  encoders_follow_the_format(sender)
+  decoders_read_good_streams(receiver, sender.events(), sender.settings())
+}
+
+// Rule 3: no prefix code for the same counts is cheaper.
+pub proof fn every_tree_is_optimal(events: [Event], settings: Settings, rival: [List<Bool>]) {
+  claim is_optimal_beside(state_after(events, settings).tree, rival)
+
+  every_state_is_sound(events, settings)
+  sound_trees_are_optimal(state_after(events, settings).tree, rival)
+}
+
+// Rule 5.
+pub proof fn only_the_rarest_leaves(events: [Event], next: Event, settings: Settings, symbol: u32) {
+  spec before = state_after(events, settings).tree
+  spec after = state_after(events + [next], settings).tree
+  claim after.leaf_count() <= settings.capacity + 2
+  claim if before.has(:symbol(symbol)) and not after.has(:symbol(symbol)) {
+    not before.has(next.token()) and may_leave(before, :symbol(symbol), settings.capacity)
+  }
+
+  every_state_is_sound(events, settings)
+  one_more(events, next, settings)
+  tokens_keep_it_sound(state_after(events, settings), next.token(), settings)
+}
