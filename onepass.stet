@@ -51,6 +51,7 @@ pub fn encode(symbols: [u32], settings: Settings = Settings {}) -> List<u8> fail
     unpacked(result) == stream_of(events_of(symbols) + [:end], settings)
   }
 
+  claim terminates
   claim never panics except ["deep recursion"]
 
   var sender = Encoder.new(fitted(settings, new_symbols: symbols.size, tokens: symbols.size))
@@ -95,6 +96,7 @@ pub fn decode(bytes: [u8], settings: Settings = Settings {}) -> List<u32> fails 
   }
 
   claim if succeeds { result.size <= 8 * bytes.size }
+  claim terminates
   claim never panics except ["deep recursion", too_long]
 
   // A code is at least a bit long.

@@ -39,6 +39,7 @@ pub type Step = put(u32) | take_bytes | flush | deliver(Size) | next
 // what comes out is exactly what went in.
 pub fn streams_come_back(steps: [Step], settings: Settings) -> Bool {
   claim succeeds and result
+  claim terminates
   claim never panics except ["deep recursion", too_long]
 
   var sender = Encoder.new(settings), receiver = Decoder.new(settings)
@@ -79,9 +80,15 @@ pub fn streams_come_back(steps: [Step], settings: Settings) -> Bool {
   proof encoders_follow_the_format(sender)
   proof one_more(sender.events(), :end, settings)
   receiver.push(wire + sender.finish())
+  proof decoders_read_good_streams(receiver, sent, settings)
   loop {
     invariant receiver.settings() == settings and got == symbols_of(receiver.events)
     invariant unpacked(receiver.received) == stream_of(sent, settings)
+      and receiver.events.size <= sent.size
+
+    spec left = sent.size - receiver.events.size
+
+    decreases left
 
     decoded = receiver.next() catch _ {
       proof decoders_read_good_streams(receiver, sent, settings)

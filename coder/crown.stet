@@ -4,9 +4,10 @@
 
 part crown_proofs
 
+import cost
 import ./format { Content, PlainTree, branch_over, code_of, is_tree, parent_of, value_of }
 import ./lemmas/codes { code_extends_parents }
-import ./lemmas/counting { parent_is_above, raise_step }
+import ./lemmas/counting { levels, parent_is_above, raise_step }
 
 // The most positions that a crown can have.
 pub const max_size = 4096
@@ -158,6 +159,8 @@ pub inline fn Crown.count(edit self, node: u32, edit plain: ProofOnly<PlainTree>
   claim @has_counted(plain, old plain, node, result) and @has_stops(plain.total())
   claim result <= node
     and (result < node or (node > 2 and plain.weights[node - 1] == plain.weights[node]))
+  claim cost.steps() <= lanes
+  claim levels(plain, result) + Int(result != node) <= levels(old plain, node)
 
   proof unfold @follows(plain.contents)
   proof routes_climb(self, plain.contents, node)
@@ -167,6 +170,7 @@ pub inline fn Crown.count(edit self, node: u32, edit plain: ProofOnly<PlainTree>
   plain = proof_only(plain.raised(node))
   for lane, step in @routes[node / 2].steps {
     invariant @has_counted(plain, old plain, node, route.next(lane)) and route.next(lane) < node
+    invariant levels(plain, route.next(lane)) < levels(old plain, node)
     invariant @has_stops(plain.total())
     invariant every at in max_size..max_size + 2 * lanes {
       at % 2 == 0

@@ -142,6 +142,7 @@ pub inline fn Decoder.next(edit self) -> Decoded fails Damage {
   claim if fails { @has_damage() }
   claim @settings() == (old self).settings()
     and @events.size >= old @events.size + Int(succeeds and result is :symbol(_))
+  claim terminates
   claim never panics except ["deep recursion"]
 
   while not @reader.has_ended {

@@ -119,6 +119,17 @@ spec fn Tree.goes_on(self, before: PlainTree, start: Int, next: Int) -> Bool {
   @is_counting(next) and @plain.counted(next) == before.counted(start)
 }
 
+// The update learns and forgets no route, and the crown doesn't grow. Those are what refill the
+// shortcuts and `firsts`.
+pub spec fn mends_nothing() -> Bool {
+  Crown.learn never called and Crown.forget never called and Crown.grow never called
+}
+
+// How many nodes an update has counted, to get from `start` to `next`.
+spec fn Tree.progress(self, before: PlainTree, start: Int, next: Int) -> Int {
+  levels(before, start) - levels(@plain, next)
+}
+
 spec fn Tree.has_read(self, at: Climber) -> Bool {
   at.node < @crown.size or (at.link == @link_at(at.node) and at.weight == @plain.weight(at.node))
 }

@@ -3,8 +3,10 @@
 
 part model_proofs
 
+import cost
 import ./cells { Cell, Narrow, Wide }
 import ./format { PlainTree, State, code_of, first_state, last_symbol, place_of }
+import ./lemmas/climbing { updates_are_as_short_as_codes }
 import ./lemmas/codes { max_code_length }
 import ./lemmas/growing { first_tree_is_sound, renamed, renaming_is_sound, splitting_is_sound }
 import ./lemmas/counting { counting_is_sound }
@@ -15,7 +17,9 @@ import ./lemmas/tokens {
   tokens_keep_it_sound,
 }
 import ./symbols { SymbolTable, first_symbol_leaf }
-import ./tree { Code, Leaf, Limits, Node, Tree, first_name, leaves_can_be_counted }
+import ./tree {
+  Code, Leaf, Limits, Node, Tree, first_name, leaves_can_be_counted, mends_nothing, steps_per_level,
+}
 
 pub type SymbolBits = Int where 1 <= it <= 32
 
@@ -200,6 +204,9 @@ pub inline fn Model.symbol_at(self, leaf: Leaf) -> u32 {
 // Counts the mark or the symbol at a node.
 pub inline fn Model.record(edit self, node: Node) {
   proved require @is_ready(), @token_at(node) is not none
+  claim if is_ordinary() {
+    cost.steps() <= steps_per_level * (code_of((old @tree).plain.contents, node).size + 1)
+  }
 
   // Every symbol keeps its leaf, even through a halving.
   claim identical(@symbols, old @symbols)
@@ -208,6 +215,7 @@ pub inline fn Model.record(edit self, node: Node) {
   claim if (old self).token_at(node) is some(token) { @follows(old self, token) }
 
   proof before_counting(self, node)
+  proof updates_are_as_short_as_codes(@tree.plain, node)
   @tree.increment(node)
   @age()
 }
@@ -221,8 +229,10 @@ pub inline fn Model.send(edit self, node: Node) -> Code {
   claim if (old self).token_at(node) is some(token) { @follows(old self, token) }
   claim result.spells(code_of((old @tree).plain.contents, node))
     and result.length <= max_code_length
+  claim if is_ordinary() { cost.steps() <= (steps_per_level + 1) * (result.length + 1) }
 
   proof before_counting(self, node)
+  proof updates_are_as_short_as_codes(@tree.plain, node)
   code = @tree.send(node)
   @age()
   code
@@ -295,6 +305,7 @@ inline fn Model.age(edit self) {
   claim @is_whole()
     and @is_like(old self)
     and @state() == (old self).state().aged(@settings.halving_period)
+  claim if Tree.halve never called { cost.steps() == 0 }
 
   if @until_halving > 1 {
     @until_halving -= 1

@@ -7,6 +7,7 @@
 
 part counting, mirror, rebuilding
 
+import cost
 import ./cells { Cell, Narrow }
 import ./crown { Crown }
 import ./format {
@@ -16,7 +17,9 @@ import ./lemmas/codes {
   code_extends_parents, code_stays, codes_are_short, deep_nodes_need_a_total, least_total,
   max_code_length,
 }
-import ./lemmas/counting { is_first, nothing_left_to_count, parent_is_above, raise_step, swap_step }
+import ./lemmas/counting {
+  is_first, levels, nothing_left_to_count, parent_is_above, raise_step, swap_step,
+}
 import ./lemmas/growing { first_tree_is_sound, renamed, renaming_is_sound, splitting_is_sound }
 import ./lemmas/halving {
   all_the_leaves, halving_is_sound, is_merging, merge_bounds, merge_leaf, merge_pair, merge_starts,
@@ -32,6 +35,10 @@ pub type Leaf = u32
 pub type Node = u32
 
 const root: Node = 1
+
+// The most that an update costs for each node that it counts. Nearly all of this is for a binary
+// search of the crown after a wide tie, which the prover charges as 64 steps.
+pub const steps_per_level = 80
 
 // What hangs at a position: half the position of a pair of children, or a leaf's number plus
 // first_leaf_link.
@@ -189,6 +196,8 @@ inline fn Tree.extend(self, trail: Trail) -> Trail {
   proved require @has_links(), trail.can_finish(@plain.contents), trail.node != root
   claim never panics
   claim result.goes_on(@plain.contents, trail) and result.node < trail.node
+  claim cost.steps() == 0
+  claim code_of(@plain.contents, result.node).size == code_of(@plain.contents, trail.node).size - 1
 
   spec above = code_of(@plain.contents, parent_of(@plain.contents, trail.node))
   proof {
@@ -208,10 +217,13 @@ inline fn Tree.finish_code(self, start: Trail) -> Code {
   claim never panics
   claim result.length == start.length(@plain.contents)
     and result.bits == start.value(@plain.contents)
+  claim cost.steps() <= result.length
 
   var trail = start
   while trail.node >= @crown.size or (trail.node != root and not @crown.knows(trail.node)) {
     invariant trail.goes_on(@plain.contents, start)
+    invariant cost.steps() + code_of(@plain.contents, trail.node).size
+      <= code_of(@plain.contents, start.node).size
     decreases trail.node
 
     trail = @extend(trail)
@@ -239,6 +251,7 @@ pub inline fn Tree.follow(self, window: u64) -> (Leaf, Node, Int) {
   claim result.2 == code_of(@plain.contents, result.1).size
     and 1 <= result.2 <= max_code_length
     and top_of(window, result.2) == value_of(code_of(@plain.contents, result.1))
+  claim cost.steps() <= result.2
 
   // No code reaches the lowest bit, so a 1 there tells how far the window has moved.
   (top, top_length) = @crown.follow(window)
@@ -251,6 +264,7 @@ pub inline fn Tree.follow(self, window: u64) -> (Leaf, Node, Int) {
       and link == @link_at(node)
       and code.size <= max_code_length
     invariant top_of(window, code.size) == value_of(code) and rest == (window | 1) <<% code.size
+    invariant cost.steps() <= code.size
     decreases @plain.size() - node
 
     spec above = code_of(@plain.contents, node)

@@ -7,6 +7,20 @@ pub spec fn is_first(tree: PlainTree, at: Int) -> Bool {
   2 <= at < tree.weights.size and (at == 2 or tree.weights[at - 1] > tree.weights[at])
 }
 
+// How many nodes `tree.counted(at)` counts.
+pub spec fn levels(tree: PlainTree, at: Int) -> Int {
+  opaque
+
+  decreases max(at, 0)
+  claim result >= 0 and (at != 1 or result == 0)
+
+  if not (2 <= at < tree.size() == tree.weights.size) { return 0 }
+  first = first_of_weight(tree.weights, at)
+  next = tree.swapped(at, first).raised(first)
+  parent = parent_of(next.contents, first)
+  if parent < first { 1 + levels(next, parent) } else { 1 }
+}
+
 pub proof fn parent_is_above(contents: [Content], at: Int) {
   require is_tree(contents), 2 <= at < contents.size
   claim 1 <= parent_of(contents, at) < at / 2 * 2
@@ -37,7 +51,7 @@ pub proof fn swap_step(tree: PlainTree, at: Int, first: Int) {
   spec next = tree.swapped(at, first)
   claim first <= at
   claim next.is_sound_but_for(first)
-  claim next.counted(first) == tree.counted(at)
+  claim next.counted(first) == tree.counted(at) and levels(next, first) == levels(tree, at)
   claim every token: Token { next.count_of(token) == tree.count_of(token) }
   claim every token: Token { next.has(token) == tree.has(token) }
   claim every pair in 1..tree.size() / 2 {
@@ -75,6 +89,9 @@ pub proof fn swap_step(tree: PlainTree, at: Int, first: Int) {
     unfold next.counted(first)
     unfold tree.counted(at)
   }
+
+  unfold levels(next, first)
+  unfold levels(tree, at)
 }
 
 // The second half: it's counted, and its parent is next.
@@ -85,13 +102,14 @@ pub proof fn raise_step(tree: PlainTree, at: Int) {
   spec parent = parent_of(tree.contents, at)
   claim 1 <= parent < at / 2 * 2 and tree.contents[parent] == :branch(at / 2)
   claim next.is_sound_but_for(parent)
-  claim next.counted(parent) == tree.counted(at)
+  claim next.counted(parent) == tree.counted(at) and levels(next, parent) == levels(tree, at) - 1
   claim next.total() == tree.total() + Int(parent == 1)
 
   parent_is_above(tree.contents, at)
   prove first_of_weight(tree.weights, at) == at
   prove tree.swapped(at, at) == tree
   prove next.counted(parent) == tree.counted(at) by { unfold tree.counted(at) }
+  unfold levels(tree, at)
 }
 
 pub proof fn nothing_left_to_count(tree: PlainTree) {

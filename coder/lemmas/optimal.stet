@@ -73,6 +73,14 @@ pub proof fn sound_trees_are_optimal(tree: PlainTree, rival: [List<Bool>]) {
   }
 }
 
+pub proof fn own_codes_cost_the_weights(tree: PlainTree) {
+  require tree.is_sound()
+  claim cost(tree, own_codes(tree), tree.size()) == tree.weights[2..].sum()
+
+  cost_is_of_tips(tree, own_codes(tree), tree.size())
+  own_cost(tree, tree.leaf_count())
+}
+
 spec fn longest_of(codes: [List<Bool>]) -> Int {
   claim result >= 0 and every at in 0..codes.size { codes[at].size <= result }
 
