@@ -148,3 +148,67 @@ test "sending a leaf gives the code that it had, and counts it" (seed: u32) {
 
   expect_sound(tree)
 }
+
+// The tables that an update may have to mend, as far as they can be seen.
+data Tables { firsts: List<Node>, routes: List<Bool>, shortcuts: List<(u32, u32)> }
+
+fn Tree.tables(self) -> Tables {
+  Tables {
+    firsts: @firsts,
+    routes: List.filled_by(@crown.room() / 2, pair => @crown.knows(u32(2 * pair))),
+    shortcuts: List.filled_by(2048, prefix => @crown.follow(u64(prefix) << 53)),
+  }
+}
+
+fn changes<T: Equal>(before: [T], after: [T]) -> Int {
+  var count = 0
+  for index, item in before { count += Int(item != after[index]) }
+  count
+}
+
+// A step is a route, or 16 bytes of a table, as it is in the claims about cost. This doesn't see a
+// write that changes nothing.
+fn Tables.steps_to(self, after: Tables) -> Int {
+  changes(@firsts, after.firsts).ceil_div(4)
+    + changes(@routes, after.routes)
+    + changes(@shortcuts, after.shortcuts).ceil_div(8)
+}
+
+// Sends 1,200 leaves from a tree that's all crown, and returns their bits and the steps of mending.
+fn measure(leaves: u32, head_start: Int, next_leaf: fn(Int) -> Int) -> (Int, Int) {
+  var tree = new_tree(leaves, 16_000, 4)
+  while not tree.is_full() { tree.add_next() }
+  for turn in 0..7 * leaves { tree.see(turn % leaves) }
+  for _ in 0..head_start { tree.see(0) }
+
+  var before = tree.tables(), bits = 0, steps = 0
+  for turn in 0..1200 {
+    bits += tree.send(tree.node_of(u32(next_leaf(turn)))).length
+    after = tree.tables()
+    steps += before.steps_to(after)
+    before = after
+  }
+
+  (bits, steps)
+}
+
+// The claims about cost leave out an update that mends these tables, so these tests measure that.
+test "mending the crown takes little work while favorites climb through wide ties" {
+  leaves = each(32, 128, 512)
+  var rng = random.new(1)
+  (bits, steps) = measure(u32(leaves), 0, _ => rng.below(rng.below(rng.below(leaves) + 1) + 1))
+  expect 0 < steps <= bits
+}
+
+// One leaf trades places with all the rest of the tree, just below the root, again and again.
+test "mending the crown takes no more work for a larger tree, even if its top keeps flipping" {
+  leaves = each(32, 128, 512)
+  var rng = random.new(1)
+  (_, steps) = measure(u32(leaves), 8 * (leaves - 2), turn => if (turn + 1) / 2 % 2 == 0 {
+    0
+  } else {
+    1 + rng.below(leaves - 1)
+  })
+
+  expect 60 * 1200 < steps <= 75 * 1200
+}
