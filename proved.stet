@@ -110,6 +110,7 @@ pub fn streams_come_back(steps: [Step], settings: Settings) -> Bool {
 pub proof fn both_ends_hold_one_tree(sender: Encoder, receiver: Decoder) {
   require receiver.settings() == sender.settings(), receiver.received.is_prefix_of(sender.sent())
   claim receiver.events.is_prefix_of(sender.events()) and not receiver.has_damage()
+  claim receiver.has_tree_after(sender.events()[..receiver.events.size])
 
   // After a flush, it doesn't wait for anything that has been put.
   claim if receiver.is_waiting()

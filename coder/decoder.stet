@@ -59,6 +59,10 @@ pub spec fn Decoder.settings(self) -> Settings { @model.settings() }
 
 spec fn Decoder.tree(self) -> PlainTree { @model.state().tree }
 
+pub spec fn Decoder.has_tree_after(self, events: [Event]) -> Bool {
+  @tree() == state_after(events, @settings()).tree
+}
+
 // The bits that it hasn't read are too few for any event.
 pub spec fn Decoder.is_waiting(self) -> Bool {
   not has_end(@events) and is_short(@tree(), @settings(), @reader.position % 8, @reader.rest())
@@ -194,6 +198,7 @@ pub fn Decoder.unread(self) -> [u8] {
 // Lists the tree's leaves with their counts and codes, in the order of the codes.
 pub fn Decoder.codebook(self) -> List<Entry> {
   claim lists(result, @tree())
+  claim never panics
 
   @model.codebook()
 }

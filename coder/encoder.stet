@@ -130,6 +130,7 @@ pub fn Encoder.finish(take self) -> List<u8> {
 // Lists the tree's leaves with their counts and codes, in the order of the codes.
 pub fn Encoder.codebook(self) -> List<Entry> {
   claim lists(result, state_after(@events(), @settings()).tree)
+  claim never panics except ["deep recursion"]
 
   proof more_symbols(@output.events, @waiting[..@waiting_size], @settings())
   @output.model.codebook_after(@waiting[..@waiting_size])

@@ -320,6 +320,7 @@ inline fn Model.age(edit self) {
 pub fn Model.codebook(self) -> List<Entry> {
   proved require @is_sound()
   claim lists(result, @tree.plain)
+  claim never panics
 
   var entries = @tree.leaves().map(((leaf, node)) => @entry(leaf, node))
   entries.sort_by(entry => entry.code[..])
@@ -330,6 +331,7 @@ pub fn Model.codebook(self) -> List<Entry> {
 fn Model.codebook_after(self, symbols: [u32]) -> List<Entry> {
   proved require @is_lasting(), symbols.size <= 1 << 16
   claim lists(result, @state().after_all(symbols, @settings).tree)
+  claim never panics except ["deep recursion"]
 
   if symbols.is_empty() { return @codebook() }
 
@@ -369,6 +371,7 @@ fn Model.copy_with_room(self, room: Size) -> Model<C> {
     4 * @settings.halving_period + result.settings.capacity + 2,
     @tree.plain.total() + 2 * room,
   )
+  claim never panics
 
   capacity = min(@settings.capacity, @tree.leaf_count + room)
   settings = Settings { ..@settings, capacity }
@@ -406,6 +409,7 @@ fn Model.copy_with_room(self, room: Size) -> Model<C> {
 fn Model.entry(self, leaf: Leaf, node: Node) -> Entry {
   proved require @is_sound(), 1 <= node < @tree.plain.size(), leaf == @tree.number_at(node)
   claim @tree.plain.has(result.token) and result.count == @tree.plain.count_of(result.token)
+  claim never panics
 
   proof tree.nodes_have_names(@tree, node)
   proof numbers_tell_tokens(self, node)

@@ -5,7 +5,7 @@
 // (Gallager's sibling property). Adding 1 to a node keeps the order if it's the first node of its
 // weight, so an update swaps each node on its way to the root with that first one.
 
-part counting, mirror, rebuilding
+part counting, rebuilding, tree_proofs
 
 import cost
 import ./cells { Cell, Narrow }
@@ -130,6 +130,7 @@ pub fn Tree.is_full(self) -> Bool { @leaf_count == @first_leaf_link }
 pub fn Tree.total(self) -> Int {
   proved require @is_sound()
   claim result == @plain.total()
+  claim never panics
 
   @weight(root + 1) + @weight(root + 2)
 }
@@ -345,6 +346,7 @@ pub fn Tree.leaf_at(self, node: Node) -> Leaf? {
 pub fn Tree.leaves(self) -> List<(Leaf, Node)> {
   proved require @is_sound()
   claim every (leaf, node) in result { root <= node < @plain.size() and leaf == @number_at(node) }
+  claim never panics
 
   var leaves = List<(Leaf, Node)>()
   for node in root..=@last_node() {
