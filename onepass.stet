@@ -11,7 +11,6 @@ import ./coder/format { Stream, are_sendable, events_of, has_end, stream_of, sym
 import ./coder/lemmas/limits {
   are_alike, short_streams_are_alike, spare_room_is_unseen, streams_are_long,
 }
-import ./coder/lemmas/streams { one_more }
 import ./coder/model
 
 pub type Settings = model.Settings
@@ -60,17 +59,13 @@ pub fn encode(symbols: [u32], settings: Settings = Settings {}) -> List<u8> fail
     invariant sender.events() == events_of(symbols[..done])
       and sender.sent() == []
       and sender.settings() == small
-    invariant every at in 0..done { symbols[at] < 1 << settings.symbol_bits }
 
     sender.put(symbol)
   }
 
   proof {
-    prove symbols[..symbols.size] == symbols
     streams_are_long(events_of(symbols), small)
     spare_room_is_unseen(events_of(symbols), small, settings)
-    one_more(events_of(symbols), :end, small)
-    one_more(events_of(symbols), :end, settings)
   }
 
   sender.finish()

@@ -1,13 +1,11 @@
 // The rules of NOTES.md that are about several calls, or about both ends, stated on the real calls.
 
-import ./coder/decoder { decoders_follow_the_format, decoders_read_good_streams, too_long }
+import ./coder/decoder { decoders_read_good_streams, too_long }
 import ./coder/encoder { encoders_follow_the_format }
-import ./coder/format {
-  Stream, are_sendable, events_of, has_end, state_after, stream_of, symbols_of, unpacked,
-}
+import ./coder/format { state_after, stream_of, symbols_of, unpacked }
 import ./coder/lemmas/optimal { is_optimal_beside, sound_trees_are_optimal }
 import ./coder/lemmas/spelling { unpacking_joins }
-import ./coder/lemmas/streams { every_state_is_sound, more_symbols, one_more }
+import ./coder/lemmas/streams { every_state_is_sound, more_symbols }
 import ./coder/lemmas/tokens { may_leave, tokens_keep_it_sound }
 import ./onepass { Decoder, Encoder, Event, Settings, WrongSize, decode, encode }
 
@@ -19,16 +17,8 @@ pub proof fn messages_come_back(symbols: [u32], settings: Settings, cut: Size) {
   }
 
   if encode(symbols, settings) returns bytes {
-    sent = events_of(symbols) + [Event.end]
     more_symbols([], symbols, settings)
-    one_more(events_of(symbols), :end, settings)
-    prove are_sendable(sent, settings) and has_end(sent) and symbols_of(sent) == symbols
-    prove Stream { events: sent }.events == sent
-      and unpacked(bytes) == stream_of(Stream { events: sent }.events, settings)
-    if cut < bytes.size {
-      prove bytes == bytes[..cut] + bytes[cut..]
-      unpacking_joins(bytes[..cut], bytes[cut..])
-    }
+    if cut < bytes.size { unpacking_joins(bytes[..cut], bytes[cut..]) }
   }
 }
 
@@ -51,15 +41,11 @@ pub fn streams_come_back(steps: [Step], settings: Settings) -> Bool {
 
     match step {
       :put(symbol) => {
-        proof one_more(sender.events(), :symbol(symbol), settings)
         sender.put(symbol) catch _ { continue }
         put.push(symbol)
       }
       :take_bytes => wire.append(sender.take_bytes())
-      :flush => {
-        proof one_more(sender.events(), :flush, settings)
-        wire.append(sender.flush())
-      }
+      :flush => wire.append(sender.flush())
       :deliver(most) => {
         size = min(most, wire.size)
         receiver.push(wire[..size])
@@ -78,13 +64,10 @@ pub fn streams_come_back(steps: [Step], settings: Settings) -> Bool {
 
   spec sent = sender.events() + [Event.end]
   proof encoders_follow_the_format(sender)
-  proof one_more(sender.events(), :end, settings)
   receiver.push(wire + sender.finish())
   proof decoders_read_good_streams(receiver, sent, settings)
   loop {
     invariant receiver.settings() == settings and got == symbols_of(receiver.events)
-    invariant unpacked(receiver.received) == stream_of(sent, settings)
-      and receiver.events.size <= sent.size
 
     spec left = sent.size - receiver.events.size
 
@@ -95,7 +78,6 @@ pub fn streams_come_back(steps: [Step], settings: Settings) -> Bool {
       return false
     }
 
-    proof decoders_follow_the_format(receiver)
     proof decoders_read_good_streams(receiver, sent, settings)
     match decoded {
       :symbol(symbol) => got.push(symbol)
@@ -118,9 +100,6 @@ pub proof fn both_ends_hold_one_tree(sender: Encoder, receiver: Decoder) {
     receiver.events == sender.events()
   }
 
-  later = sender.sent()[receiver.received.size..]
-  prove sender.sent() == receiver.received + later
-  unpacking_joins(receiver.received, later)
   encoders_follow_the_format(sender)
   decoders_read_good_streams(receiver, sender.events(), sender.settings())
 }
@@ -143,6 +122,5 @@ pub proof fn only_the_rarest_leaves(events: [Event], next: Event, settings: Sett
   }
 
   every_state_is_sound(events, settings)
-  one_more(events, next, settings)
   tokens_keep_it_sound(state_after(events, settings), next.token(), settings)
 }

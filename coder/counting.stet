@@ -35,7 +35,6 @@ pub inline fn Tree.send(edit self, node: Node) -> Code {
   proof a_trail_starts(@plain, node)
   while trail.node >= @crown.size and at.node >= @crown.size and at.weight < @safe_weight {
     invariant @goes_on(old @plain, node, at.node) and @has_read(at)
-    invariant trail.can_finish(@plain.contents)
     invariant trail.length(@plain.contents) == code_of((old @plain).contents, node).size
     invariant trail.value(@plain.contents) == value_of(code_of((old @plain).contents, node))
     invariant cost.steps() <= @progress(old @plain, node, at.node)
@@ -75,7 +74,6 @@ inline fn Tree.count_light_nodes(edit self, node: Node) -> Node {
   var at = @climber_at(node)
   while at.node >= @crown.size and at.weight < @safe_weight {
     invariant @goes_on(old @plain, node, at.node) and @has_read(at) and at.node <= node
-    invariant cost.steps() <= @progress(old @plain, node, at.node)
     invariant if at.node == node {
       @plain == old @plain
     } else {
@@ -112,6 +110,8 @@ inline fn Tree.count_light(edit self, at: Climber) -> Climber {
   proof swap_step(@plain, at.node, first)
   spec swapped = @plain.swapped(at.node, first)
   proof raise_step(swapped, first)
+
+  // Neither node is over a pair of the crown, so no route changes.
   prove every pair in 1..@crown.size / 2 {
     @plain.contents[at.node] != :branch(pair) and @plain.contents[first] != :branch(pair)
   }
@@ -166,6 +166,9 @@ inline fn Tree.count_crown(edit self, node: Node) -> Node {
   claim @progress(old @plain, node, result) >= Int(result != node)
 
   next = @crown.count(node, edit @plain)
+
+  // It only stops where it started if that node ties with the one in front.
+  prove next < node or (old @plain).weights[node - 1] == (old @plain).weights[node]
   proof crown.weights_move_no_route(old @crown, @crown, @plain.contents)
   prove @has_room() and @has_nodes(@plain) and @has_firsts() and @has_crown()
   next
@@ -205,7 +208,6 @@ fn Tree.approach_crown(edit self, start: Node) -> Node {
     }
 
     @safe_weight = min(crown_weight, @heavy_weight() - 1)
-    prove @is_counting(node)
     node = @count_light_nodes(node)
   }
 
@@ -235,9 +237,7 @@ fn Tree.climb(edit self, start: Node) {
       node = @swap(node, if is_wide_tie { @crown.first_within(weight) } else { node - 1 })
     }
 
-    prove is_first(@plain, node)
     proof the_crown_is_shallow(self, node, node)
-    proof code_extends_parents(@plain.contents, node)
     @learn_route(node)
     prove @is_counting(node)
     node = @count_crown(node)
@@ -308,9 +308,7 @@ fn Tree.learn_route(edit self, node: Node) {
   // allow(deep-input): each call is a level nearer the root, and the crown has at most max_depth.
   @learn_route(@parent_of(node))
   proof crown.known_codes_are_right(@crown, @plain.contents, @parent_of(node))
-  spec before = @crown
   @crown.learn(node, @parent_of(node))
-  proof crown.learning_is_sound(before, @crown, @plain.contents, node / 2)
 }
 
 fn Tree.forget_routes_below(edit self, node: Node) {
@@ -325,7 +323,6 @@ fn Tree.forget_routes_below(edit self, node: Node) {
   claim if mends_nothing() { cost.steps() <= 1 }
 
   if @forget_descendants(node) {
-    proof crown.forgetting_is_sound(old @crown, @crown, @plain.contents, node, @link_at(node))
     @crown.stop_at(node)
     proof crown.forgetting_is_sound(old @crown, @crown, @plain.contents, node, @link_at(node))
   }
@@ -345,12 +342,7 @@ fn Tree.forget_descendants(edit self, node: Node) -> Bool {
   link = @cells[node].link()
   if link >= @crown.size / 2 or not @crown.knows(2 * link) { return false }
 
-  prove @plain.contents[node] == :branch(link) and branch_over(@plain.contents, link) == node
-  prove every pair in 1..@crown.size / 2 {
-    @link_at(branch_over(@plain.contents, pair)) == pair
-  } by {
-    parent_is_held(self, 2 * pair)
-  }
+  prove every pair in 1..@crown.size / 2 { @link_at(branch_over(@plain.contents, pair)) == pair }
 
   @crown.forget(2 * link)
 

@@ -6,7 +6,6 @@ part crown_proofs
 
 import cost
 import ./format { Content, PlainTree, branch_over, code_of, is_tree, parent_of, value_of }
-import ./lemmas/codes { code_extends_parents }
 import ./lemmas/counting { levels, parent_is_above, raise_step }
 
 // The most positions that a crown can have.
@@ -143,7 +142,6 @@ pub inline fn Crown.follow(self, window: u64) -> (u32, u32) {
 
   shortcut = @shortcuts[window >> (64 - @prefix_bits)]
   prove @has_shortcut(window >> (64 - @prefix_bits))
-  proof prefix_of_a_prefix(window, @prefix_bits, shortcut % 16)
   (shortcut / 16, shortcut % 16)
 }
 
@@ -162,7 +160,6 @@ pub inline fn Crown.count(edit self, node: u32, edit plain: ProofOnly<PlainTree>
   claim cost.steps() <= lanes
   claim levels(plain, result) + Int(result != node) <= levels(old plain, node)
 
-  proof unfold @follows(plain.contents)
   proof routes_climb(self, plain.contents, node)
   spec route = @routes[node / 2]
   if not count_if_first(edit @weights[..], node) { return node }
@@ -171,7 +168,6 @@ pub inline fn Crown.count(edit self, node: u32, edit plain: ProofOnly<PlainTree>
   for lane, step in @routes[node / 2].steps {
     invariant @has_counted(plain, old plain, node, route.next(lane)) and route.next(lane) < node
     invariant levels(plain, route.next(lane)) < levels(old plain, node)
-    invariant @has_stops(plain.total())
     invariant every at in max_size..max_size + 2 * lanes {
       at % 2 == 0
         or at <= max_size + 2 * (lane - (old self).depth_of(node)) + 1

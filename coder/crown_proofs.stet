@@ -180,16 +180,7 @@ proof fn routes_climb(crown: Crown, contents: [Content], node: Int) {
   parent_is_above(contents, node)
   parent = parent_of(contents, node)
   prove crown.is_under(node / 2, parent)
-  if parent != root {
-    routes_climb(crown, contents, parent)
-    route = crown.routes[node / 2]
-    before = crown.routes[parent / 2]
-    prove crown.depth_of(node) == crown.depth_of(parent) + 1
-    prove every lane in 0..lanes { route.next(lane + 1) == before.next(lane) }
-    prove every lane in 0..lanes { route.next(lane + 1) == above(contents, route.next(lane)) } by {
-      cases lane
-    }
-  }
+  if parent != root { routes_climb(crown, contents, parent) }
 }
 
 pub proof fn known_codes_are_right(crown: Crown, contents: [Content], node: Int) {
@@ -201,13 +192,9 @@ pub proof fn known_codes_are_right(crown: Crown, contents: [Content], node: Int)
   claim crown.depth_of(node) == code_of(contents, node).size
   claim crown.bits_of(node) == value_of(code_of(contents, node))
 
-  unfold crown.follows(contents)
   if node != root {
-    code_extends_parents(contents, node)
     parent = parent_of(contents, node)
-    prove crown.is_under(node / 2, parent)
     known_codes_are_right(crown, contents, parent)
-    prove code_of(contents, node)[..crown.depth_of(parent)] == code_of(contents, parent)
   }
 }
 
@@ -219,18 +206,12 @@ pub proof fn routes_stay(crown: Crown, before: [Content], after: [Content]) {
   }
 
   claim crown.follows(after)
-
-  unfold crown.follows(before)
-  unfold crown.follows(after)
 }
 
 pub proof fn weights_move_no_route(before: Crown, after: Crown, contents: [Content]) {
   require before.follows(contents), before.size <= after.size <= contents.size
   require after.is_blank() or after.has_tables_of(before)
   claim after.follows(contents)
-
-  unfold before.follows(contents)
-  unfold after.follows(contents)
 }
 
 pub spec fn Crown.has_tables_of(self, other: Crown) -> Bool {
@@ -266,9 +247,7 @@ proof fn forgotten_codes(before: Crown, after: Crown, contents: [Content], top: 
     and below >= 1
     and before.bits_of(node) >> below == before.bits_of(top)
 
-  parent_is_above(contents, node)
   parent = parent_of(contents, node)
-  prove before.is_under(node / 2, parent)
   prove before.bits_of(node) / 2 == before.bits_of(parent)
     and before.depth_of(node) == before.depth_of(parent) + 1
   if parent != top {
@@ -297,22 +276,12 @@ pub proof fn forgetting_is_sound(
   claim after.is_in_order() and after.is_known(top / 2)
   claim if after.has_stopped_at(before, top) { after.follows(contents) }
 
-  unfold before.follows(contents)
-  unfold after.follows(contents)
   forgotten_codes(before, after, contents, top, 2 * pair)
-  prove after.is_in_order()
-  prove every other in 1..after.routes.size {
-    not after.is_known(other) or after.is_under(other, branch_over(contents, other))
-  } by {
-    prove before.is_under(other, branch_over(contents, other))
-  }
 
   if after.has_stopped_at(before, top) {
-    prove after.depth_of(top) == before.depth_of(top) and after.bits_of(top) == before.bits_of(top)
     prove every prefix in 0..after.shortcuts.size {
       prefix >= 1 << after.prefix_bits or after.has_shortcut(prefix)
     } by {
-      prove before.has_shortcut(prefix)
       node = before.shortcuts[prefix] / 16
       if node != root and not after.is_known(node / 2) {
         forgotten_codes(before, after, contents, top, node)
@@ -321,7 +290,6 @@ pub proof fn forgetting_is_sound(
           before.prefix_bits - before.depth_of(node),
           before.depth_of(node) - before.depth_of(top),
         )
-        prove after.leads_to(prefix, top)
       }
     }
   }
@@ -343,29 +311,7 @@ pub spec fn Crown.has_learned(self, before: Crown, pair: Int) -> Bool {
     and every other in 0..@routes.size { other == pair or @routes[other] == before.routes[other] }
 }
 
-pub proof fn learning_is_sound(before: Crown, after: Crown, contents: [Content], pair: Int) {
-  require before.follows(contents), not before.is_known(pair), after.size == before.size
-  require after.has_learned(before, pair), after.is_in_order(), after.has_shortcuts()
-  require after.is_under(pair, branch_over(contents, pair))
-  claim after.follows(contents)
-
-  unfold before.follows(contents)
-  unfold after.follows(contents)
-  prove every other in 1..after.routes.size {
-    not after.is_known(other) or after.is_under(other, branch_over(contents, other))
-  } by {
-    prove other == pair or before.is_under(other, branch_over(contents, other))
-  }
-}
-
-proof fn prefix_of_a_prefix(window: u64, long: Int, short: Int) {
-  require 0 <= short <= long, 1 <= long < 64
-  claim (window >> (64 - long)) >> (long - short) == (window >> 1) >> (63 - short) by bits
-}
-
 pub proof fn blank_crowns_follow(crown: Crown, contents: [Content]) {
   require crown.is_blank(), crown.size <= contents.size
   claim crown.follows(contents)
-
-  unfold crown.follows(contents)
 }

@@ -11,10 +11,8 @@ import ./lemmas/reading {
   an_event_is_taken, good_streams_are_read, is_damaged, is_short, known_symbols_are_not_escaped,
   leads_to, marks_are_padded, marks_end_in_a_flag, too_few_bits,
 }
-import ./lemmas/spelling {
-  top_bits_fit, unpacking_joins, values_spell_their_codes, windows_show_the_input,
-}
-import ./lemmas/streams { no_events, one_more, only_sent_symbols_have_leaves, symbols_fit }
+import ./lemmas/spelling { top_bits_fit, values_spell_their_codes, windows_show_the_input }
+import ./lemmas/streams { one_more, only_sent_symbols_have_leaves, symbols_fit }
 import ./model {
   AnyModel, Entry, Model, Settings, Token, escape_leaf, lists, mark_leaf, numbers_tell_tokens,
 }
@@ -121,7 +119,6 @@ pub fn Decoder.new(settings: Settings = Settings {}) -> Decoder {
   claim never panics
   claim result.settings() == settings and result.events == [] and result.received == []
 
-  proof no_events(settings)
   Decoder { model: AnyModel.new(settings, :receiver) }
 }
 
@@ -133,7 +130,6 @@ pub fn Decoder.push(edit self, bytes: [u8]) {
   claim never panics except [too_long]
 
   @reader.push(bytes)
-  proof unpacking_joins(@received, bytes)
   @received = proof_only(@received + bytes)
 }
 
@@ -152,7 +148,6 @@ pub inline fn Decoder.next(edit self) -> Decoded fails Damage {
   while not @reader.has_ended {
     invariant symbols_of(@events) == symbols_of(old @events)
       and @settings() == (old self).settings()
-    invariant @events.size >= old @events.size
     decreases @reader.rest().size
 
     if @read_token() is some(decoded) { return decoded }
@@ -278,15 +273,11 @@ fn Reader.push(edit self, bytes: [u8]) {
   // Waiting until half has been read keeps the moving of bytes linear in the stream's size.
   bytes_read = @position / 8
   if 2 * bytes_read >= @input.size {
-    prove @input == @input[..bytes_read] + @input[bytes_read..]
-    proof unpacking_joins(@input[..bytes_read], @input[bytes_read..])
     @input.remove_range(0, bytes_read)
     @position -= 8 * bytes_read
     @bytes_dropped = Position.of(@bytes_dropped + bytes_read) else too_long()
   }
 
-  prove @rest() == (old self).rest()
-  proof unpacking_joins(@input, bytes)
   @input.extend(bytes)
 }
 
@@ -343,17 +334,11 @@ fn Reader.read_new_symbol<C: Cell>(edit self, edit model: Model<C>, start: Int) 
     return :needs_input
   }
 
-  prove @rest()[start - @position..end - @position] == spelled(symbol, model.settings.symbol_bits)
   if model.leaf_of(symbol) is not none {
     proof known_symbols_are_not_escaped(tree, model.settings, symbol, @position % 8, @rest())
     fail Damage.known_symbol_escaped(@stream_position())
   }
 
-  proof an_event_is_taken(
-    tree.code_for(:escape),
-    spelled(symbol, model.settings.symbol_bits),
-    @rest(),
-  )
   @position = end
   model.admit(symbol)
   :symbol(symbol)
@@ -378,10 +363,6 @@ fn Reader.read_mark<C: Cell>(edit self, edit model: Model<C>, start: Int) -> Dec
   }
 
   end_flag = u32(1) << (end - start - 1)
-  prove @rest()[start - @position..end - @position] == spelled(rest_of_byte, zeros + 1)
-  prove (rest_of_byte % end_flag == 0) == (rest_of_byte == 0 or rest_of_byte == end_flag) by {
-    cases zeros
-  }
 
   if rest_of_byte % end_flag != 0 {
     proof marks_are_padded(tree, model.settings, rest_of_byte, @position % 8, @rest())
@@ -389,9 +370,8 @@ fn Reader.read_mark<C: Cell>(edit self, edit model: Model<C>, start: Int) -> Dec
   }
 
   proof {
-    prove rest_of_byte == u64(rest_of_byte == end_flag) <<% zeros by { cases zeros }
+    prove rest_of_byte == u64(rest_of_byte == end_flag) <<% zeros
     marks_end_in_a_flag(rest_of_byte == end_flag, zeros)
-    an_event_is_taken(tree.code_for(:mark), spelled(rest_of_byte, zeros + 1), @rest())
   }
 
   @position = end

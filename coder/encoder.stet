@@ -4,8 +4,8 @@ import ./cells { Cell }
 import ./format {
   Event, are_sendable, events_of, has_end, spelled, state_after, stream_of, unpacked,
 }
-import ./lemmas/spelling { unpacking_joins, values_spell_their_codes }
-import ./lemmas/streams { a_symbol_gets_a_leaf, more_symbols, no_events, one_more, streams_grow }
+import ./lemmas/spelling { values_spell_their_codes }
+import ./lemmas/streams { a_symbol_gets_a_leaf, more_symbols, one_more, streams_grow }
 import ./model { AnyModel, Entry, Model, Settings, SymbolBits, escape_leaf, lists, mark_leaf }
 import ./tree { Leaf }
 import ./writer { Writer, max_writes }
@@ -51,7 +51,6 @@ pub fn Encoder.new(settings: Settings = Settings {}) -> Encoder {
   claim never panics
   claim result.settings() == settings and result.events() == [] and result.sent() == []
 
-  proof no_events(settings)
   Encoder {
     symbol_bits: settings.symbol_bits,
     output: Output { model: AnyModel.new(settings, :sender) },
@@ -76,8 +75,6 @@ pub inline fn Encoder.put(edit self, symbol: u32) fails SymbolTooWide {
   @is_flushed = false
   @waiting[@waiting_size] = symbol
   @waiting_size += 1
-  prove events_of(@waiting[..@waiting_size])
-    == events_of((old @waiting)[..old @waiting_size]) + [:symbol(symbol)]
   if @waiting_size == batch_size {
     @output.write_symbols(@waiting[..@waiting_size])
     @waiting_size = 0
@@ -112,7 +109,6 @@ pub fn Encoder.flush(edit self) -> List<u8> {
     @is_flushed = true
   }
 
-  prove @events() == @output.events
   @output.take_bytes()
 }
 
@@ -140,8 +136,6 @@ pub fn Encoder.codebook(self) -> List<Entry> {
 pub proof fn encoders_follow_the_format(sender: Encoder) {
   claim are_sendable(sender.events(), sender.settings()) and not has_end(sender.events())
   claim unpacked(sender.sent()).is_prefix_of(stream_of(sender.events(), sender.settings()))
-
-  prove sender.events()[..sender.output.events.size] == sender.output.events
 
   streams_grow(sender.events(), sender.output.events.size, sender.settings())
 }
@@ -204,7 +198,6 @@ fn Output.take_bytes(edit self) -> List<u8> {
   claim never panics
 
   bytes = @writer.take_output()
-  proof unpacking_joins(@sent, bytes)
   @sent = proof_only(@sent + bytes)
   bytes
 }
@@ -238,15 +231,9 @@ simd fn write_symbols<C: Cell>(
 
   var guesses = [escape_leaf; batch_size]
   model.look_ahead(symbols, edit guesses[..symbols.size])
-  prove events + events_of(symbols[..0]) == events
   for index, symbol in symbols {
-    invariant has_written(writer, model, events + events_of(symbols[..index]), sent)
     invariant model.is_like(old model) and writer.room() >= max_writes - 3 * index
-    invariant index > 0 or identical(writer, old writer)
 
-    prove events + events_of(symbols[..index + 1])
-      == (events + events_of(symbols[..index])) + [:symbol(symbol)]
-    prove guesses[..symbols.size][index] == guesses[index]
     write_symbol(
       edit writer,
       edit model,
@@ -257,7 +244,6 @@ simd fn write_symbols<C: Cell>(
     )
   }
 
-  prove symbols[..symbols.size] == symbols
   writer.commit()
 }
 

@@ -8,13 +8,12 @@ import ./cells { Cell, Narrow, Wide }
 import ./format { PlainTree, State, code_of, first_state, last_symbol, place_of }
 import ./lemmas/climbing { updates_are_as_short_as_codes }
 import ./lemmas/codes { max_code_length }
-import ./lemmas/growing { first_tree_is_sound, renamed, renaming_is_sound, splitting_is_sound }
+import ./lemmas/growing { renamed, renaming_is_sound, splitting_is_sound }
 import ./lemmas/counting { counting_is_sound }
 import ./lemmas/halving { halving_is_sound }
 import ./lemmas/tokens {
-  a_full_tree_has_a_symbol, admitting_a_token, counting_a_leaf, counting_a_token,
-  first_state_is_sound, spare_capacity_is_unseen, symbols_before, two_leaves_are_not_symbols,
-  tokens_keep_it_sound,
+  a_full_tree_has_a_symbol, admitting_a_token, counting_a_leaf, spare_capacity_is_unseen,
+  symbols_before, two_leaves_are_not_symbols, tokens_keep_it_sound,
 }
 import ./symbols { SymbolTable, first_symbol_leaf }
 import ./tree {
@@ -98,7 +97,6 @@ pub fn Model.new(settings: Settings, role: Role = :sender) -> Model<C> {
 
   var limits = settings.tree_limits()
   if role is :receiver { limits.tracked_leaves = first_symbol_leaf }
-  proof first_state_is_sound(settings)
   Model {
     settings,
     tree: Tree<C>.new(limits),
@@ -139,7 +137,6 @@ pub inline fn Model.leaf_of(self, symbol: u32) -> Leaf? {
 
   found = @symbols.leaf_of(symbol)
   proof {
-    if found is some(leaf) { names_tell_nodes(self, leaf, :symbol(symbol)) }
     if @tree.plain.has(:symbol(symbol)) { numbers_tell_tokens(self, @place_of(:symbol(symbol))) }
   }
 
@@ -336,9 +333,7 @@ fn Model.codebook_after(self, symbols: [u32]) -> List<Entry> {
   if symbols.is_empty() { return @codebook() }
 
   var model = @copy_with_room(symbols.size)
-  spec start = model
   for done, symbol in symbols {
-    invariant model.is_sound() and model.is_like(start)
     invariant model.state() == @state().after_all(symbols[..done], @settings)
     invariant model.tree.plain.leaf_count() <= @tree.leaf_count + done
     invariant model.tree.plain.total() <= @tree.plain.total() + 2 * done
@@ -350,7 +345,6 @@ fn Model.codebook_after(self, symbols: [u32]) -> List<Entry> {
       model.settings.capacity,
       @settings.capacity,
     )
-    prove symbols[..done + 1][..done] == symbols[..done]
     if model.node_of(symbol, escape_leaf) is some(node) {
       model.record(node)
     } else {
@@ -411,7 +405,6 @@ fn Model.entry(self, leaf: Leaf, node: Node) -> Entry {
   claim @tree.plain.has(result.token) and result.count == @tree.plain.count_of(result.token)
   claim never panics
 
-  proof tree.nodes_have_names(@tree, node)
   proof numbers_tell_tokens(self, node)
   token: Token = match leaf {
     model.escape_leaf => :escape

@@ -94,11 +94,7 @@ proof fn names_tell_nodes<C: Cell>(model: Model<C>, leaf: Int, token: Token) {
   spec node = model.place_of(token)
   claim 2 <= node < model.tree.plain.size() and model.tree.number_at(node) == leaf
 
-  prove model.tree.plain.has(token)
   numbers_tell_tokens(model, node)
-  if token is :symbol(_) {
-    symbols.symbols_have_one_leaf(model.symbols, leaf, model.tree.number_at(node))
-  }
 }
 
 // All that's needed to count the token at a node, and to know what comes of it.
@@ -115,7 +111,6 @@ proof fn before_counting<C: Cell>(model: Model<C>, node: Int) {
   claim model.state().after(token, model.settings).is_sound(model.settings)
 
   counting_a_leaf(tree, node)
-  leaves_can_be_counted(model.tree, node)
   tokens_keep_it_sound(model.state(), token, model.settings)
 }
 
@@ -177,6 +172,4 @@ proof fn less_capacity_suits(
 proof fn smaller_roots(a: Int, b: Int, a_root: Int, b_root: Int) {
   require a <= b, a_root >= 0, b_root >= 0, a_root * a_root <= a, b < (b_root + 1) * (b_root + 1)
   claim a_root <= b_root
-
-  if a_root > b_root { prove (a_root - b_root - 1) * (a_root + b_root + 1) >= 0 }
 }

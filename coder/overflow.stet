@@ -46,7 +46,6 @@ pub fn Overflow.new(capacity: Size) -> Overflow {
   overflow.symbols.reserve_exact(capacity + 1)
   overflow.children.reserve_exact(2 * (capacity + 1))
   _ = overflow.add_seat()  // This stands for vacant.
-  proof unfold overflow.is_sound()
   overflow
 }
 
@@ -67,9 +66,7 @@ pub inline fn Overflow.seat_of(self, symbol: u32) -> Seat? {
     every seat in 0..@seat_count() { @holding(seat) != some(symbol) }
   }
 
-  proof unfold @is_sound()
   slot = @slot_for(symbol)
-  proof slots_hold_their_paths(self, slot)
   seat = @seat_in(slot)
   if seat == vacant { none } else { seat }
 }
@@ -97,7 +94,6 @@ pub fn Overflow.insert(edit self, symbol: u32) -> Seat {
     or (@seat_count() == (old self).seat_count() + 1
       and every seat in 1..@seat_count() - 1 { (old self).holding(seat) is not none })
 
-  proof unfold @is_sound()
   slot = @slot_for(symbol)
   proof slots_hold_their_paths(self, slot)
   spec path = @path_to(slot)
@@ -111,7 +107,6 @@ pub fn Overflow.insert(edit self, symbol: u32) -> Seat {
   @seats = proof_only(@seats.with_entry(path, seat))
   @free = proof_only(@free[..max(@free.size - 1, 0)])
   prove @is_linked() and @has_keys() and @has_free_list()
-  proof unfold @is_sound()
   seat
 }
 

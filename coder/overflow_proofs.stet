@@ -93,21 +93,9 @@ pub spec fn Overflow.is_sound(self) -> Bool {
   @symbols.size < 1 << 31 and @is_linked() and @has_keys() and @has_free_list()
 }
 
-pub proof fn symbols_have_one_seat(overflow: Overflow, a: Int, b: Int) {
-  require overflow.is_sound(),
-    overflow.holding(a) is not none,
-    overflow.holding(a) == overflow.holding(b)
-  claim a == b
-
-  unfold overflow.is_sound()
-}
-
 proof fn keys_differ(a: u32, b: u32) {
   require key_of(a) == key_of(b)
   claim a == b
-
-  prove (a *% multiplier) *% 0xa5cb_9243 == a
-  prove (b *% multiplier) *% 0xa5cb_9243 == b
 }
 
 proof fn paths_chain(a: Int, b: Int, c: Int) {
@@ -131,7 +119,7 @@ proof fn cuts_lead_to_the_key(key: Int, bits: Int) {
 
   if bits > 0 {
     cuts_lead_to_the_key(key, bits - 1)
-    prove cut(key, bits) == cut(key, bits - 1) / 2 by { cases bits }
+    prove cut(key, bits) == cut(key, bits - 1) / 2
     paths_chain(cut(key, bits), cut(key, bits - 1), key)
   }
 }
@@ -158,10 +146,7 @@ proof fn ancestors_are_seated(overflow: Overflow, path: Int, longer: Int) {
   decreases max(longer, 0)
   claim overflow.seat_at(path) != vacant
 
-  if path != longer {
-    prove overflow.path_of(overflow.seat_at(longer)) == longer
-    ancestors_are_seated(overflow, path, longer / 2)
-  }
+  if path != longer { ancestors_are_seated(overflow, path, longer / 2) }
 }
 
 // A search that has got as far as a path hasn't passed its symbol.
@@ -180,7 +165,6 @@ proof fn a_search_moves_on(overflow: Overflow, symbol: u32, path: Int) {
     overflow.holding(seat) != some(symbol) or overflow.path_of(seat) >= path
   } by {
     paths_chain(overflow.path_of(seat), path, key_of(symbol))
-    prove leads_to(overflow.path_of(seat), path / 2)
   }
 }
 

@@ -14,9 +14,6 @@ pub fn Tree.halve(edit self) {
   @gather_halved_leaves()
   @merge_gathered_leaves()
   @plain = proof_only(@plain.halved())
-  prove every node in @crown.size..@plain.size() {
-    @plain.weight(node) <= (old @plain).weight(node)
-  }
 
   @settle()
 }
@@ -80,9 +77,7 @@ fn Tree.settle(edit self) {
   }
 
   prove @has_room() and @has_nodes(@plain)
-  proof crown.blank_crowns_follow(@crown, @plain.contents)
   @find_firsts()
-  prove @has_crown()
 }
 
 fn Tree.resize_crown(edit self, size: u32) {
@@ -103,12 +98,6 @@ fn Tree.resize_crown(edit self, size: u32) {
   }
 
   for node in size..@crown.size {
-    invariant every at in 0..@cells.size {
-      @cells[at].link() == (old @cells)[at].link()
-        and @cells[at].weight()
-          == if size <= at < node { @crown.weight_of(at) } else { (old @cells)[at].weight() }
-    }
-
     @cells[node] = C.of(@cells[node].link(), @crown.weight(node))
   }
 
@@ -203,6 +192,8 @@ fn Tree.find_firsts(edit self) {
   for weight in 0..@firsts.size {
     invariant @crown.size <= first <= @plain.size()
       and (first == @plain.size() or @plain.weight(first) < weight)
+
+    // The weights before this one are done.
     invariant every done in 0..weight { @is_first_within(@firsts[done], done) }
 
     while first > @crown.size and @cells[first - 1].weight() <= weight {

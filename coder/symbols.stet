@@ -55,7 +55,6 @@ pub inline fn SymbolTable.leaf_of(self, symbol: u32) -> Leaf? {
   claim never allocates
   claim if result is some(leaf) { @holding(leaf) == symbol } else { @lacks(symbol) }
 
-  proof unfold @is_sound()
   (bucket, tag) = @hash(symbol)
   var matches = @ways_with(bucket, tag)
   while matches != 0 {
@@ -66,7 +65,6 @@ pub inline fn SymbolTable.leaf_of(self, symbol: u32) -> Leaf? {
 
     decreases matches
 
-    proof lowest_way(matches)
     leaf = @leaf_at(bucket, matches.trailing_zeros())
     proof places_number_the_leaves(bucket, matches.trailing_zeros(), @tags.size)
     prove @is_tagged(leaf)
@@ -88,7 +86,6 @@ pub inline fn SymbolTable.guess(self, symbol: u32) -> Leaf {
 
   (bucket, tag) = @hash(symbol)
   matches = @ways_with(bucket, tag)
-  proof if matches != 0 { lowest_way(matches) }
   leaf = @leaf_at(bucket, matches.trailing_zeros()) * u32(matches != 0)
   @symbols.prefetch(leaf)
   leaf
@@ -99,8 +96,6 @@ pub inline fn SymbolTable.symbol_at(self, leaf: Leaf) -> u32 {
   claim never panics
   claim @holding(leaf) is none or @holding(leaf) == result
 
-  proof unfold @is_sound()
-  prove not (first_symbol_leaf <= leaf < @symbols.size) or @is_tagged(leaf)
   if leaf < @symbols.size {
     @symbols[leaf]
   } else {
@@ -118,39 +113,26 @@ pub inline fn SymbolTable.insert(edit self, symbol: u32) -> Leaf {
   // This includes that the overflow stays within the room that it reserved.
   claim @is_sound()
 
-  proof unfold @is_sound()
   (bucket, tag) = @hash(symbol)
   free = @ways_with(bucket, vacant)
   if free == 0 {
     spec first = @symbols.size
-    prove every seat in 0..@overflow.seat_count() { @overflow.holding(seat) == @held[first + seat] }
     leaf = @first_overflow_leaf() + @overflow.insert(symbol)
     proof if @overflow.seat_count() > (old @overflow).seat_count() {
       held_leaves_count(@held, first + 1, first + (old @overflow).seat_count())
     }
 
     @held = proof_only(@held.with_item_at(leaf, symbol))
-    prove every other in first_symbol_leaf..@symbols.size {
-      (old self).is_tagged(other) and @is_tagged(other)
-    }
 
-    proof unfold @is_sound()
     return leaf
   }
 
   way = free.trailing_zeros()
-  proof lowest_way(free)
-  proof places_number_the_leaves(bucket, way, @tags.size)
   leaf = @leaf_at(bucket, way)
-  prove @is_tagged(leaf)
   @tags[bucket][way] = tag
   @symbols[leaf] = symbol
   @held = proof_only(@held.with_item_at(leaf, symbol))
-  prove every other in first_symbol_leaf..@symbols.size {
-    (old self).is_tagged(other) and @is_tagged(other)
-  }
 
-  proof unfold @is_sound()
   leaf
 }
 
@@ -163,25 +145,16 @@ pub inline fn SymbolTable.remove(edit self, leaf: Leaf) {
     and @held == (old @held).with_item_at(leaf, none)
     and @count() == (old self).count() - 1
 
-  proof unfold @is_sound()
   if leaf >= @symbols.size {
     @overflow.remove(leaf - @first_overflow_leaf())
   } else {
     place = leaf - first_symbol_leaf
     buckets = u32(@tags.size)
-    prove place_of(leaf, buckets) == (Int(place % buckets), Int(place / buckets)) by {
-      unfold place_of(leaf, buckets)
-    }
 
     @tags[place % buckets][place / buckets] = vacant
   }
 
   @held = proof_only(@held.with_item_at(leaf, none))
-  prove every other in first_symbol_leaf..@symbols.size {
-    (old self).is_tagged(other) and @is_tagged(other)
-  }
-
-  proof unfold @is_sound()
 }
 
 // Returns the symbol's bucket and tag.
@@ -189,7 +162,6 @@ inline fn SymbolTable.hash(self, symbol: u32) -> (Int, u8) {
   claim never panics
   claim result == hash_of(symbol, @tags.size)
 
-  proof unfold hash_of(symbol, @tags.size)
   scaled = u64(symbol *% multiplier) * u64(@tags.size)
   (Int(scaled >> 32), max(u8.wrap(scaled >> 24), vacant + 1))
 }

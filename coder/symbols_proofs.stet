@@ -81,8 +81,6 @@ pub spec fn SymbolTable.is_sound(self) -> Bool {
 pub proof fn symbols_have_one_leaf(table: SymbolTable, a: Int, b: Int) {
   require table.is_sound(), table.holding(a) is not none, table.holding(a) == table.holding(b)
   claim a == b
-
-  unfold table.is_sound()
 }
 
 spec fn nothing_held(size: Int) -> [u32?] {
@@ -98,24 +96,9 @@ proof fn places_number_the_leaves(bucket: Int, way: Int, buckets: Int) {
   spec leaf = first_symbol_leaf + way * buckets + bucket
   claim first_symbol_leaf <= leaf < first_symbol_leaf + ways * buckets
     and place_of(leaf, buckets) == (bucket, way)
-
-  unfold place_of(leaf, buckets)
-  cases way
 }
 
 proof fn held_leaves_count(held: [u32?], from: Int, to: Int) {
   require 0 <= from <= to <= held.size, every leaf in from..to { held[leaf] is not none }
   claim held.count(symbol => symbol is not none) >= to - from
-
-  prove held == held[..from] + held[from..to] + held[to..]
-  prove held[from..to].count(symbol => symbol is not none) == to - from
-}
-
-proof fn lowest_way(matches: u16) {
-  require matches != 0
-  claim matches.trailing_zeros() < ways and has_bit(matches, matches.trailing_zeros()) by bits
-  claim every way in 0..16 {
-    has_bit(matches & (matches - 1), way)
-      == (has_bit(matches, way) and way != matches.trailing_zeros())
-  } by bits
 }

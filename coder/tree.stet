@@ -11,7 +11,7 @@ import cost
 import ./cells { Cell, Narrow }
 import ./crown { Crown }
 import ./format {
-  Content, PlainTree, branch_over, code_of, first_tree, is_tree, parent_of, place_of, value_of,
+  Content, PlainTree, branch_over, code_of, first_tree, is_tree, parent_of, value_of,
 }
 import ./lemmas/codes {
   code_extends_parents, code_stays, codes_are_short, deep_nodes_need_a_total, least_total,
@@ -23,7 +23,7 @@ import ./lemmas/counting {
 import ./lemmas/growing { first_tree_is_sound, renamed, renaming_is_sound, splitting_is_sound }
 import ./lemmas/halving {
   all_the_leaves, halving_is_sound, is_merging, merge_bounds, merge_leaf, merge_pair, merge_starts,
-  rank, ranked, ranks_rise, takes_pair,
+  rank, ranks_rise,
 }
 import ./lemmas/sums { few_pairs_are_heavy }
 import ./model { Token }
@@ -101,7 +101,6 @@ pub fn Tree.new(limits: Limits) -> Tree<C> {
   claim every leaf in 0..limits.leaf_numbers { result.names[leaf] == first_name(leaf) }
 
   heavy_weight = limits.heavy_weight()
-  proof heavy_pairs_fit(limits.total, heavy_weight)
   var tree = Tree {
     leaf_count: 2,
     first_leaf_link: u32(limits.leaves),
@@ -121,7 +120,6 @@ pub fn Tree.new(limits: Limits) -> Tree<C> {
   tree.firsts[0] = tree.last_node() + 1
   proof first_tree_is_sound()
   proof crown.blank_crowns_follow(tree.crown, tree.plain.contents)
-  prove tree.has_room() and tree.has_nodes(tree.plain) and tree.has_firsts() and tree.has_crown()
   tree
 }
 
@@ -181,7 +179,6 @@ pub inline fn Tree.code(self, node: Node) -> Code {
   var trail = Trail { node }
   proof a_trail_starts(@plain, node)
   while trail.node >= @crown.size {
-    invariant trail.goes_on(@plain.contents, Trail { node })
     decreases trail.node
 
     trail = @extend(trail)
@@ -203,9 +200,6 @@ inline fn Tree.extend(self, trail: Trail) -> Trail {
   spec above = code_of(@plain.contents, parent_of(@plain.contents, trail.node))
   proof {
     parent_is_held(self, trail.node)
-    code_extends_parents(@plain.contents, trail.node)
-    short_codes_fit(above)
-    prove code_of(@plain.contents, trail.node)[..above.size] == above
     prove value_of(code_of(@plain.contents, trail.node)) == 2 * value_of(above) + trail.node % 2
     a_bit_joins_the_trail(u64(value_of(above)), trail.node, trail.bits)
   }
@@ -223,8 +217,6 @@ inline fn Tree.finish_code(self, start: Trail) -> Code {
   var trail = start
   while trail.node >= @crown.size or (trail.node != root and not @crown.knows(trail.node)) {
     invariant trail.goes_on(@plain.contents, start)
-    invariant cost.steps() + code_of(@plain.contents, trail.node).size
-      <= code_of(@plain.contents, start.node).size
     decreases trail.node
 
     trail = @extend(trail)
@@ -275,7 +267,6 @@ pub inline fn Tree.follow(self, window: u64) -> (Leaf, Node, Int) {
       a_bit_leaves_the_window(window, above.size)
       code_extends_parents(@plain.contents, node)
       codes_are_short(@plain, node)
-      prove code_of(@plain.contents, node)[..above.size] == above
     }
 
     link = @cells[node].link()
@@ -284,7 +275,6 @@ pub inline fn Tree.follow(self, window: u64) -> (Leaf, Node, Int) {
   }
 
   proof a_bit_leaves_the_window(window, code_of(@plain.contents, node).size)
-  proof code_extends_parents(@plain.contents, node)
   (link - @first_leaf_link, node, rest.trailing_zeros())
 }
 

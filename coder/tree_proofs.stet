@@ -147,8 +147,6 @@ pub proof fn nodes_have_names<C: Cell>(tree: Tree<C>, node: Int) {
     :branch(_) => leaf < 0
     :leaf(token) => node >= 2 and leaf >= 0 and tree.name_of(leaf) == token
   }
-
-  prove tree.meaning_of(tree.link_at(node)) == tree.plain.contents[node]
 }
 
 // A leaf has no children, so it can start an update without weighing too little.
@@ -164,9 +162,6 @@ proof fn parent_is_held<C: Cell>(tree: Tree<C>, node: Int) {
   spec parent = parent_of(tree.plain.contents, node)
   claim tree.holders[node / 2] == parent and tree.link_at(parent) == node / 2
   claim 1 <= parent < node / 2 * 2 and tree.plain.contents[parent] == :branch(node / 2)
-
-  parent_is_above(tree.plain.contents, node)
-  prove tree.meaning_of(tree.link_at(parent)) == :branch(node / 2) and tree.is_held(parent)
 }
 
 // A pair of the crown hangs under a heavy node, and heavy nodes are never deep.
@@ -194,17 +189,6 @@ proof fn the_crown_has_room<C: Cell>(tree: Tree<C>, next: Int) {
   if tree.crown.size > 2 {
     few_pairs_are_heavy(tree.plain, next, tree.crown.size / 2, tree.firsts.size)
   }
-
-  fewer_fit(
-    tree.firsts.size,
-    tree.crown.size / 2 * Int(tree.crown.size > 2),
-    tree.crown.room() / 2 - 1,
-  )
-}
-
-proof fn fewer_fit(weight: Int, a: Int, b: Int) {
-  require weight > 0, weight * a < weight * b
-  claim a < b
 }
 
 pub spec fn Code.spells(self, code: [Bool]) -> Bool {
@@ -243,12 +227,6 @@ proof fn a_bit_joins_the_trail(top: u64, node: u32, trail: u64) {
   claim joined(top, longer) == joined(u64(2 * top + node % 2), trail) by bits
 }
 
-// The value of a code that's this short fits in a word.
-proof fn short_codes_fit(code: [Bool]) {
-  require code.size <= max_code_length
-  claim value_of(code) < 1 << max_code_length
-}
-
 proof fn a_trail_starts(tree: PlainTree, node: Node) {
   require tree.is_sound(), tree.total() < 1 << 32, root <= node < tree.size()
 
@@ -258,7 +236,6 @@ proof fn a_trail_starts(tree: PlainTree, node: Node) {
   claim trail.value(tree.contents) == value_of(code_of(tree.contents, node))
 
   codes_are_short(tree, node)
-  short_codes_fit(code_of(tree.contents, node))
 }
 
 // The top bits of a window.
@@ -290,11 +267,6 @@ pub spec fn Tree.is_made_for(self, limits: Limits) -> Bool {
     and @names.size == limits.leaf_numbers
     and @holders.size == limits.leaves + limits.tracked_leaves + 1
     and @max_total == limits.total
-}
-
-proof fn heavy_pairs_fit(total: Int, weight: Int) {
-  require 0 <= total <= 2046 * weight, weight >= 1
-  claim 0 <= total / weight <= 2046 and total < weight * (total / weight + 1)
 }
 
 // A node is as the plain tree has it, in a tree that's being rebuilt.
@@ -340,6 +312,5 @@ proof fn the_room_is_enough<C: Cell>(tree: Tree<C>) {
   if room <= 2 or room >= tree.plain.size() { return }
   if tree.plain.weights[room - 1] >= tree.firsts.size {
     few_pairs_are_heavy(tree.plain, root, room / 2, tree.firsts.size)
-    fewer_fit(tree.firsts.size, room / 2, room / 2 - 1)
   }
 }

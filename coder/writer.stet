@@ -60,16 +60,11 @@ pub inline fn Writer.write(edit self, value: u64, size: Int) {
   proof {
     start = old @staged_size
     spelling_joins(old @word, old @word_size, value, size)
-    prove @staged[..start] == (old @staged)[..start]
     if filled >= 32 {
       spelling_splits(@word, 32, @word_size)
       words_unpack(@staged[start..start + 4], u32.wrap(@word >> @word_size))
-      prove @staged[..start + 4] == @staged[..start] + @staged[start..start + 4]
       unpacking_joins(@staged[..start], @staged[start..start + 4])
     }
-
-    unfold @pending()
-    unfold (old self).pending()
   }
 }
 
@@ -81,9 +76,7 @@ pub inline fn Writer.write_code(edit self, code: Code) {
     and @room() >= (old self).room() - 2
 
   if code.length <= 32 { return @write(code.bits, code.length) }
-  proof spelling_splits(code.bits, code.length - 32, 32)
   proof low_bits_spell_the_same(code.bits)
-  prove code.bits >> 32 < 1 << (code.length - 32) by { cases code.length }
   @write(code.bits >> 32, code.length - 32)
   @write(code.bits & 0xffff_ffff, 32)
 }
@@ -98,9 +91,6 @@ pub fn Writer.commit(edit self) {
 
   @output.extend(@staged[..@staged_size])
   @staged_size = 0
-  proof unpacking_joins(old @output, @staged[..old @staged_size])
-  proof unfold @pending()
-  proof unfold (old self).pending()
 }
 
 // Fills the last byte with zeros, and moves everything to the output.
@@ -119,18 +109,12 @@ pub fn Writer.pad(edit self) {
     start = old @staged_size
     word = @staged[start..start + 4]
     kept = @staged_size - start
-    zero_has_no_bits()
     shifting_up_adds_zeros(@word, old @word_size)
     words_unpack(word, u32.wrap(@word <<% (32 - old @word_size)))
-    prove word == word[..kept] + word[kept..]
-    unpacking_joins(word[..kept], word[kept..])
     prove unpacked(word[..kept]) == unpacked(word)[..8 * kept]
     prove unpacked(word[..kept])
       == spelled(@word, old @word_size) + spelled(0, 8 * kept - old @word_size)
-    prove @staged[..@staged_size] == (old @staged)[..start] + word[..kept]
     unpacking_joins((old @staged)[..start], word[..kept])
-    unfold @pending()
-    unfold (old self).pending()
   }
 
   @commit()

@@ -4,7 +4,7 @@
 // cost one more use of that leaf, and the new one is optimal, so it can't cost more.
 
 import ../format { PlainTree, code_of, first_of_weight, parent_of }
-import ./counting { levels, raise_step, swap_step }
+import ./counting { levels, swap_step }
 import ./optimal {
   cost, is_prefix_code, own_codes, own_codes_cost_the_weights, sound_trees_are_optimal,
 }
@@ -63,11 +63,7 @@ proof fn old_codes_pay_for_it(tree: PlainTree, at: Int, codes: [List<Bool>]) {
   next = swapped.raised(first)
   moved = codes.with_item_at(at, codes[first]).with_item_at(first, codes[at])
   swap_step(tree, at, first)
-  raise_step(swapped, first)
-  prove is_prefix_code(next, moved)
   two_prices_change(tree, codes, next, moved, first, at, tree.size())
-  prove price(next, moved, first) == price(tree, codes, at) + extra
-  prove at == first or price(next, moved, at) == price(tree, codes, first)
   prove next.weights[2..] == tree.weights[2..].with_item_at(first - 2, tree.weights[first] + 1)
   old_codes_pay_for_it(next, parent_of(swapped.contents, first), moved)
 }

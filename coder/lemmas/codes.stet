@@ -1,7 +1,6 @@
 // A tree's codes are a prefix code, and a light tree's are short.
 
 import ../format { Content, PlainTree, code_of, is_tree, parent_of }
-import ./counting { parent_is_above }
 
 pub proof fn code_extends_parents(contents: [Content], at: Int) {
   require is_tree(contents), 2 <= at < contents.size
@@ -9,8 +8,6 @@ pub proof fn code_extends_parents(contents: [Content], at: Int) {
   spec parent = parent_of(contents, at)
   claim 1 <= parent < at / 2 * 2 and contents[parent] == :branch(at / 2)
   claim code_of(contents, at) == code_of(contents, parent) + [at % 2 == 1]
-
-  parent_is_above(contents, at)
 }
 
 proof fn codes_differ(contents: [Content], a: Int, b: Int) {
@@ -19,13 +16,7 @@ proof fn codes_differ(contents: [Content], a: Int, b: Int) {
   decreases a
   claim a == b
 
-  if a > 1 { code_extends_parents(contents, a) }
-  if b > 1 { code_extends_parents(contents, b) }
   if a > 1 and b > 1 {
-    depth = code_of(contents, a).size - 1
-    prove code_of(contents, parent_of(contents, a)) == code_of(contents, a)[..depth]
-    prove code_of(contents, parent_of(contents, b)) == code_of(contents, b)[..depth]
-    prove code_of(contents, a)[depth] == code_of(contents, b)[depth]
     codes_differ(contents, parent_of(contents, a), parent_of(contents, b))
   }
 }
@@ -39,7 +30,6 @@ pub proof fn no_code_starts_with_a_leafs(contents: [Content], leaf: Int, at: Int
   if code_of(contents, leaf).size == code_of(contents, at).size {
     codes_differ(contents, leaf, at)
   } else {
-    code_extends_parents(contents, at)
     no_code_starts_with_a_leafs(contents, leaf, parent_of(contents, at))
   }
 }
@@ -51,12 +41,7 @@ pub proof fn code_stays(before: [Content], after: [Content], at: Int) {
   decreases at
   claim code_of(after, at) == code_of(before, at)
 
-  if at > 1 {
-    code_extends_parents(before, at)
-    prove after[parent_of(before, at)] == :branch(at / 2)
-    prove parent_of(after, at) == parent_of(before, at)
-    code_stays(before, after, parent_of(before, at))
-  }
+  if at > 1 { code_stays(before, after, parent_of(before, at)) }
 }
 
 // A node that weighs `weight`, under a parent that weighs `above`, needs this total to be so deep.
@@ -81,16 +66,9 @@ pub proof fn deep_nodes_need_a_total(
   decreases at
   claim least_total(depth, weight, above) <= tree.total()
 
-  code_extends_parents(tree.contents, at)
   parent = parent_of(tree.contents, at)
   if depth > 1 {
-    prove parent >= 2
-    prove tree.weights[parent] == tree.weights[at / 2 * 2] + tree.weights[at / 2 * 2 + 1]
-    prove tree.weights[parent / 2 * 2] >= weight and tree.weights[parent / 2 * 2 + 1] >= weight
     deep_nodes_need_a_total(tree, next, parent, depth - 1, above, weight + above)
-  } else {
-    prove tree.weights[at / 2 * 2] <= tree.weights[2]
-      and tree.weights[at / 2 * 2 + 1] <= tree.weights[3]
   }
 }
 
@@ -102,6 +80,8 @@ pub proof fn codes_are_short(tree: PlainTree, at: Int) {
 
   if code_of(tree.contents, at).size > max_code_length {
     deep_nodes_need_a_total(tree, 1, at, max_code_length + 1, 1, 2)
+
+    // That's the 48th Fibonacci number, which is over 2^32.
     unfold least_total(max_code_length + 1, 1, 2) 48
   }
 }

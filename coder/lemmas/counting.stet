@@ -25,22 +25,6 @@ pub proof fn parent_is_above(contents: [Content], at: Int) {
   require is_tree(contents), 2 <= at < contents.size
   claim 1 <= parent_of(contents, at) < at / 2 * 2
   claim contents[parent_of(contents, at)] == :branch(at / 2)
-
-  pair = at / 2
-  prove 1 <= pair < contents.size / 2
-  prove branch_over(contents, pair) >= 1
-}
-
-proof fn swap_moves_places(tree: PlainTree, a: Int, b: Int, content: Content) {
-  require is_tree(tree.contents), 1 <= a < tree.size(), 1 <= b < tree.size()
-
-  spec was = place_of(tree.contents, content)
-  claim place_of(tree.swapped(a, b).contents, content)
-    == if was == a { b } else if was == b { a } else { was }
-
-  prove tree.swapped(a, b).contents[a] == tree.contents[b]
-  prove tree.swapped(a, b).contents[b] == tree.contents[a]
-  prove was == a or was == b or tree.swapped(a, b).contents[was] == tree.contents[was]
 }
 
 // The first half of a step: the node trades places with the first of its weight.
@@ -60,38 +44,18 @@ pub proof fn swap_step(tree: PlainTree, at: Int, first: Int) {
       or branch_over(next.contents, pair) == branch_over(tree.contents, pair)
   }
 
-  prove first <= at
-  prove every n in 1..tree.size() { place_of(next.contents, next.contents[n]) == n } by {
-    swap_moves_places(tree, at, first, next.contents[n])
-  }
+  prove every n in 1..tree.size() { place_of(next.contents, next.contents[n]) == n }
 
   prove every pair in 1..tree.size() / 2 {
     branch_over(next.contents, pair) >= 1
       and (tree.contents[at] == :branch(pair)
         or tree.contents[first] == :branch(pair)
         or branch_over(next.contents, pair) == branch_over(tree.contents, pair))
-  } by {
-    swap_moves_places(tree, at, first, :branch(pair))
   }
 
-  prove every token: Token {
-    next.count_of(token) == tree.count_of(token) and next.has(token) == tree.has(token)
-  } by {
-    swap_moves_places(tree, at, first, :leaf(token))
-  }
-
-  prove if tree.contents[first] is :branch(pair) { at < 2 * pair }
-  prove is_tree(next.contents)
   prove first_of_weight(tree.weights, at) == first
   prove first_of_weight(tree.weights, first) == first
   prove next.swapped(first, first) == next
-  prove next.counted(first) == tree.counted(at) by {
-    unfold next.counted(first)
-    unfold tree.counted(at)
-  }
-
-  unfold levels(next, first)
-  unfold levels(tree, at)
 }
 
 // The second half: it's counted, and its parent is next.
@@ -105,18 +69,10 @@ pub proof fn raise_step(tree: PlainTree, at: Int) {
   claim next.counted(parent) == tree.counted(at) and levels(next, parent) == levels(tree, at) - 1
   claim next.total() == tree.total() + Int(parent == 1)
 
-  parent_is_above(tree.contents, at)
-  prove first_of_weight(tree.weights, at) == at
   prove tree.swapped(at, at) == tree
-  prove next.counted(parent) == tree.counted(at) by { unfold tree.counted(at) }
-  unfold levels(tree, at)
 }
 
-pub proof fn nothing_left_to_count(tree: PlainTree) {
-  claim tree.counted(1) == tree
-
-  unfold tree.counted(1)
-}
+pub proof fn nothing_left_to_count(tree: PlainTree) { claim tree.counted(1) == tree }
 
 pub proof fn counting_is_sound(tree: PlainTree, at: Int) {
   require tree.is_sound_but_for(at)
@@ -130,17 +86,11 @@ pub proof fn counting_is_sound(tree: PlainTree, at: Int) {
     next.count_of(token) == tree.count_of(token) + Int(tree.contents[at] == :leaf(token))
   }
 
-  if at == 1 {
-    nothing_left_to_count(tree)
-  } else {
+  if at != 1 {
     first = first_of_weight(tree.weights, at)
     swapped = tree.swapped(at, first)
     swap_step(tree, at, first)
     raise_step(swapped, first)
     counting_is_sound(swapped.raised(first), parent_of(swapped.contents, first))
-    prove every token: Token {
-      swapped.raised(first).count_of(token)
-        == swapped.count_of(token) + Int(tree.contents[at] == :leaf(token))
-    }
   }
 }

@@ -1,10 +1,9 @@
 // Halving rebuilds a sound tree with the same leaves, in which no position is heavier than it was.
 
-import ../format { Content, PlainTree, branch_over, is_tree, place_of }
+import ../format { Content, PlainTree, branch_over, place_of }
 import ../model { Token }
 import ./sums {
-  is_tip, late_pair, ones, parents_take_room, tip_sum, tips_are_as_many_as_the_cut,
-  tips_weigh_the_total,
+  late_pair, ones, parents_take_room, tip_sum, tips_are_as_many_as_the_cut, tips_weigh_the_total,
 }
 
 // How many leaves are in front of a position.
@@ -118,9 +117,6 @@ pub proof fn merge_starts(before: PlainTree) {
   claim is_merging(before, before, before.leaf_count(), before.size() - 1)
 
   all_the_leaves(before)
-  last = before.leaf_count() - 1
-  leaves = before.halved_leaves(before.size())
-  ranks_rise(before, ranked(before, last, before.size()), before.size())
   prove every token: Token {
     has_taken(before, before, before.leaf_count(), before.size() - 1, token)
   } by {
@@ -128,9 +124,6 @@ pub proof fn merge_starts(before: PlainTree) {
       ranks_rise(before, place_of(before.contents, :leaf(token)), before.size())
     }
   }
-
-  prove leaves.weights[..before.leaf_count()] == leaves.weights
-  unfold is_merging(before, before, before.leaf_count(), before.size() - 1)
 }
 
 // One of the queues starts with a node that's no heavier than the one that was here.
@@ -149,32 +142,11 @@ proof fn a_head_is_light(tree: PlainTree, before: PlainTree, waiting: Int, at: I
     leaf = ranked(before, waiting - 1, before.size())
     ranks_rise(before, leaf, before.size())
     if leaf < at { ranks_rise(before, leaf, at) }
-    prove before.weights[leaf] <= before.weights[at]
   } else {
     leaves_are_tips(before, pair + 1, at)
     late = late_pair(before.contents, pair + 1, at)
     if late == 0 { parents_take_room(before.contents, pair + 1, at) }
-    parent = branch_over(before.contents, late)
-    prove late != 0 and before.contents[parent] == :branch(late)
-    prove before.weights[parent] == before.weights[2 * late] + before.weights[2 * late + 1]
-    prove before.weights[parent] <= before.weights[at]
-    prove before.weights[2 * pair] <= before.weights[2 * late]
-      and before.weights[2 * pair + 1] <= before.weights[2 * late + 1]
   }
-}
-
-// Writing in front of a content's place doesn't move it.
-proof fn write_moves_places(contents: [Content], at: Int, written: Content, content: Content) {
-  require 1 <= at < contents.size
-
-  spec was = place_of(contents, content)
-  spec now = place_of(contents.with_item_at(at, written), content)
-  claim if was > at { now == was } else if content == written { now == at } else { now < at }
-
-  next = contents.with_item_at(at, written)
-  prove next[at] == written
-  prove was <= at or next[was] == content
-  prove now <= at or contents[now] == content
 }
 
 proof fn build_one(tree: PlainTree, pair: Int, at: Int, content: Content, weight: Int) {
@@ -190,15 +162,6 @@ proof fn build_one(tree: PlainTree, pair: Int, at: Int, content: Content, weight
   spec next = tree.with_node(at, content, weight)
   spec next_pair = pair - Int(content is :branch(_))
   claim is_built(next, next_pair, at - 1)
-
-  prove every n in at..tree.size() { place_of(next.contents, next.contents[n]) == n } by {
-    write_moves_places(tree.contents, at, content, next.contents[n])
-  }
-
-  prove every p in next_pair + 1..tree.leaf_count() { branch_over(next.contents, p) >= at } by {
-    write_moves_places(tree.contents, at, content, :branch(p))
-    prove p == pair or branch_over(tree.contents, p) > at
-  }
 }
 
 pub spec fn takes_pair(tree: PlainTree, leaves: PlainTree, waiting: Int, at: Int) -> Bool {
@@ -220,20 +183,12 @@ pub proof fn merge_pair(tree: PlainTree, before: PlainTree, waiting: Int, at: In
   claim next.merged(leaves, waiting, at - 1) == tree.merged(leaves, waiting, at)
 
   unfold is_merging(tree, before, waiting, at)
-  unfold tree.merged(leaves, waiting, at)
   a_head_is_light(tree, before, waiting, at)
   build_one(tree, pair, at, :branch(pair), weight)
-  prove every token: Token { has_taken(next, before, waiting, at - 1, token) } by {
-    prove has_taken(tree, before, waiting, at, token)
-    write_moves_places(tree.contents, at, :branch(pair), :leaf(token))
-  }
 
   prove next.weights[at..2 * pair] == [weight] + tree.weights[at + 1..2 * pair]
   prove tree.weights[at + 1..2 * pair + 2]
     == tree.weights[at + 1..2 * pair] + [tree.weights[2 * pair], tree.weights[2 * pair + 1]]
-  prove next.weights[at..2 * pair].sum() == tree.weights[at + 1..2 * pair + 2].sum()
-  prove 2 * pair - 2 < at or weight <= next.weight(2 * pair - 2) + next.weight(2 * pair - 1)
-  unfold is_merging(next, before, waiting, at - 1)
 }
 
 pub proof fn merge_leaf(tree: PlainTree, before: PlainTree, waiting: Int, at: Int) {
@@ -248,18 +203,12 @@ pub proof fn merge_leaf(tree: PlainTree, before: PlainTree, waiting: Int, at: In
   claim is_merging(next, before, waiting - 1, at - 1) and weight <= before.weight(at)
   claim next.merged(leaves, waiting - 1, at - 1) == tree.merged(leaves, waiting, at)
 
-  unfold is_merging(tree, before, waiting, at)
-  unfold tree.merged(leaves, waiting, at)
   a_head_is_light(tree, before, waiting, at)
   pair = at - waiting
   leaf = ranked(before, waiting - 1, before.size())
   ranks_rise(before, leaf, before.size())
-  prove place_of(before.contents, content) == leaf
-  if content is :leaf(taken) { prove has_taken(tree, before, waiting, at, taken) }
   build_one(tree, pair, at, content, weight)
   prove every token: Token { has_taken(next, before, waiting - 1, at - 1, token) } by {
-    prove has_taken(tree, before, waiting, at, token)
-    write_moves_places(tree.contents, at, content, :leaf(token))
     other = place_of(before.contents, :leaf(token))
     if other > 0 { ranks_rise(before, min(leaf, other), max(leaf, other)) }
   }
@@ -273,11 +222,9 @@ pub proof fn merge_leaf(tree: PlainTree, before: PlainTree, waiting: Int, at: In
   }
 
   prove next.weights[at..2 * pair + 2] == [weight] + tree.weights[at + 1..2 * pair + 2]
-  prove leaves.weights[..waiting] == leaves.weights[..waiting - 1] + [weight]
   prove next.weights[at..2 * pair + 2].sum() + leaves.weights[..waiting - 1].sum()
     == leaves.weights.sum()
   prove 2 * pair < at or weight <= next.weight(2 * pair) + next.weight(2 * pair + 1)
-  unfold is_merging(next, before, waiting - 1, at - 1)
 }
 
 pub proof fn merge_bounds(tree: PlainTree, before: PlainTree, waiting: Int, at: Int) {
@@ -298,9 +245,6 @@ pub proof fn merge_bounds(tree: PlainTree, before: PlainTree, waiting: Int, at: 
   claim if at == 1 {
     tree.merged(before.halved_leaves(before.size()), waiting, at) == tree
   }
-
-  unfold is_merging(tree, before, waiting, at)
-  unfold tree.merged(before.halved_leaves(before.size()), waiting, at)
 }
 
 proof fn merge_ends(tree: PlainTree, before: PlainTree, waiting: Int, at: Int) {
@@ -310,7 +254,6 @@ proof fn merge_ends(tree: PlainTree, before: PlainTree, waiting: Int, at: Int) {
   spec leaves = before.halved_leaves(before.size())
   claim is_merging(tree.merged(leaves, waiting, at), before, 0, 1)
 
-  merge_bounds(tree, before, waiting, at)
   pair = at - waiting
   if at == 1 { return }
   if takes_pair(tree, leaves, waiting, at) {
@@ -345,14 +288,4 @@ pub proof fn halving_is_sound(before: PlainTree) {
   merge_starts(before)
   merge_ends(before, before, before.leaf_count(), before.size() - 1)
   all_the_leaves(before)
-  unfold is_merging(tree, before, 0, 1)
-  prove tree.weights[2..4] == [tree.weights[2], tree.weights[3]]
-  prove branch_over(tree.contents, 1) == 1
-  prove is_tree(tree.contents)
-  prove every token: Token {
-    tree.has(token) == before.has(token)
-      and tree.count_of(token) == (before.count_of(token) + 1) / 2
-  } by {
-    prove has_taken(tree, before, 0, 1, token)
-  }
 }

@@ -3,7 +3,7 @@
 import ../format { Event, PlainTree, state_after, stream_of }
 import ../model { Settings }
 import ./reading { is_damaged, is_short }
-import ./streams { events_have_two_parts, every_state_is_sound, no_events, one_more }
+import ./streams { events_have_two_parts, every_state_is_sound, one_more }
 import ./tokens { spare_capacity_is_unseen, tokens_keep_it_sound }
 
 // They only differ in limits that are beyond this many new symbols and tokens.
@@ -27,15 +27,10 @@ pub proof fn streams_are_long(events: [Event], settings: Settings) {
   if events.last() is some(last) {
     earlier = events[..events.size - 1]
     state = state_after(earlier, settings)
-    prove events == earlier + [last]
     streams_are_long(earlier, settings)
     every_state_is_sound(earlier, settings)
-    one_more(earlier, last, settings)
     tokens_keep_it_sound(state, last.token(), settings)
     events_have_two_parts(state.tree, last, settings, stream_of(earlier, settings).size % 8, [])
-    cases symbol_count(events, settings) == symbol_count(earlier, settings)
-  } else {
-    no_events(settings)
   }
 }
 
@@ -60,9 +55,6 @@ pub proof fn spare_room_is_unseen(events: [Event], a: Settings, b: Settings) {
     tokens_keep_it_sound(state, last.token(), a)
     spare_room_is_unseen(earlier, a, b)
     spare_capacity_is_unseen(state.tree, last.token(), a.capacity, b.capacity)
-  } else {
-    no_events(a)
-    no_events(b)
   }
 }
 
@@ -77,7 +69,6 @@ pub proof fn short_streams_are_alike(events: [Event], a: Settings, b: Settings, 
     and state_after(events, a).tree == state_after(events, b).tree
 
   streams_are_long(events, a)
-  prove symbol_count(events, a) <= bits / (1 + a.symbol_bits) by { cases a.symbol_bits }
   spare_room_is_unseen(events, a, b)
 }
 
@@ -91,14 +82,4 @@ pub proof fn only_the_width_is_read(
   require a.symbol_bits == b.symbol_bits
   claim is_short(tree, a, offset, bits) == is_short(tree, b, offset, bits)
   claim is_damaged(tree, a, offset, bits) == is_damaged(tree, b, offset, bits)
-
-  prove every event: Event {
-    tree.bits_for(event, a, offset) == tree.bits_for(event, b, offset)
-      and event.fits(a) == event.fits(b)
-  }
-
-  unfold is_short(tree, a, offset, bits)
-  unfold is_short(tree, b, offset, bits)
-  unfold is_damaged(tree, a, offset, bits)
-  unfold is_damaged(tree, b, offset, bits)
 }

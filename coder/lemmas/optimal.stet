@@ -4,8 +4,8 @@
 // cost, until the last pair of the tree has the longest, and that pair can then be joined into its
 // parent. That's Huffman's own argument.
 
-import ../format { Content, PlainTree, branch_over, code_of, is_tree }
-import ./codes { code_extends_parents, no_code_starts_with_a_leafs }
+import ../format { Content, PlainTree, branch_over, code_of }
+import ./codes { no_code_starts_with_a_leafs }
 import ./sums { cut_step, first_cut, is_tip, tip_sum }
 
 // This gives each position a code, and no leaf's code starts with another's.
@@ -185,20 +185,6 @@ proof fn sum_within_half(contents: [Content], a: [Int], b: [Int], cut: Int, end:
   if end > 2 { sum_within_half(contents, a, b, cut, end - 1, odd) }
 }
 
-proof fn sum_of_one(contents: [Content], a: [Int], cut: Int, end: Int, only: Int, most: Int) {
-  require end <= contents.size, a.size == contents.size, most >= 0
-  require every at in 2..end {
-    if is_tip(contents[at], cut) {
-      a[at] <= if at == only { most } else { 0 }
-    }
-  }
-
-  decreases max(end, 0)
-  claim tip_sum(contents, a, cut, end) <= if only < end { most } else { 0 }
-
-  if end > 2 { sum_of_one(contents, a, cut, end - 1, only, most) }
-}
-
 proof fn sum_is_not_negative(contents: [Content], a: [Int], cut: Int, end: Int) {
   require every at in 0..a.size { a[at] >= 0 }
   decreases max(end, 0)
@@ -226,14 +212,10 @@ proof fn own_cost(tree: PlainTree, cut: Int) {
     == tree.weights[2..2 * cut].sum()
 
   a = 2 * cut - 2
-  code_extends_parents(tree.contents, a)
-  code_extends_parents(tree.contents, a + 1)
   parent = branch_over(tree.contents, cut - 1)
   prove lengths[a] == lengths[parent] + 1 and lengths[a + 1] == lengths[parent] + 1
-  prove tree.weights[2..2 * cut] == tree.weights[2..a] + [tree.weights[a], tree.weights[a + 1]]
   if cut == 2 {
     first_cut(tree.contents, prices(tree, lengths))
-    prove parent == 1 and lengths[parent] == 0
   } else {
     own_cost(tree, cut - 1)
     cut_step(tree.contents, prices(tree, lengths), cut - 1)
@@ -280,25 +262,9 @@ proof fn kraft(tree: PlainTree, codes: [List<Bool>], longest: Int, prefix: [Bool
     prove every at in 2..tree.size() {
       at == leaf or tree.contents[at] is :branch(_) or not prefix.is_prefix_of(codes[at])
     }
-
-    sum_of_one(
-      tree.contents,
-      under,
-      tree.leaf_count(),
-      tree.size(),
-      leaf,
-      pow2(longest - prefix.size),
-    )
   } else {
     kraft(tree, codes, longest, prefix + [false])
     kraft(tree, codes, longest, prefix + [true])
-    prove every at in 2..tree.size() {
-      if tree.contents[at] is :leaf(_) and prefix.is_prefix_of(codes[at]) {
-        (prefix + [false]).is_prefix_of(codes[at]) or (prefix + [true]).is_prefix_of(codes[at])
-      }
-    } by {
-      prefix_grows(prefix, codes[at])
-    }
 
     sum_within_two(
       tree.contents,
@@ -309,11 +275,6 @@ proof fn kraft(tree: PlainTree, codes: [List<Bool>], longest: Int, prefix: [Bool
       tree.size(),
     )
   }
-}
-
-proof fn prefix_grows(prefix: [Bool], code: [Bool]) {
-  require prefix.is_prefix_of(code), prefix != code
-  claim prefix.size < code.size and (prefix + [code[prefix.size]]).is_prefix_of(code)
 }
 
 spec fn tip_with_length(
@@ -339,8 +300,6 @@ spec fn tip_with_length(
 proof fn trade_is_no_dearer(heavy: Int, light: Int, short: Int, long: Int) {
   require heavy >= light, short <= long
   claim heavy * short + light * long <= heavy * long + light * short
-
-  prove (heavy - light) * (long - short) >= 0
 }
 
 proof fn least_cost(tree: PlainTree, lengths: [Int], cut: Int, longest: Int) {
@@ -359,28 +318,19 @@ proof fn least_cost(tree: PlainTree, lengths: [Int], cut: Int, longest: Int) {
   room = shares(lengths, longest)
   paid = prices(tree, lengths)
   prove is_tip(contents[end - 2], cut) and is_tip(contents[end - 1], cut)
-  prove tree.weights[2..end]
-    == tree.weights[2..end - 2] + [tree.weights[end - 2], tree.weights[end - 1]]
   short = if lengths[end - 1] < longest { end - 1 } else { end - 2 }
   long = tip_with_length(contents, lengths, cut, longest, short)
   if cut == 2 {
     first_cut(contents, room)
-    first_cut(contents, paid)
-    prove lengths[2] >= 1 and lengths[3] >= 1
-    trade_is_no_dearer(tree.weight(2), 0, 1, lengths[2])
-    trade_is_no_dearer(tree.weight(3), 0, 1, lengths[3])
   } else if lengths[short] == longest {
     // The last pair has the longest codes, so its parent can take their place.
     sum_is_not_negative(contents, room, cut, end - 2)
-    prove tip_sum(contents, room, cut, end) >= 2 by { unfold tip_sum(contents, room, cut, end) 2 }
     parent = branch_over(contents, cut - 1)
-    cut_step(contents, room, cut - 1)
     joined = lengths.with_item_at(parent, longest - 1)
     cut_step(contents, shares(joined, longest), cut - 1)
     cut_step(contents, prices(tree, joined), cut - 1)
     sum_within(contents, shares(joined, longest), room, cut, end, 0, 0, 0, 0)
     sum_within(contents, prices(tree, joined), paid, cut, end, 0, 0, 0, 0)
-    prove shares(joined, longest)[parent] == 2 by { unfold pow2(1) 2 }
     least_cost(tree, joined, cut - 1, longest)
     pair_pays(
       tree.weight(parent),
@@ -422,16 +372,8 @@ proof fn least_cost(tree: PlainTree, lengths: [Int], cut: Int, longest: Int) {
   } else {
     // At most one code is that long, and it can lose its last bit.
     clipped = lengths.with_item_at(end - 1, min(lengths[end - 1], longest - 1))
-    prove every at in 2..end {
-      if is_tip(contents[at], cut) {
-        2 * shares(clipped, longest - 1)[at] <= room[at] + Int(at == end - 1)
-      }
-    } by {
-      unfold pow2(longest - lengths[at])
-    }
 
     sum_within_half(contents, shares(clipped, longest - 1), room, cut, end, end - 1)
-    trade_is_no_dearer(tree.weight(end - 1), 0, clipped[end - 1], lengths[end - 1])
     sum_within(contents, prices(tree, clipped), paid, cut, end, 0, 0, 0, 0)
     least_cost(tree, clipped, cut, longest - 1)
   }

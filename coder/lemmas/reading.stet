@@ -1,14 +1,11 @@
 // What a receiver can conclude from the bits in front of it.
 
 import ../format {
-  Event, PlainTree, are_sendable, code_of, has_end, place_of, spelled, state_after, stream_of,
+  Event, PlainTree, are_sendable, has_end, place_of, spelled, state_after, stream_of,
 }
 import ../model { Settings, Token }
 import ./spelling { agree, spellings_differ }
-import ./streams {
-  events_have_two_parts, every_state_is_sound, one_leaf_fits, prefixes_agree, streams_read_one_way,
-  the_next_event_follows,
-}
+import ./streams { one_leaf_fits, streams_read_one_way, the_next_event_follows }
 
 // No event's bits are all there.
 pub spec fn is_short(tree: PlainTree, settings: Settings, offset: Int, bits: [Bool]) -> Bool {
@@ -62,7 +59,6 @@ proof fn only_one_leaf(
   claim tree.leaf_for(event) == token and tail.size == tail_size(token, settings, offset + length)
   claim whole.size == length + tail.size and length <= bits.size and agree(tail, bits[length..])
 
-  events_have_two_parts(tree, event, settings, offset, bits)
   one_leaf_fits(
     tree,
     place_of(tree.contents, :leaf(token)),
@@ -90,8 +86,6 @@ pub proof fn too_few_bits(
   } by {
     only_one_leaf(tree, settings, token, offset, bits, event)
   }
-
-  unfold is_short(tree, settings, offset, bits)
 }
 
 pub proof fn known_symbols_are_not_escaped(
@@ -113,18 +107,8 @@ pub proof fn known_symbols_are_not_escaped(
     not event.fits(settings) or not agree(tree.bits_for(event, settings, offset), bits)
   } by {
     only_one_leaf(tree, settings, :escape, offset, bits, event)
-    if event is :symbol(other) {
-      prove spelled(other, settings.symbol_bits) == bits[length..length + settings.symbol_bits]
-      spellings_differ(symbol, other, settings.symbol_bits)
-    }
+    if event is :symbol(other) { spellings_differ(symbol, other, settings.symbol_bits) }
   }
-
-  unfold is_damaged(tree, settings, offset, bits)
-}
-
-proof fn flag_bit(is_end: Bool, zeros: Int, k: Int) {
-  require 0 <= zeros < 8, 0 <= k <= zeros
-  claim has_bit(u64(is_end) <<% zeros, k) == (is_end and k == zeros) and not has_bit(0, k) by bits
 }
 
 pub proof fn marks_end_in_a_flag(is_end: Bool, zeros: Int) {
@@ -132,10 +116,6 @@ pub proof fn marks_end_in_a_flag(is_end: Bool, zeros: Int) {
 
   spec tail = spelled(u64(is_end) <<% zeros, zeros + 1)
   claim tail == [is_end] + spelled(0, zeros)
-
-  prove every i in 0..zeros + 1 { tail[i] == ([is_end] + spelled(0, zeros))[i] } by {
-    flag_bit(is_end, zeros, zeros - i)
-  }
 }
 
 pub proof fn marks_are_padded(
@@ -156,16 +136,9 @@ pub proof fn marks_are_padded(
 
   prove every event: Event { not agree(tree.bits_for(event, settings, offset), bits) } by {
     only_one_leaf(tree, settings, :mark, offset, bits, event)
-    marks_end_in_a_flag(event is :end, zeros)
-    prove tree.tail_for(event, settings, offset + length) == bits[length..length + zeros + 1]
-    prove u64(event is :end) <<% zeros == if event is :end { 1 << zeros } else { 0 } by {
-      cases zeros
-    }
 
     spellings_differ(tail, u64(event is :end) <<% zeros, zeros + 1)
   }
-
-  unfold is_damaged(tree, settings, offset, bits)
 }
 
 pub proof fn an_event_is_taken(code: [Bool], tail: [Bool], bits: [Bool]) {
@@ -173,8 +146,6 @@ pub proof fn an_event_is_taken(code: [Bool], tail: [Bool], bits: [Bool]) {
     code.size + tail.size <= bits.size,
     bits[code.size..code.size + tail.size] == tail
   claim bits == (code + tail) + bits[code.size + tail.size..]
-
-  prove bits[..code.size] == code
 }
 
 // A receiver has read these events, and `rest` is the bits after them. If its bits are from a real
@@ -194,18 +165,7 @@ pub proof fn good_streams_are_read(read: [Event], rest: [Bool], sent: [Event], s
     not is_short(tree, settings, before.size % 8, rest)
   }
 
-  prove before.is_prefix_of(stream_of(sent, settings))
   streams_read_one_way(read, sent, settings)
   unfold is_damaged(tree, settings, before.size % 8, rest)
-  unfold is_short(tree, settings, before.size % 8, rest)
-  if read.size == sent.size {
-    prove read == sent and rest == []
-    prove Event.end.fits(settings) and agree(tree.bits_for(:end, settings, before.size % 8), rest)
-  } else {
-    next = tree.bits_for(sent[read.size], settings, before.size % 8)
-    the_next_event_follows(sent, read.size, settings)
-    prefixes_agree(before, next, rest, stream_of(sent, settings))
-    prove sent[read.size].fits(settings)
-    prove before + rest != stream_of(sent, settings) or next.is_prefix_of(rest)
-  }
+  if read.size != sent.size { the_next_event_follows(sent, read.size, settings) }
 }

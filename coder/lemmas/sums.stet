@@ -4,8 +4,7 @@
 // The leaves of what's kept are its tips. Each fact here follows by moving the cut a pair at a
 // time.
 
-import ../format { Content, PlainTree, branch_over, is_tree, parent_of, place_of }
-import ./counting { parent_is_above }
+import ../format { Content, PlainTree, branch_over, is_tree }
 
 pub spec fn is_tip(content: Content, cut: Int) -> Bool {
   if content is :branch(pair) { pair >= cut } else { true }
@@ -36,10 +35,7 @@ pub proof fn next_cut(contents: [Content], values: [Int], cut: Int, end: Int) {
   claim tip_sum(contents, values, cut + 1, end)
     == tip_sum(contents, values, cut, end) - if parent < end { values[parent] } else { 0 }
 
-  if end > 2 {
-    next_cut(contents, values, cut, end - 1)
-    prove (contents[end - 1] == :branch(cut)) == (parent == end - 1)
-  }
+  if end > 2 { next_cut(contents, values, cut, end - 1) }
 }
 
 // And the pair become tips in its place.
@@ -56,16 +52,12 @@ pub proof fn cut_step(contents: [Content], values: [Int], cut: Int) {
       + values[2 * cut + 1]
 
   next_cut(contents, values, cut, 2 * cut)
-  prove is_tip(contents[2 * cut], cut + 1) and is_tip(contents[2 * cut + 1], cut + 1)
-  unfold tip_sum(contents, values, cut + 1, 2 * cut + 2) 3
 }
 
 pub proof fn first_cut(contents: [Content], values: [Int]) {
   require is_tree(contents), contents.size == values.size
   claim is_tip(contents[2], 2) and is_tip(contents[3], 2)
   claim tip_sum(contents, values, 2, 4) == values[2] + values[3]
-
-  unfold tip_sum(contents, values, 2, 4) 3
 }
 
 pub proof fn tips_are_as_many_as_the_cut(contents: [Content], cut: Int) {
@@ -73,9 +65,7 @@ pub proof fn tips_are_as_many_as_the_cut(contents: [Content], cut: Int) {
   decreases cut
   claim tip_sum(contents, ones(contents.size), cut, 2 * cut) == cut
 
-  if cut == 2 {
-    first_cut(contents, ones(contents.size))
-  } else {
+  if cut != 2 {
     tips_are_as_many_as_the_cut(contents, cut - 1)
     cut_step(contents, ones(contents.size), cut - 1)
   }
@@ -87,12 +77,9 @@ pub proof fn tips_weigh_the_total(tree: PlainTree, next: Int, cut: Int) {
   claim tip_sum(tree.contents, tree.weights, cut, 2 * cut)
     == tree.total() + Int(next != 1 and not is_tip(tree.contents[next], cut))
 
-  if cut == 2 {
-    first_cut(tree.contents, tree.weights)
-  } else {
+  if cut != 2 {
     tips_weigh_the_total(tree, next, cut - 1)
     cut_step(tree.contents, tree.weights, cut - 1)
-    prove (tree.contents[next] == :branch(cut - 1)) == (next == branch_over(tree.contents, cut - 1))
   }
 }
 
@@ -102,10 +89,7 @@ proof fn heavy_tips(tree: PlainTree, cut: Int, end: Int, least: Int) {
   claim tip_sum(tree.contents, tree.weights, cut, end)
     >= least * tip_sum(tree.contents, ones(tree.size()), cut, end)
 
-  if end > 2 {
-    heavy_tips(tree, cut, end - 1, least)
-    cases is_tip(tree.contents[end - 1], cut)
-  }
+  if end > 2 { heavy_tips(tree, cut, end - 1, least) }
 }
 
 // This is what limits the crown's size.

@@ -1,16 +1,10 @@
 // What a whole token does to an end's state.
 
-import ../format { PlainTree, State, first_state, last_symbol, place_of }
+import ../format { PlainTree, State, last_symbol, place_of }
 import ../model { Settings, Token }
 import ./counting { counting_is_sound }
-import ./growing { first_tree_is_sound, renamed, renaming_is_sound, splitting_is_sound }
-import ./halving { all_the_leaves, halving_is_sound, rank, ranked, ranks_rise }
-
-pub proof fn first_state_is_sound(settings: Settings) {
-  claim first_state(settings).is_sound(settings)
-
-  first_tree_is_sound()
-}
+import ./growing { renamed, renaming_is_sound }
+import ./halving { all_the_leaves, halving_is_sound, rank }
 
 pub proof fn counting_a_token(tree: PlainTree, token: Token) {
   require tree.is_sound(), tree.has(token)
@@ -45,14 +39,6 @@ pub proof fn counting_a_leaf(tree: PlainTree, at: Int) {
 pub proof fn a_full_tree_has_a_symbol(tree: PlainTree) {
   require tree.is_sound(), tree.leaf_count() >= 3
   claim last_symbol(tree.contents) >= 2
-
-  all_the_leaves(tree)
-  a = ranked(tree, 0, tree.size())
-  b = ranked(tree, 1, tree.size())
-  c = ranked(tree, 2, tree.size())
-  prove tree.contents[a] != tree.contents[b]
-    and tree.contents[b] != tree.contents[c]
-    and tree.contents[a] != tree.contents[c]
 }
 
 // A symbol only leaves a full tree, and no symbol that stays has a lower count.
@@ -74,17 +60,11 @@ pub proof fn admitting_a_token(tree: PlainTree, token: Token, capacity: Int) {
   }
 
   if tree.leaf_count() < capacity + 2 {
-    splitting_is_sound(tree, token)
     counting_is_sound(tree.split(token), tree.size() + 1)
   } else {
-    a_full_tree_has_a_symbol(tree)
     rarest = last_symbol(tree.contents)
     renaming_is_sound(tree, rarest, token)
     counting_a_leaf(renamed(tree, rarest, token), rarest)
-    prove every other: u32 { place_of(tree.contents, :leaf(:symbol(other))) <= rarest }
-    prove every other: Token {
-      tree.contents[rarest] != :leaf(other) or may_leave(tree, other, capacity)
-    }
   }
 }
 
@@ -115,14 +95,9 @@ pub proof fn tokens_keep_it_sound(state: State, token: Token, settings: Settings
     counting_a_token(tree, :escape)
     escaped = tree.after_counting(:escape)
     admitting_a_token(escaped, token, settings.capacity)
-    prove every other: Token {
-      not may_leave(escaped, other, settings.capacity) or may_leave(tree, other, settings.capacity)
-    }
   }
 
   halving_is_sound(counted)
-  prove counted.halved().weight(2) <= counted.weight(2)
-    and counted.halved().weight(3) <= counted.weight(3)
 }
 
 // The capacity only matters to a tree that has reached it.
