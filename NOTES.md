@@ -19,4 +19,5 @@ SPEC.md leaves these open. Each answer is part of the stream's format, so changi
 - Halving rounds up, so it never drops a symbol.
 - A flush sends nothing if no symbol has been put since the last one.
 - `decode` takes exactly one whole stream. It fails on one that stops at a flush, and on bytes after the end.
+- A Decoder takes at most 2^59 bytes in one stream, and panics after that.
 - Once a Decoder has reported the end or damage, it reports the same at every later call.

@@ -75,18 +75,26 @@ These figures are for one core of a shared Intel Xeon, where times varied by up 
 An Encoder works on up to 64 symbols at a time, so most calls of `put` only queue theirs. That doesn't change what any call returns. Both ends also keep tables for the tree's heaviest nodes, at most 4,096 of them, and an update that reshapes those has to mend the tables.
 
 ## What's proved
-These hold for every call that doesn't panic.
-- The encoder refuses a symbol exactly when it doesn't fit in `symbol_bits`, and a refusal changes nothing.
-- Pushing bytes puts them after the unread ones, and loses none. The decoder never moves past the bytes that it has been given.
-- When the decoder needs more input or reports damage, the token that it stopped at has changed nothing.
+These hold for all settings and all streams. coder/format.stet writes FORMAT.md out as a plain list of nodes, and the tuned code at both ends is proved to follow that. proved.stet, and the claims on `encode` and `decode`, state the rules on the real calls.
+- **You get back exactly the symbols that you sent,** in whatever order the calls are made and however the bytes are split. That includes symbols that had been dropped. After a flush, the receiver has all that it needs for every symbol so far.
+- **Both ends hold the same tree.** Once a receiver has read some of the stream, its tree is the one that the sender had at that point.
+- **The tree is an optimal prefix code after every symbol.** No other prefix code would take fewer bits for its counts.
+- **The tree never has more than `capacity` symbols.** One only leaves a full tree, to make room for a new one, and no symbol that stays has a lower count. A symbol that has just been put is in the tree.
+- **None of the calls above panics, whatever bytes the decoder is given,** so no count, code or node outgrows the room that's kept for it. There are two exceptions. A Decoder panics after 2^59 bytes, and the proof assumes that there's stack for two recursions through the tree's top 24 levels. Nor does it cover running out of memory.
+- **A stream that's cut short is never taken for a whole one.** `decode` reports it as truncated, and accepts nothing but one whole stream. A Decoder only reports damage in bytes that no Encoder with its settings writes. `encode`, `decode` and `Decoder.next` always come to an end.
+- **An ordinary update takes at most 81 steps for each bit of its code,** and 81 more, however many counts tie. A step is about one pass of a loop, and most of that allowance is for a binary search that's seldom needed. An update isn't ordinary if it brings in a new symbol, halves the counts, or mends the tables for the heaviest nodes. Finding a symbol's leaf isn't counted.
+- `encode` and `decode` reserve less than an Encoder or a Decoder does, and that changes no bit.
+- The encoder refuses a symbol exactly when it doesn't fit in `symbol_bits`, and a refusal changes nothing. `take_bytes` leaves at most 31 bits behind.
+- Pushing bytes puts them after the unread ones, and loses none. When the decoder needs more input or reports damage, the token that it stopped at has changed nothing.
+- Each entry of a codebook is a leaf of the tree, with its count.
 
-The compiler also checks that updating the tree never allocates. That the symbol table doesn't is only tested.
+The compiler also checks that updating the tree never allocates, and nor does finding or dropping a symbol.
+
+The code still tests most of its indexes and sums as it runs, and `stet check -v` lists those as unproved guards, since it doesn't use long claims. It's the claims above that show that they never fail.
 
 ## What's only tested
-The tree and the symbol table aren't proved, so neither are the main rules. Their indexes and sums are checked at run time.
-- Symbols come back as they were sent, however the bytes are split or flushed, and even after they were dropped.
-- The bytes and the trees are those of a plain encoder that follows FORMAT.md, on streams of up to 600,000 symbols.
-- After every symbol, both ends hold the same tree, and it costs the same as a Huffman code that's built afresh for its counts.
-- A symbol only leaves a full tree, and no symbol that stays has a lower count.
-- An update climbs no further than the code is long, and stays fast when thousands of counts tie.
-- A stream that's cut short is reported. On good streams, flipped bits and noise, the decoder doesn't panic, and agrees with a plain one that follows FORMAT.md.
+- That coder/format.stet says what FORMAT.md does. The bytes and the trees are those of a plain encoder that was written from FORMAT.md, on streams of up to 600,000 symbols. The decoder agrees with a plain one on good streams, flipped bits and noise, with small trees and large.
+- That a codebook lists every leaf, in order, and spells its code correctly.
+- The position in a `Damage`, and that it's reported again at each later call.
+- That adding a symbol never allocates. It's proved to stay within the room that was reserved, but the compiler's check counts any push.
+- The time that the other updates take. Mending the tables changes at most 16 bytes or one route for each bit sent, on average, while favorites climb through wide ties. If the top of the tree keeps flipping, that's about 1 KB for each symbol, whether the tree has 32 leaves or 512. A stream stays fast when thousands of counts tie.

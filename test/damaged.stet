@@ -70,7 +70,7 @@ fn damage(edit bytes: [u8], edit rng: Rng, round: Int) {
   }
 }
 
-// The good start of the stream stops just short of a halving, so that damaged bytes cause it.
+// If the good start of the stream stops just short of a halving, the damaged bytes cause that.
 fn compare(settings: Settings, alphabet: Int, good_size: Int) {
   var sender = PlainSender.new(settings), receiver = Decoder.new(settings)
   var rng = random.new(good_size), symbols_read = 0
