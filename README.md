@@ -82,7 +82,7 @@ These hold for all settings and all streams. coder/format.stet writes FORMAT.md 
 - **The tree never has more than `capacity` symbols.** One only leaves a full tree, to make room for a new one, and no symbol that stays has a lower count. A symbol that has just been put is in the tree.
 - **None of the calls above panics, whatever bytes the decoder is given,** so no count, code or node outgrows the room that's kept for it. There are two exceptions. A Decoder panics after 2^59 bytes, and the proof assumes that there's stack for two recursions through the tree's top 24 levels. Nor does it cover running out of memory.
 - **A stream that's cut short is never taken for a whole one.** `decode` reports it as truncated, and accepts nothing but one whole stream. A Decoder only reports damage in bytes that no Encoder with its settings writes. `encode`, `decode` and `Decoder.next` always come to an end.
-- **An ordinary update takes at most 81 steps for each bit of its code,** and 81 more, however many counts tie. A step is about one pass of a loop, and most of that allowance is for a binary search that's seldom needed. An update isn't ordinary if it brings in a new symbol, halves the counts, or mends the tables for the heaviest nodes. Finding a symbol's leaf isn't counted.
+- **Counting a symbol that's in the tree takes at most one step for each bit of its code,** and one more, however many counts tie. A step counts one light node or up to ten heavy ones, and there are at most as many swaps to settle ties among the heavy ones. What a step or a swap costs in time is only tested.
 - `encode` and `decode` reserve less than an Encoder or a Decoder does, and that changes no bit.
 - The encoder refuses a symbol exactly when it doesn't fit in `symbol_bits`, and a refusal changes nothing. `take_bytes` leaves at most 31 bits behind.
 - Pushing bytes puts them after the unread ones, and loses none. When the decoder needs more input or reports damage, the token that it stopped at has changed nothing.
@@ -92,9 +92,11 @@ The compiler also checks that updating the tree never allocates, and nor does fi
 
 The code still tests most of its indexes and sums as it runs, and `stet check -v` lists those as unproved guards, since it doesn't use long claims. It's the claims above that show that they never fail.
 
+A first `stet prove` takes about five minutes on four cores. A program that imports the package proves a part of this again, which takes about a minute the first time.
+
 ## What's only tested
 - That coder/format.stet says what FORMAT.md does. The bytes and the trees are those of a plain encoder that was written from FORMAT.md, on streams of up to 600,000 symbols. The decoder agrees with a plain one on good streams, flipped bits and noise, with small trees and large.
 - That a codebook lists every leaf, in order, and spells its code correctly.
 - The position in a `Damage`, and that it's reported again at each later call.
 - That adding a symbol never allocates. It's proved to stay within the room that was reserved, but the compiler's check counts any push.
-- The time that the other updates take. Mending the tables changes at most 16 bytes or one route for each bit sent, on average, while favorites climb through wide ties. If the top of the tree keeps flipping, that's about 1 KB for each symbol, whether the tree has 32 leaves or 512. A stream stays fast when thousands of counts tie.
+- The time that an update takes, which includes finding the symbol's leaf and mending the tables for the heaviest nodes. That mending changes at most 16 bytes or one route for each bit sent, on average, while favorites climb through wide ties. If the top of the tree keeps flipping, that's about 1 KB for each symbol, whether the tree has 32 leaves or 512. A stream stays fast when thousands of counts tie.

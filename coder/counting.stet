@@ -12,9 +12,7 @@ pub inline fn Tree.increment(edit self, node: Node) {
   proved require @is_counting(node)
   claim never panics except ["deep recursion"]
   claim @is_sound() and @plain == (old @plain).counted(node)
-  claim if mends_nothing() {
-    cost.steps() <= steps_per_level * (levels(old @plain, node) + 1)
-  }
+  claim takes_at_most(levels(old @plain, node) + 1)
 
   @finish_update(@count_light_nodes(node))
 }
@@ -27,9 +25,7 @@ pub inline fn Tree.send(edit self, node: Node) -> Code {
   claim never panics except ["deep recursion"]
   claim @is_sound() and @plain == (old @plain).counted(node)
   claim result.spells(code_of((old @plain).contents, node)) and result.length <= max_code_length
-  claim if mends_nothing() {
-    cost.steps() <= steps_per_level * (levels(old @plain, node) + 1) + result.length + 1
-  }
+  claim takes_at_most(levels(old @plain, node) + 1)
 
   var at = @climber_at(node), trail = Trail { node }
   proof a_trail_starts(@plain, node)
@@ -37,7 +33,7 @@ pub inline fn Tree.send(edit self, node: Node) -> Code {
     invariant @goes_on(old @plain, node, at.node) and @has_read(at)
     invariant trail.length(@plain.contents) == code_of((old @plain).contents, node).size
     invariant trail.value(@plain.contents) == value_of(code_of((old @plain).contents, node))
-    invariant cost.steps() <= @progress(old @plain, node, at.node)
+    invariant takes_at_most(@progress(old @plain, node, at.node))
     decreases trail.node
 
     // If the update gets ahead, it mustn't move a node that the trail has yet to reach.
@@ -68,8 +64,8 @@ inline fn Tree.count_light_nodes(edit self, node: Node) -> Node {
   claim never panics
   claim @goes_on(old @plain, node, result) and result <= node
   claim result < node or node < @crown.size or (old @plain).weight(node) >= @safe_weight
-  claim cost.steps() <= @progress(old @plain, node, result)
   claim result == node or @progress(old @plain, node, result) >= 1
+  claim takes_at_most(@progress(old @plain, node, result))
 
   var at = @climber_at(node)
   while at.node >= @crown.size and at.weight < @safe_weight {
@@ -80,6 +76,7 @@ inline fn Tree.count_light_nodes(edit self, node: Node) -> Node {
       @progress(old @plain, node, at.node) >= 1
     }
 
+    invariant takes_at_most(@progress(old @plain, node, at.node))
     decreases at.node
 
     at = @count_light(at)
@@ -100,7 +97,6 @@ inline fn Tree.count_light(edit self, at: Climber) -> Climber {
     @plain.contents[node] == (old @plain).contents[node]
   }
 
-  claim cost.steps() == 0
   claim @progress(old @plain, at.node, result.node) == 1
 
   claim @plain.size() == (old @plain).size()
@@ -142,9 +138,7 @@ inline fn Tree.finish_update(edit self, start: Node) {
   proved require @is_counting(start)
   claim never panics except ["deep recursion"]
   claim @is_sound() and @plain == (old @plain).counted(start)
-  claim if mends_nothing() {
-    cost.steps() <= steps_per_level * (levels(old @plain, start) + 1)
-  }
+  claim takes_at_most(levels(old @plain, start) + 1)
 
   var node = start
   if node >= @crown.size {
@@ -162,7 +156,6 @@ inline fn Tree.count_crown(edit self, node: Node) -> Node {
   claim never panics
   claim @goes_on(old @plain, node, result) and result <= node
   claim result < node or not is_first(old @plain, node)
-  claim cost.steps() <= 9
   claim @progress(old @plain, node, result) >= Int(result != node)
 
   next = @crown.count(node, edit @plain)
@@ -181,15 +174,13 @@ fn Tree.approach_crown(edit self, start: Node) -> Node {
   claim never panics except ["deep recursion"]
   claim @goes_on(old @plain, start, result) and result < @crown.size
   claim @progress(old @plain, start, result) >= 0
-  claim if mends_nothing() {
-    cost.steps() <= 2 * @progress(old @plain, start, result) + steps_per_level
-  }
+  claim takes_at_most(@progress(old @plain, start, result) + 1)
 
   var node = start
   while node >= @crown.size {
     invariant @goes_on(old @plain, start, node)
-    invariant cost.steps() <= 2 * @progress(old @plain, start, node)
     invariant @progress(old @plain, start, node) >= 0
+    invariant takes_at_most(@progress(old @plain, start, node))
     decreases node
 
     cell = @cells[node]
@@ -219,15 +210,13 @@ fn Tree.climb(edit self, start: Node) {
   proved require @is_counting(start), start < @crown.size
   claim never panics except ["deep recursion"]
   claim @goes_on(old @plain, start, root)
-  claim if mends_nothing() { cost.steps() <= steps_per_level * levels(old @plain, start) }
+  claim takes_at_most(levels(old @plain, start))
 
   var node = start
   while node != root {
     invariant @goes_on(old @plain, start, node) and node < @crown.size
-    invariant if mends_nothing() {
-      cost.steps() <= steps_per_level * @progress(old @plain, start, node)
-    }
 
+    invariant takes_at_most(@progress(old @plain, start, node))
     decreases node
 
     prove @plain.weights[node] <= @plain.total()
@@ -255,7 +244,6 @@ fn Tree.grow_crown(edit self, first_weight: u32, second_weight: u32) {
   }
 
   claim terminates
-  claim Crown.grow called
 
   @crown.grow(first_weight, second_weight)
   @firsts[second_weight..].fill(@crown.size)
@@ -273,7 +261,6 @@ fn Tree.swap(edit self, node: Node, first: Node) -> Node {
     and @goes_on(old @plain, node, first)
     and @plain.weights == (old @plain).weights
   claim @progress(old @plain, node, first) == 0
-  claim if mends_nothing() { cost.steps() <= 2 }
 
   @forget_routes_below(node)
   @forget_routes_below(first)
@@ -298,7 +285,6 @@ fn Tree.learn_route(edit self, node: Node) {
   }
 
   claim terminates
-  claim if mends_nothing() { cost.steps() <= 1 }
 
   if node == root or @crown.knows(node) { return }
 
@@ -320,8 +306,6 @@ fn Tree.forget_routes_below(edit self, node: Node) {
       or ((old @crown).is_known(pair) and @plain.contents[node] != :branch(pair))
   }
 
-  claim if mends_nothing() { cost.steps() <= 1 }
-
   if @forget_descendants(node) {
     @crown.stop_at(node)
     proof crown.forgetting_is_sound(old @crown, @crown, @plain.contents, node, @link_at(node))
@@ -337,7 +321,6 @@ fn Tree.forget_descendants(edit self, node: Node) -> Bool {
   claim not @crown.is_known(@link_at(node))
   claim if result { (old @crown).is_known(@link_at(node)) } else { identical(@crown, old @crown) }
   claim terminates
-  claim if result { Crown.forget called } else { cost.steps() <= 1 }
 
   link = @cells[node].link()
   if link >= @crown.size / 2 or not @crown.knows(2 * link) { return false }

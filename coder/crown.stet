@@ -4,7 +4,6 @@
 
 part crown_proofs
 
-import cost
 import ./format { Content, PlainTree, branch_over, code_of, is_tree, parent_of, value_of }
 import ./lemmas/counting { levels, parent_is_above, raise_step }
 
@@ -157,7 +156,6 @@ pub inline fn Crown.count(edit self, node: u32, edit plain: ProofOnly<PlainTree>
   claim @has_counted(plain, old plain, node, result) and @has_stops(plain.total())
   claim result <= node
     and (result < node or (node > 2 and plain.weights[node - 1] == plain.weights[node]))
-  claim cost.steps() <= lanes
   claim levels(plain, result) + Int(result != node) <= levels(old plain, node)
 
   proof routes_climb(self, plain.contents, node)

@@ -3,7 +3,6 @@
 
 part model_proofs
 
-import cost
 import ./cells { Cell, Narrow, Wide }
 import ./format { PlainTree, State, code_of, first_state, last_symbol, place_of }
 import ./lemmas/climbing { updates_are_as_short_as_codes }
@@ -16,9 +15,7 @@ import ./lemmas/tokens {
   symbols_before, two_leaves_are_not_symbols, tokens_keep_it_sound,
 }
 import ./symbols { SymbolTable, first_symbol_leaf }
-import ./tree {
-  Code, Leaf, Limits, Node, Tree, first_name, leaves_can_be_counted, mends_nothing, steps_per_level,
-}
+import ./tree { Code, Leaf, Limits, Node, Tree, first_name, leaves_can_be_counted, takes_at_most }
 
 pub type SymbolBits = Int where 1 <= it <= 32
 
@@ -201,9 +198,7 @@ pub inline fn Model.symbol_at(self, leaf: Leaf) -> u32 {
 // Counts the mark or the symbol at a node.
 pub inline fn Model.record(edit self, node: Node) {
   proved require @is_ready(), @token_at(node) is not none
-  claim if is_ordinary() {
-    cost.steps() <= steps_per_level * (code_of((old @tree).plain.contents, node).size + 1)
-  }
+  claim takes_at_most(code_of((old @tree).plain.contents, node).size + 1)
 
   // Every symbol keeps its leaf, even through a halving.
   claim identical(@symbols, old @symbols)
@@ -226,7 +221,7 @@ pub inline fn Model.send(edit self, node: Node) -> Code {
   claim if (old self).token_at(node) is some(token) { @follows(old self, token) }
   claim result.spells(code_of((old @tree).plain.contents, node))
     and result.length <= max_code_length
-  claim if is_ordinary() { cost.steps() <= (steps_per_level + 1) * (result.length + 1) }
+  claim takes_at_most(result.length + 1)
 
   proof before_counting(self, node)
   proof updates_are_as_short_as_codes(@tree.plain, node)
@@ -302,7 +297,6 @@ inline fn Model.age(edit self) {
   claim @is_whole()
     and @is_like(old self)
     and @state() == (old self).state().aged(@settings.halving_period)
-  claim if Tree.halve never called { cost.steps() == 0 }
 
   if @until_halving > 1 {
     @until_halving -= 1

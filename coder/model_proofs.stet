@@ -52,8 +52,6 @@ pub spec fn Model.follows(self, before: Model<C>, token: Token) -> Bool {
   @is_sound() and @is_like(before) and @state() == before.state().after(token, @settings)
 }
 
-spec fn is_ordinary() -> Bool { mends_nothing() and Tree.halve never called }
-
 pub spec fn Model.is_like(self, other: Model<C>) -> Bool {
   @settings == other.settings
     and @tree.max_total == other.tree.max_total

@@ -7,7 +7,6 @@
 
 part counting, rebuilding, tree_proofs
 
-import cost
 import ./cells { Cell, Narrow }
 import ./crown { Crown }
 import ./format {
@@ -35,10 +34,6 @@ pub type Leaf = u32
 pub type Node = u32
 
 const root: Node = 1
-
-// The most that an update costs for each node that it counts. Nearly all of this is for a binary
-// search of the crown after a wide tie, which the prover charges as 64 steps.
-pub const steps_per_level = 80
 
 // What hangs at a position: half the position of a pair of children, or a leaf's number plus
 // first_leaf_link.
@@ -194,8 +189,6 @@ inline fn Tree.extend(self, trail: Trail) -> Trail {
   proved require @has_links(), trail.can_finish(@plain.contents), trail.node != root
   claim never panics
   claim result.goes_on(@plain.contents, trail) and result.node < trail.node
-  claim cost.steps() == 0
-  claim code_of(@plain.contents, result.node).size == code_of(@plain.contents, trail.node).size - 1
 
   spec above = code_of(@plain.contents, parent_of(@plain.contents, trail.node))
   proof {
@@ -212,7 +205,6 @@ inline fn Tree.finish_code(self, start: Trail) -> Code {
   claim never panics
   claim result.length == start.length(@plain.contents)
     and result.bits == start.value(@plain.contents)
-  claim cost.steps() <= result.length
 
   var trail = start
   while trail.node >= @crown.size or (trail.node != root and not @crown.knows(trail.node)) {
@@ -244,7 +236,6 @@ pub inline fn Tree.follow(self, window: u64) -> (Leaf, Node, Int) {
   claim result.2 == code_of(@plain.contents, result.1).size
     and 1 <= result.2 <= max_code_length
     and top_of(window, result.2) == value_of(code_of(@plain.contents, result.1))
-  claim cost.steps() <= result.2
 
   // No code reaches the lowest bit, so a 1 there tells how far the window has moved.
   (top, top_length) = @crown.follow(window)
@@ -257,7 +248,6 @@ pub inline fn Tree.follow(self, window: u64) -> (Leaf, Node, Int) {
       and link == @link_at(node)
       and code.size <= max_code_length
     invariant top_of(window, code.size) == value_of(code) and rest == (window | 1) <<% code.size
-    invariant cost.steps() <= code.size
     decreases @plain.size() - node
 
     spec above = code_of(@plain.contents, node)

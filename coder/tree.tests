@@ -166,8 +166,7 @@ fn changes<T: Equal>(before: [T], after: [T]) -> Int {
   count
 }
 
-// A step is a route, or 16 bytes of a table, as it is in the claims about cost. This doesn't see a
-// write that changes nothing.
+// A step is a route, or 16 bytes of a table. This doesn't see a write that changes nothing.
 fn Tables.steps_to(self, after: Tables) -> Int {
   changes(@firsts, after.firsts).ceil_div(4)
     + changes(@routes, after.routes)
@@ -192,7 +191,7 @@ fn measure(leaves: u32, head_start: Int, next_leaf: fn(Int) -> Int) -> (Int, Int
   (bits, steps)
 }
 
-// The claims about cost leave out an update that mends these tables, so these tests measure that.
+// The claims on an update's steps leave out the mending of these tables, so these tests measure it.
 test "mending the crown takes little work while favorites climb through wide ties" {
   leaves = each(32, 128, 512)
   var rng = random.new(1)

@@ -119,10 +119,11 @@ spec fn Tree.goes_on(self, before: PlainTree, start: Int, next: Int) -> Bool {
   @is_counting(next) and @plain.counted(next) == before.counted(start)
 }
 
-// The update learns and forgets no route, and the crown doesn't grow. Those are what refill the
-// shortcuts and `firsts`.
-pub spec fn mends_nothing() -> Bool {
-  Crown.learn never called and Crown.forget never called and Crown.grow never called
+// An update counts one light node at a time, or up to ten of the crown's. It has done that at most
+// this often, and has settled at most as many of the crown's ties.
+pub spec fn takes_at_most(steps: Int) -> Bool {
+  Tree.count_light.calls.size + Tree.count_crown.calls.size <= steps
+    and Tree.swap.calls.size <= steps
 }
 
 // How many nodes an update has counted, to get from `start` to `next`.
