@@ -179,7 +179,6 @@ fn Tree.approach_crown(edit self, start: Node) -> Node {
   var node = start
   while node >= @crown.size {
     invariant @goes_on(old @plain, start, node)
-    invariant @progress(old @plain, start, node) >= 0
     invariant takes_at_most(@progress(old @plain, start, node))
     decreases node
 
@@ -228,7 +227,6 @@ fn Tree.climb(edit self, start: Node) {
 
     proof the_crown_is_shallow(self, node, node)
     @learn_route(node)
-    prove @is_counting(node)
     node = @count_crown(node)
   }
 }
@@ -289,7 +287,6 @@ fn Tree.learn_route(edit self, node: Node) {
   if node == root or @crown.knows(node) { return }
 
   proof parent_is_held(self, node)
-  proof code_extends_parents(@plain.contents, node)
 
   // allow(deep-input): each call is a level nearer the root, and the crown has at most max_depth.
   @learn_route(@parent_of(node))
@@ -324,8 +321,6 @@ fn Tree.forget_descendants(edit self, node: Node) -> Bool {
 
   link = @cells[node].link()
   if link >= @crown.size / 2 or not @crown.knows(2 * link) { return false }
-
-  prove every pair in 1..@crown.size / 2 { @link_at(branch_over(@plain.contents, pair)) == pair }
 
   @crown.forget(2 * link)
 

@@ -146,8 +146,6 @@ pub inline fn Decoder.next(edit self) -> Decoded fails Damage {
   claim never panics except ["deep recursion"]
 
   while not @reader.has_ended {
-    invariant symbols_of(@events) == symbols_of(old @events)
-      and @settings() == (old self).settings()
     decreases @reader.rest().size
 
     if @read_token() is some(decoded) { return decoded }

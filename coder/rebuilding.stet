@@ -72,9 +72,6 @@ fn Tree.settle(edit self) {
   }
 
   @resize_crown(@crown.first_within(@heavy_weight() - 1).round_up(2))
-  prove every node in 2..@plain.size() {
-    (old self).has_node(@plain, node) and @has_node(@plain, node)
-  }
 
   prove @has_room() and @has_nodes(@plain)
   @find_firsts()

@@ -66,7 +66,6 @@ pub inline fn SymbolTable.leaf_of(self, symbol: u32) -> Leaf? {
     decreases matches
 
     leaf = @leaf_at(bucket, matches.trailing_zeros())
-    proof places_number_the_leaves(bucket, matches.trailing_zeros(), @tags.size)
     prove @is_tagged(leaf)
     if @symbols[leaf] == symbol { return leaf }
     matches &= matches - 1

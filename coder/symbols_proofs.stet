@@ -90,14 +90,6 @@ spec fn nothing_held(size: Int) -> [u32?] {
   if size <= 0 { [] } else { nothing_held(size - 1) + [none] }
 }
 
-proof fn places_number_the_leaves(bucket: Int, way: Int, buckets: Int) {
-  require 0 <= bucket < buckets, 0 <= way < ways
-
-  spec leaf = first_symbol_leaf + way * buckets + bucket
-  claim first_symbol_leaf <= leaf < first_symbol_leaf + ways * buckets
-    and place_of(leaf, buckets) == (bucket, way)
-}
-
 proof fn held_leaves_count(held: [u32?], from: Int, to: Int) {
   require 0 <= from <= to <= held.size, every leaf in from..to { held[leaf] is not none }
   claim held.count(symbol => symbol is not none) >= to - from

@@ -217,13 +217,9 @@ pub proof fn merge_leaf(tree: PlainTree, before: PlainTree, waiting: Int, at: In
     heavier = ranked(before, waiting - 2, before.size())
     ranks_rise(before, heavier, before.size())
     if leaf <= heavier { ranks_rise(before, leaf, heavier) }
-    prove before.weights[leaf] <= before.weights[heavier]
-    prove weight <= leaves.weight(waiting - 2)
   }
 
   prove next.weights[at..2 * pair + 2] == [weight] + tree.weights[at + 1..2 * pair + 2]
-  prove next.weights[at..2 * pair + 2].sum() + leaves.weights[..waiting - 1].sum()
-    == leaves.weights.sum()
   prove 2 * pair < at or weight <= next.weight(2 * pair) + next.weight(2 * pair + 1)
 }
 

@@ -258,11 +258,7 @@ proof fn kraft(tree: PlainTree, codes: [List<Bool>], longest: Int, prefix: [Bool
   claim tip_sum(tree.contents, under, tree.leaf_count(), tree.size()) <= pow2(longest - prefix.size)
 
   leaf = leaf_with_code(tree, codes, prefix, tree.size())
-  if leaf != 0 or prefix.size == longest {
-    prove every at in 2..tree.size() {
-      at == leaf or tree.contents[at] is :branch(_) or not prefix.is_prefix_of(codes[at])
-    }
-  } else {
+  if leaf != 0 or prefix.size == longest {} else {
     kraft(tree, codes, longest, prefix + [false])
     kraft(tree, codes, longest, prefix + [true])
 

@@ -166,6 +166,5 @@ pub proof fn good_streams_are_read(read: [Event], rest: [Bool], sent: [Event], s
   }
 
   streams_read_one_way(read, sent, settings)
-  unfold is_damaged(tree, settings, before.size % 8, rest)
   if read.size != sent.size { the_next_event_follows(sent, read.size, settings) }
 }

@@ -151,15 +151,7 @@ pub proof fn the_next_event_follows(sent: [Event], count: Int, settings: Setting
     state_after(sent[..count], settings).tree.bits_for(sent[count], settings, before.size % 8)
   claim next.size >= 1 and (before + next).is_prefix_of(stream_of(sent, settings))
 
-  streams_grow(sent, count + 1, settings)
   every_state_is_sound(sent[..count], settings)
-  events_have_two_parts(
-    state_after(sent[..count], settings).tree,
-    sent[count],
-    settings,
-    before.size % 8,
-    [],
-  )
 }
 
 // Events whose bits start another stream are the first events of that stream.
