@@ -1,13 +1,23 @@
-// Room that the settings allow, and that a stream never uses, mustn't slow either end down.
+// Room that the settings allow, and that a stream never uses, mustn't slow any call down.
 
 import onepass { Decoder, Encoder, Settings }
 
+type Work = symbols | flushes | codebooks
+
+const rounds = 5
+const turns = 4000
+
 // Returns the quickest of several rounds, which leaves out first touches of memory and most noise.
-fn time_to_send(settings: Settings) -> Duration {
+fn time(work: Work, alphabet: u32, settings: Settings) -> Duration {
   var sender = Encoder.new(settings), receiver = Decoder.new(settings), quickest = 1h
-  for _ in 0..5 {
+  for _ in 0..rounds {
     start = Clock.monotonic()
-    for turn in 0..u32(20_000) { sender.put(turn % 7) }
+    for turn in 0..u32(turns) {
+      sender.put(turn * turn % alphabet)
+      if work is :flushes { receiver.push(sender.flush()) }
+      if work is :codebooks and turn % 20 == 0 { _ = (sender.codebook(), receiver.codebook()) }
+    }
+
     receiver.push(sender.flush())
     while receiver.next() is :symbol(_) {}
     quickest = min(quickest, Clock.monotonic() - start)
@@ -16,10 +26,28 @@ fn time_to_send(settings: Settings) -> Duration {
   quickest
 }
 
+// A stream has the same bytes at both of these settings.
+fn compare(alphabet: u32, tight: Settings, roomy: Settings) {
+  for work in Work.all {
+    expected = time(work, alphabet, tight)
+    actual = time(work, alphabet, roomy)
+    if actual > expected * 10 {
+      panic("{work} of {alphabet} took {actual} with {roomy}, against {expected} with {tight}")
+    }
+  }
+}
+
 fn main() {
-  tight = time_to_send(Settings { capacity: 7, halving_period: 2 })
-  roomy = time_to_send(Settings { capacity: 1 << 26, halving_period: 2 })
-  if roomy > tight * 10 {
-    panic("seven symbols took {roomy} with spare capacity, against {tight}")
+  unreached_period = 4 * rounds * turns
+  for alphabet in [u32(1), 7, 41] {
+    for halving_period in [1, 2, 64, 5000, unreached_period] {
+      tight = Settings { capacity: alphabet, halving_period }
+      compare(alphabet, tight, Settings { ..tight, capacity: 1 << 26 })
+    }
+
+    for capacity in [1, 5, 100] {
+      tight = Settings { capacity, halving_period: unreached_period }
+      compare(alphabet, tight, Settings { ..tight, halving_period: 1 << 29 })
+    }
   }
 }
