@@ -11,6 +11,7 @@ pub fn Tree.halve(edit self) {
 
   // No position gets heavier, so every heavy node lands inside the crown.
   proof halving_is_sound(@plain)
+  proof unused_firsts_come_last(self)
   @gather_halved_leaves()
   @merge_gathered_leaves()
   @plain = proof_only(@plain.halved())
@@ -39,6 +40,7 @@ pub fn Tree.copy_for(
     and result.names == names
 
   var tree = Tree<C>.new(limits)
+  proof unused_firsts_come_last(tree)
   tree.leaf_count = @leaf_count
   tree.plain = @plain
   tree.names = names
@@ -64,6 +66,7 @@ fn Tree.settle(edit self) {
   proved require @can_rebuild(),
     @can_hold(@plain),
     every node in 2..@plain.size() { @has_node(@plain, node) }
+  proved require @has_unused_firsts_last()
   claim never panics
   claim @is_sound()
 
@@ -180,8 +183,10 @@ fn Tree.merge_gathered_leaves(edit self) {
   proof merge_bounds(built, @plain, next_leaf - 1, 1)
 }
 
+// The table is sized for the heaviest tree that the limits allow, so this only visits the weights
+// that the tree has now, or had before.
 fn Tree.find_firsts(edit self) {
-  proved require @has_room(), @has_nodes(@plain), @plain.is_sound()
+  proved require @has_room(), @has_nodes(@plain), @plain.is_sound(), @has_unused_firsts_last()
   claim never panics
   claim @has_firsts()
 
@@ -192,6 +197,7 @@ fn Tree.find_firsts(edit self) {
 
     // The weights before this one are done.
     invariant every done in 0..weight { @is_first_within(@firsts[done], done) }
+    invariant every later in weight..@firsts.size { @firsts[later] == (old @firsts)[later] }
 
     while first > @crown.size and @cells[first - 1].weight() <= weight {
       invariant @crown.size <= first <= @plain.size()
@@ -200,6 +206,7 @@ fn Tree.find_firsts(edit self) {
       first -= 1
     }
 
+    if first == root + 1 and @firsts[weight] == first { return }
     @firsts[weight] = first
   }
 }

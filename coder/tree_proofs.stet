@@ -81,6 +81,18 @@ spec fn Tree.has_firsts(self) -> Bool {
   every weight in 0..@firsts.size { @is_first_within(@firsts[weight], weight) }
 }
 
+// Once the table says that no node outweighs some weight, it says so of every greater one.
+spec fn Tree.has_unused_firsts_last(self) -> Bool {
+  every greater in 0..@firsts.size {
+    every weight in 0..greater { @firsts[weight] != root + 1 or @firsts[greater] == root + 1 }
+  }
+}
+
+proof fn unused_firsts_come_last<C: Cell>(tree: Tree<C>) {
+  require tree.is_sound()
+  claim tree.has_unused_firsts_last()
+}
+
 // The crown is no larger than it has to be, and outweighs safe_weight.
 spec fn Tree.has_crown(self) -> Bool {
   @crown.follows(@plain.contents)
