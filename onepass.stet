@@ -5,7 +5,7 @@
 
 pub module
 
-import ./coder/decoder { decoders_follow_the_format, decoders_read_good_streams, too_long }
+import ./coder/decoder { decoders_follow_the_format, decoders_read_good_streams }
 import ./coder/encoder
 import ./coder/format { Stream, are_sendable, events_of, has_end, stream_of, symbols_of, unpacked }
 import ./coder/lemmas/limits {
@@ -92,7 +92,7 @@ pub fn decode(bytes: [u8], settings: Settings = Settings {}) -> List<u32> fails 
 
   claim if succeeds { result.size <= 8 * bytes.size }
   claim terminates
-  claim never panics except ["deep recursion", too_long]
+  claim never panics except ["deep recursion"]
 
   // A code is at least a bit long.
   bits = 8 * bytes.size

@@ -51,6 +51,7 @@ pub type Decoder {
   claim @model.state() == state_after(@events, @model.settings())
   claim @model.can_be(:receiver) and are_sendable(@events, @model.settings())
   claim @reader.has_ended == has_end(@events)
+  claim @reader.bytes_dropped + @reader.input.size == @received.size
   claim @reader.position % 8 == stream_of(@events, @model.settings()).size % 8
 
 pub spec fn Decoder.settings(self) -> Settings { @model.settings() }
@@ -128,6 +129,7 @@ pub fn Decoder.push(edit self, bytes: [u8]) {
     and @reader.position % 8 == old @reader.position % 8
   claim @received == old @received + bytes
   claim never panics except [too_long]
+  claim before too_long() { old @received.size > 1 << 59 }
 
   @reader.push(bytes)
   @received = proof_only(@received + bytes)
@@ -266,7 +268,9 @@ fn Reader.unread(self) -> [u8] { @input[@position / 8..] }
 fn Reader.push(edit self, bytes: [u8]) {
   claim @unread() == (old self).unread() + bytes and @position % 8 == old @position % 8
   claim @rest() == (old self).rest() + unpacked(bytes)
+  claim @bytes_dropped + @input.size == old @bytes_dropped + old @input.size + bytes.size
   claim never panics except [too_long]
+  claim before too_long() { old @bytes_dropped + old @input.size > 1 << 59 }
 
   // Waiting until half has been read keeps the moving of bytes linear in the stream's size.
   bytes_read = @position / 8
