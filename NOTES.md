@@ -17,7 +17,8 @@ SPEC.md leaves these open. Each answer is part of the stream's format, so changi
 
 ## Other rules
 - Halving rounds up, so it never drops a symbol.
+- A halving's time depends on the tree and its counts, and not on capacity that's unused.
 - A flush sends nothing if no symbol has been put since the last one.
 - `decode` takes exactly one whole stream. It fails on one that stops at a flush, and on bytes after the end.
-- A Decoder takes at most 2^59 bytes in one stream, and panics after that.
+- A Decoder takes 2^59 bytes in one stream, and may panic after that.
 - Once a Decoder has reported the end or damage, it reports the same at every later call.
