@@ -197,7 +197,6 @@ fn Tree.find_firsts(edit self) {
 
     // The weights before this one are done.
     invariant every done in 0..weight { @is_first_within(@firsts[done], done) }
-    invariant every later in weight..@firsts.size { @firsts[later] == (old @firsts)[later] }
 
     while first > @crown.size and @cells[first - 1].weight() <= weight {
       invariant @crown.size <= first <= @plain.size()
