@@ -1,10 +1,7 @@
 # Notes
 
 ## Open questions
-SPEC.md leaves these open. Each answer is part of the stream's format, so changing one later changes the bytes.
-- **What count does a symbol get when it pushes out a rare one?** Here it gets the rare one's count plus one. If it started at 1, it would be the next to leave, and a full tree would be slow to learn a new vocabulary.
-- **Is the escape one of the "current counts"?** Here it is, and so is the mark that flushes or ends a stream. Each is counted as it's used, so the escape is cheap while new symbols are common.
-- **How do the ends agree on their settings?** Here that's up to the caller. A stream has no header and no checksum, so other settings or damaged bytes can decode to wrong symbols with no failure.
+- **Are the block size and the restart interval among the "other settings" that stop a checked receiver?** Here they are, since an entry point that differs in either can only be from another stream. So entry points carry both.
 
 ## Rules that must always hold
 1. I get back exactly the symbols that I sent, however the bytes were split on the way.
@@ -15,10 +12,25 @@ SPEC.md leaves these open. Each answer is part of the stream's format, so changi
 6. An ordinary update takes time proportional to the code's length, however many symbols have the same count.
 7. No bytes can crash the decoder, and a stream that was cut short is never taken for a whole one.
 
+Those hold for checked streams too, except that a restart empties the tree. And in a checked stream:
+
+8. Whatever is flipped, lost, repeated or reordered, each symbol that I get is the one sent at that position, and each one passed over is in exactly one gap. Only damage that passes the check is excepted.
+9. A damaged block costs me nothing before it, and nothing from the next intact entry point on.
+10. No choice of symbols can pass for a block.
+11. A block adds at most 24 bytes and 1% to its coded symbols, and an entry point 16 bytes more.
+
 ## Other rules
 - Halving rounds up, so it never drops a symbol.
-- A halving's time depends on the tree and its counts, and not on capacity that's unused.
+- A halving's time depends on the tree and its counts, and not on capacity that's unused. So does a restart's.
 - A flush sends nothing if no symbol has been put since the last one.
 - `decode` takes exactly one whole stream. It fails on one that stops at a flush, and on bytes after the end.
 - A Decoder takes 2^59 bytes in one stream, and may panic after that.
 - Once a Decoder has reported the end or damage, it reports the same at every later call.
+
+In a checked stream:
+- A restart empties the tree when the next symbol comes, so until then a codebook lists the old tree. The interval starts again at each restart, including one that was asked for.
+- Closing a block counts nothing in the tree, so the halving period counts only symbols.
+- Before its first entry point, a receiver lists the starting tree.
+- A receiver refuses a capacity that's too large even if the first entry point is the end, and before it reports any gap. It hands back the bytes from that entry point on.
+- If a block passes the check and its codes can't be read, the rest of it is lost, as a damaged block is.
+- Reading a whole message skips noise and repeats before the end, as a receiver does. If another stream cuts it short, that's a missing end.
