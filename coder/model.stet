@@ -7,7 +7,7 @@ import ./cells { Cell, Narrow, Wide }
 import ./format { PlainTree, State, code_of, first_state, last_symbol, place_of }
 import ./lemmas/climbing { updates_are_as_short_as_codes }
 import ./lemmas/codes { max_code_length }
-import ./lemmas/growing { renamed, renaming_is_sound, splitting_is_sound }
+import ./lemmas/growing { first_tree_is_sound, renamed, renaming_is_sound, splitting_is_sound }
 import ./lemmas/counting { counting_is_sound }
 import ./lemmas/halving { halving_is_sound }
 import ./lemmas/tokens {
@@ -63,6 +63,18 @@ pub fn AnyModel.new(settings: Settings, role: Role) -> AnyModel {
 
   if settings.tree_limits().fit_narrow_cells() { return :narrow(Model<Narrow>.new(settings, role)) }
   :wide(Model<Wide>.new(settings, role))
+}
+
+pub fn AnyModel.restart(edit self) {
+  proved require @can_be(:receiver)
+  claim never panics
+  claim @can_be(:receiver) and @can_be(:sender) == (old self).can_be(:sender)
+  claim @settings() == (old self).settings() and @state() == first_state(@settings())
+
+  match edit self {
+    :narrow(narrow) => narrow.restart()
+    :wide(wide) => wide.restart()
+  }
 }
 
 pub fn AnyModel.codebook(self) -> List<Entry> {
@@ -305,6 +317,36 @@ inline fn Model.age(edit self) {
     @tree.halve()
     @until_halving = @settings.halving_period
   }
+}
+
+// Forgets every symbol. They're removed one by one, since clearing the tables would take as long
+// for a few symbols as for a full tree.
+fn Model.restart(edit self) {
+  proved require @is_lasting()
+  claim never allocates
+  claim never panics
+  claim @is_lasting() and @is_like(old self) and @state() == first_state(@settings)
+
+  for node in 2..2 * @tree.leaf_count {
+    invariant @symbols.is_sound() and @symbols.held.size == (old @symbols).held.size
+    invariant @symbols.count() == (old @symbols).count() - symbols_before(@tree.plain, node)
+    invariant every leaf in 0..@symbols.held.size {
+      @symbols.held[leaf]
+        == if (old @symbols).held[leaf] is some(symbol) and @place_of(:symbol(symbol)) >= node {
+          some(symbol)
+        } else {
+          none
+        }
+    }
+
+    proof numbers_tell_tokens(old self, node)
+    if @tree.leaf_at(node) is some(leaf) and leaf >= first_symbol_leaf { @symbols.remove(leaf) }
+  }
+
+  proof two_leaves_are_not_symbols(@tree.plain, @tree.plain.size())
+  proof first_tree_is_sound()
+  @tree.restart()
+  @until_halving = @settings.halving_period
 }
 
 // Lists every leaf, in the order of their codes.

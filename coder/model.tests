@@ -95,3 +95,23 @@ test "admitting symbols never allocates, even if they all overflow one bucket" {
   colliding = List.filled_by(300, hash => u32(hash) *% 0x0e8b_2f51)
   expect sim.bytes_allocated(() => model.see(colliding)) == 0
 }
+
+// With a shift of 0, the symbols all overflow one bucket.
+test "after a restart, a model goes on as a new one does" (first: List<u8>, second: List<u8>) {
+  settings = Settings { capacity: each(1, 5, 40), halving_period: each(3, 1000) }
+  shift = each(0, 24)
+  var restarted = Model<Narrow>.new(settings), fresh = Model<Narrow>.new(settings)
+  for _ in 0..5 {
+    restarted.see(first.map(hash => with_hash(u32(hash) << shift)))
+  }
+
+  restarted.restart()
+  expect restarted.codebook() == fresh.codebook()
+
+  symbols = (second + first).map(hash => with_hash(u32(hash) << shift))
+  restarted.see(symbols)
+  fresh.see(symbols)
+  expect restarted.codebook() == fresh.codebook()
+}
+
+fn with_hash(hash: u32) -> u32 { hash *% 0x0e8b_2f51 }

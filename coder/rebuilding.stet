@@ -19,6 +19,24 @@ pub fn Tree.halve(edit self) {
   @settle()
 }
 
+// Goes back to the tree that `new` returns, and only visits the nodes and weights that are in use.
+pub fn Tree.restart(edit self) {
+  claim never allocates
+  proved require @is_sound()
+  claim never panics
+  claim @is_sound() and @plain == first_tree() and @names.size == (old @names).size
+  claim every leaf in 0..@names.size { @names[leaf] == first_name(leaf) }
+
+  @crown.reset(2)
+  @cells[root + 1..=@last_node()].fill(C.of(0, 0))
+  @leaf_count = 2
+  @plain = proof_only(first_tree())
+  @names = proof_only(range_list(0, @names.size).map(leaf => first_name(leaf)))
+  @set(2, @leaf_link(0), 1)
+  @set(3, @leaf_link(1), 1)
+  @settle()
+}
+
 // Returns a copy that's made for other limits, with a new number for the leaf at each node.
 pub fn Tree.copy_for(
   self,

@@ -73,6 +73,19 @@ test "the tree is optimal for a plain list of counts after every step" (steps: L
   }
 }
 
+test "a restart leaves the starting tree, however large the crown was" (seed: u32) {
+  var tree = new_tree(12, 200, each(2, 5, 3000)), rng = random.new(seed)
+  for _ in 0..3 {
+    for _ in 0..rng.below(11) { tree.add_next() }
+    for _ in 0..rng.below(150) { tree.see(u32(rng.below(tree.leaf_count))) }
+    expect_sound(tree)
+
+    tree.restart()
+    expect tree.counts() == [1, 1] and tree.code_of(0) == Code { bits: 0, length: 1 }
+    expect_sound(tree)
+  }
+}
+
 // An update takes a step for each node above the leaf's new place, so this limits its work.
 test "an update never climbs a longer path than the code that was sent" (seed: u32) {
   var tree = new_tree(100, 1200, each(10, 1200)), rng = random.new(seed)
