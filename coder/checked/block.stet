@@ -1,0 +1,114 @@
+// What a checked stream's blocks hold, and how that's laid out and checked. See CHECKED.md.
+
+import crc
+import ../model { Capacity, HalvingPeriod, Settings, SymbolBits }
+
+pub const max_block_size = 1 << 16
+
+pub type BlockSize = Int where 1 <= it <= max_block_size
+pub type RestartInterval = Int where 1 <= it <= 1 << 30
+
+// What a checked sender takes beside its Settings.
+pub data Framing {
+  stream_number: u32 = 0,                       // Tells this stream from others on its channel.
+  block_size: BlockSize = 1 << 12,              // The most symbols in a block.
+  restart_interval: RestartInterval = 1 << 16,  // The most symbols between restarts.
+}
+
+// All that an entry point says about its stream.
+pub data Setup { settings: Settings, framing: Framing }
+
+// How many symbols of the stream come before some point.
+pub type Position = Int where it >= 0
+
+pub type Count = Int where 0 <= it <= max_block_size
+
+pub data Block {
+  setup: Setup,
+  is_entry_point: Bool,
+  position: Position,
+  count: Count,  // Only the end has no symbols.
+  codes: List<u8>,
+} where position <= Int.max_value() - count and (is_entry_point or count > 0)
+
+// What a block that isn't an entry point takes from the one before it.
+pub data Link { setup: Setup, check: u32 }
+
+const follower_kind: u8 = 0
+const entry_kind: u8 = 1
+const end_kind: u8 = 2
+
+const header_size = 15
+const setup_size = 15
+const check_size = 4
+
+// Returns the block's body and its check. Only a block that isn't an entry point uses last_check.
+pub fn Block.write(self, last_check: u32) -> (List<u8>, u32) {
+  var body = List<u8>()
+  body.push(
+    if @count == 0 { end_kind } else if @is_entry_point { entry_kind } else { follower_kind }
+  )
+  body.put_le32(@setup.framing.stream_number)
+  body.put_le64(u64(@position))
+  body.put_le16(if @count == 0 { 0 } else { u16(@count - 1) })
+  if @is_entry_point { @setup.write(edit body) }
+  body.extend(@codes)
+
+  check = crc.crc32c(if @is_entry_point { 0 } else { last_check }, body)
+  body.put_le32(check)
+  (body, check)
+}
+
+fn Setup.write(self, edit body: List<u8>) {
+  body.push(u8(@settings.symbol_bits))
+  body.put_le32(u32(@settings.capacity))
+  body.put_le32(u32(@settings.halving_period))
+  body.put_le16(u16(@framing.block_size - 1))
+  body.put_le32(u32(@framing.restart_interval))
+}
+
+// Returns the block and its check, if it's an intact entry point or was written to follow `link`.
+pub fn Block.read(body: [u8], link: Link?) -> (Block, u32)? {
+  kind = try body.first()
+  is_entry_point = kind != follower_kind
+  codes_start = header_size + if is_entry_point { setup_size } else { 0 }
+  codes_end = body.size - check_size
+  if kind > end_kind or codes_end < codes_start { return none }
+
+  check = body.load_le32(codes_end)
+  last_check = if is_entry_point { 0 } else { (try link).check }
+  if check != crc.crc32c(last_check, body[..codes_end]) { return none }
+
+  stream_number = body.load_le32(1)
+  setup = if is_entry_point {
+    try Setup.read(body[header_size..codes_start], stream_number)
+  } else {
+    (try link).setup
+  }
+
+  position = body.load_le64(5)
+  count = if kind == end_kind { 0 } else { Int(body.load_le16(13)) + 1 }
+  if stream_number != setup.framing.stream_number or position > Int.max_value() - count {
+    return none
+  }
+
+  codes = copy body[codes_start..codes_end]
+  (Block { setup, is_entry_point, position: Int(position), count, codes }, check)
+}
+
+fn Setup.read(bytes: [u8], stream_number: u32) -> Setup? {
+  require bytes.size == setup_size
+
+  Setup {
+    settings: Settings {
+      symbol_bits: try SymbolBits.of(bytes[0]),
+      capacity: try Capacity.of(bytes.load_le32(1)),
+      halving_period: try HalvingPeriod.of(bytes.load_le32(5)),
+    },
+    framing: Framing {
+      stream_number,
+      block_size: Int(bytes.load_le16(9)) + 1,
+      restart_interval: try RestartInterval.of(bytes.load_le32(11)),
+    },
+  }
+}
