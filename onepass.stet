@@ -5,6 +5,8 @@
 
 pub module
 
+import ./coder/checked/block
+import ./coder/checked/sending
 import ./coder/decoder { decoders_follow_the_format, decoders_read_good_streams }
 import ./coder/encoder
 import ./coder/format { Stream, are_sendable, events_of, has_end, stream_of, symbols_of, unpacked }
@@ -30,6 +32,12 @@ pub type SymbolTooWide = encoder.SymbolTooWide
 pub type Decoder = decoder.Decoder
 pub type Decoded = decoder.Decoded
 pub type Damage = decoder.Damage
+
+pub type Framing = block.Framing
+pub type BlockSize = block.BlockSize
+pub type RestartInterval = block.RestartInterval
+
+pub type CheckedEncoder = sending.CheckedEncoder
 
 // The bytes are less than one whole stream, or more by this many.
 pub type WrongSize = truncated | trailing_bytes(Int)

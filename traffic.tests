@@ -2,6 +2,7 @@
 // time.
 
 import random
+import ./coder/checked/block { Framing }
 import ./coder/model { Settings, SymbolBits }
 
 type SmallCapacity = Int where 1 <= it <= 24
@@ -23,4 +24,31 @@ pub fn Traffic.symbols(self) -> List<u32> {
   var rng = random.new(@seed)
   alphabet = List.filled_by(1 + rng.below(3 * @capacity), _ => u32(rng.below(1 << @symbol_bits)))
   List.filled_by(rng.below(250), _ => alphabet[rng.below(1 + rng.below(alphabet.size))])
+}
+
+pub type Call = put(u32) | flush | restart
+
+// Blocks and intervals from one symbol to more than a batch.
+pub fn Traffic.framing(self) -> Framing {
+  var rng = random.new(Int(@seed) + 1)
+  Framing {
+    stream_number: u32(rng.below(1 << rng.below(33))),
+    block_size: 1 + rng.below(1 << rng.below(9)),
+    restart_interval: 1 + rng.below(1 << rng.below(10)),
+  }
+}
+
+// The symbols, with flushes and restarts among them, which may come several in a row.
+pub fn Traffic.calls(self) -> List<Call> {
+  var rng = random.new(Int(@seed) + 2), calls = List<Call>()
+  rarity = 4 << rng.below(7)
+  for symbol in @symbols() {
+    while rng.below(rarity) == 0 {
+      calls.push(if rng.below(2) == 0 { :flush } else { :restart })
+    }
+
+    calls.push(:put(symbol))
+  }
+
+  calls
 }

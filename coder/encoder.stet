@@ -12,7 +12,7 @@ import ./writer { Writer, max_writes }
 
 // Symbols wait until there are this many, or their bytes are asked for. What a batch needs from
 // memory can then be fetched all at once. A symbol takes up to three of the Writer's max_writes.
-const batch_size = 64
+pub const batch_size = 64
 
 pub data SymbolTooWide { symbol: u32, symbol_bits: Int }
 
@@ -169,9 +169,10 @@ fn Output.write_symbols(edit self, symbols: [u32]) {
   claim symbols.size > 0 or @writer.held_back() <= (old @writer).held_back()
   claim never panics except ["deep recursion"]
 
+  sent: ProofOnly<List<Bool>> = proof_only(unpacked(@sent))
   match edit @model {
-    :narrow(narrow) => write_symbols(edit @writer, edit narrow, symbols, @events, @sent)
-    :wide(wide) => write_symbols(edit @writer, edit wide, symbols, @events, @sent)
+    :narrow(narrow) => write_symbols(edit @writer, edit narrow, symbols, @events, sent)
+    :wide(wide) => write_symbols(edit @writer, edit wide, symbols, @events, sent)
   }
 
   @events = proof_only(@events + events_of(symbols))
@@ -184,9 +185,10 @@ fn Output.write_mark(edit self, is_end: Bool) {
   claim @writer.held_back() == 0
   claim never panics except ["deep recursion"]
 
+  sent: ProofOnly<List<Bool>> = proof_only(unpacked(@sent))
   match edit @model {
-    :narrow(narrow) => write_mark(edit @writer, edit narrow, is_end, @events, @sent)
-    :wide(wide) => write_mark(edit @writer, edit wide, is_end, @events, @sent)
+    :narrow(narrow) => write_mark(edit @writer, edit narrow, is_end, @events, sent)
+    :wide(wide) => write_mark(edit @writer, edit wide, is_end, @events, sent)
   }
 
   @events = proof_only(@events + [mark_event(is_end)])
@@ -206,19 +208,25 @@ spec fn mark_event(is_end: Bool) -> Event {
   if is_end { :end } else { :flush }
 }
 
-spec fn has_written<C: Cell>(writer: Writer, model: Model<C>, events: [Event], sent: [u8]) -> Bool {
+// `sent` is the bits that have left the writer.
+pub spec fn has_written<C: Cell>(
+  writer: Writer,
+  model: Model<C>,
+  events: [Event],
+  sent: [Bool],
+) -> Bool {
   model.is_lasting()
     and model.is_sender()
     and model.state() == state_after(events, model.settings)
-    and unpacked(sent) + writer.pending() == stream_of(events, model.settings)
+    and sent + writer.pending() == stream_of(events, model.settings)
 }
 
-simd fn write_symbols<C: Cell>(
+pub simd fn write_symbols<C: Cell>(
   edit writer: Writer,
   edit model: Model<C>,
   symbols: [u32],
   events: ProofOnly<List<Event>>,
-  sent: ProofOnly<List<u8>>,
+  sent: ProofOnly<List<Bool>>,
 ) {
   require symbols.size <= batch_size
   proved require has_written(writer, model, events, sent), writer.room() == max_writes
@@ -253,7 +261,7 @@ inline fn write_symbol<C: Cell>(
   symbol: u32,
   guess: Leaf,
   events: ProofOnly<List<Event>>,
-  sent: ProofOnly<List<u8>>,
+  sent: ProofOnly<List<Bool>>,
 ) {
   proved require has_written(writer, model, events, sent), writer.room() >= 3
   proved require symbol < 1 << model.settings.symbol_bits, model.can_guess(guess)
@@ -281,7 +289,7 @@ fn write_mark<C: Cell>(
   edit model: Model<C>,
   is_end: Bool,
   events: ProofOnly<List<Event>>,
-  sent: ProofOnly<List<u8>>,
+  sent: ProofOnly<List<Bool>>,
 ) {
   proved require has_written(writer, model, events, sent), writer.room() == max_writes
   claim has_written(writer, model, events + [mark_event(is_end)], sent)

@@ -46,6 +46,12 @@ pub fn PlainSender.flush(edit self) {
 
 pub fn PlainSender.finish(edit self) { @write(@code(:mark) + "1") }
 
+// This is for a checked stream, whose blocks end without a mark.
+pub fn PlainSender.take_padded(edit self) -> List<u8> {
+  @spare_bits = 0
+  @bytes.take()
+}
+
 pub fn PlainSender.codebook(self) -> List<Entry> {
   var entries = List<Entry>()
   for node in @nodes {
