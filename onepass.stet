@@ -6,6 +6,7 @@
 pub module
 
 import ./coder/checked/block
+import ./coder/checked/receiving
 import ./coder/checked/sending
 import ./coder/decoder { decoders_follow_the_format, decoders_read_good_streams }
 import ./coder/encoder
@@ -38,6 +39,11 @@ pub type BlockSize = block.BlockSize
 pub type RestartInterval = block.RestartInterval
 
 pub type CheckedEncoder = sending.CheckedEncoder
+
+pub type CheckedDecoder = receiving.CheckedDecoder
+pub type Received = receiving.Received
+pub type Gap = receiving.Gap
+pub type CapacityTooLarge = receiving.CapacityTooLarge
 
 // The bytes are less than one whole stream, or more by this many.
 pub type WrongSize = truncated | trailing_bytes(Int)

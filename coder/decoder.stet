@@ -203,7 +203,7 @@ type Position = Int where 0 <= it <= 1 << 59
 // Damage couldn't say where it was, in bits, if a stream were much longer.
 pub fn too_long() -> never { panic("a stream has at most 2^59 bytes") }
 
-type Reader {
+pub type Reader {
   input: List<u8> = [],
   position: Position = 0,       // In bits, from the start of input.
   bytes_dropped: Position = 0,  // How much of the stream came before input.
@@ -261,6 +261,18 @@ spec fn Reader.is_at<C: Cell>(self, model: Model<C>, token: Token, code_end: Int
     and leads_to(model.tree.plain, model.settings, token, @rest())
     and code_end == @position + model.tree.plain.code_for(token).size
     and @position < code_end <= @position + 64
+}
+
+pub fn Reader.of(take input: List<u8>) -> Reader { Reader { input } }
+
+// Reads a symbol of a checked block, and returns none if anything else comes next.
+pub inline fn Reader.read_symbol(edit self, edit model: AnyModel) -> u32? {
+  token = match edit model {
+    :narrow(narrow) => @read_token(edit narrow) catch _ { return none }
+    :wide(wide) => @read_token(edit wide) catch _ { return none }
+  }
+
+  if token is some(:symbol(symbol)) { symbol } else { none }
 }
 
 fn Reader.unread(self) -> [u8] { @input[@position / 8..] }

@@ -31,6 +31,11 @@ pub data Block {
   codes: List<u8>,
 } where position <= Int.max_value() - count and (is_entry_point or count > 0)
 
+// Whether a receiver that expects the symbol at this position can use the block.
+pub fn Block.can_come_at(self, position: Position) -> Bool {
+  if @is_entry_point { @position >= position } else { @position == position }
+}
+
 // What a block that isn't an entry point takes from the one before it.
 pub data Link { setup: Setup, check: u32 }
 

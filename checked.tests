@@ -1,0 +1,186 @@
+// The cases that checked streams were asked for with.
+
+import random
+import sim
+import ./onepass {
+  CapacityTooLarge, CheckedDecoder, CheckedEncoder, Entry, Framing, Gap, Received, Settings,
+}
+import ./receipts { blocks_in, receive, received_from }
+
+const small = Framing { stream_number: 7, block_size: 2, restart_interval: 4 }
+
+fn stream(sent: [u32], settings: Settings = Settings {}, framing: Framing = small) -> List<u8> {
+  var sender = CheckedEncoder.new(settings, framing)
+  for symbol in sent { sender.put(symbol) }
+  sender.finish()
+}
+
+// The stream of the symbols 10 to 19 has the blocks A to E, and the end, Z.
+fn blocks(names: Str) -> List<u8> {
+  all = blocks_in(stream(List.filled_by(10, at => u32(10 + at))))
+  expect all.size == 6
+  names.bytes.map(name => all["ABCDEZ".find(name) else panic("no block has that name")]).join([])
+}
+
+fn symbols(first: u32, last: u32) -> List<Received> {
+  List.filled_by(last - first + 1, at => Received.symbol(first + u32(at)))
+}
+
+fn gap(position: Int, count: Int) -> List<Received> { [:gap(Gap { position, count })] }
+
+fn expect_received(bytes: [u8], expected: [Received]) {
+  for piece_size in [1, 7, bytes.size] { expect received_from(bytes, piece_size) == expected }
+}
+
+fn flipped(bytes: [u8], bit: Int) -> List<u8> {
+  var changed = copy bytes
+  changed[bit / 8] ^= u8(1) << (bit % 8)
+  changed
+}
+
+fn symbols_in(codebook: [Entry]) -> List<u32> {
+  codebook.filter_map(entry => if entry.token is :symbol(symbol) { symbol } else { none }).sorted()
+}
+
+test "a whole stream gives its symbols and the end" {
+  expect_received(blocks("ABCDEZ"), symbols(10, 19) + [:end])
+  expect_received(blocks("ABCDE"), symbols(10, 19) + [:needs_input])
+}
+
+test "a block's symbols come with its last byte" {
+  var receiver = CheckedDecoder.new()
+  for index, name in ["A", "B", "C"] {
+    bytes = blocks(name)
+    for byte in bytes[..bytes.size - 1] { expect receive(edit receiver, [byte]) == [:needs_input] }
+    expect receive(edit receiver, bytes.last_items(1))
+      == symbols(u32(10 + 2 * index), u32(11 + 2 * index)) + [:needs_input]
+  }
+}
+
+test "a restart empties both trees when the next symbol comes" {
+  var sender = CheckedEncoder.new(Settings {}, small), receiver = CheckedDecoder.new()
+  expect receiver.codebook() == sender.codebook()
+  receiver.push(blocks("ABCDEZ"))
+  for symbol in u32(10)..20 {
+    sender.put(symbol)
+    expect receiver.next() == :symbol(symbol) and receiver.codebook() == sender.codebook()
+    if symbol == 13 { expect symbols_in(sender.codebook()) == [10, 11, 12, 13] }
+    if symbol == 14 { expect symbols_in(sender.codebook()) == [14] }
+  }
+
+  expect receiver.next() == :end and receiver.codebook() == sender.codebook()
+}
+
+test "a damaged block costs the symbols up to the next entry point" {
+  (a, b, rest) = (blocks("A"), blocks("B"), blocks("CDEZ"))
+  without_b = symbols(10, 11) + gap(2, 2) + symbols(14, 19) + [:end]
+  for bit in 0..8 * b.size { expect_received(a + flipped(b, bit) + rest, without_b) }
+  for size in 0..b.size { expect_received(a + b[..size] + rest, without_b) }
+}
+
+test "a damaged first block or a late join is a gap from 0" {
+  (a, b, rest) = (blocks("A"), blocks("B"), blocks("CDEZ"))
+  from_c = gap(0, 4) + symbols(14, 19) + [:end]
+  for bit in 0..8 * a.size { expect_received(flipped(a, bit) + b + rest, from_c) }
+  for start in 1..a.size + b.size { expect_received((a + b)[start..] + rest, from_c) }
+}
+
+test "lost blocks make one gap" {
+  expect_received(blocks("ADEZ"), symbols(10, 11) + gap(2, 6) + symbols(18, 19) + [:end])
+  expect_received(blocks("ABCDZ"), symbols(10, 17) + gap(8, 2) + [:end])
+  expect_received(blocks("Z"), gap(0, 10) + [:end])
+}
+
+test "noise, repeats and late blocks are skipped" {
+  set_time_limit(120s)
+  var rng = random.new(1)
+  noise = List.filled_by(1_000_000, _ => u8(rng.below(256)))
+  expect_received(blocks("ABB") + noise + blocks("CDAEZ"), symbols(10, 19) + [:end])
+  expect_received(blocks("ACBDEZ"), symbols(10, 11) + gap(2, 2) + symbols(14, 19) + [:end])
+}
+
+test "another stream cuts this one short, and is handed back" {
+  other = each(
+    stream([5], framing: Framing { ..small, stream_number: 8 }),
+    stream([5], framing: Framing { ..small, block_size: 3 }),
+    stream([5], framing: Framing { ..small, restart_interval: 5 }),
+    stream([5], Settings { symbol_bits: 31 }),
+    stream([5], Settings { capacity: 9 }),
+    stream([5], Settings { halving_period: 9 }),
+  )
+  bytes = blocks("AB") + blocks("C")[..blocks("C").size / 2] + other
+  expect_received(bytes, symbols(10, 13) + [:cut_short])
+
+  var receiver = CheckedDecoder.new()
+  for piece in bytes.chunks(each(1, 1000)) { _ = receive(edit receiver, piece) }
+  expect receiver.unread() == other
+  expect_received(receiver.unread(), [:symbol(5), :end])
+  expect receive(edit receiver, blocks("CDEZ")) == [:cut_short]
+}
+
+test "a stream that's too large to read still cuts this one short" {
+  other = stream([], Settings { capacity: 65_537 })
+  expect_received(blocks("A") + other, symbols(10, 11) + [:cut_short])
+}
+
+test "another stream's block doesn't follow one of this stream's, even with the same number" {
+  other = blocks_in(stream([1, 2, 3, 4], framing: Framing { ..small, stream_number: each(7, 8) }))
+  expect_received(blocks("A") + other[1] + blocks("BCDEZ"), symbols(10, 19) + [:end])
+}
+
+test "the bytes after the end are handed back, and the end is repeated" {
+  var receiver = CheckedDecoder.new()
+  for piece in (blocks("ABCDEZ") + [1, 2, 3]).chunks(each(1, 1000)) {
+    _ = receive(edit receiver, piece)
+  }
+
+  expect receiver.unread() == [1, 2, 3]
+  expect receive(edit receiver, blocks("ABCDEZ")) == [:end]
+}
+
+test "a restart that's asked for closes the block, and starts the interval again" {
+  var sender = CheckedEncoder.new(Settings {}, small)
+  sender.put(10)
+  sender.restart()
+  sender.restart()
+  for symbol in u32(11)..=15 { sender.put(symbol) }
+  [first, second, third, fourth, end] = blocks_in(sender.finish()) else panic("there are five")
+
+  expect_received(first, symbols(10, 10) + [:needs_input])
+  expect_received(second, gap(0, 1) + symbols(11, 12) + [:needs_input])
+  expect_received(third, [:needs_input])
+  expect_received(second + third, gap(0, 1) + symbols(11, 14) + [:needs_input])
+  expect_received(fourth, gap(0, 5) + symbols(15, 15) + [:needs_input])
+  expect_received(end, gap(0, 6) + [:end])
+  expect_received(first + third + fourth + end, symbols(10, 10) + gap(1, 4) + [:symbol(15), :end])
+}
+
+test "a flush delivers the open block, and no empty block is sent" {
+  var sender = CheckedEncoder.new()
+  expect sender.flush().is_empty()
+  sender.put(1)
+  expect sender.take_bytes().is_empty()
+  expect_received(sender.flush(), [:symbol(1), :needs_input])
+  expect sender.flush().is_empty()
+
+  nothing = CheckedEncoder.new().finish()
+  expect blocks_in(nothing).size == 1
+  expect_received(nothing, [:end])
+}
+
+test "a capacity that's too large is refused before the room is reserved" {
+  settings = Settings { symbol_bits: 10, capacity: 65_537, halving_period: 100 }
+  bytes = stream([1, 2, 3], settings)
+  var receiver = CheckedDecoder.new()
+  receiver.push(bytes)
+  allocated = sim.bytes_allocated(() => {
+    for _ in 0..2 {
+      expect receiver.next() fails CapacityTooLarge { settings, max_capacity: 65_536 }
+    }
+  })
+
+  expect allocated < 1000 and receiver.unread() == bytes
+
+  var larger = CheckedDecoder.new(max_capacity: 65_537)
+  expect receive(edit larger, bytes) == symbols(1, 3) + [:end]
+}
