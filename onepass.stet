@@ -11,10 +11,8 @@ import ./coder/checked/sending
 import ./coder/decoder { decoders_follow_the_format, decoders_read_good_streams }
 import ./coder/encoder
 import ./coder/format { Stream, are_sendable, events_of, has_end, stream_of, symbols_of, unpacked }
-import ./coder/lemmas/limits {
-  are_alike, short_streams_are_alike, spare_room_is_unseen, streams_are_long,
-}
-import ./coder/model
+import ./coder/lemmas/limits { short_streams_are_alike, spare_room_is_unseen, streams_are_long }
+import ./coder/model { fitted, fitted_to_bits }
 
 pub type Settings = model.Settings
 pub type SymbolBits = model.SymbolBits
@@ -108,9 +106,8 @@ pub fn decode(bytes: [u8], settings: Settings = Settings {}) -> List<u32> fails 
   claim terminates
   claim never panics except ["deep recursion"]
 
-  // A code is at least a bit long.
   bits = 8 * bytes.size
-  var receiver = Decoder.new(fitted(settings, bits / (1 + settings.symbol_bits), tokens: bits))
+  var receiver = Decoder.new(fitted_to_bits(settings, bits))
   var symbols = List<u32>()
   spec small = receiver.settings()
   receiver.push(bytes)
@@ -160,6 +157,37 @@ pub fn decode(bytes: [u8], settings: Settings = Settings {}) -> List<u32> fails 
   symbols
 }
 
+// Returns a whole checked stream. To send symbols as they come, use a CheckedEncoder.
+pub fn encode_checked(
+  symbols: [u32],
+  settings: Settings = Settings {},
+  framing: Framing = Framing {},
+) -> List<u8> fails SymbolTooWide {
+  room = fitted(settings, new_symbols: symbols.size, tokens: symbols.size)
+  var sender = sending.with_room(settings, framing, room)
+  for symbol in symbols { sender.put(symbol) }
+  sender.finish()
+}
+
+// Returns the symbols of one checked stream, if none was lost and the bytes stop at its end. To
+// read symbols as they arrive, or to carry on after a gap, use a CheckedDecoder.
+pub fn decode_checked(bytes: [u8], max_capacity: Capacity = 1 << 16) -> List<u32>
+    fails Gap | WrongSize | CapacityTooLarge {
+  var receiver = receiving.with_room(max_capacity, max_bits: 8 * bytes.size), symbols = List<u32>()
+  receiver.push(bytes)
+  loop {
+    match receiver.next() {
+      :symbol(symbol) => symbols.push(symbol)
+      :gap(gap) => fail gap
+      :needs_input | :cut_short => fail WrongSize.truncated
+      :end => break
+    }
+  }
+
+  if not receiver.unread().is_empty() { fail WrongSize.trailing_bytes(receiver.unread().size) }
+  symbols
+}
+
 // These events make a whole stream, and the bytes are some or all of it.
 spec fn starts(bytes: [u8], sent: Stream, settings: Settings) -> Bool {
   are_sendable(sent.events, settings)
@@ -169,17 +197,4 @@ spec fn starts(bytes: [u8], sent: Stream, settings: Settings) -> Bool {
 
 spec fn is_whole(bytes: [u8], sent: Stream, settings: Settings) -> Bool {
   starts(bytes, sent, settings) and unpacked(bytes) == stream_of(sent.events, settings)
-}
-
-// Leaves out the room that a stream with at most this many new symbols and tokens can't use, so
-// that a short message doesn't pay for a large tree. The stream's bits stay the same.
-fn fitted(settings: Settings, new_symbols: Int, tokens: Int) -> Settings {
-  require new_symbols >= 0, tokens >= 0
-  claim are_alike(result, settings, new_symbols, tokens)
-
-  Settings {
-    ..settings,
-    capacity: min(settings.capacity - 1, new_symbols) + 1,
-    halving_period: min(settings.halving_period - 1, tokens) + 1,
-  }
 }

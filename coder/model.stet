@@ -10,6 +10,7 @@ import ./lemmas/codes { max_code_length }
 import ./lemmas/growing { first_tree_is_sound, renamed, renaming_is_sound, splitting_is_sound }
 import ./lemmas/counting { counting_is_sound }
 import ./lemmas/halving { halving_is_sound }
+import ./lemmas/limits { are_alike }
 import ./lemmas/tokens {
   a_full_tree_has_a_symbol, admitting_a_token, counting_a_leaf, spare_capacity_is_unseen,
   symbols_before, two_leaves_are_not_symbols, tokens_keep_it_sound,
@@ -23,11 +24,31 @@ pub type SymbolBits = Int where 1 <= it <= 32
 pub type Capacity = Int where 1 <= it <= 1 << 30
 pub type HalvingPeriod = Int where 1 <= it <= 1 << 29
 
-// A stream doesn't carry its settings, so both ends have to be given the same ones.
+// Only a checked stream carries its settings. Otherwise both ends have to be given the same ones.
 pub data Settings {
   symbol_bits: SymbolBits = 32,             // A new symbol is spelled out in this many bits.
   capacity: Capacity = 1 << 16,             // The most symbols that the tree holds at once.
   halving_period: HalvingPeriod = 1 << 19,  // The symbols and marks from one halving to the next.
+}
+
+// Leaves out the room that a stream with at most this many new symbols and tokens can't use, so
+// that a short message doesn't pay for a large tree. The stream's bits stay the same.
+pub fn fitted(settings: Settings, new_symbols: Int, tokens: Int) -> Settings {
+  require new_symbols >= 0, tokens >= 0
+  claim are_alike(result, settings, new_symbols, tokens)
+
+  Settings {
+    ..settings,
+    capacity: min(settings.capacity - 1, new_symbols) + 1,
+    halving_period: min(settings.halving_period - 1, tokens) + 1,
+  }
+}
+
+// Does the same for a stream of this many bits. A code is at least a bit long.
+pub fn fitted_to_bits(settings: Settings, bits: Int) -> Settings {
+  require bits >= 0
+
+  fitted(settings, new_symbols: bits / (1 + settings.symbol_bits), tokens: bits)
 }
 
 // What a leaf stands for. The escape announces a new symbol, and the mark a flush or the end.

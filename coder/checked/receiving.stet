@@ -1,7 +1,7 @@
 // The receiving end of a checked stream.
 
 import ../decoder { Reader }
-import ../model { AnyModel, Capacity, Entry, Settings }
+import ../model { AnyModel, Capacity, Entry, Settings, fitted_to_bits }
 import ./block { Block, Count, Link, Position, Setup }
 import ./frames { Scanner }
 
@@ -30,6 +30,7 @@ type Stop = end | cut_short | too_large(Settings)
 
 pub type CheckedDecoder {
   max_capacity: Capacity,
+  max_bits: Int,
   scanner: Scanner = Scanner.new(),
   setup: Setup? = none,
   last_check: u32? = none,  // It's none while only an entry point will do.
@@ -41,9 +42,14 @@ pub type CheckedDecoder {
 }
 
 pub fn CheckedDecoder.new(max_capacity: Capacity = 1 << 16) -> CheckedDecoder {
+  with_room(max_capacity, max_bits: Int.max_value())
+}
+
+// It only reserves the room that a stream of max_bits could use.
+pub fn with_room(max_capacity: Capacity, max_bits: Int) -> CheckedDecoder {
   // This has the starting tree, and stands in until the stream's settings are known.
   model = AnyModel.new(Settings { capacity: 1, halving_period: 1 }, :receiver)
-  CheckedDecoder { max_capacity, model }
+  CheckedDecoder { max_capacity, max_bits, model }
 }
 
 // Adds the next bytes from the channel, which may be split anywhere.
@@ -110,7 +116,7 @@ fn CheckedDecoder.begin(edit self, take found: Block, check: u32) {
   if found.count == 0 {
     @stop = :end
   } else if @setup is none {
-    @model = AnyModel.new(found.setup.settings, :receiver)
+    @model = AnyModel.new(fitted_to_bits(found.setup.settings, @max_bits), :receiver)
   } else if found.is_entry_point {
     @model.restart()
   }

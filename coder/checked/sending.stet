@@ -22,9 +22,14 @@ pub fn CheckedEncoder.new(
   settings: Settings = Settings {},
   framing: Framing = Framing {},
 ) -> CheckedEncoder {
+  with_room(settings, framing, room: settings)
+}
+
+// Its tables are made for `room`, which may leave out what its symbols can't use.
+pub fn with_room(settings: Settings, framing: Framing, room: Settings) -> CheckedEncoder {
   CheckedEncoder {
     setup: Setup { settings, framing },
-    codes: CodeWriter { model: AnyModel.new(settings, :sender) },
+    codes: CodeWriter { model: AnyModel.new(room, :sender) },
   }
 }
 
