@@ -1,0 +1,174 @@
+// Checked streams on a channel that flips, loses, repeats and reorders bytes.
+
+import random { Rng }
+import ./coder/huffman { is_optimal_prefix_code }
+import ./onepass {
+  CheckedDecoder, CheckedEncoder, Decoder, Framing, Gap, Received, Settings, encode_checked,
+}
+import ./receipts { blocks_in, received_from }
+import ./test/plain/checked_receiver { body_at, plain_receive }
+import ./test/plain/checked_sender { plain_crc, plain_frame }
+import ./traffic { Call, Traffic }
+
+fn make_call(edit sender: CheckedEncoder, call: Call) -> List<u8> {
+  match call {
+    :put(symbol) => sender.put(symbol)
+    :flush => return sender.flush()
+    :restart => sender.restart()
+  }
+
+  sender.take_bytes()
+}
+
+fn stream(traffic: Traffic) -> List<u8> {
+  var sender = CheckedEncoder.new(traffic.settings(), traffic.framing()), bytes = List<u8>()
+  for call in traffic.calls() { bytes.append(make_call(edit sender, call)) }
+  bytes + sender.finish()
+}
+
+fn damage(edit bytes: List<u8>, edit rng: Rng) {
+  start = rng.below(bytes.size)
+  end = min(start + 1 + rng.below(1 << rng.below(9)), bytes.size)
+  part = copy bytes[start..end]
+  var inserted = List<u8>()
+  match rng.below(6) {
+    0 => bytes[start] ^= u8(1) << rng.below(8)
+    1 => bytes[start..end].fill(0)
+    2 => inserted = List.filled_by(part.size, _ => u8(rng.below(256)))
+    3 => inserted = part
+    4 => if part.size < bytes.size { bytes.remove_range(start, end) }
+    else => {
+      bytes.remove_range(start, end)
+      inserted = part
+    }
+  }
+
+  at = rng.below(bytes.size + 1)
+  bytes.replace_range(at, at, inserted)
+}
+
+// Returns what arrived at each position, with none for a symbol in a gap.
+fn by_position(reports: [Received]) -> List<u32?> {
+  var arrived = List<u32?>()
+  for report in reports {
+    if report is :symbol(symbol) { arrived.push(symbol) }
+    if report is :gap(gap) {
+      expect gap.position == arrived.size and gap.count > 0
+      arrived.grow_by(gap.count, none)
+    }
+  }
+
+  arrived
+}
+
+test "after every symbol, both ends hold the same optimal tree" (traffic: Traffic) {
+  var sender = CheckedEncoder.new(traffic.settings(), traffic.framing())
+  var receiver = CheckedDecoder.new()
+  receiver.push(stream(traffic))
+  for call in traffic.calls() {
+    _ = make_call(edit sender, call)
+    if call is :put(symbol) { expect receiver.next() == :symbol(symbol) }
+
+    codebook = sender.codebook()
+    expect receiver.codebook() == codebook and codebook.size <= traffic.capacity + 2
+    expect is_optimal_prefix_code(codebook.map(entry => (entry.count, entry.code)))
+  }
+
+  expect receiver.next() == :end
+}
+
+test "whatever the damage, each symbol is right or in one gap" (traffic: Traffic, seed: u32) {
+  var bytes = stream(traffic), rng = random.new(seed)
+  for _ in 0..=rng.below(8) { damage(edit bytes, edit rng) }
+  reports = received_from(bytes, 1 + rng.below(1 << rng.below(12)))
+  expect reports == plain_receive(bytes)
+
+  (sent, arrived) = (traffic.symbols(), by_position(reports))
+  for position, symbol in arrived { expect symbol is none or symbol == sent[position] }
+  expect reports.last() == some(:needs_input) or arrived.size == sent.size
+}
+
+test "a damaged block costs nothing before it, or from the next entry point" (
+  traffic: Traffic,
+  seed: u32,
+) {
+  var blocks = blocks_in(stream(traffic)), rng = random.new(seed)
+  bodies = blocks.filter_map(frame => body_at(frame))
+  if bodies.size == 1 { return }
+
+  hit = rng.below(blocks.size - 1)
+  damage(edit blocks[hit], edit rng)
+  entry = bodies[hit + 1..].first_where(body => body[0] != 0) else panic("the end is one")
+  (first_at_risk, next_safe) = (bodies[hit].load_le64(5), entry.load_le64(5))
+
+  reports = received_from(blocks.join([]), 1 + rng.below(100))
+  arrived = by_position(reports)
+  expect reports.last() == some(:end)
+  for position, symbol in traffic.symbols() {
+    expect arrived[position] == symbol or first_at_risk <= position < next_safe
+  }
+}
+
+// Each check is mended, so the damage reaches the fields and the codes.
+test "the two receivers agree on damage that passes the check" (traffic: Traffic, seed: u32) {
+  var bytes = List<u8>(), covered = List<u8>(), rng = random.new(seed)
+  for frame in blocks_in(stream(traffic)) {
+    var body = body_at(frame) else panic("it's a frame")
+    body.truncate(body.size - 4)
+    if rng.below(4) == 0 {
+      // The capacity's top bytes are spared, since a default receiver would refuse those.
+      at = rng.below(body.size)
+      if body[0] == 0 or at is not 18..=19 { body[at] ^= u8(1) << rng.below(8) }
+      if rng.below(4) == 0 { body.truncate(at + 1) }
+    }
+
+    covered = if body[0] == 0 { covered + body } else { copy body }
+    body.put_le32(plain_crc(covered))
+    bytes.append(plain_frame(body))
+  }
+
+  expect received_from(bytes, 1 + rng.below(100)) == plain_receive(bytes)
+}
+
+test "a block with unreadable codes costs only its rest, up to the next entry point" {
+  framing = Framing { block_size: 2, restart_interval: 4 }
+  var blocks = blocks_in(encode_checked([1, 2, 3, 4, 5], Settings { symbol_bits: 7 }, framing))
+  header = (body_at(blocks[0]) else panic("it's a frame"))[..30]
+
+  // After the escape of 1 come no bits, the same escape again, or the mark of a flush or the end.
+  codes: List<u8> = each([1], [1, 1], [1, 0b10_0_00000], [1, 0b10_1_00000])
+  blocks[0] = plain_frame(header + codes + plain_crc(header + codes).le_bytes())
+  expect received_from(blocks.join([]), 1)
+    == [:symbol(1), :gap(Gap { position: 1, count: 3 }), :symbol(5), :end]
+}
+
+test "symbols that spell a whole block don't pass for one, whichever byte is damaged" {
+  inner = encode_checked([], framing: Framing { stream_number: 9 })
+
+  // The second choice lacks only the two zeros, so a frame holds it unchanged.
+  sent = symbols_that_spell(each(inner, [1] + inner[2..]))
+  outer = encode_checked(sent)
+
+  lost: List<Received> = [:gap(Gap { position: 0, count: sent.size }), :end]
+  for at in 0..blocks_in(outer)[0].size {
+    if at > 0 { expect received_from(outer[at..], 1000) == lost }
+    for byte in [u8(0), 1, 255] {
+      var damaged = copy outer
+      damaged[at] = byte
+      if damaged != outer { expect received_from(damaged, 1000) == lost }
+    }
+  }
+}
+
+// Reads the bytes as codes, with one tree after another until they don't lead to the mark.
+fn symbols_that_spell(bytes: [u8]) -> List<u32> {
+  for alphabet in 50..100 {
+    start = onepass.encode(List.filled_by(8 * alphabet, turn => u32(turn % alphabet)))
+    var receiver = Decoder.new(), symbols = List<u32>()
+    receiver.push(start[..start.size - 4] + bytes + [1; 8])
+    while (receiver.next() catch _ { break }) is :symbol(symbol) { symbols.push(symbol) }
+    if (body_at(encode_checked(symbols)) else []).contains(bytes) { return symbols }
+  }
+
+  panic("no symbols spell those bytes")
+}

@@ -1,0 +1,98 @@
+// A checked receiver that follows CHECKED.md with no tricks, and shares no code with the package.
+
+import onepass { Gap, Received, Settings }
+import ./checked_sender { plain_crc }
+import ./sender { PlainSender }
+
+// Lists all that a receiver reports for these bytes. It accepts any capacity.
+pub fn plain_receive(bytes: [u8]) -> List<Received> {
+  var reports = List<Received>(), position = 0, tree = PlainSender.new(Settings {})
+  var identity = List<u8>(), checked_bytes = List<u8>()
+  for start in 0..bytes.size {
+    frame_body = body_at(bytes[start..]) else continue
+    if frame_body.size < 19 { continue }
+    body = frame_body[..frame_body.size - 4]
+    (kind, first) = (body[0], number(body[5..13]))
+    count = if kind == 2 { 0 } else { Int(number(body[13..15])) + 1 }
+    covered = if kind == 0 { checked_bytes + body } else { copy body }
+    if number(frame_body[body.size..]) != plain_crc(covered) or first + count >= 1 << 63 {
+      continue
+    }
+
+    if kind == 0 {
+      if checked_bytes.is_empty() or body[1..5] != identity[..4] or first != position { continue }
+    } else {
+      if kind > 2 or body.size < 30 { continue }
+      settings = settings_in(body) else continue
+      if identity.is_empty() { identity = body[1..5] + body[15..30] }
+      if identity != body[1..5] + body[15..30] { return reports + [:cut_short] }
+      if first < position { continue }
+      if first > position {
+        reports.push(:gap(Gap { position, count: Int(first) - position }))
+      }
+
+      if kind == 2 { return reports + [:end] }
+      tree = PlainSender.new(settings)
+    }
+
+    symbols = read(edit tree, body[if kind == 0 { 15 } else { 30 }..], count, identity[4])
+    reports.extend(symbols.map(symbol => Received.symbol(symbol)))
+    position = Int(first) + symbols.size
+    checked_bytes = if symbols.size == count { covered } else { [] }
+  }
+
+  reports + [:needs_input]
+}
+
+pub fn body_at(bytes: [u8]) -> List<u8>? {
+  var rest = try bytes.strip_prefix([0, 0]), body = List<u8>(), last_code = 254
+  while (try rest.first()) != 255 {
+    code = Int(rest[0])
+    if code == 0 or (try rest.slice(1, code)).has(0) { return none }
+    if last_code != 254 { body.push(0) }
+    body.extend(rest[1..code])
+    (rest, last_code) = (rest[code..], code)
+  }
+
+  body
+}
+
+fn number(bytes: [u8]) -> i128 {
+  var value = i128(0)
+  for byte in reverse bytes { value = 256 * value + byte }
+  value
+}
+
+fn settings_in(body: [u8]) -> Settings? {
+  _ = try onepass.RestartInterval.of(number(body[26..30]))
+  Settings {
+    symbol_bits: try onepass.SymbolBits.of(body[15]),
+    capacity: try onepass.Capacity.of(number(body[16..20])),
+    halving_period: try onepass.HalvingPeriod.of(number(body[20..24])),
+  }
+}
+
+// Stops early at anything that isn't a symbol.
+fn read(edit tree: PlainSender, codes: [u8], count: Int, symbol_bits: Int) -> List<u32> {
+  var bits = Deque<Int>(), symbols = List<u32>()
+  for byte in codes {
+    for shift in reverse 0..8 { bits.push_back((byte >> shift) % 2) }
+  }
+
+  while symbols.size < count {
+    match tree.follow(edit bits) else break {
+      :symbol(symbol) => symbols.push(symbol)
+      :escape => {
+        var symbol = 0
+        for _ in 0..symbol_bits { symbol = 2 * symbol + (bits.pop_front() else return symbols) }
+        if tree.has(:symbol(u32(symbol))) { break }
+        symbols.push(u32(symbol))
+      }
+      :mark => break
+    }
+
+    tree.put(symbols[symbols.size - 1])
+  }
+
+  symbols
+}
