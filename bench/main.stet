@@ -1,6 +1,6 @@
 // Times both ends on long streams, and shows how many bits a symbol takes.
 
-import onepass { Settings, decode, encode }
+import onepass { Settings, decode, decode_checked, encode, encode_checked }
 import random
 
 const stream_size = 10_000_000
@@ -30,11 +30,11 @@ fn entropy(symbols: [u32]) -> F64 {
   bits
 }
 
-fn measure(title: Str, symbols: [u32], settings: Settings) {
+fn measure(title: Str, symbols: [u32], settings: Settings, is_checked: Bool = false) {
   start = Clock.monotonic()
-  bytes = encode(symbols, settings)
+  bytes = if is_checked { encode_checked(symbols, settings) } else { encode(symbols, settings) }
   middle = Clock.monotonic()
-  decoded = decode(bytes, settings)
+  decoded = if is_checked { decode_checked(bytes) } else { decode(bytes, settings) }
   end = Clock.monotonic()
   if decoded != symbols { panic("the symbols didn't come back") }
 
@@ -62,4 +62,6 @@ fn main() {
   measure("The same, with room for all", words(1_000_000), roomy)
   measure("65,536 symbols in turn", round_robin(1 << 16), Settings {})
   measure("No symbol twice", round_robin(stream_size), Settings { symbol_bits: 24 })
+  measure("256 event codes, checked", words(256), Settings {}, is_checked: true)
+  measure("50,000 words, checked", words(50_000), Settings { symbol_bits: 16 }, is_checked: true)
 }

@@ -1,14 +1,16 @@
 // Room that the settings allow, and that a stream never uses, mustn't slow any call down.
 
-import onepass { Decoder, Encoder, Settings }
+import onepass { CheckedDecoder, CheckedEncoder, Decoder, Encoder, Settings }
 
-type Work = symbols | flushes | codebooks
+type Work = symbols | flushes | codebooks | restarts
 
 const rounds = 5
 const turns = 4000
 
 // Returns the quickest of several rounds, which leaves out first touches of memory and most noise.
 fn time(work: Work, alphabet: u32, settings: Settings) -> Duration {
+  if work is :restarts { return time_restarts(alphabet, settings) }
+
   var sender = Encoder.new(settings), receiver = Decoder.new(settings), quickest = 1h
   for _ in 0..rounds {
     start = Clock.monotonic()
@@ -26,7 +28,25 @@ fn time(work: Work, alphabet: u32, settings: Settings) -> Duration {
   quickest
 }
 
-// A stream has the same bytes at both of these settings.
+fn time_restarts(alphabet: u32, settings: Settings) -> Duration {
+  var sender = CheckedEncoder.new(settings), receiver = CheckedDecoder.new(settings.capacity)
+  var quickest = 1h
+  for _ in 0..rounds {
+    start = Clock.monotonic()
+    for turn in 0..u32(turns) {
+      sender.put(turn * turn % alphabet)
+      if turn % 5 == 0 { sender.restart() }
+    }
+
+    receiver.push(sender.flush())
+    while receiver.next() is :symbol(_) {}
+    quickest = min(quickest, Clock.monotonic() - start)
+  }
+
+  quickest
+}
+
+// A stream has the same codes at both of these settings.
 fn compare(alphabet: u32, tight: Settings, roomy: Settings) {
   for work in Work.all {
     expected = time(work, alphabet, tight)
