@@ -49,6 +49,10 @@ const check_size = 4
 
 // Returns the block's body and its check. Only a block that isn't an entry point uses last_check.
 pub fn Block.write(self, last_check: u32) -> (List<u8>, u32) {
+  claim result.0.size == @codes.size + if @is_entry_point { 34 } else { 19 }
+  claim is_body_of(result.0, self, last_check) and result.1 == stored_check(result.0)
+  claim never panics
+
   var body = List<u8>()
   body.push(
     if @count == 0 { end_kind } else if @is_entry_point { entry_kind } else { follower_kind }
@@ -65,6 +69,10 @@ pub fn Block.write(self, last_check: u32) -> (List<u8>, u32) {
 }
 
 fn Setup.write(self, edit body: List<u8>) {
+  claim body.size == (old body).size + setup_size and (old body).is_prefix_of(body)
+  claim @is_at(body, (old body).size)
+  claim never panics
+
   body.push(u8(@settings.symbol_bits))
   body.put_le32(u32(@settings.capacity))
   body.put_le32(u32(@settings.halving_period))
@@ -74,6 +82,21 @@ fn Setup.write(self, edit body: List<u8>) {
 
 // Returns the block and its check, if it's an intact entry point or was written to follow `link`.
 pub fn Block.read(body: [u8], link: Link?) -> (Block, u32)? {
+  // It accepts a body only with the right check, and any body that a sender writes.
+  spec last = if link is some(known) { known.check } else { 0 }
+  claim if result is some((found, check)) {
+    is_body_of(body, found, last) and check == stored_check(body) and found.can_follow(link)
+  }
+
+  claim every sent: Block {
+    if is_body_of(body, sent, last) and sent.can_follow(link) {
+      result is some((found, _)) and found == sent
+    }
+  }
+
+  claim never panics
+  claim terminates
+
   kind = try body.first()
   is_entry_point = kind != follower_kind
   codes_start = header_size + if is_entry_point { setup_size } else { 0 }
@@ -116,4 +139,33 @@ fn Setup.read(bytes: [u8], stream_number: u32) -> Setup? {
       restart_interval: try RestartInterval.of(bytes.load_le32(11)),
     },
   }
+}
+
+// CHECKED.md's table, for the claims.
+pub spec fn is_body_of(body: [u8], sent: Block, last_check: u32) -> Bool {
+  codes_start = if sent.is_entry_point { 30 } else { 15 }
+  body.size == codes_start + sent.codes.size + 4
+    and body[0] == (if sent.count == 0 { 2 } else { Int(sent.is_entry_point) })
+    and body.load_le32(1) == sent.setup.framing.stream_number
+    and body.load_le64(5) == sent.position
+    and (sent.count == 0 or body.load_le16(13) == sent.count - 1)
+    and (not sent.is_entry_point or sent.setup.is_at(body, 15))
+    and body[codes_start..body.size - 4] == sent.codes
+    and stored_check(body)
+      == crc.crc32c_of(if sent.is_entry_point { 0 } else { last_check }, body[..body.size - 4])
+}
+
+spec fn Setup.is_at(self, body: [u8], at: Int) -> Bool {
+  0 <= at <= body.size - 15
+    and body[at] == @settings.symbol_bits
+    and body.load_le32(at + 1) == @settings.capacity
+    and body.load_le32(at + 5) == @settings.halving_period
+    and body.load_le16(at + 9) == @framing.block_size - 1
+    and body.load_le32(at + 11) == @framing.restart_interval
+}
+
+spec fn stored_check(body: [u8]) -> u32 { body.le32(body.size - 4) else 0 }
+
+pub spec fn Block.can_follow(self, link: Link?) -> Bool {
+  @is_entry_point or (link is some(known) and known.setup == @setup)
 }
