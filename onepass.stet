@@ -6,8 +6,8 @@
 pub module
 
 import ./coder/checked/block
-import ./coder/checked/receiving
-import ./coder/checked/sending
+import ./coder/checked/receiving { backlog_of }
+import ./coder/checked/sending { sent_by, too_many_symbols }
 import ./coder/decoder { decoders_follow_the_format, decoders_read_good_streams }
 import ./coder/encoder
 import ./coder/format { Stream, are_sendable, events_of, has_end, stream_of, symbols_of, unpacked }
@@ -163,9 +163,18 @@ pub fn encode_checked(
   settings: Settings = Settings {},
   framing: Framing = Framing {},
 ) -> List<u8> fails SymbolTooWide {
+  claim fails == symbols.any(symbol => symbol >= 1 << settings.symbol_bits)
+  claim terminates
+  claim never panics except ["deep recursion", too_many_symbols]
+
   room = fitted(settings, new_symbols: symbols.size, tokens: symbols.size)
   var sender = sending.with_room(settings, framing, room)
-  for symbol in symbols { sender.put(symbol) }
+  for symbol in symbols {
+    invariant sent_by(sender).settings == room
+
+    sender.put(symbol)
+  }
+
   sender.finish()
 }
 
@@ -173,9 +182,14 @@ pub fn encode_checked(
 // read symbols as they arrive, or to carry on after a gap, use a CheckedDecoder.
 pub fn decode_checked(bytes: [u8], max_capacity: Capacity = 1 << 16) -> List<u32>
     fails Gap | WrongSize | CapacityTooLarge {
+  claim terminates
+  claim never panics except ["deep recursion"]
+
   var receiver = receiving.with_room(max_capacity, max_bits: 8 * bytes.size), symbols = List<u32>()
   receiver.push(bytes)
   loop {
+    decreases backlog_of(receiver)
+
     match receiver.next() {
       :symbol(symbol) => symbols.push(symbol)
       :gap(gap) => fail gap

@@ -1,5 +1,7 @@
 // The rules of NOTES.md that are about several calls, or about both ends, stated on the real calls.
 
+import ./coder/checked/receiving { blocks_used_by, is_reading, settings_learned_by }
+import ./coder/checked/sending { blocks_carry_their_symbols, blocks_of, sent_by }
 import ./coder/decoder { decoders_read_good_streams, too_long }
 import ./coder/encoder { encoders_follow_the_format }
 import ./coder/format { state_after, stream_of, symbols_of, unpacked }
@@ -7,7 +9,9 @@ import ./coder/lemmas/optimal { is_optimal_beside, sound_trees_are_optimal }
 import ./coder/lemmas/spelling { unpacking_joins }
 import ./coder/lemmas/streams { every_state_is_sound, more_symbols }
 import ./coder/lemmas/tokens { may_leave, tokens_keep_it_sound }
-import ./onepass { Decoder, Encoder, Event, Settings, WrongSize, decode, encode }
+import ./onepass {
+  CheckedDecoder, CheckedEncoder, Decoder, Encoder, Event, Settings, WrongSize, decode, encode,
+}
 
 // Rules 1 and 4, for a whole message. And rule 7: no part of it passes for a whole one.
 pub proof fn messages_come_back(symbols: [u32], settings: Settings, cut: Size) {
@@ -123,4 +127,15 @@ pub proof fn only_the_rarest_leaves(events: [Event], next: Event, settings: Sett
 
   every_state_is_sound(events, settings)
   tokens_keep_it_sound(state_after(events, settings), next.token(), settings)
+}
+
+// Rule 8, and rule 2 for a checked stream. The receiver may have been given any bytes at all. If
+// none that passed the check differ from the sender's, it meets the condition under which
+// `CheckedDecoder.next` claims to give the symbol that was sent at its position.
+pub proof fn only_damage_that_passes_misleads(sender: CheckedEncoder, receiver: CheckedDecoder) {
+  require every used in blocks_used_by(receiver) { blocks_of(sender).has(used) }
+  require settings_learned_by(receiver) == sent_by(sender).settings
+  claim is_reading(receiver, sent_by(sender))
+
+  blocks_carry_their_symbols(sender)
 }

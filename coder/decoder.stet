@@ -9,7 +9,8 @@ import ./format {
 import ./lemmas/limits { are_alike_within, only_the_width_is_read, short_streams_are_alike }
 import ./lemmas/reading {
   an_event_is_taken, good_streams_are_read, is_damaged, is_short, known_symbols_are_not_escaped,
-  leads_to, marks_are_padded, marks_end_in_a_flag, too_few_bits,
+  leads_to, marks_are_padded, marks_end_in_a_flag, only_a_symbol_fits, starts_with_symbol,
+  too_few_bits,
 }
 import ./lemmas/spelling { top_bits_fit, values_spell_their_codes, windows_show_the_input }
 import ./lemmas/streams { one_more, only_sent_symbols_have_leaves, symbols_fit }
@@ -212,7 +213,7 @@ pub type Reader {
   // Nothing is decoded from bits that haven't arrived.
   claim 0 <= @position <= 8 * @input.size
 
-spec fn Reader.rest(self) -> [Bool] { unpacked(@input)[@position..] }
+pub spec fn Reader.rest(self) -> [Bool] { unpacked(@input)[@position..] }
 
 spec fn event_for(token: Decoded?) -> Event? {
   match token {
@@ -263,13 +264,58 @@ spec fn Reader.is_at<C: Cell>(self, model: Model<C>, token: Token, code_end: Int
     and @position < code_end <= @position + 64
 }
 
-pub fn Reader.of(take input: List<u8>) -> Reader { Reader { input } }
+pub fn Reader.of(take input: List<u8>) -> Reader {
+  claim result.rest() == unpacked(input) and result.is_open()
+  claim never panics
+
+  Reader { input }
+}
+
+pub spec fn Reader.is_open(self) -> Bool { not @has_ended }
 
 // Reads a symbol of a checked block, and returns none if anything else comes next.
 pub inline fn Reader.read_symbol(edit self, edit model: AnyModel) -> u32? {
+  proved require model.can_be(:receiver),
+    symbols_fit(model.state().tree, model.settings()),
+    @is_open()
+
+  spec settings = (old model).settings()
+  spec tree = (old model).state().tree
+  spec rest = (old self).rest()
+  claim model.can_be(:receiver) and model.settings() == settings
+  claim if result is some(symbol) {
+    symbol < 1 << settings.symbol_bits
+      and @is_open()
+      and rest == tree.bits_for(:symbol(symbol), settings, 0) + @rest()
+      and model.state() == (old model).state().after(:symbol(symbol), settings)
+  }
+
+  claim every symbol: u32 {
+    result == symbol or not starts_with_symbol(tree, settings, symbol, rest)
+  }
+
+  claim never panics except ["deep recursion"]
+  claim terminates
+
+  spec offset = @position % 8
   token = match edit model {
-    :narrow(narrow) => @read_token(edit narrow) catch _ { return none }
-    :wide(wide) => @read_token(edit wide) catch _ { return none }
+    :narrow(narrow) => @read_token(edit narrow)
+    :wide(wide) => @read_token(edit wide)
+  } catch _ {
+    Decoded.needs_input
+  }
+
+  prove every symbol: u32 {
+    if starts_with_symbol(tree, settings, symbol, rest) { token == some(:symbol(symbol)) }
+  } by {
+    only_a_symbol_fits(
+      tree,
+      settings,
+      symbol,
+      offset,
+      rest,
+      event_for(token) else Event.symbol(symbol),
+    )
   }
 
   if token is some(:symbol(symbol)) { symbol } else { none }

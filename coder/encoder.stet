@@ -292,6 +292,7 @@ fn write_mark<C: Cell>(
   sent: ProofOnly<List<Bool>>,
 ) {
   proved require has_written(writer, model, events, sent), writer.room() == max_writes
+  proved require sent.size % 8 == 0
   claim has_written(writer, model, events + [mark_event(is_end)], sent)
     and model.settings == old model.settings
   claim writer.room() == max_writes and writer.held_back() == 0

@@ -1,9 +1,13 @@
 // The receiving end of a checked stream.
 
 import ../decoder { Reader }
-import ../model { AnyModel, Capacity, Entry, Settings, fitted_to_bits }
-import ./block { Block, Count, Link, Position, Setup }
+import ../format { Event, PlainTree, are_sendable, has_end, state_after, stream_of }
+import ../lemmas/reading { starts_with_symbol }
+import ../lemmas/streams { one_more, only_sent_symbols_have_leaves }
+import ../model { AnyModel, Capacity, Entry, Settings, fitted_to_bits, lists }
+import ./block { Block, Count, Link, Position, Setup, max_block_size }
 import ./frames { Scanner }
+import ./history { History }
 
 // Symbols that were lost: the position of the first, counting from 0, and how many there are.
 pub data Gap { position: Int, count: Int }
@@ -30,67 +34,150 @@ type Stop = end | cut_short | too_large(Settings)
 
 pub type CheckedDecoder {
   max_capacity: Capacity,
-  max_bits: Int,
   scanner: Scanner = Scanner.new(),
-  setup: Setup? = none,
-  last_check: u32? = none,  // It's none while only an entry point will do.
   stop: Stop? = none,
-  position: Position = 0,  // Of the next symbol.
-  left: Count = 0,         // The symbols of this block that are still to be given.
-  model: AnyModel,
-  reader: Reader = Reader.of([]),
+  input: Input,
+}
+  claim @stop is none or @input.left == 0
+  claim @input.model.settings().capacity <= @max_capacity
+
+// How many symbols it has given or reported as lost.
+pub spec fn position_of(receiver: CheckedDecoder) -> Int { receiver.input.position }
+
+// This falls with each symbol that it gives and each frame that it passes.
+pub spec fn backlog_of(receiver: CheckedDecoder) -> Int {
+  (max_block_size + 1) * receiver.unread().size + receiver.input.left
 }
 
+// Every block that has passed its check and been used.
+pub spec fn blocks_used_by(receiver: CheckedDecoder) -> [Block] { receiver.input.used }
+
+// This leaves out a receiver that was made for one message, whose tables may be smaller.
+pub spec fn settings_learned_by(receiver: CheckedDecoder) -> Settings? {
+  if receiver.input.max_bits is none { receiver.input.setup?.settings } else { none }
+}
+
+// No damage has passed the check: the blocks that it has used carry this history's symbols.
+pub spec fn is_reading(receiver: CheckedDecoder, sent: History) -> Bool {
+  receiver.input.is_reading(sent)
+}
+
+pub spec fn tree_of(receiver: CheckedDecoder) -> PlainTree { receiver.input.model.state().tree }
+
 pub fn CheckedDecoder.new(max_capacity: Capacity = 1 << 16) -> CheckedDecoder {
-  with_room(max_capacity, max_bits: Int.max_value())
+  claim never panics
+  claim position_of(result) == 0
+
+  with_room(max_capacity, max_bits: none)
 }
 
 // It only reserves the room that a stream of max_bits could use.
-pub fn with_room(max_capacity: Capacity, max_bits: Int) -> CheckedDecoder {
+pub fn with_room(max_capacity: Capacity, max_bits: Bits?) -> CheckedDecoder {
+  claim never panics
+  claim position_of(result) == 0
+
   // This has the starting tree, and stands in until the stream's settings are known.
   model = AnyModel.new(Settings { capacity: 1, halving_period: 1 }, :receiver)
-  CheckedDecoder { max_capacity, max_bits, model }
+  CheckedDecoder { max_capacity, input: Input { max_bits, model } }
 }
 
+pub type Bits = Int where it >= 0
+
 // Adds the next bytes from the channel, which may be split anywhere.
-pub fn CheckedDecoder.push(edit self, bytes: [u8]) { @scanner.push(bytes) }
+pub fn CheckedDecoder.push(edit self, bytes: [u8]) {
+  claim @unread() == (old self).unread() + bytes
+  claim identical(@input, old @input) and @stop == old @stop
+  claim never panics
+
+  @scanner.push(bytes)
+}
 
 // Returns the next symbol, or the gap before it. After the end, a cut or a failure, every later
 // call has the same outcome.
 pub inline fn CheckedDecoder.next(edit self) -> Received fails CapacityTooLarge {
+  spec position = position_of(old self)
+
+  // Each position is reported once, in order, as a symbol or in a gap.
+  claim if succeeds and result is :gap(gap) {
+    gap.position == position and gap.count >= 1 and position_of(self) == position + gap.count
+  } else {
+    position_of(self) == position + Int(succeeds and result is :symbol(_))
+  }
+
+  // A symbol is the one that was sent at its position, and leaves the tree that the sender had.
+  claim every sent: History {
+    if succeeds and result is :symbol(symbol) and is_reading(self, sent) {
+      position < sent.puts.size
+        and symbol == sent.puts[position].symbol
+        and tree_of(self) == state_after(sent.counted(position + 1), sent.settings).tree
+    }
+  }
+
+  // Once it has stopped, nothing changes.
+  claim if old @stop is not none { identical(self, old self) }
+  claim (succeeds and result is :end) == (@stop == some(:end) and position_of(self) == position)
+  claim (succeeds and result is :cut_short) == (@stop == some(:cut_short))
+  claim fails == (@stop is some(:too_large(_)))
+  claim if succeeds and result is :symbol(_) { backlog_of(self) < backlog_of(old self) }
+  claim never panics except ["deep recursion"]
+  claim terminates
+
   loop {
-    if @left == 0 {
-      if @take_frame() is some(received) { return received }
-    } else if @reader.read_symbol(edit @model) is some(symbol) {
-      @left -= 1
-      @position += 1
-      return :symbol(symbol)
-    } else {
-      // The block passed its check, though no sender wrote it. The next gap covers the rest of it.
-      @left = 0
-      @last_check = none
+    invariant position_of(self) == position and backlog_of(self) <= backlog_of(old self)
+    invariant old @stop is none or identical(self, old self)
+    decreases backlog_of(self) + Int(@stop is none)
+
+    if @input.left > 0 {
+      if @input.read_symbol() is some(symbol) { return :symbol(symbol) }
+      continue
+    }
+
+    match @stop {
+      none => if @take_frame() is some(received) { return received }
+      some(:end) => return :end
+      some(:cut_short) => return :cut_short
+      some(:too_large(settings)) => fail CapacityTooLarge { settings, max_capacity: @max_capacity }
     }
   }
 }
 
 // The bytes that it has neither used nor skipped. After :end, they're whatever followed the stream.
 // After :cut_short or a failure, they start at the entry point that stopped it.
-pub fn CheckedDecoder.unread(self) -> [u8] { @scanner.unread() }
+pub fn CheckedDecoder.unread(self) -> [u8] {
+  claim never panics
+
+  @scanner.unread()
+}
 
 // Lists the tree's leaves with their counts and codes, in the order of the codes.
-pub fn CheckedDecoder.codebook(self) -> List<Entry> { @model.codebook() }
+pub fn CheckedDecoder.codebook(self) -> List<Entry> {
+  claim lists(result, tree_of(self))
+  claim never panics
+
+  @input.model.codebook()
+}
 
 // Uses the next frame, skips it or stops at it. Returns none if there's nothing to report yet.
 fn CheckedDecoder.take_frame(edit self) -> Received? {
-  match @stop {
-    none => {}
-    some(:end) => return :end
-    some(:cut_short) => return :cut_short
-    some(:too_large(settings)) => fail CapacityTooLarge { settings, max_capacity: @max_capacity }
+  proved require @stop is none, @input.left == 0
+
+  spec position = position_of(old self)
+  claim if result is some(:gap(gap)) {
+    gap.position == position
+      and gap.count >= 1
+      and position_of(self) == position + gap.count
+      and (@stop is none or @stop == some(:end))
+  } else {
+    position_of(self) == position
+      and (result is none or (result == some(:needs_input) and @stop is none))
   }
 
+  claim backlog_of(self) <= backlog_of(old self) - Int(result is none and @stop is none)
+  claim never panics
+  claim terminates
+
   body = @scanner.find_body() else return :needs_input
-  (found, check) = Block.read(body, @link()) else {
+  (found, check) = Block.read(body, @input.link()) else {
     @scanner.pass_frame()
     return none
   }
@@ -98,32 +185,132 @@ fn CheckedDecoder.take_frame(edit self) -> Received? {
   @stop = @stop_for(found.setup)
   if @stop is not none { return none }
   @scanner.pass_frame()
-  if not found.can_come_at(@position) { return none }
+  if not found.can_come_at(@input.position) { return none }
 
-  gap = Gap { position: @position, count: found.position - @position }
-  @begin(found, check)
+  gap = Gap { position: @input.position, count: found.position - @input.position }
+  if found.count == 0 { @stop = :end }
+  @input.begin(found, check)
   if gap.count > 0 { :gap(gap) } else { none }
 }
 
-fn CheckedDecoder.link(self) -> Link? { Link { setup: try @setup, check: try @last_check } }
-
 fn CheckedDecoder.stop_for(self, setup: Setup) -> Stop? {
-  if @setup is some(known) and known != setup { return :cut_short }
+  if @input.setup is some(known) and known != setup { return :cut_short }
   if setup.settings.capacity > @max_capacity { :too_large(setup.settings) } else { none }
 }
 
-fn CheckedDecoder.begin(edit self, take found: Block, check: u32) {
+// Reads the symbols of each block that it's given.
+type Input {
+  max_bits: Bits?,
+  setup: Setup? = none,
+  last_check: u32? = none,  // It's none while only an entry point will do.
+  position: Position = 0,   // Of the next symbol.
+  left: Count = 0,          // The symbols of this block that are still to be given.
+  model: AnyModel,
+  reader: Reader = Reader.of([]),
+
+  // For the proofs: what the model has counted since its restart, and every block so far.
+  counted: ProofOnly<List<Event>> = proof_only([]),
+  used: ProofOnly<List<Block>> = proof_only([]),
+}
+  claim @model.can_be(:receiver) and @position + @left <= Int.max_value()
+  claim @left == 0 or (@last_check is not none and @reader.is_open())
+  claim @last_check is none or @setup is not none
+  claim if @max_bits is none and @setup is some(setup) { @model.settings() == setup.settings }
+  claim if @last_check is not none {
+    @model.state() == state_after(@counted, @model.settings())
+      and are_sendable(@counted, @model.settings())
+      and not has_end(@counted)
+  }
+
+  claim every sent: History { not @is_reading(sent) or @is_in_step(sent) }
+
+spec fn Input.is_reading(self, sent: History) -> Bool {
+  @max_bits is none
+    and sent.has_blocks(@used)
+    and @setup is some(setup)
+    and setup.settings == sent.settings
+}
+
+spec fn Input.is_in_step(self, sent: History) -> Bool {
+  @last_check is none
+    or (if @left == 0 {
+      @counted == sent.counted(@position)
+    } else {
+      bits = stream_of(@counted, sent.settings) + @reader.rest()
+      sent.is_coded(@position, @position + @left, @counted, bits)
+    })
+}
+
+fn Input.link(self) -> Link? { Link { setup: try @setup, check: try @last_check } }
+
+fn Input.begin(edit self, take found: Block, check: u32) {
+  proved require @left == 0, found.can_come_at(@position), found.can_follow(@link())
+  proved require @setup is none or @setup == found.setup
+  claim @position == found.position and @left == found.count
+  claim @model.settings() == (old @model).settings()
+    or @model.settings().capacity <= found.setup.settings.capacity
+  claim never panics
+
+  @position = found.position
   if found.count == 0 {
-    @stop = :end
-  } else if @setup is none {
-    @model = AnyModel.new(fitted_to_bits(found.setup.settings, @max_bits), :receiver)
+    @last_check = none
+    return
+  }
+
+  if @setup is none {
+    settings = found.setup.settings
+    room = if @max_bits is some(bits) { fitted_to_bits(settings, bits) } else { settings }
+    @model = AnyModel.new(room, :receiver)
   } else if found.is_entry_point {
     @model.restart()
   }
 
+  @counted = proof_only(if found.is_entry_point { [] } else { @counted })
+  @used = proof_only(@used + [found])
   @setup = found.setup
   @last_check = check
-  @position = found.position
   @left = found.count
   @reader = Reader.of(take found.codes)
+}
+
+// If the block's codes can't be read, it passed its check though no sender wrote it. Then this
+// returns none and drops the rest of it, which the next gap will cover.
+inline fn Input.read_symbol(edit self) -> u32? {
+  proved require @left > 0
+
+  spec position = old @position
+  claim @position == position + Int(result is not none) and @left < old @left
+  claim @model.settings() == (old @model).settings()
+  claim every sent: History {
+    if @is_reading(sent) {
+      position < sent.puts.size
+        and result == sent.puts[position].symbol
+        and @model.state() == state_after(sent.counted(position + 1), sent.settings)
+    }
+  }
+
+  claim never panics except ["deep recursion"]
+  claim terminates
+
+  spec settings = @model.settings()
+  proof only_sent_symbols_have_leaves(@counted, settings)
+  prove every sent: History {
+    if @is_reading(sent) {
+      starts_with_symbol(@model.state().tree, settings, sent.puts[position].symbol, @reader.rest())
+    }
+  } by {
+    one_more(@counted, :symbol(sent.puts[position].symbol), settings)
+  }
+
+  symbol = @reader.read_symbol(edit @model) else {
+    @left = 0
+    @last_check = none
+    return none
+  }
+
+  proof one_more(@counted, :symbol(symbol), settings)
+  @counted = proof_only(@counted + [:symbol(symbol)])
+  @left -= 1
+  @position += 1
+  symbol
 }

@@ -1,14 +1,126 @@
 // The sending end of a checked stream.
 
 import ../encoder { SymbolTooWide, batch_size, write_symbols }
-import ../format { Event, events_of }
-import ../model { AnyModel, Entry, Settings }
-import ../writer { Writer }
+import ../format { Event, events_of, state_after, stream_of, unpacked }
+import ../lemmas/streams { more_symbols, one_more }
+import ../model { AnyModel, Entry, Settings, lists }
+import ../writer { Writer, max_writes }
 import ./block { Block, Count, Framing, Position, Setup }
 import ./frames { framed }
+import ./history { History, Put }
 
 // It's unique so that a symbol can't be put after the stream has been finished.
-pub unique type CheckedEncoder {
+pub unique type CheckedEncoder { output: Output }
+  // A block closes as soon as it's full, and a restart comes as soon as the interval has passed.
+  claim @output.count < @output.setup.framing.block_size
+  claim @output.since_restart < @output.setup.framing.restart_interval
+
+// Every symbol so far, and the settings that its tables were made for.
+pub spec fn sent_by(sender: CheckedEncoder) -> History { sender.output.history() }
+
+// Every block that has closed.
+pub spec fn blocks_of(sender: CheckedEncoder) -> [Block] { sender.output.blocks }
+
+pub proof fn blocks_carry_their_symbols(sender: CheckedEncoder) {
+  claim sent_by(sender).has_blocks(blocks_of(sender))
+}
+
+pub fn CheckedEncoder.new(
+  settings: Settings = Settings {},
+  framing: Framing = Framing {},
+) -> CheckedEncoder {
+  claim never panics
+  claim sent_by(result) == History { settings, puts: [] }
+
+  with_room(settings, framing, room: settings)
+}
+
+// Its tables are made for `room`, which may leave out what its symbols can't use.
+pub fn with_room(settings: Settings, framing: Framing, room: Settings) -> CheckedEncoder {
+  proved require room.symbol_bits == settings.symbol_bits
+  claim never panics
+  claim sent_by(result) == History { settings: room, puts: [] }
+
+  codes = CodeWriter { model: AnyModel.new(room, :sender) }
+  CheckedEncoder { output: Output { setup: Setup { settings, framing }, codes } }
+}
+
+// Adds a symbol to the stream. One that's refused changes nothing, so the stream can go on.
+pub inline fn CheckedEncoder.put(edit self, symbol: u32) fails SymbolTooWide {
+  spec sent = sent_by(old self)
+  claim fails == (symbol >= 1 << sent.settings.symbol_bits)
+  claim if fails { identical(self, old self) }
+  claim sent_by(self).settings == sent.settings
+  claim if succeeds {
+    sent_by(self).puts.size == sent.puts.size + 1
+      and sent.puts.is_prefix_of(sent_by(self).puts)
+      and sent_by(self).puts[sent.puts.size].symbol == symbol
+  }
+
+  claim never panics except ["deep recursion", too_many_symbols]
+
+  symbol_bits = @output.setup.settings.symbol_bits
+  if Int(symbol) >= 1 << symbol_bits { fail SymbolTooWide { symbol, symbol_bits } }
+
+  @output.put(symbol)
+  if @output.since_restart == @output.setup.framing.restart_interval {
+    @output.restart()
+  } else if @output.count == @output.setup.framing.block_size {
+    @output.close_block()
+  }
+}
+
+// Returns the bytes of the blocks that have closed, at no cost to the stream.
+pub fn CheckedEncoder.take_bytes(edit self) -> List<u8> {
+  claim sent_by(self) == sent_by(old self)
+  claim never panics
+
+  @output.ready.take()
+}
+
+// Closes the open block, if it has any symbols, and returns the bytes that haven't been taken.
+pub fn CheckedEncoder.flush(edit self) -> List<u8> {
+  claim sent_by(self) == sent_by(old self)
+  claim never panics except ["deep recursion", too_many_symbols]
+
+  @output.close_block()
+  @take_bytes()
+}
+
+// Closes the open block, and makes the next one an entry point. Its first symbol will meet the
+// starting tree.
+pub fn CheckedEncoder.restart(edit self) {
+  claim sent_by(self) == sent_by(old self)
+  claim never panics except ["deep recursion", too_many_symbols]
+
+  @output.restart()
+}
+
+// Ends the stream, and returns the bytes that haven't been taken.
+pub fn CheckedEncoder.finish(take self) -> List<u8> {
+  claim never panics except ["deep recursion", too_many_symbols]
+
+  @output.restart()
+  @output.write_block()
+  @take_bytes()
+}
+
+// Lists the tree's leaves with their counts and codes, as they were after the last symbol.
+pub fn CheckedEncoder.codebook(self) -> List<Entry> {
+  spec sent = sent_by(self)
+  claim lists(result, state_after(sent.counted(sent.puts.size), sent.settings).tree)
+  claim never panics except ["deep recursion"]
+
+  codes = @output.codes
+  proof more_symbols(codes.counted, codes.waiting, sent.settings)
+  codes.model.codebook_after(codes.waiting)
+}
+
+// A block couldn't give its position if a stream were longer.
+pub fn too_many_symbols() -> never { panic("a checked stream has fewer than 2^63 symbols") }
+
+// Gathers symbols into blocks, and closes each when it's told to.
+type Output {
   setup: Setup,
   codes: CodeWriter,
   position: Position = 0,   // Of the open block.
@@ -16,72 +128,77 @@ pub unique type CheckedEncoder {
   since_restart: Size = 0,  // This includes the open block's symbols.
   last_check: u32 = 0,
   ready: List<u8> = [],
+  puts: ProofOnly<List<Put>> = proof_only([]),
+  blocks: ProofOnly<List<Block>> = proof_only([]),
+}
+  claim @codes.model.settings().symbol_bits == @setup.settings.symbol_bits
+  claim @puts.size == @position + @count and @count <= @since_restart
+  claim @codes.events() == history_of(@codes, @puts).counted(@puts.size)
+  claim history_of(@codes, @puts).has_blocks(@blocks)
+  claim is_open(@codes, @puts, @position, is_entry_point: @count == @since_restart)
+
+spec fn Output.history(self) -> History { history_of(@codes, @puts) }
+
+spec fn history_of(codes: CodeWriter, puts: [Put]) -> History {
+  History { settings: codes.model.settings(), puts }
 }
 
-pub fn CheckedEncoder.new(
-  settings: Settings = Settings {},
-  framing: Framing = Framing {},
-) -> CheckedEncoder {
-  with_room(settings, framing, room: settings)
+// The writer holds just the codes of the symbols from this position on.
+spec fn is_open(codes: CodeWriter, puts: [Put], position: Int, is_entry_point: Bool) -> Bool {
+  if position == puts.size { return codes.is_drained() }
+  sent = history_of(codes, puts)
+  counted = if is_entry_point { [] } else { sent.counted(position) }
+  codes.taken == stream_of(counted, sent.settings)
+    and sent.is_coded(position, puts.size, counted, stream_of(codes.events(), sent.settings))
 }
 
-// Its tables are made for `room`, which may leave out what its symbols can't use.
-pub fn with_room(settings: Settings, framing: Framing, room: Settings) -> CheckedEncoder {
-  CheckedEncoder {
-    setup: Setup { settings, framing },
-    codes: CodeWriter { model: AnyModel.new(room, :sender) },
-  }
-}
-
-// Adds a symbol to the stream. One that's refused changes nothing, so the stream can go on.
-pub inline fn CheckedEncoder.put(edit self, symbol: u32) fails SymbolTooWide {
-  symbol_bits = @setup.settings.symbol_bits
-  if Int(symbol) >= 1 << symbol_bits { fail SymbolTooWide { symbol, symbol_bits } }
+inline fn Output.put(edit self, symbol: u32) {
+  proved require symbol < 1 << @setup.settings.symbol_bits
+  proved require @count < @setup.framing.block_size, @since_restart < 1 << 30
+  spec before = if old @since_restart == 0 { [] } else { (old @codes).events() }
+  claim @puts == old @puts + [Put { symbol, before }]
+  claim @history().settings == (old self).history().settings
+  claim @count == old @count + 1 and @since_restart == old @since_restart + 1
+  claim never panics except ["deep recursion"]
 
   // A restart waits for this moment to empty the tree, since that's when the receiver does.
   if @since_restart == 0 { @codes.restart() }
+  proof one_more(before, :symbol(symbol), @codes.model.settings())
   @codes.put(symbol)
   @count += 1
   @since_restart += 1
-  if @since_restart == @setup.framing.restart_interval {
-    @restart()
-  } else if @count == @setup.framing.block_size {
-    @close_block()
-  }
+  @puts = proof_only(@puts + [Put { symbol, before }])
 }
 
-// Returns the bytes of the blocks that have closed, at no cost to the stream.
-pub fn CheckedEncoder.take_bytes(edit self) -> List<u8> { @ready.take() }
+fn Output.restart(edit self) {
+  claim @history() == (old self).history() and @count == 0 and @since_restart == 0
+  claim never panics except ["deep recursion", too_many_symbols]
 
-// Closes the open block, if it has any symbols, and returns the bytes that haven't been taken.
-pub fn CheckedEncoder.flush(edit self) -> List<u8> {
-  @close_block()
-  @take_bytes()
-}
-
-// Closes the open block, and makes the next one an entry point. Its first symbol will meet the
-// starting tree.
-pub fn CheckedEncoder.restart(edit self) {
   @close_block()
   @since_restart = 0
 }
 
-// Ends the stream, and returns the bytes that haven't been taken.
-pub fn CheckedEncoder.finish(take self) -> List<u8> {
-  @restart()
-  @write_block()
-  @take_bytes()
-}
+fn Output.close_block(edit self) {
+  claim @history() == (old self).history() and @count == 0
+  claim never panics except ["deep recursion", too_many_symbols]
 
-// Lists the tree's leaves with their counts and codes, as they were after the last symbol.
-pub fn CheckedEncoder.codebook(self) -> List<Entry> { @codes.model.codebook_after(@codes.waiting) }
-
-fn CheckedEncoder.close_block(edit self) {
   if @count > 0 { @write_block() }
 }
 
 // With no symbols, this writes the end.
-fn CheckedEncoder.write_block(edit self) {
+fn Output.write_block(edit self) {
+  proved require @count > 0 or @since_restart == 0
+  claim @history() == (old self).history() and @count == 0
+  claim never panics except ["deep recursion", too_many_symbols]
+  claim before too_many_symbols() { (old @puts).size >= 1 << 63 }
+
+  // A block adds at most 24 bytes and 1% to its coded symbols, and an entry point 16 bytes more.
+  spec stream = stream_of((old @codes).events(), (old self).history().settings)
+  spec coded = (stream.size - (old @codes).taken.size) / 8
+  spec allowed = if old @count == old @since_restart { 40 } else { 24 }
+  claim @ready.size - (old @ready).size <= coded + coded / 100 + allowed
+
+  next_position = @position.checked_add(@count) else too_many_symbols()
   closed = Block {
     setup: @setup,
     is_entry_point: @count == @since_restart,
@@ -93,8 +210,9 @@ fn CheckedEncoder.write_block(edit self) {
   (body, check) = closed.write(@last_check)
   @ready.append(framed(body))
   @last_check = check
-  @position += @count
+  @position = next_position
   @count = 0
+  @blocks = proof_only(@blocks + [closed])
 }
 
 // Turns symbols into bits, as an Encoder does, but can stop at a byte without sending a mark. A
@@ -108,13 +226,30 @@ type CodeWriter {
   counted: ProofOnly<List<Event>> = proof_only([]),
   taken: ProofOnly<List<Bool>> = proof_only([]),
 }
+  claim @model.can_be(:sender) and @model.state() == state_after(@counted, @model.settings())
+  claim @taken + @writer.pending() == stream_of(@counted, @model.settings())
+  claim @writer.room() == max_writes and @waiting.size <= batch_size
+  claim every symbol in @waiting { symbol < 1 << @model.settings().symbol_bits }
+
+spec fn CodeWriter.events(self) -> [Event] { @counted + events_of(@waiting) }
+
+spec fn CodeWriter.is_drained(self) -> Bool { @waiting.size == 0 and @writer.pending().size == 0 }
 
 inline fn CodeWriter.put(edit self, symbol: u32) {
-  @waiting.push(symbol)
+  proved require symbol < 1 << @model.settings().symbol_bits
+  claim @events() == (old self).events() + [:symbol(symbol)]
+  claim @model.settings() == (old @model).settings()
+  claim never panics except ["deep recursion"]
+
   if @waiting.size == batch_size { @write_waiting() }
+  @waiting.push(symbol)
 }
 
 fn CodeWriter.write_waiting(edit self) {
+  claim @counted == (old self).events() and @waiting.size == 0
+  claim @model.settings() == (old @model).settings()
+  claim never panics except ["deep recursion"]
+
   match edit @model {
     :narrow(narrow) => write_symbols(edit @writer, edit narrow, @waiting, @counted, @taken)
     :wide(wide) => write_symbols(edit @writer, edit wide, @waiting, @counted, @taken)
@@ -126,6 +261,13 @@ fn CodeWriter.write_waiting(edit self) {
 
 // Returns the bits since the last call, with zeros to the end of the byte.
 fn CodeWriter.take_padded(edit self) -> List<u8> {
+  spec stream = stream_of((old self).events(), (old @model).settings())
+  claim stream.is_prefix_of(old @taken + unpacked(result))
+  claim (old @taken).size + 8 * result.size < stream.size + 8
+  claim @events() == (old self).events() and @is_drained()
+  claim @model.settings() == (old @model).settings()
+  claim never panics except ["deep recursion"]
+
   @write_waiting()
   @taken = proof_only(@taken + @writer.pending())
   @writer.pad()
@@ -133,6 +275,10 @@ fn CodeWriter.take_padded(edit self) -> List<u8> {
 }
 
 fn CodeWriter.restart(edit self) {
+  proved require @is_drained()
+  claim @events() == [] and @is_drained() and @model.settings() == (old @model).settings()
+  claim never panics
+
   @model.restart()
   @counted = proof_only([])
   @taken = proof_only([])

@@ -5,7 +5,7 @@ import ../format {
 }
 import ../model { Settings, Token }
 import ./spelling { agree, spellings_differ }
-import ./streams { one_leaf_fits, streams_read_one_way, the_next_event_follows }
+import ./streams { one_event_fits, one_leaf_fits, streams_read_one_way, the_next_event_follows }
 
 // No event's bits are all there.
 pub spec fn is_short(tree: PlainTree, settings: Settings, offset: Int, bits: [Bool]) -> Bool {
@@ -146,6 +146,35 @@ pub proof fn an_event_is_taken(code: [Bool], tail: [Bool], bits: [Bool]) {
     code.size + tail.size <= bits.size,
     bits[code.size..code.size + tail.size] == tail
   claim bits == (code + tail) + bits[code.size + tail.size..]
+}
+
+pub spec fn starts_with_symbol(
+  tree: PlainTree,
+  settings: Settings,
+  symbol: u32,
+  bits: [Bool],
+) -> Bool {
+  symbol < 1 << settings.symbol_bits
+    and tree.bits_for(:symbol(symbol), settings, 0).is_prefix_of(bits)
+}
+
+// Bits that start with a symbol's can't be taken for anything else.
+pub proof fn only_a_symbol_fits(
+  tree: PlainTree,
+  settings: Settings,
+  symbol: u32,
+  offset: Int,
+  bits: [Bool],
+  other: Event,
+) {
+  require tree.can_send(settings.capacity),
+    offset >= 0,
+    starts_with_symbol(tree, settings, symbol, bits)
+  require other.fits(settings), tree.bits_for(other, settings, offset).is_prefix_of(bits)
+  claim other == :symbol(symbol)
+  claim not is_short(tree, settings, offset, bits) and not is_damaged(tree, settings, offset, bits)
+
+  one_event_fits(tree, :symbol(symbol), other, settings, offset)
 }
 
 // A receiver has read these events, and `rest` is the bits after them. If its bits are from a real
