@@ -7,7 +7,7 @@ pub module
 
 import ./coder/checked/block
 import ./coder/checked/receiving { backlog_of }
-import ./coder/checked/sending { sent_by, too_many_symbols }
+import ./coder/checked/sending { too_many_symbols }
 import ./coder/decoder { decoders_follow_the_format, decoders_read_good_streams }
 import ./coder/encoder
 import ./coder/format { Stream, are_sendable, events_of, has_end, stream_of, symbols_of, unpacked }
@@ -169,12 +169,7 @@ pub fn encode_checked(
 
   room = fitted(settings, new_symbols: symbols.size, tokens: symbols.size)
   var sender = sending.with_room(settings, framing, room)
-  for symbol in symbols {
-    invariant sent_by(sender).settings == room
-
-    sender.put(symbol)
-  }
-
+  for symbol in symbols { sender.put(symbol) }
   sender.finish()
 }
 

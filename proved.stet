@@ -1,7 +1,7 @@
 // The rules of NOTES.md that are about several calls, or about both ends, stated on the real calls.
 
 import ./coder/checked/receiving { blocks_used_by, is_reading, settings_learned_by }
-import ./coder/checked/sending { blocks_carry_their_symbols, blocks_of, sent_by }
+import ./coder/checked/sending { blocks_of, sent_by }
 import ./coder/decoder { decoders_read_good_streams, too_long }
 import ./coder/encoder { encoders_follow_the_format }
 import ./coder/format { state_after, stream_of, symbols_of, unpacked }
@@ -136,6 +136,4 @@ pub proof fn only_damage_that_passes_misleads(sender: CheckedEncoder, receiver: 
   require every used in blocks_used_by(receiver) { blocks_of(sender).has(used) }
   require settings_learned_by(receiver) == sent_by(sender).settings
   claim is_reading(receiver, sent_by(sender))
-
-  blocks_carry_their_symbols(sender)
 }

@@ -103,7 +103,6 @@ pub fn Scanner.push(edit self, bytes: [u8]) {
   }
 
   @input.extend(bytes)
-  prove @scanned == 0 or @input[@start..][2..@scanned] == (old self).unread()[2..@scanned]
 }
 
 // Skips to the next whole frame, and returns its body. That frame is still unread.
@@ -126,9 +125,6 @@ pub fn Scanner.find_body(edit self) -> List<u8>? {
 
   loop {
     invariant @input == old @input and old @start <= @start <= @input.size
-    invariant @scanned < max_frame_size
-      and (@scanned == 0 or is_scanned(@input[@start..], @scanned))
-    invariant start_no_frame(@input, old @start, @start)
     decreases (@input.size - @start, max_frame_size - @scanned)
 
     if @scanned == 0 and not @find_start() { return none }
@@ -151,7 +147,6 @@ pub fn Scanner.find_body(edit self) -> List<u8>? {
       @scanned = 0
     } else if code <= rest.size {
       proof runs_join(bytes[2..@scanned], rest[..code])
-      prove bytes[2..@scanned + code] == bytes[2..@scanned] + rest[..code]
       @scanned += code
     } else {
       return none

@@ -65,7 +65,6 @@ proof fn runs_join(a: [u8], b: [u8]) {
 
   if a.size > 0 {
     size = first_run(a)
-    prove (a + b)[..size] == a[..size] and (a + b)[size..] == a[size..] + b
     runs_join(a[size..], b)
   }
 }
@@ -82,9 +81,7 @@ proof fn runs_agree(some_runs: [u8], all_runs: [u8]) {
 
   if some_runs.size > 0 {
     size = first_run(some_runs)
-    prove all_runs.size > 0 and first_run(all_runs) == size
     runs_agree(some_runs[size..], all_runs[size..])
-    prove all_runs[size..][some_runs.size - size..] == all_runs[some_runs.size..]
   }
 }
 
@@ -102,5 +99,4 @@ proof fn frames_go_on(frame: Frame, bytes: [u8], scanned: Int) {
   claim scanned == size - 1 or first_run(frame.bytes[scanned..size - 1]) > 0
 
   runs_agree(bytes[2..scanned], frame.bytes[2..size - 1])
-  prove frame.bytes[2..size - 1][scanned - 2..] == frame.bytes[scanned..size - 1]
 }

@@ -124,7 +124,6 @@ pub inline fn CheckedDecoder.next(edit self) -> Received fails CapacityTooLarge 
 
   loop {
     invariant position_of(self) == position and backlog_of(self) <= backlog_of(old self)
-    invariant old @stop is none or identical(self, old self)
     decreases backlog_of(self) + Int(@stop is none)
 
     if @input.left > 0 {

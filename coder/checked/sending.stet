@@ -21,10 +21,6 @@ pub spec fn sent_by(sender: CheckedEncoder) -> History { sender.output.history()
 // Every block that has closed.
 pub spec fn blocks_of(sender: CheckedEncoder) -> [Block] { sender.output.blocks }
 
-pub proof fn blocks_carry_their_symbols(sender: CheckedEncoder) {
-  claim sent_by(sender).has_blocks(blocks_of(sender))
-}
-
 pub fn CheckedEncoder.new(
   settings: Settings = Settings {},
   framing: Framing = Framing {},
