@@ -1,5 +1,5 @@
 # The stream's format
-A stream is a run of tokens, packed from the highest bit of each byte. It has no header. coder/format.stet says all of this again for the proofs, so a change here needs one there.
+A stream is a run of tokens, packed from the highest bit of each byte. It has no header. coder/format.stet says all of this again for the proofs, so a change here needs one there. A checked stream has the same tree and the same bits for a symbol, and CHECKED.md has the rest of its format.
 
 | Token | Bits |
 |-|-|

@@ -28,7 +28,7 @@ Those hold for checked streams too, except that a restart empties the tree. And 
 - Once a Decoder has reported the end or damage, it reports the same at every later call.
 
 In a checked stream:
-- A restart empties the tree when the next symbol comes, so until then a codebook lists the old tree. The interval starts again at each restart, including one that was asked for.
+- A restart empties the tree when the next symbol comes, so until then a codebook lists the old tree. A receiver that has just reported a gap before that symbol lists the starting tree. The interval starts again at each restart, including one that was asked for.
 - Closing a block counts nothing in the tree, so the halving period counts only symbols.
 - Before its first entry point, a receiver lists the starting tree.
 - A receiver refuses a capacity that's too large even if the first entry point is the end, and before it reports any gap. It hands back the bytes from that entry point on.

@@ -49,9 +49,68 @@ Each end reserves its tables at the start: up to 51 bytes for each symbol of cap
 
 Symbols are scattered over the tables, so a capacity far beyond what you need costs real memory. The two ends take about 580 MB for 50,000 words at a capacity of 2^30, against about 5 MB by default.
 
-A stream has no header and no checksum. Damaged bytes or other settings can decode to wrong symbols with no failure, so add a checksum if your channel has none. In a trial on a 200-word message, about half of the single flipped bits went unnoticed. FORMAT.md describes the bits.
+That kind of stream has no header and no checksum. Damaged bytes or other settings can decode to wrong symbols with no failure, so use a checked stream if your channel can damage them. In a trial on a 200-word message, about half of the single flipped bits went unnoticed. FORMAT.md describes the bits.
 
 `stet run demo/main.stet` shows a tree learning, dropping a symbol and taking it back.
+
+## Checked streams
+A checked stream survives flipped, lost, repeated and reordered bytes, and carries its own settings, so a receiver can join it late. Symbols travel in blocks, each with a 32-bit check. Now and then the tree restarts, and the next block is an *entry point*, which needs no earlier bytes. So are the first block and the end. Damage costs the symbols from its block to the next intact entry point, and the receiver says which those were.
+
+```stet
+import local/onepass { CheckedDecoder, CheckedEncoder, Framing, Settings }
+
+fn main() {
+  // A whole stream at once.
+  bytes = onepass.encode_checked([200, 200, 404, 200])
+  Console.print("{onepass.decode_checked(bytes)}")  // [200, 200, 404, 200]
+
+  // Or as the symbols come.
+  var sender = CheckedEncoder.new(Settings { symbol_bits: 10 }, Framing { stream_number: 7 })
+  sender.put(200)
+  _ = sender.flush()  // These bytes are lost.
+  sender.restart()
+  sender.put(503)
+
+  var receiver = CheckedDecoder.new()
+  receiver.push(sender.finish())
+  loop {
+    match receiver.next() {
+      :symbol(status) => Console.print("{status}")
+      :gap(gap) => Console.print("Lost {gap.count} from position {gap.position}.")
+      :needs_input | :cut_short => return Console.print("The stream was cut short.")
+      :end => return
+    }
+  }
+}
+```
+
+| Call | What it does |
+|-|-|
+| `CheckedEncoder.put(symbol)` | Adds a symbol, as an Encoder does. A block closes when it's full. |
+| `CheckedEncoder.take_bytes()` | Returns the bytes of the blocks that have closed. |
+| `CheckedEncoder.flush()` | Closes the open block, and returns the bytes for every symbol so far. |
+| `CheckedEncoder.restart()` | Closes the open block, and makes the next one an entry point. |
+| `CheckedEncoder.finish()` | Ends the stream, and returns the rest of it. |
+| `CheckedDecoder.new(max_capacity)` | Makes a receiver for any stream with at most that capacity, which is 65,536 by default. |
+| `CheckedDecoder.push(bytes)` | Adds bytes, which may be split anywhere. It keeps them until `next` has used or skipped them. |
+| `CheckedDecoder.next()` | Returns `:symbol(n)` once its whole block has arrived, `:gap(gap)`, `:needs_input` or `:end`. It returns `:cut_short` at an entry point with another stream number, `Settings` or `Framing`. It fails with `CapacityTooLarge`, which has the stream's settings, before it reserves any room. |
+| `CheckedDecoder.unread()` | After `:end`, returns the bytes that followed the stream. After `:cut_short` or a failure, it returns those from that entry point on, for a new receiver. |
+| `codebook()` | On either end, lists the tree's leaves with their counts and codes. |
+| `decode_checked(bytes, max_capacity)` | Fails with a `Gap`, with `WrongSize` for a missing end or bytes after the end, or with `CapacityTooLarge`. |
+
+After the end, a cut or a failure, every later call of `next` has the same outcome.
+
+| Framing | Default | Range | Meaning |
+|-|-|-|-|
+| `stream_number` | 0 | Any u32 | Tells this stream from others on its channel. |
+| `block_size` | 4,096 | 1 to 65,536 | The most symbols in a block. A smaller one gets them to the receiver sooner. |
+| `restart_interval` | 65,536 | 1 to 2^30 | The symbols from one restart to the next. A shorter one loses less to damage, and spells out more new symbols. |
+
+A block adds at most 24 bytes and 1% to its coded symbols, and an entry point 16 bytes more. Once `next` has asked for input, a receiver is holding back less than 1 MiB of bytes, whatever it was given. CHECKED.md describes the bytes.
+
+There are two limits:
+- **Damage can pass the check by chance,** about once in 2^32 damaged blocks. It can then give wrong symbols, or a wrong gap or end. The check has no key, so it doesn't stop someone who alters the bytes on purpose.
+- **Streams with the same number and settings can't be told apart.** A receiver skips the second one's entry points until they reach its own position, and then carries on with that stream's symbols. So give each stream on a channel a number of its own.
 
 ## Speed
 These figures are for one core of a shared Intel Xeon, where times varied by up to half between runs. A large tree mostly waits for memory.
@@ -75,16 +134,18 @@ These figures are for one core of a shared Intel Xeon, where times varied by up 
 | The same, with room for all | 13.68 | 13.99 | 155 ns | 295 ns |
 | 65,536 symbols in turn | 16.00 | 16.14 | 70 ns | 90 ns |
 | No symbol twice | 23.25 | 25.00 | 130 ns | 105 ns |
+| 256 event codes, checked | 6.48 | 6.69 | 55 ns | 60 ns |
+| 50,000 words, checked | 11.24 | 11.90 | 85 ns | 110 ns |
 
 An Encoder works on up to 64 symbols at a time, so most calls of `put` only queue theirs. That doesn't change what any call returns. Both ends also keep tables for the tree's heaviest nodes, at most 4,096 of them, and an update that reshapes those has to mend the tables.
 
 ## What's proved
-These hold for all settings and all streams. coder/format.stet writes FORMAT.md out as a plain list of nodes, and the tuned code at both ends is proved to follow that. proved.stet, and the claims on `encode` and `decode`, state the rules on the real calls.
+These hold for all settings, and all streams of the first kind. coder/format.stet writes FORMAT.md out as a plain list of nodes, and the tuned code at both ends is proved to follow that. proved.stet, and the claims on `encode` and `decode`, state the rules on the real calls.
 - **You get back exactly the symbols that you sent,** in whatever order the calls are made and however the bytes are split. That includes symbols that had been dropped. After a flush, the receiver has all that it needs for every symbol so far.
 - **Both ends hold the same tree.** Once a receiver has read some of the stream, its tree is the one that the sender had at that point.
 - **The tree is an optimal prefix code after every symbol.** No other prefix code would take fewer bits for its counts.
 - **The tree never has more than `capacity` symbols.** One only leaves a full tree, to make room for a new one, and no symbol that stays has a lower count. The new one takes over that count, so a count can be more than the times that its symbol was sent. A symbol that has just been put is in the tree.
-- **None of the calls above panics, whatever bytes the decoder is given,** so no count, code or node outgrows the room that's kept for it. There are two exceptions. A Decoder can panic once it has been given over 2^59 bytes, and the proof assumes that there's stack for two recursions through the tree's top 24 levels. Nor does it cover running out of memory.
+- **None of its calls panics, whatever bytes the decoder is given,** so no count, code or node outgrows the room that's kept for it. There are two exceptions. A Decoder can panic once it has been given over 2^59 bytes, and the proof assumes that there's stack for two recursions through the tree's top 24 levels. Nor does it cover running out of memory.
 - **A stream that's cut short is never taken for a whole one.** `decode` reports it as truncated, and accepts nothing but one whole stream. A Decoder only reports damage in bytes that no Encoder with its settings writes. `encode`, `decode` and `Decoder.next` always come to an end.
 - **Counting a symbol that's in the tree takes at most one step for each bit of its code,** and one more, however many counts tie. A step counts one light node or up to ten heavy ones, and there are at most as many swaps to settle ties among the heavy ones. This doesn't cover new symbols or halvings, and the time that a step takes is only tested.
 - `encode` writes the same bytes as an Encoder that's never flushed, and `decode` reads any whole stream that an Encoder writes.
@@ -92,7 +153,16 @@ These hold for all settings and all streams. coder/format.stet writes FORMAT.md 
 - Pushing bytes puts them after the unread ones, and loses none. When the decoder needs more input or reports damage, the token that it stopped at has changed nothing.
 - Each entry of a codebook is a leaf of the tree, with its count.
 
-The compiler also checks that updating the tree never allocates, and nor does finding or dropping a symbol.
+And these hold for checked streams:
+- **Each position is reported once and in order,** as a symbol or in one gap, whatever bytes the receiver is given.
+- **Each symbol that a CheckedDecoder gives is the one that was sent at its position,** and leaves the tree that the sender had after that symbol. The condition is that no damage passed the check: each block that it used is one that the sender closed, and the settings that it learned are the sender's. That tree is one that FORMAT.md's rules build, so the rules above on optimal codes and on dropping symbols hold for it.
+- **No choice of symbols can pass for a block.** A frame starts with two zeros, and has no others.
+- The search for frames never skips a byte that could start one, and never waits for one that has all arrived. A frame gives back the body that was put in it, and a body its block. A body is only accepted with the right check.
+- A block adds at most 24 bytes and 1% to its coded symbols, and an entry point 16 bytes more.
+- None of the calls panics, whatever bytes the receiver is given, with the same assumptions about stack and memory. A sender can panic once it has been given 2^63 symbols. `encode_checked`, `decode_checked` and `CheckedDecoder.next` always come to an end.
+- The sender refuses a symbol exactly when it doesn't fit, and a refusal changes nothing. A receiver never makes a tree with more than `max_capacity`, and once it has stopped, `next` changes nothing.
+
+The compiler also checks that updating or restarting the tree never allocates, and nor does finding or dropping a symbol.
 
 The code still tests most of its indexes and sums as it runs, and `stet check -v` lists those as unproved guards, since it doesn't use long claims. It's the claims above that show that they never fail.
 
@@ -106,3 +176,10 @@ A first `stet prove` takes about five minutes on four cores. A program that impo
 - That `encode` and `decode` reserve little for a short message.
 - That adding a symbol never allocates. In a copy of a Decoder it may, since a copy doesn't keep the spare room.
 - The time that an update takes, which includes finding the symbol's leaf and mending the tables for the heaviest nodes. That mending changes at most 16 bytes or one route for each bit sent, on average, while favorites climb through wide ties. If the top of the tree keeps flipping, that's up to about 1 KB for each symbol. A stream stays fast when thousands of counts tie, and when the capacity or the period is far more than it uses.
+
+For checked streams:
+- That the sender's bytes are those of CHECKED.md, and that blocks close and restarts come when they should. They're compared with a plain sender that was written from that page, on streams of up to 300,000 symbols.
+- That an undamaged stream arrives whole, and that a damaged block costs nothing before it, or from the next intact entry point on. The proofs would also let a receiver pass over a block that it has found. It agrees with a plain one on damaged streams, including damage whose checks were mended.
+- When a receiver reports the end, a cut or a capacity that's too large, and which bytes it then hands back. So it's only tested that a stream that was cut short isn't taken for a whole one.
+- That `encode_checked` writes what a CheckedEncoder does, that `decode_checked` returns the right symbols or failure, and that both reserve little for a short message.
+- That noise doesn't pile up in memory, and that a restart's time doesn't depend on unused capacity.

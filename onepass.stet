@@ -1,7 +1,8 @@
 // An adaptive Huffman coder for large alphabets, such as word numbers or event codes.
 //
 // Both ends start with the same tree and repair it after every symbol, so the stream needs no code
-// table, and the sender doesn't have to see its symbols in advance. FORMAT.md has the format.
+// table, and the sender doesn't have to see its symbols in advance. FORMAT.md has the format, and
+// CHECKED.md has that of checked streams, which survive damage and can be joined late.
 
 pub module
 
