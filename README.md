@@ -166,7 +166,7 @@ The compiler also checks that updating or restarting the tree never allocates, a
 
 The code still tests most of its indexes and sums as it runs, and `stet check -v` lists those as unproved guards, since it doesn't use long claims. It's the claims above that show that they never fail.
 
-A first `stet prove` takes about five minutes on four cores. A program that imports the package proves a part of this again, which takes about a minute the first time.
+A first `stet prove` takes about six minutes on four cores. A program that imports the package proves a part of this again, which takes about a minute the first time.
 
 ## What's only tested
 - That coder/format.stet says what FORMAT.md does. The bytes and the trees are those of a plain encoder that was written from FORMAT.md, on streams of up to 600,000 symbols. The decoder agrees with a plain one on good streams, flipped bits and noise, with small trees and large.
