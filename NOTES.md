@@ -1,7 +1,7 @@
 # Notes
 
 ## Open questions
-- **Are the block size and the restart interval among the "other settings" that stop a checked receiver?** Here they are, since an entry point that differs in either can only be from another stream. So entry points carry both.
+- **Should a salvage tell apart two messages with the same stream number and settings?** It uses the same blocks as a receiver, so it can't. If the first one's end is lost, the second one's symbols can fill the first one's later positions, or the second can be skipped. Here that counts as damage that passes the check, and the README says to number each message.
 
 ## Rules that must always hold
 1. I get back exactly the symbols that I sent, however the bytes were split on the way.
@@ -19,6 +19,11 @@ Those hold for checked streams too, except that a restart empties the tree. And 
 10. No choice of symbols can pass for a block.
 11. A block adds at most 24 bytes and 1% to its coded symbols, and an entry point 16 bytes more.
 
+And when I salvage a checked message:
+
+12. The item at a position is the symbol that was sent there, or is marked as lost. Only damage that passes the check is excepted.
+13. I get every symbol that a checked receiver would give me from the same bytes.
+
 ## Other rules
 - Halving rounds up, so it never drops a symbol.
 - A halving's time depends on the tree and its counts, and not on capacity that's unused. So does a restart's.
@@ -34,3 +39,5 @@ In a checked stream:
 - A receiver refuses a capacity that's too large even if the first entry point is the end, and before it reports any gap. It hands back the bytes from that entry point on.
 - If a block passes the check and its codes can't be read, the rest of it is lost, as a damaged block is.
 - Reading a whole message skips noise and repeats before the end, as a receiver does. If another stream cuts it short, that's a missing end.
+- A salvage has no item before position 0 or after the last one, which isn't the same as a lost item.
+- A salvage's time and memory don't depend on how long its gaps are. It doesn't copy the bytes that it hands back.
