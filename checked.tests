@@ -9,16 +9,16 @@ import ./onepass {
 import ./receipts { blocks_in, receive, received_from }
 import ./traffic { Traffic }
 
-const small = Framing { stream_number: 7, block_size: 2, restart_interval: 4 }
+pub const small = Framing { stream_number: 7, block_size: 2, restart_interval: 4 }
 
-fn stream(sent: [u32], settings: Settings = Settings {}, framing: Framing = small) -> List<u8> {
+pub fn stream(sent: [u32], settings: Settings = Settings {}, framing: Framing = small) -> List<u8> {
   var sender = CheckedEncoder.new(settings, framing)
   for symbol in sent { sender.put(symbol) }
   sender.finish()
 }
 
 // The stream of the symbols 10 to 19 has the blocks A to E, and the end, Z.
-fn blocks(names: Str) -> List<u8> {
+pub fn blocks(names: Str) -> List<u8> {
   all = blocks_in(stream(List.filled_by(10, at => u32(10 + at))))
   expect all.size == 6
   names.bytes.map(name => all["ABCDEZ".find(name) else panic("no block has that name")]).join([])
@@ -34,7 +34,7 @@ fn expect_received(bytes: [u8], expected: [Received]) {
   for piece_size in [1, 7, bytes.size] { expect received_from(bytes, piece_size) == expected }
 }
 
-fn flipped(bytes: [u8], bit: Int) -> List<u8> {
+pub fn flipped(bytes: [u8], bit: Int) -> List<u8> {
   var changed = copy bytes
   changed[bit / 8] ^= u8(1) << (bit % 8)
   changed

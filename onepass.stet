@@ -7,7 +7,9 @@
 pub module
 
 import ./coder/checked/block
+import ./coder/checked/items
 import ./coder/checked/receiving { backlog_of }
+import ./coder/checked/salvaging
 import ./coder/checked/sending { too_many_symbols }
 import ./coder/decoder { decoders_follow_the_format, decoders_read_good_streams }
 import ./coder/encoder
@@ -43,6 +45,11 @@ pub type CheckedDecoder = receiving.CheckedDecoder
 pub type Received = receiving.Received
 pub type Gap = receiving.Gap
 pub type CapacityTooLarge = receiving.CapacityTooLarge
+
+pub type Salvaged = salvaging.Salvaged
+pub type SalvageStop = salvaging.SalvageStop
+pub type Items = items.Items
+pub type Item = items.Item
 
 // The bytes are less than one whole stream, or more by this many.
 pub type WrongSize = truncated | trailing_bytes(Int)
@@ -175,7 +182,7 @@ pub fn encode_checked(
 }
 
 // Returns the symbols of one checked stream, if none was lost and the bytes stop at its end. To
-// read symbols as they arrive, or to carry on after a gap, use a CheckedDecoder.
+// read symbols as they arrive, use a CheckedDecoder. To carry on after a gap, use salvage_checked.
 pub fn decode_checked(bytes: [u8], max_capacity: Capacity = 1 << 16) -> List<u32>
     fails Gap | WrongSize | CapacityTooLarge {
   claim terminates
@@ -196,6 +203,13 @@ pub fn decode_checked(bytes: [u8], max_capacity: Capacity = 1 << 16) -> List<u32
 
   if not receiver.unread().is_empty() { fail WrongSize.trailing_bytes(receiver.unread().size) }
   symbols
+}
+
+// Returns what's left of one checked stream, with an item for each position that a CheckedDecoder
+// would report. The result's `unread` is a part of `bytes`, where the next stream can be salvaged.
+pub fn salvage_checked(bytes: [u8], max_capacity: Capacity = 1 << 16) -> Salvaged
+    fails CapacityTooLarge {
+  salvaging.salvage(bytes, max_capacity)
 }
 
 // These events make a whole stream, and the bytes are some or all of it.

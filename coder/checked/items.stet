@@ -5,7 +5,7 @@ import ./block { Position }
 pub type Item = symbol(u32) | lost
 
 // Lost items take no room of their own, since a few bytes can report a gap of nearly 2^63.
-pub type Items { pub readonly size: Position = 0, symbols: List<u32> = [], holes: List<Hole> = [] }
+pub type Items { pub readonly size: Int = 0, symbols: List<u32> = [], holes: List<Hole> = [] }
 
 // The positions from `start` up to `end` are lost, and this many symbols come before them.
 type Hole { start: Position, end: Position, symbols_before: Size }

@@ -1,0 +1,100 @@
+// The cases that salvaging was asked for with.
+
+import sim
+import ./checked { blocks, flipped, small, stream }
+import ./onepass {
+  CapacityTooLarge, Framing, Gap, SalvageStop, Settings, decode_checked, encode_checked,
+  salvage_checked,
+}
+import ./receipts { blocks_in }
+
+// The items are written with spaces between them, and a dash for each that's lost.
+fn expect_salvaged(bytes: [u8], items: Str, stop: SalvageStop, unread: [u8] = []) {
+  salvaged = salvage_checked(bytes)
+  found = List.filled_by(salvaged.items.size, position => {
+    match salvaged.items.get(position) else panic("each position has an item") {
+      :symbol(symbol) => "{symbol}"
+      :lost => "-"
+    }
+  })
+
+  expect found.join(" ") == items and salvaged.items.lost_count() == items.count("-")
+  expect salvaged.items.get(-1) is none and salvaged.items.get(found.size) is none
+  expect salvaged.stop == stop and salvaged.unread == unread
+}
+
+test "a whole message is salvaged whole, and the bytes after its end are handed back" {
+  all = "10 11 12 13 14 15 16 17 18 19"
+  expect_salvaged(blocks(each("ABCDEZ", "ABBCDAEZ")), all, :end)
+  expect_salvaged(blocks("ABCDEZ") + [1, 2, 3], all, :end, unread: [1, 2, 3])
+}
+
+test "a flipped bit loses items, and the rest keep their positions" {
+  (a, b, rest) = (blocks("A"), blocks("B"), blocks("CDEZ"))
+  for bit in 0..8 * b.size {
+    bytes = a + flipped(b, bit) + rest
+    expect_salvaged(bytes, "10 11 - - 14 15 16 17 18 19", :end)
+    expect decode_checked(bytes) fails Gap { position: 2, count: 2 }
+  }
+}
+
+test "items are lost at the start, in the middle and at the end" {
+  bytes = blocks("BCDEZ")
+  for start in 0..blocks("B").size {
+    expect_salvaged(bytes[start..], "- - - - 14 15 16 17 18 19", :end)
+  }
+
+  expect_salvaged(blocks("ACZ"), "10 11 - - 14 15 - - - -", :end)
+  expect_salvaged(blocks("Z"), "- - - - - - - - - -", :end)
+}
+
+test "when the bytes run out, the items stop at the last that's known of" {
+  half_of_e = blocks("E").first_items(blocks("E").size / 2)
+  expect_salvaged(blocks("ACD") + half_of_e, "10 11 - - 14 15 16 17", :out_of_bytes)
+  expect_salvaged(blocks("ABD"), "10 11 12 13", :out_of_bytes)
+}
+
+test "no bytes and no symbols both give no items" {
+  expect_salvaged([], "", :out_of_bytes)
+  expect_salvaged(stream([]), "", :end)
+}
+
+test "another stream stops a salvage, and can be salvaged next" {
+  other = each(
+    stream([5], framing: Framing { ..small, stream_number: 8 }),
+    stream([5], framing: Framing { ..small, block_size: 3 }),
+    stream([5], framing: Framing { ..small, restart_interval: 5 }),
+  )
+  bytes = blocks("AC") + other
+  expect_salvaged(bytes, "10 11 - - 14 15", :another_stream, unread: other)
+  expect_salvaged(salvage_checked(bytes).unread, "5", :end)
+}
+
+test "no symbol's value stands for a lost item" {
+  top = u32.max_value()
+  [first, _, third, end] = blocks_in(stream([0, top, 0, 0, 0, top])) else panic("there are four")
+  expect_salvaged(first + third + end, "0 4294967295 - - 0 4294967295", :end)
+}
+
+test "a salvage refuses a capacity that's too large" {
+  settings = Settings { symbol_bits: 10, capacity: 65_537, halving_period: 100 }
+  bytes = stream([1], settings)
+  expect salvage_checked(bytes) fails CapacityTooLarge { settings, max_capacity: 65_536 }
+
+  salvaged = salvage_checked(bytes, max_capacity: 65_537)
+  expect salvaged.items.size == 1 and salvaged.items.get(0) == some(:symbol(1))
+  expect salvaged.stop == :end
+}
+
+test "salvaging a short message needs little memory, whatever its settings and what follows it" {
+  settings = Settings { capacity: 1 << 30, halving_period: 1 << 29 }
+  after = List.filled(each(0, 1_000_000), u8(1))
+  bytes = encode_checked([1, 2, 1], settings) + after
+  allocated = sim.bytes_allocated(() => {
+    expect salvage_checked(bytes) fails CapacityTooLarge { settings, max_capacity: 65_536 }
+    salvaged = salvage_checked(bytes, max_capacity: 1 << 30)
+    expect salvaged.items.size == 3 and salvaged.unread.size == after.size
+  })
+
+  expect allocated < 80_000
+}
