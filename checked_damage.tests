@@ -20,13 +20,13 @@ fn make_call(edit sender: CheckedEncoder, call: Call) -> List<u8> {
   sender.take_bytes()
 }
 
-fn stream(traffic: Traffic) -> List<u8> {
+pub fn stream(traffic: Traffic) -> List<u8> {
   var sender = CheckedEncoder.new(traffic.settings(), traffic.framing()), bytes = List<u8>()
   for call in traffic.calls() { bytes.append(make_call(edit sender, call)) }
   bytes + sender.finish()
 }
 
-fn damage(edit bytes: List<u8>, edit rng: Rng) {
+pub fn damage(edit bytes: List<u8>, edit rng: Rng) {
   start = rng.below(bytes.size)
   end = min(start + 1 + rng.below(1 << rng.below(9)), bytes.size)
   part = copy bytes[start..end]
@@ -110,9 +110,9 @@ test "a damaged block costs nothing before it, or from the next entry point" (
 }
 
 // Each check is mended, so the damage reaches the fields and the codes.
-test "the two receivers agree on damage that passes the check" (traffic: Traffic, seed: u32) {
-  var bytes = List<u8>(), covered = List<u8>(), rng = random.new(seed)
-  for frame in blocks_in(stream(traffic)) {
+pub fn with_damage_that_passes(good: [u8], edit rng: Rng) -> List<u8> {
+  var bytes = List<u8>(), covered = List<u8>()
+  for frame in blocks_in(good) {
     var body = body_at(frame) else panic("it's a frame")
     body.truncate(body.size - 4)
     if rng.below(4) == 0 {
@@ -127,6 +127,12 @@ test "the two receivers agree on damage that passes the check" (traffic: Traffic
     bytes.append(plain_frame(body))
   }
 
+  bytes
+}
+
+test "the two receivers agree on damage that passes the check" (traffic: Traffic, seed: u32) {
+  var rng = random.new(seed)
+  bytes = with_damage_that_passes(stream(traffic), edit rng)
   expect received_from(bytes, 1 + rng.below(100)) == plain_receive(bytes)
 }
 
