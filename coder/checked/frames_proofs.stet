@@ -18,6 +18,7 @@ spec fn are_runs(bytes: [u8]) -> Bool {
 // The runs' bytes, with a zero after each run that isn't of the longest size.
 spec fn spread(runs: [u8]) -> [u8] {
   decreases runs.size
+  claim result.size <= runs.size
 
   size = first_run(runs)
   if size == 0 { return [] }

@@ -2,6 +2,7 @@
 
 import ../decoder { Reader }
 import ../format { Event, PlainTree, are_sendable, has_end, state_after, stream_of }
+import ../lemmas/limits { short_streams_are_alike }
 import ../lemmas/reading { starts_with_symbol }
 import ../lemmas/streams { one_more, only_sent_symbols_have_leaves }
 import ../model { AnyModel, Capacity, Entry, Settings, fitted_to_bits, lists }
@@ -49,12 +50,19 @@ pub spec fn backlog_of(receiver: CheckedDecoder) -> Int {
   (max_block_size + 1) * receiver.unread().size + receiver.input.left
 }
 
+// The bits of the codes that it has used, and of the bytes that it has still to use or skip.
+pub spec fn bits_held_by(receiver: CheckedDecoder) -> Int {
+  code_bits(receiver.input.used) + 8 * receiver.unread().size
+}
+
+pub spec fn max_bits_of(receiver: CheckedDecoder) -> Int? { receiver.input.max_bits }
+
 // Every block that has passed its check and been used.
 pub spec fn blocks_used_by(receiver: CheckedDecoder) -> [Block] { receiver.input.used }
 
-// This leaves out a receiver that was made for one message, whose tables may be smaller.
+// This leaves out a receiver that has used more bits than it has room for.
 pub spec fn settings_learned_by(receiver: CheckedDecoder) -> Settings? {
-  if receiver.input.max_bits is none { receiver.input.setup?.settings } else { none }
+  if receiver.input.has_room() { receiver.input.setup?.settings } else { none }
 }
 
 // No damage has passed the check: the blocks that it has used carry this history's symbols.
@@ -74,7 +82,8 @@ pub fn CheckedDecoder.new(max_capacity: Capacity = 1 << 16) -> CheckedDecoder {
 // It only reserves the room that a stream of max_bits could use.
 pub fn with_room(max_capacity: Capacity, max_bits: Bits?) -> CheckedDecoder {
   claim never panics
-  claim position_of(result) == 0
+  claim position_of(result) == 0 and result.unread() == []
+  claim max_bits_of(result) == max_bits and bits_held_by(result) == 0
 
   // This has the starting tree, and stands in until the stream's settings are known.
   model = AnyModel.new(Settings { capacity: 1, halving_period: 1 }, :receiver)
@@ -113,17 +122,24 @@ pub inline fn CheckedDecoder.next(edit self) -> Received fails CapacityTooLarge 
     }
   }
 
+  // If no damage has passed the check now, none had before.
+  claim every sent: History { not is_reading(self, sent) or is_reading(old self, sent) }
+
   // Once it has stopped, nothing changes.
   claim if old @stop is not none { identical(self, old self) }
   claim (succeeds and result is :end) == (@stop == some(:end) and position_of(self) == position)
   claim (succeeds and result is :cut_short) == (@stop == some(:cut_short))
   claim fails == (@stop is some(:too_large(_)))
-  claim if succeeds and result is :symbol(_) { backlog_of(self) < backlog_of(old self) }
+  claim if succeeds and result is (:symbol(_) | :gap(_)) { backlog_of(self) < backlog_of(old self) }
+  claim bits_held_by(self) <= bits_held_by(old self) and max_bits_of(self) == max_bits_of(old self)
   claim never panics except ["deep recursion"]
   claim terminates
 
   loop {
     invariant position_of(self) == position and backlog_of(self) <= backlog_of(old self)
+    invariant bits_held_by(self) <= bits_held_by(old self)
+      and max_bits_of(self) == max_bits_of(old self)
+    invariant every sent: History { not is_reading(self, sent) or is_reading(old self, sent) }
     decreases backlog_of(self) + Int(@stop is none)
 
     if @input.left > 0 {
@@ -171,7 +187,10 @@ fn CheckedDecoder.take_frame(edit self) -> Received? {
       and (result is none or (result == some(:needs_input) and @stop is none))
   }
 
-  claim backlog_of(self) <= backlog_of(old self) - Int(result is none and @stop is none)
+  claim backlog_of(self)
+    <= backlog_of(old self) - Int(result is some(:gap(_)) or (result is none and @stop is none))
+  claim bits_held_by(self) <= bits_held_by(old self) and max_bits_of(self) == max_bits_of(old self)
+  claim every sent: History { not is_reading(self, sent) or is_reading(old self, sent) }
   claim never panics
   claim terminates
 
@@ -214,20 +233,42 @@ type Input {
   claim @model.can_be(:receiver) and @position + @left <= Int.max_value()
   claim @left == 0 or (@last_check is not none and @reader.is_open())
   claim @last_check is none or @setup is not none
-  claim if @max_bits is none and @setup is some(setup) { @model.settings() == setup.settings }
+  claim if @setup is some(setup) { @model.settings() == @room_for(setup.settings) }
   claim if @last_check is not none {
     @model.state() == state_after(@counted, @model.settings())
       and are_sendable(@counted, @model.settings())
       and not has_end(@counted)
+      and stream_of(@counted, @model.settings()).size + @reader.rest().size <= code_bits(@used)
   }
 
   claim every sent: History { not @is_reading(sent) or @is_in_step(sent) }
 
+spec fn code_bits(blocks: [Block]) -> Int {
+  claim result >= 0
+
+  blocks.sum(each => 8 * each.codes.size)
+}
+
+spec fn Input.has_room(self) -> Bool {
+  if @max_bits is some(bits) { code_bits(@used) <= bits } else { true }
+}
+
 spec fn Input.is_reading(self, sent: History) -> Bool {
-  @max_bits is none
-    and sent.has_blocks(@used)
-    and @setup is some(setup)
-    and setup.settings == sent.settings
+  @has_room() and sent.has_blocks(@used) and (@setup is none or @setup?.settings == sent.settings)
+}
+
+// While it has room, smaller tables give the same bits and the same tree as the sender's.
+proof fn room_is_unseen(events: [Event], room: Settings, settings: Settings, max_bits: Bits?) {
+  require if max_bits is some(bits) {
+    room == fitted_to_bits(settings, bits) and stream_of(events, room).size <= bits
+  } else {
+    room == settings
+  }
+
+  claim stream_of(events, room) == stream_of(events, settings)
+    and state_after(events, room).tree == state_after(events, settings).tree
+
+  if max_bits is some(bits) { short_streams_are_alike(events, room, settings, bits) }
 }
 
 spec fn Input.is_in_step(self, sent: History) -> Bool {
@@ -242,12 +283,18 @@ spec fn Input.is_in_step(self, sent: History) -> Bool {
 
 fn Input.link(self) -> Link? { Link { setup: try @setup, check: try @last_check } }
 
+fn Input.room_for(self, settings: Settings) -> Settings {
+  if @max_bits is some(bits) { fitted_to_bits(settings, bits) } else { settings }
+}
+
 fn Input.begin(edit self, take found: Block, check: u32) {
   proved require @left == 0, found.can_come_at(@position), found.can_follow(@link())
   proved require @setup is none or @setup == found.setup
   claim @position == found.position and @left == found.count
   claim @model.settings() == (old @model).settings()
     or @model.settings().capacity <= found.setup.settings.capacity
+  claim code_bits(@used) <= code_bits(old @used) + 8 * found.codes.size
+  claim every sent: History { not @is_reading(sent) or (old self).is_reading(sent) }
   claim never panics
 
   @position = found.position
@@ -257,9 +304,7 @@ fn Input.begin(edit self, take found: Block, check: u32) {
   }
 
   if @setup is none {
-    settings = found.setup.settings
-    room = if @max_bits is some(bits) { fitted_to_bits(settings, bits) } else { settings }
-    @model = AnyModel.new(room, :receiver)
+    @model = AnyModel.new(@room_for(found.setup.settings), :receiver)
   } else if found.is_entry_point {
     @model.restart()
   }
@@ -284,7 +329,8 @@ inline fn Input.read_symbol(edit self) -> u32? {
     if @is_reading(sent) {
       position < sent.puts.size
         and result == sent.puts[position].symbol
-        and @model.state() == state_after(sent.counted(position + 1), sent.settings)
+        and @model.state() == state_after(sent.counted(position + 1), @room_for(sent.settings))
+        and @model.state().tree == state_after(sent.counted(position + 1), sent.settings).tree
     }
   }
 
@@ -293,12 +339,16 @@ inline fn Input.read_symbol(edit self) -> u32? {
 
   spec settings = @model.settings()
   proof only_sent_symbols_have_leaves(@counted, settings)
+  proof if @has_room() and @setup is some(setup) {
+    room_is_unseen(@counted, settings, setup.settings, @max_bits)
+  }
+
   prove every sent: History {
     if @is_reading(sent) {
       starts_with_symbol(@model.state().tree, settings, sent.puts[position].symbol, @reader.rest())
     }
   } by {
-    one_more(@counted, :symbol(sent.puts[position].symbol), settings)
+    one_more(@counted, :symbol(sent.puts[position].symbol), sent.settings)
   }
 
   symbol = @reader.read_symbol(edit @model) else {
@@ -309,6 +359,10 @@ inline fn Input.read_symbol(edit self) -> u32? {
 
   proof one_more(@counted, :symbol(symbol), settings)
   @counted = proof_only(@counted + [:symbol(symbol)])
+  proof if @has_room() and @setup is some(setup) {
+    room_is_unseen(@counted, settings, setup.settings, @max_bits)
+  }
+
   @left -= 1
   @position += 1
   symbol
