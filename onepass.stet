@@ -9,7 +9,7 @@ pub module
 import ./coder/checked/block
 import ./coder/checked/items
 import ./coder/checked/receiving { backlog_of }
-import ./coder/checked/salvaging
+import ./coder/checked/salvaging { is_salvage_of }
 import ./coder/checked/sending { too_many_symbols }
 import ./coder/decoder { decoders_follow_the_format, decoders_read_good_streams }
 import ./coder/encoder
@@ -209,6 +209,10 @@ pub fn decode_checked(bytes: [u8], max_capacity: Capacity = 1 << 16) -> List<u32
 // would report. The result's `unread` is a part of `bytes`, where the next stream can be salvaged.
 pub fn salvage_checked(bytes: [u8], max_capacity: Capacity = 1 << 16) -> Salvaged
     fails CapacityTooLarge {
+  claim if succeeds { is_salvage_of(result, bytes) }
+  claim terminates
+  claim never panics except ["deep recursion"]
+
   salvaging.salvage(bytes, max_capacity)
 }
 

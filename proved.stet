@@ -1,6 +1,7 @@
 // The rules of NOTES.md that are about several calls, or about both ends, stated on the real calls.
 
 import ./coder/checked/receiving { blocks_used_by, is_reading, settings_learned_by }
+import ./coder/checked/salvaging { receiver_of }
 import ./coder/checked/sending { blocks_of, sent_by }
 import ./coder/decoder { decoders_read_good_streams, too_long }
 import ./coder/encoder { encoders_follow_the_format }
@@ -10,7 +11,8 @@ import ./coder/lemmas/spelling { unpacking_joins }
 import ./coder/lemmas/streams { every_state_is_sound, more_symbols }
 import ./coder/lemmas/tokens { may_leave, tokens_keep_it_sound }
 import ./onepass {
-  CheckedDecoder, CheckedEncoder, Decoder, Encoder, Event, Settings, WrongSize, decode, encode,
+  Capacity, CheckedDecoder, CheckedEncoder, Decoder, Encoder, Event, Settings, WrongSize, decode,
+  encode, salvage_checked,
 }
 
 // Rules 1 and 4, for a whole message. And rule 7: no part of it passes for a whole one.
@@ -136,4 +138,28 @@ pub proof fn only_damage_that_passes_misleads(sender: CheckedEncoder, receiver: 
   require every used in blocks_used_by(receiver) { blocks_of(sender).has(used) }
   require settings_learned_by(receiver) == sent_by(sender).settings
   claim is_reading(receiver, sent_by(sender))
+}
+
+// Rule 12, for any bytes at all, on the same condition.
+pub proof fn salvaged_items_are_right_or_lost(
+  sender: CheckedEncoder,
+  bytes: [u8],
+  max_capacity: Capacity,
+  position: Int,
+) {
+  spec sent = sent_by(sender)
+  claim if salvage_checked(bytes, max_capacity) returns salvaged
+      and every used in blocks_used_by(receiver_of(salvaged)) { blocks_of(sender).has(used) }
+      and settings_learned_by(receiver_of(salvaged)) == sent.settings
+      and salvaged.items.get(position) is some(:symbol(symbol)) {
+    position < sent.puts.size and symbol == sent.puts[position].symbol
+  }
+
+  if salvage_checked(bytes, max_capacity) returns salvaged {
+    receiver = receiver_of(salvaged)
+    if every used in blocks_used_by(receiver) { blocks_of(sender).has(used) }
+        and settings_learned_by(receiver) == sent.settings {
+      only_damage_that_passes_misleads(sender, receiver)
+    }
+  }
 }

@@ -57,6 +57,9 @@ pub spec fn bits_held_by(receiver: CheckedDecoder) -> Int {
 
 pub spec fn max_bits_of(receiver: CheckedDecoder) -> Int? { receiver.input.max_bits }
 
+// Its tables are large enough for the codes that it has used.
+pub spec fn has_room(receiver: CheckedDecoder) -> Bool { receiver.input.has_room() }
+
 // Every block that has passed its check and been used.
 pub spec fn blocks_used_by(receiver: CheckedDecoder) -> [Block] { receiver.input.used }
 

@@ -1,16 +1,42 @@
 // Reads what's left of one checked message, through a receiver.
 
 import ../model { Capacity }
-import ./items { Items }
-import ./receiving { CapacityTooLarge }
+import ./history { History }
+import ./items { Items, list_of }
+import ./receiving {
+  CapacityTooLarge, CheckedDecoder, backlog_of, bits_held_by, has_room, is_reading, max_bits_of,
+  position_of,
+}
 
 // It met the message's end or another stream's entry point, or else the bytes ran out.
 pub type SalvageStop = end | another_stream | out_of_bytes
 
-pub data Salvaged {
-  items: Items,
-  stop: SalvageStop,
-  unread: [u8],  // What followed the end, or the other stream. It's empty if the bytes ran out.
+pub type Salvaged {
+  pub items: Items,
+  pub stop: SalvageStop,
+  pub unread: [u8],  // What followed the end, or the other stream. It's empty if the bytes ran out.
+
+  // For the proofs: the receiver that gave the items, as it was when it stopped.
+  receiver: ProofOnly<CheckedDecoder>,
+}
+
+pub spec fn receiver_of(salvaged: Salvaged) -> CheckedDecoder { salvaged.receiver }
+
+// There's an item for each position that the receiver reported. Unless damage passed the check,
+// it's the symbol that was sent there, or is lost.
+spec fn are_faithful(items: Items, receiver: CheckedDecoder) -> Bool {
+  items.size == position_of(receiver) and every sent: History {
+    not is_reading(receiver, sent) or every position, item in list_of(items) {
+      item is :lost or (position < sent.puts.size and item == :symbol(sent.puts[position].symbol))
+    }
+  }
+}
+
+pub spec fn is_salvage_of(salvaged: Salvaged, bytes: [u8]) -> Bool {
+  are_faithful(salvaged.items, salvaged.receiver)
+    and has_room(salvaged.receiver)
+    and bytes.ends_with(salvaged.unread)
+    and (salvaged.stop is not :out_of_bytes or salvaged.unread == [])
 }
 
 const first_try_size = 256
@@ -20,8 +46,15 @@ const growth = 16
 // one. So this tries the start of the bytes first, and more of them each time that they run out.
 // Those tries read at most a fifteenth of the bytes.
 pub fn salvage(bytes: [u8], max_capacity: Capacity) -> Salvaged fails CapacityTooLarge {
+  claim if succeeds { is_salvage_of(result, bytes) }
+  claim terminates
+  claim never panics except ["deep recursion"]
+
   var size = first_try_size
   while size <= bytes.size / growth {
+    invariant size > 0
+    decreases bytes.size - size
+
     salvaged = salvage_within(bytes, size, max_capacity)
     if salvaged.stop is not :out_of_bytes { return salvaged }
     size *= growth
@@ -33,17 +66,32 @@ pub fn salvage(bytes: [u8], max_capacity: Capacity) -> Salvaged fails CapacityTo
 // It only reads the first `size` bytes, and hands back the others with any that it didn't use.
 fn salvage_within(bytes: [u8], size: Size, max_capacity: Capacity) -> Salvaged
     fails CapacityTooLarge {
+  proved require size <= bytes.size
+  claim if succeeds { is_salvage_of(result, bytes) }
+  claim terminates
+  claim never panics except ["deep recursion"]
+
   var receiver = receiving.with_room(max_capacity, max_bits: 8 * size), items = Items.new()
   receiver.push(bytes[..size])
   loop {
+    invariant are_faithful(items, receiver)
+    invariant bits_held_by(receiver) <= 8 * size and max_bits_of(receiver) == 8 * size
+    decreases backlog_of(receiver)
+
     received = receiver.next()
     match received {
       :symbol(symbol) => items.add_symbol(symbol)
       :gap(gap) => items.add_lost(gap.count)
-      :needs_input => return Salvaged { items, stop: :out_of_bytes, unread: [] }
+      :needs_input => return Salvaged {
+        items,
+        stop: :out_of_bytes,
+        unread: [],
+        receiver: proof_only(receiver),
+      }
       :end | :cut_short => {
         stop: SalvageStop = if received is :end { :end } else { :another_stream }
-        return Salvaged { items, stop, unread: bytes[size - receiver.unread().size..] }
+        unread = bytes[size - receiver.unread().size..]
+        return Salvaged { items, stop, unread, receiver: proof_only(receiver) }
       }
     }
   }
