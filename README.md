@@ -97,6 +97,7 @@ fn main() {
 | `CheckedDecoder.unread()` | After `:end`, returns the bytes that followed the stream. After `:cut_short` or a failure, it returns those from that entry point on, for a new receiver. |
 | `codebook()` | On either end, lists the tree's leaves with their counts and codes. |
 | `decode_checked(bytes, max_capacity)` | Fails with a `Gap`, with `WrongSize` for a missing end or bytes after the end, or with `CapacityTooLarge`. |
+| `salvage_checked(bytes, max_capacity)` | Returns what's left of a damaged message, as below. It only fails with `CapacityTooLarge`. |
 
 After the end, a cut or a failure, every later call of `next` has the same outcome.
 
@@ -111,6 +112,45 @@ A block adds at most 24 bytes and 1% to its coded symbols, and an entry point 16
 There are two limits:
 - **Damage can pass the check by chance,** about once in 2^32 damaged blocks. It can then give wrong symbols, or a wrong gap or end. The check has no key, so it doesn't stop someone who alters the bytes on purpose.
 - **Streams with the same number and settings can't be told apart.** A receiver skips the second one's entry points until they reach its own position, and then carries on with that stream's symbols. So give each stream on a channel a number of its own.
+
+### Salvaging a message
+`salvage_checked` uses and skips the same blocks as a CheckedDecoder, and keeps the positions lined up. It gives an item for each position, from 0 to the last that a receiver would give or report in a gap.
+
+```stet
+import local/onepass { Framing }
+
+fn main() {
+  framing = Framing { stream_number: 7, block_size: 2, restart_interval: 4 }
+  var bytes = onepass.encode_checked([10, 11, 12, 13, 14, 15], framing: framing)
+  bytes[70] ^= 1  // This is in the second block.
+  bytes.append(onepass.encode_checked([5], framing: Framing { stream_number: 8 }))
+
+  var rest = bytes[..]
+  while not rest.is_empty() {
+    salvaged = onepass.salvage_checked(rest)
+    items = salvaged.items
+    Console.print("Lost {items.lost_count()} of {items.size}.")  // 2 of 6, and then 0 of 1
+    match items.get(3) {
+      some(:symbol(word)) => Console.print("Position 3 has {word}.")
+      some(:lost) => Console.print("Position 3 is lost.")
+      none => Console.print("There's no position 3.")
+    }
+
+    if salvaged.stop is not :end { Console.print("Its end is missing, so more may be lost.") }
+    rest = salvaged.unread
+  }
+}
+```
+
+| In the result | What it is |
+|-|-|
+| `items.size` | The number of items, including the lost ones. |
+| `items.lost_count()` | How many of them are lost. |
+| `items.get(position)` | `:symbol(n)` or `:lost`, or none if there's no such position. |
+| `stop` | Why it stopped: `:end`, `:another_stream` at an entry point where a receiver says `:cut_short`, or `:out_of_bytes`. |
+| `unread` | The bytes after the end, or those from the other stream's entry point on. It's empty if the bytes ran out. It borrows from `bytes`, and `items` doesn't. |
+
+A short message is cheap to salvage, however long its gaps are and however many bytes follow it. A late join or a forged block can give a few bytes up to 2^63 - 1 items, so check `size` before you go through them all. The two limits above hold here too, so number each message if you keep several together.
 
 ## Speed
 These figures are for one core of a shared Intel Xeon, where times varied by up to half between runs. A large tree mostly waits for memory.
@@ -161,6 +201,7 @@ And these hold for checked streams:
 - A block adds at most 24 bytes and 1% to its coded symbols, and an entry point 16 bytes more.
 - None of the calls panics, whatever bytes the receiver is given, with the same assumptions about stack and memory. A sender can panic once it has been given 2^63 symbols. `encode_checked`, `decode_checked` and `CheckedDecoder.next` always come to an end.
 - The sender refuses a symbol exactly when it doesn't fit, and a refusal changes nothing. A receiver never makes a tree with more than `max_capacity`, and once it has stopped, `next` changes nothing.
+- **Each salvaged item is the symbol that was sent at its position, or is lost,** on the same condition that no damage passed the check. There's one for each position that the salvage's receiver reported, and `lost_count` is the number that `get` gives as lost. No bytes make `salvage_checked` panic or run forever, with the same assumptions about stack and memory.
 
 The compiler also checks that updating or restarting the tree never allocates, and nor does finding or dropping a symbol.
 
@@ -183,3 +224,5 @@ For checked streams:
 - When a receiver reports the end, a cut or a capacity that's too large, and which bytes it then hands back. So it's only tested that a stream that was cut short isn't taken for a whole one.
 - That `encode_checked` writes what a CheckedEncoder does, that `decode_checked` returns the right symbols or failure, and that both reserve little for a short message.
 - That noise doesn't pile up in memory, and that a restart's time doesn't depend on unused capacity.
+- That a salvage gives every symbol that a CheckedDecoder would, and stops, fails and hands back bytes as that does. The proofs would also let it mark a symbol as lost. The two are compared on damaged messages of up to a million words.
+- That a short message is cheap to salvage, whatever its gaps and whatever follows it.
