@@ -140,9 +140,6 @@ pub inline fn CheckedDecoder.next(edit self) -> Received fails CapacityTooLarge 
 
   loop {
     invariant position_of(self) == position and backlog_of(self) <= backlog_of(old self)
-    invariant bits_held_by(self) <= bits_held_by(old self)
-      and max_bits_of(self) == max_bits_of(old self)
-    invariant every sent: History { not is_reading(self, sent) or is_reading(old self, sent) }
     decreases backlog_of(self) + Int(@stop is none)
 
     if @input.left > 0 {

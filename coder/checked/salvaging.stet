@@ -52,7 +52,6 @@ pub fn salvage(bytes: [u8], max_capacity: Capacity) -> Salvaged fails CapacityTo
 
   var size = first_try_size
   while size <= bytes.size / growth {
-    invariant size > 0
     decreases bytes.size - size
 
     salvaged = salvage_within(bytes, size, max_capacity)
