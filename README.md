@@ -110,7 +110,7 @@ After the end, a cut or a failure, every later call of `next` has the same outco
 A block adds at most 24 bytes and 1% to its coded symbols, and an entry point 16 bytes more. Once `next` has asked for input, a receiver is holding back less than 1 MiB of bytes, whatever it was given. CHECKED.md describes the bytes.
 
 There are two limits:
-- **Damage can pass the check by chance,** about once in 2^32 damaged blocks. It can then give wrong symbols, or a wrong gap or end. The check has no key, so it doesn't stop someone who alters the bytes on purpose.
+- **Damage can pass the check by chance,** about once in 2^32 damaged blocks. It can then give wrong symbols, or a wrong gap or end. The check has no key, so it doesn't stop someone who alters the bytes on purpose. Someone who only picks the symbols can also make damage far likelier to mislead, which is a bug that REVIEWS.md describes.
 - **Streams with the same number and settings can't be told apart.** A receiver skips the second one's entry points until they reach its own position, and then carries on with that stream's symbols. So give each stream on a channel a number of its own.
 
 ### Salvaging a message
@@ -180,30 +180,35 @@ These figures are for one core of a shared Intel Xeon, where times varied by up 
 An Encoder works on up to 64 symbols at a time, so most calls of `put` only queue theirs. That doesn't change what any call returns. Both ends also keep tables for the tree's heaviest nodes, at most 4,096 of them, and an update that reshapes those has to mend the tables.
 
 ## What's proved
-These hold for all settings, and all streams of the first kind. coder/format.stet writes FORMAT.md out as a plain list of nodes, and the tuned code at both ends is proved to follow that. proved.stet, and the claims on `encode` and `decode`, state the rules on the real calls.
-- **You get back exactly the symbols that you sent,** in whatever order the calls are made and however the bytes are split. That includes symbols that had been dropped. After a flush, the receiver has all that it needs for every symbol so far.
-- **Both ends hold the same tree.** Once a receiver has read some of the stream, its tree is the one that the sender had at that point.
+The rules hold for all settings. proved.stet and the claims on the public calls state them, and coder/format.stet is the plain version of FORMAT.md that both ends are proved to follow.
+
+For an Encoder and a Decoder, and for `encode` and `decode`:
+- **You get back exactly the symbols that you sent,** if the bytes are undamaged and both ends have the same settings. That holds however the bytes are split, and for symbols that had been dropped. After a flush, the receiver has all that it needs for every symbol so far.
+- **Both ends hold the same tree,** on the same conditions. The receiver's tree is the one that the sender had at that point in the stream.
 - **The tree is an optimal prefix code after every symbol.** No other prefix code would take fewer bits for its counts.
 - **The tree never has more than `capacity` symbols.** One only leaves a full tree, to make room for a new one, and no symbol that stays has a lower count. The new one takes over that count, so a count can be more than the times that its symbol was sent. A symbol that has just been put is in the tree.
-- **None of its calls panics, whatever bytes the decoder is given,** so no count, code or node outgrows the room that's kept for it. There are two exceptions. A Decoder can panic once it has been given over 2^59 bytes, and the proof assumes that there's stack for two recursions through the tree's top 24 levels. Nor does it cover running out of memory.
-- **A stream that's cut short is never taken for a whole one.** `decode` reports it as truncated, and accepts nothing but one whole stream. A Decoder only reports damage in bytes that no Encoder with its settings writes. `encode`, `decode` and `Decoder.next` always come to an end.
-- **Counting a symbol that's in the tree takes at most one step for each bit of its code,** and one more, however many counts tie. A step counts one light node or up to ten heavy ones, and there are at most as many swaps to settle ties among the heavy ones. This doesn't cover new symbols or halvings, and the time that a step takes is only tested.
+- **A stream that's cut short is never taken for a whole one.** `decode` reports it as truncated, and accepts nothing but one whole stream. A Decoder only reports damage in bytes that no Encoder with its settings writes.
+- **Counting a symbol that's in the tree takes steps in proportion to its code's length,** however many counts tie. It's at most one for each bit and one more, and at most as many swaps to settle ties. This leaves out new symbols and halvings, and the time that a step takes is only tested.
 - `encode` writes the same bytes as an Encoder that's never flushed, and `decode` reads any whole stream that an Encoder writes.
-- The encoder refuses a symbol exactly when it doesn't fit in `symbol_bits`, and a refusal changes nothing. `take_bytes` leaves at most 31 bits behind.
-- Pushing bytes puts them after the unread ones, and loses none. When the decoder needs more input or reports damage, the token that it stopped at has changed nothing.
-- Each entry of a codebook is a leaf of the tree, with its count.
+- `take_bytes` leaves at most 31 bits behind, and `push` loses no bytes. When a Decoder needs more input or reports damage, the bits that it stopped at have changed nothing.
 
-And these hold for checked streams:
-- **Each position is reported once and in order,** as a symbol or in one gap, whatever bytes the receiver is given.
-- **Each symbol that a CheckedDecoder gives is the one that was sent at its position,** and leaves the tree that the sender had after that symbol. The condition is that no damage passed the check: each block that it used is one that the sender closed, and the settings that it learned are the sender's. That tree is one that FORMAT.md's rules build, so the rules above on optimal codes and on dropping symbols hold for it.
-- **No choice of symbols can pass for a block.** A frame starts with two zeros, and has no others.
-- The search for frames never skips a byte that could start one, and never waits for one that has all arrived. A frame gives back the body that was put in it, and a body its block. A body is only accepted with the right check.
+For checked streams, the proofs rule out wrong symbols. **That symbols arrive at all, even with no damage, is only tested.** So is where a stream ends.
+- **A receiver never skips or repeats a position,** whatever bytes it's given. Each one up to where it stops comes in order, as a symbol or in one gap.
+- **Each symbol that a CheckedDecoder gives is the one that was sent at its position,** on the condition below. The receiver then holds the tree that the sender had after that symbol, so the rules above on optimal codes and on dropping symbols hold for it.
+- **Each salvaged item is the symbol that was sent at its position, or is lost,** on the condition below. `lost_count` is the number of items that `get` gives as lost.
+- **No choice of symbols can pass for a block.** Only part of this is proved: a block's bytes start with two zeros and have no others, so symbols alone can't look like a block's start. With damage, the rule fails today. Symbols that were picked for it can pass for a block once two bytes are zeroed, or some are lost. REVIEWS.md has an example.
+- The search for blocks misses none that has fully arrived. A block's fields and codes are read as they were written, and only if its check is right.
 - A block adds at most 24 bytes and 1% to its coded symbols, and an entry point 16 bytes more.
-- None of the calls panics, whatever bytes the receiver is given, with the same assumptions about stack and memory. A sender can panic once it has been given 2^63 symbols. `encode_checked`, `decode_checked` and `CheckedDecoder.next` always come to an end.
-- The sender refuses a symbol exactly when it doesn't fit, and a refusal changes nothing. A receiver never makes a tree with more than `max_capacity`, and once it has stopped, `next` changes nothing.
-- **Each salvaged item is the symbol that was sent at its position, or is lost,** on the same condition that no damage passed the check. There's one for each position that the salvage's receiver reported, and `lost_count` is the number that `get` gives as lost. No bytes make `salvage_checked` panic or run forever, with the same assumptions about stack and memory.
+- A receiver never makes a tree with more than `max_capacity` symbols, and once it has stopped, `next` changes nothing.
 
-The compiler also checks that updating or restarting the tree never allocates, and nor does finding or dropping a symbol.
+The condition is that the receiver took its settings and all the blocks that it used from one CheckedEncoder. That can fail with no warning: when damage passes the check, when another stream has the same number and settings, or when symbols pass for a block. For a message from `encode_checked` or a call of `decode_checked`, it's only tested that they do what a CheckedEncoder and a CheckedDecoder would.
+
+For both kinds:
+- **No call panics, whatever bytes it's given,** unless a Decoder has had over 2^59 bytes or a checked sender 2^63 symbols. The proofs don't cover running out of memory, and they assume that there's stack for two recursions of 24 levels.
+- `next` and the calls for a whole message always return, though not always soon. A checked stream brings its own halving period, and a very short one can make 400 KB take minutes.
+- A sender refuses a symbol exactly when it doesn't fit in `symbol_bits`, and a refusal changes nothing.
+- Each entry of a codebook is a leaf of the tree, with its count.
+- Finding, counting or dropping a symbol never allocates, and nor does halving or restarting the tree.
 
 The code still tests most of its indexes and sums as it runs, and `stet check -v` lists those as unproved guards, since it doesn't use long claims. It's the claims above that show that they never fail.
 
