@@ -24,13 +24,13 @@ pub fn blocks(names: Str) -> List<u8> {
   names.bytes.map(name => all["ABCDEZ".find(name) else panic("no block has that name")]).join([])
 }
 
-fn symbols(first: u32, last: u32) -> List<Received> {
+pub fn symbols(first: u32, last: u32) -> List<Received> {
   List.filled_by(last - first + 1, at => Received.symbol(first + u32(at)))
 }
 
-fn gap(position: Int, count: Int) -> List<Received> { [:gap(Gap { position, count })] }
+pub fn gap(position: Int, count: Int) -> List<Received> { [:gap(Gap { position, count })] }
 
-fn expect_received(bytes: [u8], expected: [Received]) {
+pub fn expect_received(bytes: [u8], expected: [Received]) {
   for piece_size in [1, 7, bytes.size] { expect received_from(bytes, piece_size) == expected }
 }
 

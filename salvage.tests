@@ -9,7 +9,7 @@ import ./onepass {
 import ./receipts { blocks_in }
 
 // The items are written with spaces between them, and a dash for each that's lost.
-fn expect_salvaged(bytes: [u8], items: Str, stop: SalvageStop, unread: [u8] = []) {
+pub fn expect_salvaged(bytes: [u8], items: Str, stop: SalvageStop, unread: [u8] = []) {
   salvaged = salvage_checked(bytes)
   found = List.filled_by(salvaged.items.size, position => {
     match salvaged.items.get(position) else panic("each position has an item") {
