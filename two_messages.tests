@@ -1,11 +1,14 @@
 // One message after another, with the same number and settings.
 
+import random
 import ./checked { blocks, expect_received, flipped, gap, symbols }
-import ./onepass {
-  CheckedDecoder, Received, WrongSize, decode_checked, encode_checked, salvage_checked,
-}
-import ./receipts { blocks_in, receive }
+import ./checked_damage { damage }
+import ./onepass { CheckedDecoder, WrongSize, decode_checked, encode_checked, salvage_checked }
+import ./receipts { blocks_in, receive, received_from }
 import ./salvage { expect_salvaged }
+import ./test/plain/checked_receiver { body_at, plain_receive }
+import ./test/plain/checked_sender { plain_crc, plain_frame }
+import ./traffic { Traffic }
 
 test "a message that breaks off isn't finished by the next one" {
   first = blocks_in(encode_checked(List.filled(70_000, u32(1))))
@@ -35,4 +38,43 @@ test "a flipped bit in a message's end doesn't hide the next one" {
 test "a first block that's repeated or late is skipped" {
   expect_received(blocks("ABBCDAEZ"), symbols(10, 19) + [:end])
   expect_received(blocks("CADEZ"), gap(0, 4) + symbols(14, 19) + [:end])
+}
+
+// The second message has some of the first one's symbols, and may differ in as little as a bit.
+test "nothing from another first block on is read as part of a message" (
+  traffic: Traffic,
+  seed: u32,
+) {
+  var rng = random.new(seed), sent = traffic.symbols()
+  first = blocks_in(encode_checked(sent, traffic.settings(), traffic.framing()))
+  if rng.below(2) == 0 { sent.truncate(rng.below(traffic.framing().block_size)) }
+  if not sent.is_empty() {
+    sent[rng.below(1 + rng.below(sent.size))] ^= u32(rng.below(2))
+  }
+
+  second = encode_checked(sent, traffic.settings(), traffic.framing())
+  if first.size == 1 or second.starts_with(first[0]) { return }
+
+  var rest = first[1..].join([])
+  rest.truncate(rest.size - 1 - rng.below(rest.size))
+  if not rest.is_empty() { damage(edit rest, edit rng) }
+
+  var expected = received_from(first[0] + rest, 1000), receiver = CheckedDecoder.new()
+  if expected.pop() == some(:end) { return }
+  expected.push(:cut_short)
+
+  bytes = first[0] + rest + second
+  expect receive(edit receiver, bytes) == expected and receiver.unread() == second
+  expect received_from(bytes, 1 + rng.below(100)) == expected and plain_receive(bytes) == expected
+  expect salvage_checked(bytes).unread == second
+}
+
+test "a first block with the same check and other codes isn't taken for a copy" {
+  var body = body_at(blocks("A")) else panic("it's a frame")
+  check_at = body.size - 4
+
+  // Adding the check's polynomial leaves the check as it was.
+  for offset, byte in [u8(0xf1), 0x76, 0xec, 0x05, 0x01] { body[check_at - 5 + offset] ^= byte }
+  expect plain_crc(body[..check_at]) == body.load_le32(check_at)
+  expect_received(blocks("A") + plain_frame(body) + blocks("BCDEZ"), symbols(10, 11) + [:cut_short])
 }

@@ -7,7 +7,7 @@ import ./sender { PlainSender }
 // Lists all that a receiver reports for these bytes. It accepts any capacity.
 pub fn plain_receive(bytes: [u8]) -> List<Received> {
   var reports = List<Received>(), position = 0, tree = PlainSender.new(Settings {})
-  var identity = List<u8>(), checked_bytes = List<u8>()
+  var identity = List<u8>(), checked_bytes = List<u8>(), used_at_zero = List<u8>()
   for start in 0..bytes.size {
     frame_body = body_at(bytes[start..]) else continue
     if frame_body.size < 19 { continue }
@@ -26,7 +26,13 @@ pub fn plain_receive(bytes: [u8]) -> List<Received> {
       settings = settings_in(body) else continue
       if identity.is_empty() { identity = body[1..5] + body[15..30] }
       if identity != body[1..5] + body[15..30] { return reports + [:cut_short] }
+      if first == 0 and not used_at_zero.is_empty() {
+        if body == used_at_zero { continue }
+        return reports + [:cut_short]
+      }
+
       if first < position { continue }
+      if first == 0 { used_at_zero = body }
       if first > position {
         reports.push(:gap(Gap { position, count: Int(first) - position }))
       }
