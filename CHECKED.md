@@ -32,12 +32,13 @@ The check is the CRC-32C of the bodies from the last entry point up to and inclu
 A block is intact if its frame is whole, its check is right, its kind and settings are in range, and its position plus its number of symbols is below 2^63.
 
 ## Receiving
-Keep the position of the next symbol that you expect, which starts at 0. Take the frames in order, and skip any that no row below fits.
+Keep the position of the next symbol that you expect, which starts at 0. Take the frames in order, and follow the first row below that fits. Skip any that none fits.
 
 | An intact block | What to do |
 |-|-|
 | The first entry point | If its capacity is more than you accept, fail. Otherwise keep its stream number and its five settings, and go on as below. |
 | An entry point that differs in one of those six | Stop. The stream was cut short, and this frame belongs to another. |
+| An entry point at position 0, once you've used one there | Skip it if its body is the same as that one's. Otherwise stop, as in the row above. |
 | An entry point at or after the expected position | Report the symbols before it as a gap, if there are any. Then stop if it's the end, or else read its symbols with the starting tree. |
 | Another block, with the same stream number, at the expected position, whose check carries on from the last block that you read | Read its symbols. |
 

@@ -1,8 +1,5 @@
 # Notes
 
-## Open questions
-- **Should a salvage tell apart two messages with the same stream number and settings?** It uses the same blocks as a receiver, so it can't. If the first one's end is lost, the second one's symbols can fill the first one's later positions, or the second can be skipped. Here that counts as damage that passes the check, and the README says to number each message.
-
 ## Rules that must always hold
 1. I get back exactly the symbols that I sent, however the bytes were split on the way.
 2. After every symbol, both ends hold identical trees.
@@ -23,6 +20,10 @@ And when I salvage a checked message:
 
 12. The item at a position is the symbol that was sent there, or is marked as lost. Only damage that passes the check is excepted.
 13. I get every symbol that a checked receiver would give me from the same bytes.
+
+However I read a checked message:
+
+14. Once a message's first block has been used, nothing from a different intact first block on is read as part of that message.
 
 ## Other rules
 - Halving rounds up, so it never drops a symbol.

@@ -93,7 +93,7 @@ fn main() {
 | `CheckedEncoder.finish()` | Ends the stream, and returns the rest of it. |
 | `CheckedDecoder.new(max_capacity)` | Makes a receiver for any stream with at most that capacity, which is 65,536 by default. |
 | `CheckedDecoder.push(bytes)` | Adds bytes, which may be split anywhere. It keeps them until `next` has used or skipped them. |
-| `CheckedDecoder.next()` | Returns `:symbol(n)` once its whole block has arrived, `:gap(gap)`, `:needs_input` or `:end`. It returns `:cut_short` at an entry point with another stream number, `Settings` or `Framing`. It fails with `CapacityTooLarge`, which has the stream's settings, before it reserves any room. |
+| `CheckedDecoder.next()` | Returns `:symbol(n)` once its whole block has arrived, `:gap(gap)`, `:needs_input` or `:end`. It returns `:cut_short` at an entry point with another stream number, `Settings` or `Framing`, or at a first block that differs from the one that it used. It fails with `CapacityTooLarge`, which has the stream's settings, before it reserves any room. |
 | `CheckedDecoder.unread()` | After `:end`, returns the bytes that followed the stream. After `:cut_short` or a failure, it returns those from that entry point on, for a new receiver. |
 | `codebook()` | On either end, lists the tree's leaves with their counts and codes. |
 | `decode_checked(bytes, max_capacity)` | Fails with a `Gap`, with `WrongSize` for a missing end or bytes after the end, or with `CapacityTooLarge`. |
@@ -107,11 +107,11 @@ After the end, a cut or a failure, every later call of `next` has the same outco
 | `block_size` | 4,096 | 1 to 65,536 | The most symbols in a block. A smaller one gets them to the receiver sooner. |
 | `restart_interval` | 65,536 | 1 to 2^30 | The symbols from one restart to the next. A shorter one loses less to damage, and spells out more new symbols. |
 
-A block adds at most 24 bytes and 1% to its coded symbols, and an entry point 16 bytes more. Once `next` has asked for input, a receiver is holding back less than 1 MiB of bytes, whatever it was given. CHECKED.md describes the bytes.
+A block adds at most 24 bytes and 1% to its coded symbols, and an entry point 16 bytes more. Once `next` has asked for input, a receiver is holding back less than 1 MiB of bytes, whatever it was given. It also keeps the first block that it used. CHECKED.md describes the bytes.
 
 There are two limits:
 - **Damage can pass the check by chance,** about once in 2^32 damaged blocks. It can then give wrong symbols, or a wrong gap or end. The check has no key, so it doesn't stop someone who alters the bytes on purpose. Someone who only picks the symbols can also make damage far likelier to mislead, which is a bug that REVIEWS.md describes.
-- **Streams with the same number and settings can't be told apart.** A receiver skips the second one's entry points until they reach its own position, and then carries on with that stream's symbols. So give each stream on a channel a number of its own.
+- **Streams with the same number and settings can still mix if either first block is lost or late, or if those two are identical.** Once a receiver has used a block at position 0, a different one there stops it, as another stream's does. That's all that tells them apart. Without it, a receiver skips the second one's entry points until they reach its own position, and then carries on with that stream's symbols. So give each stream on a channel a number of its own.
 
 ### Salvaging a message
 `salvage_checked` uses and skips the same blocks as a CheckedDecoder, and keeps the positions lined up. It gives an item for each position, from 0 to the last that a receiver would give or report in a gap.
@@ -226,7 +226,7 @@ A first `stet prove` takes about six minutes on four cores. A program that impor
 For checked streams:
 - That the sender's bytes are those of CHECKED.md, and that blocks close and restarts come when they should. They're compared with a plain sender that was written from that page, on streams of up to 300,000 symbols.
 - That an undamaged stream arrives whole, and that a damaged block costs nothing before it, or from the next intact entry point on. The proofs would also let a receiver pass over a block that it has found. It agrees with a plain one on damaged streams, including damage whose checks were mended.
-- When a receiver reports the end, a cut or a capacity that's too large, and which bytes it then hands back. So it's only tested that a stream that was cut short isn't taken for a whole one.
+- When a receiver reports the end, a cut or a capacity that's too large, and which bytes it then hands back. So it's only tested that a stream that was cut short isn't taken for a whole one, and that a different first block stops it.
 - That `encode_checked` writes what a CheckedEncoder does, that `decode_checked` returns the right symbols or failure, and that both reserve little for a short message.
 - That noise doesn't pile up in memory, and that a restart's time doesn't depend on unused capacity.
 - That a salvage gives every symbol that a CheckedDecoder would, and stops, fails and hands back bytes as that does. The proofs would also let it mark a symbol as lost. The two are compared on damaged messages of up to a million words.

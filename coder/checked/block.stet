@@ -36,6 +36,14 @@ pub fn Block.can_come_at(self, position: Position) -> Bool {
   if @is_entry_point { @position >= position } else { @position == position }
 }
 
+// Whether the block can't be from the stream in which a receiver used `first` before any other.
+pub fn Block.is_foreign_to(self, first: Block) -> Bool {
+  // A stream has one block at position 0. Symbols can be picked to give two blocks the same check,
+  // so this compares their codes.
+  @setup != first.setup
+    or (@is_entry_point and @position == 0 and first.position == 0 and self != first)
+}
+
 // What a block that isn't an entry point takes from the one before it.
 pub data Link { setup: Setup, check: u32 }
 

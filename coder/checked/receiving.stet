@@ -36,10 +36,12 @@ type Stop = end | cut_short | too_large(Settings)
 pub type CheckedDecoder {
   max_capacity: Capacity,
   scanner: Scanner = Scanner.new(),
+  first: Block? = none,  // The first block that it used, which is an entry point.
   stop: Stop? = none,
   input: Input,
 }
   claim @stop is none or @input.left == 0
+  claim @input.setup is none or @input.setup == @first?.setup
   claim @input.model.settings().capacity <= @max_capacity
 
 // How many symbols it has given or reported as lost.
@@ -200,20 +202,23 @@ fn CheckedDecoder.take_frame(edit self) -> Received? {
     return none
   }
 
-  @stop = @stop_for(found.setup)
+  @stop = @stop_for(found)
   if @stop is not none { return none }
   @scanner.pass_frame()
   if not found.can_come_at(@input.position) { return none }
 
+  if @first is none { @first = found }
   gap = Gap { position: @input.position, count: found.position - @input.position }
   if found.count == 0 { @stop = :end }
   @input.begin(found, check)
   if gap.count > 0 { :gap(gap) } else { none }
 }
 
-fn CheckedDecoder.stop_for(self, setup: Setup) -> Stop? {
-  if @input.setup is some(known) and known != setup { return :cut_short }
-  if setup.settings.capacity > @max_capacity { :too_large(setup.settings) } else { none }
+fn CheckedDecoder.stop_for(self, found: Block) -> Stop? {
+  if @first is some(first) and found.is_foreign_to(first) { return :cut_short }
+
+  settings = found.setup.settings
+  if settings.capacity > @max_capacity { :too_large(settings) } else { none }
 }
 
 // Reads the symbols of each block that it's given.
