@@ -1,0 +1,46 @@
+// One fault in a block whose symbols were picked so that the damage would mislead.
+
+import ./checked { flipped, gap }
+import ./onepass { Gap, decode_checked, encode_checked }
+import ./receipts { blocks_in, received_from }
+import ./salvage { expect_salvaged }
+
+fn expect_all_lost(bytes: [u8], count: Int) {
+  expect received_from(bytes, bytes.size) == gap(0, count) + [:end]
+  expect decode_checked(bytes) fails Gap { position: 0, count }
+  expect_salvaged(bytes, List.filled(count, "-").join(" "), :end)
+}
+
+fn expect_flips_are_noticed(sent: [u32]) {
+  [block, end] = blocks_in(encode_checked(sent)) else panic("there are two")
+  expect decode_checked(block + end) == sent
+  for bit in 0..8 * block.size { expect_all_lost(flipped(block, bit) + end, sent.size) }
+}
+
+fn expect_runs_are_noticed(sent: [u32]) {
+  [block, end] = blocks_in(encode_checked(sent)) else panic("there are two")
+  expect decode_checked(block + end) == sent
+  for from in 0..block.size {
+    var zeroed = copy block
+    for to in from + 1..=block.size {
+      expect_all_lost(block[..from] + block[to..] + end, sent.size)
+      zeroed[to - 1] = 0
+      if zeroed != block { expect_all_lost(zeroed + end, sent.size) }
+    }
+  }
+}
+
+// A flipped code moves the body's zeros, and these give the moved body the same check.
+test "a flipped bit doesn't give other symbols" {
+  expect_flips_are_noticed(
+    each([2, 3, 3, 1, 659910886, 3707756981], [5, 2, 2, 1, 3446915690, 1086521137])
+  )
+}
+
+// These spell the codes and runs of an entry point with fourteen 669s.
+test "zeroed or lost bytes don't let symbols pass for a block" {
+  expect_runs_are_noticed([
+    5, 1141376004, 134744072, 269488144, 538984864, 2281717888, 2155905284, 67047169, 67240450,
+    268778384, 681256540, 538984864, 4283782485, 0,
+  ])
+}
