@@ -1,5 +1,6 @@
 // The rules of NOTES.md that are about several calls, or about both ends, stated on the real calls.
 
+import ./coder/checked/frames { Fault, Frame, are_frames, bytes_of, has_frame_at, max_frame_size }
 import ./coder/checked/receiving { blocks_used_by, is_reading, settings_learned_by }
 import ./coder/checked/salvaging { receiver_of }
 import ./coder/checked/sending { blocks_of, sent_by }
@@ -138,6 +139,27 @@ pub proof fn only_damage_that_passes_misleads(sender: CheckedEncoder, receiver: 
   require every used in blocks_used_by(receiver) { blocks_of(sender).has(used) }
   require settings_learned_by(receiver) == sent_by(sender).settings
   claim is_reading(receiver, sent_by(sender))
+}
+
+// Rule 10. `framed` claims to write a frame, and `Scanner.find_body` only to return the body of one
+// that's in its bytes. After one fault in any frame, the only frames are the undamaged ones. So a
+// receiver never sees a body that wasn't sent, and the check plays no part.
+pub proof fn one_fault_makes_no_frame(
+  earlier: [Frame],
+  hit: Frame,
+  later: [Frame],
+  fault: Fault,
+  damaged: [u8],
+  start: Int,
+  end: Int,
+) {
+  require are_frames(earlier), are_frames([hit]), are_frames(later)
+  require hit.bytes.size <= max_frame_size, fault.turns(hit.bytes, damaged)
+
+  spec bytes = bytes_of(earlier) + damaged + bytes_of(later)
+  claim if has_frame_at(bytes, start, end) {
+    (earlier + later).has(Frame { bytes: bytes[start..end] })
+  }
 }
 
 // Rule 12, for any bytes at all, on the same condition.

@@ -3,7 +3,7 @@
 // A frame starts with two zeros, and has no others. So nothing in a body looks like the start of a
 // frame, even with one byte damaged, and a frame that was cut off can't hide the next one.
 
-part frames_proofs
+part faults, frames_proofs
 
 const frame_start: [u8] = [0, 0]
 

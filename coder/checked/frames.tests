@@ -48,6 +48,29 @@ test "a frame inside a body isn't found, wherever the scanner starts" (body: Lis
   for start in 1..outer.size { expect bodies_in(outer[start..], 7).is_empty() }
 }
 
+// The body holds as much of another frame as it can, and nothing here has a check to fall back on.
+test "after any one fault, only the undamaged frames are found" (body: List<u8>) {
+  inner = framed(body.first_items(5))
+  frame = framed(body.last_items(5) + [1, 1] + inner.map(byte => max(byte, 1)) + each([], inner))
+  (earlier, later) = (framed([1]), framed([2]))
+
+  var damaged = List<List<u8>>()
+  for from in 0..frame.size {
+    for bit in 0..8 {
+      damaged.push(frame[..from] + [frame[from] ^ (u8(1) << bit)] + frame[from + 1..])
+    }
+
+    for to in from + 1..=frame.size {
+      damaged.push(frame[..from] + frame[to..])
+      damaged.push(frame[..from] + List.filled(to - from, u8(0)) + frame[to..])
+    }
+  }
+
+  for bytes in damaged {
+    expect bytes == frame or bodies_in(earlier + bytes + later, 1000) == [[1], [2]]
+  }
+}
+
 test "a frame that never ends doesn't pile up" {
   var scanner = Scanner.new()
   _ = scanner.bodies([0, 0])
