@@ -2,11 +2,22 @@
 A checked stream is a run of blocks. Each block has a body, which is sent in a frame. FORMAT.md describes the tree and a symbol's bits.
 
 ## A frame
-A frame is two zero bytes, one or more runs, and the byte 255. A run is a code from 1 to 254, followed by one byte fewer than that code, none of which is zero. The body is the runs' bytes, with a zero between each run and the next, unless the first of the two has the code 254. So the body `07 00 00 ff 09` has the frame `00 00 02 07 01 03 ff 09 ff`.
+| Bytes | Field |
+|-:|-|
+| 2 | The start: two zeros |
+| 3 | The size: the number of bytes in the runs, 7 bits to a byte with the lowest first, and 128 added to each byte |
+| Any | The runs |
+| 1 | The sum: 1 more than the remainder when the bytes in the runs are added up and divided by 255 |
+| 3 | The size again |
+| 2 | The end: a zero and 255 |
 
-A sender makes each run as long as it can. One with the code 254 is always followed by another, even if that's empty.
+A run is a code from 1 to 255, followed by one byte fewer than that code, none of which is zero. The size and the sum include the codes. The body is the runs' bytes, with a zero between each run and the next, unless the first of the two has the code 255. So the body `07 00 00 ff 09` has the frame `00 00 86 80 80 02 07 01 03 ff 09 17 86 80 80 00 ff`.
 
-A frame has no zeros after its first two bytes, so no symbols can look like the start of one. To find a frame, look for two zeros, and follow the codes from there until one is 255. If you meet a zero first, or the frame would have more than 2^20 bytes, look again from its second byte.
+A sender makes each run as long as it can. One with the code 255 is always followed by another, even if that's empty.
+
+To find a frame, look for two zeros, and take the bytes from there to the next zero and one more. If those aren't a frame with both sizes and the sum right, or would be more than 2^20 bytes, look again from their second byte.
+
+Whoever picks the symbols can pick a body and its check, so a frame shows one fault without help from those. It has no zeros between its start and its end, so zeroed bytes can fake one of the two but not both, and the size at the other is then wrong. Lost bytes leave at least one size, which is wrong too, or else too little for a frame. A changed byte in the runs changes the sum, unless it's now zero.
 
 ## A body
 Numbers are unsigned, with their lowest byte first.

@@ -14,7 +14,7 @@ Those hold for checked streams too, except that a restart empties the tree. And 
 8. Whatever is flipped, lost, repeated or reordered, each symbol that I get is the one sent at that position, and each one passed over is in exactly one gap. Only damage that passes the check is excepted.
 9. A damaged block costs me nothing before it, and nothing from the next intact entry point on.
 10. No choice of symbols can pass for a block. Whatever symbols I send, one flipped bit, or one run of zeroed or lost bytes inside one block, never gives me a wrong symbol, gap or end. There's no exception for chance.
-11. A block adds at most 24 bytes and 1% to its coded symbols, and an entry point 16 bytes more.
+11. A block adds at most 32 bytes and 1% to its coded symbols, and an entry point 16 bytes more.
 
 And when I salvage a checked message:
 

@@ -107,10 +107,13 @@ After the end, a cut or a failure, every later call of `next` has the same outco
 | `block_size` | 4,096 | 1 to 65,536 | The most symbols in a block. A smaller one gets them to the receiver sooner. |
 | `restart_interval` | 65,536 | 1 to 2^30 | The symbols from one restart to the next. A shorter one loses less to damage, and spells out more new symbols. |
 
-A block adds at most 24 bytes and 1% to its coded symbols, and an entry point 16 bytes more. Once `next` has asked for input, a receiver is holding back less than 1 MiB of bytes, whatever it was given. It also keeps the first block that it used. CHECKED.md describes the bytes.
+A block adds at most 32 bytes and 1% to its coded symbols, and an entry point 16 bytes more. Once `next` has asked for input, a receiver is holding back less than 1 MiB of bytes, whatever it was given. It also keeps the first block that it used. CHECKED.md describes the bytes.
 
-There are two limits:
-- **Damage can pass the check by chance,** about once in 2^32 damaged blocks. It can then give wrong symbols, or a wrong gap or end. The check has no key, so it doesn't stop someone who alters the bytes on purpose. Someone who only picks the symbols can also make damage far likelier to mislead, which is a bug that REVIEWS.md describes.
+Whatever the symbols are, one flipped bit, or one run of zeroed or lost bytes inside one block, never gives a wrong symbol, gap or end. That doesn't depend on the check, or on chance.
+
+There are three limits:
+- **Other damage can pass the check by chance,** about once in 2^32 damaged blocks. It can then give wrong symbols, or a wrong gap or end. The check has no key, so it doesn't stop someone who alters the bytes on purpose.
+- **Other damage is far likelier to mislead if the symbols were picked for it,** since whoever picks them can pick the check. That includes two flipped bits, two runs of zeroed or lost bytes, a loss that reaches from one block into another, several bytes overwritten with anything but zeros, and bytes that are inserted, repeated or reordered inside a block.
 - **Streams with the same number and settings can still mix if either first block is lost or late, or if those two are identical.** Once a receiver has used a block at position 0, a different one there stops it, as another stream's does. That's all that tells them apart. Without it, a receiver skips the second one's entry points until they reach its own position, and then carries on with that stream's symbols. So give each stream on a channel a number of its own.
 
 ### Salvaging a message
@@ -150,7 +153,7 @@ fn main() {
 | `stop` | Why it stopped: `:end`, `:another_stream` at an entry point where a receiver says `:cut_short`, or `:out_of_bytes`. |
 | `unread` | The bytes after the end, or those from the other stream's entry point on. It's empty if the bytes ran out. It borrows from `bytes`, and `items` doesn't. |
 
-A short message is cheap to salvage, however long its gaps are and however many bytes follow it. A late join or a forged block can give a few bytes up to 2^63 - 1 items, so check `size` before you go through them all. The two limits above hold here too, so number each message if you keep several together.
+A short message is cheap to salvage, however long its gaps are and however many bytes follow it. A late join or a forged block can give a few bytes up to 2^63 - 1 items, so check `size` before you go through them all. The limits above hold here too, so number each message if you keep several together.
 
 ## Speed
 These figures are for one core of a shared Intel Xeon, where times varied by up to half between runs. A large tree mostly waits for memory.
@@ -198,7 +201,7 @@ For checked streams, the proofs rule out wrong symbols. **That symbols arrive at
 - **Each salvaged item is the symbol that was sent at its position, or is lost,** on the condition below. `lost_count` is the number of items that `get` gives as lost.
 - **No choice of symbols can pass for a block.** Only part of this is proved: a block's bytes start with two zeros and have no others, so symbols alone can't look like a block's start. With damage, the rule fails today. Symbols that were picked for it can pass for a block once two bytes are zeroed, or some are lost. REVIEWS.md has an example.
 - The search for blocks misses none that has fully arrived. A block's fields and codes are read as they were written, and only if its check is right.
-- A block adds at most 24 bytes and 1% to its coded symbols, and an entry point 16 bytes more.
+- A block adds at most 32 bytes and 1% to its coded symbols, and an entry point 16 bytes more.
 - A receiver never makes a tree with more than `max_capacity` symbols, and once it has stopped, `next` changes nothing.
 
 The condition is that the receiver took its settings and all the blocks that it used from one CheckedEncoder. That can fail with no warning: when damage passes the check, when another stream has the same number and settings, or when symbols pass for a block. For a message from `encode_checked` or a call of `decode_checked`, it's only tested that they do what a CheckedEncoder and a CheckedDecoder would.

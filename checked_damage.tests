@@ -151,8 +151,8 @@ test "a block with unreadable codes costs only its rest, up to the next entry po
 test "symbols that spell a whole block don't pass for one, whichever byte is damaged" {
   inner = encode_checked([], framing: Framing { stream_number: 9 })
 
-  // The second choice lacks only the two zeros, so a frame holds it unchanged.
-  sent = symbols_that_spell(each(inner, [1] + inner[2..]))
+  // The second choice lacks only the zeros, so a frame holds it unchanged.
+  sent = symbols_that_spell(each(inner, [1] + inner[2..].map(byte => max(byte, 1))))
   outer = encode_checked(sent)
 
   lost: List<Received> = [:gap(Gap { position: 0, count: sent.size }), :end]

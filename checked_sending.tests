@@ -47,7 +47,7 @@ test "a checked sender refuses a symbol that's too wide, and goes on without it"
 
 // With 32-bit symbols, each new one adds about 4 bytes, of which these have no zeros or mostly
 // zeros.
-test "a block adds at most 24 bytes and 1%, and an entry point 16 bytes more" {
+test "a block adds at most 32 bytes and 1%, and an entry point 16 bytes more" {
   block_size = each(1, 2, 50, 64, 130, 1000)
   factor = each(u32(1), 0x9e37_79b1)
   framing = Framing { stream_number: 0x0102_0304, block_size }
@@ -61,8 +61,8 @@ test "a block adds at most 24 bytes and 1%, and an entry point 16 bytes more" {
 
     // The last byte of the codes may be nearly all padding.
     coded = plain.code_sizes[block] - 1
-    expect sender.take_bytes().size <= coded + coded / 100 + if block == 0 { 40 } else { 24 }
+    expect sender.take_bytes().size <= coded + coded / 100 + if block == 0 { 48 } else { 32 }
   }
 
-  expect sender.finish().size <= 40
+  expect sender.finish().size <= 48
 }

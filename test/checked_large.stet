@@ -3,7 +3,7 @@
 import onepass { CheckedDecoder, CheckedEncoder, Framing, Gap, Received, Settings }
 import random
 import unix
-import ./plain/checked_sender { PlainCheckedSender }
+import ./plain/checked_sender { PlainCheckedSender, plain_frame }
 
 fn expect_next(edit receiver: CheckedDecoder, expected: Received) {
   received = receiver.next()
@@ -23,7 +23,7 @@ fn check_noise_is_dropped() {
     List.filled(1 << 16, u8(0)),
     List.filled(1 << 16, u8(254)),
     List.filled_by(1 << 16, at => u8(254 * Int(at % 4000 >= 2))),
-    List.filled(1 << 14, [u8(0), 0, 1, 255]).flat_map(frame => frame),
+    List.filled(1 << 13, plain_frame([])).join([]),
   ]
 
   before = peak_memory()
@@ -57,7 +57,7 @@ fn compare_with_plain(symbols: [u32], settings: Settings, framing: Framing) {
   var receiver = CheckedDecoder.new(settings.capacity), received = List<u32>()
   for index, frame in plain.frames {
     coded = plain.code_sizes[index] - 1
-    most = coded + coded / 100 + if frame[2] == 1 { 24 } else { 40 }
+    most = coded + coded / 100 + if frame[5] == 1 { 32 } else { 48 }
     if frame.size > most { panic("{coded} bytes of codes took {frame.size}") }
     for byte in frame.chunks(1) {
       receiver.push(byte)

@@ -1,15 +1,24 @@
 // Wraps a block's body so that it can be found in any bytes, wherever a receiver starts to look.
 //
-// A frame starts with two zeros, and has no others. So nothing in a body looks like the start of a
-// frame, even with one byte damaged, and a frame that was cut off can't hide the next one.
+// Whoever picks the symbols can pick the body and its check, so a frame has to show a fault without
+// help from those:
+// - Its only zeros are those of its start and its end, and one fault can't fake both. Nor can a
+//   frame that was cut off hide the next one.
+// - Its size is at both ends, so whatever is left after zeroed or lost bytes has a wrong one.
+// - Its sum covers the bytes as they're sent. The body's check doesn't, and one changed code can
+//   move many of the body's zeros.
 
 part faults, frames_proofs
 
 const frame_start: [u8] = [0, 0]
+const frame_end: [u8] = [0, 255]
+
+// The start and the size come before the runs, and the sum, the size and the end after them.
+const head_size = 5
+const tail_size = 6
 
 // A body is cut into runs without zeros. Each follows a code, which is its size plus 1.
-const max_run = 253
-const end_code: u8 = 255
+const max_run = 254
 
 // A receiver gives up on a longer frame, so that noise can't pile up. A symbol takes at most 77
 // bits, so a sender's frames stay below 640,000 bytes.
@@ -17,54 +26,95 @@ pub const max_frame_size = 1 << 20
 
 pub fn framed(body: [u8]) -> List<u8> {
   claim is_frame_of(result, body)
-  claim every at in 2..result.size { result[at] != 0 }
-  claim result.size <= body.size + 4 + body.size / 253
+  claim result.size <= body.size + 12 + body.size / 254
   claim never panics
   claim terminates
 
-  var frame = copy frame_start, at = 0
+  runs = cut_into_runs(body)
+  size = size_field(runs)
+  concat([frame_start, size, runs, [sum_field(runs)], size, frame_end])
+}
+
+// Returns the body, if the bytes are a frame.
+fn unframed(bytes: [u8]) -> List<u8>? {
+  proved require has_start(bytes, bytes.size - 2), bytes[bytes.size - 2] == 0
+  claim if result is some(body) { is_frame_of(bytes, body) } else { not is_frame(bytes) }
+  claim never panics
+  claim terminates
+
+  if bytes.size < head_size + tail_size or not bytes.ends_with(frame_end) { return none }
+
+  runs_end = bytes.size - tail_size
+  runs = bytes[head_size..runs_end]
+  size = size_field(runs)
+  if bytes[frame_start.size..head_size] != size
+      or bytes[runs_end + 1..bytes.size - frame_end.size] != size
+      or bytes[runs_end] != sum_field(runs) {
+    return none
+  }
+
+  joined(runs)
+}
+
+// Seven bits to a byte, so that none is zero.
+fn size_field(runs: [u8]) -> [u8; 3] {
+  size = runs.size
+  [u8(128 + size % 128), u8(128 + (size >> 7) % 128), u8(128 + (size >> 14) % 128)]
+}
+
+fn sum_field(runs: [u8]) -> u8 { u8(1 + runs.sum(byte => Int(byte)) % 255) }
+
+fn cut_into_runs(body: [u8]) -> List<u8> {
+  claim are_runs(result) and body_of(result) == body and not result.has(0)
+  claim result.size <= body.size + 1 + body.size / 254
+  claim never panics
+  claim terminates
+
+  var runs = List<u8>(), at = 0
+  runs.reserve(body.size + 1 + body.size / max_run)
   loop {
-    invariant 0 <= at <= body.size and is_scanned(frame, frame.size)
-    invariant spread(frame[2..]) == body[..at] and 253 * (frame.size - 2) <= 254 * at
-    invariant every done in 2..frame.size { frame[done] != 0 }
+    invariant 0 <= at <= body.size and are_runs(runs) and not runs.has(0)
+    invariant spread(runs) == body[..at] and 254 * runs.size <= 255 * at
     decreases body.size - at
 
-    spec earlier = frame[2..]
+    spec earlier = runs
     run = body[at..].first_items(max_run)
     size = run.find_or_end(0)
-    frame.push(u8(size + 1))
-    frame.extend(run[..size])
+    runs.push(u8(size + 1))
+    runs.extend(run[..size])
     proof {
       added = [u8(size + 1)] + run[..size]
-      prove first_run(added) == size + 1 and frame[2..] == earlier + added
+      prove first_run(added) == size + 1 and runs == earlier + added
       runs_join(earlier, added)
     }
 
     at += size
     if size == max_run { continue }
-    if at == body.size { break }
+    if at == body.size { return runs }
     at += 1
   }
-
-  spec runs = frame[2..]
-  frame.push(end_code)
-  prove frame[2..frame.size - 1] == runs
-  frame
 }
 
-// Puts a body together again from its codes and runs.
-fn joined(runs: [u8]) -> List<u8> {
-  proved require are_runs(runs)
-  claim result == body_of(runs)
+// Puts a body together again from its codes and runs, unless the last run is cut short.
+fn joined(runs: [u8]) -> List<u8>? {
+  proved require not runs.has(0)
+  claim if result is some(body) {
+    are_runs(runs) and body == body_of(runs)
+  } else {
+    not are_runs(runs)
+  }
+
   claim never panics
   claim terminates
 
   var body = List<u8>(), rest = runs
+  body.reserve(runs.size)
   while rest.first() is some(code) {
-    invariant are_runs(rest) and body + spread(rest) == spread(runs)
+    invariant not rest.has(0) and are_runs(rest) == are_runs(runs)
+    invariant body + spread(rest) == spread(runs)
     decreases rest.size
 
-    body.extend(rest[1..code])
+    body.extend(try rest.slice(1, code))
     if code <= max_run { body.push(0) }
     rest = rest[code..]
   }
@@ -78,15 +128,15 @@ fn joined(runs: [u8]) -> List<u8> {
 pub type Scanner {
   input: List<u8> = [],
   start: Size = 0,    // The bytes before this have been used or skipped.
-  scanned: Size = 0,  // This many after it are a frame's start and whole runs.
+  scanned: Size = 0,  // This many after it are a frame's start and then no zeros.
 }
   claim @start <= @input.size and @scanned < max_frame_size
-  claim @scanned == 0 or is_scanned(@input[@start..], @scanned)
+  claim @scanned == 0 or has_start(@input[@start..], @scanned)
 
-pub spec fn Scanner.has_frame(self) -> Bool { @scanned < @unread().size }
+pub spec fn Scanner.has_frame(self) -> Bool { @scanned + 2 <= @unread().size }
 
 // The frame that `find_body` has just found.
-pub spec fn Scanner.frame(self) -> [u8] { @unread()[..min(@scanned + 1, @unread().size)] }
+pub spec fn Scanner.frame(self) -> [u8] { @unread()[..min(@scanned + 2, @unread().size)] }
 
 pub fn Scanner.new() -> Scanner { Scanner {} }
 
@@ -125,32 +175,22 @@ pub fn Scanner.find_body(edit self) -> List<u8>? {
 
   loop {
     invariant @input == old @input and old @start <= @start <= @input.size
-    decreases (@input.size - @start, max_frame_size - @scanned)
+    decreases @input.size - @start
 
     if @scanned == 0 and not @find_start() { return none }
 
+    // If this is a frame, the next zero is that of its end.
     bytes = @input[@start..]
-    rest = bytes[@scanned..]
-    prove every frame: Frame {
-      if frame.may_start(bytes) {
-        size = frame.bytes.size
-        @scanned == size - 1 or (@scanned < size and first_run(frame.bytes[@scanned..size - 1]) > 0)
-      }
-    } by {
-      frames_go_on(frame, bytes, @scanned)
+    zero = @scanned + bytes[@scanned..].find_or_end(0)
+    size = zero + frame_end.size
+    if size <= max_frame_size {
+      @scanned = zero
+      if size > bytes.size { return none }
+      if unframed(bytes[..size]) is some(body) { return body }
     }
 
-    code = try rest.first()
-    if code == end_code { return joined(bytes[frame_start.size..@scanned]) }
-    if code == 0 or rest.first_items(code).has(0) or @scanned + code >= max_frame_size {
-      @start += 1
-      @scanned = 0
-    } else if code <= rest.size {
-      proof runs_join(bytes[2..@scanned], rest[..code])
-      @scanned += code
-    } else {
-      return none
-    }
+    @start += 1
+    @scanned = 0
   }
 }
 
@@ -179,6 +219,6 @@ pub fn Scanner.pass_frame(edit self) {
   claim (old self).unread() == (old self).frame() + @unread()
   claim never panics
 
-  @start += @scanned + 1
+  @start += @scanned + frame_end.size
   @scanned = 0
 }

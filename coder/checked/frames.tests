@@ -16,20 +16,27 @@ fn bodies_in(bytes: [u8], piece_size: Int) -> List<List<u8>> {
 }
 
 test "a frame's bytes" {
-  expect framed([]) == [0, 0, 1, 255]
-  expect framed([7, 0, 0, 255, 9]) == [0, 0, 2, 7, 1, 3, 255, 9, 255]
+  expect framed([]) == [0, 0, 129, 128, 128, 1, 2, 129, 128, 128, 0, 255]
+  expect framed([7, 0, 0, 255, 9])
+    == [0, 0, 134, 128, 128, 2, 7, 1, 3, 255, 9, 23, 134, 128, 128, 0, 255]
 
-  full = List.filled(253, u8(7))
-  expect framed(full) == concat([[0, 0, 254], full, [1, 255]])
-  expect framed(full + [0]) == concat([[0, 0, 254], full, [1, 1, 255]])
+  full = List.filled(254, u8(7))
+  expect framed(full) == concat([[0, 0, 128, 130, 128, 255], full, [1, 250, 128, 130, 128, 0, 255]])
+  expect framed(full + [0])
+    == concat([[0, 0, 129, 130, 128, 255], full, [1, 1, 251, 129, 130, 128, 0, 255]])
 }
 
 test "runs of about the longest size come back" {
-  run = List.filled(each(0, 252, 253, 254, 505, 506, 507), each(u8(1), 255))
-  body = run + List.filled(each(0..3), u8(0)) + run.first_items(each(0, 1, 253))
+  run = List.filled(each(0, 253, 254, 255, 507, 508, 509), each(u8(1), 255))
+  body = run + List.filled(each(0..3), u8(0)) + run.first_items(each(0, 1, 254))
   frame = framed(body)
-  expect not frame[2..].has(0) and frame.size <= body.size + 4 + body.size / 253
+  expect not frame[2..frame.size - 2].has(0) and frame.size <= body.size + 12 + body.size / 254
   expect bodies_in(frame, each(1, 1000)) == [body]
+}
+
+test "a run that's cut short isn't read, even if the sizes and the sum are right" {
+  expect bodies_in([0, 0, 130, 128, 128, 2, 7, 10, 130, 128, 128, 0, 255], 1) == [[7]]
+  expect bodies_in([0, 0, 130, 128, 128, 3, 7, 11, 130, 128, 128, 0, 255], 1).is_empty()
 }
 
 test "a frame is found at its last byte, whatever came before" (noise: List<u8>, body: List<u8>) {

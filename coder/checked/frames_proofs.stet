@@ -5,7 +5,7 @@ part of frames
 // The size of the run that starts these bytes, with its code, or else 0.
 spec fn first_run(bytes: [u8]) -> Int {
   code = bytes.first() else return 0
-  if code < end_code and code <= bytes.size and not bytes[..code].has(0) { code } else { 0 }
+  if code <= bytes.size { code } else { 0 }
 }
 
 spec fn are_runs(bytes: [u8]) -> Bool {
@@ -31,15 +31,34 @@ spec fn body_of(runs: [u8]) -> [u8] {
 }
 
 pub spec fn is_frame_of(frame: [u8], body: [u8]) -> Bool {
-  is_frame(frame) and body == body_of(frame[2..frame.size - 1])
+  is_frame(frame) and body == body_of(frame[5..frame.size - 6])
 }
 
 spec fn is_frame(frame: [u8]) -> Bool {
-  frame.size >= 3
-    and frame[0] == 0
-    and frame[1] == 0
-    and frame[frame.size - 1] == end_code
-    and are_runs(frame[2..frame.size - 1])
+  size = frame.size
+  size >= 11
+    and has_start(frame, size - 2)
+    and is_size_at(frame, 2, size - 11)
+    and are_runs(frame[5..size - 6])
+    and frame[size - 6] == 1 + frame[5..size - 6].sum(byte => Int(byte)) % 255
+    and is_size_at(frame, size - 5, size - 11)
+    and frame[size - 2] == 0
+    and frame[size - 1] == 255
+}
+
+// The bytes start with two zeros, and have no others among the first `size`.
+spec fn has_start(bytes: [u8], size: Int) -> Bool {
+  2 <= size <= bytes.size
+    and bytes[0] == 0
+    and bytes[1] == 0
+    and every at in 2..size { bytes[at] != 0 }
+}
+
+spec fn is_size_at(bytes: [u8], at: Int, size: Int) -> Bool {
+  0 <= at <= bytes.size - 3
+    and bytes[at] == 128 + size % 128
+    and bytes[at + 1] == 128 + size / 128 % 128
+    and bytes[at + 2] == 128 + size / 16_384 % 128
 }
 
 // A list of any length, for a claim about every frame.
@@ -68,36 +87,4 @@ proof fn runs_join(a: [u8], b: [u8]) {
     size = first_run(a)
     runs_join(a[size..], b)
   }
-}
-
-// Runs can only be read in one way.
-proof fn runs_agree(some_runs: [u8], all_runs: [u8]) {
-  require are_runs(some_runs), are_runs(all_runs)
-  require every at in 0..min(some_runs.size, all_runs.size + 1) {
-    some_runs[at] == (all_runs + [end_code])[at]
-  }
-
-  decreases some_runs.size
-  claim some_runs.size <= all_runs.size and are_runs(all_runs[some_runs.size..])
-
-  if some_runs.size > 0 {
-    size = first_run(some_runs)
-    runs_agree(some_runs[size..], all_runs[size..])
-  }
-}
-
-// The first `scanned` bytes are a frame's start and whole runs.
-spec fn is_scanned(bytes: [u8], scanned: Int) -> Bool {
-  2 <= scanned <= bytes.size and bytes[0] == 0 and bytes[1] == 0 and are_runs(bytes[2..scanned])
-}
-
-// What comes next in a frame is its end or a whole run.
-proof fn frames_go_on(frame: Frame, bytes: [u8], scanned: Int) {
-  require frame.may_start(bytes), is_scanned(bytes, scanned)
-
-  spec size = frame.bytes.size
-  claim scanned < size
-  claim scanned == size - 1 or first_run(frame.bytes[scanned..size - 1]) > 0
-
-  runs_agree(bytes[2..scanned], frame.bytes[2..size - 1])
 }

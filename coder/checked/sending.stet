@@ -188,10 +188,10 @@ fn Output.write_block(edit self) {
   claim never panics except ["deep recursion", too_many_symbols]
   claim before too_many_symbols() { (old @puts).size >= 1 << 63 }
 
-  // A block adds at most 24 bytes and 1% to its coded symbols, and an entry point 16 bytes more.
+  // A block adds at most 32 bytes and 1% to its coded symbols, and an entry point 16 bytes more.
   spec stream = stream_of((old @codes).events(), (old self).history().settings)
   spec coded = (stream.size - (old @codes).taken.size) / 8
-  spec allowed = if old @count == old @since_restart { 40 } else { 24 }
+  spec allowed = if old @count == old @since_restart { 48 } else { 32 }
   claim @ready.size - (old @ready).size <= coded + coded / 100 + allowed
 
   next_position = @position.checked_add(@count) else too_many_symbols()

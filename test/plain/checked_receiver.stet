@@ -1,7 +1,7 @@
 // A checked receiver that follows CHECKED.md with no tricks, and shares no code with the package.
 
 import onepass { Gap, Received, Settings }
-import ./checked_sender { plain_crc }
+import ./checked_sender { frame_around, plain_crc }
 import ./sender { PlainSender }
 
 // Lists all that a receiver reports for these bytes. It accepts any capacity.
@@ -51,12 +51,13 @@ pub fn plain_receive(bytes: [u8]) -> List<Received> {
 }
 
 pub fn body_at(bytes: [u8]) -> List<u8>? {
-  var rest = try bytes.strip_prefix([0, 0]), body = List<u8>(), last_code = 254
-  while (try rest.first()) != 255 {
+  frame = try bytes.slice(0, (try (try bytes.strip_prefix([0, 0])).find(0)) + 4)
+  var rest = try frame.slice(5, frame.size - 6), body = List<u8>(), last_code = 255
+  if frame != frame_around(rest) { return none }
+  while not rest.is_empty() {
     code = Int(rest[0])
-    if code == 0 or (try rest.slice(1, code)).has(0) { return none }
-    if last_code != 254 { body.push(0) }
-    body.extend(rest[1..code])
+    if last_code != 255 { body.push(0) }
+    body.extend(try rest.slice(1, code))
     (rest, last_code) = (rest[code..], code)
   }
 

@@ -78,18 +78,25 @@ pub fn plain_crc(bytes: [u8]) -> u32 {
 expect plain_crc("123456789") == 0xe306_9283
 
 pub fn plain_frame(body: [u8]) -> List<u8> {
-  var frame: List<u8> = [0, 0, 1], code_at = 2
+  var runs: List<u8> = [1], code_at = 0
   for byte in body {
     if byte != 0 {
-      frame.push(byte)
-      frame[code_at] += 1
+      runs.push(byte)
+      runs[code_at] += 1
     }
 
-    if byte == 0 or frame[code_at] == 254 {
-      code_at = frame.size
-      frame.push(1)
+    if byte == 0 or runs[code_at] == 255 {
+      code_at = runs.size
+      runs.push(1)
     }
   }
 
-  frame + [255]
+  frame_around(runs)
+}
+
+pub fn frame_around(runs: [u8]) -> List<u8> {
+  var total = 0
+  for byte in runs { total += byte }
+  size = List.filled_by(3, at => u8.wrap(runs.size >> (7 * at)) | 128)
+  concat([[0, 0], size, runs, [u8(total % 255 + 1)], size, [0, 255]])
 }
