@@ -167,9 +167,9 @@ test "symbols that spell a whole block don't pass for one, whichever byte is dam
 }
 
 // Reads the bytes as codes, with one tree after another until they don't lead to the mark.
-fn symbols_that_spell(bytes: [u8]) -> List<u32> {
-  for alphabet in 50..100 {
-    start = onepass.encode(List.filled_by(8 * alphabet, turn => u32(turn % alphabet)))
+pub fn symbols_that_spell(bytes: [u8]) -> List<u32> {
+  for alphabet in 5..100 {
+    start = onepass.encode(List.filled_by(alphabet, turn => u32(turn)))
     var receiver = Decoder.new(), symbols = List<u32>()
     receiver.push(start[..start.size - 4] + bytes + [1; 8])
     while (receiver.next() catch _ { break }) is :symbol(symbol) { symbols.push(symbol) }

@@ -1,6 +1,7 @@
 // One fault in a block whose symbols were picked so that the damage would mislead.
 
 import ./checked { flipped, gap }
+import ./checked_damage { symbols_that_spell }
 import ./onepass { Gap, decode_checked, encode_checked }
 import ./receipts { blocks_in, received_from }
 import ./salvage { expect_salvaged }
@@ -43,4 +44,19 @@ test "zeroed or lost bytes don't let symbols pass for a block" {
     5, 1141376004, 134744072, 269488144, 538984864, 2281717888, 2155905284, 67047169, 67240450,
     268778384, 681256540, 538984864, 4283782485, 0,
   ])
+}
+
+test "symbols that spell a frame, all but its zeros, don't pass for one after one fault" {
+  inner = blocks_in(encode_checked(each([669, 669], [])))[0]
+  spelled = inner.map(byte => max(byte, 1))
+  sent = symbols_that_spell(spelled)
+  expect_flips_are_noticed(sent)
+  expect_runs_are_noticed(sent)
+
+  // They come as near as they can, since a second run of zeros is enough.
+  var bytes = encode_checked(sent)
+  start = bytes.find_bytes(spelled) else panic("the block holds it unchanged")
+  bytes[start..start + 2].fill(0)
+  bytes[start + inner.size - 2] = 0
+  expect received_from(bytes, 1).first() == received_from(inner, 1).first()
 }
