@@ -2,6 +2,7 @@
 
 import onepass { CheckedDecoder, Framing, Item, Items, Settings, encode_checked, salvage_checked }
 import random
+import unix
 import ./plain/checked_receiver { body_at }
 import ./plain/checked_sender { plain_crc, plain_frame }
 
@@ -74,7 +75,52 @@ fn check_a_run_of_short_messages() {
   if not rest.is_empty() { panic("{rest.size} bytes are left") }
 }
 
+fn peak_memory() -> Int {
+  :ok(_, _, peak) = Process.resource_usage() else panic("the system doesn't report its memory")
+  peak
+}
+
+fn check_memory_with_much_after() {
+  sent = List.filled_by(600_000, position => u32(position % 50_000))
+  message = encode_checked(sent)
+  var bytes = List.filled(message.size + 250_000_000, u8(1))
+  bytes[..message.size].copy_from(message)
+
+  before = peak_memory()
+  salvaged = salvage_checked(bytes)
+  taken = peak_memory() - before
+  if taken >= 20_000_000 { panic("a message of {message.size} bytes took {taken}") }
+
+  for position, symbol in sent { expect_item(salvaged.items, position, :symbol(symbol)) }
+  if salvaged.items.size != sent.size or salvaged.stop != :end { panic("it didn't reach the end") }
+  if salvaged.unread != bytes[message.size..] { panic("it handed back other bytes") }
+}
+
+// The two ways take turns, so that a busy machine slows both alike.
+fn check_time_with_much_after() {
+  message = encode_checked(List.filled_by(30_000, position => u32(position)), framing: Framing {
+    restart_interval: 1,
+  })
+
+  bytes = List.filled(200, message[..]).join([])
+
+  var rest = bytes[..], alone = 0s, in_turn = 0s
+  for _ in 0..200 {
+    start = Clock.monotonic()
+    _ = salvage_checked(rest[..message.size])
+    middle = Clock.monotonic()
+    rest = salvage_checked(rest).unread
+    alone += middle - start
+    in_turn += Clock.monotonic() - middle
+  }
+
+  if not rest.is_empty() { panic("{rest.size} bytes are left") }
+  if in_turn >= alone * 2 { panic("they took {in_turn} in turn, and {alone} alone") }
+}
+
 fn main() {
+  check_memory_with_much_after()  // This is first, since it reads the peak of memory.
+  check_time_with_much_after()
   check_a_million_words()
   check_the_longest_gap()
   check_a_run_of_short_messages()
