@@ -41,4 +41,4 @@ In a checked stream:
 - If a block passes the check and its codes can't be read, the rest of it is lost, as a damaged block is.
 - Reading a whole message skips noise and repeats before the end, as a receiver does. If another stream cuts it short, that's a missing end.
 - A salvage has no item before position 0 or after the last one, which isn't the same as a lost item.
-- A salvage's time and memory don't depend on how long its gaps are. It doesn't copy the bytes that it hands back.
+- A salvage's time and memory don't depend on how long its gaps are. They follow the bytes up to where it stops, whatever comes after. Those include the entry point that stopped it, which it has to check. If it skips an end on the way, it may pay for twice as many bytes, and read them again.

@@ -153,7 +153,7 @@ fn main() {
 | `stop` | Why it stopped: `:end`, `:another_stream` at an entry point where a receiver says `:cut_short`, or `:out_of_bytes`. |
 | `unread` | The bytes after the end, or those from the other stream's entry point on. It's empty if the bytes ran out. It borrows from `bytes`, and `items` doesn't. |
 
-A short message is cheap to salvage, however long its gaps are and however many bytes follow it. A late join or a forged block can give a few bytes up to 2^63 - 1 items, so check `size` before you go through them all. The limits above hold here too, so number each message if you keep several together.
+A salvage's time and memory follow the bytes up to where it stops, however long its gaps are and whatever comes after. A late join or a forged block can give a few bytes up to 2^63 - 1 items, so check `size` before you go through them all. The limits above hold here too, so number each message if you keep several together.
 
 ## Speed
 These figures are for one core of a shared Intel Xeon, where times varied by up to half between runs. A large tree mostly waits for memory.
@@ -233,4 +233,4 @@ For checked streams:
 - That `encode_checked` writes what a CheckedEncoder does, that `decode_checked` returns the right symbols or failure, and that both reserve little for a short message.
 - That noise doesn't pile up in memory, and that a restart's time doesn't depend on unused capacity.
 - That a salvage gives every symbol that a CheckedDecoder would, and stops, fails and hands back bytes as that does. The proofs would also let it mark a symbol as lost. The two are compared on damaged messages of up to a million words.
-- That a short message is cheap to salvage, whatever its gaps and whatever follows it.
+- That a salvage's time and memory don't grow with its gaps, or with the bytes after where it stops.

@@ -18,15 +18,15 @@ fn allocated_for(bytes: [u8]) -> Int {
 
 test "the bytes after any stop cost next to nothing" (traffic: Traffic, seed: u32) {
   var rng = random.new(seed)
-  (sent, framing) = (traffic.symbols(), traffic.framing())
-  blocks = blocks_in(encode_checked(sent + [1], roomy, framing))
+  (sent, framing) = (traffic.symbols() + [1], traffic.framing())
+  blocks = blocks_in(encode_checked(sent, roomy, framing))
 
   var rest = blocks[1..].join([])
   if rng.below(2) == 0 { rest.truncate(1 + rng.below(rest.size)) }
   damage(edit rest, edit rng)
   bytes = match rng.below(5) {
     0 => blocks[0] + rest + blocks[blocks.size - 1]
-    1 => blocks[0] + rest + blocks_in(encode_checked([2] + sent, roomy, framing))[0]
+    1 => blocks[0] + rest + blocks_in(encode_checked([sent[0] ^ 1] + sent, roomy, framing))[0]
     2 => blocks[0] + rest + blocks_in(encode_checked([1], Settings {}, framing))[0]
     3 => rest + blocks[blocks.size - 1]
     else => blocks_in(encode_checked(sent, Settings { capacity: 1 << 30 }, framing))[0]

@@ -40,7 +40,7 @@ test "whatever the damage, each item is right or lost" (traffic: Traffic, seed: 
   var bytes = stream(traffic), rng = random.new(seed)
   for _ in 0..=rng.below(8) { damage(edit bytes, edit rng) }
 
-  // What follows a message decides how many tries its salvage takes.
+  // What follows a message must make no difference to its items.
   bytes.grow_by(rng.below(1 << rng.below(19)), u8(1))
 
   (sent, salvaged) = (traffic.symbols(), salvage_as_receiver(bytes))
@@ -77,13 +77,13 @@ test "damaged messages are salvaged in turn, as receivers would read them" (
   }
 }
 
-test "it makes no difference where in a message a try runs out" {
+test "it makes no difference where in a message the search for its stop takes a new piece" {
   framing = Framing { block_size: 2, restart_interval: 4 }
   [a, b, c, end] =
     blocks_in(encode_checked([1, 2, 3, 4, 5], framing: framing)) else panic("there are four")
   message = a + b[1..] + c + each(end, encode_checked([6]))
   for size in 0..=message.size {
-    bytes = List.filled(256 - size, u8(1)) + message + List.filled(4096, u8(1))
+    bytes = List.filled(512 - size, u8(1)) + message + List.filled(4096, u8(1))
     expect salvage_as_receiver(bytes).items.lost_count() == 2
   }
 }

@@ -31,7 +31,7 @@ CapacityTooLarge is Shown {
   }
 }
 
-type Stop = end | cut_short | too_large(Settings)
+pub type Stop = end | cut_short | too_large(Settings)
 
 pub type CheckedDecoder {
   max_capacity: Capacity,
@@ -202,7 +202,7 @@ fn CheckedDecoder.take_frame(edit self) -> Received? {
     return none
   }
 
-  @stop = @stop_for(found)
+  @stop = stop_for(found, @first, @max_capacity)
   if @stop is not none { return none }
   @scanner.pass_frame()
   if not found.can_come_at(@input.position) { return none }
@@ -214,11 +214,12 @@ fn CheckedDecoder.take_frame(edit self) -> Received? {
   if gap.count > 0 { :gap(gap) } else { none }
 }
 
-fn CheckedDecoder.stop_for(self, found: Block) -> Stop? {
-  if @first is some(first) and found.is_foreign_to(first) { return :cut_short }
+// Why a receiver would stop at this block without using it, given the first one that it used.
+pub fn stop_for(found: Block, first: Block?, max_capacity: Capacity) -> Stop? {
+  if first is some(known) and found.is_foreign_to(known) { return :cut_short }
 
   settings = found.setup.settings
-  if settings.capacity > @max_capacity { :too_large(settings) } else { none }
+  if settings.capacity > max_capacity { :too_large(settings) } else { none }
 }
 
 // Reads the symbols of each block that it's given.

@@ -1,11 +1,13 @@
 // Reads what's left of one checked message, through a receiver.
 
 import ../model { Capacity }
+import ./block { Block }
+import ./frames { Scanner }
 import ./history { History }
 import ./items { Items, list_of }
 import ./receiving {
   CapacityTooLarge, CheckedDecoder, backlog_of, bits_held_by, has_room, is_reading, max_bits_of,
-  position_of,
+  position_of, stop_for,
 }
 
 // It met the message's end or another stream's entry point, or else the bytes ran out.
@@ -39,27 +41,56 @@ pub spec fn is_salvage_of(salvaged: Salvaged, bytes: [u8]) -> Bool {
     and (salvaged.stop is not :out_of_bytes or salvaged.unread == [])
 }
 
-const first_try_size = 256
-const growth = 16
-
 // A receiver copies its bytes and reserves room for them all, and many messages may follow this
-// one. So this tries the start of the bytes first, and more of them each time that they run out.
-// Those tries read at most a fifteenth of the bytes.
+// one. So it's only given those up to where it's likely to stop, and twice as many if they run out.
 pub fn salvage(bytes: [u8], max_capacity: Capacity) -> Salvaged fails CapacityTooLarge {
   claim if succeeds { is_salvage_of(result, bytes) }
   claim terminates
   claim never panics except ["deep recursion"]
 
-  var size = first_try_size
-  while size <= bytes.size / growth {
+  var size = likely_size(bytes, max_capacity)
+  loop {
+    invariant size == bytes.size or 1 <= size <= bytes.size
     decreases bytes.size - size
 
     salvaged = salvage_within(bytes, size, max_capacity)
-    if salvaged.stop is not :out_of_bytes { return salvaged }
-    size *= growth
+    if salvaged.stop is not :out_of_bytes or size == bytes.size { return salvaged }
+    size = min(2 * size, bytes.size)
+  }
+}
+
+const piece_size = 512
+
+// The bytes up to and including the first block that could stop a receiver, found without reading
+// any symbols. It only goes on from there if that's an end, at a position that it has passed.
+fn likely_size(bytes: [u8], max_capacity: Capacity) -> Size {
+  claim result == bytes.size or 1 <= result <= bytes.size
+  claim terminates
+  claim never panics
+
+  var scanner = Scanner.new(), pushed = 0, first: Block? = none
+  while pushed < bytes.size {
+    invariant scanner.unread().size <= pushed <= bytes.size
+    decreases bytes.size - pushed
+
+    piece = bytes[pushed..].first_items(piece_size)
+    scanner.push(piece)
+    pushed += piece.size
+    while scanner.find_body() is some(body) {
+      invariant scanner.unread().size <= pushed
+      decreases scanner.unread().size
+
+      scanner.pass_frame()
+      (found, _) = Block.read(body, link: none) else continue
+      if found.count == 0 or stop_for(found, first, max_capacity) is not none {
+        return pushed - scanner.unread().size
+      }
+
+      if first is none { first = found }
+    }
   }
 
-  salvage_within(bytes, bytes.size, max_capacity)
+  bytes.size
 }
 
 // It only reads the first `size` bytes, and hands back the others with any that it didn't use.
