@@ -70,6 +70,40 @@ test "another stream stops a salvage, and can be salvaged next" {
   expect_salvaged(salvage_checked(bytes).unread, "5", :end)
 }
 
+test "a salvage says which stream it read, so a repeated end isn't taken for the next" {
+  eighth = stream(List.filled_by(10, at => u32(20 + at)), framing: Framing { ..small, stream_number: 8 })
+  (end, bytes) = (blocks("Z"), blocks("ABCDEZZ") + eighth)
+  expect_salvaged(bytes, "10 11 12 13 14 15 16 17 18 19", :end, unread: end + eighth)
+  expect_salvaged(end + eighth, "- - - - - - - - - -", :end, unread: eighth)
+  expect_salvaged(eighth, "20 21 22 23 24 25 26 27 28 29", :end)
+  expect numbers_in(bytes) == [7, 7, 8]
+
+  expect_salvaged(blocks("AC") + eighth, "10 11 - - 14 15", :another_stream, unread: eighth)
+  expect numbers_in(blocks("AC") + eighth) == [7, 8]
+}
+
+fn numbers_in(bytes: [u8]) -> List<u32?> {
+  var rest = bytes, numbers = List<u32?>()
+  while not rest.is_empty() {
+    salvaged = salvage_checked(rest)
+    numbers.push(salvaged.stream_number)
+    rest = salvaged.unread
+  }
+
+  numbers
+}
+
+test "a salvage that used no entry point has no number, and no number stands for that" {
+  expect salvage_checked(blocks(each("", "B"))).stream_number is none
+
+  expect salvage_checked(encode_checked([])).stream_number == some(0)
+  expect_salvaged(encode_checked([]), "", :end)
+
+  last = encode_checked([5], framing: Framing { stream_number: u32.max_value() })
+  expect salvage_checked(last).stream_number == some(4_294_967_295)
+  expect_salvaged(last, "5", :end)
+}
+
 test "no symbol's value stands for a lost item" {
   top = u32.max_value()
   [first, _, third, end] = blocks_in(stream([0, top, 0, 0, 0, top])) else panic("there are four")
