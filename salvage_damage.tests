@@ -6,6 +6,7 @@ import ./onepass {
   CheckedDecoder, Framing, Item, Salvaged, Settings, encode_checked, salvage_checked,
 }
 import ./receipts { blocks_in, receive }
+import ./test/plain/checked_receiver { plain_stream_number }
 import ./traffic { Traffic }
 
 // A gap can be far too long to go through, so only its first, middle and last items are read.
@@ -33,6 +34,7 @@ fn salvage_as_receiver(bytes: [u8]) -> Salvaged {
   }
 
   expect salvaged.items.size == position and salvaged.items.lost_count() == lost
+  expect salvaged.stream_number == plain_stream_number(bytes)
   salvaged
 }
 

@@ -50,6 +50,19 @@ pub fn plain_receive(bytes: [u8]) -> List<Received> {
   reports + [:needs_input]
 }
 
+// The number in the first intact entry point, which a receiver always uses.
+pub fn plain_stream_number(bytes: [u8]) -> u32? {
+  for start in 0..bytes.size {
+    body = body_at(bytes[start..]) else continue
+    if body.size < 34 or body[0] is not 1..=2 or settings_in(body) is none { continue }
+    count = if body[0] == 2 { 0 } else { number(body[13..15]) + 1 }
+    is_right = number(body.last_items(4)) == plain_crc(body[..body.size - 4])
+    if is_right and number(body[5..13]) + count < 1 << 63 { return u32(number(body[1..5])) }
+  }
+
+  none
+}
+
 pub fn body_at(bytes: [u8]) -> List<u8>? {
   frame = try bytes.slice(0, (try (try bytes.strip_prefix([0, 0])).find(0)) + 4)
   var rest = try frame.slice(5, frame.size - 6), body = List<u8>(), last_code = 255
