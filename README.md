@@ -131,8 +131,11 @@ fn main() {
   var rest = bytes[..]
   while not rest.is_empty() {
     salvaged = onepass.salvage_checked(rest)
+    number = salvaged.stream_number else break  // No entry point was left.
     items = salvaged.items
-    Console.print("Lost {items.lost_count()} of {items.size}.")  // 2 of 6, and then 0 of 1
+
+    // Stream 7 lost 2 of 6, and then stream 8 lost 0 of 1.
+    Console.print("Stream {number} lost {items.lost_count()} of {items.size}.")
     match items.get(3) {
       some(:symbol(word)) => Console.print("Position 3 has {word}.")
       some(:lost) => Console.print("Position 3 is lost.")
@@ -147,6 +150,7 @@ fn main() {
 
 | In the result | What it is |
 |-|-|
+| `stream_number` | The number of the stream that it read, or none if it used no entry point. Go by this and not by the order of the results, since a repeated end or first block can look like one more message. |
 | `items.size` | The number of items, including the lost ones. |
 | `items.lost_count()` | How many of them are lost. |
 | `items.get(position)` | `:symbol(n)` or `:lost`, or none if there's no such position. |
@@ -232,5 +236,5 @@ For checked streams:
 - When a receiver reports the end, a cut or a capacity that's too large, and which bytes it then hands back. So it's only tested that a stream that was cut short isn't taken for a whole one, and that a different first block stops it.
 - That `encode_checked` writes what a CheckedEncoder does, that `decode_checked` returns the right symbols or failure, and that both reserve little for a short message.
 - That noise doesn't pile up in memory, and that a restart's time doesn't depend on unused capacity.
-- That a salvage gives every symbol that a CheckedDecoder would, and stops, fails and hands back bytes as that does. The proofs would also let it mark a symbol as lost. The two are compared on damaged messages of up to a million words.
+- That a salvage gives every symbol that a CheckedDecoder would, and stops, fails and hands back bytes as that does, and that its stream number is right. The proofs would also let it mark a symbol as lost. The two are compared on damaged messages of up to a million words.
 - That a salvage's time and memory don't grow with its gaps, or with the bytes after where it stops.

@@ -71,7 +71,8 @@ test "another stream stops a salvage, and can be salvaged next" {
 }
 
 test "a salvage says which stream it read, so a repeated end isn't taken for the next" {
-  eighth = stream(List.filled_by(10, at => u32(20 + at)), framing: Framing { ..small, stream_number: 8 })
+  eighth =
+    stream(List.filled_by(10, at => u32(20 + at)), framing: Framing { ..small, stream_number: 8 })
   (end, bytes) = (blocks("Z"), blocks("ABCDEZZ") + eighth)
   expect_salvaged(bytes, "10 11 12 13 14 15 16 17 18 19", :end, unread: end + eighth)
   expect_salvaged(end + eighth, "- - - - - - - - - -", :end, unread: eighth)

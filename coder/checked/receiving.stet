@@ -174,6 +174,11 @@ pub fn CheckedDecoder.codebook(self) -> List<Entry> {
   @input.model.codebook()
 }
 
+// The number of the stream that it's reading, once it has used an entry point.
+pub fn stream_number_of(receiver: CheckedDecoder) -> u32? {
+  (try receiver.first).setup.framing.stream_number
+}
+
 // Uses the next frame, skips it or stops at it. Returns none if there's nothing to report yet.
 fn CheckedDecoder.take_frame(edit self) -> Received? {
   proved require @stop is none, @input.left == 0

@@ -7,13 +7,14 @@ import ./history { History }
 import ./items { Items, list_of }
 import ./receiving {
   CapacityTooLarge, CheckedDecoder, backlog_of, bits_held_by, has_room, is_reading, max_bits_of,
-  position_of, stop_for,
+  position_of, stop_for, stream_number_of,
 }
 
 // It met the message's end or another stream's entry point, or else the bytes ran out.
 pub type SalvageStop = end | another_stream | out_of_bytes
 
 pub type Salvaged {
+  pub stream_number: u32?,  // It's none if no entry point was used.
   pub items: Items,
   pub stop: SalvageStop,
   pub unread: [u8],  // What followed the end, or the other stream. It's empty if the bytes ran out.
@@ -113,6 +114,7 @@ fn salvage_within(bytes: [u8], size: Size, max_capacity: Capacity) -> Salvaged
       :symbol(symbol) => items.add_symbol(symbol)
       :gap(gap) => items.add_lost(gap.count)
       :needs_input => return Salvaged {
+        stream_number: stream_number_of(receiver),
         items,
         stop: :out_of_bytes,
         unread: [],
@@ -121,7 +123,8 @@ fn salvage_within(bytes: [u8], size: Size, max_capacity: Capacity) -> Salvaged
       :end | :cut_short => {
         stop: SalvageStop = if received is :end { :end } else { :another_stream }
         unread = bytes[size - receiver.unread().size..]
-        return Salvaged { items, stop, unread, receiver: proof_only(receiver) }
+        stream_number = stream_number_of(receiver)
+        return Salvaged { stream_number, items, stop, unread, receiver: proof_only(receiver) }
       }
     }
   }
