@@ -1,6 +1,9 @@
 // The rules of NOTES.md that are about several calls, or about both ends, stated on the real calls.
 
-import ./coder/checked/frames { Fault, Frame, are_frames, bytes_of, has_frame_at, max_frame_size }
+import ./coder/checked/frames {
+  Fault, Frame, are_frames, bytes_of, damaged_frames_hold_none, frames_stay_apart, has_frame_at,
+  max_frame_size, whole_frames_hold_no_others,
+}
 import ./coder/checked/receiving { blocks_used_by, is_reading, settings_learned_by }
 import ./coder/checked/salvaging { receiver_of }
 import ./coder/checked/sending { blocks_of, sent_by }
@@ -159,6 +162,15 @@ pub proof fn one_fault_makes_no_frame(
   spec bytes = bytes_of(earlier) + damaged + bytes_of(later)
   claim if has_frame_at(bytes, start, end) {
     (earlier + later).has(Frame { bytes: bytes[start..end] })
+  }
+
+  if has_frame_at(bytes, start, end) {
+    (hit_start, hit_end) = (bytes_of(earlier).size, bytes_of(earlier).size + damaged.size)
+    whole_frames_hold_no_others(earlier, start, end)
+    whole_frames_hold_no_others(later, start - hit_end, end - hit_end)
+    damaged_frames_hold_none(hit.bytes, fault, damaged, start - hit_start, end - hit_start)
+    frames_stay_apart(bytes_of(earlier) + damaged, bytes_of(later), start, end)
+    if end <= hit_end { frames_stay_apart(bytes_of(earlier), damaged, start, end) }
   }
 }
 

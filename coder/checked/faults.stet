@@ -28,3 +28,70 @@ pub spec fn bytes_of(frames: [Frame]) -> [u8] {
 pub spec fn has_frame_at(bytes: [u8], start: Int, end: Int) -> Bool {
   0 <= start <= end <= bytes.size and is_frame(bytes[start..end])
 }
+
+// What's left of a frame's start or its end has the wrong size beside it.
+pub proof fn damaged_frames_hold_none(
+  frame: [u8],
+  fault: Fault,
+  damaged: [u8],
+  start: Int,
+  end: Int,
+) {
+  require is_frame(frame), frame.size <= max_frame_size, fault.turns(frame, damaged)
+  claim not has_frame_at(damaged, start, end)
+
+  if has_frame_at(damaged, start, end) {
+    found = damaged[start..end]
+    prove every at in start + 2..end - 2 { damaged[at] != 0 } by { prove found[at - start] != 0 }
+    prove damaged[start] == 0 and damaged[start + 1] == 0 and damaged[end - 2] == 0
+    prove start == 0 or end == damaged.size
+    prove is_size_at(frame, 2, found.size - 11)
+      or is_size_at(frame, frame.size - 5, found.size - 11)
+    prove found.size == frame.size
+    if fault is :changed(at, byte) and 5 <= at < frame.size - 6 {
+      runs = frame[5..frame.size - 6]
+      prove found[5..frame.size - 6] == runs.with_item_at(at - 5, byte)
+      prove found[5..frame.size - 6].sum(each => Int(each))
+        == runs.sum(each => Int(each)) - frame[at] + byte
+    }
+  }
+}
+
+// No frame reaches over the end or the start of a whole one, so each lies on one side.
+pub proof fn frames_stay_apart(left: [u8], right: [u8], start: Int, end: Int) {
+  require has_frame_at(left + right, start, end)
+  require left.size == 0 or right.size == 0 or ends_as_frame(left) or right.starts_with([0, 0])
+  claim if end <= left.size {
+    has_frame_at(left, start, end) and left[start..end] == (left + right)[start..end]
+  } else {
+    has_frame_at(right, start - left.size, end - left.size)
+      and right[start - left.size..end - left.size] == (left + right)[start..end]
+  }
+
+  found = (left + right)[start..end]
+  if start < left.size < end {
+    prove found[left.size - start] == right[0]
+    prove found[left.size - start - 1] == left[left.size - 1]
+  }
+}
+
+pub spec fn ends_as_frame(bytes: [u8]) -> Bool {
+  bytes.size >= 3 and bytes[bytes.size - 3] != 0 and bytes.ends_with([0, 255])
+}
+
+pub proof fn whole_frames_hold_no_others(frames: [Frame], start: Int, end: Int) {
+  require are_frames(frames)
+  decreases frames.size
+
+  spec bytes = bytes_of(frames)
+  claim bytes.size == 0 or (bytes.starts_with([0, 0]) and ends_as_frame(bytes))
+  claim if has_frame_at(bytes, start, end) { frames.has(Frame { bytes: bytes[start..end] }) }
+
+  if frames.last() is some(last) {
+    earlier = frames[..frames.size - 1]
+    whole_frames_hold_no_others(earlier, start, end)
+    if has_frame_at(bytes, start, end) {
+      frames_stay_apart(bytes_of(earlier), last.bytes, start, end)
+    }
+  }
+}
