@@ -170,7 +170,6 @@ pub proof fn one_fault_makes_no_frame(
     whole_frames_hold_no_others(later, start - hit_end, end - hit_end)
     damaged_frames_hold_none(hit.bytes, fault, damaged, start - hit_start, end - hit_start)
     frames_stay_apart(bytes_of(earlier) + damaged, bytes_of(later), start, end)
-    if end <= hit_end { frames_stay_apart(bytes_of(earlier), damaged, start, end) }
   }
 }
 

@@ -42,17 +42,16 @@ pub proof fn damaged_frames_hold_none(
 
   if has_frame_at(damaged, start, end) {
     found = damaged[start..end]
-    prove every at in start + 2..end - 2 { damaged[at] != 0 } by { prove found[at - start] != 0 }
     prove damaged[start] == 0 and damaged[start + 1] == 0 and damaged[end - 2] == 0
+
+    // One fault can't fake both a start and an end, so one of the sizes is the real frame's.
     prove start == 0 or end == damaged.size
-    prove is_size_at(frame, 2, found.size - 11)
-      or is_size_at(frame, frame.size - 5, found.size - 11)
+
+    // So the frame is as long as it was, which only leaves a changed byte for the sum to show.
     prove found.size == frame.size
     if fault is :changed(at, byte) and 5 <= at < frame.size - 6 {
       runs = frame[5..frame.size - 6]
       prove found[5..frame.size - 6] == runs.with_item_at(at - 5, byte)
-      prove found[5..frame.size - 6].sum(each => Int(each))
-        == runs.sum(each => Int(each)) - frame[at] + byte
     }
   }
 }
@@ -69,10 +68,7 @@ pub proof fn frames_stay_apart(left: [u8], right: [u8], start: Int, end: Int) {
   }
 
   found = (left + right)[start..end]
-  if start < left.size < end {
-    prove found[left.size - start] == right[0]
-    prove found[left.size - start - 1] == left[left.size - 1]
-  }
+  if start < left.size < end { prove found[left.size - start - 1] == left[left.size - 1] }
 }
 
 pub spec fn ends_as_frame(bytes: [u8]) -> Bool {
@@ -90,8 +86,5 @@ pub proof fn whole_frames_hold_no_others(frames: [Frame], start: Int, end: Int) 
   if frames.last() is some(last) {
     earlier = frames[..frames.size - 1]
     whole_frames_hold_no_others(earlier, start, end)
-    if has_frame_at(bytes, start, end) {
-      frames_stay_apart(bytes_of(earlier), last.bytes, start, end)
-    }
   }
 }

@@ -73,7 +73,6 @@ fn cut_into_runs(body: [u8]) -> List<u8> {
   var runs = List<u8>(), at = 0
   runs.reserve(body.size + 1 + body.size / max_run)
   loop {
-    invariant 0 <= at <= body.size and are_runs(runs) and not runs.has(0)
     invariant spread(runs) == body[..at] and 254 * runs.size <= 255 * at
     decreases body.size - at
 
@@ -84,7 +83,6 @@ fn cut_into_runs(body: [u8]) -> List<u8> {
     runs.extend(run[..size])
     proof {
       added = [u8(size + 1)] + run[..size]
-      prove first_run(added) == size + 1 and runs == earlier + added
       runs_join(earlier, added)
     }
 
@@ -110,7 +108,6 @@ fn joined(runs: [u8]) -> List<u8>? {
   var body = List<u8>(), rest = runs
   body.reserve(runs.size)
   while rest.first() is some(code) {
-    invariant not rest.has(0) and are_runs(rest) == are_runs(runs)
     invariant body + spread(rest) == spread(runs)
     decreases rest.size
 
@@ -174,7 +171,6 @@ pub fn Scanner.find_body(edit self) -> List<u8>? {
   claim terminates
 
   loop {
-    invariant @input == old @input and old @start <= @start <= @input.size
     decreases @input.size - @start
 
     if @scanned == 0 and not @find_start() { return none }

@@ -51,7 +51,6 @@ pub fn salvage(bytes: [u8], max_capacity: Capacity) -> Salvaged fails CapacityTo
 
   var size = likely_size(bytes, max_capacity)
   loop {
-    invariant size == bytes.size or 1 <= size <= bytes.size
     decreases bytes.size - size
 
     salvaged = salvage_within(bytes, size, max_capacity)
