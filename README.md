@@ -113,7 +113,7 @@ Whatever the symbols are, one flipped bit, or one run of zeroed or lost bytes in
 
 There are three limits:
 - **Other damage can pass the check by chance,** about once in 2^32 damaged blocks. It can then give wrong symbols, or a wrong gap or end. The check has no key, so it doesn't stop someone who alters the bytes on purpose.
-- **Other damage is far likelier to mislead if the symbols were picked for it,** since whoever picks them can pick the check. That includes two flipped bits, two runs of zeroed or lost bytes, a loss that reaches from one block into another, several bytes overwritten with anything but zeros, and bytes that are inserted, repeated or reordered inside a block.
+- **Other damage is far likelier to mislead if the symbols were picked for it,** since whoever picks them can pick the check. Examples are two flipped bits in one block, two runs of zeroed or lost bytes, a loss that reaches from one block into another, bytes that swap places, and a run that's overwritten with anything but zeros.
 - **Streams with the same number and settings can still mix if either first block is lost or late, or if those two are identical.** Once a receiver has used a block at position 0, a different one there stops it, as another stream's does. That's all that tells them apart. Without it, a receiver skips the second one's entry points until they reach its own position, and then carries on with that stream's symbols. So give each stream on a channel a number of its own.
 
 ### Salvaging a message
@@ -181,8 +181,8 @@ These figures are for one core of a shared Intel Xeon, where times varied by up 
 | The same, with room for all | 13.68 | 13.99 | 155 ns | 295 ns |
 | 65,536 symbols in turn | 16.00 | 16.14 | 70 ns | 90 ns |
 | No symbol twice | 23.25 | 25.00 | 130 ns | 105 ns |
-| 256 event codes, checked | 6.48 | 6.69 | 55 ns | 60 ns |
-| 50,000 words, checked | 11.24 | 11.90 | 85 ns | 110 ns |
+| 256 event codes, checked | 6.48 | 6.71 | 55 ns | 60 ns |
+| 50,000 words, checked | 11.24 | 11.91 | 85 ns | 110 ns |
 
 An Encoder works on up to 64 symbols at a time, so most calls of `put` only queue theirs. That doesn't change what any call returns. Both ends also keep tables for the tree's heaviest nodes, at most 4,096 of them, and an update that reshapes those has to mend the tables.
 
@@ -203,12 +203,12 @@ For checked streams, the proofs rule out wrong symbols. **That symbols arrive at
 - **A receiver never skips or repeats a position,** whatever bytes it's given. Each one up to where it stops comes in order, as a symbol or in one gap.
 - **Each symbol that a CheckedDecoder gives is the one that was sent at its position,** on the condition below. The receiver then holds the tree that the sender had after that symbol, so the rules above on optimal codes and on dropping symbols hold for it.
 - **Each salvaged item is the symbol that was sent at its position, or is lost,** on the condition below. `lost_count` is the number of items that `get` gives as lost.
-- **No choice of symbols can pass for a block.** Only part of this is proved: a block's bytes start with two zeros and have no others, so symbols alone can't look like a block's start. With damage, the rule fails today. Symbols that were picked for it can pass for a block once two bytes are zeroed, or some are lost. REVIEWS.md has an example.
+- **One fault in a block never makes another block, whatever the symbols are.** The fault can be one changed byte, or one run of zeroed or lost bytes, in a block that has whole blocks or nothing on each side. The search for blocks then only finds the undamaged ones, with no help from the check. This is proved for a block of up to 1 MiB. That a sender's are smaller is only tested, and so is that a receiver then reports the right symbols, gap and end.
 - The search for blocks misses none that has fully arrived. A block's fields and codes are read as they were written, and only if its check is right.
 - A block adds at most 32 bytes and 1% to its coded symbols, and an entry point 16 bytes more.
 - A receiver never makes a tree with more than `max_capacity` symbols, and once it has stopped, `next` changes nothing.
 
-The condition is that the receiver took its settings and all the blocks that it used from one CheckedEncoder. That can fail with no warning: when damage passes the check, when another stream has the same number and settings, or when symbols pass for a block. For a message from `encode_checked` or a call of `decode_checked`, it's only tested that they do what a CheckedEncoder and a CheckedDecoder would.
+The condition is that the receiver took its settings and all the blocks that it used from one CheckedEncoder. That can fail with no warning, within the three limits above: when other damage passes the check, by chance or because the symbols were picked for it, or when two streams with the same number and settings mix. For a message from `encode_checked` or a call of `decode_checked`, it's only tested that they do what a CheckedEncoder and a CheckedDecoder would.
 
 For both kinds:
 - **No call panics, whatever bytes it's given,** unless a Decoder has had over 2^59 bytes or a checked sender 2^63 symbols. The proofs don't cover running out of memory, and they assume that there's stack for two recursions of 24 levels.
