@@ -205,6 +205,14 @@ fn Scanner.find_start(edit self) -> Bool {
 
   @start = next
   if found is none { return false }
+
+  // Only the last two of many zeros can start a frame, and a lost write can leave a great many.
+  while @input.get(@start + 2) == some(0) {
+    decreases @input.size - @start
+
+    @start += 1
+  }
+
   @scanned = frame_start.size
   true
 }
