@@ -34,6 +34,7 @@ However I read a checked message:
 - Once a Decoder has reported the end or damage, it reports the same at every later call.
 
 In a checked stream:
+- Rules 8, 10 and 12 give way where two streams with the same number and settings mix. That takes a first block that's lost or late, or two that are identical.
 - A restart empties the tree when the next symbol comes, so until then a codebook lists the old tree. A receiver that has just reported a gap before that symbol lists the starting tree. The interval starts again at each restart, including one that was asked for.
 - Closing a block counts nothing in the tree, so the halving period counts only symbols.
 - Before its first entry point, a receiver lists the starting tree.

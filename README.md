@@ -109,7 +109,7 @@ After the end, a cut or a failure, every later call of `next` has the same outco
 
 A block adds at most 32 bytes and 1% to its coded symbols, and an entry point 16 bytes more. Once `next` has asked for input, a receiver is holding back less than 1 MiB of bytes, whatever it was given. It also keeps the first block that it used. CHECKED.md describes the bytes.
 
-Whatever the symbols are, one flipped bit, or one run of zeroed or lost bytes inside one block, never gives a wrong symbol, gap or end. That doesn't depend on the check, or on chance.
+Whatever the symbols are, one flipped bit, or one run of zeroed or lost bytes inside one block, never gives a wrong symbol, gap or end. That doesn't depend on the check, or on chance. It's about one stream, so the last limit below still applies.
 
 There are three limits:
 - **Other damage can pass the check by chance,** about once in 2^32 damaged blocks. It can then give wrong symbols, or a wrong gap or end. The check has no key, so it doesn't stop someone who alters the bytes on purpose.
