@@ -19,7 +19,7 @@ import ./onepass {
   encode, salvage_checked,
 }
 
-// Rules 1 and 4, for a whole message. And rule 7: no part of it passes for a whole one.
+// Rule 1, for a whole message. And rule 6: no part of it passes for a whole one.
 pub proof fn messages_come_back(symbols: [u32], settings: Settings, cut: Size) {
   claim if encode(symbols, settings) returns bytes { decode(bytes, settings) == symbols }
   claim if encode(symbols, settings) returns bytes and cut < bytes.size {
@@ -35,8 +35,8 @@ pub proof fn messages_come_back(symbols: [u32], settings: Settings, cut: Size) {
 // What either end, or the wire between them, can do next.
 pub type Step = put(u32) | take_bytes | flush | deliver(Size) | next
 
-// Rules 1 and 4, for a stream: whatever the order of the calls, and however the bytes are split,
-// what comes out is exactly what went in.
+// Rule 1, for a stream: whatever the order of the calls, and however the bytes are split, what
+// comes out is exactly what went in.
 pub fn streams_come_back(steps: [Step], settings: Settings) -> Bool {
   claim succeeds and result
   claim terminates
@@ -122,7 +122,7 @@ pub proof fn every_tree_is_optimal(events: [Event], settings: Settings, rival: [
   sound_trees_are_optimal(state_after(events, settings).tree, rival)
 }
 
-// Rule 5.
+// Rule 4.
 pub proof fn only_the_rarest_leaves(events: [Event], next: Event, settings: Settings, symbol: u32) {
   spec before = state_after(events, settings).tree
   spec after = state_after(events + [next], settings).tree
@@ -135,7 +135,7 @@ pub proof fn only_the_rarest_leaves(events: [Event], next: Event, settings: Sett
   tokens_keep_it_sound(state_after(events, settings), next.token(), settings)
 }
 
-// Rule 8, and rule 2 for a checked stream. The receiver may have been given any bytes at all. If
+// Rule 7, and rule 2 for a checked stream. The receiver may have been given any bytes at all. If
 // none that passed the check differ from the sender's, it meets the condition under which
 // `CheckedDecoder.next` claims to give the symbol that was sent at its position.
 pub proof fn only_damage_that_passes_misleads(sender: CheckedEncoder, receiver: CheckedDecoder) {
@@ -144,7 +144,7 @@ pub proof fn only_damage_that_passes_misleads(sender: CheckedEncoder, receiver: 
   claim is_reading(receiver, sent_by(sender))
 }
 
-// Rule 10. `framed` claims to write a frame, and `Scanner.find_body` only to return the body of one
+// Rule 8. `framed` claims to write a frame, and `Scanner.find_body` only to return the body of one
 // that's in its bytes. After one fault in any frame, the only frames are the undamaged ones. So a
 // receiver never sees a body that wasn't sent, and the check plays no part.
 pub proof fn one_fault_makes_no_frame(
@@ -173,7 +173,7 @@ pub proof fn one_fault_makes_no_frame(
   }
 }
 
-// Rule 12, for any bytes at all, on the same condition.
+// Rule 7 for a salvage of any bytes at all, on the same condition.
 pub proof fn salvaged_items_are_right_or_lost(
   sender: CheckedEncoder,
   bytes: [u8],
