@@ -3,7 +3,7 @@
 import onepass { CheckedDecoder, CheckedEncoder, Framing, Gap, Received, Settings }
 import random
 import unix
-import ./plain/checked_sender { PlainCheckedSender, plain_frame }
+import ../tests/models/checked_sender { PlainCheckedSender, plain_frame }
 
 fn expect_next(edit receiver: CheckedDecoder, expected: Received) {
   received = receiver.next()

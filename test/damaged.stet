@@ -3,7 +3,7 @@
 
 import onepass { Decoder, Settings }
 import random { Rng }
-import ./plain/sender { PlainSender }
+import ../tests/models/sender { PlainSender }
 
 type Ending = end | cut | damaged
 

@@ -3,8 +3,8 @@
 import onepass { CheckedDecoder, Framing, Item, Items, Settings, encode_checked, salvage_checked }
 import random
 import unix
-import ./plain/checked_receiver { body_at }
-import ./plain/checked_sender { plain_crc, plain_frame }
+import ../tests/models/checked_receiver { body_at }
+import ../tests/models/checked_sender { plain_crc, plain_frame }
 
 fn expect_item(items: Items, position: Int, expected: Item) {
   if items.get(position) != expected { panic("the item at {position} isn't {expected}") }

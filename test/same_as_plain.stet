@@ -3,7 +3,7 @@
 
 import onepass { Decoder, Encoder, Settings }
 import random { Rng }
-import ./plain/sender { PlainSender }
+import ../tests/models/sender { PlainSender }
 
 type Shape = words | drifting | even | steep | in_turn | all_new | separated | bursts
 

@@ -1,6 +1,6 @@
 // Helpers for the tests of checked streams.
 
-import ./onepass { CheckedDecoder, Received }
+import onepass { CheckedDecoder, Received }
 
 // Lists what the receiver reports, up to the first that's neither a symbol nor a gap.
 pub fn receive(edit receiver: CheckedDecoder, bytes: [u8]) -> List<Received> {

@@ -1,5 +1,6 @@
+import onepass { Damage, Decoder, Encoder, Settings, SymbolTooWide, WrongSize, decode, encode }
 import sim
-import ./traffic { Traffic }
+import ../helpers/traffic { Traffic }
 
 // These were worked out by hand. The escape starts as 0, and the mark as 1.
 test "the format's bytes" {

@@ -1,6 +1,6 @@
-import ./onepass { CheckedEncoder, Framing, Settings, SymbolTooWide }
-import ./test/plain/checked_sender { PlainCheckedSender }
-import ./traffic { Traffic }
+import onepass { CheckedEncoder, Framing, Settings, SymbolTooWide }
+import ../helpers/traffic { Traffic }
+import ../models/checked_sender { PlainCheckedSender }
 
 test "after every call, a checked sender has the plain one's bytes and tree" (traffic: Traffic) {
   var sender = CheckedEncoder.new(traffic.settings(), traffic.framing())

@@ -1,6 +1,6 @@
-import ./coder/huffman { is_optimal_prefix_code }
-import ./onepass { Decoder, Encoder, Settings, decode, encode }
-import ./traffic { Traffic }
+import onepass { Decoder, Encoder, Settings, decode, encode }
+import ../../coder/huffman { is_optimal_prefix_code }
+import ../helpers/traffic { Traffic }
 
 fn receive(edit receiver: Decoder, bytes: [u8]) -> List<u32> {
   var symbols = List<u32>()

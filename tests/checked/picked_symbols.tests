@@ -1,10 +1,10 @@
 // One fault in a block whose symbols were picked so that the damage would mislead.
 
-import ./checked { flipped, gap }
-import ./checked_damage { symbols_that_spell }
-import ./onepass { Gap, decode_checked, encode_checked }
-import ./receipts { blocks_in, received_from }
-import ./salvage { expect_salvaged }
+import onepass { Gap, decode_checked, encode_checked }
+import ../helpers/receipts { blocks_in, received_from }
+import ../salvage/results { expect_salvaged }
+import ./damage { symbols_that_spell }
+import ./receiving { flipped, gap }
 
 fn expect_all_lost(bytes: [u8], count: Int) {
   expect received_from(bytes, bytes.size) == gap(0, count) + [:end]

@@ -1,14 +1,14 @@
 // One message after another, with the same number and settings.
 
+import onepass { CheckedDecoder, WrongSize, decode_checked, encode_checked, salvage_checked }
 import random
-import ./checked { blocks, expect_received, flipped, gap, symbols }
-import ./checked_damage { damage }
-import ./onepass { CheckedDecoder, WrongSize, decode_checked, encode_checked, salvage_checked }
-import ./receipts { blocks_in, receive, received_from }
-import ./salvage { expect_salvaged }
-import ./test/plain/checked_receiver { body_at, plain_receive }
-import ./test/plain/checked_sender { plain_crc, plain_frame }
-import ./traffic { Traffic }
+import ../helpers/receipts { blocks_in, receive, received_from }
+import ../helpers/traffic { Traffic }
+import ../models/checked_receiver { body_at, plain_receive }
+import ../models/checked_sender { plain_crc, plain_frame }
+import ../salvage/results { expect_salvaged }
+import ./damage { damage }
+import ./receiving { blocks, expect_received, flipped, gap, symbols }
 
 test "a message that breaks off isn't finished by the next one" {
   first = blocks_in(encode_checked(List.filled(70_000, u32(1))))

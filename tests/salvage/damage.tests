@@ -1,13 +1,11 @@
 // A salvage against what was sent, and against a receiver that's given the same bytes.
 
+import onepass { CheckedDecoder, Framing, Salvaged, Settings, encode_checked, salvage_checked }
 import random
-import ./checked_damage { damage, stream, with_damage_that_passes }
-import ./onepass {
-  CheckedDecoder, Framing, Item, Salvaged, Settings, encode_checked, salvage_checked,
-}
-import ./receipts { blocks_in, receive }
-import ./test/plain/checked_receiver { plain_stream_number }
-import ./traffic { Traffic }
+import ../helpers/receipts { blocks_in, receive }
+import ../helpers/traffic { Traffic }
+import ../models/checked_receiver { plain_stream_number }
+import ../checked/damage { damage, stream, with_damage_that_passes }
 
 // A gap can be far too long to go through, so only its first, middle and last items are read.
 fn salvage_as_receiver(bytes: [u8]) -> Salvaged {

@@ -1,9 +1,8 @@
 // Generated streams, with settings so small that symbols are dropped and counts halved all the
 // time.
 
+import onepass { Framing, Settings, SymbolBits }
 import random
-import ./coder/checked/block { Framing }
-import ./coder/model { Settings, SymbolBits }
 
 type SmallCapacity = Int where 1 <= it <= 24
 type ShortPeriod = Int where 1 <= it <= 100

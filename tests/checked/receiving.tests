@@ -1,13 +1,13 @@
 // The cases that checked streams were asked for with.
 
-import random
-import sim
-import ./onepass {
+import onepass {
   CapacityTooLarge, CheckedDecoder, CheckedEncoder, Entry, Framing, Gap, Received, Settings,
   SymbolTooWide, WrongSize, decode_checked, encode_checked,
 }
-import ./receipts { blocks_in, receive, received_from }
-import ./traffic { Traffic }
+import random
+import sim
+import ../helpers/receipts { blocks_in, receive, received_from }
+import ../helpers/traffic { Traffic }
 
 pub const small = Framing { stream_number: 7, block_size: 2, restart_interval: 4 }
 

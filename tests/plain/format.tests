@@ -1,8 +1,8 @@
 // A slow decoder that follows FORMAT.md word for word, and shares no code with the package.
 
-import ./onepass { Decoder, Encoder, Settings }
-import ./test/plain/sender { PlainSender }
-import ./traffic { Traffic }
+import onepass { Decoder, Encoder, Settings }
+import ../helpers/traffic { Traffic }
+import ../models/sender { PlainSender }
 
 type Content = branch(Int) | symbol(u32) | escape | mark
 type Node { weight: Int, content: Content }

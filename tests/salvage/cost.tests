@@ -1,11 +1,11 @@
 // What a salvage costs mustn't depend on the bytes after the point where it stops.
 
+import onepass { Framing, Settings, encode_checked, salvage_checked }
 import random
 import sim
-import ./checked_damage { damage }
-import ./onepass { Framing, Settings, encode_checked, salvage_checked }
-import ./receipts { blocks_in }
-import ./traffic { Traffic }
+import ../helpers/receipts { blocks_in }
+import ../helpers/traffic { Traffic }
+import ../checked/damage { damage }
 
 // At these settings the tables are as large as the bytes could need, so any extra shows.
 const roomy = Settings { capacity: 1 << 29, halving_period: 1 << 29 }

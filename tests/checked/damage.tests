@@ -1,14 +1,14 @@
 // Checked streams on a channel that flips, loses, repeats and reorders bytes.
 
-import random { Rng }
-import ./coder/huffman { is_optimal_prefix_code }
-import ./onepass {
+import onepass {
   CheckedDecoder, CheckedEncoder, Decoder, Framing, Gap, Received, Settings, encode_checked,
 }
-import ./receipts { blocks_in, received_from }
-import ./test/plain/checked_receiver { body_at, plain_receive }
-import ./test/plain/checked_sender { plain_crc, plain_frame }
-import ./traffic { Call, Traffic }
+import random { Rng }
+import ../../coder/huffman { is_optimal_prefix_code }
+import ../helpers/receipts { blocks_in, received_from }
+import ../helpers/traffic { Call, Traffic }
+import ../models/checked_receiver { body_at, plain_receive }
+import ../models/checked_sender { plain_crc, plain_frame }
 
 fn make_call(edit sender: CheckedEncoder, call: Call) -> List<u8> {
   match call {

@@ -1,12 +1,12 @@
 // The cases that salvaging was asked for with.
 
-import sim
-import ./checked { blocks, flipped, small, stream }
-import ./onepass {
+import onepass {
   CapacityTooLarge, Framing, Gap, SalvageStop, Settings, decode_checked, encode_checked,
   salvage_checked,
 }
-import ./receipts { blocks_in }
+import sim
+import ../helpers/receipts { blocks_in }
+import ../checked/receiving { blocks, flipped, small, stream }
 
 // The items are written with spaces between them, and a dash for each that's lost.
 pub fn expect_salvaged(bytes: [u8], items: Str, stop: SalvageStop, unread: [u8] = []) {
