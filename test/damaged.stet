@@ -60,7 +60,7 @@ fn send_words(edit sender: PlainSender, edit rng: Rng, alphabet: Int, size: Int)
 }
 
 // Zeros lead to the heaviest leaf and ones to the lightest, which noise would seldom reach.
-fn damage(edit bytes: [u8], edit rng: Rng, round: Int) {
+fn scramble(edit bytes: [u8], edit rng: Rng, round: Int) {
   at = rng.below(bytes.size)
   match round % 4 {
     0 => bytes[at] ^= u8(1) << rng.below(8)
@@ -82,7 +82,7 @@ fn compare(settings: Settings, alphabet: Int, good_size: Int) {
     send_words(edit later, edit rng, alphabet, 3000)
     later.finish()
     var bytes = copy later.bytes[sender.bytes.size..]
-    damage(edit bytes, edit rng, round)
+    scramble(edit bytes, edit rng, round)
 
     outcome = real_decode(edit real, bytes)
     if outcome != plain_decode(copy sender, bytes, settings.symbol_bits) {

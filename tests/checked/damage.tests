@@ -1,51 +1,14 @@
 // Checked streams on a channel that flips, loses, repeats and reorders bytes.
 
-import onepass {
-  CheckedDecoder, CheckedEncoder, Decoder, Framing, Gap, Received, Settings, encode_checked,
-}
-import random { Rng }
+import onepass { CheckedDecoder, CheckedEncoder, Framing, Gap, Received, Settings, encode_checked }
+import random
 import ../../coder/huffman { is_optimal_prefix_code }
-import ../helpers/receipts { blocks_in, received_from }
-import ../helpers/traffic { Call, Traffic }
+import ../helpers/faults { damage, symbols_that_spell, with_damage_that_passes }
+import ../helpers/frames { blocks_in }
+import ../helpers/reports { received_from }
+import ../helpers/traffic { Traffic, make_call }
 import ../models/checked_receiver { body_at, plain_receive }
 import ../models/checked_sender { plain_crc, plain_frame }
-
-fn make_call(edit sender: CheckedEncoder, call: Call) -> List<u8> {
-  match call {
-    :put(symbol) => sender.put(symbol)
-    :flush => return sender.flush()
-    :restart => sender.restart()
-  }
-
-  sender.take_bytes()
-}
-
-pub fn stream(traffic: Traffic) -> List<u8> {
-  var sender = CheckedEncoder.new(traffic.settings(), traffic.framing()), bytes = List<u8>()
-  for call in traffic.calls() { bytes.append(make_call(edit sender, call)) }
-  bytes + sender.finish()
-}
-
-pub fn damage(edit bytes: List<u8>, edit rng: Rng) {
-  start = rng.below(bytes.size)
-  end = min(start + 1 + rng.below(1 << rng.below(9)), bytes.size)
-  part = copy bytes[start..end]
-  var inserted = List<u8>()
-  match rng.below(6) {
-    0 => bytes[start] ^= u8(1) << rng.below(8)
-    1 => bytes[start..end].fill(0)
-    2 => inserted = List.filled_by(part.size, _ => u8(rng.below(256)))
-    3 => inserted = part
-    4 => if part.size < bytes.size { bytes.remove_range(start, end) }
-    else => {
-      bytes.remove_range(start, end)
-      inserted = part
-    }
-  }
-
-  at = rng.below(bytes.size + 1)
-  bytes.replace_range(at, at, inserted)
-}
 
 // Returns what arrived at each position, with none for a symbol in a gap.
 fn by_position(reports: [Received]) -> List<u32?> {
@@ -64,7 +27,7 @@ fn by_position(reports: [Received]) -> List<u32?> {
 test "after every symbol, both ends hold the same optimal tree" (traffic: Traffic) {
   var sender = CheckedEncoder.new(traffic.settings(), traffic.framing())
   var receiver = CheckedDecoder.new()
-  receiver.push(stream(traffic))
+  receiver.push(traffic.checked_bytes())
   for call in traffic.calls() {
     _ = make_call(edit sender, call)
     if call is :put(symbol) { expect receiver.next() == :symbol(symbol) }
@@ -78,7 +41,7 @@ test "after every symbol, both ends hold the same optimal tree" (traffic: Traffi
 }
 
 test "whatever the damage, each symbol is right or in one gap" (traffic: Traffic, seed: u32) {
-  var bytes = stream(traffic), rng = random.new(seed)
+  var bytes = traffic.checked_bytes(), rng = random.new(seed)
   for _ in 0..=rng.below(8) { damage(edit bytes, edit rng) }
   reports = received_from(bytes, 1 + rng.below(1 << rng.below(12)))
   expect reports == plain_receive(bytes)
@@ -92,7 +55,7 @@ test "a damaged block costs nothing before it, or from the next entry point" (
   traffic: Traffic,
   seed: u32,
 ) {
-  var blocks = blocks_in(stream(traffic)), rng = random.new(seed)
+  var blocks = blocks_in(traffic.checked_bytes()), rng = random.new(seed)
   bodies = blocks.filter_map(frame => body_at(frame))
   if bodies.size == 1 { return }
 
@@ -109,30 +72,9 @@ test "a damaged block costs nothing before it, or from the next entry point" (
   }
 }
 
-// Each check is mended, so the damage reaches the fields and the codes.
-pub fn with_damage_that_passes(good: [u8], edit rng: Rng) -> List<u8> {
-  var bytes = List<u8>(), covered = List<u8>()
-  for frame in blocks_in(good) {
-    var body = body_at(frame) else panic("it's a frame")
-    body.truncate(body.size - 4)
-    if rng.below(4) == 0 {
-      // The capacity's top bytes are spared, since a default receiver would refuse those.
-      at = rng.below(body.size)
-      if body[0] == 0 or at is not 18..=19 { body[at] ^= u8(1) << rng.below(8) }
-      if rng.below(4) == 0 { body.truncate(at + 1) }
-    }
-
-    covered = if body[0] == 0 { covered + body } else { copy body }
-    body.put_le32(plain_crc(covered))
-    bytes.append(plain_frame(body))
-  }
-
-  bytes
-}
-
 test "the two receivers agree on damage that passes the check" (traffic: Traffic, seed: u32) {
   var rng = random.new(seed)
-  bytes = with_damage_that_passes(stream(traffic), edit rng)
+  bytes = with_damage_that_passes(traffic.checked_bytes(), edit rng)
   expect received_from(bytes, 1 + rng.below(100)) == plain_receive(bytes)
 }
 
@@ -164,17 +106,4 @@ test "symbols that spell a whole block don't pass for one, whichever byte is dam
       if damaged != outer { expect received_from(damaged, 1000) == lost }
     }
   }
-}
-
-// Reads the bytes as codes, with one tree after another until they don't lead to the mark.
-pub fn symbols_that_spell(bytes: [u8]) -> List<u32> {
-  for alphabet in 5..100 {
-    start = onepass.encode(List.filled_by(alphabet, turn => u32(turn)))
-    var receiver = Decoder.new(), symbols = List<u32>()
-    receiver.push(start[..start.size - 4] + bytes + [1; 8])
-    while (receiver.next() catch _ { break }) is :symbol(symbol) { symbols.push(symbol) }
-    if (body_at(encode_checked(symbols)) else []).contains(bytes) { return symbols }
-  }
-
-  panic("no symbols spell those bytes")
 }

@@ -1,10 +1,9 @@
 // One fault in a block whose symbols were picked so that the damage would mislead.
 
 import onepass { Gap, decode_checked, encode_checked }
-import ../helpers/receipts { blocks_in, received_from }
-import ../salvage/results { expect_salvaged }
-import ./damage { symbols_that_spell }
-import ./receiving { flipped, gap }
+import ../helpers/faults { flipped, symbols_that_spell }
+import ../helpers/frames { blocks_in }
+import ../helpers/reports { expect_salvaged, gap, received_from }
 
 fn expect_all_lost(bytes: [u8], count: Int) {
   expect received_from(bytes, bytes.size) == gap(0, count) + [:end]

@@ -1,44 +1,16 @@
-// The cases that checked streams were asked for with.
+// What a CheckedDecoder reports, for the blocks of stream 7 and others like it.
 
 import onepass {
-  CapacityTooLarge, CheckedDecoder, CheckedEncoder, Entry, Framing, Gap, Received, Settings,
-  SymbolTooWide, WrongSize, decode_checked, encode_checked,
+  CapacityTooLarge, CheckedDecoder, CheckedEncoder, Entry, Framing, Gap, Settings, SymbolTooWide,
+  WrongSize, decode_checked, encode_checked,
 }
 import random
 import sim
-import ../helpers/receipts { blocks_in, receive, received_from }
+import ../helpers/faults { flipped }
+import ../helpers/frames { blocks_in }
+import ../helpers/reports { expect_received, gap, receive, symbols }
+import ../helpers/samples { blocks, send_checked, stream_7, ten_from }
 import ../helpers/traffic { Traffic }
-
-pub const small = Framing { stream_number: 7, block_size: 2, restart_interval: 4 }
-
-pub fn stream(sent: [u32], settings: Settings = Settings {}, framing: Framing = small) -> List<u8> {
-  var sender = CheckedEncoder.new(settings, framing)
-  for symbol in sent { sender.put(symbol) }
-  sender.finish()
-}
-
-// The stream of the symbols 10 to 19 has the blocks A to E, and the end, Z.
-pub fn blocks(names: Str) -> List<u8> {
-  all = blocks_in(stream(List.filled_by(10, at => u32(10 + at))))
-  expect all.size == 6
-  names.bytes.map(name => all["ABCDEZ".find(name) else panic("no block has that name")]).join([])
-}
-
-pub fn symbols(first: u32, last: u32) -> List<Received> {
-  List.filled_by(last - first + 1, at => Received.symbol(first + u32(at)))
-}
-
-pub fn gap(position: Int, count: Int) -> List<Received> { [:gap(Gap { position, count })] }
-
-pub fn expect_received(bytes: [u8], expected: [Received]) {
-  for piece_size in [1, 7, bytes.size] { expect received_from(bytes, piece_size) == expected }
-}
-
-pub fn flipped(bytes: [u8], bit: Int) -> List<u8> {
-  var changed = copy bytes
-  changed[bit / 8] ^= u8(1) << (bit % 8)
-  changed
-}
 
 fn symbols_in(codebook: [Entry]) -> List<u32> {
   codebook.filter_map(entry => if entry.token is :symbol(symbol) { symbol } else { none }).sorted()
@@ -60,7 +32,7 @@ test "a block's symbols come with its last byte" {
 }
 
 test "a restart empties both trees when the next symbol comes" {
-  var sender = CheckedEncoder.new(Settings {}, small), receiver = CheckedDecoder.new()
+  var sender = CheckedEncoder.new(Settings {}, stream_7), receiver = CheckedDecoder.new()
   expect receiver.codebook() == sender.codebook()
   receiver.push(blocks("ABCDEZ"))
   for symbol in u32(10)..20 {
@@ -103,12 +75,12 @@ test "noise, repeats and late blocks are skipped" {
 
 test "another stream cuts this one short, and is handed back" {
   other = each(
-    stream([5], framing: Framing { ..small, stream_number: 8 }),
-    stream([5], framing: Framing { ..small, block_size: 3 }),
-    stream([5], framing: Framing { ..small, restart_interval: 5 }),
-    stream([5], Settings { symbol_bits: 31 }),
-    stream([5], Settings { capacity: 9 }),
-    stream([5], Settings { halving_period: 9 }),
+    send_checked([5], framing: Framing { ..stream_7, stream_number: 8 }),
+    send_checked([5], framing: Framing { ..stream_7, block_size: 3 }),
+    send_checked([5], framing: Framing { ..stream_7, restart_interval: 5 }),
+    send_checked([5], Settings { symbol_bits: 31 }),
+    send_checked([5], Settings { capacity: 9 }),
+    send_checked([5], Settings { halving_period: 9 }),
   )
   bytes = blocks("AB") + blocks("C")[..blocks("C").size / 2] + other
   expect_received(bytes, symbols(10, 13) + [:cut_short])
@@ -121,12 +93,16 @@ test "another stream cuts this one short, and is handed back" {
 }
 
 test "a stream that's too large to read still cuts this one short" {
-  other = stream([], Settings { capacity: 65_537 })
+  other = send_checked([], Settings { capacity: 65_537 })
   expect_received(blocks("A") + other, symbols(10, 11) + [:cut_short])
 }
 
 test "another stream's block doesn't follow one of this stream's, even with the same number" {
-  other = blocks_in(stream([1, 2, 3, 4], framing: Framing { ..small, stream_number: each(7, 8) }))
+  other = blocks_in(send_checked([1, 2, 3, 4], framing: Framing {
+    ..stream_7,
+    stream_number: each(7, 8),
+  }))
+
   expect_received(blocks("A") + other[1] + blocks("BCDEZ"), symbols(10, 19) + [:end])
 }
 
@@ -141,7 +117,7 @@ test "the bytes after the end are handed back, and the end is repeated" {
 }
 
 test "a restart that's asked for closes the block, and starts the interval again" {
-  var sender = CheckedEncoder.new(Settings {}, small)
+  var sender = CheckedEncoder.new(Settings {}, stream_7)
   sender.put(10)
   sender.restart()
   sender.restart()
@@ -172,7 +148,7 @@ test "a flush delivers the open block, and no empty block is sent" {
 
 test "a capacity that's too large is refused before the room is reserved" {
   settings = Settings { symbol_bits: 10, capacity: 65_537, halving_period: 100 }
-  bytes = stream([1, 2, 3], settings)
+  bytes = send_checked([1, 2, 3], settings)
   var receiver = CheckedDecoder.new()
   receiver.push(bytes)
   allocated = sim.bytes_allocated(() => {
@@ -188,7 +164,7 @@ test "a capacity that's too large is refused before the room is reserved" {
 }
 
 test "a whole message is read, unless it has a gap, no end or bytes after the end" {
-  sent = List.filled_by(10, at => u32(10 + at))
+  sent = ten_from(10)
   expect decode_checked(blocks(each("ABCDEZ", "ABBCDAEZ"))) == sent
   expect decode_checked(encode_checked([])) == []
 
@@ -210,7 +186,7 @@ test "a whole message fails with any bit flipped, or with any start or end cut o
 test "a whole message has the bytes that a CheckedEncoder gives it" (traffic: Traffic, size: u8) {
   sent = traffic.symbols().first_items(size)
   bytes = encode_checked(sent, traffic.settings(), traffic.framing())
-  expect bytes == stream(sent, traffic.settings(), traffic.framing())
+  expect bytes == send_checked(sent, traffic.settings(), traffic.framing())
   expect decode_checked(bytes) == sent
 }
 

@@ -2,13 +2,13 @@
 
 import onepass { CheckedDecoder, WrongSize, decode_checked, encode_checked, salvage_checked }
 import random
-import ../helpers/receipts { blocks_in, receive, received_from }
+import ../helpers/faults { damage, flipped }
+import ../helpers/frames { blocks_in }
+import ../helpers/reports { expect_received, expect_salvaged, gap, receive, received_from, symbols }
+import ../helpers/samples { blocks }
 import ../helpers/traffic { Traffic }
 import ../models/checked_receiver { body_at, plain_receive }
 import ../models/checked_sender { plain_crc, plain_frame }
-import ../salvage/results { expect_salvaged }
-import ./damage { damage }
-import ./receiving { blocks, expect_received, flipped, gap, symbols }
 
 test "a message that breaks off isn't finished by the next one" {
   first = blocks_in(encode_checked(List.filled(70_000, u32(1))))

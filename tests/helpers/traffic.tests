@@ -1,7 +1,7 @@
 // Generated streams, with settings so small that symbols are dropped and counts halved all the
 // time.
 
-import onepass { Framing, Settings, SymbolBits }
+import onepass { CheckedEncoder, Framing, Settings, SymbolBits }
 import random
 
 type SmallCapacity = Int where 1 <= it <= 24
@@ -50,4 +50,22 @@ pub fn Traffic.calls(self) -> List<Call> {
   }
 
   calls
+}
+
+// Returns the bytes that are ready after the call.
+pub fn make_call(edit sender: CheckedEncoder, call: Call) -> List<u8> {
+  match call {
+    :put(symbol) => sender.put(symbol)
+    :flush => return sender.flush()
+    :restart => sender.restart()
+  }
+
+  sender.take_bytes()
+}
+
+// The whole checked stream that those calls make.
+pub fn Traffic.checked_bytes(self) -> List<u8> {
+  var sender = CheckedEncoder.new(@settings(), @framing()), bytes = List<u8>()
+  for call in @calls() { bytes.append(make_call(edit sender, call)) }
+  bytes + sender.finish()
 }

@@ -2,7 +2,7 @@ import onepass { Decoder, Encoder, Settings, decode, encode }
 import ../../coder/huffman { is_optimal_prefix_code }
 import ../helpers/traffic { Traffic }
 
-fn receive(edit receiver: Decoder, bytes: [u8]) -> List<u32> {
+fn symbols_after(edit receiver: Decoder, bytes: [u8]) -> List<u32> {
   var symbols = List<u32>()
   receiver.push(bytes)
   while receiver.next() is :symbol(symbol) { symbols.push(symbol) }
@@ -25,7 +25,7 @@ test "after every symbol, both ends hold the same optimal tree" (traffic: Traffi
 test "a stream can arrive in pieces of any size" (traffic: Traffic) {
   var receiver = Decoder.new(traffic.settings()), received = List<u32>()
   bytes = encode(traffic.symbols(), traffic.settings())
-  for piece in bytes.chunks(each(1, 3, 10)) { received.append(receive(edit receiver, piece)) }
+  for piece in bytes.chunks(each(1, 3, 10)) { received.append(symbols_after(edit receiver, piece)) }
   expect received == traffic.symbols() and receiver.next() == :end
 }
 
@@ -41,13 +41,13 @@ test "a flush delivers every symbol so far" (traffic: Traffic, actions: [Action;
       :hold => {}
       :send_ready => receiver.push(sender.take_bytes())
       :flush => {
-        received.append(receive(edit receiver, sender.flush()))
+        received.append(symbols_after(edit receiver, sender.flush()))
         expect received == symbols[..=index] and receiver.codebook() == sender.codebook()
       }
     }
   }
 
-  received.append(receive(edit receiver, sender.finish()))
+  received.append(symbols_after(edit receiver, sender.finish()))
   expect received == symbols and receiver.next() == :end
 }
 

@@ -3,9 +3,9 @@
 import onepass { Framing, Settings, encode_checked, salvage_checked }
 import random
 import sim
-import ../helpers/receipts { blocks_in }
+import ../helpers/faults { damage }
+import ../helpers/frames { blocks_in }
 import ../helpers/traffic { Traffic }
-import ../checked/damage { damage }
 
 // At these settings the tables are as large as the bytes could need, so any extra shows.
 const roomy = Settings { capacity: 1 << 29, halving_period: 1 << 29 }

@@ -2,10 +2,11 @@
 
 import onepass { CheckedDecoder, Framing, Salvaged, Settings, encode_checked, salvage_checked }
 import random
-import ../helpers/receipts { blocks_in, receive }
+import ../helpers/faults { damage, with_damage_that_passes }
+import ../helpers/frames { blocks_in }
+import ../helpers/reports { receive }
 import ../helpers/traffic { Traffic }
 import ../models/checked_receiver { plain_stream_number }
-import ../checked/damage { damage, stream, with_damage_that_passes }
 
 // A gap can be far too long to go through, so only its first, middle and last items are read.
 fn salvage_as_receiver(bytes: [u8]) -> Salvaged {
@@ -37,7 +38,7 @@ fn salvage_as_receiver(bytes: [u8]) -> Salvaged {
 }
 
 test "whatever the damage, each item is right or lost" (traffic: Traffic, seed: u32) {
-  var bytes = stream(traffic), rng = random.new(seed)
+  var bytes = traffic.checked_bytes(), rng = random.new(seed)
   for _ in 0..=rng.below(8) { damage(edit bytes, edit rng) }
 
   // What follows a message must make no difference to its items.
@@ -54,7 +55,7 @@ test "whatever the damage, each item is right or lost" (traffic: Traffic, seed: 
 
 test "a salvage agrees with a receiver on damage that passes" (traffic: Traffic, seed: u32) {
   var rng = random.new(seed)
-  _ = salvage_as_receiver(with_damage_that_passes(stream(traffic), edit rng))
+  _ = salvage_as_receiver(with_damage_that_passes(traffic.checked_bytes(), edit rng))
 }
 
 test "damaged messages are salvaged in turn, as receivers would read them" (
@@ -63,7 +64,7 @@ test "damaged messages are salvaged in turn, as receivers would read them" (
 ) {
   var bytes = List<u8>(), rng = random.new(seed)
   for _ in 0..8 {
-    var message = stream(Traffic { ..traffic, seed: u32(rng.below(1 << 32)) })
+    var message = Traffic { ..traffic, seed: u32(rng.below(1 << 32)) }.checked_bytes()
     if rng.below(2) == 0 { message.truncate(1 + rng.below(message.size)) }
     damage(edit message, edit rng)
     bytes.append(message)

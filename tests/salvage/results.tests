@@ -1,27 +1,13 @@
-// The cases that salvaging was asked for with.
+// What a salvage returns, for the blocks of stream 7 and others like it.
 
 import onepass {
-  CapacityTooLarge, Framing, Gap, SalvageStop, Settings, decode_checked, encode_checked,
-  salvage_checked,
+  CapacityTooLarge, Framing, Gap, Settings, decode_checked, encode_checked, salvage_checked,
 }
 import sim
-import ../helpers/receipts { blocks_in }
-import ../checked/receiving { blocks, flipped, small, stream }
-
-// The items are written with spaces between them, and a dash for each that's lost.
-pub fn expect_salvaged(bytes: [u8], items: Str, stop: SalvageStop, unread: [u8] = []) {
-  salvaged = salvage_checked(bytes)
-  found = List.filled_by(salvaged.items.size, position => {
-    match salvaged.items.get(position) else panic("each position has an item") {
-      :symbol(symbol) => "{symbol}"
-      :lost => "-"
-    }
-  })
-
-  expect found.join(" ") == items and salvaged.items.lost_count() == items.count("-")
-  expect salvaged.items.get(-1) is none and salvaged.items.get(found.size) is none
-  expect salvaged.stop == stop and salvaged.unread == unread
-}
+import ../helpers/faults { flipped }
+import ../helpers/frames { blocks_in }
+import ../helpers/reports { expect_salvaged }
+import ../helpers/samples { blocks, send_checked, stream_7, stream_8 }
 
 test "a whole message is salvaged whole, and the bytes after its end are handed back" {
   all = "10 11 12 13 14 15 16 17 18 19"
@@ -56,14 +42,14 @@ test "when the bytes run out, the items stop at the last that's known of" {
 
 test "no bytes and no symbols both give no items" {
   expect_salvaged([], "", :out_of_bytes)
-  expect_salvaged(stream([]), "", :end)
+  expect_salvaged(send_checked([]), "", :end)
 }
 
 test "another stream stops a salvage, and can be salvaged next" {
   other = each(
-    stream([5], framing: Framing { ..small, stream_number: 8 }),
-    stream([5], framing: Framing { ..small, block_size: 3 }),
-    stream([5], framing: Framing { ..small, restart_interval: 5 }),
+    send_checked([5], framing: Framing { ..stream_7, stream_number: 8 }),
+    send_checked([5], framing: Framing { ..stream_7, block_size: 3 }),
+    send_checked([5], framing: Framing { ..stream_7, restart_interval: 5 }),
   )
   bytes = blocks("AC") + other
   expect_salvaged(bytes, "10 11 - - 14 15", :another_stream, unread: other)
@@ -71,8 +57,7 @@ test "another stream stops a salvage, and can be salvaged next" {
 }
 
 test "a salvage says which stream it read, so a repeated end isn't taken for the next" {
-  eighth =
-    stream(List.filled_by(10, at => u32(20 + at)), framing: Framing { ..small, stream_number: 8 })
+  eighth = stream_8()
   (end, bytes) = (blocks("Z"), blocks("ABCDEZZ") + eighth)
   expect_salvaged(bytes, "10 11 12 13 14 15 16 17 18 19", :end, unread: end + eighth)
   expect_salvaged(end + eighth, "- - - - - - - - - -", :end, unread: eighth)
@@ -107,13 +92,14 @@ test "a salvage that used no entry point has no number, and no number stands for
 
 test "no symbol's value stands for a lost item" {
   top = u32.max_value()
-  [first, _, third, end] = blocks_in(stream([0, top, 0, 0, 0, top])) else panic("there are four")
+  [first, _, third, end] =
+    blocks_in(send_checked([0, top, 0, 0, 0, top])) else panic("there are four")
   expect_salvaged(first + third + end, "0 4294967295 - - 0 4294967295", :end)
 }
 
 test "a salvage refuses a capacity that's too large" {
   settings = Settings { symbol_bits: 10, capacity: 65_537, halving_period: 100 }
-  bytes = stream([1], settings)
+  bytes = send_checked([1], settings)
   expect salvage_checked(bytes) fails CapacityTooLarge { settings, max_capacity: 65_536 }
 
   salvaged = salvage_checked(bytes, max_capacity: 65_537)

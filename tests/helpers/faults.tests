@@ -1,0 +1,69 @@
+// What a channel, or someone who picks the symbols, can do to a checked stream.
+
+import onepass { Decoder, encode_checked }
+import random { Rng }
+import ../models/checked_receiver { body_at }
+import ../models/checked_sender { plain_crc, plain_frame }
+import ./frames { blocks_in }
+
+pub fn flipped(bytes: [u8], bit: Int) -> List<u8> {
+  var changed = copy bytes
+  changed[bit / 8] ^= u8(1) << (bit % 8)
+  changed
+}
+
+// Flips a bit, or else zeroes, adds, repeats, loses or moves a run of bytes.
+pub fn damage(edit bytes: List<u8>, edit rng: Rng) {
+  start = rng.below(bytes.size)
+  end = min(start + 1 + rng.below(1 << rng.below(9)), bytes.size)
+  part = copy bytes[start..end]
+  var inserted = List<u8>()
+  match rng.below(6) {
+    0 => bytes[start] ^= u8(1) << rng.below(8)
+    1 => bytes[start..end].fill(0)
+    2 => inserted = List.filled_by(part.size, _ => u8(rng.below(256)))
+    3 => inserted = part
+    4 => if part.size < bytes.size { bytes.remove_range(start, end) }
+    else => {
+      bytes.remove_range(start, end)
+      inserted = part
+    }
+  }
+
+  at = rng.below(bytes.size + 1)
+  bytes.replace_range(at, at, inserted)
+}
+
+// Each check is mended, so the damage reaches the fields and the codes.
+pub fn with_damage_that_passes(good: [u8], edit rng: Rng) -> List<u8> {
+  var bytes = List<u8>(), covered = List<u8>()
+  for frame in blocks_in(good) {
+    var body = body_at(frame) else panic("it's a frame")
+    body.truncate(body.size - 4)
+    if rng.below(4) == 0 {
+      // The capacity's top bytes are spared, since a default receiver would refuse those.
+      at = rng.below(body.size)
+      if body[0] == 0 or at is not 18..=19 { body[at] ^= u8(1) << rng.below(8) }
+      if rng.below(4) == 0 { body.truncate(at + 1) }
+    }
+
+    covered = if body[0] == 0 { covered + body } else { copy body }
+    body.put_le32(plain_crc(covered))
+    bytes.append(plain_frame(body))
+  }
+
+  bytes
+}
+
+// Reads the bytes as codes, with one tree after another until they don't lead to the mark.
+pub fn symbols_that_spell(bytes: [u8]) -> List<u32> {
+  for alphabet in 5..100 {
+    start = onepass.encode(List.filled_by(alphabet, turn => u32(turn)))
+    var receiver = Decoder.new(), symbols = List<u32>()
+    receiver.push(start[..start.size - 4] + bytes + [1; 8])
+    while (receiver.next() catch _ { break }) is :symbol(symbol) { symbols.push(symbol) }
+    if (body_at(encode_checked(symbols)) else []).contains(bytes) { return symbols }
+  }
+
+  panic("no symbols spell those bytes")
+}
