@@ -1,5 +1,6 @@
 import sim
-import ./huffman { is_optimal_prefix_code }
+import ../tests/helpers/collisions { symbol_with_hash }
+import ../tests/models/huffman { is_optimal_prefix_code }
 
 fn Model.see(edit self, symbols: [u32]) {
   for symbol in symbols {
@@ -92,7 +93,7 @@ test "the cells' width makes no difference" (symbols: List<Small>) {
 
 test "admitting symbols never allocates, even if they all overflow one bucket" {
   var model = Model<Narrow>.new(Settings { capacity: 100, halving_period: 70 })
-  colliding = List.filled_by(300, hash => u32(hash) *% 0x0e8b_2f51)
+  colliding = List.filled_by(300, hash => symbol_with_hash(u32(hash)))
   expect sim.bytes_allocated(() => model.see(colliding)) == 0
 }
 
@@ -102,16 +103,14 @@ test "after a restart, a model goes on as a new one does" (first: List<u8>, seco
   shift = each(0, 24)
   var restarted = Model<Narrow>.new(settings), fresh = Model<Narrow>.new(settings)
   for _ in 0..5 {
-    restarted.see(first.map(hash => with_hash(u32(hash) << shift)))
+    restarted.see(first.map(hash => symbol_with_hash(u32(hash) << shift)))
   }
 
   restarted.restart()
   expect restarted.codebook() == fresh.codebook()
 
-  symbols = (second + first).map(hash => with_hash(u32(hash) << shift))
+  symbols = (second + first).map(hash => symbol_with_hash(u32(hash) << shift))
   restarted.see(symbols)
   fresh.see(symbols)
   expect restarted.codebook() == fresh.codebook()
 }
-
-fn with_hash(hash: u32) -> u32 { hash *% 0x0e8b_2f51 }

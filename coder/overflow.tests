@@ -1,13 +1,14 @@
 import random
 
-fn symbol_with_hash(hash: u32) -> u32 { hash *% 0xa5cb_9243 }
+// The overflow has a multiplier of its own, which this undoes.
+fn symbol_with_overflow_hash(hash: u32) -> u32 { hash *% 0xa5cb_9243 }
 
-expect symbol_with_hash(1) *% multiplier == 1
+expect symbol_with_overflow_hash(1) *% multiplier == 1
 
 // The shift runs from hashes that differ only in their last bits to ones in different buckets.
 test "it agrees with a plain list, even if every symbol is in one bucket" (seed: u32) {
   shift = each(0, 24, 27)
-  alphabet = List.filled_by(32, hash => symbol_with_hash(u32(hash << shift)))
+  alphabet = List.filled_by(32, hash => symbol_with_overflow_hash(u32(hash << shift)))
   var overflow = Overflow.new(14), plain: List<u32?> = List.filled(15, none)
   var rng = random.new(seed)
   for _ in 0..100 {

@@ -1,6 +1,5 @@
 import random
-
-fn symbol_with_hash(hash: u32) -> u32 { hash *% 0x0e8b_2f51 }
+import ../tests/helpers/collisions { symbol_with_hash }
 
 expect symbol_with_hash(1) *% multiplier == 1
 

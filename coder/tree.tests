@@ -1,6 +1,6 @@
 import random
+import ../tests/models/huffman { is_optimal_prefix_code }
 import ./cells { Narrow }
-import ./huffman { is_optimal_prefix_code }
 
 fn new_tree(leaves: Size, total: u32, crown_weight: u32 = 4096) -> Tree<Narrow> {
   Tree<Narrow>.new(Limits {

@@ -2,17 +2,13 @@
 
 import onepass { CheckedDecoder, CheckedEncoder, Framing, Gap, Received, Settings }
 import random
-import unix
+import ../tests/helpers/collisions { symbol_with_hash }
+import ../tests/helpers/memory { peak_memory }
 import ../tests/models/checked_sender { PlainCheckedSender, plain_frame }
 
 fn expect_next(edit receiver: CheckedDecoder, expected: Received) {
   received = receiver.next()
   if received != expected { panic("it reported {received}, and not {expected}") }
-}
-
-fn peak_memory() -> Int {
-  :ok(_, _, peak) = Process.resource_usage() else panic("the system doesn't report its memory")
-  peak
 }
 
 // Each kind of noise comes after the start of a frame, and 254 keeps that frame going.
@@ -76,7 +72,7 @@ fn check_long_streams() {
   var rng = random.new(2)
   words = List.filled_by(300_000, _ => u32(rng.below(1 << rng.below(18))))
   all_new = List.filled_by(200_000, turn => u32(turn) *% 0x2545_f491)
-  colliding = List.filled_by(50_000, hash => u32(hash % 7000) *% 0x0e8b_2f51)
+  colliding = List.filled_by(50_000, hash => symbol_with_hash(u32(hash % 7000)))
   largest = Framing {
     stream_number: u32.max_value(),
     block_size: 1 << 16,

@@ -3,23 +3,14 @@
 
 import onepass { Decoder, Settings }
 import random { Rng }
+import ../tests/helpers/decoding { real_decode }
+import ../tests/models/bits { bits_of, take_number }
+import ../tests/models/decoder { Ending }
 import ../tests/models/sender { PlainSender }
 
-type Ending = end | cut | damaged
-
-fn take_number(edit bits: Deque<Int>, size: Int) -> Int? {
-  var number = 0
-  for _ in 0..size { number = 2 * number + (try bits.pop_front()) }
-  number
-}
-
 // A plain sender serves as the tree, by sending each token that's read.
-fn plain_decode(take tree: PlainSender, bytes: [u8], symbol_bits: Int) -> (List<u32>, Ending) {
-  var bits = Deque<Int>(), symbols = List<u32>()
-  for byte in bytes {
-    for shift in reverse 0..8 { bits.push_back((byte >> shift) % 2) }
-  }
-
+fn decode_from(take tree: PlainSender, bytes: [u8], symbol_bits: Int) -> (List<u32>, Ending) {
+  var bits = bits_of(bytes), symbols = List<u32>()
   loop {
     match tree.follow(edit bits) else return (symbols, :cut) {
       :symbol(symbol) => symbols.push(symbol)
@@ -38,19 +29,6 @@ fn plain_decode(take tree: PlainSender, bytes: [u8], symbol_bits: Int) -> (List<
     }
 
     tree.put(symbols[symbols.size - 1])
-  }
-}
-
-fn real_decode(edit receiver: Decoder, bytes: [u8]) -> (List<u32>, Ending) {
-  var symbols = List<u32>()
-  receiver.push(bytes)
-  loop {
-    decoded = receiver.next() catch _ { return (symbols, :damaged) }
-    match decoded {
-      :symbol(symbol) => symbols.push(symbol)
-      :needs_input => return (symbols, :cut)
-      :end => return (symbols, :end)
-    }
   }
 }
 
@@ -85,7 +63,7 @@ fn compare(settings: Settings, alphabet: Int, good_size: Int) {
     scramble(edit bytes, edit rng, round)
 
     outcome = real_decode(edit real, bytes)
-    if outcome != plain_decode(copy sender, bytes, settings.symbol_bits) {
+    if outcome != decode_from(copy sender, bytes, settings.symbol_bits) {
       panic("the decoders differ in round {round} with {settings}")
     }
 

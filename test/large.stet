@@ -2,6 +2,8 @@
 
 import onepass { Decoder, Encoder, Entry, Settings }
 import random
+import ../tests/helpers/collisions { symbol_with_hash }
+import ../tests/models/huffman { least_cost }
 
 // Passes the symbols from one end to the other, and returns the tree that both finish with.
 fn send(symbols: [u32], settings: Settings) -> List<Entry> {
@@ -16,24 +18,11 @@ fn send(symbols: [u32], settings: Settings) -> List<Entry> {
 
   if receiver.next() != :end { panic("the stream didn't end") }
   if receiver.codebook() != codebook { panic("the two trees differ") }
-  if codebook.sum(entry => entry.count * entry.code.size) != least_cost(codebook) {
-    panic("the code isn't optimal")
-  }
+  cost = codebook.sum(entry => entry.count * entry.code.size)
+  if cost != least_cost(codebook.map(entry => entry.count)) { panic("the code isn't optimal") }
 
   codebook
 }
-
-fn least_cost(codebook: [Entry]) -> Int {
-  var heap = Heap.of(codebook.map(entry => entry.count), is_less), cost = 0
-  while heap.pop(is_less) is some(a) and heap.pop(is_less) is some(b) {
-    cost += a + b
-    heap.push(a + b, is_less)
-  }
-
-  cost
-}
-
-fn is_less(a: Int, b: Int) -> Bool { a < b }
 
 fn check_large_alphabet() {
   var rng = random.new(1)
@@ -63,7 +52,7 @@ fn check_long_codes() {
 // holds, and pass it, before they're halved.
 fn check_fullest_narrow_cells() {
   settings = Settings { capacity: 145_630, halving_period: 4_153_800 }
-  colliding = List.filled_by(150_000, hash => u32(hash) *% 0x0e8b_2f51)
+  colliding = List.filled_by(150_000, hash => symbol_with_hash(u32(hash)))
   in_turn = List.filled_by(4_100_000, turn => u32(turn % 480))
   codebook = send(colliding + in_turn + colliding, settings)
   if codebook.size != settings.capacity + 2 { panic("the tree should be just full") }

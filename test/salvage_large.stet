@@ -2,7 +2,7 @@
 
 import onepass { CheckedDecoder, Framing, Item, Items, Settings, encode_checked, salvage_checked }
 import random
-import unix
+import ../tests/helpers/memory { peak_memory }
 import ../tests/models/checked_receiver { body_at }
 import ../tests/models/checked_sender { plain_crc, plain_frame }
 
@@ -73,11 +73,6 @@ fn check_a_run_of_short_messages() {
   }
 
   if not rest.is_empty() { panic("{rest.size} bytes are left") }
-}
-
-fn peak_memory() -> Int {
-  :ok(_, _, peak) = Process.resource_usage() else panic("the system doesn't report its memory")
-  peak
 }
 
 fn check_memory_with_much_after() {

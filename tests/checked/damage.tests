@@ -2,13 +2,13 @@
 
 import onepass { CheckedDecoder, CheckedEncoder, Framing, Gap, Received, Settings, encode_checked }
 import random
-import ../../coder/huffman { is_optimal_prefix_code }
 import ../helpers/faults { damage, symbols_that_spell, with_damage_that_passes }
 import ../helpers/frames { blocks_in }
 import ../helpers/reports { received_from }
 import ../helpers/traffic { Traffic, make_call }
 import ../models/checked_receiver { body_at, plain_receive }
 import ../models/checked_sender { plain_crc, plain_frame }
+import ../models/huffman { is_optimal_prefix_code }
 
 // Returns what arrived at each position, with none for a symbol in a gap.
 fn by_position(reports: [Received]) -> List<u32?> {

@@ -1,6 +1,7 @@
 // A checked receiver that follows CHECKED.md with no tricks, and shares no code with the package.
 
 import onepass { Gap, Received, Settings }
+import ./bits { bits_of, take_number }
 import ./checked_sender { frame_around, plain_crc }
 import ./sender { PlainSender }
 
@@ -94,19 +95,14 @@ fn settings_in(body: [u8]) -> Settings? {
 
 // Stops early at anything that isn't a symbol.
 fn read(edit tree: PlainSender, codes: [u8], count: Int, symbol_bits: Int) -> List<u32> {
-  var bits = Deque<Int>(), symbols = List<u32>()
-  for byte in codes {
-    for shift in reverse 0..8 { bits.push_back((byte >> shift) % 2) }
-  }
-
+  var bits = bits_of(codes), symbols = List<u32>()
   while symbols.size < count {
     match tree.follow(edit bits) else break {
       :symbol(symbol) => symbols.push(symbol)
       :escape => {
-        var symbol = 0
-        for _ in 0..symbol_bits { symbol = 2 * symbol + (bits.pop_front() else return symbols) }
-        if tree.has(:symbol(u32(symbol))) { break }
-        symbols.push(u32(symbol))
+        symbol = u32(take_number(edit bits, symbol_bits) else break)
+        if tree.has(:symbol(symbol)) { break }
+        symbols.push(symbol)
       }
       :mark => break
     }

@@ -1,5 +1,5 @@
-// An encoder that follows FORMAT.md with no tricks, and shares no code with the package. Unlike the
-// decoder in tests/plain/format.tests, it's quick enough for millions of symbols.
+// An encoder that follows FORMAT.md with no tricks, and shares no code with the package. Unlike
+// decoder.stet, it's quick enough for millions of symbols.
 
 import onepass { Entry, Settings, Token }
 

@@ -1,6 +1,6 @@
 import onepass { Decoder, Encoder, Settings, decode, encode }
-import ../../coder/huffman { is_optimal_prefix_code }
 import ../helpers/traffic { Traffic }
+import ../models/huffman { is_optimal_prefix_code }
 
 fn symbols_after(edit receiver: Decoder, bytes: [u8]) -> List<u32> {
   var symbols = List<u32>()
