@@ -3,6 +3,7 @@
 import onepass { CheckedDecoder, CheckedEncoder, Framing, Gap, Received, Settings }
 import random
 import ../tests/helpers/collisions { symbol_with_hash }
+import ../tests/helpers/forging { contents_of, is_entry_point }
 import ../tests/helpers/memory { peak_memory }
 import ../tests/models/checked_sender { PlainCheckedSender, plain_frame }
 
@@ -11,7 +12,7 @@ fn expect_next(edit receiver: CheckedDecoder, expected: Received) {
   if received != expected { panic("it reported {received}, and not {expected}") }
 }
 
-// Each kind of noise comes after the start of a frame, and 254 keeps that frame going.
+// Each kind of noise comes after the start of a frame, which goes on until the next zero.
 fn check_noise_is_dropped() {
   var rng = random.new(1), receiver = CheckedDecoder.new()
   pieces = [
@@ -53,7 +54,7 @@ fn compare_with_plain(symbols: [u32], settings: Settings, framing: Framing) {
   var receiver = CheckedDecoder.new(settings.capacity), received = List<u32>()
   for index, frame in plain.frames {
     coded = plain.code_sizes[index] - 1
-    most = coded + coded / 100 + if frame[5] == 1 { 32 } else { 48 }
+    most = coded + coded / 100 + if is_entry_point(contents_of(frame)) { 48 } else { 32 }
     if frame.size > most { panic("{coded} bytes of codes took {frame.size}") }
     for byte in frame.chunks(1) {
       receiver.push(byte)

@@ -2,9 +2,9 @@
 
 import onepass { CheckedDecoder, Framing, Item, Items, Settings, encode_checked, salvage_checked }
 import random
+import ../tests/helpers/forging { contents_of, forged_frame, overwritten }
 import ../tests/helpers/memory { peak_memory }
-import ../tests/models/checked_receiver { body_at }
-import ../tests/models/checked_sender { plain_crc, plain_frame }
+import ../tests/models/layout
 
 fn expect_item(items: Items, position: Int, expected: Item) {
   if items.get(position) != expected { panic("the item at {position} isn't {expected}") }
@@ -44,12 +44,10 @@ fn check_a_million_words() {
 
 // This is all that's left of a stream with as many symbols as one can have.
 fn check_the_longest_gap() {
-  var body = body_at(encode_checked([])) else panic("it's a frame")
-  body.truncate(body.size - 4)
-  body.replace_range(5, 13, u64(Int.max_value()).le_bytes())
-  body.put_le32(plain_crc(body))
+  position = u64(Int.max_value()).le_bytes()
+  end = forged_frame(overwritten(contents_of(encode_checked([])), layout.position_at, position))
 
-  items = salvage_checked(plain_frame(body)).items
+  items = salvage_checked(end).items
   if items.size != Int.max_value() or items.lost_count() != items.size { panic("some are missing") }
   expect_item(items, Int.max_value() - 1, :lost)
 }

@@ -1,15 +1,11 @@
+import ../../tests/helpers/forging { contents_of, forged_body, overwritten }
+import ../../tests/models/layout
+import ./frames { framed }
+
 const setup = Setup { settings: Settings {}, framing: Framing { stream_number: 7 } }
 
 fn sample(is_entry_point: Bool) -> Block {
   Block { setup, is_entry_point, position: 2, count: 2, codes: [0, 1, 255] }
-}
-
-// Changes some bytes, and mends the check.
-fn forged(body: [u8], at: Int, bytes: [u8]) -> List<u8> {
-  var changed = copy body[..body.size - check_size]
-  changed[at..at + bytes.size].copy_from(bytes)
-  changed.put_le32(crc.crc32c(0, changed))
-  changed
 }
 
 test "any block comes back" (block: Block, last_check: u32) {
@@ -39,14 +35,20 @@ test "a body that's cut or has a flipped bit is refused" {
   }
 }
 
+// Reads an entry point that has another value in one field, and a check to match.
+fn read_with(at: Int, field: [u8]) -> (Block, u32)? {
+  contents = contents_of(framed(sample(is_entry_point: true).write(0).0))
+  Block.read(forged_body(overwritten(contents, at, field)), none)
+}
+
 test "a field that's out of range is refused, even if the check is right" {
-  (body, _) = sample(is_entry_point: true).write(0)
   largest_position = u64(Int.max_value() - 2)
-  expect Block.read(forged(body, 5, largest_position.le_bytes()), none) is not none
-  expect Block.read(forged(body, 5, (largest_position + 1).le_bytes()), none) is none
-  expect Block.read(forged(body, 5, u64.max_value().le_bytes()), none) is none
-  expect Block.read(forged(body, 0, [3]), none) is none
-  expect Block.read(forged(body, 15, [each(0, 33)]), none) is none
-  expect Block.read(forged(body, each(16, 20, 26), u32(each(0, (1 << 30) + 1)).le_bytes()), none)
-    is none
+  expect read_with(layout.position_at, largest_position.le_bytes()) is not none
+  expect read_with(layout.position_at, (largest_position + 1).le_bytes()) is none
+  expect read_with(layout.position_at, u64.max_value().le_bytes()) is none
+  expect read_with(layout.kind_at, [layout.end_kind + 1]) is none
+  expect read_with(layout.symbol_bits_at, [each(0, 33)]) is none
+
+  setting_at = each(layout.capacity_at, layout.halving_period_at, layout.restart_interval_at)
+  expect read_with(setting_at, u32(each(0, (1 << 30) + 1)).le_bytes()) is none
 }

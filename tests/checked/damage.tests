@@ -3,12 +3,12 @@
 import onepass { CheckedDecoder, CheckedEncoder, Framing, Gap, Received, Settings, encode_checked }
 import random
 import ../helpers/faults { damage, symbols_that_spell, with_damage_that_passes }
-import ../helpers/frames { blocks_in }
+import ../helpers/forging { blocks_in, contents_of, forged_frame, is_entry_point, position_in }
 import ../helpers/reports { received_from }
 import ../helpers/traffic { Traffic, make_call }
-import ../models/checked_receiver { body_at, plain_receive }
-import ../models/checked_sender { plain_crc, plain_frame }
+import ../models/checked_receiver { plain_receive }
 import ../models/huffman { is_optimal_prefix_code }
+import ../models/layout
 
 // Returns what arrived at each position, with none for a symbol in a gap.
 fn by_position(reports: [Received]) -> List<u32?> {
@@ -56,13 +56,14 @@ test "a damaged block costs nothing before it, or from the next entry point" (
   seed: u32,
 ) {
   var blocks = blocks_in(traffic.checked_bytes()), rng = random.new(seed)
-  bodies = blocks.filter_map(frame => body_at(frame))
-  if bodies.size == 1 { return }
+  contents = blocks.map(frame => contents_of(frame))
+  if blocks.size == 1 { return }
 
   hit = rng.below(blocks.size - 1)
   damage(edit blocks[hit], edit rng)
-  entry = bodies[hit + 1..].first_where(body => body[0] != 0) else panic("the end is one")
-  (first_at_risk, next_safe) = (bodies[hit].load_le64(5), entry.load_le64(5))
+  entry =
+    contents[hit + 1..].first_where(later => is_entry_point(later)) else panic("the end is one")
+  (first_at_risk, next_safe) = (position_in(contents[hit]), position_in(entry))
 
   reports = received_from(blocks.join([]), 1 + rng.below(100))
   arrived = by_position(reports)
@@ -81,11 +82,11 @@ test "the two receivers agree on damage that passes the check" (traffic: Traffic
 test "a block with unreadable codes costs only its rest, up to the next entry point" {
   framing = Framing { block_size: 2, restart_interval: 4 }
   var blocks = blocks_in(encode_checked([1, 2, 3, 4, 5], Settings { symbol_bits: 7 }, framing))
-  header = (body_at(blocks[0]) else panic("it's a frame"))[..30]
+  header = contents_of(blocks[0])[..layout.entry_header_size]
 
   // After the escape of 1 come no bits, the same escape again, or the mark of a flush or the end.
   codes: List<u8> = each([1], [1, 1], [1, 0b10_0_00000], [1, 0b10_1_00000])
-  blocks[0] = plain_frame(header + codes + plain_crc(header + codes).le_bytes())
+  blocks[0] = forged_frame(header + codes)
   expect received_from(blocks.join([]), 1)
     == [:symbol(1), :gap(Gap { position: 1, count: 3 }), :symbol(5), :end]
 }

@@ -2,7 +2,7 @@
 
 import onepass { Gap, decode_checked, encode_checked }
 import ../helpers/faults { flipped, symbols_that_spell }
-import ../helpers/frames { blocks_in }
+import ../helpers/forging { blocks_in }
 import ../helpers/reports { expect_salvaged, gap, received_from }
 
 fn expect_all_lost(bytes: [u8], count: Int) {

@@ -7,7 +7,7 @@ import onepass {
 import random
 import sim
 import ../helpers/faults { flipped }
-import ../helpers/frames { blocks_in }
+import ../helpers/forging { blocks_in }
 import ../helpers/reports { expect_received, gap, receive, symbols }
 import ../helpers/samples { blocks, send_checked, stream_7, ten_from }
 import ../helpers/traffic { Traffic }

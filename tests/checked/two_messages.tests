@@ -3,12 +3,12 @@
 import onepass { CheckedDecoder, WrongSize, decode_checked, encode_checked, salvage_checked }
 import random
 import ../helpers/faults { damage, flipped }
-import ../helpers/frames { blocks_in }
+import ../helpers/forging { blocks_in, contents_of, forged_frame }
 import ../helpers/reports { expect_received, expect_salvaged, gap, receive, received_from, symbols }
 import ../helpers/samples { blocks }
 import ../helpers/traffic { Traffic }
-import ../models/checked_receiver { body_at, plain_receive }
-import ../models/checked_sender { plain_crc, plain_frame }
+import ../models/checked_receiver { plain_receive }
+import ../models/checked_sender { plain_crc }
 
 test "a message that breaks off isn't finished by the next one" {
   first = blocks_in(encode_checked(List.filled(70_000, u32(1))))
@@ -70,11 +70,14 @@ test "nothing from another first block on is read as part of a message" (
 }
 
 test "a first block with the same check and other codes isn't taken for a copy" {
-  var body = body_at(blocks("A")) else panic("it's a frame")
-  check_at = body.size - 4
+  original = contents_of(blocks("A"))
+  var changed = copy original
 
   // Adding the check's polynomial leaves the check as it was.
-  for offset, byte in [u8(0xf1), 0x76, 0xec, 0x05, 0x01] { body[check_at - 5 + offset] ^= byte }
-  expect plain_crc(body[..check_at]) == body.load_le32(check_at)
-  expect_received(blocks("A") + plain_frame(body) + blocks("BCDEZ"), symbols(10, 11) + [:cut_short])
+  polynomial = [u8(0xf1), 0x76, 0xec, 0x05, 0x01]
+  for offset, byte in polynomial { changed[changed.size - polynomial.size + offset] ^= byte }
+  expect plain_crc(changed) == plain_crc(original) and forged_frame(original) == blocks("A")
+
+  bytes = blocks("A") + forged_frame(changed) + blocks("BCDEZ")
+  expect_received(bytes, symbols(10, 11) + [:cut_short])
 }

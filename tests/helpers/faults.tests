@@ -3,8 +3,8 @@
 import onepass { Decoder, encode_checked }
 import random { Rng }
 import ../models/checked_receiver { body_at }
-import ../models/checked_sender { plain_crc, plain_frame }
-import ./frames { blocks_in }
+import ../models/layout
+import ./forging { blocks_in, contents_of, forged_frame, is_entry_point }
 
 pub fn flipped(bytes: [u8], bit: Int) -> List<u8> {
   var changed = copy bytes
@@ -36,20 +36,20 @@ pub fn damage(edit bytes: List<u8>, edit rng: Rng) {
 
 // Each check is mended, so the damage reaches the fields and the codes.
 pub fn with_damage_that_passes(good: [u8], edit rng: Rng) -> List<u8> {
-  var bytes = List<u8>(), covered = List<u8>()
+  var bytes = List<u8>(), earlier = List<u8>()
   for frame in blocks_in(good) {
-    var body = body_at(frame) else panic("it's a frame")
-    body.truncate(body.size - 4)
+    var contents = contents_of(frame)
     if rng.below(4) == 0 {
-      // The capacity's top bytes are spared, since a default receiver would refuse those.
-      at = rng.below(body.size)
-      if body[0] == 0 or at is not 18..=19 { body[at] ^= u8(1) << rng.below(8) }
-      if rng.below(4) == 0 { body.truncate(at + 1) }
+      // The capacity's top two bytes are spared, since a default receiver would refuse those.
+      at = rng.below(contents.size)
+      is_spared = is_entry_point(contents) and at - layout.capacity_at is 2..=3
+      if not is_spared { contents[at] ^= u8(1) << rng.below(8) }
+      if rng.below(4) == 0 { contents.truncate(at + 1) }
     }
 
-    covered = if body[0] == 0 { covered + body } else { copy body }
-    body.put_le32(plain_crc(covered))
-    bytes.append(plain_frame(body))
+    if is_entry_point(contents) { earlier.clear() }
+    bytes.append(forged_frame(contents, earlier))
+    earlier.extend(contents)
   }
 
   bytes

@@ -1,7 +1,7 @@
 // Small checked streams, whose blocks a test can pick by name.
 
 import onepass { CheckedEncoder, Framing, Settings }
-import ./frames { blocks_in }
+import ./forging { blocks_in }
 
 pub const stream_7 = Framing { stream_number: 7, block_size: 2, restart_interval: 4 }
 

@@ -3,30 +3,33 @@
 import onepass { Gap, Received, Settings }
 import ./bits { bits_of, take_number }
 import ./checked_sender { frame_around, plain_crc }
+import ./layout
 import ./sender { PlainSender }
 
 // Lists all that a receiver reports for these bytes. It accepts any capacity.
 pub fn plain_receive(bytes: [u8]) -> List<Received> {
   var reports = List<Received>(), position = 0, tree = PlainSender.new(Settings {})
-  var identity = List<u8>(), checked_bytes = List<u8>(), used_at_zero = List<u8>()
+  var identity = List<u8>(), checked_bytes = List<u8>(), used_at_zero = List<u8>(), symbol_bits = 0
   for start in 0..bytes.size {
     frame_body = body_at(bytes[start..]) else continue
-    if frame_body.size < 19 { continue }
-    body = frame_body[..frame_body.size - 4]
-    (kind, first) = (body[0], number(body[5..13]))
-    count = if kind == 2 { 0 } else { Int(number(body[13..15])) + 1 }
-    covered = if kind == 0 { checked_bytes + body } else { copy body }
+    if frame_body.size < layout.header_size + layout.check_size { continue }
+    body = frame_body[..frame_body.size - layout.check_size]
+    (kind, first, count) = (body[layout.kind_at], first_in(body), count_in(body))
+    is_follower = kind == layout.follower_kind
+    covered = if is_follower { checked_bytes + body } else { copy body }
     if number(frame_body[body.size..]) != plain_crc(covered) or first + count >= 1 << 63 {
       continue
     }
 
-    if kind == 0 {
-      if checked_bytes.is_empty() or body[1..5] != identity[..4] or first != position { continue }
+    if is_follower {
+      if checked_bytes.is_empty() or first != position { continue }
+      if not identity.starts_with(stream_number_in(body)) { continue }
     } else {
-      if kind > 2 or body.size < 30 { continue }
+      if kind > layout.end_kind or body.size < layout.entry_header_size { continue }
       settings = settings_in(body) else continue
-      if identity.is_empty() { identity = body[1..5] + body[15..30] }
-      if identity != body[1..5] + body[15..30] { return reports + [:cut_short] }
+      stated = stream_number_in(body) + body[layout.header_size..layout.entry_header_size]
+      if identity.is_empty() { identity = stated }
+      if identity != stated { return reports + [:cut_short] }
       if first == 0 and not used_at_zero.is_empty() {
         if body == used_at_zero { continue }
         return reports + [:cut_short]
@@ -38,11 +41,13 @@ pub fn plain_receive(bytes: [u8]) -> List<Received> {
         reports.push(:gap(Gap { position, count: Int(first) - position }))
       }
 
-      if kind == 2 { return reports + [:end] }
+      if kind == layout.end_kind { return reports + [:end] }
       tree = PlainSender.new(settings)
+      symbol_bits = settings.symbol_bits
     }
 
-    symbols = read(edit tree, body[if kind == 0 { 15 } else { 30 }..], count, identity[4])
+    codes = body[if is_follower { layout.header_size } else { layout.entry_header_size }..]
+    symbols = read(edit tree, codes, count, symbol_bits)
     reports.extend(symbols.map(symbol => Received.symbol(symbol)))
     position = Int(first) + symbols.size
     checked_bytes = if symbols.size == count { covered } else { [] }
@@ -55,10 +60,13 @@ pub fn plain_receive(bytes: [u8]) -> List<Received> {
 pub fn plain_stream_number(bytes: [u8]) -> u32? {
   for start in 0..bytes.size {
     body = body_at(bytes[start..]) else continue
-    if body.size < 34 or body[0] is not 1..=2 or settings_in(body) is none { continue }
-    count = if body[0] == 2 { 0 } else { number(body[13..15]) + 1 }
-    is_right = number(body.last_items(4)) == plain_crc(body[..body.size - 4])
-    if is_right and number(body[5..13]) + count < 1 << 63 { return u32(number(body[1..5])) }
+    check_at = body.size - layout.check_size
+    if check_at < layout.entry_header_size or settings_in(body) is none { continue }
+    if not [layout.entry_kind, layout.end_kind].has(body[layout.kind_at]) { continue }
+    is_right = number(body[check_at..]) == plain_crc(body[..check_at])
+    if is_right and first_in(body) + count_in(body) < 1 << 63 {
+      return u32(number(stream_number_in(body)))
+    }
   }
 
   none
@@ -84,12 +92,21 @@ fn number(bytes: [u8]) -> i128 {
   value
 }
 
+fn stream_number_in(body: [u8]) -> [u8] { body[layout.stream_number_at..][..4] }
+
+fn first_in(body: [u8]) -> i128 { number(body[layout.position_at..][..8]) }
+
+fn count_in(body: [u8]) -> Int {
+  if body[layout.kind_at] == layout.end_kind { return 0 }
+  Int(number(body[layout.count_at..][..2])) + 1
+}
+
 fn settings_in(body: [u8]) -> Settings? {
-  _ = try onepass.RestartInterval.of(number(body[26..30]))
+  _ = try onepass.RestartInterval.of(number(body[layout.restart_interval_at..][..4]))
   Settings {
-    symbol_bits: try onepass.SymbolBits.of(body[15]),
-    capacity: try onepass.Capacity.of(number(body[16..20])),
-    halving_period: try onepass.HalvingPeriod.of(number(body[20..24])),
+    symbol_bits: try onepass.SymbolBits.of(body[layout.symbol_bits_at]),
+    capacity: try onepass.Capacity.of(number(body[layout.capacity_at..][..4])),
+    halving_period: try onepass.HalvingPeriod.of(number(body[layout.halving_period_at..][..4])),
   }
 }
 

@@ -3,7 +3,7 @@
 import onepass { CheckedDecoder, Framing, Salvaged, Settings, encode_checked, salvage_checked }
 import random
 import ../helpers/faults { damage, with_damage_that_passes }
-import ../helpers/frames { blocks_in }
+import ../helpers/forging { blocks_in }
 import ../helpers/reports { receive }
 import ../helpers/traffic { Traffic }
 import ../models/checked_receiver { plain_stream_number }

@@ -5,7 +5,7 @@ import onepass {
 }
 import sim
 import ../helpers/faults { flipped }
-import ../helpers/frames { blocks_in }
+import ../helpers/forging { blocks_in }
 import ../helpers/reports { expect_salvaged }
 import ../helpers/samples { blocks, send_checked, stream_7, stream_8 }
 
