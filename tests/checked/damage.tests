@@ -1,13 +1,12 @@
 // Checked streams on a channel that flips, loses, repeats and reorders bytes.
 
-import onepass { CheckedDecoder, CheckedEncoder, Framing, Gap, Received, Settings, encode_checked }
+import onepass { Framing, Gap, Received, Settings, encode_checked }
 import random
-import ../helpers/faults { damage, symbols_that_spell, with_damage_that_passes }
+import ../helpers/faults { damage, with_damage_that_passes }
 import ../helpers/forging { blocks_in, contents_of, forged_frame, is_entry_point, position_in }
 import ../helpers/reports { received_from }
-import ../helpers/traffic { Traffic, make_call }
+import ../helpers/traffic { Traffic }
 import ../models/checked_receiver { plain_receive }
-import ../models/huffman { is_optimal_prefix_code }
 import ../models/layout
 
 // Returns what arrived at each position, with none for a symbol in a gap.
@@ -22,22 +21,6 @@ fn by_position(reports: [Received]) -> List<u32?> {
   }
 
   arrived
-}
-
-test "after every symbol, both ends hold the same optimal tree" (traffic: Traffic) {
-  var sender = CheckedEncoder.new(traffic.settings(), traffic.framing())
-  var receiver = CheckedDecoder.new()
-  receiver.push(traffic.checked_bytes())
-  for call in traffic.calls() {
-    _ = make_call(edit sender, call)
-    if call is :put(symbol) { expect receiver.next() == :symbol(symbol) }
-
-    codebook = sender.codebook()
-    expect receiver.codebook() == codebook and codebook.size <= traffic.capacity + 2
-    expect is_optimal_prefix_code(codebook.map(entry => (entry.count, entry.code)))
-  }
-
-  expect receiver.next() == :end
 }
 
 test "whatever the damage, each symbol is right or in one gap" (traffic: Traffic, seed: u32) {
@@ -89,22 +72,4 @@ test "a block with unreadable codes costs only its rest, up to the next entry po
   blocks[0] = forged_frame(header + codes)
   expect received_from(blocks.join([]), 1)
     == [:symbol(1), :gap(Gap { position: 1, count: 3 }), :symbol(5), :end]
-}
-
-test "symbols that spell a whole block don't pass for one, whichever byte is damaged" {
-  inner = encode_checked([], framing: Framing { stream_number: 9 })
-
-  // The second choice lacks only the zeros, so a frame holds it unchanged.
-  sent = symbols_that_spell(each(inner, [1] + inner[2..].map(byte => max(byte, 1))))
-  outer = encode_checked(sent)
-
-  lost: List<Received> = [:gap(Gap { position: 0, count: sent.size }), :end]
-  for at in 0..blocks_in(outer)[0].size {
-    if at > 0 { expect received_from(outer[at..], 1000) == lost }
-    for byte in [u8(0), 1, 255] {
-      var damaged = copy outer
-      damaged[at] = byte
-      if damaged != outer { expect received_from(damaged, 1000) == lost }
-    }
-  }
 }

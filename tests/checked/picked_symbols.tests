@@ -1,9 +1,10 @@
 // One fault in a block whose symbols were picked so that the damage would mislead.
 
-import onepass { Gap, decode_checked, encode_checked }
-import ../helpers/faults { flipped, symbols_that_spell }
+import onepass { Decoder, Framing, Gap, Received, decode_checked, encode_checked }
+import ../helpers/faults { flipped }
 import ../helpers/forging { blocks_in }
 import ../helpers/reports { expect_salvaged, gap, received_from }
+import ../models/checked_receiver { body_at }
 
 fn expect_all_lost(bytes: [u8], count: Int) {
   expect received_from(bytes, bytes.size) == gap(0, count) + [:end]
@@ -58,4 +59,35 @@ test "symbols that spell a frame, all but its zeros, don't pass for one after on
   bytes[start..start + 2].fill(0)
   bytes[start + inner.size - 2] = 0
   expect received_from(bytes, 1).first() == received_from(inner, 1).first()
+}
+
+test "symbols that spell a whole block don't pass for one, whichever byte is damaged" {
+  inner = encode_checked([], framing: Framing { stream_number: 9 })
+
+  // The second choice lacks only the zeros, so a frame holds it unchanged.
+  sent = symbols_that_spell(each(inner, [1] + inner[2..].map(byte => max(byte, 1))))
+  outer = encode_checked(sent)
+
+  lost: List<Received> = [:gap(Gap { position: 0, count: sent.size }), :end]
+  for at in 0..blocks_in(outer)[0].size {
+    if at > 0 { expect received_from(outer[at..], 1000) == lost }
+    for byte in [u8(0), 1, 255] {
+      var damaged = copy outer
+      damaged[at] = byte
+      if damaged != outer { expect received_from(damaged, 1000) == lost }
+    }
+  }
+}
+
+// Reads the bytes as codes, with one tree after another until they don't lead to the mark.
+fn symbols_that_spell(bytes: [u8]) -> List<u32> {
+  for alphabet in 5..100 {
+    start = onepass.encode(List.filled_by(alphabet, turn => u32(turn)))
+    var receiver = Decoder.new(), symbols = List<u32>()
+    receiver.push(start[..start.size - 4] + bytes + [1; 8])
+    while (receiver.next() catch _ { break }) is :symbol(symbol) { symbols.push(symbol) }
+    if (body_at(encode_checked(symbols)) else []).contains(bytes) { return symbols }
+  }
+
+  panic("no symbols spell those bytes")
 }

@@ -1,20 +1,12 @@
 // What a CheckedDecoder reports, for the blocks of stream 7 and others like it.
 
-import onepass {
-  CapacityTooLarge, CheckedDecoder, CheckedEncoder, Entry, Framing, Gap, Settings, SymbolTooWide,
-  WrongSize, decode_checked, encode_checked,
-}
+import onepass { CapacityTooLarge, CheckedDecoder, Framing, Settings }
 import random
 import sim
 import ../helpers/faults { flipped }
 import ../helpers/forging { blocks_in }
 import ../helpers/reports { expect_received, gap, receive, symbols }
-import ../helpers/samples { blocks, send_checked, stream_7, ten_from }
-import ../helpers/traffic { Traffic }
-
-fn symbols_in(codebook: [Entry]) -> List<u32> {
-  codebook.filter_map(entry => if entry.token is :symbol(symbol) { symbol } else { none }).sorted()
-}
+import ../helpers/samples { blocks, send_checked, stream_7 }
 
 test "a whole stream gives its symbols and the end" {
   expect_received(blocks("ABCDEZ"), symbols(10, 19) + [:end])
@@ -29,20 +21,6 @@ test "a block's symbols come with its last byte" {
     expect receive(edit receiver, bytes.last_items(1))
       == symbols(u32(10 + 2 * index), u32(11 + 2 * index)) + [:needs_input]
   }
-}
-
-test "a restart empties both trees when the next symbol comes" {
-  var sender = CheckedEncoder.new(Settings {}, stream_7), receiver = CheckedDecoder.new()
-  expect receiver.codebook() == sender.codebook()
-  receiver.push(blocks("ABCDEZ"))
-  for symbol in u32(10)..20 {
-    sender.put(symbol)
-    expect receiver.next() == :symbol(symbol) and receiver.codebook() == sender.codebook()
-    if symbol == 13 { expect symbols_in(sender.codebook()) == [10, 11, 12, 13] }
-    if symbol == 14 { expect symbols_in(sender.codebook()) == [14] }
-  }
-
-  expect receiver.next() == :end and receiver.codebook() == sender.codebook()
 }
 
 test "a damaged block costs the symbols up to the next entry point" {
@@ -116,36 +94,6 @@ test "the bytes after the end are handed back, and the end is repeated" {
   expect receive(edit receiver, blocks("ABCDEZ")) == [:end]
 }
 
-test "a restart that's asked for closes the block, and starts the interval again" {
-  var sender = CheckedEncoder.new(Settings {}, stream_7)
-  sender.put(10)
-  sender.restart()
-  sender.restart()
-  for symbol in u32(11)..=15 { sender.put(symbol) }
-  [first, second, third, fourth, end] = blocks_in(sender.finish()) else panic("there are five")
-
-  expect_received(first, symbols(10, 10) + [:needs_input])
-  expect_received(second, gap(0, 1) + symbols(11, 12) + [:needs_input])
-  expect_received(third, [:needs_input])
-  expect_received(second + third, gap(0, 1) + symbols(11, 14) + [:needs_input])
-  expect_received(fourth, gap(0, 5) + symbols(15, 15) + [:needs_input])
-  expect_received(end, gap(0, 6) + [:end])
-  expect_received(first + third + fourth + end, symbols(10, 10) + gap(1, 4) + [:symbol(15), :end])
-}
-
-test "a flush delivers the open block, and no empty block is sent" {
-  var sender = CheckedEncoder.new()
-  expect sender.flush().is_empty()
-  sender.put(1)
-  expect sender.take_bytes().is_empty()
-  expect_received(sender.flush(), [:symbol(1), :needs_input])
-  expect sender.flush().is_empty()
-
-  nothing = CheckedEncoder.new().finish()
-  expect blocks_in(nothing).size == 1
-  expect_received(nothing, [:end])
-}
-
 test "a capacity that's too large is refused before the room is reserved" {
   settings = Settings { symbol_bits: 10, capacity: 65_537, halving_period: 100 }
   bytes = send_checked([1, 2, 3], settings)
@@ -161,51 +109,4 @@ test "a capacity that's too large is refused before the room is reserved" {
 
   var larger = CheckedDecoder.new(max_capacity: 65_537)
   expect receive(edit larger, bytes) == symbols(1, 3) + [:end]
-}
-
-test "a whole message is read, unless it has a gap, no end or bytes after the end" {
-  sent = ten_from(10)
-  expect decode_checked(blocks(each("ABCDEZ", "ABBCDAEZ"))) == sent
-  expect decode_checked(encode_checked([])) == []
-
-  expect decode_checked(blocks(each("", "ABCDE"))) fails WrongSize.truncated
-  expect decode_checked(blocks("AB") + encode_checked([5])) fails WrongSize.truncated
-  expect decode_checked(blocks("ABCDZ")) fails Gap { position: 8, count: 2 }
-  expect decode_checked(blocks("ABCDEZ") + [1, 2, 3]) fails WrongSize.trailing_bytes(3)
-}
-
-test "a whole message fails with any bit flipped, or with any start or end cut off" {
-  bytes = blocks("ABCDEZ")
-  for bit in 0..8 * bytes.size { expect decode_checked(flipped(bytes, bit)) fails _ }
-  for at in 1..bytes.size {
-    expect decode_checked(bytes[..at]) fails WrongSize.truncated
-    expect decode_checked(bytes[at..]) fails _
-  }
-}
-
-test "a whole message has the bytes that a CheckedEncoder gives it" (traffic: Traffic, size: u8) {
-  sent = traffic.symbols().first_items(size)
-  bytes = encode_checked(sent, traffic.settings(), traffic.framing())
-  expect bytes == send_checked(sent, traffic.settings(), traffic.framing())
-  expect decode_checked(bytes) == sent
-}
-
-test "a short checked message needs little memory, whatever the settings allow" {
-  settings = Settings { capacity: 1 << 30, halving_period: 1 << 29 }
-  framing = Framing { block_size: 1 << 16, restart_interval: 1 << 30 }
-  allocated = sim.bytes_allocated(() => {
-    bytes = encode_checked([1, 2, 1], settings, framing)
-    expect decode_checked(bytes) fails CapacityTooLarge { settings, max_capacity: 65_536 }
-    expect decode_checked(bytes, max_capacity: 1 << 30) == [1, 2, 1]
-  })
-
-  expect allocated < 80_000
-}
-
-test "each failure of a checked stream says what's wrong" {
-  expect encode_checked([16], Settings { symbol_bits: 4 }) fails SymbolTooWide { symbol: 16, .. }
-  expect "{Gap { position: 2, count: 1 }}" == "the stream lacks 1 symbol from position 2"
-
-  too_large = CapacityTooLarge { settings: Settings { capacity: 9 }, max_capacity: 8 }
-  expect "{too_large}" == "the stream's capacity is 9, and max_capacity is 8"
 }

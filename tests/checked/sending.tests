@@ -1,4 +1,9 @@
+// What a CheckedEncoder writes, and when its blocks close.
+
 import onepass { CheckedEncoder, Framing, Settings, SymbolTooWide }
+import ../helpers/forging { blocks_in }
+import ../helpers/reports { expect_received, gap, symbols }
+import ../helpers/samples { stream_7 }
 import ../helpers/traffic { Traffic }
 import ../models/checked_sender { PlainCheckedSender }
 
@@ -65,4 +70,34 @@ test "a block adds at most 32 bytes and 1%, and an entry point 16 bytes more" {
   }
 
   expect sender.finish().size <= 48
+}
+
+test "a restart that's asked for closes the block, and starts the interval again" {
+  var sender = CheckedEncoder.new(Settings {}, stream_7)
+  sender.put(10)
+  sender.restart()
+  sender.restart()
+  for symbol in u32(11)..=15 { sender.put(symbol) }
+  [first, second, third, fourth, end] = blocks_in(sender.finish()) else panic("there are five")
+
+  expect_received(first, symbols(10, 10) + [:needs_input])
+  expect_received(second, gap(0, 1) + symbols(11, 12) + [:needs_input])
+  expect_received(third, [:needs_input])
+  expect_received(second + third, gap(0, 1) + symbols(11, 14) + [:needs_input])
+  expect_received(fourth, gap(0, 5) + symbols(15, 15) + [:needs_input])
+  expect_received(end, gap(0, 6) + [:end])
+  expect_received(first + third + fourth + end, symbols(10, 10) + gap(1, 4) + [:symbol(15), :end])
+}
+
+test "a flush delivers the open block, and no empty block is sent" {
+  var sender = CheckedEncoder.new()
+  expect sender.flush().is_empty()
+  sender.put(1)
+  expect sender.take_bytes().is_empty()
+  expect_received(sender.flush(), [:symbol(1), :needs_input])
+  expect sender.flush().is_empty()
+
+  nothing = CheckedEncoder.new().finish()
+  expect blocks_in(nothing).size == 1
+  expect_received(nothing, [:end])
 }

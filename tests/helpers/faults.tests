@@ -1,8 +1,6 @@
-// What a channel, or someone who picks the symbols, can do to a checked stream.
+// What a channel can do to a checked stream.
 
-import onepass { Decoder, encode_checked }
 import random { Rng }
-import ../models/checked_receiver { body_at }
 import ../models/layout
 import ./forging { blocks_in, contents_of, forged_frame, is_entry_point }
 
@@ -53,17 +51,4 @@ pub fn with_damage_that_passes(good: [u8], edit rng: Rng) -> List<u8> {
   }
 
   bytes
-}
-
-// Reads the bytes as codes, with one tree after another until they don't lead to the mark.
-pub fn symbols_that_spell(bytes: [u8]) -> List<u32> {
-  for alphabet in 5..100 {
-    start = onepass.encode(List.filled_by(alphabet, turn => u32(turn)))
-    var receiver = Decoder.new(), symbols = List<u32>()
-    receiver.push(start[..start.size - 4] + bytes + [1; 8])
-    while (receiver.next() catch _ { break }) is :symbol(symbol) { symbols.push(symbol) }
-    if (body_at(encode_checked(symbols)) else []).contains(bytes) { return symbols }
-  }
-
-  panic("no symbols spell those bytes")
 }

@@ -1,3 +1,5 @@
+// Whole plain streams, and the ways in which one can fail.
+
 import onepass { Damage, Decoder, Encoder, Settings, SymbolTooWide, WrongSize, decode, encode }
 import sim
 import ../helpers/traffic { Traffic }

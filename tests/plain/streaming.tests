@@ -1,3 +1,5 @@
+// Plain streams that are sent as the symbols come.
+
 import onepass { Decoder, Encoder, Settings, decode, encode }
 import ../helpers/traffic { Traffic }
 import ../models/huffman { is_optimal_prefix_code }
