@@ -55,3 +55,9 @@ test "each failure of a checked stream says what's wrong" {
   too_large = CapacityTooLarge { settings: Settings { capacity: 9 }, max_capacity: 8 }
   expect "{too_large}" == "the stream's capacity is 9, and max_capacity is 8"
 }
+
+test "a whole message fails on its gap before its end, and skips the noise before its start" {
+  expect decode_checked(blocks("AC")) fails Gap { position: 2, count: 2 }
+  expect decode_checked(blocks("ACDEZ") + [1, 2, 3]) fails Gap { position: 2, count: 2 }
+  expect decode_checked([1, 2, 3] + blocks("ABCDEZ")) == ten_from(10)
+}

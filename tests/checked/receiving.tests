@@ -1,10 +1,10 @@
 // What a CheckedDecoder reports, for the blocks of stream 7 and others like it.
 
-import onepass { CapacityTooLarge, CheckedDecoder, Framing, Settings }
+import onepass { CapacityTooLarge, CheckedDecoder, Framing, Settings, encode_checked }
 import random
 import sim
 import ../helpers/faults { flipped }
-import ../helpers/forging { blocks_in }
+import ../helpers/forging { blocks_in, contents_of, forged_frame }
 import ../helpers/reports { expect_received, gap, receive, symbols }
 import ../helpers/samples { blocks, send_checked, stream_7 }
 
@@ -109,4 +109,28 @@ test "a capacity that's too large is refused before the room is reserved" {
 
   var larger = CheckedDecoder.new(max_capacity: 65_537)
   expect receive(edit larger, bytes) == symbols(1, 3) + [:end]
+}
+
+test "a capacity that's too large is refused at an end too, before any gap" {
+  settings = Settings { capacity: 65_537 }
+  [_, end] = blocks_in(encode_checked([1, 2, 3], settings)) else panic("there are two")
+  var receiver = CheckedDecoder.new()
+  receiver.push([1, 2, 3] + end + [4, 5])
+  expect receiver.next() fails CapacityTooLarge { settings, max_capacity: 65_536 }
+  expect receiver.unread() == end + [4, 5] and receiver.unread().size == 48
+}
+
+// Each zero after the codes adds one byte to the frame.
+fn first_block_of_size(size: Int) -> List<u8> {
+  frame = forged_frame(contents_of(blocks("A")) + List.filled(size - blocks("A").size, u8(0)))
+  expect frame.size == size
+  frame
+}
+
+test "a frame of 1 MiB is read, and a longer one is skipped" {
+  set_time_limit(120s)
+  from_c = symbols(14, 19) + [:end]
+  longest = first_block_of_size(1 << 20) + blocks("CDEZ")
+  expect_received(longest, symbols(10, 11) + gap(2, 2) + from_c)
+  expect_received(first_block_of_size((1 << 20) + 1) + blocks("CDEZ"), gap(0, 4) + from_c)
 }

@@ -5,7 +5,7 @@ import random
 import ../helpers/faults { damage, flipped }
 import ../helpers/forging { blocks_in, contents_of, forged_frame }
 import ../helpers/reports { expect_received, expect_salvaged, gap, receive, received_from, symbols }
-import ../helpers/samples { blocks }
+import ../helpers/samples { blocks, send_checked, ten_from }
 import ../helpers/traffic { Traffic }
 import ../models/checked_receiver { plain_receive }
 import ../models/checked_sender { plain_crc }
@@ -80,4 +80,14 @@ test "a first block with the same check and other codes isn't taken for a copy" 
 
   bytes = blocks("A") + forged_frame(changed) + blocks("BCDEZ")
   expect_received(bytes, symbols(10, 11) + [:cut_short])
+}
+
+test "two messages mix if their first blocks are identical, or the first one's is lost" {
+  same_start = send_checked([10, 11, 52, 53, 54, 55, 56, 57, 58, 59])
+  expect_received(blocks("AB") + same_start, symbols(10, 13) + symbols(54, 59) + [:end])
+
+  expect_received(
+    blocks("CD") + send_checked(ten_from(20)),
+    gap(0, 4) + symbols(14, 17) + symbols(28, 29) + [:end],
+  )
 }

@@ -1,6 +1,6 @@
 // What a checked receiver or a salvage reports, and short ways to say what it should.
 
-import onepass { CheckedDecoder, Gap, Received, SalvageStop, salvage_checked }
+import onepass { CheckedDecoder, Gap, Items, Received, SalvageStop, salvage_checked }
 
 // Lists what the receiver reports, up to the first that's neither a symbol nor a gap.
 pub fn receive(edit receiver: CheckedDecoder, bytes: [u8]) -> List<Received> {
@@ -34,17 +34,22 @@ pub fn symbols(first: u32, last: u32) -> List<Received> {
 
 pub fn gap(position: Int, count: Int) -> List<Received> { [:gap(Gap { position, count })] }
 
-// The items are written with spaces between them, and a dash for each that's lost.
-pub fn expect_salvaged(bytes: [u8], items: Str, stop: SalvageStop, unread: [u8] = []) {
-  salvaged = salvage_checked(bytes)
-  found = List.filled_by(salvaged.items.size, position => {
-    match salvaged.items.get(position) else panic("each position has an item") {
+// Writes the items with spaces between them, and a dash for each that's lost.
+pub fn text_of(items: Items) -> Text {
+  found = List.filled_by(items.size, position => {
+    match items.get(position) else panic("each position has an item") {
       :symbol(symbol) => "{symbol}"
       :lost => "-"
     }
   })
 
-  expect found.join(" ") == items and salvaged.items.lost_count() == items.count("-")
-  expect salvaged.items.get(-1) is none and salvaged.items.get(found.size) is none
+  expect items.lost_count() == found.count(item => item == "-")
+  expect items.get(-1) is none and items.get(found.size) is none
+  found.join(" ")
+}
+
+pub fn expect_salvaged(bytes: [u8], items: Str, stop: SalvageStop, unread: [u8] = []) {
+  salvaged = salvage_checked(bytes)
+  expect text_of(salvaged.items) == items
   expect salvaged.stop == stop and salvaged.unread == unread
 }

@@ -1,13 +1,29 @@
 // What a salvage returns, for the blocks of stream 7 and others like it.
 
 import onepass {
-  CapacityTooLarge, Framing, Gap, Settings, decode_checked, encode_checked, salvage_checked,
+  Capacity, CapacityTooLarge, Framing, Gap, SalvageStop, Settings, decode_checked, encode_checked,
+  salvage_checked,
 }
 import sim
 import ../helpers/faults { flipped }
 import ../helpers/forging { blocks_in }
-import ../helpers/reports { expect_salvaged }
+import ../helpers/reports { expect_salvaged, text_of }
 import ../helpers/samples { blocks, send_checked, stream_7, stream_8 }
+
+// Each result is a stream number, the items and the reason for stopping.
+fn salvaged_in_turn(
+  bytes: [u8],
+  max_capacity: Capacity = 1 << 16,
+) -> List<(u32?, Text, SalvageStop)> {
+  var rest = bytes, results = List<(u32?, Text, SalvageStop)>()
+  while not rest.is_empty() {
+    salvaged = salvage_checked(rest, max_capacity)
+    results.push((salvaged.stream_number, text_of(salvaged.items), salvaged.stop))
+    rest = salvaged.unread
+  }
+
+  results
+}
 
 test "a whole message is salvaged whole, and the bytes after its end are handed back" {
   all = "10 11 12 13 14 15 16 17 18 19"
@@ -62,21 +78,20 @@ test "a salvage says which stream it read, so a repeated end isn't taken for the
   expect_salvaged(bytes, "10 11 12 13 14 15 16 17 18 19", :end, unread: end + eighth)
   expect_salvaged(end + eighth, "- - - - - - - - - -", :end, unread: eighth)
   expect_salvaged(eighth, "20 21 22 23 24 25 26 27 28 29", :end)
-  expect numbers_in(bytes) == [7, 7, 8]
+  expect salvaged_in_turn(bytes).map(result => result.0) == [7, 7, 8]
 
   expect_salvaged(blocks("AC") + eighth, "10 11 - - 14 15", :another_stream, unread: eighth)
-  expect numbers_in(blocks("AC") + eighth) == [7, 8]
+  expect salvaged_in_turn(blocks("AC") + eighth).map(result => result.0) == [7, 8]
 }
 
-fn numbers_in(bytes: [u8]) -> List<u32?> {
-  var rest = bytes, numbers = List<u32?>()
-  while not rest.is_empty() {
-    salvaged = salvage_checked(rest)
-    numbers.push(salvaged.stream_number)
-    rest = salvaged.unread
-  }
-
-  numbers
+test "a repeated first block splits the next message over two results" {
+  eighth = blocks_in(stream_8())
+  expect salvaged_in_turn(blocks("ABCDEZ") + eighth[0] + blocks("A") + eighth[1..].join([])) == [
+    (7, "10 11 12 13 14 15 16 17 18 19", :end),
+    (8, "20 21", :another_stream),
+    (7, "10 11", :another_stream),
+    (8, "- - - - 24 25 26 27 28 29", :end),
+  ]
 }
 
 test "a salvage that used no entry point has no number, and no number stands for that" {
@@ -105,6 +120,14 @@ test "a salvage refuses a capacity that's too large" {
   salvaged = salvage_checked(bytes, max_capacity: 65_537)
   expect salvaged.items.size == 1 and salvaged.items.get(0) == some(:symbol(1))
   expect salvaged.stop == :end
+}
+
+test "a message whose capacity is too large blocks the next, until that capacity is accepted" {
+  settings = Settings { capacity: 65_537 }
+  bytes = encode_checked([1, 2, 3], settings) + stream_8()
+  expect salvage_checked(bytes) fails CapacityTooLarge { settings, max_capacity: 65_536 }
+  expect salvaged_in_turn(bytes, max_capacity: 65_537)
+    == [(0, "1 2 3", :end), (8, "20 21 22 23 24 25 26 27 28 29", :end)]
 }
 
 test "salvaging a short message needs little memory, whatever its settings and what follows it" {
