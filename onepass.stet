@@ -16,6 +16,7 @@ import ./coder/encoder
 import ./coder/format { Stream, are_sendable, events_of, has_end, stream_of, symbols_of, unpacked }
 import ./coder/lemmas/limits { short_streams_are_alike, spare_room_is_unseen, streams_are_long }
 import ./coder/model { fitted, fitted_to_bits }
+import ./coder/reader
 
 pub type Settings = model.Settings
 pub type SymbolBits = model.SymbolBits
@@ -33,7 +34,7 @@ pub type SymbolTooWide = encoder.SymbolTooWide
 
 pub type Decoder = decoder.Decoder
 pub type Decoded = decoder.Decoded
-pub type Damage = decoder.Damage
+pub type Damage = reader.Damage
 
 pub type Framing = block.Framing
 pub type BlockSize = block.BlockSize

@@ -7,13 +7,14 @@ import ./coder/checked/frames {
 import ./coder/checked/receiving { blocks_used_by, is_reading, settings_learned_by }
 import ./coder/checked/salvaging { receiver_of }
 import ./coder/checked/sending { blocks_of, sent_by }
-import ./coder/decoder { decoders_read_good_streams, too_long }
+import ./coder/decoder { decoders_read_good_streams }
 import ./coder/encoder { encoders_follow_the_format }
 import ./coder/format { state_after, stream_of, symbols_of, unpacked }
 import ./coder/lemmas/optimal { is_optimal_beside, sound_trees_are_optimal }
 import ./coder/lemmas/spelling { unpacking_joins }
 import ./coder/lemmas/streams { every_state_is_sound, more_symbols }
 import ./coder/lemmas/tokens { may_leave, tokens_keep_it_sound }
+import ./coder/reader { too_long }
 import ./onepass {
   Capacity, CheckedDecoder, CheckedEncoder, Decoder, Encoder, Event, Settings, WrongSize, decode,
   encode, salvage_checked,

@@ -1,11 +1,11 @@
 // The receiving end of a checked stream.
 
-import ../decoder { Reader }
 import ../format { Event, PlainTree, are_sendable, has_end, state_after, stream_of }
 import ../lemmas/limits { short_streams_are_alike }
 import ../lemmas/reading { starts_with_symbol }
 import ../lemmas/streams { one_more, only_sent_symbols_have_leaves }
 import ../model { AnyModel, Capacity, Entry, Settings, fitted_to_bits, lists }
+import ../reader { Reader }
 import ./block { Block, Count, Link, Position, Setup, max_block_size }
 import ./frames { Scanner }
 import ./history { History }
@@ -242,7 +242,7 @@ type Input {
   used: ProofOnly<List<Block>> = proof_only([]),
 }
   claim @model.can_be(:receiver) and @position + @left <= Int.max_value()
-  claim @left == 0 or (@last_check is not none and @reader.is_open())
+  claim @left == 0 or (@last_check is not none and not @reader.has_ended)
   claim @last_check is none or @setup is not none
   claim if @setup is some(setup) { @model.settings() == @room_for(setup.settings) }
   claim if @last_check is not none {
