@@ -1,6 +1,7 @@
 // The sending end of a checked stream.
 
-import ../encoder { SymbolTooWide, batch_size, write_symbols }
+import ../code_writer { batch_size, write_symbols }
+import ../encoder { SymbolTooWide }
 import ../format { Event, events_of, state_after, stream_of, unpacked }
 import ../lemmas/streams { more_symbols, one_more }
 import ../model { AnyModel, Entry, Settings, lists }
