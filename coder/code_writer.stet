@@ -12,7 +12,7 @@ import ./writer { Writer, max_writes }
 
 // Symbols wait until there are this many, or their bytes are asked for. What a batch needs from
 // memory can then be fetched all at once. A symbol takes up to three of the Writer's max_writes.
-pub const batch_size = 64
+const batch_size = 64
 
 pub type CodeWriter {
   model: AnyModel,
@@ -98,6 +98,33 @@ pub fn CodeWriter.take_bytes(edit self) -> List<u8> {
   bytes
 }
 
+// Returns all the bits that haven't been taken, with zeros to the end of the byte. This closes a
+// checked block, where a mark would change the sender's tree between one symbol and the next.
+pub fn CodeWriter.take_padded(edit self) -> List<u8> {
+  spec stream = stream_of((old self).events(), (old self).settings())
+  claim stream.is_prefix_of(old @taken + unpacked(result))
+  claim (old @taken).size + 8 * result.size < stream.size + 8
+  claim @events() == (old self).events() and @settings() == (old self).settings()
+  claim @is_drained() and @taken == stream
+  claim never panics except ["deep recursion"]
+
+  @write_waiting()
+  @taken = proof_only(@taken + @writer.pending())
+  @writer.pad()
+  @writer.take_output()
+}
+
+// Goes back to the starting tree, with no events.
+pub fn CodeWriter.restart(edit self) {
+  proved require @is_drained()
+  claim @events() == [] and @is_drained() and @settings() == (old self).settings()
+  claim never panics
+
+  @model.restart()
+  @counted = proof_only([])
+  @taken = proof_only([])
+}
+
 pub fn CodeWriter.codebook(self) -> List<Entry> {
   claim lists(result, state_after(@events(), @settings()).tree)
   claim never panics except ["deep recursion"]
@@ -157,7 +184,7 @@ spec fn has_written<C: Cell>(
     and sent + writer.pending() == stream_of(events, model.settings)
 }
 
-pub simd fn write_symbols<C: Cell>(
+simd fn write_symbols<C: Cell>(
   edit writer: Writer,
   edit model: Model<C>,
   symbols: [u32],

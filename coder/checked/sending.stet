@@ -1,17 +1,16 @@
 // The sending end of a checked stream.
 
-import ../code_writer { batch_size, write_symbols }
+import ../code_writer { CodeWriter }
 import ../encoder { SymbolTooWide }
-import ../format { Event, events_of, state_after, stream_of, unpacked }
-import ../lemmas/streams { more_symbols, one_more }
-import ../model { AnyModel, Entry, Settings, lists }
-import ../writer { Writer, max_writes }
+import ../format { has_end, state_after, stream_of }
+import ../lemmas/streams { one_more }
+import ../model { Entry, Settings, lists }
 import ./block { Block, Count, Framing, Position, Setup }
 import ./frames { framed }
 import ./history { History, Put }
 
 // It's unique so that a symbol can't be put after the stream has been finished.
-pub unique type CheckedEncoder { output: Output }
+pub unique type CheckedEncoder { output: BlockWriter }
   // A block closes as soon as it's full, and a restart comes as soon as the interval has passed.
   claim @output.count < @output.setup.framing.block_size
   claim @output.since_restart < @output.setup.framing.restart_interval
@@ -38,8 +37,8 @@ pub fn with_room(settings: Settings, framing: Framing, room: Settings) -> Checke
   claim never panics
   claim sent_by(result) == History { settings: room, puts: [] }
 
-  codes = CodeWriter { model: AnyModel.new(room, :sender) }
-  CheckedEncoder { output: Output { setup: Setup { settings, framing }, codes } }
+  codes = CodeWriter.new(room)
+  CheckedEncoder { output: BlockWriter { setup: Setup { settings, framing }, codes } }
 }
 
 // Adds a symbol to the stream. One that's refused changes nothing, so the stream can go on.
@@ -108,16 +107,14 @@ pub fn CheckedEncoder.codebook(self) -> List<Entry> {
   claim lists(result, state_after(sent.counted(sent.puts.size), sent.settings).tree)
   claim never panics except ["deep recursion"]
 
-  codes = @output.codes
-  proof more_symbols(codes.counted, codes.waiting, sent.settings)
-  codes.model.codebook_after(codes.waiting)
+  @output.codes.codebook()
 }
 
 // A block couldn't give its position if a stream were longer.
 pub fn too_many_symbols() -> never { panic("a checked stream has fewer than 2^63 symbols") }
 
 // Gathers symbols into blocks, and closes each when it's told to.
-type Output {
+type BlockWriter {
   setup: Setup,
   codes: CodeWriter,
   position: Position = 0,   // Of the open block.
@@ -128,16 +125,17 @@ type Output {
   puts: ProofOnly<List<Put>> = proof_only([]),
   blocks: ProofOnly<List<Block>> = proof_only([]),
 }
-  claim @codes.model.settings().symbol_bits == @setup.settings.symbol_bits
+  claim @codes.settings().symbol_bits == @setup.settings.symbol_bits
   claim @puts.size == @position + @count and @count <= @since_restart
   claim @codes.events() == history_of(@codes, @puts).counted(@puts.size)
+  claim not has_end(@codes.events())
   claim history_of(@codes, @puts).has_blocks(@blocks)
   claim is_open(@codes, @puts, @position, is_entry_point: @count == @since_restart)
 
-spec fn Output.history(self) -> History { history_of(@codes, @puts) }
+spec fn BlockWriter.history(self) -> History { history_of(@codes, @puts) }
 
 spec fn history_of(codes: CodeWriter, puts: [Put]) -> History {
-  History { settings: codes.model.settings(), puts }
+  History { settings: codes.settings(), puts }
 }
 
 // The writer holds just the codes of the symbols from this position on.
@@ -149,7 +147,7 @@ spec fn is_open(codes: CodeWriter, puts: [Put], position: Int, is_entry_point: B
     and sent.is_coded(position, puts.size, counted, stream_of(codes.events(), sent.settings))
 }
 
-inline fn Output.put(edit self, symbol: u32) {
+inline fn BlockWriter.put(edit self, symbol: u32) {
   proved require symbol < 1 << @setup.settings.symbol_bits
   proved require @count < @setup.framing.block_size, @since_restart < 1 << 30
   spec before = if old @since_restart == 0 { [] } else { (old @codes).events() }
@@ -160,14 +158,14 @@ inline fn Output.put(edit self, symbol: u32) {
 
   // A restart waits for this moment to empty the tree, since that's when the receiver does.
   if @since_restart == 0 { @codes.restart() }
-  proof one_more(before, :symbol(symbol), @codes.model.settings())
+  proof one_more(before, :symbol(symbol), @codes.settings())
   @codes.put(symbol)
   @count += 1
   @since_restart += 1
   @puts = proof_only(@puts + [Put { symbol, before }])
 }
 
-fn Output.restart(edit self) {
+fn BlockWriter.restart(edit self) {
   claim @history() == (old self).history() and @count == 0 and @since_restart == 0
   claim never panics except ["deep recursion", too_many_symbols]
 
@@ -175,7 +173,7 @@ fn Output.restart(edit self) {
   @since_restart = 0
 }
 
-fn Output.close_block(edit self) {
+fn BlockWriter.close_block(edit self) {
   claim @history() == (old self).history() and @count == 0
   claim never panics except ["deep recursion", too_many_symbols]
 
@@ -183,7 +181,7 @@ fn Output.close_block(edit self) {
 }
 
 // With no symbols, this writes the end.
-fn Output.write_block(edit self) {
+fn BlockWriter.write_block(edit self) {
   proved require @count > 0 or @since_restart == 0
   claim @history() == (old self).history() and @count == 0
   claim never panics except ["deep recursion", too_many_symbols]
@@ -210,73 +208,4 @@ fn Output.write_block(edit self) {
   @position = next_position
   @count = 0
   @blocks = proof_only(@blocks + [closed])
-}
-
-// Turns symbols into bits, as an Encoder does, but can stop at a byte without sending a mark. A
-// mark would change the sender's tree between one symbol and the next.
-type CodeWriter {
-  model: AnyModel,
-  writer: Writer = Writer.new(),
-  waiting: List<u32> = [],
-
-  // For the proofs: what the model has counted since its restart, and the bits that were taken.
-  counted: ProofOnly<List<Event>> = proof_only([]),
-  taken: ProofOnly<List<Bool>> = proof_only([]),
-}
-  claim @model.can_be(:sender) and @model.state() == state_after(@counted, @model.settings())
-  claim @taken + @writer.pending() == stream_of(@counted, @model.settings())
-  claim @writer.room() == max_writes and @waiting.size <= batch_size
-  claim every symbol in @waiting { symbol < 1 << @model.settings().symbol_bits }
-
-spec fn CodeWriter.events(self) -> [Event] { @counted + events_of(@waiting) }
-
-spec fn CodeWriter.is_drained(self) -> Bool { @waiting.size == 0 and @writer.pending().size == 0 }
-
-inline fn CodeWriter.put(edit self, symbol: u32) {
-  proved require symbol < 1 << @model.settings().symbol_bits
-  claim @events() == (old self).events() + [:symbol(symbol)]
-  claim @model.settings() == (old @model).settings()
-  claim never panics except ["deep recursion"]
-
-  if @waiting.size == batch_size { @write_waiting() }
-  @waiting.push(symbol)
-}
-
-fn CodeWriter.write_waiting(edit self) {
-  claim @counted == (old self).events() and @waiting.size == 0
-  claim @model.settings() == (old @model).settings()
-  claim never panics except ["deep recursion"]
-
-  match edit @model {
-    :narrow(narrow) => write_symbols(edit @writer, edit narrow, @waiting, @counted, @taken)
-    :wide(wide) => write_symbols(edit @writer, edit wide, @waiting, @counted, @taken)
-  }
-
-  @counted = proof_only(@counted + events_of(@waiting))
-  @waiting.clear()
-}
-
-// Returns the bits since the last call, with zeros to the end of the byte.
-fn CodeWriter.take_padded(edit self) -> List<u8> {
-  spec stream = stream_of((old self).events(), (old @model).settings())
-  claim stream.is_prefix_of(old @taken + unpacked(result))
-  claim (old @taken).size + 8 * result.size < stream.size + 8
-  claim @events() == (old self).events() and @is_drained()
-  claim @model.settings() == (old @model).settings()
-  claim never panics except ["deep recursion"]
-
-  @write_waiting()
-  @taken = proof_only(@taken + @writer.pending())
-  @writer.pad()
-  @writer.take_output()
-}
-
-fn CodeWriter.restart(edit self) {
-  proved require @is_drained()
-  claim @events() == [] and @is_drained() and @model.settings() == (old @model).settings()
-  claim never panics
-
-  @model.restart()
-  @counted = proof_only([])
-  @taken = proof_only([])
 }
