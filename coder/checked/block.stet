@@ -31,6 +31,13 @@ pub data Block {
   codes: List<u8>,
 } where position <= Int.max_value() - count and (is_entry_point or count > 0)
 
+// The last block of a stream that has this many symbols.
+pub fn Block.end(setup: Setup, position: Position) -> Block {
+  Block { setup, is_entry_point: true, position, count: 0, codes: [] }
+}
+
+pub fn Block.is_end(self) -> Bool { @count == 0 }
+
 // Whether a receiver that expects the symbol at this position can use the block.
 pub fn Block.can_come_at(self, position: Position) -> Bool {
   if @is_entry_point { @position >= position } else { @position == position }
@@ -51,8 +58,20 @@ const follower_kind: u8 = 0
 const entry_kind: u8 = 1
 const end_kind: u8 = 2
 
+// Where each field of the header starts, after the kind.
+const stream_number_at = 1
+const position_at = 5
+const count_at = 13
 const header_size = 15
+
+// Where each field of an entry point's setup starts, counting from the header's end.
+const symbol_bits_at = 0
+const capacity_at = 1
+const halving_period_at = 5
+const block_size_at = 9
+const restart_interval_at = 11
 const setup_size = 15
+
 const check_size = 4
 
 // Returns the block's body and its check. Only a block that isn't an entry point uses last_check.
@@ -62,12 +81,10 @@ pub fn Block.write(self, last_check: u32) -> (List<u8>, u32) {
   claim never panics
 
   var body = List<u8>()
-  body.push(
-    if @count == 0 { end_kind } else if @is_entry_point { entry_kind } else { follower_kind }
-  )
+  body.push(if @is_end() { end_kind } else if @is_entry_point { entry_kind } else { follower_kind })
   body.put_le32(@setup.framing.stream_number)
   body.put_le64(u64(@position))
-  body.put_le16(if @count == 0 { 0 } else { u16(@count - 1) })
+  body.put_le16(if @is_end() { 0 } else { u16(@count - 1) })
   if @is_entry_point { @setup.write(edit body) }
   body.extend(@codes)
 
@@ -115,15 +132,15 @@ pub fn Block.read(body: [u8], link: Link?) -> (Block, u32)? {
   last_check = if is_entry_point { 0 } else { (try link).check }
   if check != crc.crc32c(last_check, body[..codes_end]) { return none }
 
-  stream_number = body.load_le32(1)
+  stream_number = body.load_le32(stream_number_at)
   setup = if is_entry_point {
     try Setup.read(body[header_size..codes_start], stream_number)
   } else {
     (try link).setup
   }
 
-  position = body.load_le64(5)
-  count = if kind == end_kind { 0 } else { Int(body.load_le16(13)) + 1 }
+  position = body.load_le64(position_at)
+  count = if kind == end_kind { 0 } else { Int(body.load_le16(count_at)) + 1 }
   if stream_number != setup.framing.stream_number or position > Int.max_value() - count {
     return none
   }
@@ -137,19 +154,20 @@ fn Setup.read(bytes: [u8], stream_number: u32) -> Setup? {
 
   Setup {
     settings: Settings {
-      symbol_bits: try SymbolBits.of(bytes[0]),
-      capacity: try Capacity.of(bytes.load_le32(1)),
-      halving_period: try HalvingPeriod.of(bytes.load_le32(5)),
+      symbol_bits: try SymbolBits.of(bytes[symbol_bits_at]),
+      capacity: try Capacity.of(bytes.load_le32(capacity_at)),
+      halving_period: try HalvingPeriod.of(bytes.load_le32(halving_period_at)),
     },
     framing: Framing {
       stream_number,
-      block_size: Int(bytes.load_le16(9)) + 1,
-      restart_interval: try RestartInterval.of(bytes.load_le32(11)),
+      block_size: Int(bytes.load_le16(block_size_at)) + 1,
+      restart_interval: try RestartInterval.of(bytes.load_le32(restart_interval_at)),
     },
   }
 }
 
-// CHECKED.md's table, for the claims.
+// CHECKED.md's table, for the claims. It has its own numbers, so that a slip in the constants above
+// can't change both.
 pub spec fn is_body_of(body: [u8], sent: Block, last_check: u32) -> Bool {
   codes_start = if sent.is_entry_point { 30 } else { 15 }
   body.size == codes_start + sent.codes.size + 4

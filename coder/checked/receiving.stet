@@ -214,7 +214,7 @@ fn CheckedDecoder.take_frame(edit self) -> Received? {
 
   if @first is none { @first = found }
   gap = Gap { position: @input.position, count: found.position - @input.position }
-  if found.count == 0 { @stop = :end }
+  if found.is_end() { @stop = :end }
   @input.begin(found, check)
   if gap.count > 0 { :gap(gap) } else { none }
 }
@@ -309,7 +309,7 @@ fn Input.begin(edit self, take found: Block, check: u32) {
   claim never panics
 
   @position = found.position
-  if found.count == 0 {
+  if found.is_end() {
     @last_check = none
     return
   }

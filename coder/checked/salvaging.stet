@@ -82,7 +82,7 @@ fn likely_size(bytes: [u8], max_capacity: Capacity) -> Size {
 
       scanner.pass_frame()
       (found, _) = Block.read(body, link: none) else continue
-      if found.count == 0 or stop_for(found, first, max_capacity) is not none {
+      if found.is_end() or stop_for(found, first, max_capacity) is not none {
         return pushed - scanner.unread().size
       }
 

@@ -71,7 +71,7 @@ pub fn CheckedEncoder.take_bytes(edit self) -> List<u8> {
   claim sent_by(self) == sent_by(old self)
   claim never panics
 
-  @output.ready.take()
+  @output.outbox.ready.take()
 }
 
 // Closes the open block, if it has any symbols, and returns the bytes that haven't been taken.
@@ -96,8 +96,8 @@ pub fn CheckedEncoder.restart(edit self) {
 pub fn CheckedEncoder.finish(take self) -> List<u8> {
   claim never panics except ["deep recursion", too_many_symbols]
 
-  @output.restart()
-  @output.write_block()
+  @output.close_block()
+  @output.write_end()
   @take_bytes()
 }
 
@@ -120,8 +120,7 @@ type BlockWriter {
   position: Position = 0,   // Of the open block.
   count: Count = 0,         // The symbols in the open block.
   since_restart: Size = 0,  // This includes the open block's symbols.
-  last_check: u32 = 0,
-  ready: List<u8> = [],
+  outbox: Outbox = Outbox {},
   puts: ProofOnly<List<Put>> = proof_only([]),
   blocks: ProofOnly<List<Block>> = proof_only([]),
 }
@@ -173,16 +172,8 @@ fn BlockWriter.restart(edit self) {
   @since_restart = 0
 }
 
+// Sends the open block, if it has any symbols.
 fn BlockWriter.close_block(edit self) {
-  claim @history() == (old self).history() and @count == 0
-  claim never panics except ["deep recursion", too_many_symbols]
-
-  if @count > 0 { @write_block() }
-}
-
-// With no symbols, this writes the end.
-fn BlockWriter.write_block(edit self) {
-  proved require @count > 0 or @since_restart == 0
   claim @history() == (old self).history() and @count == 0
   claim never panics except ["deep recursion", too_many_symbols]
   claim before too_many_symbols() { (old @puts).size >= 1 << 63 }
@@ -191,7 +182,9 @@ fn BlockWriter.write_block(edit self) {
   spec stream = stream_of((old @codes).events(), (old self).history().settings)
   spec coded = (stream.size - (old @codes).taken.size) / 8
   spec allowed = if old @count == old @since_restart { 48 } else { 32 }
-  claim @ready.size - (old @ready).size <= coded + coded / 100 + allowed
+  claim @outbox.ready.size - (old @outbox).ready.size <= coded + coded / 100 + allowed
+
+  if @count == 0 { return }
 
   next_position = @position.checked_add(@count) else too_many_symbols()
   closed = Block {
@@ -202,10 +195,28 @@ fn BlockWriter.write_block(edit self) {
     codes: @codes.take_padded(),
   }
 
-  (body, check) = closed.write(@last_check)
-  @ready.append(framed(body))
-  @last_check = check
+  @outbox.send(closed)
   @position = next_position
   @count = 0
   @blocks = proof_only(@blocks + [closed])
+}
+
+fn BlockWriter.write_end(edit self) {
+  proved require @count == 0
+  claim @history() == (old self).history()
+  claim @outbox.ready.size - (old @outbox).ready.size <= 48
+  claim never panics
+
+  end = Block.end(@setup, @position)
+  @outbox.send(end)
+  @blocks = proof_only(@blocks + [end])
+}
+
+// The frames that haven't been taken, and the check that the next block may carry on from.
+type Outbox { ready: List<u8> = [], last_check: u32 = 0 }
+
+fn Outbox.send(edit self, block: Block) {
+  (body, check) = block.write(@last_check)
+  @ready.append(framed(body))
+  @last_check = check
 }
