@@ -1,5 +1,7 @@
 // The receiving end of a checked stream.
 
+part receiving_proofs
+
 import ../format { Event, PlainTree, are_sendable, has_end, state_after, stream_of }
 import ../lemmas/limits { short_streams_are_alike }
 import ../lemmas/reading { starts_with_symbol }
@@ -38,44 +40,11 @@ pub type CheckedDecoder {
   scanner: Scanner = Scanner.new(),
   first: Block? = none,  // The first block that it used, which is an entry point.
   stop: Stop? = none,
-  input: Input,
+  input: BlockReader,
 }
   claim @stop is none or @input.left == 0
   claim @input.setup is none or @input.setup == @first?.setup
   claim @input.model.settings().capacity <= @max_capacity
-
-// How many symbols it has given or reported as lost.
-pub spec fn position_of(receiver: CheckedDecoder) -> Int { receiver.input.position }
-
-// This falls with each symbol that it gives and each frame that it passes.
-pub spec fn backlog_of(receiver: CheckedDecoder) -> Int {
-  (max_block_size + 1) * receiver.unread().size + receiver.input.left
-}
-
-// The bits of the codes that it has used, and of the bytes that it has still to use or skip.
-pub spec fn bits_held_by(receiver: CheckedDecoder) -> Int {
-  code_bits(receiver.input.used) + 8 * receiver.unread().size
-}
-
-pub spec fn max_bits_of(receiver: CheckedDecoder) -> Int? { receiver.input.max_bits }
-
-// Its tables are large enough for the codes that it has used.
-pub spec fn has_room(receiver: CheckedDecoder) -> Bool { receiver.input.has_room() }
-
-// Every block that has passed its check and been used.
-pub spec fn blocks_used_by(receiver: CheckedDecoder) -> [Block] { receiver.input.used }
-
-// This leaves out a receiver that has used more bits than it has room for.
-pub spec fn settings_learned_by(receiver: CheckedDecoder) -> Settings? {
-  if receiver.input.has_room() { receiver.input.setup?.settings } else { none }
-}
-
-// No damage has passed the check: the blocks that it has used carry this history's symbols.
-pub spec fn is_reading(receiver: CheckedDecoder, sent: History) -> Bool {
-  receiver.input.is_reading(sent)
-}
-
-pub spec fn tree_of(receiver: CheckedDecoder) -> PlainTree { receiver.input.model.state().tree }
 
 pub fn CheckedDecoder.new(max_capacity: Capacity = 1 << 16) -> CheckedDecoder {
   claim never panics
@@ -92,7 +61,7 @@ pub fn with_room(max_capacity: Capacity, max_bits: Bits?) -> CheckedDecoder {
 
   // This has the starting tree, and stands in until the stream's settings are known.
   model = AnyModel.new(Settings { capacity: 1, halving_period: 1 }, :receiver)
-  CheckedDecoder { max_capacity, input: Input { max_bits, model } }
+  CheckedDecoder { max_capacity, input: BlockReader { max_bits, model } }
 }
 
 pub type Bits = Int where it >= 0
@@ -228,7 +197,7 @@ pub fn stop_for(found: Block, first: Block?, max_capacity: Capacity) -> Stop? {
 }
 
 // Reads the symbols of each block that it's given.
-type Input {
+type BlockReader {
   max_bits: Bits?,
   setup: Setup? = none,
   last_check: u32? = none,  // It's none while only an entry point will do.
@@ -254,51 +223,13 @@ type Input {
 
   claim every sent: History { not @is_reading(sent) or @is_in_step(sent) }
 
-spec fn code_bits(blocks: [Block]) -> Int {
-  claim result >= 0
+fn BlockReader.link(self) -> Link? { Link { setup: try @setup, check: try @last_check } }
 
-  blocks.sum(each => 8 * each.codes.size)
-}
-
-spec fn Input.has_room(self) -> Bool {
-  if @max_bits is some(bits) { code_bits(@used) <= bits } else { true }
-}
-
-spec fn Input.is_reading(self, sent: History) -> Bool {
-  @has_room() and sent.has_blocks(@used) and (@setup is none or @setup?.settings == sent.settings)
-}
-
-// While it has room, smaller tables give the same bits and the same tree as the sender's.
-proof fn room_is_unseen(events: [Event], room: Settings, settings: Settings, max_bits: Bits?) {
-  require if max_bits is some(bits) {
-    room == fitted_to_bits(settings, bits) and stream_of(events, room).size <= bits
-  } else {
-    room == settings
-  }
-
-  claim stream_of(events, room) == stream_of(events, settings)
-    and state_after(events, room).tree == state_after(events, settings).tree
-
-  if max_bits is some(bits) { short_streams_are_alike(events, room, settings, bits) }
-}
-
-spec fn Input.is_in_step(self, sent: History) -> Bool {
-  @last_check is none
-    or (if @left == 0 {
-      @counted == sent.counted(@position)
-    } else {
-      bits = stream_of(@counted, sent.settings) + @reader.rest()
-      sent.is_coded(@position, @position + @left, @counted, bits)
-    })
-}
-
-fn Input.link(self) -> Link? { Link { setup: try @setup, check: try @last_check } }
-
-fn Input.room_for(self, settings: Settings) -> Settings {
+fn BlockReader.room_for(self, settings: Settings) -> Settings {
   if @max_bits is some(bits) { fitted_to_bits(settings, bits) } else { settings }
 }
 
-fn Input.begin(edit self, take found: Block, check: u32) {
+fn BlockReader.begin(edit self, take found: Block, check: u32) {
   proved require @left == 0, found.can_come_at(@position), found.can_follow(@link())
   proved require @setup is none or @setup == found.setup
   claim @position == found.position and @left == found.count
@@ -330,7 +261,7 @@ fn Input.begin(edit self, take found: Block, check: u32) {
 
 // If the block's codes can't be read, it passed its check though no sender wrote it. Then this
 // returns none and drops the rest of it, which the next gap will cover.
-inline fn Input.read_symbol(edit self) -> u32? {
+inline fn BlockReader.read_symbol(edit self) -> u32? {
   proved require @left > 0
 
   spec position = old @position

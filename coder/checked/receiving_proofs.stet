@@ -1,0 +1,74 @@
+// The terms that a checked receiver's claims use.
+
+part of receiving
+
+// How many symbols it has given or reported as lost.
+pub spec fn position_of(receiver: CheckedDecoder) -> Int { receiver.input.position }
+
+// This falls with each symbol that it gives and each frame that it passes.
+pub spec fn backlog_of(receiver: CheckedDecoder) -> Int {
+  (max_block_size + 1) * receiver.unread().size + receiver.input.left
+}
+
+// The bits of the codes that it has used, and of the bytes that it has still to use or skip.
+pub spec fn bits_held_by(receiver: CheckedDecoder) -> Int {
+  code_bits(receiver.input.used) + 8 * receiver.unread().size
+}
+
+pub spec fn max_bits_of(receiver: CheckedDecoder) -> Int? { receiver.input.max_bits }
+
+// Its tables are large enough for the codes that it has used.
+pub spec fn has_room(receiver: CheckedDecoder) -> Bool { receiver.input.has_room() }
+
+// Every block that has passed its check and been used.
+pub spec fn blocks_used_by(receiver: CheckedDecoder) -> [Block] { receiver.input.used }
+
+// This leaves out a receiver that has used more bits than it has room for.
+pub spec fn settings_learned_by(receiver: CheckedDecoder) -> Settings? {
+  if receiver.input.has_room() { receiver.input.setup?.settings } else { none }
+}
+
+// No damage has passed the check: the blocks that it has used carry this history's symbols.
+pub spec fn is_reading(receiver: CheckedDecoder, sent: History) -> Bool {
+  receiver.input.is_reading(sent)
+}
+
+pub spec fn tree_of(receiver: CheckedDecoder) -> PlainTree { receiver.input.model.state().tree }
+
+spec fn code_bits(blocks: [Block]) -> Int {
+  claim result >= 0
+
+  blocks.sum(each => 8 * each.codes.size)
+}
+
+spec fn BlockReader.has_room(self) -> Bool {
+  if @max_bits is some(bits) { code_bits(@used) <= bits } else { true }
+}
+
+spec fn BlockReader.is_reading(self, sent: History) -> Bool {
+  @has_room() and sent.has_blocks(@used) and (@setup is none or @setup?.settings == sent.settings)
+}
+
+spec fn BlockReader.is_in_step(self, sent: History) -> Bool {
+  @last_check is none
+    or (if @left == 0 {
+      @counted == sent.counted(@position)
+    } else {
+      bits = stream_of(@counted, sent.settings) + @reader.rest()
+      sent.is_coded(@position, @position + @left, @counted, bits)
+    })
+}
+
+// While it has room, smaller tables give the same bits and the same tree as the sender's.
+proof fn room_is_unseen(events: [Event], room: Settings, settings: Settings, max_bits: Bits?) {
+  require if max_bits is some(bits) {
+    room == fitted_to_bits(settings, bits) and stream_of(events, room).size <= bits
+  } else {
+    room == settings
+  }
+
+  claim stream_of(events, room) == stream_of(events, settings)
+    and state_after(events, room).tree == state_after(events, settings).tree
+
+  if max_bits is some(bits) { short_streams_are_alike(events, room, settings, bits) }
+}
