@@ -8,7 +8,7 @@ import ../lemmas/reading { starts_with_symbol }
 import ../lemmas/streams { one_more, only_sent_symbols_have_leaves }
 import ../model { AnyModel, Capacity, Entry, Settings, fitted_to_bits, lists }
 import ../reader { Reader }
-import ./block { Block, Count, Link, Position, Setup, max_block_size }
+import ./block { Block, Count, Link, Position, max_block_size }
 import ./frames { Scanner }
 import ./history { History }
 
@@ -38,12 +38,11 @@ pub type Stop = end | cut_short | too_large(Settings)
 pub type CheckedDecoder {
   max_capacity: Capacity,
   scanner: Scanner = Scanner.new(),
-  first: Block? = none,  // The first block that it used, which is an entry point.
   stop: Stop? = none,
   input: BlockReader,
 }
   claim @stop is none or @input.left == 0
-  claim @input.setup is none or @input.setup == @first?.setup
+  claim @stop is not none or not @input.began_at_the_end()
   claim @input.model.settings().capacity <= @max_capacity
 
 pub fn CheckedDecoder.new(max_capacity: Capacity = 1 << 16) -> CheckedDecoder {
@@ -145,7 +144,7 @@ pub fn CheckedDecoder.codebook(self) -> List<Entry> {
 
 // The number of the stream that it's reading, once it has used an entry point.
 pub fn stream_number_of(receiver: CheckedDecoder) -> u32? {
-  (try receiver.first).setup.framing.stream_number
+  (try receiver.input.first).setup.framing.stream_number
 }
 
 // Uses the next frame, skips it or stops at it. Returns none if there's nothing to report yet.
@@ -171,17 +170,16 @@ fn CheckedDecoder.take_frame(edit self) -> Received? {
   claim terminates
 
   body = @scanner.find_body() else return :needs_input
-  (found, check) = Block.read(body, @input.link()) else {
+  (found, check) = Block.read(body, @input.link) else {
     @scanner.pass_frame()
     return none
   }
 
-  @stop = stop_for(found, @first, @max_capacity)
+  @stop = stop_for(found, @input.first, @max_capacity)
   if @stop is not none { return none }
   @scanner.pass_frame()
   if not found.can_come_at(@input.position) { return none }
 
-  if @first is none { @first = found }
   gap = Gap { position: @input.position, count: found.position - @input.position }
   if found.is_end() { @stop = :end }
   @input.begin(found, check)
@@ -199,10 +197,10 @@ pub fn stop_for(found: Block, first: Block?, max_capacity: Capacity) -> Stop? {
 // Reads the symbols of each block that it's given.
 type BlockReader {
   max_bits: Bits?,
-  setup: Setup? = none,
-  last_check: u32? = none,  // It's none while only an entry point will do.
-  position: Position = 0,   // Of the next symbol.
-  left: Count = 0,          // The symbols of this block that are still to be given.
+  first: Block? = none,    // The first block that it used, whose setup is the stream's.
+  link: Link? = none,      // From the last block. It's none while only an entry point will do.
+  position: Position = 0,  // Of the next symbol.
+  left: Count = 0,         // The symbols of this block that are still to be given.
   model: AnyModel,
   reader: Reader = Reader.of([]),
 
@@ -211,10 +209,10 @@ type BlockReader {
   used: ProofOnly<List<Block>> = proof_only([]),
 }
   claim @model.can_be(:receiver) and @position + @left <= Int.max_value()
-  claim @left == 0 or (@last_check is not none and not @reader.has_ended)
-  claim @last_check is none or @setup is not none
-  claim if @setup is some(setup) { @model.settings() == @room_for(setup.settings) }
-  claim if @last_check is not none {
+  claim @left == 0 or (@link is not none and not @reader.has_ended)
+  claim if @link is some(link) { link.setup == @first?.setup and not @began_at_the_end() }
+  claim if @settings() is some(settings) { @model.settings() == @room_for(settings) }
+  claim if @link is not none {
     @model.state() == state_after(@counted, @model.settings())
       and are_sendable(@counted, @model.settings())
       and not has_end(@counted)
@@ -223,15 +221,14 @@ type BlockReader {
 
   claim every sent: History { not @is_reading(sent) or @is_in_step(sent) }
 
-fn BlockReader.link(self) -> Link? { Link { setup: try @setup, check: try @last_check } }
-
 fn BlockReader.room_for(self, settings: Settings) -> Settings {
   if @max_bits is some(bits) { fitted_to_bits(settings, bits) } else { settings }
 }
 
 fn BlockReader.begin(edit self, take found: Block, check: u32) {
-  proved require @left == 0, found.can_come_at(@position), found.can_follow(@link())
-  proved require @setup is none or @setup == found.setup
+  proved require @left == 0, found.can_come_at(@position), found.can_follow(@link)
+  proved require @first is none or @first?.setup == found.setup, not @began_at_the_end()
+  claim found.is_end() or not @began_at_the_end()
   claim @position == found.position and @left == found.count
   claim @model.settings() == (old @model).settings()
     or @model.settings().capacity <= found.setup.settings.capacity
@@ -239,13 +236,17 @@ fn BlockReader.begin(edit self, take found: Block, check: u32) {
   claim every sent: History { not @is_reading(sent) or (old self).is_reading(sent) }
   claim never panics
 
+  is_first = @first is none
+  if is_first { @first = found }
   @position = found.position
+
+  // The end has no symbols, so it needs no tables, and leaves the tree as it is.
   if found.is_end() {
-    @last_check = none
+    @link = none
     return
   }
 
-  if @setup is none {
+  if is_first {
     @model = AnyModel.new(@room_for(found.setup.settings), :receiver)
   } else if found.is_entry_point {
     @model.restart()
@@ -253,8 +254,7 @@ fn BlockReader.begin(edit self, take found: Block, check: u32) {
 
   @counted = proof_only(if found.is_entry_point { [] } else { @counted })
   @used = proof_only(@used + [found])
-  @setup = found.setup
-  @last_check = check
+  @link = Link { setup: found.setup, check }
   @left = found.count
   @reader = Reader.of(take found.codes)
 }
@@ -281,8 +281,8 @@ inline fn BlockReader.read_symbol(edit self) -> u32? {
 
   spec settings = @model.settings()
   proof only_sent_symbols_have_leaves(@counted, settings)
-  proof if @has_room() and @setup is some(setup) {
-    room_is_unseen(@counted, settings, setup.settings, @max_bits)
+  proof if @has_room() and @settings() is some(stated) {
+    room_is_unseen(@counted, settings, stated, @max_bits)
   }
 
   prove every sent: History {
@@ -295,14 +295,14 @@ inline fn BlockReader.read_symbol(edit self) -> u32? {
 
   symbol = @reader.read_symbol(edit @model) else {
     @left = 0
-    @last_check = none
+    @link = none
     return none
   }
 
   proof one_more(@counted, :symbol(symbol), settings)
   @counted = proof_only(@counted + [:symbol(symbol)])
-  proof if @has_room() and @setup is some(setup) {
-    room_is_unseen(@counted, settings, setup.settings, @max_bits)
+  proof if @has_room() and @settings() is some(stated) {
+    room_is_unseen(@counted, settings, stated, @max_bits)
   }
 
   @left -= 1

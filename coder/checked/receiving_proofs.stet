@@ -25,7 +25,7 @@ pub spec fn blocks_used_by(receiver: CheckedDecoder) -> [Block] { receiver.input
 
 // This leaves out a receiver that has used more bits than it has room for.
 pub spec fn settings_learned_by(receiver: CheckedDecoder) -> Settings? {
-  if receiver.input.has_room() { receiver.input.setup?.settings } else { none }
+  if receiver.input.has_room() { receiver.input.settings() } else { none }
 }
 
 // No damage has passed the check: the blocks that it has used carry this history's symbols.
@@ -41,16 +41,23 @@ spec fn code_bits(blocks: [Block]) -> Int {
   blocks.sum(each => 8 * each.codes.size)
 }
 
+spec fn BlockReader.began_at_the_end(self) -> Bool { @first is some(first) and first.is_end() }
+
+// The stream's settings, once it has made tables for them.
+spec fn BlockReader.settings(self) -> Settings? {
+  if @began_at_the_end() { none } else { @first?.setup.settings }
+}
+
 spec fn BlockReader.has_room(self) -> Bool {
   if @max_bits is some(bits) { code_bits(@used) <= bits } else { true }
 }
 
 spec fn BlockReader.is_reading(self, sent: History) -> Bool {
-  @has_room() and sent.has_blocks(@used) and (@setup is none or @setup?.settings == sent.settings)
+  @has_room() and sent.has_blocks(@used) and (@settings() is none or @settings() == sent.settings)
 }
 
 spec fn BlockReader.is_in_step(self, sent: History) -> Bool {
-  @last_check is none
+  @link is none
     or (if @left == 0 {
       @counted == sent.counted(@position)
     } else {
