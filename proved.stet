@@ -4,7 +4,7 @@ import ./coder/checked/frames {
   Fault, Frame, are_frames, bytes_of, damaged_frames_hold_none, frames_stay_apart, has_frame_at,
   max_frame_size, whole_frames_hold_no_others,
 }
-import ./coder/checked/receiving { blocks_used_by, is_reading, settings_learned_by }
+import ./coder/checked/receiving { blocks_used_by, has_room, is_reading, settings_learned_by }
 import ./coder/checked/salvaging { receiver_of }
 import ./coder/checked/sending { blocks_of, sent_by }
 import ./coder/decoder { decoders_read_good_streams }
@@ -139,9 +139,10 @@ pub proof fn only_the_rarest_leaves(events: [Event], next: Event, settings: Sett
 // Rule 7, and rule 2 for a checked stream. The receiver may have been given any bytes at all. If
 // none that passed the check differ from the sender's, it meets the condition under which
 // `CheckedDecoder.next` claims to give the symbol that was sent at its position.
+// `receivers_have_room` says why a receiver has room.
 pub proof fn only_damage_that_passes_misleads(sender: CheckedEncoder, receiver: CheckedDecoder) {
   require every used in blocks_used_by(receiver) { blocks_of(sender).has(used) }
-  require settings_learned_by(receiver) == sent_by(sender).settings
+  require settings_learned_by(receiver) == sent_by(sender).settings, has_room(receiver)
   claim is_reading(receiver, sent_by(sender))
 }
 

@@ -3,7 +3,7 @@
 part receiving_proofs
 
 import ../format { Event, PlainTree, are_sendable, has_end, state_after, stream_of }
-import ../lemmas/limits { short_streams_are_alike }
+import ../lemmas/limits { are_alike_within, short_streams_are_alike }
 import ../lemmas/reading { starts_with_symbol }
 import ../lemmas/streams { one_more, only_sent_symbols_have_leaves }
 import ../model { AnyModel, Capacity, Entry, Settings, fitted_to_bits, lists }
@@ -35,6 +35,11 @@ CapacityTooLarge is Shown {
 
 pub type Stop = end | cut_short | too_large(Settings)
 
+pub type Bits = Int where it >= 0
+
+// A stream of this many bits could use all the room that any settings allow.
+const any_length: Bits = Int.max_value()
+
 pub type CheckedDecoder {
   max_capacity: Capacity,
   scanner: Scanner = Scanner.new(),
@@ -47,13 +52,13 @@ pub type CheckedDecoder {
 
 pub fn CheckedDecoder.new(max_capacity: Capacity = 1 << 16) -> CheckedDecoder {
   claim never panics
-  claim position_of(result) == 0
+  claim position_of(result) == 0 and max_bits_of(result) == any_length
 
-  with_room(max_capacity, max_bits: none)
+  with_room(max_capacity, max_bits: any_length)
 }
 
 // It only reserves the room that a stream of max_bits could use.
-pub fn with_room(max_capacity: Capacity, max_bits: Bits?) -> CheckedDecoder {
+pub fn with_room(max_capacity: Capacity, max_bits: Bits) -> CheckedDecoder {
   claim never panics
   claim position_of(result) == 0 and result.unread() == []
   claim max_bits_of(result) == max_bits and bits_held_by(result) == 0
@@ -62,8 +67,6 @@ pub fn with_room(max_capacity: Capacity, max_bits: Bits?) -> CheckedDecoder {
   model = AnyModel.new(Settings { capacity: 1, halving_period: 1 }, :receiver)
   CheckedDecoder { max_capacity, input: BlockReader { max_bits, model } }
 }
-
-pub type Bits = Int where it >= 0
 
 // Adds the next bytes from the channel, which may be split anywhere.
 pub fn CheckedDecoder.push(edit self, bytes: [u8]) {
@@ -196,7 +199,7 @@ pub fn stop_for(found: Block, first: Block?, max_capacity: Capacity) -> Stop? {
 
 // Reads the symbols of each block that it's given.
 type BlockReader {
-  max_bits: Bits?,
+  max_bits: Bits,          // Its tables only have the room that this many bits could use.
   first: Block? = none,    // The first block that it used, whose setup is the stream's.
   link: Link? = none,      // From the last block. It's none while only an entry point will do.
   position: Position = 0,  // Of the next symbol.
@@ -211,7 +214,9 @@ type BlockReader {
   claim @model.can_be(:receiver) and @position + @left <= Int.max_value()
   claim @left == 0 or (@link is not none and not @reader.has_ended)
   claim if @link is some(link) { link.setup == @first?.setup and not @began_at_the_end() }
-  claim if @settings() is some(settings) { @model.settings() == @room_for(settings) }
+  claim if @settings() is some(settings) {
+    @model.settings() == fitted_to_bits(settings, @max_bits)
+  }
   claim if @link is not none {
     @model.state() == state_after(@counted, @model.settings())
       and are_sendable(@counted, @model.settings())
@@ -220,10 +225,6 @@ type BlockReader {
   }
 
   claim every sent: History { not @is_reading(sent) or @is_in_step(sent) }
-
-fn BlockReader.room_for(self, settings: Settings) -> Settings {
-  if @max_bits is some(bits) { fitted_to_bits(settings, bits) } else { settings }
-}
 
 fn BlockReader.begin(edit self, take found: Block, check: u32) {
   proved require @left == 0, found.can_come_at(@position), found.can_follow(@link)
@@ -247,7 +248,7 @@ fn BlockReader.begin(edit self, take found: Block, check: u32) {
   }
 
   if is_first {
-    @model = AnyModel.new(@room_for(found.setup.settings), :receiver)
+    @model = AnyModel.new(fitted_to_bits(found.setup.settings, @max_bits), :receiver)
   } else if found.is_entry_point {
     @model.restart()
   }
@@ -271,7 +272,7 @@ inline fn BlockReader.read_symbol(edit self) -> u32? {
     if @is_reading(sent) {
       position < sent.puts.size
         and result == sent.puts[position].symbol
-        and @model.state() == state_after(sent.counted(position + 1), @room_for(sent.settings))
+        and @model.state() == state_after(sent.counted(position + 1), @model.settings())
         and @model.state().tree == state_after(sent.counted(position + 1), sent.settings).tree
     }
   }
@@ -282,7 +283,7 @@ inline fn BlockReader.read_symbol(edit self) -> u32? {
   spec settings = @model.settings()
   proof only_sent_symbols_have_leaves(@counted, settings)
   proof if @has_room() and @settings() is some(stated) {
-    room_is_unseen(@counted, settings, stated, @max_bits)
+    short_streams_are_alike(@counted, settings, stated, code_bits(@used))
   }
 
   prove every sent: History {
@@ -302,7 +303,7 @@ inline fn BlockReader.read_symbol(edit self) -> u32? {
   proof one_more(@counted, :symbol(symbol), settings)
   @counted = proof_only(@counted + [:symbol(symbol)])
   proof if @has_room() and @settings() is some(stated) {
-    room_is_unseen(@counted, settings, stated, @max_bits)
+    short_streams_are_alike(@counted, settings, stated, code_bits(@used))
   }
 
   @left -= 1

@@ -15,7 +15,7 @@ pub spec fn bits_held_by(receiver: CheckedDecoder) -> Int {
   code_bits(receiver.input.used) + 8 * receiver.unread().size
 }
 
-pub spec fn max_bits_of(receiver: CheckedDecoder) -> Int? { receiver.input.max_bits }
+pub spec fn max_bits_of(receiver: CheckedDecoder) -> Int { receiver.input.max_bits }
 
 // Its tables are large enough for the codes that it has used.
 pub spec fn has_room(receiver: CheckedDecoder) -> Bool { receiver.input.has_room() }
@@ -23,10 +23,7 @@ pub spec fn has_room(receiver: CheckedDecoder) -> Bool { receiver.input.has_room
 // Every block that has passed its check and been used.
 pub spec fn blocks_used_by(receiver: CheckedDecoder) -> [Block] { receiver.input.used }
 
-// This leaves out a receiver that has used more bits than it has room for.
-pub spec fn settings_learned_by(receiver: CheckedDecoder) -> Settings? {
-  if receiver.input.has_room() { receiver.input.settings() } else { none }
-}
+pub spec fn settings_learned_by(receiver: CheckedDecoder) -> Settings? { receiver.input.settings() }
 
 // No damage has passed the check: the blocks that it has used carry this history's symbols.
 pub spec fn is_reading(receiver: CheckedDecoder, sent: History) -> Bool {
@@ -34,6 +31,12 @@ pub spec fn is_reading(receiver: CheckedDecoder, sent: History) -> Bool {
 }
 
 pub spec fn tree_of(receiver: CheckedDecoder) -> PlainTree { receiver.input.model.state().tree }
+
+// It has room while it keeps within its max_bits. One from `CheckedDecoder.new` always has.
+pub proof fn receivers_have_room(receiver: CheckedDecoder) {
+  require bits_held_by(receiver) <= max_bits_of(receiver) or max_bits_of(receiver) == any_length
+  claim has_room(receiver)
+}
 
 spec fn code_bits(blocks: [Block]) -> Int {
   claim result >= 0
@@ -48,8 +51,10 @@ spec fn BlockReader.settings(self) -> Settings? {
   if @began_at_the_end() { none } else { @first?.setup.settings }
 }
 
+// For the bits so far, its tables give the same symbols and trees as the stream's settings would.
 spec fn BlockReader.has_room(self) -> Bool {
-  if @max_bits is some(bits) { code_bits(@used) <= bits } else { true }
+  settings = @settings() else return true
+  are_alike_within(@model.settings(), settings, code_bits(@used))
 }
 
 spec fn BlockReader.is_reading(self, sent: History) -> Bool {
@@ -64,18 +69,4 @@ spec fn BlockReader.is_in_step(self, sent: History) -> Bool {
       bits = stream_of(@counted, sent.settings) + @reader.rest()
       sent.is_coded(@position, @position + @left, @counted, bits)
     })
-}
-
-// While it has room, smaller tables give the same bits and the same tree as the sender's.
-proof fn room_is_unseen(events: [Event], room: Settings, settings: Settings, max_bits: Bits?) {
-  require if max_bits is some(bits) {
-    room == fitted_to_bits(settings, bits) and stream_of(events, room).size <= bits
-  } else {
-    room == settings
-  }
-
-  claim stream_of(events, room) == stream_of(events, settings)
-    and state_after(events, room).tree == state_after(events, settings).tree
-
-  if max_bits is some(bits) { short_streams_are_alike(events, room, settings, bits) }
 }

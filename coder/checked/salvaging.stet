@@ -7,7 +7,7 @@ import ./history { History }
 import ./items { Items, list_of }
 import ./receiving {
   CapacityTooLarge, CheckedDecoder, backlog_of, bits_held_by, has_room, is_reading, max_bits_of,
-  position_of, stop_for, stream_number_of,
+  position_of, receivers_have_room, stop_for, stream_number_of,
 }
 
 // It met the message's end or another stream's entry point, or else the bytes ran out.
@@ -109,6 +109,7 @@ fn salvage_within(bytes: [u8], size: Size, max_capacity: Capacity) -> Salvaged
     decreases backlog_of(receiver)
 
     received = receiver.next()
+    proof receivers_have_room(receiver)
     match received {
       :symbol(symbol) => items.add_symbol(symbol)
       :gap(gap) => items.add_lost(gap.count)
