@@ -178,23 +178,42 @@ fn CheckedDecoder.take_frame(edit self) -> Received? {
     return none
   }
 
-  @stop = stop_for(found, @input.first, @max_capacity)
-  if @stop is not none { return none }
-  @scanner.pass_frame()
-  if not found.can_come_at(@input.position) { return none }
+  match verdict_on(found, @input.first, @input.position, @max_capacity) {
+    :stop_before(stop) => {
+      @stop = stop
+      return none
+    }
+    :skip => {
+      @scanner.pass_frame()
+      return none
+    }
+    :stop_after => @stop = :end
+    :read => {}
+  }
 
+  @scanner.pass_frame()
   gap = Gap { position: @input.position, count: found.position - @input.position }
-  if found.is_end() { @stop = :end }
   @input.begin(found, check)
   if gap.count > 0 { :gap(gap) } else { none }
 }
 
-// Why a receiver would stop at this block without using it, given the first one that it used.
-pub fn stop_for(found: Block, first: Block?, max_capacity: Capacity) -> Stop? {
-  if first is some(known) and found.is_foreign_to(known) { return :cut_short }
+// A receiver uses an end and stops after it. Any other block that stops it is left unread.
+pub type Verdict = read | skip | stop_after | stop_before(Stop)
+
+// What a receiver does with an intact block, given the first one that it used and the position of
+// the symbol that it expects. This is the table under "Receiving" in CHECKED.md.
+pub fn verdict_on(
+  found: Block,
+  first: Block?,
+  position: Position,
+  max_capacity: Capacity,
+) -> Verdict {
+  if first is some(known) and found.is_foreign_to(known) { return :stop_before(:cut_short) }
 
   settings = found.setup.settings
-  if settings.capacity > max_capacity { :too_large(settings) } else { none }
+  if settings.capacity > max_capacity { return :stop_before(:too_large(settings)) }
+  if not found.can_come_at(position) { return :skip }
+  if found.is_end() { :stop_after } else { :read }
 }
 
 // Reads the symbols of each block that it's given.

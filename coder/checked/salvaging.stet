@@ -7,7 +7,7 @@ import ./history { History }
 import ./items { Items, list_of }
 import ./receiving {
   CapacityTooLarge, CheckedDecoder, backlog_of, bits_held_by, has_room, is_reading, max_bits_of,
-  position_of, receivers_have_room, stop_for, stream_number_of,
+  position_of, receivers_have_room, stream_number_of, verdict_on,
 }
 
 // It met the message's end or another stream's entry point, or else the bytes ran out.
@@ -43,13 +43,16 @@ pub spec fn is_salvage_of(salvaged: Salvaged, bytes: [u8]) -> Bool {
 }
 
 // A receiver copies its bytes and reserves room for them all, and many messages may follow this
-// one. So it's only given those up to where it's likely to stop, and twice as many if they run out.
+// one. So it's only given those up to the earliest place where it could stop.
+//
+// If it goes on from there, its bytes run out, and its tables are too small to be given more. So a
+// new one starts over with twice as many, which keeps the work in proportion to the real stop.
 pub fn salvage(bytes: [u8], max_capacity: Capacity) -> Salvaged fails CapacityTooLarge {
   claim if succeeds { is_salvage_of(result, bytes) }
   claim terminates
   claim never panics except ["deep recursion"]
 
-  var size = likely_size(bytes, max_capacity)
+  var size = earliest_stop(bytes, max_capacity)
   loop {
     decreases bytes.size - size
 
@@ -59,11 +62,18 @@ pub fn salvage(bytes: [u8], max_capacity: Capacity) -> Salvaged fails CapacityTo
   }
 }
 
-const piece_size = 512
+// A Scanner copies what it's given, so the search hands it a piece at a time, and copies less than
+// this beyond the stop. A larger piece would save a few pushes, and cost each short message more.
+pub const piece_size = 512
 
-// The bytes up to and including the first block that could stop a receiver, found without reading
-// any symbols. It only goes on from there if that's an end, at a position that it has passed.
-fn likely_size(bytes: [u8], max_capacity: Capacity) -> Size {
+// Counts the bytes up to and including the first block that could stop a receiver, or else all of
+// them. Only an entry point can, so this needs no link.
+//
+// It follows the receiver's own rule, but reads no symbols, so it can't know the receiver's
+// position and takes that to be 0. The two then differ in just one case: an end at a position that
+// the receiver has passed, such as a stray one from a shorter message. That stops this search, and
+// the receiver skips it.
+fn earliest_stop(bytes: [u8], max_capacity: Capacity) -> Size {
   claim result == bytes.size or 1 <= result <= bytes.size
   claim terminates
   claim never panics
@@ -82,11 +92,11 @@ fn likely_size(bytes: [u8], max_capacity: Capacity) -> Size {
 
       scanner.pass_frame()
       (found, _) = Block.read(body, link: none) else continue
-      if found.is_end() or stop_for(found, first, max_capacity) is not none {
-        return pushed - scanner.unread().size
+      match verdict_on(found, first, position: 0, max_capacity) {
+        :stop_before(_) | :stop_after => return pushed - scanner.unread().size
+        :read => if first is none { first = found }
+        :skip => {}
       }
-
-      if first is none { first = found }
     }
   }
 
@@ -110,22 +120,27 @@ fn salvage_within(bytes: [u8], size: Size, max_capacity: Capacity) -> Salvaged
 
     received = receiver.next()
     proof receivers_have_room(receiver)
-    match received {
-      :symbol(symbol) => items.add_symbol(symbol)
-      :gap(gap) => items.add_lost(gap.count)
-      :needs_input => return Salvaged {
-        stream_number: stream_number_of(receiver),
-        items,
-        stop: :out_of_bytes,
-        unread: [],
-        receiver: proof_only(receiver),
+    stop: SalvageStop = match received {
+      :symbol(symbol) => {
+        items.add_symbol(symbol)
+        continue
       }
-      :end | :cut_short => {
-        stop: SalvageStop = if received is :end { :end } else { :another_stream }
-        unread = bytes[size - receiver.unread().size..]
-        stream_number = stream_number_of(receiver)
-        return Salvaged { stream_number, items, stop, unread, receiver: proof_only(receiver) }
+      :gap(gap) => {
+        items.add_lost(gap.count)
+        continue
       }
+      :end => :end
+      :cut_short => :another_stream
+      :needs_input => :out_of_bytes
+    }
+
+    unread_start = if stop is :out_of_bytes { bytes.size } else { size - receiver.unread().size }
+    return Salvaged {
+      stream_number: stream_number_of(receiver),
+      items,
+      stop,
+      unread: bytes[unread_start..],
+      receiver: proof_only(receiver),
     }
   }
 }

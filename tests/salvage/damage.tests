@@ -2,6 +2,7 @@
 
 import onepass { CheckedDecoder, Framing, Salvaged, Settings, encode_checked, salvage_checked }
 import random
+import ../../coder/checked/salvaging { piece_size }
 import ../helpers/faults { damage, with_damage_that_passes }
 import ../helpers/forging { blocks_in }
 import ../helpers/reports { receive }
@@ -84,7 +85,7 @@ test "it makes no difference where in a message the search for its stop takes a 
     blocks_in(encode_checked([1, 2, 3, 4, 5], framing: framing)) else panic("there are four")
   message = a + b[1..] + c + each(end, encode_checked([6]))
   for size in 0..=message.size {
-    bytes = List.filled(512 - size, u8(1)) + message + List.filled(4096, u8(1))
+    bytes = List.filled(piece_size - size, u8(1)) + message + List.filled(4096, u8(1))
     expect salvage_as_receiver(bytes).items.lost_count() == 2
   }
 }
