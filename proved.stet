@@ -74,7 +74,6 @@ pub fn streams_come_back(steps: [Step], settings: Settings) -> Bool {
   }
 
   spec sent = sender.events() + [Event.end]
-  proof encoders_follow_the_format(sender)
   receiver.push(wire + sender.finish())
   proof decoders_read_good_streams(receiver, sent, settings)
   loop {

@@ -42,7 +42,6 @@ pub proof fn damaged_frames_hold_none(
 
   if has_frame_at(damaged, start, end) {
     found = damaged[start..end]
-    prove damaged[start] == 0 and damaged[start + 1] == 0 and damaged[end - 2] == 0
 
     // One fault can't fake both a start and an end, so one of the sizes is the real frame's.
     prove start == 0 or end == damaged.size
@@ -67,6 +66,7 @@ pub proof fn frames_stay_apart(left: [u8], right: [u8], start: Int, end: Int) {
       and right[start - left.size..end - left.size] == (left + right)[start..end]
   }
 
+  // A frame that spanned the two would hold the last byte of `left`.
   found = (left + right)[start..end]
   if start < left.size < end { prove found[left.size - start - 1] == left[left.size - 1] }
 }

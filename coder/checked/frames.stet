@@ -108,6 +108,7 @@ fn joined(runs: [u8]) -> List<u8>? {
   var body = List<u8>(), rest = runs
   body.reserve(runs.size)
   while rest.first() is some(code) {
+    // The body so far and the runs that are left make up the whole.
     invariant body + spread(rest) == spread(runs)
     decreases rest.size
 
