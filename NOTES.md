@@ -20,10 +20,11 @@ In a checked stream, whether I receive it or salvage it:
 12. A block adds at most 32 bytes and 1% to its coded symbols, and an entry point 16 bytes more.
 
 ## Other rules
-- A halving's time depends on the tree and its counts, and not on capacity that's unused. So does a restart's.
+- Mending the tables for the heaviest nodes changes at most 16 bytes or one route for each bit sent, on average, while favorites climb through wide ties. If the top of the tree keeps flipping, that's up to about 1 KB for each symbol.
+- When a Decoder needs more input or reports damage, the bits that it stopped at have changed nothing.
 - A flush sends nothing if no symbol has been put since the last one.
-- `decode` takes exactly one whole stream. It fails on one that stops at a flush, and on bytes after the end.
-- Once a Decoder has reported the end or damage, it reports the same at every later call.
+- A stream that stops at a flush isn't whole, so `decode` fails on it.
+- Once a Decoder has reported the end, it reports the same at every later call.
 
 In a checked stream:
 - A restart empties the tree when the next symbol comes, so until then a codebook lists the old tree. A receiver that has just reported a gap before that symbol lists the starting tree, and one that has reported a gap before the end still lists the old one. The interval starts again at each restart, including one that was asked for.
@@ -32,4 +33,5 @@ In a checked stream:
 - A receiver refuses a capacity that's too large even if the first entry point is the end, and before it reports any gap.
 - If a block passes the check and its codes can't be read, the rest of it is lost, as a damaged block is.
 - Reading a whole message skips noise and repeats before the end, as a receiver does, and fails on the first fault that it meets. If another stream cuts it short, that's a missing end.
+- A salvage has no item before position 0 or after the last one, which isn't the same as a lost item. Its items don't borrow from the bytes.
 - A salvage also pays for the entry point that stopped it, which it has to check. If it skips an end on the way, it may pay for twice as many bytes, and read them again.

@@ -1,8 +1,14 @@
 # onepass
-An adaptive Huffman coder for streams of 32-bit symbols, such as word numbers or event codes. Both ends start with the same tiny tree and repair it after every symbol, so nothing is counted in advance and no code table is sent. New symbols enter through an escape, counts are halved now and then so that old habits fade, and the rarest symbol leaves when the tree is full.
+This package compresses streams of 32-bit symbols, such as word numbers or event codes, as they come. It's an adaptive Huffman coder: both ends start with the same tiny tree and repair it after every symbol, so nothing is counted in advance and no code table is sent. New symbols enter through an escape, counts are halved now and then so that old habits fade, and the rarest symbol leaves when the tree is full.
 
-Add it to a program with `stet add DIR local/onepass`, where DIR is this folder.
+There are three ways to use it:
+- Choose a **plain stream** if the bytes will arrive undamaged and both ends know the settings. It's the smallest, but it has no check, so damage or other settings can give wrong symbols with no failure.
+- Choose a **checked stream** if bytes can be flipped, lost, repeated or reordered, or a receiver may join late. The receiver tells you which symbols it missed.
+- Choose a **salvage** if you hold the bytes of a damaged checked message, and want what's left with each symbol at its position.
 
+Run `stet add DIR local/onepass` in your program's folder, where DIR is this one. To try an example, save it there as example.stet and run `stet run example.stet`. In this folder, `stet run demo/main.stet` shows a tree learning.
+
+## Plain streams
 ```stet
 import local/onepass { Decoder, Encoder, Settings }
 
@@ -26,35 +32,24 @@ fn main() {
 }
 ```
 
-| Call | What it does |
-|-|-|
-| `Encoder.put(symbol)` | Adds a symbol. It fails if that doesn't fit in `symbol_bits`. |
-| `Encoder.take_bytes()` | Returns the bytes that are ready. The last few symbols may stay behind. |
-| `Encoder.flush()` | Returns the bytes for every symbol so far, at the cost of a few bytes, or less if it's done often. |
-| `Encoder.finish()` | Ends the stream, and returns the rest of it. |
-| `Decoder.push(bytes)` | Adds bytes, which may be split anywhere. |
-| `Decoder.next()` | Returns `:symbol(n)`, `:needs_input` or `:end`, or fails with `Damage`. |
-| `Decoder.unread()` | After `:end`, returns the bytes that followed the stream. |
-| `codebook()` | On either end, lists the tree's leaves with their counts and codes. |
+`put` fails if a symbol doesn't fit in `symbol_bits`. `flush` returns the bytes for every symbol so far, and costs a few bytes. `take_bytes` costs nothing, but may hold back the last few symbols.
+
+`push` takes bytes that are split anywhere. `next` returns `:symbol(n)`, `:needs_input` or `:end`, or fails with `Damage`. After the end, `unread()` returns the bytes that followed. On either end, `codebook()` lists the tree's leaves with their counts and codes. FORMAT.md describes the bits.
 
 | Setting | Default | Range | Meaning |
 |-|-|-|-|
 | `symbol_bits` | 32 | 1 to 32 | The bits in which a new symbol is spelled out. |
 | `capacity` | 65,536 | 1 to 2^30 | The most symbols in the tree at once. The alphabet can be larger. |
-| `halving_period` | 524,288 | 1 to 2^29 | The symbols and flushes between halvings. A shorter one forgets sooner. A halving visits every node, so keep this at several times the number of symbols in the tree. |
+| `halving_period` | 524,288 | 1 to 2^29 | The symbols and flushes between halvings. |
 
-Building a `Settings` with a number outside these ranges panics, so check one that comes from outside, as in `onepass.Capacity.of(n)`.
+A number outside these ranges panics, so check one that comes from outside, as in `onepass.Capacity.of(n)`.
 
-Each end reserves its tables at the start: up to 51 bytes for each symbol of capacity, a byte for every 128 of the period, and about 80 KB more. By default that's 3 MB for an Encoder and 2.2 MB for a Decoder, of which a full tree touches about two thirds. `encode` and `decode` only reserve what their message could need, so use them for short messages.
+**A shorter halving period doesn't always forget sooner,** because no count falls below 1. After 50,000 symbols that were sent once each, four others in turn settle at 2.25 bits at the default period, 4 at 16,384 and 7 at 1,024. A halving also visits every node, so keep the period at several times the number of symbols in the tree.
 
-Symbols are scattered over the tables, so a capacity far beyond what you need costs real memory. The two ends take about 580 MB for 50,000 words at a capacity of 2^30, against about 5 MB by default.
-
-That kind of stream has no header and no checksum. Damaged bytes or other settings can decode to wrong symbols with no failure, so use a checked stream if your channel can damage them. In a trial on a 200-word message, about half of the single flipped bits went unnoticed. FORMAT.md describes the bits.
-
-`stet run demo/main.stet` shows a tree learning, dropping a symbol and taking it back.
+**Spare capacity costs memory.** Each end reserves up to 51 bytes for each symbol of capacity, a byte for every 128 of the period, and about 80 KB more, or 2 to 3 MB by default. The calls for a whole message only reserve what it could need.
 
 ## Checked streams
-A checked stream survives flipped, lost, repeated and reordered bytes, and carries its own settings, so a receiver can join it late. Symbols travel in blocks, each with a 32-bit check. Now and then the tree restarts, and the next block is an *entry point*, which needs no earlier bytes. So are the first block and the end. Damage costs the symbols from its block to the next intact entry point, and the receiver says which those were.
+A checked stream carries its own settings, and sends its symbols in blocks with a 32-bit check. Now and then the tree restarts, and the next block is an *entry point*, which needs no earlier bytes. So are the first block and the end. Damage costs the symbols from its block to the next intact entry point. CHECKED.md describes the bytes.
 
 ```stet
 import local/onepass { CheckedDecoder, CheckedEncoder, Framing, Settings }
@@ -84,40 +79,26 @@ fn main() {
 }
 ```
 
-| Call | What it does |
-|-|-|
-| `CheckedEncoder.put(symbol)` | Adds a symbol, as an Encoder does. A block closes when it's full. |
-| `CheckedEncoder.take_bytes()` | Returns the bytes of the blocks that have closed. |
-| `CheckedEncoder.flush()` | Closes the open block, and returns the bytes for every symbol so far. |
-| `CheckedEncoder.restart()` | Closes the open block, and makes the next one an entry point. |
-| `CheckedEncoder.finish()` | Ends the stream, and returns the rest of it. |
-| `CheckedDecoder.new(max_capacity)` | Makes a receiver for any stream with at most that capacity, which is 65,536 by default. |
-| `CheckedDecoder.push(bytes)` | Adds bytes, which may be split anywhere. It keeps them until `next` has used or skipped them. |
-| `CheckedDecoder.next()` | Returns `:symbol(n)` once its whole block has arrived, `:gap(gap)`, `:needs_input` or `:end`. It returns `:cut_short` at an entry point with another stream number, `Settings` or `Framing`, or at a first block that differs from the one that it used. It fails with `CapacityTooLarge`, which has the stream's settings, before it reserves any room. |
-| `CheckedDecoder.unread()` | After `:end`, returns the bytes that followed the stream. After `:cut_short` or a failure, it returns those from that entry point on, for a new receiver. |
-| `codebook()` | On either end, lists the tree's leaves with their counts and codes. |
-| `decode_checked(bytes, max_capacity)` | Fails with a `Gap`, with `WrongSize` for a missing end or bytes after the end, or with `CapacityTooLarge`. |
-| `salvage_checked(bytes, max_capacity)` | Returns what's left of a damaged message, as below. It only fails with `CapacityTooLarge`. |
+The two ends have the calls that plain ones do, and the sender also has `restart`. `take_bytes` returns the blocks that have closed, and a block closes when it's full, or at a `flush` or a `restart`.
 
-After the end, a cut or a failure, every later call of `next` has the same outcome.
+`next` gives a symbol once its whole block has arrived. It returns `:cut_short` at an entry point with other `Settings` or `Framing`, or at a first block that differs from the one that it used. It fails with `CapacityTooLarge`, before it reserves any room, if the stream needs more than `max_capacity`. That's 65,536 unless you pass another to `CheckedDecoder.new`, `decode_checked` or `salvage_checked`. `decode_checked` also fails with a `Gap`, or with `WrongSize` for a missing end or bytes after it.
+
+After a cut or a failure, `unread()` returns the bytes from that entry point on, for a new receiver. **Handing them over copies them,** which takes quadratic time if many streams were pushed at once. Push small pieces, or salvage the streams in turn.
 
 | Framing | Default | Range | Meaning |
 |-|-|-|-|
 | `stream_number` | 0 | Any u32 | Tells this stream from others on its channel. |
-| `block_size` | 4,096 | 1 to 65,536 | The most symbols in a block. A smaller one gets them to the receiver sooner. |
-| `restart_interval` | 65,536 | 1 to 2^30 | The symbols from one restart to the next. A shorter one loses less to damage, and spells out more new symbols. |
+| `block_size` | 4,096 | 1 to 65,536 | The most symbols in a block. Smaller ones arrive sooner. |
+| `restart_interval` | 65,536 | 1 to 2^30 | The symbols between restarts. A shorter one loses less to damage, and takes more bytes. |
 
-A block adds at most 32 bytes and 1% to its coded symbols, and an entry point 16 bytes more. Once `next` has asked for input, a receiver is holding back less than 1 MiB of bytes, whatever it was given. It also keeps the first block that it used. CHECKED.md describes the bytes.
+These limits hold for a salvage too:
+- **A stranger's 400 KB can take minutes to read,** since a stream brings its own halving period, which may be very short.
+- **Damage can pass the check by chance,** about once in 2^32 damaged blocks, and then give wrong symbols, gaps or ends. The check has no key, so it doesn't stop a forger.
+- **That's far likelier if the symbols were picked for it,** since whoever picks them can pick the check. One flipped bit, or one run of zeroed or lost bytes inside one block, never misleads. Two such faults can, and so can a loss that spans blocks, or bytes that are swapped or overwritten.
+- **Streams with the same number and settings can mix,** even after one fault, if either first block is lost or late, or the two are identical. A receiver then carries on with the second one's symbols. So give each stream on a channel its own number.
 
-Whatever the symbols are, one flipped bit, or one run of zeroed or lost bytes inside one block, never gives a wrong symbol, gap or end. That doesn't depend on the check, or on chance. It's about one stream, so the last limit below still applies.
-
-There are three limits:
-- **Other damage can pass the check by chance,** about once in 2^32 damaged blocks. It can then give wrong symbols, or a wrong gap or end. The check has no key, so it doesn't stop someone who alters the bytes on purpose.
-- **Other damage is far likelier to mislead if the symbols were picked for it,** since whoever picks them can pick the check. Examples are two flipped bits in one block, two runs of zeroed or lost bytes, a loss that reaches from one block into another, bytes that swap places, and a run that's overwritten with anything but zeros.
-- **Streams with the same number and settings can still mix if either first block is lost or late, or if those two are identical.** Once a receiver has used a block at position 0, a different one there stops it, as another stream's does. That's all that tells them apart. Without it, a receiver skips the second one's entry points until they reach its own position, and then carries on with that stream's symbols. So give each stream on a channel a number of its own.
-
-### Salvaging a message
-`salvage_checked` uses and skips the same blocks as a CheckedDecoder, and keeps the positions lined up. It gives an item for each position, from 0 to the last that a receiver would give or report in a gap.
+## Salvaging a message
+`salvage_checked` gives an item for each position that a CheckedDecoder would report, as a symbol or in a gap.
 
 ```stet
 import local/onepass { Framing }
@@ -148,93 +129,38 @@ fn main() {
 }
 ```
 
-| In the result | What it is |
-|-|-|
-| `stream_number` | The number of the stream that it read, or none if it used no entry point. Go by this and not by the order of the results, since a repeated end or first block can look like one more message. |
-| `items.size` | The number of items, including the lost ones. |
-| `items.lost_count()` | How many of them are lost. |
-| `items.get(position)` | `:symbol(n)` or `:lost`, or none if there's no such position. |
-| `stop` | Why it stopped: `:end`, `:another_stream` at an entry point where a receiver says `:cut_short`, or `:out_of_bytes`. |
-| `unread` | The bytes after the end, or those from the other stream's entry point on. It's empty if the bytes ran out. It borrows from `bytes`, and `items` doesn't. |
+`stop` is `:end`, `:another_stream` or `:out_of_bytes`. `unread` borrows the bytes after the end, or those from the other stream on, and is empty if they ran out. Go by `stream_number` and not by the order of the results, since a repeated end or first block can look like one more message. A few bytes can give up to 2^63 - 1 lost items, so check `items.size` before you go through them all.
 
-A salvage's time and memory follow the bytes up to where it stops, however long its gaps are and whatever comes after. A late join or a forged block can give a few bytes up to 2^63 - 1 items, so check `size` before you go through them all. The limits above hold here too, so number each message if you keep several together.
+**A salvage that fails on a capacity hands back no bytes,** so that message blocks those after it unless you raise `max_capacity`. That's its only failure.
 
 ## Speed
-These figures are for one core of a shared Intel Xeon, where times varied by up to half between runs. A large tree mostly waits for memory.
+Each end takes about 30 ns for an event code and 100 ns for a word, on one core. bench/README.md has the figures, and says how to measure them.
 
-`stet build bench/load.stet -o tmp/load && tmp/load` times a busy sender and its receiver together, at the default settings. It peaks at 4 to 5 MB.
+## What's proved, and what's only tested
+The proofs hold for all settings. proved.stet and the claims on the public calls state them, and a first `stet prove` takes about six minutes, or one in a program that imports the package. `stet test --scripts` runs the tests.
 
-| Traffic | Both ends, for each symbol |
-|-|-:|
-| 50,000 words | 250 ns |
-| A million words whose favorites drift | 390 ns |
-| 256 event codes, flushed about every 100 | 80 ns |
-| Whole messages of about 200 words | 210 ns |
+For both kinds of stream, though at a checked receiver the first two need the same condition as its symbols do:
+- **The tree is an optimal prefix code after every symbol.** This is proved.
+- **The tree never has more than `capacity` symbols.** This is proved, and so is that, between restarts, one only leaves a full tree, and none that stays has a lower count. The newcomer takes over that count.
+- **An ordinary update takes time in proportion to the code's length,** however many counts tie. The steps that count a known symbol are proved to be at most one for each bit and one more, with at most as many swaps. Their time is only tested, as are finding the leaf, mending the tables, and that unused capacity doesn't slow a halving or a restart.
+- **No bytes make a call panic, and `next` and the calls for a whole message always return.** This is proved, unless a Decoder has had over 2^59 bytes or a checked sender 2^63 symbols. It assumes enough memory, and stack for two recursions of 24 levels. It covers the guards that `stet check -v` lists as unproved.
+- **A sender refuses just the symbols that don't fit,** and a refusal changes nothing. This is proved.
+- **A codebook shows the tree.** It's proved that each entry is a leaf with its count. That all are listed, in order and with the right codes, is only tested.
+- **Updates don't allocate.** This is proved for finding, counting and dropping a symbol, and for halvings and restarts. It's only tested for adding a symbol, which may allocate in a copy of a Decoder. That a short message reserves little is only tested too.
+- **The bytes are those of FORMAT.md and CHECKED.md.** A plain stream is proved to follow coder/format.stet, and a block's fields to be read as they were written, and only if its check is right. Agreement with the two pages is only tested, against simple coders that were written from them.
 
-`stet build bench/main.stet -o tmp/bench && tmp/bench` sends streams of 10 million symbols, and gives these figures for each symbol. The entropy is the least that any fixed code could take, before its table.
+For a plain stream:
+- **You get back exactly the symbols that you sent, and both ends hold the same tree.** This is proved for undamaged bytes and equal settings, however the bytes are split, and for symbols that had been dropped. It's also proved that a flush delivers every symbol so far, that `take_bytes` leaves at most 31 bits behind, and that `encode` writes what an unflushed Encoder does.
+- **A stream that's cut short is never taken for a whole one.** This is proved, and so is that `decode` accepts nothing but one whole stream. The count of trailing bytes is only tested.
+- **`Damage` means that no Encoder with those settings wrote the bytes.** This is proved. That bad padding or an escaped known symbol is reported, at the right bit and again at each call, is only tested.
 
-| Stream | Entropy | Bits | Encode | Decode |
-|-|-:|-:|-:|-:|
-| 256 event codes | 6.48 | 6.50 | 30 ns | 30 ns |
-| 50,000 words | 11.24 | 11.32 | 80 ns | 95 ns |
-| A million words, with room for 65,536 | 13.68 | 14.26 | 110 ns | 105 ns |
-| The same, with room for all | 13.68 | 13.99 | 155 ns | 295 ns |
-| 65,536 symbols in turn | 16.00 | 16.14 | 70 ns | 90 ns |
-| No symbol twice | 23.25 | 25.00 | 130 ns | 105 ns |
-| 256 event codes, checked | 6.48 | 6.71 | 55 ns | 60 ns |
-| 50,000 words, checked | 11.24 | 11.91 | 85 ns | 110 ns |
-
-An Encoder works on up to 64 symbols at a time, so most calls of `put` only queue theirs. That doesn't change what any call returns. Both ends also keep tables for the tree's heaviest nodes, at most 4,096 of them, and an update that reshapes those has to mend the tables.
-
-## What's proved
-The rules hold for all settings. proved.stet and the claims on the public calls state them, and coder/format.stet is the plain version of FORMAT.md that both ends are proved to follow.
-
-For an Encoder and a Decoder, and for `encode` and `decode`:
-- **You get back exactly the symbols that you sent,** if the bytes are undamaged and both ends have the same settings. That holds however the bytes are split, and for symbols that had been dropped. After a flush, the receiver has all that it needs for every symbol so far.
-- **Both ends hold the same tree,** on the same conditions. The receiver's tree is the one that the sender had at that point in the stream.
-- **The tree is an optimal prefix code after every symbol.** No other prefix code would take fewer bits for its counts.
-- **The tree never has more than `capacity` symbols.** One only leaves a full tree, to make room for a new one, and no symbol that stays has a lower count. The new one takes over that count, so a count can be more than the times that its symbol was sent. A symbol that has just been put is in the tree.
-- **A stream that's cut short is never taken for a whole one.** `decode` reports it as truncated, and accepts nothing but one whole stream. A Decoder only reports damage in bytes that no Encoder with its settings writes.
-- **Counting a symbol that's in the tree takes steps in proportion to its code's length,** however many counts tie. It's at most one for each bit and one more, and at most as many swaps to settle ties. This leaves out new symbols and halvings, and the time that a step takes is only tested.
-- `encode` writes the same bytes as an Encoder that's never flushed, and `decode` reads any whole stream that an Encoder writes.
-- `take_bytes` leaves at most 31 bits behind, and `push` loses no bytes. When a Decoder needs more input or reports damage, the bits that it stopped at have changed nothing.
-
-For checked streams, the proofs rule out wrong symbols. **That symbols arrive at all, even with no damage, is only tested.** So is where a stream ends.
-- **A receiver never skips or repeats a position,** whatever bytes it's given. Each one up to where it stops comes in order, as a symbol or in one gap.
-- **Each symbol that a CheckedDecoder gives is the one that was sent at its position,** on the condition below. The receiver then holds the tree that the sender had after that symbol, so the rules above on optimal codes and on dropping symbols hold for it.
-- **Each salvaged item is the symbol that was sent at its position, or is lost,** on the condition below. `lost_count` is the number of items that `get` gives as lost.
-- **One fault in a block never makes another block, whatever the symbols are.** The fault can be one changed byte, or one run of zeroed or lost bytes, in a block that has whole blocks or nothing on each side. The search for blocks then only finds the undamaged ones, with no help from the check. This is proved for a block of up to 1 MiB. That a sender's are smaller is only tested, and so is that a receiver then reports the right symbols, gap and end.
-- The search for blocks misses none that has fully arrived. A block's fields and codes are read as they were written, and only if its check is right.
-- A block adds at most 32 bytes and 1% to its coded symbols, and an entry point 16 bytes more.
-- A receiver never makes a tree with more than `max_capacity` symbols, and once it has stopped, `next` changes nothing.
-
-The condition is that the receiver took its settings and all the blocks that it used from one CheckedEncoder. That can fail with no warning, within the three limits above: when other damage passes the check, by chance or because the symbols were picked for it, or when two streams with the same number and settings mix. For a message from `encode_checked` or a call of `decode_checked`, it's only tested that they do what a CheckedEncoder and a CheckedDecoder would.
-
-For both kinds:
-- **No call panics, whatever bytes it's given,** unless a Decoder has had over 2^59 bytes or a checked sender 2^63 symbols. The proofs don't cover running out of memory, and they assume that there's stack for two recursions of 24 levels.
-- `next` and the calls for a whole message always return, though not always soon. A checked stream brings its own halving period, and a very short one can make 400 KB take minutes.
-- A sender refuses a symbol exactly when it doesn't fit in `symbol_bits`, and a refusal changes nothing.
-- Each entry of a codebook is a leaf of the tree, with its count.
-- Finding, counting or dropping a symbol never allocates, and nor does halving or restarting the tree.
-
-The code still tests most of its indexes and sums as it runs, and `stet check -v` lists those as unproved guards, since it doesn't use long claims. It's the claims above that show that they never fail.
-
-A first `stet prove` takes about six minutes on four cores. A program that imports the package proves a part of this again, which takes about a minute the first time.
-
-## What's only tested
-- That coder/format.stet says what FORMAT.md does. The bytes and the trees are those of a plain encoder that was written from FORMAT.md, on streams of up to 600,000 symbols. The decoder agrees with a plain one on good streams, flipped bits and noise, with small trees and large.
-- That a codebook lists every leaf, in order, and spells its code correctly.
-- That bad padding, or the escape of a known symbol, is reported as `Damage`. The proofs would also let a Decoder ask for more input there.
-- The position in a `Damage`, that it's reported again at each later call, and the count in `trailing_bytes`.
-- That `encode` and `decode` reserve little for a short message.
-- That adding a symbol never allocates. In a copy of a Decoder it may, since a copy doesn't keep the spare room.
-- The time that an update takes, which includes finding the symbol's leaf and mending the tables for the heaviest nodes. That mending changes at most 16 bytes or one route for each bit sent, on average, while favorites climb through wide ties. If the top of the tree keeps flipping, that's up to about 1 KB for each symbol. A stream stays fast when thousands of counts tie, and when the capacity or the period is far more than it uses.
-
-For checked streams:
-- That the sender's bytes are those of CHECKED.md, and that blocks close and restarts come when they should. They're compared with a plain sender that was written from that page, on streams of up to 300,000 symbols.
-- That an undamaged stream arrives whole, and that a damaged block costs nothing before it, or from the next intact entry point on. The proofs would also let a receiver pass over a block that it has found. It agrees with a plain one on damaged streams, including damage whose checks were mended.
-- When a receiver reports the end, a cut or a capacity that's too large, and which bytes it then hands back. So it's only tested that a stream that was cut short isn't taken for a whole one, and that a different first block stops it.
-- That `encode_checked` writes what a CheckedEncoder does, that `decode_checked` returns the right symbols or failure, and that both reserve little for a short message.
-- That noise doesn't pile up in memory, and that a restart's time doesn't depend on unused capacity.
-- That a salvage gives every symbol that a CheckedDecoder would, and stops, fails and hands back bytes as that does, and that its stream number is right. The proofs would also let it mark a symbol as lost. The two are compared on damaged messages of up to a million words.
-- That a salvage's time and memory don't grow with its gaps, or with the bytes after where it stops.
+For a checked stream:
+- **Each position is reported once and in order,** as a symbol or in one gap. This is proved for any bytes.
+- **Each symbol is the one that was sent at its position,** and leaves the tree that the sender had. This is proved if a CheckedDecoder took its settings and every block that it used from one CheckedEncoder, which can fail within the limits above. That `encode_checked` and `decode_checked` agree with those two is only tested.
+- **A salvaged item is the symbol that was sent there, or is lost.** This is proved on the same condition, and `lost_count` is proved right. That a salvage gives every symbol that a receiver would, and the right stop, bytes and number, is only tested.
+- **Symbols arrive, and damage costs nothing before its block or from the next intact entry point on.** This is only tested, even with no damage. It's proved that the search for blocks misses none that has fully arrived.
+- **One fault in a block never misleads, whatever the symbols are.** It's proved that one changed byte, or one run of zeroed or lost bytes, never makes another block. That covers a block of up to 1 MiB with whole blocks or nothing on each side. That a sender's are smaller, and that a receiver then reports the right symbols, gap and end, is only tested.
+- **A receiver stops at the end, at another stream or at too large a capacity.** This is only tested, as are the bytes that it hands back. So it's only tested that a cut stream isn't taken for a whole one, and that a different first block stops it. It's proved that its tree never passes `max_capacity`, and that once it has stopped, every later `next` has the same outcome.
+- **A block adds at most 32 bytes and 1% to its coded symbols,** and an entry point 16 bytes more. This is proved.
+- **Noise doesn't pile up.** A waiting receiver holds back less than 1 MiB, besides the first block that it used. Its memory is only tested.
+- **A salvage's time and memory follow the bytes up to where it stops,** however long its gaps are and whatever comes after. This is only tested.
