@@ -3,8 +3,9 @@
 import onepass { Framing, Gap, Received, Settings, encode_checked }
 import random
 import ../helpers/faults { damage, with_damage_that_passes }
-import ../helpers/forging { blocks_in, contents_of, forged_frame, is_entry_point, position_in }
+import ../helpers/forging { contents_of, forged_frame, is_entry_point, position_in }
 import ../helpers/reports { received_from }
+import ../helpers/samples { blocks_in }
 import ../helpers/traffic { Traffic }
 import ../models/checked_receiver { plain_receive }
 import ../models/layout

@@ -2,8 +2,8 @@
 
 import onepass { Decoder, Framing, Gap, Received, decode_checked, encode_checked }
 import ../helpers/faults { flipped }
-import ../helpers/forging { blocks_in }
 import ../helpers/reports { expect_salvaged, gap, received_from }
+import ../helpers/samples { blocks_in }
 import ../models/checked_receiver { body_at }
 
 fn expect_all_lost(bytes: [u8], count: Int) {

@@ -4,9 +4,9 @@ import onepass { CapacityTooLarge, CheckedDecoder, Framing, Settings, encode_che
 import random
 import sim
 import ../helpers/faults { flipped }
-import ../helpers/forging { blocks_in, contents_of, forged_frame }
+import ../helpers/forging { contents_of, forged_frame }
 import ../helpers/reports { expect_received, gap, receive, symbols }
-import ../helpers/samples { blocks, send_checked, stream_7 }
+import ../helpers/samples { blocks, blocks_in, send_checked, stream_7 }
 
 test "a whole stream gives its symbols and the end" {
   expect_received(blocks("ABCDEZ"), symbols(10, 19) + [:end])

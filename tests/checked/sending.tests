@@ -1,9 +1,8 @@
 // What a CheckedEncoder writes, and when its blocks close.
 
 import onepass { CheckedEncoder, Framing, Settings, SymbolTooWide }
-import ../helpers/forging { blocks_in }
 import ../helpers/reports { expect_received, gap, symbols }
-import ../helpers/samples { stream_7 }
+import ../helpers/samples { blocks_in, stream_7 }
 import ../helpers/traffic { Traffic }
 import ../models/checked_sender { PlainCheckedSender }
 

@@ -3,9 +3,9 @@
 import onepass { CheckedDecoder, WrongSize, decode_checked, encode_checked, salvage_checked }
 import random
 import ../helpers/faults { damage, flipped }
-import ../helpers/forging { blocks_in, contents_of, forged_frame }
+import ../helpers/forging { contents_of, forged_frame }
 import ../helpers/reports { expect_received, expect_salvaged, gap, receive, received_from, symbols }
-import ../helpers/samples { blocks, send_checked, ten_from }
+import ../helpers/samples { blocks, blocks_in, send_checked, ten_from }
 import ../helpers/traffic { Traffic }
 import ../models/checked_receiver { plain_receive }
 import ../models/checked_sender { plain_crc }

@@ -2,7 +2,8 @@
 
 import random { Rng }
 import ../models/layout
-import ./forging { blocks_in, contents_of, forged_frame, is_entry_point }
+import ./forging { contents_of, forged_frame, is_entry_point }
+import ./samples { blocks_in }
 
 pub fn flipped(bytes: [u8], bit: Int) -> List<u8> {
   var changed = copy bytes

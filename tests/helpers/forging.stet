@@ -1,27 +1,33 @@
-// Takes checked streams apart, and forges blocks that pass their check.
+// Reads the fields of a block, and forges blocks that pass their check.
 
 import ../models/checked_receiver { body_at }
 import ../models/checked_sender { plain_crc, plain_frame }
 import ../models/layout
 
-// Cuts an undamaged stream before each pair of zeros.
-pub fn blocks_in(bytes: [u8]) -> List<List<u8>> {
-  starts = bytes.find_all_bytes([0, 0]) + [bytes.size]
-  List.filled_by(starts.size - 1, at => copy bytes[starts[at]..starts[at + 1]])
-}
-
 // The fields and codes of the block in a frame, which are its body without the check.
 pub fn contents_of(frame: [u8]) -> List<u8> {
+  require body_at(frame) is some(whole) and whole.size >= layout.check_size
+
   var body = body_at(frame) else panic("it's a frame")
   body.truncate(body.size - layout.check_size)
   body
 }
 
-pub fn is_entry_point(contents: [u8]) -> Bool { contents[layout.kind_at] != layout.follower_kind }
+pub fn is_entry_point(contents: [u8]) -> Bool {
+  require not contents.is_empty()
 
-pub fn position_in(contents: [u8]) -> u64 { contents.load_le64(layout.position_at) }
+  contents[layout.kind_at] != layout.follower_kind
+}
+
+pub fn position_in(contents: [u8]) -> u64 {
+  require contents.size >= layout.header_size
+
+  contents.load_le64(layout.position_at)
+}
 
 pub fn overwritten(contents: [u8], at: Int, field: [u8]) -> List<u8> {
+  require 0 <= at <= contents.size - field.size
+
   contents[..at] + field + contents[at + field.size..]
 }
 

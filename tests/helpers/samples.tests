@@ -1,7 +1,6 @@
 // Small checked streams, whose blocks a test can pick by name.
 
 import onepass { CheckedEncoder, Framing, Settings }
-import ./forging { blocks_in }
 
 pub const stream_7 = Framing { stream_number: 7, block_size: 2, restart_interval: 4 }
 
@@ -14,6 +13,12 @@ pub fn send_checked(
   var sender = CheckedEncoder.new(settings, framing)
   for symbol in sent { sender.put(symbol) }
   sender.finish()
+}
+
+// Cuts an undamaged stream before each pair of zeros.
+pub fn blocks_in(bytes: [u8]) -> List<List<u8>> {
+  starts = bytes.find_all_bytes([0, 0]) + [bytes.size]
+  List.filled_by(starts.size - 1, at => copy bytes[starts[at]..starts[at + 1]])
 }
 
 pub fn ten_from(first: u32) -> List<u32> { List.filled_by(10, at => first + u32(at)) }

@@ -4,7 +4,7 @@ import onepass { Framing, Settings, encode_checked, salvage_checked }
 import random
 import sim
 import ../helpers/faults { damage }
-import ../helpers/forging { blocks_in }
+import ../helpers/samples { blocks_in }
 import ../helpers/traffic { Traffic }
 
 // At these settings the tables are as large as the bytes could need, so any extra shows.

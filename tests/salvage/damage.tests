@@ -4,8 +4,8 @@ import onepass { CheckedDecoder, Framing, Salvaged, Settings, encode_checked, sa
 import random
 import ../../coder/checked/salvaging { piece_size }
 import ../helpers/faults { damage, with_damage_that_passes }
-import ../helpers/forging { blocks_in }
 import ../helpers/reports { receive }
+import ../helpers/samples { blocks_in }
 import ../helpers/traffic { Traffic }
 import ../models/checked_receiver { plain_stream_number }
 

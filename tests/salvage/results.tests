@@ -6,9 +6,8 @@ import onepass {
 }
 import sim
 import ../helpers/faults { flipped }
-import ../helpers/forging { blocks_in }
 import ../helpers/reports { expect_salvaged, text_of }
-import ../helpers/samples { blocks, send_checked, stream_7, stream_8 }
+import ../helpers/samples { blocks, blocks_in, send_checked, stream_7, stream_8 }
 
 // Each result is a stream number, the items and the reason for stopping.
 fn salvaged_in_turn(
